@@ -1,0 +1,154 @@
+// The show as the technician types it in. The planner reads this, and never changes it.
+
+// These limits keep the planner quick enough to run after every edit.
+pub const max_performers = 40
+pub const max_numbers = 40
+pub const max_mics = 32
+pub const max_dressers = 8
+
+pub type Id = Int where 0 <= it <= 1_000_000_000
+pub type Mic = Int where 1 <= it <= max_mics
+pub type RunningTime = Int where 1 <= it <= 3600
+pub type Pause = Int where 0 <= it <= 3600
+pub type FittingTime = Int where 5 <= it <= 900, "Fitting takes from 5 to 900 seconds."
+pub type CrossingTime = Int where 0 <= it <= 900, "Crossing takes from 0 to 900 seconds."
+
+pub table Wing | label: Str    | place: Str {
+  left         | "Stage left"  | "stage left"
+  right        | "Stage right" | "stage right"
+}
+
+// The roles go from the one that needs a microphone most to the one that doesn't need one.
+pub table Role | label: Str {
+  sings        | "Sings"
+  speaks       | "Speaks"
+  dances       | "Dances"
+}
+
+// What one performer does in one number.
+pub data Part { role: Role, exit: Wing, pin: Mic? = none }
+
+// A performer who has an understudy is out tonight.
+pub data Performer { key id: Id, name: Text, understudy: Id? = none }
+
+// `parts` is by performer. `pause` is the applause, scene change or interval that follows.
+pub data Number {
+  key id: Id,
+  title: Text,
+  running_time: RunningTime,
+  pause: Pause = 0,
+  parts: Map<Id, Part> = Map(),
+}
+
+pub data Dresser { key id: Id, name: Text, wing: Wing }
+
+pub data Show {
+  title: Text,
+  cast: List<Performer> = [],
+  numbers: List<Number> = [],
+  dressers: List<Dresser> = [],
+  mic_count: Mic = 9,
+  dead_mics: List<Mic> = [],
+  fitting_time: FittingTime = 60,
+  crossing_time: CrossingTime = 45,
+  next_id: Id = 1,
+}
+
+// Names one cell of the grid.
+pub data Cell { number: Id, performer: Id }
+
+pub fn Show.performer(self, id: Id) -> edit Performer? { @cast.first_where(it => it.id == id) }
+
+pub fn Show.number(self, id: Id) -> edit Number? { @numbers.first_where(it => it.id == id) }
+
+pub fn Show.dresser(self, id: Id) -> edit Dresser? { @dressers.first_where(it => it.id == id) }
+
+pub fn Show.part(self, cell: Cell) -> edit Part? {
+  (try @number(cell.number)).parts.get(cell.performer)
+}
+
+pub fn Show.working_mics(self) -> List<Mic> {
+  claim every mic: Mic {
+    result.has(mic) == (mic <= @mic_count and not @dead_mics.has(mic))
+  }
+
+  var working = List<Mic>()
+  for mic in 1..=@mic_count {
+    if not @dead_mics.has(mic) { working.push(mic) }
+  }
+
+  working
+}
+
+fn Show.new_id(edit self) -> Id {
+  @next_id += 1
+  @next_id - 1
+}
+
+pub fn Show.add_performer(edit self, name: Str) -> ignorable Id {
+  id = @new_id()
+  @cast.push(Performer { id, name })
+  id
+}
+
+pub fn Show.add_number(
+  edit self,
+  title: Str,
+  running_time: RunningTime,
+  pause: Pause = 0,
+) -> ignorable Id {
+  id = @new_id()
+  @numbers.push(Number { id, title, running_time, pause })
+  id
+}
+
+pub fn Show.add_dresser(edit self, name: Str, wing: Wing) {
+  id = @new_id()
+  @dressers.push(Dresser { id, name, wing })
+}
+
+// Anyone whom they were covering is back on, so that no part is left with nobody to play it.
+pub fn Show.remove_performer(edit self, id: Id) {
+  @cast.retain(it => it.id != id)
+  for edit number in @numbers { number.parts.retain((performer, _) => performer != id) }
+  for edit performer in @cast {
+    if performer.understudy == id { performer.understudy = none }
+  }
+}
+
+// A role of none takes the performer out of the number. Any other keeps their exit and their pin.
+pub fn Show.set_role(edit self, cell: Cell, role: Role?) {
+  if @performer(cell.performer) is none { return }
+  edit number = @number(cell.number) else return
+  if role is some(chosen) {
+    number.parts.get_or_insert(cell.performer, Part { role: chosen, exit: :left }).role = chosen
+  } else {
+    number.parts.retain((performer, _) => performer != cell.performer)
+  }
+}
+
+// The understudy takes over the sick performer's parts, along with any that they were covering.
+pub fn Show.send_on(edit self, sick: Id, understudy: Id) {
+  if sick == understudy or not @is_fit(understudy) { return }
+  for edit performer in @cast {
+    if performer.id == sick or performer.understudy == sick { performer.understudy = understudy }
+  }
+}
+
+pub fn Show.bring_back(edit self, id: Id) {
+  if edit @performer(id) is some(performer) { performer.understudy = none }
+}
+
+pub fn Show.is_fit(self, id: Id) -> Bool { @cast.any(it => it.id == id and it.understudy is none) }
+
+// Every edit here keeps this true, but a file may have been written by hand.
+pub fn Show.is_well_formed(self) -> Bool {
+  ids = @cast.map(it => it.id) + @numbers.map(it => it.id) + @dressers.map(it => it.id)
+  @cast.size <= max_performers
+    and @numbers.size <= max_numbers
+    and @dressers.size <= max_dressers
+    and Set.of(ids).size == ids.size
+    and ids.all(id => id < @next_id)
+    and @cast.all(it => @is_fit(it.understudy else it.id))
+    and @numbers.all(number => number.parts.all((id, _) => @performer(id) is not none))
+}
