@@ -1,0 +1,219 @@
+// The plot says who wears each microphone and when. The planner only proposes steps. They're taken
+// here, where the claims hold for every plot that can be made, whatever was proposed.
+import ./night { Appearance, Night, Span }
+import ./show { Dresser, Id, Mic, Wing }
+
+// A stretch of the show for which a microphone is on one person, whether it's live or muted.
+pub data Stint { mic: Mic, performer: Id, worn: Span }
+
+// A dresser takes a microphone off the giver, carries it to the receiver's wing and fits it there.
+pub data Handover {
+  mic: Mic,
+  giver: Id,
+  receiver: Id,
+  from: Wing,
+  to: Wing,
+  during: Span,
+  dresser: Dresser,
+}
+
+// The dresser's whole errand, which starts and ends in their own wing.
+pub fn Handover.errand(self, night: Night) -> Span {
+  Span {
+    start: @during.start - night.walk(@dresser.wing, @from),
+    end: @during.end + night.walk(@to, @dresser.wing),
+  }
+}
+
+pub fn Handover.involves(self, performer: Id) -> Bool {
+  @giver == performer or @receiver == performer
+}
+
+pub type Plot {
+  pub readonly night: Night,
+  pub readonly stints: List<Stint>,
+  pub readonly handovers: List<Handover>,
+}
+  // No microphone is on two people at once, and only working ones are used.
+  claim every i, a in @stints {
+    every j, b in @stints {
+      i == j or a.mic != b.mic or a.worn.end <= b.worn.start or b.worn.end <= a.worn.start
+    }
+  }
+  claim every stint in @stints {
+    @night.mics.has(stint.mic) and stint.worn.start <= stint.worn.end
+  }
+  // A microphone never just jumps. It's on someone from the top, or a handover brought it.
+  claim every stint in @stints {
+    stint.worn.start == 0 or any it in @handovers { delivers(it, stint) }
+  }
+  claim every stint in @stints {
+    stint.worn.end == @night.end() or any it in @handovers { takes_away(it, stint) }
+  }
+  // Neither performer is on stage at any time during a handover.
+  claim every handover in @handovers {
+    every it in @night.appearances {
+      if it.performer == handover.giver or it.performer == handover.receiver {
+        it.on.end <= handover.during.start or handover.during.end <= it.on.start
+      }
+    }
+  }
+  claim every handover in @handovers { has_time_enough(@night, handover) }
+  // No dresser or performer is needed for two handovers at once.
+  claim every i, a in @handovers {
+    every j, b in @handovers { i == j or can_both_happen(@night, a, b) }
+  }
+
+spec fn delivers(handover: Handover, stint: Stint) -> Bool {
+  handover.mic == stint.mic
+    and handover.receiver == stint.performer
+    and handover.during.end == stint.worn.start
+}
+
+spec fn takes_away(handover: Handover, stint: Stint) -> Bool {
+  handover.mic == stint.mic
+    and handover.giver == stint.performer
+    and handover.during.start == stint.worn.end
+}
+
+// It's done by one of tonight's dressers, and lasts for the fitting and any crossing.
+spec fn has_time_enough(night: Night, handover: Handover) -> Bool {
+  crossing = if handover.from == handover.to { 0 } else { night.crossing_time }
+  night.dressers.has(handover.dresser)
+    and night.wing_of(handover.giver, handover.during.start) == handover.from
+    and night.wing_of(handover.receiver, handover.during.start) == handover.to
+    and handover.during.end - handover.during.start >= night.fitting_time + crossing
+}
+
+spec fn can_both_happen(night: Night, a: Handover, b: Handover) -> Bool {
+  shares_performer =
+    a.giver == b.giver or a.giver == b.receiver or a.receiver == b.giver or a.receiver == b.receiver
+  (a.dresser.id != b.dresser.id or has_time_between(night, a, b) or has_time_between(night, b, a))
+    and (not shares_performer or a.during.end <= b.during.start or b.during.end <= a.during.start)
+}
+
+// Whether the dresser can get back to their own wing after `first`, and out again for `second`.
+spec fn has_time_between(night: Night, first: Handover, second: Handover) -> Bool {
+  back = if first.to == first.dresser.wing { 0 } else { night.crossing_time }
+  out = if second.from == second.dresser.wing { 0 } else { night.crossing_time }
+  first.during.end + back + out <= second.during.start
+}
+
+pub fn Plot.new(take night: Night) -> Plot {
+  claim result.night == night
+
+  Plot { night, stints: [], handovers: [] }
+}
+
+// Puts a microphone on someone before the show. Returns false if it's dead or already in use.
+pub fn Plot.preset(edit self, mic: Mic, performer: Id) -> Bool {
+  claim identical(@night, old @night)
+  claim result or identical(self, old self)
+
+  if @night.end() < 0 or not @night.mics.has(mic) or @stints.any(it => it.mic == mic) {
+    return false
+  }
+
+  @stints.push(Stint { mic, performer, worn: Span { start: 0, end: @night.end() } })
+  true
+}
+
+// Returns false, and changes nothing, if the handover would break a rule.
+pub fn Plot.hand_over(edit self, handover: Handover) -> Bool {
+  claim identical(@night, old @night)
+  claim if result { @handovers == old @handovers + [handover] } else { identical(self, old self) }
+
+  (mic, during, curtain) = (handover.mic, handover.during, @night.end())
+  if not is_possible(@night, handover) { return false }
+  if @handovers.any(other => clashes(@night, handover, other)) { return false }
+  giving = @stints.find_where(it => {
+    it.mic == mic
+      and it.performer == handover.giver
+      and it.worn.start <= during.start
+      and it.worn.end == curtain
+  }) else return false
+
+  @stints[giving].worn.end = during.start
+  @stints.push(Stint {
+    mic,
+    performer: handover.receiver,
+    worn: Span { start: during.end, end: curtain },
+  })
+
+  @handovers.push(handover)
+  true
+}
+
+fn is_possible(night: Night, handover: Handover) -> Bool {
+  during = handover.during
+  night.dressers.has(handover.dresser)
+    and handover.giver != handover.receiver
+    and during.end <= night.end()
+    and during.end - during.start >= night.fitting_time + night.walk(handover.from, handover.to)
+    and night.wing_of(handover.giver, during.start) == handover.from
+    and night.wing_of(handover.receiver, during.start) == handover.to
+    and night.is_offstage(handover.giver, during)
+    and night.is_offstage(handover.receiver, during)
+}
+
+fn clashes(night: Night, a: Handover, b: Handover) -> Bool {
+  if a.dresser.id == b.dresser.id and not a.errand(night).is_apart_from(b.errand(night)) {
+    return true
+  }
+
+  (a.involves(b.giver) or a.involves(b.receiver)) and not a.during.is_apart_from(b.during)
+}
+
+// Whether the stint puts a microphone on them for the whole number. Only a pinned one will do, if
+// there's a pin.
+fn Stint.covers(self, appearance: Appearance) -> Bool {
+  @performer == appearance.performer
+    and @worn.start <= appearance.on.start
+    and appearance.on.end <= @worn.end
+    and (appearance.pin else @mic) == @mic
+}
+
+// The microphone to bring up for an appearance.
+pub fn Plot.mic_for(self, appearance: Appearance) -> Mic? {
+  // A pinned assignment never moves to another microphone.
+  claim result is none or appearance.pin is none or result == appearance.pin
+  claim if result is some(mic) { is_wearing(self, appearance, mic) }
+
+  // If they're wearing one that will do, they aren't said to have none.
+  claim if result is none {
+    every mic: Mic {
+      not is_wearing(self, appearance, mic) or (appearance.pin else mic) != mic
+    }
+  }
+
+  @stints.last_where(it => it.covers(appearance))?.mic
+}
+
+spec fn is_wearing(plot: Plot, appearance: Appearance, mic: Mic) -> Bool {
+  any stint in plot.stints {
+    stint.mic == mic
+      and stint.performer == appearance.performer
+      and stint.worn.start <= appearance.on.start
+      and appearance.on.end <= stint.worn.end
+  }
+}
+
+// Everyone who needs a microphone and won't have it, in running order.
+pub fn Plot.uncovered(self) -> List<Appearance> {
+  claim every it in @night.appearances {
+    if it.role != :dances or it.pin is not none { result.has(it) == (@mic_for(it) is none) }
+  }
+
+  claim every it in result {
+    @night.appearances.has(it) and (it.role != :dances or it.pin is not none)
+  }
+
+  @night.appearances.filter(it => it.needs_mic() and @mic_for(it) is none)
+}
+
+// The harm itself: two people who are on stage together are never told to use the same microphone.
+pub proof fn never_shared(plot: Plot, a: Appearance, b: Appearance) {
+  claim if a.performer != b.performer and a.on == b.on and plot.mic_for(a) is some(mic) {
+    plot.mic_for(b) != mic
+  }
+}
