@@ -1,6 +1,8 @@
 // Tonight's performance: the show laid out in time, with the understudies on. Times are seconds
 // from curtain up.
-import ./show { Cell, CrossingTime, Dresser, FittingTime, Id, Mic, Number, Part, Role, Show, Wing }
+import ./show {
+  Cell, CrossingTime, Dresser, FittingTime, Id, Mic, Number, Part, Performer, Role, Show, Wing,
+}
 
 // The time from `start` up to, but not including, `end`.
 pub data Span { start: Int, end: Int }
@@ -27,8 +29,13 @@ pub data Night {
 }
 
 pub fn Night.of(show: Show) -> Night {
+  // No part is lost on the way from the grid to the plot, and no pin is.
+  claim every number in show.numbers { is_all_played(show, number, result.appearances) }
+
   var numbers = List<Span>(), appearances = List<Appearance>(), start = 0
-  for number in show.numbers {
+  for place, number in show.numbers {
+    invariant every done in show.numbers[..place] { is_all_played(show, done, appearances) }
+
     on = Span { start, end: start + number.running_time }
     numbers.push(on)
     appearances.append(appearances_in(show, number, on))
@@ -45,39 +52,67 @@ pub fn Night.of(show: Show) -> Night {
   }
 }
 
-// A part in a number, with whose it is and who has to play it tonight.
-data Duty { owner: Id, player: Id, part: Part }
+spec fn is_all_played(show: Show, number: Number, appearances: [Appearance]) -> Bool {
+  every owner in show.cast {
+    if number.parts.get(owner.id) is some(part) {
+      any it in appearances { plays(it, number, owner, part) }
+    }
+  }
+}
+
+// Whether the appearance is by whoever plays this part tonight, lasts as long as the number, and
+// asks for a microphone at least as much. A performer who's on has exactly the pin that they were
+// given.
+spec fn plays(appearance: Appearance, number: Number, owner: Performer, part: Part) -> Bool {
+  appearance.cell.number == number.id
+    and appearance.performer == (owner.understudy else owner.id)
+    and appearance.on.end - appearance.on.start == number.running_time
+    and Int(appearance.role) <= Int(part.role)
+    and (part.pin is none or owner.understudy is not none or appearance.pin == part.pin)
+}
 
 fn appearances_in(show: Show, number: Number, on: Span) -> List<Appearance> {
-  require on.start < on.end
+  require on.end - on.start == number.running_time
+  claim is_all_played(show, number, result)
 
-  duties = show.cast.filter_map(owner => {
-    part = try number.parts.get(owner.id)
-    Duty { owner: owner.id, player: owner.understudy else owner.id, part }
-  })
+  var appearances = List<Appearance>()
+  for place, owner in show.cast {
+    invariant every done in show.cast[..place] {
+      if number.parts.get(done.id) is some(part) {
+        any it in appearances { plays(it, number, done, part) }
+      }
+    }
 
-  duties.filter(duty => duty == chief_duty(duties, duty.player)).map(duty => Appearance {
-    cell: Cell { number: number.id, performer: duty.owner },
-    performer: duty.player,
+    if not number.parts.has(owner.id) { continue }
+    appearance = appearance_for(show, number, owner, on)
+    if not appearances.has(appearance) { appearances.push(appearance) }
+  }
+
+  appearances
+}
+
+// What whoever plays `owner`'s part does in the number. An understudy may have another part in it
+// too. They then play the one that most needs a microphone, or if there's a tie, the one that
+// they're covering. A pin passes to them along with its part, but never displaces one of their own.
+fn appearance_for(show: Show, number: Number, owner: Performer, on: Span) -> Appearance {
+  require on.end - on.start == number.running_time
+  require show.cast.has(owner) and number.parts.has(owner.id)
+  claim if number.parts.get(owner.id) is some(part) { plays(result, number, owner, part) }
+
+  player = owner.player()
+  owners = show.cast.filter(it => it.player() == player and number.parts.has(it.id))
+  chief = owners.min_by(it => 2 * Int(number.parts[it.id].role) + Int(it.id == player))
+    else panic("the owner is among them")
+  inherited_pins = owners.filter_map(it => number.parts[it.id].pin)
+  own_pin = number.parts.get(player)?.pin
+  Appearance {
+    cell: Cell { number: number.id, performer: chief.id },
+    performer: player,
     on,
-    role: duty.part.role,
-    exit: duty.part.exit,
-    pin: pin_for(duties, duty.player),
-  })
-}
-
-// An understudy may already be in a number that they're covering. They then play the part that most
-// needs a microphone, and the one that they're covering if there's a tie.
-fn chief_duty(duties: [Duty], player: Id) -> Duty? {
-  theirs = duties.filter(duty => duty.player == player)
-  theirs.min_by(duty => (Int(duty.part.role), duty.owner == player))
-}
-
-// A pin passes to an understudy along with its part, but never displaces one of their own.
-fn pin_for(duties: [Duty], player: Id) -> Mic? {
-  pinned = duties.filter(duty => duty.player == player and duty.part.pin is not none)
-  chosen = try pinned.min_by(duty => duty.owner != player)
-  chosen.part.pin
+    role: number.parts[chief.id].role,
+    exit: number.parts[chief.id].exit,
+    pin: if own_pin is none { inherited_pins.first() } else { own_pin },
+  }
 }
 
 pub fn Night.end(self) -> Int { @numbers.last()?.end else 0 }

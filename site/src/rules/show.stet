@@ -31,6 +31,9 @@ pub data Part { role: Role, exit: Wing, pin: Mic? = none }
 // A performer who has an understudy is out tonight.
 pub data Performer { key id: Id, name: Text, understudy: Id? = none }
 
+// Who plays this performer's parts tonight.
+pub fn Performer.player(self) -> Id { @understudy else @id }
+
 // `parts` is by performer. `pause` is the applause, scene change or interval that follows.
 pub data Number {
   key id: Id,
@@ -149,6 +152,6 @@ pub fn Show.is_well_formed(self) -> Bool {
     and @dressers.size <= max_dressers
     and Set.of(ids).size == ids.size
     and ids.all(id => id < @next_id)
-    and @cast.all(it => @is_fit(it.understudy else it.id))
+    and @cast.all(it => @is_fit(it.player()))
     and @numbers.all(number => number.parts.all((id, _) => @performer(id) is not none))
 }
