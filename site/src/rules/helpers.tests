@@ -1,4 +1,4 @@
-import ./show { Id, Mic, Pause, RunningTime, Show }
+import ./show { Id, Mic, Part, Pause, Role, RunningTime, Show, Wing }
 import ./sketch
 
 pub const ana: Id = 1
@@ -19,5 +19,43 @@ pub fn quartet(mic_count: Mic, numbers: [(RunningTime, Pause, Str)]) -> Show {
     sketch.add(edit show, "Number {place + 1}", running_time, pause, parts)
   }
 
+  show
+}
+
+// What a generated show is made from. The ranges are small, so that needs often compete.
+pub data Recipe {
+  mic_count: Few,
+  dead_mic: Few?,
+  dressers: (Wing?, Wing?),
+  numbers: List<(Length, Gap, [Casting?; 6])>,
+  understudy: (Six, Six)?,
+}
+
+pub data Casting { role: Role, exit: Wing, pin: Few?, is_pin_kept: Bool }
+pub type Few = Int where 1 <= it <= 4
+pub type Six = Int where 1 <= it <= 6
+pub type Length = Int where 1 <= it <= 5
+pub type Gap = Int where 0 <= it <= 4
+
+// Fitting takes 6 seconds and crossing 3, and the other times are multiples of 3, so that many
+// handovers only just fit.
+pub fn Recipe.show(self) -> Show {
+  var show = Show { title: "Generated", mic_count: @mic_count, fitting_time: 6, crossing_time: 3 }
+  for name in ["A", "B", "C", "D", "E", "F"] { show.add_performer(name) }
+  if @dead_mic is some(mic) { show.dead_mics.push(mic) }
+  for wanted in [@dressers.0, @dressers.1] {
+    if wanted is some(wing) { show.add_dresser("Dresser", wing) }
+  }
+
+  for place, (length, gap, castings) in @numbers[..min(10, @numbers.size)] {
+    show.add_number("Number {place + 1}", 3 * length, 3 * gap)
+    for seat, casting in castings {
+      it = casting else continue
+      pin = if it.is_pin_kept { it.pin.map(mic => Mic(mic)) } else { none }
+      show.numbers[place].parts[seat + 1] = Part { role: it.role, exit: it.exit, pin }
+    }
+  }
+
+  if @understudy is some((sick, understudy)) { show.send_on(sick, understudy) }
   show
 }

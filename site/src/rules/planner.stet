@@ -1,0 +1,156 @@
+// Chooses the microphones. It starts from a few rules of thumb, and then goes through the show
+// trying every other choice for each need, finishing the plot each time to see what comes of it.
+// That's a search and not a guarantee, so a better plot may exist.
+import ./draft { Draft }
+import ./needs { Needs }
+import ./night { Night }
+import ./plot { Handover, Plot }
+import ./show { Cell, Id, Mic }
+
+// How many needs the search may look at. An ordinary revue is done long before this, and the
+// largest show stops here, so that an edit never keeps the page waiting for long.
+const effort_limit = 150_000
+
+// How to finish a draft. The first two copy the previous plot and the best draft so far, wherever
+// they can. The last two hold back, which saves microphones and dressers for those who matter most.
+type Habit = as_before | as_best | everyone | singers_only | pins_only
+
+// A plot as it's saved. It only becomes a Plot again by passing Plot's checks.
+pub data Steps { presets: List<Preset> = [], handovers: List<Handover> = [] }
+pub data Preset { mic: Mic, performer: Id }
+
+// Takes each step that's allowed, and leaves out the rest.
+pub fn follow(night: Night, steps: Steps) -> Plot {
+  claim result.night == night
+
+  var plot = Plot(night)
+  for preset in steps.presets { _ = plot.preset(preset.mic, preset.performer) }
+  for handover in steps.handovers { _ = plot.hand_over(handover) }
+  plot
+}
+
+// `last_mics` has what each part had in the previous plot, which is kept where that costs nothing.
+pub fn plan(night: Night, last_mics: Map<Cell, Mic> = Map()) -> Steps {
+  needs = Needs.of(night, last_mics)
+  best = search(needs)
+  Steps {
+    presets: best.presets.map(((mic, seat)) => Preset { mic, performer: needs.performers[seat] }),
+    handovers: best.handovers(needs),
+  }
+}
+
+// The best finished draft so far, and the work that has gone into finding it.
+type Search { best: Draft, effort: Int = 0 }
+
+fn search(needs: Needs) -> Draft {
+  var nothing = Draft(needs)
+  while not nothing.is_finished(needs) { nothing.skip(needs) }
+  var state = Search { best: nothing }
+  state.try_finishing(needs, Draft(needs))
+  loop {
+    cost_before = state.best.cost
+    state.sweep(needs)
+    if state.best.cost == cost_before { return state.best }
+  }
+}
+
+// Follows the best draft from the top, and branches off it at each need.
+fn Search.sweep(edit self, needs: Needs) {
+  var trunk = Draft(needs)
+  while not trunk.is_finished(needs) and @effort < effort_limit {
+    position = trunk.choices.size
+    for mic in options(needs, trunk) {
+      if @best.choices[position] == mic { continue }
+      var branch = copy trunk
+      if branch.assign(needs, mic) { @try_finishing(needs, branch) }
+    }
+
+    // Going without can only help if someone else is going without.
+    if @best.cost.missed_pins + @best.cost.missed_singers + @best.cost.missed_speakers > 0 {
+      var branch = copy trunk
+      branch.skip(needs)
+      @try_finishing(needs, branch)
+    }
+
+    is_assigned = @best.choices[position] is some(mic) and trunk.assign(needs, mic)
+    if not is_assigned { trunk.skip(needs) }
+  }
+}
+
+// A draft's cost only grows, so it's dropped as soon as it's no better than the best.
+fn Search.try_finishing(edit self, needs: Needs, start: Draft) {
+  for habit in Habit.all {
+    var draft = copy start
+    while not draft.is_finished(needs) and draft.cost < @best.cost {
+      serve(needs, edit draft, habit, @best.choices[draft.choices.size])
+      @effort += 1
+    }
+
+    if draft.cost < @best.cost { @best = draft }
+  }
+}
+
+// Deals with the next need, to which the best draft gave `best_choice`.
+fn serve(needs: Needs, edit draft: Draft, habit: Habit, best_choice: Mic?) {
+  need = needs.all[draft.choices.size]
+  is_worth_serving = need.appearance.pin is not none or match habit {
+    :as_before | :everyone => true
+    :as_best => best_choice is not none
+    :singers_only => need.appearance.role == :sings
+    :pins_only => false
+  }
+
+  if not is_worth_serving { return draft.skip(needs) }
+  candidates = options(needs, draft)
+  favorite = match habit {
+    :as_before => need.last_mic
+    :as_best => best_choice
+    else => none
+  }
+
+  if favorite is some(mic) and candidates.has(mic) and draft.assign(needs, mic) { return }
+  for mic in candidates {
+    if not would_rob(needs, draft, mic) and draft.assign(needs, mic) { return }
+  }
+
+  draft.skip(needs)
+}
+
+// The microphones that the next need could have, with the most promising first. Only a pin ever
+// puts a second one on someone.
+fn options(needs: Needs, draft: Draft) -> List<Mic> {
+  need = draft.next_need(needs)
+  if need.appearance.pin is some(pin) { return needs.night.mics.filter(mic => mic == pin) }
+  worn = needs.night.mics.filter(mic => draft.is_on(mic, need.seat))
+  if not worn.is_empty() { return worn }
+  free =
+    needs.night.mics.filter(mic => (draft.wearers[mic]?.done_at else 0) <= need.appearance.on.start)
+  free.sorted_by(mic => -slack(needs, draft, mic))
+}
+
+// How long the microphone can be spared for, where higher is longer. Taking the one that won't be
+// missed for longest is what keeps the handovers few. A pin counts as half a number sooner than an
+// ordinary need, since no other microphone will do for it.
+fn slack(needs: Needs, draft: Draft, mic: Mic) -> Int {
+  need = draft.next_need(needs)
+  unneeded = 2 * needs.night.numbers.size
+  var until: Int = unneeded
+  if needs.next_by_pin[need.number][mic] is some(position) {
+    // They'll need this very one later, so it's the best of all.
+    if needs.all[position].seat == need.seat { return unneeded + 3 }
+    until = 2 * needs.all[position].number - 1
+  }
+
+  wearer = draft.wearers[mic] else return until + if need.last_mic == mic { 2 } else { 1 }
+  position = needs.next_by_seat[need.number][wearer.seat] else return until
+  min(until, 2 * needs.all[position].number)
+}
+
+// Whether the microphone is on someone else who needs it just as much in the same number.
+fn would_rob(needs: Needs, draft: Draft, mic: Mic) -> Bool {
+  need = draft.next_need(needs)
+  wearer = draft.wearers[mic] else return false
+  if wearer.seat == need.seat or need.appearance.pin is not none { return false }
+  rival = needs.all[needs.next_by_seat[need.number][wearer.seat] else return false]
+  rival.number == need.number and Int(rival.appearance.role) <= Int(need.appearance.role)
+}
