@@ -2,7 +2,7 @@
 // trying every other choice for each need, finishing the plot each time to see what comes of it.
 // That's a search and not a guarantee, so a better plot may exist.
 import ./draft { Draft }
-import ./needs { Needs }
+import ./needs { Need, Needs }
 import ./night { Night }
 import ./plot { Handover, Plot }
 import ./show { Cell, Id, Mic }
@@ -40,40 +40,53 @@ pub fn plan(night: Night, last_mics: Map<Cell, Mic> = Map()) -> Steps {
 }
 
 // The best finished draft so far, and the work that has gone into finding it.
-type Search { best: Draft, effort: Int = 0 }
+type Search { best: Draft, is_for_pins: Bool = true, effort: Int = 0 }
 
+// The pins are settled first, by themselves. A draft only replaces one that costs more, so nobody
+// else is ever covered at the price of a pin.
 fn search(needs: Needs) -> Draft {
   var nothing = Draft(needs)
   while not nothing.is_finished(needs) { nothing.skip(needs) }
-  var state = Search { best: nothing }
-  state.try_finishing(needs, Draft(needs))
+  var pins = Search { best: nothing }
+  pins.run(needs)
+  var everyone = Search { best: pins.best, is_for_pins: false }
+  everyone.run(needs)
+  everyone.best
+}
+
+fn Search.run(edit self, needs: Needs) {
+  @try_finishing(needs, Draft(needs))
   loop {
-    cost_before = state.best.cost
-    state.sweep(needs)
-    if state.best.cost == cost_before { return state.best }
+    cost_before = copy @best.cost
+    @sweep(needs)
+    if @best.cost == cost_before { return }
   }
 }
+
+fn Search.ignores(self, need: Need) -> Bool { @is_for_pins and need.appearance.pin is none }
 
 // Follows the best draft from the top, and branches off it at each need.
 fn Search.sweep(edit self, needs: Needs) {
   var trunk = Draft(needs)
   while not trunk.is_finished(needs) and @effort < effort_limit {
-    position = trunk.choices.size
-    for mic in options(needs, trunk) {
-      if @best.choices[position] == mic { continue }
-      var branch = copy trunk
-      if branch.assign(needs, mic) { @try_finishing(needs, branch) }
-    }
-
-    // Going without can only help if someone else is going without.
-    if @best.cost.missed_pins + @best.cost.missed_singers + @best.cost.missed_speakers > 0 {
-      var branch = copy trunk
-      branch.skip(needs)
-      @try_finishing(needs, branch)
-    }
-
-    is_assigned = @best.choices[position] is some(mic) and trunk.assign(needs, mic)
+    if not @ignores(trunk.next_need(needs)) { @try_other_choices(needs, trunk) }
+    is_assigned = @best.choices[trunk.choices.size] is some(mic) and trunk.assign(needs, mic)
     if not is_assigned { trunk.skip(needs) }
+  }
+}
+
+fn Search.try_other_choices(edit self, needs: Needs, trunk: Draft) {
+  for mic in options(needs, trunk) {
+    if @best.choices[trunk.choices.size] == mic { continue }
+    var branch = copy trunk
+    if branch.assign(needs, mic) { @try_finishing(needs, branch) }
+  }
+
+  // Going without can only help if someone else is going without.
+  if @best.cost.missed_pins + @best.cost.missed_singers + @best.cost.missed_speakers > 0 {
+    var branch = copy trunk
+    branch.skip(needs)
+    @try_finishing(needs, branch)
   }
 }
 
@@ -82,8 +95,12 @@ fn Search.try_finishing(edit self, needs: Needs, start: Draft) {
   for habit in Habit.all {
     var draft = copy start
     while not draft.is_finished(needs) and draft.cost < @best.cost {
-      serve(needs, edit draft, habit, @best.choices[draft.choices.size])
-      @effort += 1
+      if @ignores(draft.next_need(needs)) {
+        draft.skip(needs)
+      } else {
+        serve(needs, edit draft, habit, @best.choices[draft.choices.size])
+        @effort += 1
+      }
     }
 
     if draft.cost < @best.cost { @best = draft }

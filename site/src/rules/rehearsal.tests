@@ -1,0 +1,112 @@
+// Checks the planner against slow models that share no code with it, or with Night.
+import ./helpers { Few, Recipe }
+import ./night { Night }
+import ./planner
+import ./plot { Plot }
+import ./sample
+import ./show { Id, Part, Show, Wing, max_numbers }
+
+fn plot_of(show: Show) -> Plot {
+  night = Night.of(show)
+  planner.follow(night, planner.plan(night))
+}
+
+// Who is on stage in each second of the show, straight from the grid.
+fn stage_by_second(show: Show) -> List<List<Id>> {
+  var seconds = List<List<Id>>()
+  for number in show.numbers {
+    on = show.cast.filter(it => number.parts.has(it.id)).map(it => it.understudy else it.id)
+    seconds.grow_by(number.running_time, on)
+    seconds.grow_by(number.pause, [])
+  }
+
+  seconds
+}
+
+// Plays the show a second at a time, moving each microphone only as the handovers say.
+fn rehearse(show: Show, plot: Plot) {
+  var wearers = Map.of(plot.stints.filter(it => it.worn.start == 0), it => (it.mic, it.performer))
+  for second, on_stage in stage_by_second(show) {
+    for it in plot.handovers.filter(it => it.during.end == second) { wearers[it.mic] = it.receiver }
+    for it in plot.handovers.filter(it => it.during.start == second) {
+      expect wearers.swap_remove(it.mic) == it.giver
+    }
+
+    under_way = plot.handovers.filter(it => it.during.start <= second < it.during.end)
+    busy = under_way.flat_map(it => [it.giver, it.receiver, it.dresser.id])
+    expect Set.of(busy).size == busy.size
+    expect busy.all(id => not on_stage.has(id))
+
+    uncovered = plot.uncovered()
+    for it in plot.night.appearances.filter(it => it.on.start <= second < it.on.end) {
+      expect on_stage.has(it.performer)
+      if plot.mic_for(it) is some(mic) {
+        expect wearers.get(mic) == it.performer
+        expect mic <= show.mic_count and not show.dead_mics.has(mic)
+      } else {
+        expect it.role == :dances or uncovered.has(it)
+      }
+    }
+  }
+}
+
+test "the sample revue can be played through" {
+  show = sample.revue()
+  rehearse(show, plot_of(show))
+}
+
+test "any show's plot can be played through" (recipe: Recipe) {
+  show = recipe.show()
+  rehearse(show, plot_of(show))
+}
+
+// The fewest handovers there can be if time is no object. It tries every set of wearers for every
+// number, with a bit for each of the six performers.
+fn fewest_handovers(mic_count: Int, singers: [u8]) -> Int {
+  sets = List.filled_by(64, n => u8(n)).filter(set => set.count_ones() == mic_count)
+  var costs = sets.map(_ => 0)
+  for needed in singers {
+    costs = sets.map(set => {
+      if (set & needed) != needed { return 1000 }
+      options = List.filled_by(sets.size, i => costs[i] + Int((set & ~sets[i]).count_ones()))
+      options.min() else 1000
+    })
+  }
+
+  costs.min() else 1000
+}
+
+test "with time to spare, all are covered with the fewest handovers" (
+  mic_count: Few,
+  drawn: List<u8>,
+) {
+  var singers = drawn.map(set => set & 63).filter(set => set.count_ones() <= mic_count)
+  singers.truncate(max_numbers)
+  var show = Show { title: "Roomy", mic_count }
+  for name in ["A", "B", "C", "D", "E", "F"] { show.add_performer(name) }
+  show.add_dresser("Lou", :left)
+  for place, set in singers {
+    show.add_number("Number", 100, 3600)
+    for seat in 0..6 {
+      exit: Wing = if seat % 2 == 0 { :left } else { :right }
+      if (set >> seat) & 1 == 1 {
+        show.numbers[place].parts[seat + 1] = Part { role: :sings, exit }
+      }
+    }
+  }
+
+  plot = plot_of(show)
+  expect plot.uncovered().is_empty()
+  expect plot.handovers.size == fewest_handovers(mic_count, singers)
+}
+
+test "nobody without a pin is ever the reason that a pin is missed" (recipe: Recipe) {
+  night = Night.of(recipe.show())
+  var pins_alone = copy night
+  for edit it in pins_alone.appearances {
+    if it.pin is none { it.role = :dances }
+  }
+
+  missed_alone = planner.follow(pins_alone, planner.plan(pins_alone)).uncovered().size
+  expect plot_of(recipe.show()).uncovered().count(it => it.pin is not none) <= missed_alone
+}
