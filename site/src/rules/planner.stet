@@ -19,6 +19,14 @@ type Habit = as_before | as_best | everyone | singers_only | pins_only
 pub data Steps { presets: List<Preset> = [], handovers: List<Handover> = [] }
 pub data Preset { mic: Mic, performer: Id }
 
+pub fn Steps.of(plot: Plot) -> Steps {
+  from_the_top = plot.stints.filter(it => it.worn.start == 0)
+  Steps {
+    presets: from_the_top.map(it => Preset { mic: it.mic, performer: it.performer }),
+    handovers: plot.handovers,
+  }
+}
+
 // Takes each step that's allowed, and leaves out the rest.
 pub fn follow(night: Night, steps: Steps) -> Plot {
   claim result.night == night

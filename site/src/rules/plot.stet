@@ -105,7 +105,8 @@ pub fn Plot.new(take night: Night) -> Plot {
   Plot { night, stints: [], handovers: [] }
 }
 
-// Puts a microphone on someone before the show. Returns false if it's dead or already in use.
+// Puts a microphone on someone before the show. Returns false if it's dead or already in use, or
+// if they aren't on tonight.
 pub fn Plot.preset(edit self, mic: Mic, performer: Id) -> Bool {
   claim identical(@night, old @night)
   claim result or identical(self, old self)
@@ -114,6 +115,7 @@ pub fn Plot.preset(edit self, mic: Mic, performer: Id) -> Bool {
     return false
   }
 
+  if @night.wing_of(performer, 0) is none { return false }
   @stints.push(Stint { mic, performer, worn: Span { start: 0, end: @night.end() } })
   true
 }

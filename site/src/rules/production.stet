@@ -1,0 +1,105 @@
+// A show together with the plot that was made for it. This is what's saved, so the plot that the
+// crew has learned is the one that comes back after a reload or an Undo.
+import json { Json }
+import ./night { Appearance, Night }
+import ./planner { Steps }
+import ./plot { Plot }
+import ./show { Cell, Mic, Show }
+
+pub data Production { show: Show, steps: Steps }
+pub Production is Json { is_saved = true }
+
+// How a plot falls short. Less is better, and each field matters more than all of those after it.
+pub data Tally { missed_pins: Int, missed_singers: Int, missed_speakers: Int, handovers: Int }
+pub Tally is Ordered
+
+pub fn Tally.of(plot: Plot) -> Tally {
+  uncovered = plot.uncovered()
+  Tally {
+    missed_pins: uncovered.count(it => it.pin is not none),
+    missed_singers: uncovered.count(it => it.role == :sings),
+    missed_speakers: uncovered.count(it => it.role == :speaks),
+    handovers: plot.handovers.size,
+  }
+}
+
+pub fn Production.of(show: Show) -> Production {
+  Production { show, steps: planner.plan(Night.of(show)) }
+}
+
+pub fn Production.plot(self) -> Plot {
+  claim result.night == Night.of(@show)
+
+  planner.follow(Night.of(@show), @steps)
+}
+
+// Plans for a changed show. The old steps are kept if they're still better than what the search
+// finds.
+pub fn Production.revised(self, show: Show) -> Production {
+  // Planning never changes what the technician typed, so it can't move or remove a pin.
+  claim identical(result.show, show)
+
+  before = @plot()
+  night = Night.of(show)
+  if night == before.night { return Production { show, steps: @steps } }
+  fresh = planner.plan(night, mics_by_part(before))
+  kept = planner.follow(night, @steps)
+  if Tally.of(kept) < Tally.of(planner.follow(night, fresh)) {
+    return Production { show, steps: Steps.of(kept) }
+  }
+
+  Production { show, steps: fresh }
+}
+
+fn mics_by_part(plot: Plot) -> Map<Cell, Mic> {
+  var mics = Map<Cell, Mic>()
+  for appearance in plot.night.appearances {
+    if plot.mic_for(appearance) is some(mic) { mics[appearance.cell] = mic }
+  }
+
+  mics
+}
+
+// Pins a microphone to these appearances. It's none if the planner can't get it to all of them
+// while still meeting every pin that it meets now.
+pub fn Production.pinned(self, appearances: [Appearance], mic: Mic) -> Production? {
+  before = @plot()
+  var show = copy @show
+  for appearance in appearances { set_pin(edit show, appearance, mic) }
+  is_there_already = appearances.all(it => before.mic_for(it) == mic)
+  after = if is_there_already { Production { show, steps: @steps } } else { @revised(show) }
+
+  missed_before = before.uncovered()
+  for missed in after.plot().uncovered() {
+    if missed.pin is none { continue }
+    if appearances.any(it => it.cell == missed.cell) or not missed_before.has(missed) {
+      return none
+    }
+  }
+
+  after
+}
+
+// An understudy with two parts in a number may have their pin from either, so that's the one to
+// change.
+pub fn set_pin(edit show: Show, appearance: Appearance, pin: Mic?) {
+  number = appearance.cell.number
+  owners = [appearance.performer]
+    + show.cast.filter(it => it.understudy == appearance.performer).map(it => it.id)
+  owner = owners.first_where(performer => show.part(Cell { number, performer })?.pin is not none)
+  cell = Cell { number, performer: owner else appearance.cell.performer }
+  if edit show.part(cell) is some(part) { part.pin = pin }
+}
+
+// Reads what was saved, in the browser or in a file. Its steps aren't trusted, since `plot` checks
+// them.
+pub fn Production.read(text: Str) -> Production? {
+  production = try json.try_decode<Production>(text)
+  if not production.show.is_well_formed() { return none }
+  curtain = Night.of(production.show).end()
+  if production.steps.handovers.any(it => not 0 <= it.during.start <= it.during.end <= curtain) {
+    return none
+  }
+
+  production
+}

@@ -1,0 +1,72 @@
+import ./helpers { Recipe, ana, bo, quartet }
+import ./sample
+
+fn first_appearance(production: Production, performer: Int) -> Appearance {
+  production.plot().night.appearances.first_where(it => it.performer == performer)
+    else panic("they're on")
+}
+
+test "an understudy from outside the cast gets the very same plot" {
+  sick = each(0..14)
+  before = Production.of(sample.revue())
+  var show = copy before.show
+  understudy = show.add_performer("Quinn")
+  show.send_on(show.cast[sick].id, understudy)
+  after = before.revised(show)
+  expect mics_by_part(after.plot()) == mics_by_part(before.plot())
+  expect after.steps.handovers.map(it => it.during) == before.steps.handovers.map(it => it.during)
+}
+
+test "an edit that costs nothing leaves everyone on the microphone that they had" {
+  before = Production.of(sample.revue())
+  var show = copy before.show
+  show.numbers[3].running_time += 5
+  expect mics_by_part(before.revised(show).plot()) == mics_by_part(before.plot())
+}
+
+test "a handover that no longer fits is dropped" {
+  before = Production.of(quartet(1, [(100, 60, "S< -"), (100, 0, "- S<")]))
+  after = before.revised(Show { ..before.show, fitting_time: 61 })
+  expect Tally.of(before.plot()).handovers == 1
+  expect Tally.of(after.plot())
+    == Tally { missed_pins: 0, missed_singers: 1, missed_speakers: 0, handovers: 0 }
+}
+
+test "pinning the microphone that someone has changes nothing else" (recipe: Recipe) {
+  production = Production.of(recipe.show())
+  plot = production.plot()
+  for appearance in plot.night.appearances {
+    mic = plot.mic_for(appearance) else continue
+    expect production.pinned([appearance], mic)?.steps == production.steps
+  }
+}
+
+test "a new pin may take a microphone from a singer, but not from another pin" {
+  free = Production.of(quartet(1, [(100, 0, "S< -"), (100, 0, "- S<")]))
+  after = free.pinned([first_appearance(free, bo)], 1) else panic("nothing else is pinned")
+  expect after.plot().uncovered().map(it => it.performer) == [ana]
+  expect after.pinned([first_appearance(after, ana)], 1) is none
+
+  together = Production.of(quartet(2, [(100, 0, "T<1 S<")]))
+  expect together.pinned([first_appearance(together, bo)], 1) is none
+}
+
+test "unpinning an understudy clears the pin that's in force" {
+  var show = quartet(2, [(100, 0, "S< D<2")])
+  show.send_on(ana, bo)
+  set_pin(edit show, Night.of(show).appearances[0], none)
+  expect Night.of(show).appearances[0].pin is none
+}
+
+test "a production reads back as it was saved" (recipe: Recipe) {
+  production = Production.of(recipe.show())
+  expect Production.read(json.encode(production)) == production
+}
+
+test "a saved handover that has been tampered with isn't followed" {
+  var production = Production.of(quartet(1, [(100, 60, "S< -"), (100, 0, "- S<")]))
+  production.steps.handovers[0].during.start = 90
+  expect Production.read(json.encode(production))?.plot().uncovered().size == 1
+  production.steps.handovers[0].during.start = -9_000_000_000_000_000
+  expect Production.read(json.encode(production)) is none
+}
