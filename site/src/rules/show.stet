@@ -70,6 +70,10 @@ pub fn Show.part(self, cell: Cell) -> edit Part? {
   (try @number(cell.number)).parts.get(cell.performer)
 }
 
+pub fn Show.name_of(self, performer: Id) -> Text { @performer(performer)?.name else "Someone" }
+
+pub fn Show.title_of(self, number: Id) -> Text { @number(number)?.title else "A number" }
+
 pub fn Show.working_mics(self) -> List<Mic> {
   claim every mic: Mic {
     result.has(mic) == (mic <= @mic_count and not @dead_mics.has(mic))

@@ -1,0 +1,28 @@
+// What the page tests share.
+import json
+import test_tabs { BrowserTab, css, open_blank_tab }
+import ./rules/production { Production }
+import ./rules/show { Show }
+
+with test_tabs
+
+// Opens the page with this show already saved in the browser.
+pub fn open_show(show: Show) -> BrowserTab {
+  tab = open_blank_tab()
+  tab.visit("/")
+  tab.store(:local, "production", json.encode(Production.of(show)))
+  tab.reload()
+  tab
+}
+
+pub fn cell(performer: Str, number: Str) -> Text {
+  css("td[aria-label^=\"{performer} in {number}:\"]")
+}
+
+// What a cell of the grid says about its performer, such as "sings on mic 1, leaves stage left".
+pub fn doing(tab: BrowserTab, performer: Str, number: Str) -> Text {
+  label = tab.attribute(cell(performer, number), "aria-label") else panic("every cell has a label")
+  label.cut_text(": ").1 else panic("every label has a colon")
+}
+
+pub fn summary(tab: BrowserTab) -> List<Text> { tab.texts(css(".summary li")) }

@@ -1,0 +1,117 @@
+.scroller {
+  overflow: auto;
+  isolation: isolate;
+  border: 1px solid var(--border);
+  border-radius: var(--radius);
+  background: var(--card);
+}
+
+/* The lines rely on every row and every column being the same size. */
+.sheet {
+  --name-width: 7.5rem;
+  --row-height: 2.25rem;
+  position: relative;
+  min-width: calc(var(--name-width) + var(--columns) * 4.25rem);
+  max-width: calc(var(--name-width) + var(--columns) * 11rem);
+}
+
+.lines {
+  position: absolute;
+  inset: auto 0 0 var(--name-width);
+  width: calc(100% - var(--name-width));
+  height: calc(var(--rows) * var(--row-height));
+  pointer-events: none;
+}
+
+.lines path {
+  fill: none;
+  stroke: var(--tape);
+  stroke-width: 2.5;
+  opacity: 0.55;
+  vector-effect: non-scaling-stroke;
+  transition: opacity 0.15s;
+}
+
+table { width: 100%; margin: 0; border: 0; border-collapse: separate; border-spacing: 0; table-layout: fixed }
+th, td { box-sizing: border-box; padding: 0; border: 0; text-align: center; vertical-align: middle }
+tbody th, td { height: var(--row-height) }
+tbody tr { background: none }
+td:nth-child(even), thead th:nth-child(even) { background: color-mix(in oklab, var(--foreground) 3.5%, transparent) }
+
+thead th {
+  padding: 0.5rem 0.125rem;
+  border-bottom: 1px solid var(--border);
+  color: var(--foreground);
+  font-size: 0.72rem;
+  line-height: 1.2;
+  vertical-align: top;
+  white-space: normal;
+}
+
+thead small { display: block; margin-bottom: 0.2rem; color: var(--muted-foreground); font-size: 0.68rem; font-weight: 400 }
+.title { display: -webkit-box; overflow: hidden; overflow-wrap: anywhere; -webkit-box-orient: vertical; -webkit-line-clamp: 3 }
+thead th.is-short { color: var(--trouble); box-shadow: inset 0 -3px var(--trouble) }
+
+th.name {
+  position: sticky;
+  left: 0;
+  z-index: 2;
+  width: var(--name-width);
+  padding: 0 0.25rem 0 0.75rem;
+  overflow: hidden;
+  background: var(--card);
+  box-shadow: 1px 0 var(--border);
+  color: var(--foreground);
+  font-size: 0.85rem;
+  font-weight: 600;
+  line-height: 1.1;
+  text-align: left;
+  text-overflow: ellipsis;
+  white-space: nowrap;
+}
+
+thead th.name { padding-bottom: 0.5rem; color: var(--muted-foreground); font-size: 0.72rem; vertical-align: bottom }
+
+.pill {
+  position: relative;
+  display: inline-flex;
+  align-items: center;
+  justify-content: center;
+  gap: 0.15rem;
+  box-sizing: border-box;
+  min-width: 1.6rem;
+  height: 1.5rem;
+  padding: 0 0.3rem;
+  border: 2px solid transparent;
+  border-radius: 1rem;
+  background: var(--muted);
+  color: var(--muted-foreground);
+  font-size: 0.8rem;
+  font-weight: 700;
+  vertical-align: middle;
+}
+
+.pill :global(svg) { width: 0.78rem; height: 0.78rem; stroke-width: 2.5 }
+.pill.is-live { border-color: var(--tape); background: var(--card); color: var(--tape) }
+.pill.is-live.role-sings { background: var(--tape); color: var(--on-tape) }
+.pill.is-uncovered { border: 2px dashed var(--trouble); background: var(--trouble-wash); color: var(--trouble) }
+
+/* The arrowhead points to the wing that they leave by. */
+.pill::after { content: ""; position: absolute; border: 4px solid transparent }
+.pill.exit-left::after { right: calc(100% + 3px); border-right: 5px solid var(--foreground) }
+.pill.exit-right::after { left: calc(100% + 3px); border-left: 5px solid var(--foreground) }
+
+.pin {
+  position: absolute;
+  top: -0.5rem;
+  right: -0.5rem;
+  display: grid;
+  place-items: center;
+  width: 0.95rem;
+  height: 0.95rem;
+  border-radius: 50%;
+  background: var(--foreground);
+  color: var(--card);
+}
+
+.pin :global(svg) { width: 0.62rem; height: 0.62rem; fill: currentColor }

@@ -1,0 +1,95 @@
+// The grid of performers and numbers, with each microphone's path drawn through it.
+import icons { Icon }
+import ../desk
+import ../rules/chart
+import ../rules/clock
+import ../rules/night { Appearance }
+import ../rules/show { Cell, Mic, Number, Performer }
+import ./marks { RoleIcon, tape_of }
+
+pub view Grid() {
+  <div class="scroller">
+    <div class="sheet" style.--columns={desk.show.numbers.size} style.--rows={desk.show.cast.size}>
+      <Lines/>
+      <table role="grid" aria-label="Who does what in each number">
+        <thead>
+          <tr>
+            <th scope="col" class="name">"Performer"</th>
+            for place, number in desk.show.numbers {
+              <NumberHeading place={place} number={number}/>
+            }
+          </tr>
+        </thead>
+        <tbody>
+          for performer in desk.show.cast {
+            <tr>
+              <th scope="row" class="name">{performer.name}</th>
+              for number in desk.show.numbers { <GridCell number={number} performer={performer}/> }
+            </tr>
+          }
+        </tbody>
+      </table>
+    </div>
+  </div>
+}
+
+view Lines() {
+  live width = desk.show.numbers.size * chart.cell_size
+  live height = desk.show.cast.size * chart.cell_size
+
+  <svg class="lines" viewBox="0 0 {@width} {@height}" preserveAspectRatio="none" aria-hidden="true">
+    for line in chart.lines(desk.show, desk.plot) {
+      <path class="tape-{tape_of(line.mic)}" d={line.path}/>
+    }
+  </svg>
+}
+
+view NumberHeading(place: Size, number: Number) {
+  live is_short = desk.uncovered.any(it => it.cell.number == number.id)
+
+  <th scope="col" class.is-short={@is_short}>
+    <small>"{place + 1} · {clock.write(number.running_time)}"</small>
+    <span class="title">{number.title}</span>
+  </th>
+}
+
+view GridCell(number: Number, performer: Performer) {
+  live cell = Cell { number: number.id, performer: performer.id }
+  live appearance = desk.plot.night.appearance(number.id, performer.id)
+  live mic = if @appearance is some(it) and it.needs_mic() { desk.plot.mic_for(it) } else { none }
+
+  <td
+    role="gridcell"
+    id="cell-{number.id}-{performer.id}"
+    aria-label={describe(@cell, @appearance, @mic)}
+  >
+    if @appearance is some(appearance) { <Pill appearance={appearance} mic={@mic}/> }
+  </td>
+}
+
+fn describe(cell: Cell, appearance: Appearance?, mic: Mic?) -> Text {
+  place = "{desk.show.name_of(cell.performer)} in {desk.show.title_of(cell.number)}"
+  it = appearance else return "{place}: off"
+  sound = if mic is some(worn) {
+    " on mic {worn}"
+  } else if it.needs_mic() {
+    " uncovered"
+  } else {
+    ""
+  }
+
+  pin = if it.pin is some(pinned) { ", pinned to mic {pinned}" } else { "" }
+  "{place}: {it.role.name}{sound}{pin}, leaves {it.exit.place}"
+}
+
+view Pill(appearance: Appearance, mic: Mic?) {
+  <span
+    class="pill role-{appearance.role.name} exit-{appearance.exit.name} tape-{tape_of(mic else 1)}"
+    class.is-live={mic is not none}
+    class.is-uncovered={appearance.needs_mic() and mic is none}
+  >
+    <RoleIcon role={appearance.role}/>
+    if mic is some(worn) { "{worn}" } else if appearance.needs_mic() { "!" }
+    if appearance.pin is not none { <span class="pin"><Icon name={icons.pin}/></span> }
+  </span>
+}

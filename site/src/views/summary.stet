@@ -1,0 +1,36 @@
+// The figures that say, at a glance, whether tonight will work.
+import icons { Icon }
+import ../desk
+import ../rules/clock
+
+pub view Summary() {
+  live singers = desk.uncovered.count(it => it.role == :sings)
+  live others = desk.uncovered.size - @singers
+  live handovers = desk.plot.handovers
+
+  <ul class="summary">
+    <li class="verdict" class.is-trouble={not desk.uncovered.is_empty()} role="status">
+      if desk.uncovered.is_empty() {
+        <Icon name={icons.circle_check}/>
+        "Every voice has a mic"
+      } else {
+        <Icon name={icons.mic_off}/>
+        {shortfall(@singers, @others)}
+      }
+    </li>
+    <li>{@handovers.size.with_noun("handover", "handovers")}</li>
+    <li>"{@handovers.count(it => it.from != it.to)} across the stage"</li>
+    <li>{desk.plot.night.mics.size.with_noun("working mic", "working mics")}</li>
+    <li>"Runs {clock.write(desk.plot.night.end())}"</li>
+  </ul>
+}
+
+fn shortfall(singers: Int, others: Int) -> Text {
+  sung = singers.with_noun("sung part", "sung parts")
+  if others == 0 { return "{sung} uncovered" }
+  if singers == 0 {
+    return "{others.with_noun("part", "parts")} uncovered, none sung"
+  }
+
+  "{sung} and {others.with_noun("other", "others")} uncovered"
+}
