@@ -64,3 +64,21 @@
 .masthead h1 { margin: 0; overflow: hidden; font-size: 1.4rem; line-height: 1.2; text-overflow: ellipsis; white-space: nowrap }
 
 .page > main { display: grid; grid-template-columns: minmax(0, 1fr); gap: 0.8rem; padding: 0.7rem max(1rem, 50vw - 45rem) 2rem }
+
+.masthead .tools { display: flex; align-items: center; gap: 0.25rem }
+.masthead .tools > .ghost { color: #fff }
+.masthead .tools > .ghost:hover { background: #fff2 }
+
+.panel {
+  display: grid;
+  gap: 0.7rem;
+  align-content: start;
+  box-sizing: border-box;
+  padding: 0.85rem;
+  border: 1px solid var(--border);
+  border-radius: var(--radius);
+  background: var(--card);
+}
+
+.panel h2 { margin: 0; font-size: 1.1rem }
+.panel p { margin: 0 }

@@ -1,17 +1,63 @@
 import icons { Icon }
+import widgets/shortcuts { Command }
+import widgets/toasts
+import widgets/tooltips
 import ./desk
-import ./views/grid { Grid }
+import ./views/plot_screen { PlotScreen }
 import ./views/summary { Summary }
 
+type Step = back | forward
+
+const history_keys: List<Command<Step>> = [
+  Command { id: :back, label: "Undo", keys: "mod+z" },
+  Command { id: :forward, label: "Redo", keys: "mod+shift+z" },
+]
+
 view Page() {
-  <div class="page">
-    <header class="masthead">
-      <span class="emblem"><Icon name={icons.mic_vocal}/></span>
-      <hgroup><p>"Stage Microphone Plot"</p><h1>{desk.show.title}</h1></hgroup>
-    </header>
+  var listener = shortcuts.Listener()
+
+  fn press(event: KeyEvent) {
+    step = @listener.press(event, history_keys) else return
+    match step {
+      :back => desk.step_back()
+      :forward => desk.step_forward()
+    }
+  }
+
+  <div class="page" on.keydown={press(event)}>
+    <Masthead/>
     <main>
       <Summary/>
-      <Grid/>
+      <PlotScreen/>
     </main>
+    <toasts.ToastList/>
+    <tooltips.Tooltips/>
   </div>
+}
+
+view Masthead() {
+  <header class="masthead">
+    <span class="emblem"><Icon name={icons.mic_vocal}/></span>
+    <hgroup><p>"Stage Microphone Plot"</p><h1>{desk.show.title}</h1></hgroup>
+    <div class="tools">
+      <button
+        class="ghost icon"
+        aria-label="Undo"
+        data-tip="Undo"
+        disabled={not desk.can_undo}
+        on.click={desk.step_back()}
+      >
+        <Icon name={icons.undo_2}/>
+      </button>
+      <button
+        class="ghost icon"
+        aria-label="Redo"
+        data-tip="Redo"
+        disabled={not desk.can_redo}
+        on.click={desk.step_forward()}
+      >
+        <Icon name={icons.redo_2}/>
+      </button>
+    </div>
+  </header>
 }

@@ -1,11 +1,54 @@
-// The production that's open, which is saved in the browser, and all that follows from it.
+// The production that's open, which is saved in the browser, and all that follows from it. Other
+// files change it only through the functions here, so every change is replanned and can be undone.
 import storage
+import extra/undo
+import ./rules/night { Appearance }
 import ./rules/production { Production }
 import ./rules/sample
+import ./rules/show { Mic, Show }
 
-live store = storage.slot("production", Production.of(sample.revue()), from_text: Production.read)
+var history = undo.History<Production>.new(max_steps: 200)
+
+// Undo would erase another tab's work, so its history ends when one saves.
+live store = storage.slot(
+  "production",
+  Production.of(sample.revue()),
+  from_text: Production.read,
+  on.outside_change: @history.clear(),
+)
 
 pub live production = @store.value
 pub live show = @production.show
 pub live plot = @production.plot()
 pub live uncovered = @plot.uncovered()
+pub live can_undo = @history.can_undo()
+pub live can_redo = @history.can_redo()
+
+pub fn replace_with(next: Production) {
+  if next == @production { return }
+  @history.record(@production)
+  @store.set(next)
+}
+
+pub fn change(make_change: fn(edit Show)) {
+  @store.read_again()
+  var changed = copy @show
+  make_change(edit changed)
+  replace_with(@production.revised(changed))
+}
+
+// Returns false, and changes nothing, if the pin can't be met.
+pub fn pin(appearances: [Appearance], mic: Mic) -> Bool {
+  replace_with(@production.pinned(appearances, mic) else return false)
+  true
+}
+
+pub fn step_back() {
+  var restored = copy @production
+  if @history.undo(edit restored) { @store.set(restored) }
+}
+
+pub fn step_forward() {
+  var restored = copy @production
+  if @history.redo(edit restored) { @store.set(restored) }
+}

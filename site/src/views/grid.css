@@ -115,3 +115,16 @@ thead th.name { padding-bottom: 0.5rem; color: var(--muted-foreground); font-siz
 }
 
 .pin :global(svg) { width: 0.62rem; height: 0.62rem; fill: currentColor }
+
+td { cursor: pointer; scroll-margin: 1rem 1rem 1rem var(--name-width) }
+td:hover { background: color-mix(in oklab, var(--primary) 12%, transparent) }
+td[aria-selected="true"] { border-radius: 0.4rem; outline: 2px solid var(--muted-foreground); outline-offset: -2px }
+td:focus { outline: 2px solid var(--primary-text); outline-offset: -2px }
+
+/* The selected part's microphone stands out from the others. */
+.lines:has(.is-followed) path { opacity: 0.2 }
+.lines:has(.is-followed) path.is-followed { opacity: 1; stroke-width: 4 }
+
+@media (max-width: 40rem) {
+  .sheet { --name-width: 5.5rem }
+}

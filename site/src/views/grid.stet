@@ -1,17 +1,26 @@
 // The grid of performers and numbers, with each microphone's path drawn through it.
 import icons { Icon }
+import widgets/shortcuts
+import ../cursor
 import ../desk
 import ../rules/chart
 import ../rules/clock
 import ../rules/night { Appearance }
 import ../rules/show { Cell, Mic, Number, Performer }
+import ./grid_keys { grid_keys, perform }
 import ./marks { RoleIcon, tape_of }
 
 pub view Grid() {
+  var listener = shortcuts.Listener()
+
   <div class="scroller">
     <div class="sheet" style.--columns={desk.show.numbers.size} style.--rows={desk.show.cast.size}>
       <Lines/>
-      <table role="grid" aria-label="Who does what in each number">
+      <table
+        role="grid"
+        aria-label="Who does what in each number"
+        on.keydown={if @listener.press(event, grid_keys) is some(wanted) { perform(wanted) }}
+      >
         <thead>
           <tr>
             <th scope="col" class="name">"Performer"</th>
@@ -39,7 +48,11 @@ view Lines() {
 
   <svg class="lines" viewBox="0 0 {@width} {@height}" preserveAspectRatio="none" aria-hidden="true">
     for line in chart.lines(desk.show, desk.plot) {
-      <path class="tape-{tape_of(line.mic)}" d={line.path}/>
+      <path
+        class="tape-{tape_of(line.mic)}"
+        class.is-followed={cursor.mic == line.mic}
+        d={line.path}
+      />
     }
   </svg>
 }
@@ -57,11 +70,18 @@ view GridCell(number: Number, performer: Performer) {
   live cell = Cell { number: number.id, performer: performer.id }
   live appearance = desk.plot.night.appearance(number.id, performer.id)
   live mic = if @appearance is some(it) and it.needs_mic() { desk.plot.mic_for(it) } else { none }
+  live is_first =
+    desk.show.numbers.first()?.id == number.id and desk.show.cast.first()?.id == performer.id
+  live is_tab_stop = if cursor.cell is some(selected) { selected == @cell } else { @is_first }
 
   <td
     role="gridcell"
     id="cell-{number.id}-{performer.id}"
     aria-label={describe(@cell, @appearance, @mic)}
+    aria-selected={cursor.cell == @cell}
+    tabindex={if @is_tab_stop { 0 } else { -1 }}
+    on.focus={cursor.select(@cell)}
+    on.click={cursor.select(@cell)}
   >
     if @appearance is some(appearance) { <Pill appearance={appearance} mic={@mic}/> }
   </td>

@@ -1,0 +1,83 @@
+import test_tabs { css, open_tab }
+import ./driver { cell, doing, open_show, summary }
+import ./rules/helpers { quartet }
+
+with test_tabs
+
+test "parts are typed into the grid, and the plot follows" {
+  tab = open_show(quartet(1, [(100, 60, "-"), (100, 0, "-")]))
+  tab.click(cell("Ana", "Number 1"))
+  for key in ["up", "left", "s", "right", "down", "t", "down", "d", "r"] { tab.press(key) }
+  expect doing(tab, "Ana", "Number 1") == "sings on mic 1, leaves stage left"
+  expect doing(tab, "Bo", "Number 2") == "speaks on mic 1, leaves stage left"
+  expect doing(tab, "Cy", "Number 2") == "dances, leaves stage right"
+
+  // There's time to fit the microphone, but not to carry it across as well.
+  for key in ["delete", "up", "r"] { tab.press(key) }
+  expect doing(tab, "Cy", "Number 2") == "off"
+  expect summary(tab)[..2] == ["1 part uncovered, none sung", "0 handovers"]
+}
+
+test "a part is set with the buttons" {
+  tab = open_show(quartet(1, [(100, 0, "-")]))
+  tab.click(cell("Bo", "Number 1"))
+  tab.click("Speaks")
+  tab.click("Leaves right")
+  expect doing(tab, "Bo", "Number 1") == "speaks on mic 1, leaves stage right"
+  expect tab.texts(css(".inspector [aria-pressed=true]")) == ["Speaks", "Leaves right"]
+  tab.click("Off")
+  expect doing(tab, "Bo", "Number 1") == "off"
+}
+
+test "a pin moves others out of its way, and one that clashes with it is refused" {
+  tab = open_show(quartet(2, [(100, 0, "S< S<")]))
+  tab.click(cell("Bo", "Number 1"))
+  tab.type("Microphone", "Pinned to mic 1")
+  expect doing(tab, "Ana", "Number 1") == "sings on mic 2, leaves stage left"
+
+  tab.click(cell("Ana", "Number 1"))
+  tab.type("Microphone", "Pinned to mic 1")
+  expect tab.has_text(css(".toast"), "Mic 1 wasn't pinned.")
+  expect tab.value("Microphone") == ""
+  expect doing(tab, "Bo", "Number 1") == "sings on mic 1, pinned to mic 1, leaves stage left"
+
+  tab.click(cell("Bo", "Number 1"))
+  tab.type("Microphone", "Planner's choice")
+  expect doing(tab, "Bo", "Number 1") == "sings on mic 1, leaves stage left"
+}
+
+test "P pins the microphone that's there, and it can then be pinned all night" {
+  tab = open_show(quartet(2, [(100, 0, "S< S<"), (100, 0, "- D<"), (100, 0, "- T<")]))
+  tab.click(cell("Bo", "Number 1"))
+  tab.press("p")
+  expect tab.count(css("td .pin")) == 1
+  tab.click("Pin it all night")
+  expect doing(tab, "Bo", "Number 2") == "dances, leaves stage left"
+  expect doing(tab, "Bo", "Number 3") == "speaks on mic 2, pinned to mic 2, leaves stage left"
+  tab.click("Unpin")
+  expect doing(tab, "Bo", "Number 1") == "sings on mic 2, leaves stage left"
+}
+
+test "an edit can be undone and redone, and outlasts a reload" {
+  tab = open_show(quartet(1, [(100, 0, "D<")]))
+  tab.click(cell("Ana", "Number 1"))
+  tab.press("d")
+  expect tab.is_disabled("Undo")
+  tab.press("s")
+  tab.press("ctrl+z")
+  expect doing(tab, "Ana", "Number 1") == "dances, leaves stage left"
+  tab.click("Redo")
+  tab.reload()
+  expect doing(tab, "Ana", "Number 1") == "sings on mic 1, leaves stage left"
+}
+
+test "two tabs keep each other's edits, and neither can undo the other's" {
+  first = open_show(quartet(2, [(100, 0, "-")]))
+  second = open_tab("/")
+  first.click(cell("Ana", "Number 1"))
+  second.click(cell("Bo", "Number 1"))
+  first.click("Sings")
+  second.click("Speaks")
+  for tab in [first, second] { expect tab.texts(css("tbody td")) == ["1", "2", "", ""] }
+  expect first.is_disabled("Undo") and not second.is_disabled("Undo")
+}
