@@ -82,3 +82,24 @@
 
 .panel h2 { margin: 0; font-size: 1.1rem }
 .panel p { margin: 0 }
+
+.screen-bar { display: flex; flex-wrap: wrap; align-items: center; justify-content: space-between; gap: 0.6rem 1.5rem }
+.screen-bar [role="tablist"] { max-width: 100%; margin: 0 }
+[role="tabpanel"] { margin: 0; padding: 0 }
+
+.setup { display: grid; grid-template-columns: minmax(0, 5fr) minmax(0, 3fr) minmax(0, 4fr); gap: 1rem; align-items: start }
+.entries { display: grid; gap: 0.3rem; margin: 0; padding: 0; list-style: none }
+.entry { display: flex; flex: 1; flex-direction: row; align-items: center; gap: 0.35rem; min-width: 0; margin: 0 }
+.entry > input { flex: 1; width: 0; min-width: 0 }
+.entry > input.time { flex: none; width: 4.2rem; font-variant-numeric: tabular-nums; text-align: right }
+.entry > button, .entry > select { flex: none; width: auto }
+.panel > * { min-width: 0 }
+
+.column-names { display: flex; justify-content: end; gap: 0.35rem; margin: 0 2.3rem -0.6rem 0; color: var(--muted-foreground); font-size: 0.72rem }
+.column-names span { width: 4.2rem; text-align: right }
+.running-order ul { gap: 0.3rem }
+.running-order li { padding: 0; border: 0; background: none }
+
+@media (max-width: 62rem) {
+  .setup { grid-template-columns: minmax(0, 1fr) }
+}

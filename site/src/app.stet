@@ -1,9 +1,12 @@
 import icons { Icon }
 import widgets/shortcuts { Command }
+import widgets/tabs
 import widgets/toasts
 import widgets/tooltips
 import ./desk
+import ./screens { Screen }
 import ./views/plot_screen { PlotScreen }
+import ./views/setup_screen { SetupScreen }
 import ./views/summary { Summary }
 
 type Step = back | forward
@@ -27,8 +30,24 @@ view Page() {
   <div class="page" on.keydown={press(event)}>
     <Masthead/>
     <main>
-      <Summary/>
-      <PlotScreen/>
+      <div class="screen-bar">
+        <tabs.Tabs
+          id="screens"
+          aria-label="Screens"
+          items={Screen.all}
+          selected={screens.current}
+          on.select={screens.open(value)}
+        >
+          view label(screen) { {screen.label} }
+        </tabs.Tabs>
+        <Summary/>
+      </div>
+      <tabs.Panel id="screens">
+        match screens.current {
+          :plot => <PlotScreen/>
+          :setup => <SetupScreen/>
+        }
+      </tabs.Panel>
     </main>
     <toasts.ToastList/>
     <tooltips.Tooltips/>

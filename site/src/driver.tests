@@ -26,3 +26,11 @@ pub fn doing(tab: BrowserTab, performer: Str, number: Str) -> Text {
 }
 
 pub fn summary(tab: BrowserTab) -> List<Text> { tab.texts(css(".summary li")) }
+
+// Types in a field, and finishes the entry.
+pub fn enter(tab: BrowserTab, field: Str, text: Str) {
+  tab.type(field, text)
+  tab.press("enter")
+}
+
+pub fn latest_toast(tab: BrowserTab) -> Text { tab.texts(css(".toast")).first() else "" }

@@ -1,9 +1,20 @@
 // The main screen: the grid, and beside it the selected part and whatever needs attention.
 import icons { Icon }
+import ../desk
+import ../screens
 import ./grid { Grid }
 import ./inspector { Inspector }
 
 pub view PlotScreen() {
+  if desk.show.cast.is_empty() or desk.show.numbers.is_empty() {
+    <div class="empty">
+      <h2>"The stage is bare"</h2>
+      <p>"Add the cast and the numbers, and then come back here to say who does what."</p>
+      <button class="primary" on.click={screens.open(:setup)}>"Set up the show"</button>
+    </div>
+    return
+  }
+
   <div class="plot-screen">
     <div>
       <Grid/>

@@ -1,0 +1,10 @@
+// Which of the page's screens is showing.
+
+pub table Screen | label: Str {
+  plot           | "Plot"
+  setup          | "Set-up"
+}
+
+pub var current = Screen.plot
+
+pub fn open(screen: Screen) { @current = screen }
