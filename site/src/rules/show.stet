@@ -114,6 +114,24 @@ pub fn Show.add_dresser(edit self, name: Str, wing: Wing) {
   @dressers.push(Dresser { id, name, wing })
 }
 
+// A microphone that leaves the rack isn't remembered as dead, in case another takes its number.
+pub fn Show.set_mic_count(edit self, count: Mic) {
+  @mic_count = count
+  @dead_mics.retain(mic => mic <= count)
+}
+
+pub fn Show.set_working(edit self, mic: Mic, is_working: Bool) {
+  @dead_mics.retain(other => other != mic)
+  if not is_working { @dead_mics.push(mic) }
+}
+
+// Makes up a name that no other dresser has.
+pub fn Show.hire_dresser(edit self, wing: Wing) {
+  var count: Int = @dressers.size + 1
+  while @dressers.any(it => it.name == "Dresser {count}") { count += 1 }
+  @add_dresser("Dresser {count}", wing)
+}
+
 // Anyone whom they were covering is back on, so that no part is left with nobody to play it.
 pub fn Show.remove_performer(edit self, id: Id) {
   @cast.retain(it => it.id != id)

@@ -1,6 +1,7 @@
 // Everything about the show that isn't in the grid.
 import ../desk
 import ./cast_list { CastList }
+import ./crew { Dressers, Rack, Timings }
 import ./fields { NameField }
 import ./running_order { RunningOrder }
 
@@ -19,5 +20,10 @@ pub view SetupScreen() {
       <RunningOrder/>
     </div>
     <CastList/>
+    <div class="stack">
+      <Rack/>
+      <Timings/>
+      <Dressers/>
+    </div>
   </div>
 }
