@@ -16,12 +16,14 @@ pub view Inspector() {
       if cursor.part is some(part) { <ExitButtons exit={part.exit}/> }
       if cursor.appearance is some(appearance) { <PinControls appearance={appearance}/> }
     </section>
-  } else {
-    <section class="panel hint">
-      <h2>"Choose a cell, and type"</h2>
-      <shortcuts.Sheet commands={typing_keys}/>
-    </section>
   }
+}
+
+pub view KeyHint() {
+  <section class="panel hint">
+    <h2>"Choose a cell, and type"</h2>
+    <shortcuts.Sheet commands={typing_keys}/>
+  </section>
 }
 
 view Heading(cell: Cell) {

@@ -3,7 +3,8 @@ import icons { Icon }
 import ../desk
 import ../screens
 import ./grid { Grid }
-import ./inspector { Inspector }
+import ./inspector { Inspector, KeyHint }
+import ./trouble { Trouble }
 
 pub view PlotScreen() {
   if desk.show.cast.is_empty() or desk.show.numbers.is_empty() {
@@ -20,7 +21,11 @@ pub view PlotScreen() {
       <Grid/>
       <Legend/>
     </div>
-    <aside><Inspector/></aside>
+    <aside>
+      <Inspector/>
+      <Trouble/>
+      <KeyHint/>
+    </aside>
   </div>
 }
 
