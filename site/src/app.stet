@@ -8,6 +8,7 @@ import ./screens { Screen }
 import ./views/plot_screen { PlotScreen }
 import ./views/setup_screen { SetupScreen }
 import ./views/summary { Summary }
+import ./views/understudy_dialog { UnderstudyDialog }
 
 type Step = back | forward
 
@@ -55,6 +56,8 @@ view Page() {
 }
 
 view Masthead() {
+  var is_recasting = false
+
   <header class="masthead">
     <span class="emblem"><Icon name={icons.mic_vocal}/></span>
     <hgroup><p>"Stage Microphone Plot"</p><h1>{desk.show.title}</h1></hgroup>
@@ -77,6 +80,11 @@ view Masthead() {
       >
         <Icon name={icons.redo_2}/>
       </button>
+      <button class="call" disabled={desk.show.cast.is_empty()} on.click={@is_recasting = true}>
+        <Icon name={icons.thermometer}/>
+        "Someone's sick"
+      </button>
     </div>
   </header>
+  if @is_recasting { <UnderstudyDialog on.close={@is_recasting = false}/> }
 }

@@ -128,3 +128,7 @@ td:focus { outline: 2px solid var(--primary-text); outline-offset: -2px }
 @media (max-width: 40rem) {
   .sheet { --name-width: 5.5rem }
 }
+
+th.name small { display: block; overflow: hidden; color: var(--muted-foreground); font-size: 0.68rem; font-weight: 400; text-overflow: ellipsis }
+.is-out th.name span { color: var(--muted-foreground); text-decoration: line-through }
+.is-out .pill { opacity: 0.45 }

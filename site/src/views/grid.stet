@@ -31,8 +31,8 @@ pub view Grid() {
         </thead>
         <tbody>
           for performer in desk.show.cast {
-            <tr>
-              <th scope="row" class="name">{performer.name}</th>
+            <tr class.is-out={performer.understudy is not none}>
+              <PerformerHeading performer={performer}/>
               for number in desk.show.numbers { <GridCell number={number} performer={performer}/> }
             </tr>
           }
@@ -66,6 +66,16 @@ view NumberHeading(place: Size, number: Number) {
   </th>
 }
 
+view PerformerHeading(performer: Performer) {
+  live covered = desk.show.cast.filter(it => it.understudy == performer.id).map(it => it.name)
+
+  <th scope="row" class="name">
+    <span>{performer.name}</span>
+    if performer.understudy is not none { " " <small>"out tonight"</small> }
+    if not @covered.is_empty() { " " <small>"on for {@covered.join(", ")}"</small> }
+  </th>
+}
+
 view GridCell(number: Number, performer: Performer) {
   live cell = Cell { number: number.id, performer: performer.id }
   live appearance = desk.plot.night.appearance(number.id, performer.id)
@@ -83,12 +93,21 @@ view GridCell(number: Number, performer: Performer) {
     on.focus={cursor.select(@cell)}
     on.click={cursor.select(@cell)}
   >
-    if @appearance is some(appearance) { <Pill appearance={appearance} mic={@mic}/> }
+    if @appearance is some(appearance) {
+      <Pill appearance={appearance} mic={@mic}/>
+    } else if number.parts.get(performer.id) is some(part) {
+      // This part is an understudy's tonight, so its microphone is shown in their row.
+      <span class="pill exit-{part.exit.name}"><RoleIcon role={part.role}/></span>
+    }
   </td>
 }
 
 fn describe(cell: Cell, appearance: Appearance?, mic: Mic?) -> Text {
   place = "{desk.show.name_of(cell.performer)} in {desk.show.title_of(cell.number)}"
+  if desk.show.part(cell) is some(part) and not desk.show.is_fit(cell.performer) {
+    return "{place}: out tonight, usually {part.role.name}"
+  }
+
   it = appearance else return "{place}: off"
   sound = if mic is some(worn) {
     " on mic {worn}"

@@ -27,10 +27,16 @@ pub view KeyHint() {
 }
 
 view Heading(cell: Cell) {
+  live owner = cursor.appearance?.cell.performer else cell.performer
+
   <header>
     <hgroup>
       <h2>{desk.show.name_of(cell.performer)}</h2>
-      <p>{desk.show.title_of(cell.number)}</p>
+      <p>
+        {desk.show.title_of(cell.number)}
+        if @owner != cell.performer { ", in {desk.show.name_of(@owner)}'s part" }
+        if not desk.show.is_fit(cell.performer) { ", but out tonight" }
+      </p>
     </hgroup>
     if cursor.mic is some(mic) { <MicTag mic={mic}/> }
     <button class="ghost icon small" aria-label="Close" on.click={cursor.clear()}>

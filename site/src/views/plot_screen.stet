@@ -2,6 +2,7 @@
 import icons { Icon }
 import ../desk
 import ../screens
+import ./absences { Absences }
 import ./grid { Grid }
 import ./inspector { Inspector, KeyHint }
 import ./trouble { Trouble }
@@ -24,6 +25,7 @@ pub view PlotScreen() {
     <aside>
       <Inspector/>
       <Trouble/>
+      <Absences/>
       <KeyHint/>
     </aside>
   </div>

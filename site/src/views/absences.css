@@ -1,0 +1,1 @@
+.absence { display: grid; justify-items: start; gap: 0.35rem; font-size: 0.85rem; overflow-wrap: anywhere }

@@ -1,0 +1,125 @@
+// Replaces a sick performer, after showing what each choice of understudy would do to the plot.
+import unicode
+import widgets/dialog
+import widgets/toasts
+import ../cursor
+import ../desk
+import ../rules/cover { Outlook }
+import ../rules/show { Id }
+import ./cast_list { objection_to }
+
+pub view UnderstudyDialog(on.close) {
+  var chosen: Id? = cursor.cell?.performer
+  live sick = if @chosen is some(id) and desk.show.is_fit(id) { some(id) } else { none }
+
+  fn finish(out: Id) {
+    understudy = desk.show.performer(out)?.understudy else return
+    toasts.show(
+      "{desk.show.name_of(understudy)} is on for {desk.show.name_of(out)}. Print the cue lists again."
+    )
+    on.close()
+  }
+
+  <dialog.Dialog class="understudy-dialog" aria-label="Send on an understudy" on.close={on.close()}>
+    <h2>"Send on an understudy"</h2>
+    <label>
+      "Who's out?"
+      <select value={@sick} on.change={@chosen = value}>
+        <option value="">"Choose a performer"</option>
+        for performer in desk.show.cast if performer.understudy is none {
+          <option value={performer.id}>{performer.name}</option>
+        }
+      </select>
+    </label>
+    if @sick is some(out) {
+      <OutsiderForm sick={out} on.done={finish(out)}/>
+      <Candidates sick={out} on.done={finish(out)}/>
+    }
+    <footer><button type="button" on.click={on.close()}>"Cancel"</button></footer>
+  </dialog.Dialog>
+}
+
+view OutsiderForm(sick: Id, on.done) {
+  var typed = ""
+  var problem: Text? = none
+
+  fn send_on() {
+    name: Text = unicode.trim(@typed)
+    @problem = if name.is_empty() { "Type the understudy's name." } else { objection_to([name]) }
+    if @problem is not none { return }
+    desk.change(show => {
+      understudy = show.add_performer(name)
+      show.send_on(sick, understudy)
+    })
+
+    on.done()
+  }
+
+  <form on.submit={send_on()}>
+    <h3>"From outside the cast"</h3>
+    <div class="entry">
+      <input
+        aria-label="Understudy's name"
+        placeholder="Name"
+        maxlength="60"
+        autocomplete="off"
+        value={edit @typed}
+      />
+      <button class="primary">"Send on"</button>
+    </div>
+    if @problem is some(reason) { <p class="danger" role="alert">{reason}</p> }
+  </form>
+}
+
+view Candidates(sick: Id, on.done) {
+  var outlooks = Map<Id, Outlook>()
+  live candidates = desk.show.cast.filter(it => it.id != sick and it.understudy is none)
+  live best = if @outlooks.size == @candidates.size { @outlooks.values().min() } else { none }
+
+  // Each outlook replans the show, so the page gets to breathe between them.
+  task look_ahead {
+    restart on sick, desk.production
+
+    @outlooks.clear()
+    for id in @candidates.map(it => it.id) {
+      await sleep(20ms)
+      @outlooks[id] = cover.outlook(desk.production, sick, id)
+    }
+  }
+
+  fn send_on(understudy: Id) {
+    desk.change(show => show.send_on(sick, understudy))
+    on.done()
+  }
+
+  if @candidates.is_empty() { return }
+  <h3>"From the cast, as well as their own parts"</h3>
+  <div class="candidates">
+    for candidate in @candidates {
+      outlook = @outlooks.get(candidate.id)
+      <button
+        type="button"
+        class.is-best={outlook is not none and outlook == @best}
+        on.click={send_on(candidate.id)}
+      >
+        <strong>{candidate.name}</strong>
+        " "
+        if outlook is some(known) {
+          <Forecast outlook={known} is_best={known == @best}/>
+        } else {
+          <small>"Planning…"</small>
+        }
+      </button>
+    }
+  </div>
+}
+
+view Forecast(outlook: Outlook, is_best: Bool) {
+  <small>
+    if outlook.uncovered == 0 { "All covered" } else { <b>"{outlook.uncovered} uncovered"</b> }
+    ", {outlook.handovers.with_noun("handover", "handovers")}"
+    if outlook.voices_cut > 0 { ", cuts {outlook.voices_cut.with_noun("voice", "voices")}" }
+    if outlook.dances_cut > 0 { ", cuts {outlook.dances_cut.with_noun("dance", "dances")}" }
+  </small>
+  if is_best { " " <span class="badge success">"Best fit"</span> }
+}
