@@ -105,3 +105,11 @@
 @media (max-width: 62rem) {
   .setup { grid-template-columns: minmax(0, 1fr) }
 }
+
+@media print {
+  .masthead, .screen-bar, .toasts { display: none }
+  .page > main { display: block; padding: 0 }
+
+  /* Printers leave out backgrounds. */
+  .mic-tag { border: 1.5px solid var(--tape); background: none; color: var(--foreground) }
+}

@@ -5,6 +5,7 @@ import widgets/toasts
 import widgets/tooltips
 import ./desk
 import ./screens { Screen }
+import ./views/cue_screen { CueScreen }
 import ./views/plot_screen { PlotScreen }
 import ./views/setup_screen { SetupScreen }
 import ./views/summary { Summary }
@@ -46,6 +47,7 @@ view Page() {
       <tabs.Panel id="screens">
         match screens.current {
           :plot => <PlotScreen/>
+          :cue_lists => <CueScreen/>
           :setup => <SetupScreen/>
         }
       </tabs.Panel>

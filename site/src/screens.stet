@@ -2,6 +2,7 @@
 
 pub table Screen | label: Str {
   plot           | "Plot"
+  cue_lists      | "Cue lists"
   setup          | "Set-up"
 }
 

@@ -6,17 +6,28 @@ import ../cursor
 import ../desk
 import ../rules/cover { Outlook }
 import ../rules/show { Id }
+import ../screens
 import ./cast_list { objection_to }
+
+// The wings' paper is now out of date, so this offers to print it again.
+action announce(out: Id) {
+  overlap if running
+
+  understudy = desk.show.performer(out)?.understudy else return
+  news = "{desk.show.name_of(understudy)} is on for {desk.show.name_of(out)}."
+  if await toasts.show_with_button(news, "Print cue lists") {
+    screens.open(:cue_lists)
+    await next_draw()
+    Window.print()
+  }
+}
 
 pub view UnderstudyDialog(on.close) {
   var chosen: Id? = cursor.cell?.performer
   live sick = if @chosen is some(id) and desk.show.is_fit(id) { some(id) } else { none }
 
   fn finish(out: Id) {
-    understudy = desk.show.performer(out)?.understudy else return
-    toasts.show(
-      "{desk.show.name_of(understudy)} is on for {desk.show.name_of(out)}. Print the cue lists again."
-    )
+    announce(out)
     on.close()
   }
 

@@ -1,0 +1,45 @@
+.cue-screen { display: grid; gap: 0.8rem }
+.sheets { display: grid; grid-template-columns: repeat(auto-fit, minmax(min(26rem, 100%), 1fr)); gap: 1rem; align-items: start }
+
+.cue-sheet {
+  padding: 1.1rem 1.4rem 1.4rem;
+  border: 1px solid var(--border);
+  border-radius: var(--radius);
+  background: var(--card);
+  overflow-wrap: anywhere;
+}
+
+header { display: flex; flex-wrap: wrap; align-items: baseline; justify-content: space-between; gap: 0 1rem; margin-bottom: 0.6rem; border-bottom: 3px double var(--foreground) }
+h2 { margin: 0 0 0.3rem; font-family: var(--font-heading); font-size: 1.7rem }
+h3 { margin: 1rem 0 0.4rem; color: var(--muted-foreground); font-family: var(--font-sans); font-size: 0.72rem; letter-spacing: 0.08em; text-transform: uppercase }
+p { margin: 0 }
+.notice { font-weight: 700 }
+.is-trouble, .deadline.is-tight { color: var(--trouble); font-weight: 700 }
+
+.presets, .returns { display: flex; flex-wrap: wrap; gap: 0.4rem 1.2rem; margin: 0; padding: 0; list-style: none }
+li { margin: 0 }
+.cues { margin: 0; padding: 0; list-style: none }
+
+.cues li {
+  display: grid;
+  grid-template-columns: 3.4rem minmax(0, 1fr) auto;
+  gap: 0.7rem;
+  padding: 0.5rem 0;
+  border-top: 1px solid var(--border);
+  break-inside: avoid;
+}
+
+.time { font-size: 1.1rem; font-variant-numeric: tabular-nums; font-weight: 700; line-height: 1.25; text-align: right }
+.moment { font-weight: 700 }
+.instruction { margin: 0.15rem 0 }
+.deadline { color: var(--muted-foreground); font-size: 0.82rem }
+
+@media print {
+  .print-bar { display: none }
+  .cue-screen, .sheets { display: block }
+  .cue-sheet { padding: 0; border: 0; font-size: 12pt }
+  .cue-sheet + .cue-sheet { break-before: page }
+
+  /* This is a box to tick. */
+  .cues li::after { content: ""; width: 1.1rem; height: 1.1rem; border: 1.5px solid }
+}
