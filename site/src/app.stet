@@ -6,6 +6,7 @@ import widgets/tooltips
 import ./desk
 import ./screens { Screen }
 import ./views/cue_screen { CueScreen }
+import ./views/handover_screen { HandoverScreen }
 import ./views/plot_screen { PlotScreen }
 import ./views/setup_screen { SetupScreen }
 import ./views/summary { Summary }
@@ -47,6 +48,7 @@ view Page() {
       <tabs.Panel id="screens">
         match screens.current {
           :plot => <PlotScreen/>
+          :handovers => <HandoverScreen/>
           :cue_lists => <CueScreen/>
           :setup => <SetupScreen/>
         }

@@ -2,6 +2,7 @@
 
 pub table Screen | label: Str {
   plot           | "Plot"
+  handovers | "Handovers"
   cue_lists      | "Cue lists"
   setup          | "Set-up"
 }
