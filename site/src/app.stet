@@ -8,6 +8,7 @@ import ./screens { Screen }
 import ./views/cue_screen { CueScreen }
 import ./views/handover_screen { HandoverScreen }
 import ./views/plot_screen { PlotScreen }
+import ./views/run_screen { RunScreen }
 import ./views/setup_screen { SetupScreen }
 import ./views/summary { Summary }
 import ./views/understudy_dialog { UnderstudyDialog }
@@ -48,6 +49,7 @@ view Page() {
       <tabs.Panel id="screens">
         match screens.current {
           :plot => <PlotScreen/>
+          :run_through => <RunScreen/>
           :handovers => <HandoverScreen/>
           :cue_lists => <CueScreen/>
           :setup => <SetupScreen/>

@@ -2,6 +2,7 @@
 
 pub table Screen | label: Str {
   plot           | "Plot"
+  run_through | "Run-through"
   handovers | "Handovers"
   cue_lists      | "Cue lists"
   setup          | "Set-up"
