@@ -10,6 +10,7 @@ import ./views/handover_screen { HandoverScreen }
 import ./views/plot_screen { PlotScreen }
 import ./views/run_screen { RunScreen }
 import ./views/setup_screen { SetupScreen }
+import ./views/show_menu { ShowMenu }
 import ./views/summary { Summary }
 import ./views/understudy_dialog { UnderstudyDialog }
 
@@ -34,6 +35,9 @@ view Page() {
   <div class="page" on.keydown={press(event)}>
     <Masthead/>
     <main>
+      if desk.is_unreadable {
+        <p class="alert warning" role="alert">"The show that was saved in this browser couldn't be read, so this is the sample."</p>
+      }
       <div class="screen-bar">
         <tabs.Tabs
           id="screens"
@@ -86,6 +90,7 @@ view Masthead() {
       >
         <Icon name={icons.redo_2}/>
       </button>
+      <ShowMenu/>
       <button class="call" disabled={desk.show.cast.is_empty()} on.click={@is_recasting = true}>
         <Icon name={icons.thermometer}/>
         "Someone's sick"

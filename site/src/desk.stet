@@ -21,6 +21,7 @@ pub live production = @store.value
 pub live show = @production.show
 pub live plot = @production.plot()
 pub live uncovered = @plot.uncovered()
+pub live is_unreadable = @store.is_unreadable
 pub live can_undo = @history.can_undo()
 pub live can_redo = @history.can_redo()
 
