@@ -36,7 +36,9 @@ view Page() {
     <Masthead/>
     <main>
       if desk.is_unreadable {
-        <p class="alert warning" role="alert">"The show that was saved in this browser couldn't be read, so this is the sample."</p>
+        <p class="alert warning" role="alert">
+          "The show that was saved in this browser couldn't be read, so this is the sample."
+        </p>
       }
       <div class="screen-bar">
         <tabs.Tabs

@@ -2,8 +2,8 @@
 
 pub table Screen | label: Str {
   plot           | "Plot"
-  run_through | "Run-through"
-  handovers | "Handovers"
+  run_through    | "Run-through"
+  handovers      | "Handovers"
   cue_lists      | "Cue lists"
   setup          | "Set-up"
 }

@@ -51,13 +51,11 @@ pub fn Draft.new(needs: Needs) -> Draft {
 
 pub fn Draft.is_finished(self, needs: Needs) -> Bool { @choices.size == needs.all.size }
 
-pub fn Draft.next_need(self, needs: Needs) -> read Need { needs.all[@choices.size] }
-
 pub fn Draft.is_on(self, mic: Mic, seat: Size) -> Bool { @wearers[mic]?.seat == seat }
 
 // Leaves the next need without a microphone.
 pub fn Draft.skip(edit self, needs: Needs) {
-  appearance = @next_need(needs).appearance
+  appearance = needs.all[@choices.size].appearance
   if appearance.pin is not none { @cost.missed_pins += 1 }
   if appearance.role == :sings { @cost.missed_singers += 1 }
   if appearance.role == :speaks { @cost.missed_speakers += 1 }

@@ -77,7 +77,7 @@ fn Search.ignores(self, need: Need) -> Bool { @is_for_pins and need.appearance.p
 fn Search.sweep(edit self, needs: Needs) {
   var trunk = Draft(needs)
   while not trunk.is_finished(needs) and @effort < effort_limit {
-    if not @ignores(trunk.next_need(needs)) { @try_other_choices(needs, trunk) }
+    if not @ignores(needs.all[trunk.choices.size]) { @try_other_choices(needs, trunk) }
     is_assigned = @best.choices[trunk.choices.size] is some(mic) and trunk.assign(needs, mic)
     if not is_assigned { trunk.skip(needs) }
   }
@@ -103,7 +103,7 @@ fn Search.try_finishing(edit self, needs: Needs, start: Draft) {
   for habit in Habit.all {
     var draft = copy start
     while not draft.is_finished(needs) and draft.cost < @best.cost {
-      if @ignores(draft.next_need(needs)) {
+      if @ignores(needs.all[draft.choices.size]) {
         draft.skip(needs)
       } else {
         serve(needs, edit draft, habit, @best.choices[draft.choices.size])
@@ -144,20 +144,23 @@ fn serve(needs: Needs, edit draft: Draft, habit: Habit, best_choice: Mic?) {
 // The microphones that the next need could have, with the most promising first. Only a pin ever
 // puts a second one on someone.
 fn options(needs: Needs, draft: Draft) -> List<Mic> {
-  need = draft.next_need(needs)
+  need = needs.all[draft.choices.size]
   if need.appearance.pin is some(pin) { return needs.night.mics.filter(mic => mic == pin) }
   worn = needs.night.mics.filter(mic => draft.is_on(mic, need.seat))
   if not worn.is_empty() { return worn }
   free =
     needs.night.mics.filter(mic => (draft.wearers[mic]?.done_at else 0) <= need.appearance.on.start)
-  free.sorted_by(mic => -slack(needs, draft, mic))
+
+  // This is the search's busiest line, so each slack is worked out once, and not at every
+  // comparison.
+  free.map(mic => (mic, slack(needs, draft, mic))).sorted_by(it => -it.1).map(it => it.0)
 }
 
 // How long the microphone can be spared for, where higher is longer. Taking the one that won't be
 // missed for longest is what keeps the handovers few. A pin counts as half a number sooner than an
 // ordinary need, since no other microphone will do for it.
 fn slack(needs: Needs, draft: Draft, mic: Mic) -> Int {
-  need = draft.next_need(needs)
+  need = needs.all[draft.choices.size]
   unneeded = 2 * needs.night.numbers.size
   var until: Int = unneeded
   if needs.next_by_pin[need.number][mic] is some(position) {
@@ -173,7 +176,7 @@ fn slack(needs: Needs, draft: Draft, mic: Mic) -> Int {
 
 // Whether the microphone is on someone else who needs it just as much in the same number.
 fn would_rob(needs: Needs, draft: Draft, mic: Mic) -> Bool {
-  need = draft.next_need(needs)
+  need = needs.all[draft.choices.size]
   wearer = draft.wearers[mic] else return false
   if wearer.seat == need.seat or need.appearance.pin is not none { return false }
   rival = needs.all[needs.next_by_seat[need.number][wearer.seat] else return false]

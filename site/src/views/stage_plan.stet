@@ -7,7 +7,12 @@ pub view StagePlan(time: Int) {
   live scene = blocking.at(desk.show, desk.plot, time)
   live passage = blocking.crossover_y(desk.show)
 
-  <svg class="stage-plan" viewBox="0 0 {width} {@passage + 50}" role="group" aria-label="Plan of the stage">
+  <svg
+    class="stage-plan"
+    viewBox="0 0 {width} {@passage + 50}"
+    role="group"
+    aria-label="Plan of the stage"
+  >
     <Scenery passage={@passage}/>
     for figure in @scene.performers { <PerformerFigure figure={figure}/> }
     for figure in @scene.dressers { <DresserFigure figure={figure}/> }
@@ -19,9 +24,17 @@ view Scenery(passage: Int) {
   live back = passage - 42
 
   <g aria-hidden="true">
-    <path class="boards" d="M{wing_width + 15} {@back} V70 Q{width / 2} 10 {width - wing_width - 15} 70 V{@back} Z"/>
-    for y in 100..@back by 26 { <path class="plank" d="M{wing_width + 15} {y} H{width - wing_width - 15}"/> }
-    <path class="footlights" d="M{wing_width + 30} 67 Q{width / 2} 11 {width - wing_width - 30} 67"/>
+    <path
+      class="boards"
+      d="M{wing_width + 15} {@back} V70 Q{width / 2} 10 {width - wing_width - 15} 70 V{@back} Z"
+    />
+    for y in 100..@back by 26 {
+      <path class="plank" d="M{wing_width + 15} {y} H{width - wing_width - 15}"/>
+    }
+    <path
+      class="footlights"
+      d="M{wing_width + 30} 67 Q{width / 2} 11 {width - wing_width - 30} 67"
+    />
     <path class="curtain" d="M{wing_width + 8} 56 V{@back} M{width - wing_width - 8} 56 V{@back}"/>
     <path class="passage" d="M{wing_width} {passage} H{width - wing_width}"/>
     <text class="sign" x={width / 2} y="24">"AUDIENCE"</text>
@@ -53,7 +66,9 @@ view PerformerFigure(figure: Figure) {
   >
     <circle r="19"/>
     if figure.appearance is some(appearance) {
-      <svg x="-12" y="-10" width="22" height="22" viewBox="0 0 24 24"><RoleIcon role={appearance.role}/></svg>
+      <svg x="-12" y="-10" width="22" height="22" viewBox="0 0 24 24">
+        <RoleIcon role={appearance.role}/>
+      </svg>
     }
     <text y="36">{shortened(figure.name)}</text>
   </g>
@@ -72,7 +87,11 @@ view DresserFigure(figure: Figure) {
 }
 
 view PackFigure(pack: Pack) {
-  live holder = if pack.wearer is some(id) { "on {desk.show.name_of(id)}" } else { "changing hands" }
+  live holder = if pack.wearer is some(id) {
+    "on {desk.show.name_of(id)}"
+  } else {
+    "changing hands"
+  }
 
   <g
     class="figure pack tape-{tape_of(pack.mic)}"
@@ -86,4 +105,6 @@ view PackFigure(pack: Pack) {
 }
 
 // A longer name would run into its neighbor's.
-fn shortened(name: Str) -> Text { if name.size <= 11 { name } else { "{name.first_bytes(10)}…" } }
+fn shortened(name: Str) -> Text {
+  if name.size <= 11 { name } else { "{name.first_bytes(10)}…" }
+}

@@ -1,0 +1,49 @@
+import random
+import test_tabs { css, open_tab }
+import ./driver { cell, doing, open_show }
+import ./rules/helpers { quartet }
+import ./rules/show { Part, Role, Show, Wing, max_dressers, max_mics, max_numbers, max_performers }
+import ./screens { Screen }
+
+with test_tabs
+
+// Everything is at its limit, and there are a few more voices than can be covered.
+fn largest_show() -> Show {
+  var show = Show { title: "Gala", mic_count: max_mics }, dice = random.new(7)
+  for count in 1..=max_performers { show.add_performer("Performer {count}") }
+  for count in 0..max_dressers { show.hire_dresser(Wing.all[count % 2]) }
+  for place in 0..max_numbers {
+    show.add_number("Number {place + 1}", 180, 10)
+    for performer in 1..=max_performers {
+      role = Role.all.get(dice.below(4)) else continue
+      show.numbers[place].parts[performer] = Part { role, exit: Wing.all[dice.below(2)] }
+    }
+  }
+
+  show
+}
+
+test "the largest show can be edited" {
+  set_time_limit(120s)
+  tab = open_show(largest_show())
+  tab.click(cell("Performer 40", "Number 40"))
+  for key in ["delete", "d", "r"] { tab.press(key) }
+  expect doing(tab, "Performer 40", "Number 40") == "dances, leaves stage right"
+}
+
+test "every screen fits a phone" {
+  set_time_limit(120s)
+  tab = open_tab("/")
+  tab.resize(360, 740)
+  for screen in Screen.all {
+    tab.click(screen.label)
+    expect not tab.overflows_horizontally(css("html"))
+  }
+}
+
+test "no run of clicks and keys breaks the page" {
+  set_time_limit(120s)
+  tab = open_show(quartet(2, [(100, 60, "S<1 T> D<"), (100, 0, "- - S> S<"), (90, 0, "S< S>")]))
+  tab.click(each("Plot", "Set-up", "Someone's sick"))
+  tab.run_random_steps(60)
+}
