@@ -97,13 +97,23 @@
 .entry > button, .entry > select { flex: none; width: auto }
 .panel > * { min-width: 0 }
 
-.column-names { display: flex; justify-content: end; gap: 0.35rem; margin: 0 2.3rem -0.6rem 0; color: var(--muted-foreground); font-size: 0.72rem }
+.column-names { display: flex; justify-content: end; gap: 0.35rem; margin: 0 1.6rem -0.6rem 0; color: var(--muted-foreground); font-size: 0.72rem }
 .column-names span { width: 4.2rem; text-align: right }
 .running-order ul { gap: 0.3rem }
 .running-order li { padding: 0; border: 0; background: none }
 
 @media (max-width: 62rem) {
   .setup { grid-template-columns: minmax(0, 1fr) }
+}
+
+@media screen {
+  html, body { background: light-dark(#f7f4ee, #0e1420) }
+}
+
+@media (max-width: 40rem) {
+  .masthead .tools { flex: 1 0 100% }
+  .masthead .call { margin-left: auto }
+  .screen-bar [role="tablist"] { gap: 0.8rem; font-size: 0.85rem }
 }
 
 @media print {

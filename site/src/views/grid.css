@@ -132,3 +132,14 @@ td:focus { outline: 2px solid var(--primary-text); outline-offset: -2px }
 th.name small { display: block; overflow: hidden; color: var(--muted-foreground); font-size: 0.68rem; font-weight: 400; text-overflow: ellipsis }
 .is-out th.name span { color: var(--muted-foreground); text-decoration: line-through }
 .is-out .pill { opacity: 0.45 }
+
+/* A large cast scrolls under the numbers' titles, so the selected part's controls stay in sight. */
+@media screen and (min-width: 62rem) {
+  .scroller { max-height: max(37rem, 100dvh - 11rem) }
+  thead { position: sticky; top: 0; z-index: 3; background: var(--card) }
+  td { scroll-margin-top: 5rem }
+}
+
+@media print {
+  .sheet { min-width: 0; print-color-adjust: exact }
+}

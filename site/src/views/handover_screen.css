@@ -1,6 +1,3 @@
-.handovers { display: grid; grid-template-columns: minmax(0, 1fr); gap: 0.6rem }
-p { margin: 0 }
-strong { display: inline-block; min-width: 2.8rem; font-variant-numeric: tabular-nums }
 .spare { display: inline-flex; align-items: center; gap: 0.6rem; font-variant-numeric: tabular-nums; white-space: nowrap }
 .spare.is-tight { color: var(--trouble); font-weight: 700 }
 .bar { display: flex; width: 6rem; height: 0.5rem; overflow: hidden; border-radius: 1rem; background: var(--border) }

@@ -11,6 +11,7 @@ import ./marks { MicTag }
 // The times are in seconds, so that they sort as numbers.
 data Row {
   start: Int,
+  moment: Text,
   mic: Mic,
   giver: Text,
   receiver: Text,
@@ -25,6 +26,7 @@ Row is fields.Fields
 fn row_for(it: Handover) -> Row {
   Row {
     start: it.during.start,
+    moment: cues.moment(desk.show, desk.plot, it.during.start),
     mic: it.mic,
     giver: desk.show.name_of(it.giver),
     receiver: desk.show.name_of(it.receiver),
@@ -37,14 +39,15 @@ fn row_for(it: Handover) -> Row {
 
 pub view HandoverScreen() {
   live columns = [
-    column("start", "When"),
-    column("mic", "Mic"),
+    column("start", "Starts", width: 90),
+    column("moment", "Cue", sortable: false, width: 300),
+    column("mic", "Mic", width: 90),
     column("giver", "From"),
     column("receiver", "To"),
-    column("route", "Where"),
+    column("route", "Where", width: 190),
     column("dresser", "Dresser"),
-    column("takes", "Takes"),
-    column("spare", "To spare"),
+    column("takes", "Takes", width: 90),
+    column("spare", "To spare", width: 210),
   ]
   live rows = desk.plot.handovers.map(row_for)
   live table = data_table.table(
@@ -55,7 +58,7 @@ pub view HandoverScreen() {
     is_paged: false,
   )
 
-  <div class="handovers">
+  <div class="panel">
     <p class="muted">
       "Both performers are offstage for the whole of each handover. The time to spare is how late it "
       "could finish before one of them is due on."
@@ -67,7 +70,7 @@ pub view HandoverScreen() {
     >
       view cell(row, field) {
         match field {
-          "start" => <When time={row.start}/>
+          "start" => <strong>{clock.write(row.start)}</strong>
           "mic" => <MicTag mic={row.mic}/>
           "takes" => "{clock.write(row.takes)}"
           "spare" => <Spare takes={row.takes} spare={row.spare}/>
@@ -76,13 +79,6 @@ pub view HandoverScreen() {
       }
     </data_table.Table>
   </div>
-}
-
-view When(time: Int) {
-  <span>
-    <strong>{clock.write(time)}</strong>" "
-    <span class="muted">{cues.moment(desk.show, desk.plot, time)}</span>
-  </span>
 }
 
 // The bar is the time that there is, and its filled part is the time that's needed.

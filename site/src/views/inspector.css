@@ -24,3 +24,7 @@ hgroup p { margin: 0; font-size: 0.85rem }
   .pin select { flex: 1 }
   .hint { display: none }
 }
+
+@media print {
+  .inspector, .hint { display: none }
+}
