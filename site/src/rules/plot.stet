@@ -150,6 +150,7 @@ fn is_possible(night: Night, handover: Handover) -> Bool {
   during = handover.during
   night.dressers.has(handover.dresser)
     and handover.giver != handover.receiver
+    and handover.errand(night).start >= 0
     and during.end <= night.end()
     and during.end - during.start >= night.fitting_time + night.walk(handover.from, handover.to)
     and night.wing_of(handover.giver, during.start) == handover.from

@@ -1,4 +1,5 @@
 import ./helpers { ana, bo, cy, di, lou, quartet }
+import ./show { Show }
 
 // Ana and Cy sing until 100, and leave by the left. Bo and Di sing from 300. Bo waits in the left
 // wing, and Di in the right.
@@ -79,4 +80,13 @@ test "someone who's wearing a microphone other than their pinned one is uncovere
   var plot = Plot(Night.of(quartet(2, [(100, 0, "S<2")])))
   expect plot.preset(1, ana)
   expect plot.uncovered().size == 1
+}
+
+test "a dresser can't set out before the show has begun" {
+  show = quartet(1, [(20, 60, "S> -"), (100, 0, "- S>")])
+  handover = Handover { ..ana_to_bo(20, 80), from: :right, to: :right }
+  for (crossing_time, is_accepted) in [(20, true), (21, false)] {
+    var plot = Plot(Night.of(Show { ..show, crossing_time }))
+    expect plot.preset(1, ana) and plot.hand_over(handover) == is_accepted
+  }
 }
