@@ -1,7 +1,7 @@
 // What each wing has to do, in the order that it has to do it.
 import ./clock
 import ./plot { Handover, Plot, Stint }
-import ./show { Show, Wing }
+import ./show { Mic, Show, Wing }
 
 // `time` is when this wing first has to act.
 pub data Cue { time: Int, handover: Handover, instruction: Text }
@@ -82,6 +82,13 @@ pub fn spare_time(plot: Plot, handover: Handover) -> Int {
     it => plot.night.next_entrance(it, end)?.on.start
   )
   (entrances.min() else plot.night.end()) - end
+}
+
+// What else the receiver has on when the handover ends. That happens if they're pinned to one
+// microphone and then another.
+pub fn also_worn(plot: Plot, handover: Handover) -> List<Mic> {
+  others = plot.stints.filter(it => it.performer == handover.receiver and it.mic != handover.mic)
+  others.filter(it => it.worn.start <= handover.during.end <= it.worn.end).map(it => it.mic)
 }
 
 // A handover with less than this many seconds to spare is marked as tight.

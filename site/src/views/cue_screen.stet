@@ -76,6 +76,11 @@ view CueLine(cue: Cue) {
     <div>
       <p class="moment">{cues.moment(desk.show, desk.plot, cue.time)}</p>
       <p class="instruction"><MicTag mic={cue.handover.mic}/>" {cue.instruction}"</p>
+      for mic in cues.also_worn(desk.plot, cue.handover) {
+        <p class="also">
+          "{desk.show.name_of(cue.handover.receiver)} is wearing mic {mic} as well."
+        </p>
+      }
       <p class="deadline" class.is-tight={@spare < cues.tight_below}>
         "Done by {clock.write(cue.handover.during.end)}, with {clock.write(@spare)} to spare."
         if @spare < cues.tight_below { " Tight!" }

@@ -66,3 +66,10 @@ test "a printout has the two lists, and none of the controls" {
   expect tab.texts(css("h2")) == ["Stage left", "Stage right"]
   expect not tab.is_visible("Print both lists") and not tab.is_visible("Undo")
 }
+
+test "a cue warns if pins put a second microphone on someone" {
+  tab = open_show(quartet(2, [(100, 120, "S<1 S<2"), (100, 0, "S<2 S<1")]))
+  tab.click("Cue lists")
+  expect lines(tab, :left, ".cues li").size == 2
+  expect lines(tab, :left, ".also") == ["Ana is wearing mic 1 as well."]
+}
