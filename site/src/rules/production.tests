@@ -1,4 +1,6 @@
-import ./helpers { Recipe, ana, bo, quartet }
+import ./helpers { Recipe, ana, bo, cy, quartet }
+import ./night { Span }
+import ./plot { Handover }
 import ./sample
 
 fn first_appearance(production: Production, performer: Int) -> Appearance {
@@ -22,6 +24,34 @@ test "an edit that costs nothing leaves everyone on the microphone that they had
   var show = copy before.show
   show.numbers[3].running_time += 5
   expect mics_by_part(before.revised(show).plot()) == mics_by_part(before.plot())
+}
+
+test "microphones stay where they were after a pin is taken off" {
+  before = Production.of(quartet(2, [(100, 0, "S<2 S<")]))
+  after = before.revised(quartet(2, [(100, 0, "S< S<")])).plot()
+  expect after.night.appearances.map(it => after.mic_for(it)) == [some(2), some(1)]
+}
+
+test "an edit keeps a plot that's better than any the search would find" {
+  // Ana and Bo are never off together, so the microphone can only get across by way of Cy.
+  show = quartet(1, [(100, 0, "S< - D<"), (60, 0, "- D<"), (60, 0, "D<"), (100, 0, "- S<")])
+  var relayed = Production.of(show)
+  expect relayed.plot().uncovered().size == 1
+  relayed.steps.presets = [planner.Preset { mic: 1, performer: ana }]
+  for (giver, receiver, start) in [(ana, cy, 100), (cy, bo, 160)] {
+    during = Span { start, end: start + 60 }
+    relayed.steps.handovers.push(Handover {
+      mic: 1,
+      giver,
+      receiver,
+      from: :left,
+      to: :left,
+      during,
+      dresser: show.dressers[0],
+    })
+  }
+
+  expect relayed.revised(Show { ..show, crossing_time: 99 }).plot().uncovered().is_empty()
 }
 
 test "a handover that no longer fits is dropped" {
