@@ -1,12 +1,87 @@
 # Stage Microphone Plot
 
-A web page, written in Stet. Its tests and `stet run` need Node 22.15 or later.
+A page for a sound technician who has more performers than wireless microphones. Type who sings,
+speaks or dances in each number, and it shares the microphones out, books handovers that there's
+time to make, and prints a cue list for each wing. It has no server, and saves in the browser.
 
-    stet run --watch    # serves it at http://127.0.0.1:8080, and shows each change that you save
-    stet test           # checks the code and runs its tests
+It's written in Stet, whose pages are experimental. It has only been tried in Chromium.
+
+    stet run --watch    # serves it at http://127.0.0.1:8080
     stet release        # writes the site to site/dist
 
-- site/ is the page. There, src/app.stet is its code, src/app.tests has its tests, index.html has its title and style.css has its styles.
-- `stet new src server` adds a server, if you need one. `stet run --watch` then serves the app at http://127.0.0.1:8081, and the release is out/main.
-- package.stet limits what the page can access.
-- AGENTS.md has instructions for coding agents. `stet doc first page` prints the guide to the language and to pages.
+## Using it
+
+It opens on a sample revue, with fourteen performers and nine microphones. The ⋯ menu starts a new
+show or saves this one to a file, and every change can be undone until the page is reloaded.
+
+- **Plot** is the grid. Choose a cell and type S (sings), T (talks), D (dances) or Delete, L or R
+  for the exit, and P to pin the microphone. Each colored line is one microphone. Anyone who's
+  uncovered is listed with the reason, and with changes that were tried and would help.
+- **Run-through** plays the show on a plan of the stage.
+- **Handovers** says how long each one takes, and how long there is to spare.
+- **Cue lists** prints a list for each wing, each starting on a new page.
+- **Set-up** has the running order, the cast, the microphones, the dressers and the times.
+- **Someone's sick** shows how the night would go with each understudy, and sends one on.
+
+## The rules, and what's proved
+
+The planner only proposes steps. The page shows a `Plot` (site/src/rules/plot.stet), which refuses
+any step that would break a rule, even one that comes from a saved file. These are proved of every
+plot:
+
+- **No microphone is on two people at once,** and a dead one is on nobody. A microphone only moves
+  by a handover.
+- **Every singer and speaker wears a microphone for the whole number, or is on the uncovered list,**
+  and never both unless it's the wrong one for their pin. Every part in the grid is taken into
+  account, as played by its understudy if there is one.
+- **Both performers are offstage for the whole of a handover,** which lasts at least the fitting
+  time, plus the crossing time if they're in different wings. It has one of the show's dressers. No
+  performer or dresser is in two at once, and a dresser has time to walk between them.
+- **A pin never moves.** Planning doesn't change the pins, and a pinned part is never given another
+  microphone. If its own can't get there, the part is listed as uncovered.
+
+It's also proved that a wing's cue list has each handover that concerns that wing, in order of time.
+
+A plot that covered nobody would keep all of those rules, so the rest matters too, and is **only
+tested**:
+
+- When each number starts, which wing a performer is in, and which pin an understudy inherits. The
+  proofs take these as given.
+- How good the plot is. The planner puts pins first, then singers, speakers, few handovers, few
+  changes from the last plot, and few crossings. On generated shows with time to spare, it has as
+  few handovers as an exhaustive search. When time is short it may miss a better plot, and it never
+  relays a microphone by way of someone who doesn't need it.
+- That a new pin is refused if it would displace another.
+- All that's drawn, worded or printed. Page tests read it back, and generated shows are played
+  through a second at a time. No test sees the browser's print dialog.
+
+## What it assumes
+
+The brief leaves these open.
+
+- Performers wait in the wing that they left by, and enter from it. Before their first number, they
+  wait in the wing that they'll leave it by. They're on stage for the whole of a number that they're
+  in, and everyone is off during a pause.
+- One dresser does a whole handover, carries the microphone across if need be, and then goes back to
+  their own wing. Costume changes aren't counted.
+- A microphone goes on its first wearer before the show, and stays on, muted, until it's handed
+  over. Pinning someone to two different microphones can leave both on them, and the cue says so.
+- An understudy inherits the parts and their pins. One who's already in a number plays the part that
+  most needs a microphone, and keeps any pin of their own. The page lists each such clash.
+- A show has up to 40 performers, 40 numbers, 32 microphones and 8 dressers. At that size an edit
+  took about 0.4 seconds, and the search stops at a fixed amount of work.
+
+## The code
+
+site/src/rules has the rules, with no page in them: `show` is what's typed, `night` lays it out in
+time, `planner` searches, and `plot` checks. `desk` and `cursor` hold the page's state, and views/
+draws it. To check it all, run `stet prove --thorough` and `stet test --thorough --scripts`.
+
+The page uses Stet's look, data_table, sortable, undo, uploads, icons, dialog, toasts, tabs, menus,
+tooltips and shortcuts. It leaves these:
+
+- **data_table and its grid, for the plot.** Their columns are the fields of a record, where these
+  are the show's numbers, and the lines need every cell to be the same size.
+- **data_table, for the cue lists,** which are sentences in a fixed order, for paper.
+- **combobox, for the understudy,** since the point is to compare all the candidates at once.
+- **panes,** since the side panel has one useful width.
