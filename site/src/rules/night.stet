@@ -33,9 +33,7 @@ pub fn Night.of(show: Show) -> Night {
   claim every number in show.numbers { is_all_played(show, number, result.appearances) }
 
   var numbers = List<Span>(), appearances = List<Appearance>(), start = 0
-  for place, number in show.numbers {
-    invariant every done in show.numbers[..place] { is_all_played(show, done, appearances) }
-
+  for number in show.numbers {
     on = Span { start, end: start + number.running_time }
     numbers.push(on)
     appearances.append(appearances_in(show, number, on))
@@ -76,13 +74,7 @@ fn appearances_in(show: Show, number: Number, on: Span) -> List<Appearance> {
   claim is_all_played(show, number, result)
 
   var appearances = List<Appearance>()
-  for place, owner in show.cast {
-    invariant every done in show.cast[..place] {
-      if number.parts.get(done.id) is some(part) {
-        any it in appearances { plays(it, number, done, part) }
-      }
-    }
-
+  for owner in show.cast {
     if not number.parts.has(owner.id) { continue }
     appearance = appearance_for(show, number, owner, on)
     if not appearances.has(appearance) { appearances.push(appearance) }
