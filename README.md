@@ -31,9 +31,8 @@ plot:
 
 - **No microphone is on two people at once,** and a dead one is on nobody. A microphone only moves
   by a handover.
-- **Every singer and speaker wears a microphone for the whole number, or is on the uncovered list,**
-  and never both unless it's the wrong one for their pin. Every part in the grid is taken into
-  account, as played by its understudy if there is one.
+- **Every singer and speaker wears a microphone for the whole number, or is on the uncovered list.**
+  That goes for every part in the grid, as played by its understudy if there is one.
 - **Both performers are offstage for the whole of a handover,** which lasts at least the fitting
   time, plus the crossing time if they're in different wings. It has one of the show's dressers. No
   performer or dresser is in two at once, and a dresser has time to walk between them.

@@ -30,6 +30,7 @@ test "a longer pause makes room for a handover" {
 }
 
 test "a time that doesn't read is refused, and the old one comes back" {
+  set_time_limit(120s)
   tab = open_show(quartet(1, [(100, 0, "S<")]))
   tab.click("Set-up")
   enter(tab, "Running time of Number 1", each("", "3", "0:00", "60:01", "soon"))
