@@ -67,7 +67,7 @@
 
 .masthead .tools { display: flex; align-items: center; gap: 0.25rem }
 .masthead .tools > .ghost { color: #fff }
-.masthead .tools > .ghost:hover { background: #fff2 }
+.masthead .tools > .ghost:is(:hover, :active, [aria-expanded="true"]) { background: #fff2 }
 .masthead .call { background: var(--brass); color: var(--navy) }
 .masthead .call:hover { filter: brightness(1.08) }
 

@@ -39,15 +39,15 @@ fn row_for(it: Handover) -> Row {
 
 pub view HandoverScreen() {
   live columns = [
-    column("start", "Starts", width: 90),
-    column("moment", "Cue", sortable: false, width: 300),
-    column("mic", "Mic", width: 90),
-    column("giver", "From"),
-    column("receiver", "To"),
-    column("route", "Where", width: 190),
-    column("dresser", "Dresser"),
+    column("start", "Starts", width: 80),
+    column("moment", "Cue", sortable: false, width: 270),
+    column("mic", "Mic", width: 80),
+    column("giver", "From", width: 135),
+    column("receiver", "To", width: 100),
+    column("route", "Where", width: 160),
+    column("dresser", "Dresser", width: 90),
     column("takes", "Takes", width: 90),
-    column("spare", "To spare", width: 210),
+    column("spare", "To spare", width: 170),
   ]
   live rows = desk.plot.handovers.map(row_for)
   live table = data_table.table(
