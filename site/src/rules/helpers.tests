@@ -1,3 +1,8 @@
+import random
+import ./night { Night, Span }
+import ./planner { Steps }
+import ./plot { Handover, Plot }
+import ./production { Production }
 import ./show { Id, Mic, Part, Pause, Role, RunningTime, Show, Wing }
 import ./sketch
 
@@ -57,5 +62,60 @@ pub fn Recipe.show(self) -> Show {
   }
 
   if @understudy is some((sick, understudy)) { show.send_on(sick, understudy) }
+  show
+}
+
+// Where a generated production comes from. A file may hold any plot that keeps the rules, such as
+// one that the planner would improve on, or would never have made.
+pub type Origin =
+  | planned(Recipe)
+  | written(Recipe, wearers: [Six; 4], handovers: List<Scribble>)
+  | revue(seed: u16)
+
+// A handover to make at the first chance from `start`, if there's one.
+pub data Scribble { mic: Few, receiver: Six, dresser: Few, start: u8, overrun: Gap }
+
+pub fn Origin.production(self) -> Production {
+  match self {
+    :planned(recipe) => Production.of(recipe.show())
+    :revue(seed) => Production.of(made_up_revue(seed))
+    :written(recipe, wearers, handovers) => {
+      show = recipe.show()
+      var plot = Plot(Night.of(show))
+      for place, wearer in wearers { _ = plot.preset(place + 1, wearer) }
+      for scribble in handovers { scribble.add_to(edit plot) }
+      Production { show, steps: Steps.of(plot) }
+    }
+  }
+}
+
+fn Scribble.add_to(self, edit plot: Plot) {
+  night = copy plot.night
+  giver = plot.stints.last_where(it => it.mic == @mic)?.performer else return
+  dresser = night.dressers.get(@dresser % 2) else return
+  for start in Int(@start)..night.end() {
+    from = night.wing_of(giver, start) else return
+    to = night.wing_of(@receiver, start) else return
+    during = Span { start, end: start + night.fitting_time + night.walk(from, to) + @overrun }
+    handover = Handover { mic: @mic, giver, receiver: @receiver, from, to, during, dresser }
+    if plot.hand_over(handover) { return }
+  }
+}
+
+// Fourteen performers and nine microphones, with too little time for the search to be sure of the
+// best plot.
+fn made_up_revue(seed: u16) -> Show {
+  var show = Show { title: "Made up" }, dice = random.new(seed)
+  for count in 1..=14 { show.add_performer("Performer {count}") }
+  for count in 0..=dice.below(2) { show.hire_dresser(Wing.all[count]) }
+  for place in 0..12 {
+    show.add_number("Number {place + 1}", 60 + 10 * dice.below(18), 15 * dice.below(5))
+    for performer in 1..=14 {
+      role = Role.all.get(dice.below(6)) else continue
+      pin = if dice.below(30) == 0 { Mic.of(1 + dice.below(9)) } else { none }
+      show.numbers[place].parts[performer] = Part { role, exit: Wing.all[dice.below(2)], pin }
+    }
+  }
+
   show
 }

@@ -1,4 +1,4 @@
-import ./helpers { Recipe, ana, bo, cy, quartet }
+import ./helpers { Origin, Recipe, ana, bo, cy, quartet }
 import ./night { Span }
 import ./plot { Handover }
 import ./sample
@@ -17,6 +17,29 @@ test "an understudy from outside the cast gets the very same plot" {
   after = before.revised(show)
   expect mics_by_part(after.plot()) == mics_by_part(before.plot())
   expect after.steps.handovers.map(it => it.during) == before.steps.handovers.map(it => it.during)
+}
+
+// Calls `rename` on every name and title in the show.
+fn each_name(edit show: Show, rename: fn(edit Text)) {
+  rename(edit show.title)
+  for edit it in show.cast { rename(edit it.name) }
+  for edit it in show.numbers { rename(edit it.title) }
+  for edit it in show.dressers { rename(edit it.name) }
+}
+
+test "new names change nothing in a plot but the names" (origin: Origin, spared: List<u8>) {
+  before = origin.production()
+  var show = copy before.show, count = 0
+  each_name(edit show, name => {
+    if not spared.any(it => it == count) { name = "Name {count}" }
+    count += 1
+  })
+
+  var expected = copy before.steps
+  for edit it in expected.handovers { it.dresser.name = show.dresser(it.dresser.id)?.name else "" }
+  after = before.revised(show).plot()
+  expect Steps.of(after) == expected
+  expect mics_by_part(after) == mics_by_part(before.plot())
 }
 
 test "an edit that costs nothing leaves everyone on the microphone that they had" {
