@@ -23,6 +23,13 @@ show or saves this one to a file, and every change can be undone until the page 
 - **Set-up** has the running order, the cast, the microphones, the dressers and the times.
 - **Someone's sick** shows how the night would go with each understudy, and sends one on.
 
+## Edits that cost nothing
+
+The crew has learned the plot, so these edits don't reshuffle it, even after a reload or in a show
+that was opened from a file.
+
+- **A new name** changes only the name, even if a better plot exists.
+
 ## The rules, and what's proved
 
 The planner only proposes steps. The page shows a `Plot` (site/src/rules/plot.stet), which refuses
@@ -50,6 +57,7 @@ tested**:
   changes from the last plot, and few crossings. On generated shows with time to spare, it has as
   few handovers as an exhaustive search. When time is short it may miss a better plot, and it never
   relays a microphone by way of someone who doesn't need it.
+- That a new name changes nothing else, in generated plots that were planned or written by hand.
 - That a new pin is refused if it would displace another.
 - All that's drawn, worded or printed. Page tests read it back, and generated shows are played
   through a second at a time. No test sees the browser's print dialog.
@@ -73,8 +81,9 @@ The brief leaves these open.
 ## The code
 
 site/src/rules has the rules, with no page in them: `show` is what's typed, `night` lays it out in
-time, `planner` searches, and `plot` checks. `desk` and `cursor` hold the page's state, and views/
-draws it. To check it all, run `stet prove --thorough` and `stet test --thorough --scripts`.
+time, `planner` searches, `carry` keeps a plot through an edit that costs nothing, and `plot` checks.
+`desk` and `cursor` hold the page's state, and views/ draws it. To check it all, run
+`stet prove --thorough` and `stet test --thorough --scripts`.
 
 The page uses Stet's look, data_table, sortable, undo, uploads, icons, dialog, toasts, tabs, menus,
 tooltips and shortcuts. It leaves these:

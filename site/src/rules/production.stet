@@ -1,6 +1,7 @@
 // A show together with the plot that was made for it. This is what's saved, so the plot that the
 // crew has learned is the one that comes back after a reload or an Undo.
 import json { Json }
+import ./carry
 import ./night { Appearance, Night }
 import ./planner { Steps }
 import ./plot { Plot }
@@ -33,8 +34,8 @@ pub fn Production.plot(self) -> Plot {
   planner.follow(Night.of(@show), @steps)
 }
 
-// Plans for a changed show. The old steps are kept if they're still better than what the search
-// finds.
+// Plans for a changed show. An edit that costs nothing carries the plot over. After any other, the
+// old steps are kept if they're still better than what the search finds.
 pub fn Production.revised(self, show: Show) -> Production {
   // Planning never changes what the technician typed, so it can't move or remove a pin.
   claim identical(result.show, show)
@@ -42,6 +43,7 @@ pub fn Production.revised(self, show: Show) -> Production {
   before = @plot()
   night = Night.of(show)
   if night == before.night { return Production { show, steps: @steps } }
+  if carry.renamed(before, night) is some(steps) { return Production { show, steps } }
   fresh = planner.plan(night, mics_by_part(before))
   kept = planner.follow(night, @steps)
   if Tally.of(kept) < Tally.of(planner.follow(night, fresh)) {
