@@ -25,6 +25,12 @@ fn set_up(tab: BrowserTab, field: Str, text: Str) {
   enter(tab, field, text)
 }
 
+fn send_on_quinn_for_beto(tab: BrowserTab) {
+  tab.click("Someone's sick")
+  tab.type("Who's out?", "Beto")
+  enter(tab, "Understudy's name", "Quinn")
+}
+
 fn read_screen(tab: BrowserTab, screen: Str, selector: Str) -> List<Text> {
   tab.click(screen)
   tab.texts(css(selector))
@@ -59,4 +65,28 @@ test "renaming a dresser after a reload changes only her name" {
   set_up(tab, "Name of Odile", "Odette")
   expect grid(tab) == mics
   expect paperwork(tab) == papers.map(it => it.replace("Odile", "Odette"))
+}
+
+test "an outsider steps into exactly the sick performer's place on a hard night" {
+  set_time_limit(120s)
+  tab = hard_night()
+  (mics, papers) = (grid(tab), paperwork(tab))
+  send_on_quinn_for_beto(tab)
+  after = grid(tab)
+
+  // Beto's row is the second, and Quinn's is added at the end.
+  expect after[0] == mics[0] and after[2..14] == mics[2..] and after[14] == mics[1]
+  expect paperwork(tab) == papers.map(it => it.replace("Beto", "Quinn"))
+}
+
+test "when the performer is back, the plot is the one from before" {
+  set_time_limit(120s)
+  tab = without_pip()
+  (mics, papers) = (grid(tab), paperwork(tab))
+  send_on_quinn_for_beto(tab)
+  if each(false, true) { tab.reload() }
+  tab.click("Plot")
+  tab.click("Beto is back")
+  expect grid(tab)[..14] == mics
+  expect paperwork(tab) == papers
 }
