@@ -19,6 +19,38 @@ test "an understudy from outside the cast gets the very same plot" {
   expect after.steps.handovers.map(it => it.during) == before.steps.handovers.map(it => it.during)
 }
 
+test "an outsider changes nothing in any plot but the name, and nor does the performer's return" (
+  origin: Origin,
+  pick: u8,
+  is_outsider_removed: Bool,
+) {
+  before = origin.production()
+  eligible = before.show.cast.filter(
+    it => it.understudy is none and not before.show.cast.any(other => other.understudy == it.id)
+  )
+  sick = eligible[pick % eligible.size].id
+  var show = copy before.show
+  outsider = show.add_performer("Quinn")
+  show.send_on(sick, outsider)
+
+  var expected = copy before.steps
+  for edit it in expected.presets {
+    if it.performer == sick { it.performer = outsider }
+  }
+
+  for edit it in expected.handovers {
+    if it.giver == sick { it.giver = outsider }
+    if it.receiver == sick { it.receiver = outsider }
+  }
+
+  covered = before.revised(show)
+  expect Steps.of(covered.plot()) == expected
+  expect mics_by_part(covered.plot()) == mics_by_part(before.plot())
+
+  if is_outsider_removed { show.remove_performer(outsider) } else { show.bring_back(sick) }
+  expect covered.revised(show).plot() == before.plot()
+}
+
 // Calls `rename` on every name and title in the show.
 fn each_name(edit show: Show, rename: fn(edit Text)) {
   rename(edit show.title)
