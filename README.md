@@ -29,6 +29,11 @@ The crew has learned the plot, so these edits don't reshuffle it, even after a r
 that was opened from a file.
 
 - **A new name** changes only the name, even if a better plot exists.
+- **An understudy from outside the cast** takes exactly the sick performer's place, with the same
+  microphones and handovers, and the performer takes it back on their return. The show is planned
+  again if the sick performer was covering for someone, or if the understudy is chosen from the
+  cast, which an outsider joins by going on. A return is planned again if the understudy has parts
+  of their own, or is still covering for someone.
 
 ## The rules, and what's proved
 
@@ -57,7 +62,8 @@ tested**:
   changes from the last plot, and few crossings. On generated shows with time to spare, it has as
   few handovers as an exhaustive search. When time is short it may miss a better plot, and it never
   relays a microphone by way of someone who doesn't need it.
-- That a new name changes nothing else, in generated plots that were planned or written by hand.
+- That a new name, an outsider or a return changes nothing else in the plot. That's tried on
+  generated plots, both planned and written by hand.
 - That a new pin is refused if it would displace another.
 - All that's drawn, worded or printed. Page tests read it back, and generated shows are played
   through a second at a time. No test sees the browser's print dialog.

@@ -1,9 +1,9 @@
 // Carries a plot over to a changed night, for the edits that should cost nothing. Planning again
 // wouldn't do, since the search may find another plot each time, or a worse one.
-import ./night { Night }
+import ./night { Appearance, Night }
 import ./planner { Steps }
 import ./plot { Plot }
-import ./show { Dresser }
+import ./show { Dresser, Id, Show }
 
 // The plot under its dressers' new names, which are the only names in a night. It's none if
 // anything else has changed.
@@ -18,4 +18,38 @@ pub fn renamed(plot: Plot, night: Night) -> Steps? {
 fn with_new_name(dresser: Dresser, night: Night) -> Dresser {
   tonight = night.dressers.first_where(it => it.id == dresser.id) else return dresser
   Dresser { ..dresser, name: tonight.name }
+}
+
+// One person leaves the night, and another takes their place.
+pub data Swap { leaving: Id, arriving: Id }
+
+fn Swap.apply(self, performer: Id) -> Id {
+  if performer == @leaving { @arriving } else { performer }
+}
+
+// The swap, if an outsider has gone on for someone who wasn't covering for anyone, or a performer
+// is back and their understudy was covering for nobody else.
+pub fn swap_between(before: Show, after: Show) -> Swap? {
+  changed =
+    after.cast.filter(it => before.performer(it.id) is some(was) and was.player() != it.player())
+  [owner] = changed else return none
+  swap = Swap { leaving: (try before.performer(owner.id)).player(), arriving: owner.player() }
+  is_outsider_on = before.performer(swap.arriving) is none
+  is_back = swap.arriving == owner.id and after.cast.all(it => it.understudy != swap.leaving)
+  if is_outsider_on or is_back { swap } else { none }
+}
+
+// The plot with one person in another's place. It's none if anything else has changed, as when an
+// understudy stays on in parts of their own.
+pub fn recast(plot: Plot, night: Night, swap: Swap) -> Steps? {
+  appearances =
+    plot.night.appearances.map(it => Appearance { ..it, performer: swap.apply(it.performer) })
+  if night != (Night { ..plot.night, appearances }) { return none }
+  var steps = Steps.of(plot)
+  for edit it in steps.presets { it.performer = swap.apply(it.performer) }
+  for edit it in steps.handovers {
+    (it.giver, it.receiver) = (swap.apply(it.giver), swap.apply(it.receiver))
+  }
+
+  steps
 }

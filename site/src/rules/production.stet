@@ -44,6 +44,11 @@ pub fn Production.revised(self, show: Show) -> Production {
   night = Night.of(show)
   if night == before.night { return Production { show, steps: @steps } }
   if carry.renamed(before, night) is some(steps) { return Production { show, steps } }
+  if carry.swap_between(@show, show) is some(swap)
+      and carry.recast(before, night, swap) is some(steps) {
+    return Production { show, steps }
+  }
+
   fresh = planner.plan(night, mics_by_part(before))
   kept = planner.follow(night, @steps)
   if Tally.of(kept) < Tally.of(planner.follow(night, fresh)) {
