@@ -1,6 +1,7 @@
 // Edits that should cost nothing leave the plot as the crew has learned it.
 import test_tabs { BrowserTab, css, open_tab }
-import ./driver { enter, summary }
+import ./driver { enter, open_show, summary }
+import ./rules/helpers { quartet }
 
 with test_tabs
 
@@ -89,4 +90,32 @@ test "when the performer is back, the plot is the one from before" {
   tab.click("Beto is back")
   expect grid(tab)[..14] == mics
   expect paperwork(tab) == papers
+}
+
+test "a longer pause on a hard night takes nobody's microphone away" {
+  set_time_limit(120s)
+  tab = hard_night()
+  mics = grid(tab)
+  set_up(tab, "Pause after Havana After Dark", "0:50")
+  expect summary(tab)[..2] == ["1 sung part and 7 others uncovered", "8 handovers"]
+  expect grid(tab) == mics
+}
+
+test "a longer number that gains nothing leaves every part on its microphone" {
+  set_time_limit(120s)
+  tab = without_pip()
+  (mics, figures) = (grid(tab), summary(tab)[..2])
+  set_up(tab, "Running time of Havana After Dark", "4:05")
+  expect summary(tab)[..2] == figures
+  expect grid(tab) == mics
+}
+
+test "more time is still put to use" {
+  set_time_limit(120s)
+  tab = open_show(quartet(1, [(120, 59, "S< -"), (120, 0, "- S<")]))
+  expect summary(tab)[..2] == ["1 sung part uncovered", "0 handovers"]
+  set_up(tab, "Pause after Number 1", "1:00")
+  expect summary(tab)[..2] == ["Every voice has a mic", "1 handover"]
+  expect read_screen(tab, "Handovers", "tbody td").join(" | ")
+    == "2:00 | As Number 1 ends | Mic 1 | Ana | Bo | Stage left | Lou | 1:00 | 0:00 tight"
 }
