@@ -40,6 +40,9 @@ pub fn Production.revised(self, show: Show) -> Production {
   // Planning never changes what the technician typed, so it can't move or remove a pin.
   claim identical(result.show, show)
 
+  // Giving the show more time never makes the plot worse.
+  claim if show.is_stretched_from(@show) { Tally.of(result.plot()) <= Tally.of(@plot()) }
+
   before = @plot()
   night = Night.of(show)
   if night == before.night { return Production { show, steps: @steps } }

@@ -74,6 +74,46 @@ test "new names change nothing in a plot but the names" (origin: Origin, spared:
   expect mics_by_part(after) == mics_by_part(before.plot())
 }
 
+data Extension { place: u8, is_pause: Bool, seconds: u8 }
+type Extensions = List<Extension> where it.size <= 4
+
+// How a plot falls short, in the README's order.
+fn shortfall(plot: Plot) -> List<Int> {
+  missed = plot.uncovered()
+  [
+    missed.count(it => it.pin is not none),
+    missed.count(it => it.role == :sings),
+    missed.count(it => it.role == :speaks),
+    plot.handovers.size,
+  ]
+}
+
+fn routes(plot: Plot) -> List<(Mic, Int, Int, Str, Str)> {
+  plot.handovers.map(it => (it.mic, it.giver, it.receiver, it.from.label, it.to.label))
+}
+
+test "more time gives a better plot, or the same one" (origin: Origin, extensions: Extensions) {
+  var production = origin.production()
+  if production.show.numbers.is_empty() { return }
+  for extension in extensions {
+    var show = copy production.show
+    edit number = show.numbers[extension.place % show.numbers.size]
+    if extension.is_pause {
+      number.pause += extension.seconds
+    } else {
+      number.running_time += extension.seconds
+    }
+
+    before = production.plot()
+    production = production.revised(show)
+    after = production.plot()
+    if shortfall(after) < shortfall(before) { continue }
+    expect shortfall(after) == shortfall(before)
+    expect mics_by_part(after) == mics_by_part(before)
+    expect Steps.of(after).presets == Steps.of(before).presets and routes(after) == routes(before)
+  }
+}
+
 test "an edit that costs nothing leaves everyone on the microphone that they had" {
   before = Production.of(sample.revue())
   var show = copy before.show

@@ -166,6 +166,18 @@ pub fn Show.bring_back(edit self, id: Id) {
 
 pub fn Show.is_fit(self, id: Id) -> Bool { @cast.any(it => it.id == id and it.understudy is none) }
 
+// Whether the two differ at most in running times and pauses, none of which is shorter here.
+pub fn Show.is_stretched_from(self, other: Show) -> Bool {
+  var stretched = copy other
+  for edit number in stretched.numbers {
+    longer = @number(number.id) else return false
+    number.running_time = max(number.running_time, longer.running_time)
+    number.pause = max(number.pause, longer.pause)
+  }
+
+  self == stretched
+}
+
 // Every edit here keeps this true, but a file may have been written by hand.
 pub fn Show.is_well_formed(self) -> Bool {
   ids = @cast.map(it => it.id) + @numbers.map(it => it.id) + @dressers.map(it => it.id)

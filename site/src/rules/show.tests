@@ -36,6 +36,18 @@ test "a dead microphone isn't a working one" {
   expect Show { title: "", mic_count: 4, dead_mics: [2, 7] }.working_mics() == [1, 3, 4]
 }
 
+test "a show is stretched only if time has been added, and nothing else has changed" {
+  var longer = trio(), paused = trio()
+  longer.numbers[0].running_time += 1
+  paused.numbers[0].pause += 1
+  for show in [longer, paused] {
+    expect show.is_stretched_from(trio()) and not trio().is_stretched_from(show)
+    expect not Show { ..show, fitting_time: 61 }.is_stretched_from(trio())
+  }
+
+  expect not longer.is_stretched_from(paused)
+}
+
 type Person = Int where 1 <= it <= 4
 type Edit = cast(Person, Role?) | send_on(Person, Person) | bring_back(Person) | remove(Person)
 
