@@ -34,6 +34,9 @@ that was opened from a file.
   again if the sick performer was covering for someone, or if the understudy is chosen from the
   cast, which an outsider joins by going on. A return is planned again if the understudy has parts
   of their own, or is still covering for someone.
+- **A longer pause or running time** brings a new plot only if it's better: it misses fewer pins,
+  then singers, then speakers, or failing that has fewer handovers. Otherwise every part keeps its
+  microphone, and the handovers keep their order and are put off only as far as they have to be.
 
 ## The rules, and what's proved
 
@@ -53,6 +56,9 @@ plot:
 
 It's also proved that a wing's cue list has each handover that concerns that wing, in order of time.
 
+**A longer pause or running time never makes the plot worse.** That's checked on every such edit,
+which is refused if the check fails. That it never does fail is only tested.
+
 A plot that covered nobody would keep all of those rules, so the rest matters too, and is **only
 tested**:
 
@@ -62,8 +68,9 @@ tested**:
   changes from the last plot, and few crossings. On generated shows with time to spare, it has as
   few handovers as an exhaustive search. When time is short it may miss a better plot, and it never
   relays a microphone by way of someone who doesn't need it.
-- That a new name, an outsider or a return changes nothing else in the plot. That's tried on
-  generated plots, both planned and written by hand.
+- That a new name, an outsider or a return changes nothing else in the plot, and that more time
+  moves no microphone unless the plot is better for it. Those are tried on generated plots, both
+  planned and written by hand.
 - That a new pin is refused if it would displace another.
 - All that's drawn, worded or printed. Page tests read it back, and generated shows are played
   through a second at a time. No test sees the browser's print dialog.

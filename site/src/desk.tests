@@ -92,6 +92,7 @@ test "when the performer is back, the plot is the one from before" {
   expect paperwork(tab) == papers
 }
 
+// In this test and the next, the search finds nothing better to do with the five seconds.
 test "a longer pause on a hard night takes nobody's microphone away" {
   set_time_limit(120s)
   tab = hard_night()

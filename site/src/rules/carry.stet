@@ -1,8 +1,8 @@
 // Carries a plot over to a changed night, for the edits that should cost nothing. Planning again
 // wouldn't do, since the search may find another plot each time, or a worse one.
-import ./night { Appearance, Night }
+import ./night { Appearance, Night, Span }
 import ./planner { Steps }
-import ./plot { Plot }
+import ./plot { Handover, Plot }
 import ./show { Dresser, Id, Show }
 
 // The plot under its dressers' new names, which are the only names in a night. It's none if
@@ -52,4 +52,43 @@ pub fn recast(plot: Plot, night: Night, swap: Swap) -> Steps? {
   }
 
   steps
+}
+
+// The plot in a night that differs only by longer numbers or pauses. Each handover is put off just
+// enough to follow all that it followed before. That's never by more than the time that was added
+// ahead of it, so it still ends before the next entrance, and any time left over is its to spare.
+pub fn retimed(plot: Plot, night: Night) -> Steps {
+  var steps = Steps.of(plot), earlier = List<Handover>()
+  positions = List.filled_by(plot.handovers.size, at => at)
+  for at in positions.sorted_by(it => plot.handovers[it].during.start) {
+    handover = plot.handovers[at]
+    var start = handover.during.start
+    for place, it in plot.night.appearances {
+      if handover.involves(it.performer) and it.on.end <= handover.during.start {
+        start = max(start, night.appearances[place].on.end)
+      }
+    }
+
+    for other in earlier { start = max(start, soonest_after(night, other, handover)) }
+    steps.handovers[at].during = Span {
+      start,
+      end: start + handover.during.end - handover.during.start,
+    }
+
+    earlier.push(steps.handovers[at])
+  }
+
+  steps
+}
+
+// When `second` can start, if it's to stay behind `first`. Even two that have nobody in common keep
+// their order, which the run-through goes by.
+fn soonest_after(night: Night, first: Handover, second: Handover) -> Int {
+  if first.dresser == second.dresser {
+    first.errand(night).end + night.walk(second.dresser.wing, second.from)
+  } else if first.involves(second.giver) or first.involves(second.receiver) {
+    first.during.end
+  } else {
+    first.during.start
+  }
 }

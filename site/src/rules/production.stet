@@ -46,6 +46,10 @@ pub fn Production.revised(self, show: Show) -> Production {
   before = @plot()
   night = Night.of(show)
   if night == before.night { return Production { show, steps: @steps } }
+  if show.is_stretched_from(@show) {
+    return Production { show, steps: with_more_time(before, night) }
+  }
+
   if carry.renamed(before, night) is some(steps) { return Production { show, steps } }
   if carry.swap_between(@show, show) is some(swap)
       and carry.recast(before, night, swap) is some(steps) {
@@ -59,6 +63,18 @@ pub fn Production.revised(self, show: Show) -> Production {
   }
 
   Production { show, steps: fresh }
+}
+
+// The old plot at its new times, unless the search finds one that's better.
+fn with_more_time(before: Plot, night: Night) -> Steps {
+  fresh = planner.plan(night, mics_by_part(before))
+  if Tally.of(planner.follow(night, fresh)) < Tally.of(before) { return fresh }
+  kept = carry.retimed(before, night)
+  if Tally.of(planner.follow(night, kept)) != Tally.of(before) {
+    panic("every handover still fits when there's more time")
+  }
+
+  kept
 }
 
 fn mics_by_part(plot: Plot) -> Map<Cell, Mic> {
