@@ -57,7 +57,8 @@ plot:
 It's also proved that a wing's cue list has each handover that concerns that wing, in order of time.
 
 **A longer pause or running time never makes the plot worse.** That's checked on every such edit,
-which is refused if the check fails. That it never does fail is only tested.
+which is refused if the check fails. Recognizing such an edit, ranking the two plots, and that the
+check always passes are only tested.
 
 A plot that covered nobody would keep all of those rules, so the rest matters too, and is **only
 tested**:
@@ -94,8 +95,8 @@ The brief leaves these open.
 ## The code
 
 site/src/rules has the rules, with no page in them: `show` is what's typed, `night` lays it out in
-time, `planner` searches, `carry` keeps a plot through an edit that costs nothing, and `plot` checks.
-`desk` and `cursor` hold the page's state, and views/ draws it. To check it all, run
+time, `planner` searches, `carry` keeps a plot through an edit that costs nothing, and `plot`
+checks. `desk` and `cursor` hold the page's state, and views/ draws it. To check it all, run
 `stet prove --thorough` and `stet test --thorough --scripts`.
 
 The page uses Stet's look, data_table, sortable, undo, uploads, icons, dialog, toasts, tabs, menus,
