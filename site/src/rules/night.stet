@@ -29,6 +29,20 @@ pub data Night {
 }
 
 pub fn Night.of(show: Show) -> Night {
+  // The microphones are the ones that work, and the crew and its times are as they were typed.
+  claim every mic: Mic {
+    result.mics.has(mic) == (mic <= show.mic_count and not show.dead_mics.has(mic))
+  }
+
+  claim result.dressers == show.dressers
+  claim result.fitting_time == show.fitting_time and result.crossing_time == show.crossing_time
+
+  // Each number starts once those before it and their pauses are over, and runs for its own time.
+  claim result.numbers.size == show.numbers.size
+  claim every place, on in result.numbers {
+    on.start == start_of(show, place) and on.end == on.start + show.numbers[place].running_time
+  }
+
   // No part is lost on the way from the grid to the plot, and no pin is.
   claim every number in show.numbers { is_all_played(show, number, result.appearances) }
 
@@ -48,6 +62,13 @@ pub fn Night.of(show: Show) -> Night {
     fitting_time: show.fitting_time,
     crossing_time: show.crossing_time,
   }
+}
+
+// When the number at this place in the running order starts.
+pub spec fn start_of(show: Show, place: Int) -> Int {
+  require 0 <= place <= show.numbers.size
+
+  show.numbers[..place].sum(it => it.running_time + it.pause)
 }
 
 spec fn is_all_played(show: Show, number: Number, appearances: [Appearance]) -> Bool {
@@ -107,7 +128,12 @@ fn appearance_for(show: Show, number: Number, owner: Performer, on: Span) -> App
   }
 }
 
-pub fn Night.end(self) -> Int { @numbers.last()?.end else 0 }
+// The curtain comes down as the last number ends, whatever pause was typed after it.
+pub fn Night.end(self) -> Int {
+  claim result == if @numbers.is_empty() { 0 } else { @numbers[@numbers.size - 1].end }
+
+  @numbers.last()?.end else 0
+}
 
 pub fn Night.appearance(self, number: Id, performer: Id) -> Appearance? {
   @appearances.first_where(it => it.cell.number == number and it.performer == performer)
