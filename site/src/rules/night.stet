@@ -43,8 +43,18 @@ pub fn Night.of(show: Show) -> Night {
     on.start == start_of(show, place) and on.end == on.start + show.numbers[place].running_time
   }
 
-  // No part is lost on the way from the grid to the plot, and no pin is.
-  claim every number in show.numbers { is_all_played(show, number, result.appearances) }
+  // No part is lost on the way from the grid to the plot, and nothing is made up.
+  claim every place, number in show.numbers {
+    is_all_played(show, number, result.numbers[place], result.appearances)
+  }
+
+  claim every it in result.appearances {
+    any place, number in show.numbers {
+      it.on == result.numbers[place] and is_cast(show, number, it)
+    }
+  }
+
+  claim result.is_in_order()
 
   var numbers = List<Span>(), appearances = List<Appearance>(), start = 0
   for number in show.numbers {
@@ -64,6 +74,13 @@ pub fn Night.of(show: Show) -> Night {
   }
 }
 
+// Whether the appearances are listed in running order, which the searches below rely on.
+pub spec fn Night.is_in_order(self) -> Bool {
+  every later, b in @appearances {
+    every earlier, a in @appearances { earlier >= later or a.on == b.on or a.on.end <= b.on.start }
+  }
+}
+
 // When the number at this place in the running order starts.
 pub spec fn start_of(show: Show, place: Int) -> Int {
   require 0 <= place <= show.numbers.size
@@ -71,28 +88,65 @@ pub spec fn start_of(show: Show, place: Int) -> Int {
   show.numbers[..place].sum(it => it.running_time + it.pause)
 }
 
-spec fn is_all_played(show: Show, number: Number, appearances: [Appearance]) -> Bool {
+// Whether whoever plays each of the number's parts tonight is on for the whole of it.
+pub spec fn is_all_played(show: Show, number: Number, on: Span, appearances: [Appearance]) -> Bool {
   every owner in show.cast {
-    if number.parts.get(owner.id) is some(part) {
-      any it in appearances { plays(it, number, owner, part) }
+    if number.parts.has(owner.id) {
+      any it in appearances {
+        it.performer == (owner.understudy else owner.id)
+          and it.on == on
+          and is_cast(show, number, it)
+      }
     }
   }
 }
 
-// Whether the appearance is by whoever plays this part tonight, lasts as long as the number, and
-// asks for a microphone at least as much. A performer who's on has exactly the pin that they were
-// given.
-spec fn plays(appearance: Appearance, number: Number, owner: Performer, part: Part) -> Bool {
+// Whether the appearance is what the grid says that its performer does in the number.
+pub spec fn is_cast(show: Show, number: Number, appearance: Appearance) -> Bool {
   appearance.cell.number == number.id
-    and appearance.performer == (owner.understudy else owner.id)
-    and appearance.on.end - appearance.on.start == number.running_time
-    and Int(appearance.role) <= Int(part.role)
-    and (part.pin is none or owner.understudy is not none or appearance.pin == part.pin)
+    and has_right_part(show, number, appearance)
+    and has_right_pin(show, number, appearance)
+}
+
+// The owner's part in the number, if it's this performer who plays it tonight.
+spec fn part_for(performer: Id, owner: Performer, number: Number) -> Part? {
+  if (owner.understudy else owner.id) == performer { number.parts.get(owner.id) } else { none }
+}
+
+// The role and the exit are those of one of their parts, and no other needs a microphone more. If
+// one that they're covering needs it as much, they don't play their own.
+spec fn has_right_part(show: Show, number: Number, it: Appearance) -> Bool {
+  is_theirs = any owner in show.cast {
+    owner.id == it.cell.performer
+      and part_for(it.performer, owner, number) is some(part)
+      and part.role == it.role
+      and part.exit == it.exit
+  }
+
+  is_theirs and every owner in show.cast {
+    if part_for(it.performer, owner, number) is some(part) {
+      Int(it.role) < Int(part.role)
+        or (it.role == part.role
+          and (it.cell.performer != it.performer or owner.id == it.performer))
+    }
+  }
+}
+
+// A pin of their own comes first. Failing that, they have the pin of a part that they're covering,
+// and so have none only if none of those is pinned.
+spec fn has_right_pin(show: Show, number: Number, it: Appearance) -> Bool {
+  if number.parts.get(it.performer)?.pin is some(own) { return it.pin == own }
+  if it.pin is none {
+    every owner in show.cast { part_for(it.performer, owner, number)?.pin is none }
+  } else {
+    any owner in show.cast { part_for(it.performer, owner, number)?.pin == it.pin }
+  }
 }
 
 fn appearances_in(show: Show, number: Number, on: Span) -> List<Appearance> {
   require on.end - on.start == number.running_time
-  claim is_all_played(show, number, result)
+  claim is_all_played(show, number, on, result)
+  claim every it in result { it.on == on and is_cast(show, number, it) }
 
   var appearances = List<Appearance>()
   for owner in show.cast {
@@ -110,7 +164,8 @@ fn appearances_in(show: Show, number: Number, on: Span) -> List<Appearance> {
 fn appearance_for(show: Show, number: Number, owner: Performer, on: Span) -> Appearance {
   require on.end - on.start == number.running_time
   require show.cast.has(owner) and number.parts.has(owner.id)
-  claim if number.parts.get(owner.id) is some(part) { plays(result, number, owner, part) }
+  claim result.performer == (owner.understudy else owner.id) and result.on == on
+  claim is_cast(show, number, result)
 
   player = owner.player()
   owners = show.cast.filter(it => it.player() == player and number.parts.has(it.id))
@@ -146,13 +201,44 @@ pub fn Night.is_offstage(self, performer: Id, during: Span) -> Bool {
 // A performer waits in the wing that they last left by. Before their first number, they wait in the
 // one that they'll leave it by. Someone who's in no number is in neither.
 pub fn Night.wing_of(self, performer: Id, time: Int) -> Wing? {
+  claim (result is none) == every it in @appearances { it.performer != performer }
+  claim if @is_in_order() and result is some(wing) {
+    any it in @appearances {
+      it.performer == performer and it.exit == wing and says_where(self, it, time)
+    }
+  }
+
   latest = @appearances.last_where(it => it.performer == performer and it.on.end <= time)
   if latest is some(appearance) { return appearance.exit }
   @appearances.first_where(it => it.performer == performer)?.exit
 }
 
+// Whether it's the last that its performer has finished by `time`, or with none finished, their
+// first.
+spec fn says_where(night: Night, appearance: Appearance, time: Int) -> Bool {
+  every other in night.appearances {
+    if other.performer == appearance.performer {
+      if appearance.on.end <= time {
+        other.on.end <= appearance.on.end or time < other.on.end
+      } else {
+        appearance.on.end <= other.on.end
+      }
+    }
+  }
+}
+
 // When the performer is next due on stage, at or after `time`.
 pub fn Night.next_entrance(self, performer: Id, time: Int) -> Appearance? {
+  claim if result is some(next) {
+    @appearances.has(next) and next.performer == performer and next.on.start >= time
+  }
+
+  claim every it in @appearances {
+    if @is_in_order() and it.performer == performer and it.on.start >= time {
+      result is some(next) and next.on.start <= it.on.start
+    }
+  }
+
   @appearances.first_where(it => it.performer == performer and it.on.start >= time)
 }
 
