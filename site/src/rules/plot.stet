@@ -216,7 +216,6 @@ pub fn Plot.uncovered(self) -> List<Appearance> {
 
 // The harm itself: two people who are on stage together are never told to use the same microphone.
 pub proof fn never_shared(plot: Plot, a: Appearance, b: Appearance) {
-  claim if a.performer != b.performer and a.on == b.on and plot.mic_for(a) is some(mic) {
-    plot.mic_for(b) != mic
-  }
+  require a.on.start < b.on.end and b.on.start < a.on.end
+  claim if a.performer != b.performer and plot.mic_for(a) is some(mic) { plot.mic_for(b) != mic }
 }

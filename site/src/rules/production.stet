@@ -7,6 +7,8 @@ import ./planner { Steps }
 import ./plot { Plot }
 import ./show { Cell, Mic, Show }
 
+part promises
+
 pub data Production { show: Show, steps: Steps }
 pub Production is Json { is_saved = true }
 

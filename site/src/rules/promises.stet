@@ -1,0 +1,69 @@
+// The brief's rules from end to end: from what the technician typed, to the plot that the page
+// shows. They hold for any plot of the show's night, which is what `Production.plot` returns.
+part of production
+
+import ./night { start_of }
+import ./show { Id, Performer }
+
+// Whether the number at this place in the running order is on in that second.
+spec fn is_during(show: Show, place: Int, time: Int) -> Bool {
+  require 0 <= place < show.numbers.size
+
+  start_of(show, place) <= time < start_of(show, place) + show.numbers[place].running_time
+}
+
+// Whether the grid has them on stage in that second, in their own part or in one that they cover.
+spec fn is_on_stage(show: Show, performer: Id, time: Int) -> Bool {
+  any place, number in show.numbers {
+    is_during(show, place, time) and any owner in show.cast {
+      number.parts.has(owner.id) and (owner.understudy else owner.id) == performer
+    }
+  }
+}
+
+pub proof fn only_working_mics_are_worn(show: Show, plot: Plot) {
+  require plot.night == Night.of(show)
+  claim every stint in plot.stints {
+    stint.mic <= show.mic_count and not show.dead_mics.has(stint.mic)
+  }
+}
+
+pub proof fn handovers_are_offstage(show: Show, plot: Plot, time: Int) {
+  require plot.night == Night.of(show)
+  claim every it in plot.handovers {
+    if it.during.start <= time < it.during.end {
+      not is_on_stage(show, it.giver, time) and not is_on_stage(show, it.receiver, time)
+    }
+  }
+}
+
+pub proof fn handovers_have_time_and_a_dresser(show: Show, plot: Plot) {
+  require plot.night == Night.of(show)
+  claim every it in plot.handovers {
+    crossing = if it.from == it.to { 0 } else { show.crossing_time }
+    it.during.end - it.during.start >= show.fitting_time + crossing
+      and show.dressers.has(it.dresser)
+  }
+}
+
+// Whoever plays a sung or spoken part wears a microphone from the start of the number to its end,
+// or else is on the uncovered list for that number.
+pub proof fn voices_are_covered_or_listed(show: Show, plot: Plot, place: Size, owner: Performer) {
+  require plot.night == Night.of(show)
+  require place < show.numbers.size and show.cast.has(owner)
+
+  spec number = show.numbers[place]
+  spec start = start_of(show, place)
+  spec player = owner.understudy else owner.id
+
+  require number.parts.get(owner.id) is some(part) and part.role != :dances
+
+  claim is_worn(plot, player, start, start + number.running_time)
+    or any it in plot.uncovered() { it.performer == player and it.cell.number == number.id }
+}
+
+spec fn is_worn(plot: Plot, performer: Id, start: Int, end: Int) -> Bool {
+  any it in plot.stints {
+    it.performer == performer and it.worn.start <= start and end <= it.worn.end
+  }
+}
