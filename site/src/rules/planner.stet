@@ -4,7 +4,7 @@
 import ./draft { Draft }
 import ./needs { Need, Needs }
 import ./night { Night }
-import ./plot { Handover, Plot }
+import ./plot { Handover, Plot, Stint, is_history }
 import ./show { Cell, Id, Mic }
 
 // How many needs the search may look at. An ordinary revue is done long before this, and the
@@ -19,8 +19,32 @@ type Habit = as_before | as_best | everyone | singers_only | pins_only
 pub data Steps { presets: List<Preset> = [], handovers: List<Handover> = [] }
 pub data Preset { mic: Mic, performer: Id }
 
+// Whether every one of the steps can be taken, and these are the stints that come of them.
+pub spec fn Steps.lead_to(self, night: Night, stints: [Stint]) -> Bool {
+  @presets.size + @handovers.size == stints.size
+    and is_history(night, stints, @handovers)
+    and every at, it in @presets {
+      it.mic == stints[at].mic and it.performer == stints[at].performer
+    }
+}
+
 pub fn Steps.of(plot: Plot) -> Steps {
+  claim result.handovers == plot.handovers and result.lead_to(plot.night, plot.stints)
+
   from_the_top = plot.stints.filter(it => it.worn.start == 0)
+
+  // The presets come first, and no handover ends at curtain up.
+  spec count = plot.stints.size - plot.handovers.size
+  prove from_the_top == plot.stints[..count] by {
+    prove every at in count..plot.stints.size {
+      plot.stints[at].worn.start == plot.handovers[at - count].during.end > 0
+    }
+
+    filter_all(plot.stints[..count], it => it.worn.start == 0)
+    filter_none(plot.stints[count..], it => it.worn.start == 0)
+    filter_join(plot.stints[..count], plot.stints[count..], it => it.worn.start == 0)
+  }
+
   Steps {
     presets: from_the_top.map(it => Preset { mic: it.mic, performer: it.performer }),
     handovers: plot.handovers,
@@ -31,10 +55,47 @@ pub fn Steps.of(plot: Plot) -> Steps {
 pub fn follow(night: Night, steps: Steps) -> Plot {
   claim result.night == night
 
+  // No step of a sound plot is left out, so a plot comes back from its steps just as it was.
+  claim every stints: List<Stint> {
+    if steps.lead_to(night, stints) {
+      result.stints == stints and result.handovers == steps.handovers
+    }
+  }
+
   var plot = Plot(night)
-  for preset in steps.presets { _ = plot.preset(preset.mic, preset.performer) }
-  for handover in steps.handovers { _ = plot.hand_over(handover) }
+  for at, preset in steps.presets {
+    invariant identical(plot.night, night) and plot.handovers.is_empty()
+    invariant every stints: List<Stint> {
+      if steps.lead_to(night, stints) { has_reached(plot, stints, at) }
+    }
+
+    _ = plot.preset(preset.mic, preset.performer)
+  }
+
+  for at, handover in steps.handovers {
+    invariant identical(plot.night, night)
+    invariant every stints: List<Stint> {
+      if steps.lead_to(night, stints) {
+        has_reached(plot, stints, steps.presets.size + at)
+          and plot.handovers == steps.handovers[..at]
+      }
+    }
+
+    _ = plot.hand_over(handover)
+  }
+
   plot
+}
+
+// Whether the plot has the first `count` of these stints. One runs on until the curtain if the
+// handover that ends it is still to come.
+spec fn has_reached(plot: Plot, stints: [Stint], count: Int) -> Bool {
+  plot.stints.size == count and count <= stints.size and every at, it in plot.stints {
+    it.mic == stints[at].mic
+      and it.performer == stints[at].performer
+      and it.worn.start == stints[at].worn.start
+      and (it.worn.end == stints[at].worn.end or it.worn.end == plot.night.end())
+  }
 }
 
 // `last_mics` has what each part had in the previous plot, which is kept where that costs nothing.

@@ -63,6 +63,58 @@ pub type Plot {
   claim every i, a in @handovers {
     every j, b in @handovers { i == j or can_both_happen(@night, a, b) }
   }
+  claim is_history(@night, @stints, @handovers)
+
+// Whether these are the stints that come of some presets and then these handovers. That's all that
+// it takes to make the same plot again from its steps.
+pub spec fn is_history(night: Night, stints: [Stint], handovers: [Handover]) -> Bool {
+  preset_count = stints.size - handovers.size
+  preset_count >= 0
+    and are_in_turn(night, stints)
+    and (every at in 0..preset_count { stints[at].worn.start == 0 })
+    and (every at, it in handovers { is_handed_over(night, stints, preset_count + at, it) })
+    and every i, a in handovers {
+      every j, b in handovers { i == j or can_both_happen(night, a, b) }
+    }
+}
+
+// Each microphone's stints are listed in order of time, and its last runs until the curtain.
+spec fn are_in_turn(night: Night, stints: [Stint]) -> Bool {
+  every at, it in stints {
+    0 <= it.worn.start <= it.worn.end <= night.end()
+      and night.mics.has(it.mic)
+      and (any appearance in night.appearances { appearance.performer == it.performer })
+      and (it.worn.end == night.end()
+        or any later in at + 1..stints.size { stints[later].mic == it.mic })
+      and every later in at + 1..stints.size {
+        stints[later].mic != it.mic or it.worn.end < stints[later].worn.start
+      }
+  }
+}
+
+// Whether the handover is allowed, and moves the microphone from an earlier stint to the one at
+// `at`.
+spec fn is_handed_over(night: Night, stints: [Stint], at: Int, handover: Handover) -> Bool {
+  require 0 <= at < stints.size
+
+  is_allowed(night, handover)
+    and delivers(handover, stints[at])
+    and any earlier in 0..at { takes_away(handover, stints[earlier]) }
+}
+
+// Whether the handover could be made if it were the only one.
+spec fn is_allowed(night: Night, handover: Handover) -> Bool {
+  out = if handover.from == handover.dresser.wing { 0 } else { night.crossing_time }
+  handover.giver != handover.receiver
+    and out <= handover.during.start
+    and handover.during.end <= night.end()
+    and has_time_enough(night, handover)
+    and every it in night.appearances {
+      if it.performer == handover.giver or it.performer == handover.receiver {
+        it.on.end <= handover.during.start or handover.during.end <= it.on.start
+      }
+    }
+}
 
 spec fn delivers(handover: Handover, stint: Stint) -> Bool {
   handover.mic == stint.mic
@@ -105,11 +157,21 @@ pub fn Plot.new(take night: Night) -> Plot {
   Plot { night, stints: [], handovers: [] }
 }
 
-// Puts a microphone on someone before the show. Returns false if it's dead or already in use, or
-// if they aren't on tonight.
+// Puts a microphone on someone before the show, and so before any handover. Returns false if it's
+// dead or already in use, or if they aren't on tonight.
 pub fn Plot.preset(edit self, mic: Mic, performer: Id) -> Bool {
-  claim identical(@night, old @night)
-  claim result or identical(self, old self)
+  require @handovers.is_empty()
+  claim identical(@night, old @night) and @handovers.is_empty()
+  claim result
+    == (@night.end() >= 0
+      and @night.mics.has(mic)
+      and (every it in old @stints { it.mic != mic })
+      and any it in @night.appearances { it.performer == performer })
+  claim if result {
+    @stints == old @stints + [Stint { mic, performer, worn: Span { start: 0, end: @night.end() } }]
+  } else {
+    identical(self, old self)
+  }
 
   if @night.end() < 0 or not @night.mics.has(mic) or @stints.any(it => it.mic == mic) {
     return false
@@ -124,6 +186,26 @@ pub fn Plot.preset(edit self, mic: Mic, performer: Id) -> Bool {
 pub fn Plot.hand_over(edit self, handover: Handover) -> Bool {
   claim identical(@night, old @night)
   claim if result { @handovers == old @handovers + [handover] } else { identical(self, old self) }
+
+  // A handover that breaks no rule is never refused.
+  claim result
+    == (is_allowed(@night, handover)
+      and (every other in old @handovers { can_both_happen(@night, handover, other) })
+      and any it in old @stints { can_give(@night, it, handover) })
+
+  // It ends the giver's stint and starts the receiver's, and leaves the rest alone.
+  claim if result {
+    @stints.size == old @stints.size + 1
+      and @stints[@stints.size - 1].worn.end == @night.end()
+      and every at, it in old @stints {
+        @stints[at]
+          == if can_give(@night, it, handover) {
+            Stint { ..it, worn: Span { start: it.worn.start, end: handover.during.start } }
+          } else {
+            it
+          }
+      }
+  }
 
   (mic, during, curtain) = (handover.mic, handover.during, @night.end())
   if not is_possible(@night, handover) { return false }
@@ -144,6 +226,14 @@ pub fn Plot.hand_over(edit self, handover: Handover) -> Bool {
 
   @handovers.push(handover)
   true
+}
+
+// Whether the stint has the microphone on the giver, from before the handover until the curtain.
+spec fn can_give(night: Night, stint: Stint, handover: Handover) -> Bool {
+  stint.mic == handover.mic
+    and stint.performer == handover.giver
+    and stint.worn.start <= handover.during.start
+    and stint.worn.end == night.end()
 }
 
 fn is_possible(night: Night, handover: Handover) -> Bool {
