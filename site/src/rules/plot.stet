@@ -103,7 +103,7 @@ spec fn is_handed_over(night: Night, stints: [Stint], at: Int, handover: Handove
 }
 
 // Whether the handover could be made if it were the only one.
-spec fn is_allowed(night: Night, handover: Handover) -> Bool {
+pub spec fn is_allowed(night: Night, handover: Handover) -> Bool {
   out = if handover.from == handover.dresser.wing { 0 } else { night.crossing_time }
   handover.giver != handover.receiver
     and out <= handover.during.start
