@@ -4,6 +4,8 @@ import ./show {
   Cell, CrossingTime, Dresser, FittingTime, Id, Mic, Number, Part, Performer, Role, Show, Wing,
 }
 
+part proofs/night
+
 // The time from `start` up to, but not including, `end`.
 pub data Span { start: Int, end: Int }
 
@@ -168,19 +170,28 @@ fn appearance_for(show: Show, number: Number, owner: Performer, on: Span) -> App
   claim is_cast(show, number, result)
 
   player = owner.player()
-  owners = show.cast.filter(it => it.player() == player and number.parts.has(it.id))
-  chief = owners.min_by(it => 2 * Int(number.parts[it.id].role) + Int(it.id == player))
-    else panic("the owner is among them")
-  inherited_pins = owners.filter_map(it => number.parts[it.id].pin)
+  owners = owners_in(show.cast, number, player)
+  chief = chief_among(owners, number.parts, player) else panic("the owner is among them")
+  inherited_pins = owners.filter_map(id => number.parts[id].pin)
   own_pin = number.parts.get(player)?.pin
   Appearance {
-    cell: Cell { number: number.id, performer: chief.id },
+    cell: Cell { number: number.id, performer: chief },
     performer: player,
     on,
-    role: number.parts[chief.id].role,
-    exit: number.parts[chief.id].exit,
+    role: number.parts[chief].role,
+    exit: number.parts[chief].exit,
     pin: if own_pin is none { inherited_pins.first() } else { own_pin },
   }
+}
+
+// Whose parts in the number the player has tonight.
+fn owners_in(cast: [Performer], number: Number, player: Id) -> List<Id> {
+  cast.filter(it => it.player() == player and number.parts.has(it.id)).map(it => it.id)
+}
+
+// Whose part the player plays.
+fn chief_among(owners: [Id], parts: Map<Id, Part>, player: Id) -> Id? {
+  owners.min_by(id => 2 * Int(parts[id].role) + Int(id == player))
 }
 
 // The curtain comes down as the last number ends, whatever pause was typed after it.
