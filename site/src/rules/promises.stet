@@ -2,7 +2,8 @@
 // shows. They hold for any plot of the show's night, which is what `Production.plot` returns.
 part of production
 
-import ./night { start_of }
+import ./carry { is_renamed }
+import ./night { Change, nights_alike, start_of }
 import ./show { Id, Performer }
 
 // Whether the number at this place in the running order is on in that second.
@@ -65,5 +66,21 @@ pub proof fn voices_are_covered_or_listed(show: Show, plot: Plot, place: Size, o
 spec fn is_worn(plot: Plot, performer: Id, start: Int, end: Int) -> Bool {
   any it in plot.stints {
     it.performer == performer and it.worn.start <= start and end <= it.worn.end
+  }
+}
+
+// New names change nothing in the plot but the names.
+pub proof fn new_names_change_nothing_else(before: Production, show: Show) {
+  require before.show.is_well_formed() and show.is_renaming_of(before.show)
+  claim if before.plot() returns was
+      and before.revised(show) returns after
+      and after.plot() returns now {
+    is_renamed(was, now)
+  }
+
+  if before.plot() returns was and before.revised(show) returns after and after.plot() returns now {
+    nights_alike(before.show, show, Change { owner: 0, leaving: 0, arriving: 0 })
+    prove show.working_mics() == before.show.working_mics()
+    prove carry.has_only_new_names(was.night, now.night)
   }
 }

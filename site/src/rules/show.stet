@@ -168,6 +168,8 @@ pub fn Show.is_fit(self, id: Id) -> Bool { @cast.any(it => it.id == id and it.un
 
 // Whether the two differ at most in running times and pauses, none of which is shorter here.
 pub fn Show.is_stretched_from(self, other: Show) -> Bool {
+  claim if result { @cast == other.cast and @dressers == other.dressers }
+
   var stretched = copy other
   for edit number in stretched.numbers {
     longer = @number(number.id) else return false
@@ -180,6 +182,8 @@ pub fn Show.is_stretched_from(self, other: Show) -> Bool {
 
 // Every edit here keeps this true, but a file may have been written by hand.
 pub fn Show.is_well_formed(self) -> Bool {
+  claim if result { @has_sound_ids() }
+
   ids = @cast.map(it => it.id) + @numbers.map(it => it.id) + @dressers.map(it => it.id)
   @cast.size <= max_performers
     and @numbers.size <= max_numbers
@@ -188,4 +192,34 @@ pub fn Show.is_well_formed(self) -> Bool {
     and ids.all(id => id < @next_id)
     and @cast.all(it => @is_fit(it.player()))
     and @numbers.all(number => number.parts.all((id, _) => @performer(id) is not none))
+}
+
+// Whether nobody shares an id or has the next one, and every part and understudy is of the cast.
+pub spec fn Show.has_sound_ids(self) -> Bool {
+  (every i, a in @cast {
+    every j, b in @cast { i == j or a.id != b.id }
+  })
+    and (every i, a in @dressers {
+      every j, b in @dressers { i == j or a.id != b.id }
+    })
+    and (every it in @cast { it.id < @next_id and (it.understudy else it.id) < @next_id })
+    and every number in @numbers { not number.parts.has(@next_id) }
+}
+
+// Whether the two differ at most in the show's title, its numbers' titles and people's names.
+pub spec fn Show.is_renaming_of(self, other: Show) -> Bool {
+  @mic_count == other.mic_count
+    and @dead_mics == other.dead_mics
+    and @fitting_time == other.fitting_time
+    and @crossing_time == other.crossing_time
+    and @cast.size == other.cast.size
+    and @numbers.size == other.numbers.size
+    and @dressers.size == other.dressers.size
+    and (every at, it in other.cast { @cast[at] == Performer { ..it, name: @cast[at].name } })
+    and (every at, it in other.numbers {
+      identical(@numbers[at], Number { ..it, title: @numbers[at].title })
+    })
+    and every at, it in other.dressers {
+      @dressers[at] == Dresser { ..it, name: @dressers[at].name }
+    }
 }
