@@ -8,6 +8,7 @@ import ./plot { Plot }
 import ./show { Cell, Mic, Show }
 
 part promises
+part proofs/production
 
 pub data Production { show: Show, steps: Steps }
 pub Production is Json { is_saved = true }

@@ -2,7 +2,7 @@
 // shows. They hold for any plot of the show's night, which is what `Production.plot` returns.
 part of production
 
-import ./carry { is_renamed }
+import ./carry { Swap, is_recast, is_renamed }
 import ./night { Change, nights_alike, start_of }
 import ./show { Id, Performer }
 
@@ -82,5 +82,47 @@ pub proof fn new_names_change_nothing_else(before: Production, show: Show) {
     nights_alike(before.show, show, Change { owner: 0, leaving: 0, arriving: 0 })
     prove show.working_mics() == before.show.working_mics()
     prove carry.has_only_new_names(was.night, now.night)
+  }
+}
+
+// An outsider takes exactly the place of a sick performer who wasn't covering for anyone.
+pub proof fn an_outsider_changes_nothing_else(before: Production, show: Show, sick: Id) {
+  require before.show.is_well_formed()
+    and before.show.is_fit(sick)
+    and show.has_outsider_on(before.show, sick)
+  require every it in before.show.cast { it.understudy != sick }
+  claim if before.plot() returns was
+      and before.revised(show) returns after
+      and after.plot() returns now {
+    is_recast(was, now, Swap { leaving: sick, arriving: before.show.next_id })
+  }
+
+  if before.show.cast.find_where(it => it.id == sick) is some(seat) {
+    swap_is_carried(before, show, seat, Swap { leaving: sick, arriving: before.show.next_id })
+  }
+}
+
+// A performer takes exactly their place back from an understudy who has no other parts to play.
+pub proof fn a_return_changes_nothing_else(
+  before: Production,
+  show: Show,
+  owner: Performer,
+  understudy: Id,
+) {
+  require before.show.is_well_formed()
+    and before.show.cast.has(owner)
+    and owner.understudy == understudy
+  require show.has_back(before.show, owner.id)
+  require every it in before.show.cast { it.understudy != understudy or it.id == owner.id }
+  require every number in before.show.numbers { not number.parts.has(understudy) }
+  claim if before.plot() returns was
+      and before.revised(show) returns after
+      and after.plot() returns now {
+    is_recast(was, now, Swap { leaving: understudy, arriving: owner.id })
+  }
+
+  if before.show.cast.find(owner) is some(seat) {
+    one_change(before.show, show, seat)
+    swap_is_carried(before, show, seat, Swap { leaving: understudy, arriving: owner.id })
   }
 }

@@ -160,7 +160,46 @@ pub fn Show.send_on(edit self, sick: Id, understudy: Id) {
   }
 }
 
+// Someone from outside joins the cast, and goes on for the sick performer.
+pub fn Show.send_on_outsider(edit self, sick: Id, name: Str) {
+  claim if (old self).has_sound_ids() and (old self).is_fit(sick) {
+    @has_outsider_on(old self, sick)
+  }
+
+  outsider = @add_performer(name)
+  @send_on(sick, outsider)
+}
+
+// Whether the only change is that a newcomer, with the next id, has all that the sick performer
+// had.
+pub spec fn Show.has_outsider_on(self, before: Show, sick: Id) -> Bool {
+  outsider = before.next_id
+  identical(self, Show { ..before, cast: @cast, next_id: @next_id })
+    and @cast.size == before.cast.size + 1
+    and @cast[before.cast.size].id == outsider
+    and @cast[before.cast.size].understudy is none
+    and every at, it in before.cast {
+      @cast[at]
+        == if it.id == sick or it.understudy == sick {
+          Performer { ..it, understudy: outsider }
+        } else {
+          it
+        }
+    }
+}
+
+// Whether the only change is that this performer plays their own parts again.
+pub spec fn Show.has_back(self, before: Show, id: Id) -> Bool {
+  identical(self, Show { ..before, cast: @cast })
+    and @cast.size == before.cast.size
+    and every at, it in before.cast {
+      @cast[at] == if it.id == id { Performer { ..it, understudy: none } } else { it }
+    }
+}
+
 pub fn Show.bring_back(edit self, id: Id) {
+  claim if (old self).has_sound_ids() { @has_back(old self, id) }
+
   if edit @performer(id) is some(performer) { performer.understudy = none }
 }
 
@@ -194,7 +233,7 @@ pub fn Show.is_well_formed(self) -> Bool {
     and @numbers.all(number => number.parts.all((id, _) => @performer(id) is not none))
 }
 
-// Whether nobody shares an id or has the next one, and every part and understudy is of the cast.
+// Whether nobody shares an id or has the next one, and each understudy is a fit member of the cast.
 pub spec fn Show.has_sound_ids(self) -> Bool {
   (every i, a in @cast {
     every j, b in @cast { i == j or a.id != b.id }
@@ -202,7 +241,12 @@ pub spec fn Show.has_sound_ids(self) -> Bool {
     and (every i, a in @dressers {
       every j, b in @dressers { i == j or a.id != b.id }
     })
-    and (every it in @cast { it.id < @next_id and (it.understudy else it.id) < @next_id })
+    and (every it in @cast { it.id < @next_id })
+    and (every it in @cast {
+      any player in @cast {
+        player.id == (it.understudy else it.id) and player.understudy is none
+      }
+    })
     and every number in @numbers { not number.parts.has(@next_id) }
 }
 

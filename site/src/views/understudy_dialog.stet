@@ -58,11 +58,7 @@ view OutsiderForm(sick: Id, on.done) {
     name: Text = unicode.trim(@typed)
     @problem = if name.is_empty() { "Type the understudy's name." } else { objection_to([name]) }
     if @problem is not none { return }
-    desk.change(show => {
-      understudy = show.add_performer(name)
-      show.send_on(sick, understudy)
-    })
-
+    desk.change(show => show.send_on_outsider(sick, name))
     on.done()
   }
 

@@ -1,0 +1,46 @@
+// The steps that the promises share.
+part of production
+
+// One performer's parts pass to someone who had none tonight, from someone who has no others.
+proof fn swap_is_carried(before: Production, show: Show, seat: Size, swap: Swap) {
+  spec cast = before.show.cast
+
+  require seat < cast.size and seat < show.cast.size
+
+  spec change = Change { owner: cast[seat].id, leaving: swap.leaving, arriving: swap.arriving }
+
+  require identical(show, Show { ..before.show, cast: show.cast, next_id: show.next_id })
+  require show.cast != cast and swap.leaving != swap.arriving
+  require every number in show.numbers { change.is_all_in(cast, show.cast, number) }
+  require carry.swap_between(before.show, show) == swap
+
+  claim if before.plot() returns was
+      and before.revised(show) returns after
+      and after.plot() returns now {
+    is_recast(was, now, swap)
+  }
+
+  if before.plot() returns was and before.revised(show) returns after and after.plot() returns now {
+    nights_alike(before.show, show, change)
+    prove show.working_mics() == before.show.working_mics()
+    prove carry.has_only_swap(was.night, now.night, swap)
+    prove carry.is_newcomer(was.night, swap.arriving)
+  }
+}
+
+proof fn one_change(before: Show, after: Show, seat: Size) {
+  require before.has_sound_ids()
+    and seat < before.cast.size
+    and after.has_back(before, before.cast[seat].id)
+  require before.cast[seat].player() != before.cast[seat].id
+  claim after.cast.filter(
+    it => before.performer(it.id) is some(was) and was.player() != it.player()
+  ) == [after.cast[seat]]
+
+  prove every at, it in after.cast { before.performer(it.id) == before.cast[at] }
+  prove every n in 0..=after.cast.size {
+    after.cast[..n].filter(
+      it => before.performer(it.id) is some(was) and was.player() != it.player()
+    ).size == Int(n > seat)
+  }
+}
