@@ -57,6 +57,7 @@ pub fn Night.of(show: Show) -> Night {
   }
 
   claim result.is_in_order()
+  claim if show.has_sound_ids() { result.has_no_doubles() }
 
   var numbers = List<Span>(), appearances = List<Appearance>(), start = 0
   for number in show.numbers {
@@ -80,6 +81,17 @@ pub fn Night.of(show: Show) -> Night {
 pub spec fn Night.is_in_order(self) -> Bool {
   every later, b in @appearances {
     every earlier, a in @appearances { earlier >= later or a.on == b.on or a.on.end <= b.on.start }
+  }
+}
+
+// Whether no part is played twice, and nobody appears twice in a number.
+pub spec fn Night.has_no_doubles(self) -> Bool {
+  every i, a in @appearances {
+    every j, b in @appearances {
+      i == j
+        or a.cell.number != b.cell.number
+        or (a.cell.performer != b.cell.performer and a.performer != b.performer)
+    }
   }
 }
 
@@ -149,12 +161,15 @@ fn appearances_in(show: Show, number: Number, on: Span) -> List<Appearance> {
   require on.end - on.start == number.running_time
   claim is_all_played(show, number, on, result)
   claim every it in result { it.on == on and is_cast(show, number, it) }
+  claim every i, a in result {
+    every j, b in result { i == j or a.performer != b.performer }
+  }
 
   var appearances = List<Appearance>()
   for owner in show.cast {
-    if not number.parts.has(owner.id) { continue }
-    appearance = appearance_for(show, number, owner, on)
-    if not appearances.has(appearance) { appearances.push(appearance) }
+    if number.parts.has(owner.id) and not appearances.any(it => it.performer == owner.player()) {
+      appearances.push(appearance_for(show, number, owner, on))
+    }
   }
 
   appearances

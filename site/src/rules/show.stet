@@ -233,11 +233,15 @@ pub fn Show.is_well_formed(self) -> Bool {
     and @numbers.all(number => number.parts.all((id, _) => @performer(id) is not none))
 }
 
-// Whether nobody shares an id or has the next one, and each understudy is a fit member of the cast.
+// Whether no id is used twice, the next one is free, and each understudy is a fit member of the
+// cast.
 pub spec fn Show.has_sound_ids(self) -> Bool {
   (every i, a in @cast {
     every j, b in @cast { i == j or a.id != b.id }
   })
+    and (every i, a in @numbers {
+      every j, b in @numbers { i == j or a.id != b.id }
+    })
     and (every i, a in @dressers {
       every j, b in @dressers { i == j or a.id != b.id }
     })

@@ -137,8 +137,12 @@ proof fn appearances_alike(
       spec was = appearance_for(before, a, before.cast[n - 1], on)
       spec now = appearance_for(after, b, after.cast[n - 1], on)
       prove now == Appearance { ..was, performer: change.player(was.performer) }
-      prove appearances_in.given(before, a, on).after(n - 1).appearances.has(was)
-        == appearances_in.given(after, b, on).after(n - 1).appearances.has(now)
+      prove appearances_in.given(before, a, on)
+          .after(n - 1).appearances
+          .any(it => it.performer == was.performer)
+        == appearances_in.given(after, b, on)
+          .after(n - 1).appearances
+          .any(it => it.performer == now.performer)
     }
   }
 
