@@ -89,6 +89,9 @@ The brief leaves these open.
   over. Pinning someone to two different microphones can leave both on them, and the cue says so.
 - An understudy inherits the parts and their pins. One who's already in a number plays the part that
   most needs a microphone, and keeps any pin of their own. The page lists each such clash.
+- Two pins can come to clash, as when a pause is shortened. The one that's met then stays met through
+  later edits, even if meeting the other would cover more singers. Unpin it to let the other have the
+  microphone.
 - A show has up to 40 performers, 40 numbers, 32 microphones and 8 dressers. At that size an edit
   took about 0.4 seconds, and the search stops at a fixed amount of work.
 

@@ -8,6 +8,8 @@ import ./show { Mic, Wing, max_mics }
 
 // What's wrong with a plot. Each field matters more than all of those after it.
 pub data Cost {
+  // The missed pins that the previous plot met.
+  lost_pins: Int = 0,
   missed_pins: Int = 0,
   missed_singers: Int = 0,
   missed_speakers: Int = 0,
@@ -55,7 +57,9 @@ pub fn Draft.is_on(self, mic: Mic, seat: Size) -> Bool { @wearers[mic]?.seat == 
 
 // Leaves the next need without a microphone.
 pub fn Draft.skip(edit self, needs: Needs) {
-  appearance = needs.all[@choices.size].appearance
+  need = needs.all[@choices.size]
+  appearance = need.appearance
+  if appearance.pin is some(pin) and need.last_mic == pin { @cost.lost_pins += 1 }
   if appearance.pin is not none { @cost.missed_pins += 1 }
   if appearance.role == :sings { @cost.missed_singers += 1 }
   if appearance.role == :speaks { @cost.missed_speakers += 1 }

@@ -12,8 +12,10 @@ import ./show { Cell, Id, Mic }
 const effort_limit = 150_000
 
 // How to finish a draft. The first two copy the previous plot and the best draft so far, wherever
-// they can. The last two hold back, which saves microphones and dressers for those who matter most.
-type Habit = as_before | as_best | everyone | singers_only | pins_only
+// they can. The next two after `everyone` hold back, which saves microphones and dressers for those
+// who matter most. The last copies the previous plot and adds nothing, to win back a pin that it
+// met.
+type Habit = as_before | as_best | everyone | singers_only | pins_only | only_as_before
 
 // A plot as it's saved. It only becomes a Plot again by passing Plot's checks.
 pub data Steps { presets: List<Preset> = [], handovers: List<Handover> = [] }
@@ -162,6 +164,7 @@ fn Search.try_other_choices(edit self, needs: Needs, trunk: Draft) {
 // A draft's cost only grows, so it's dropped as soon as it's no better than the best.
 fn Search.try_finishing(edit self, needs: Needs, start: Draft) {
   for habit in Habit.all {
+    if habit == :only_as_before and @best.cost.lost_pins == 0 { continue }
     var draft = copy start
     while not draft.is_finished(needs) and draft.cost < @best.cost {
       if @ignores(needs.all[draft.choices.size]) {
@@ -179,17 +182,19 @@ fn Search.try_finishing(edit self, needs: Needs, start: Draft) {
 // Deals with the next need, to which the best draft gave `best_choice`.
 fn serve(needs: Needs, edit draft: Draft, habit: Habit, best_choice: Mic?) {
   need = needs.all[draft.choices.size]
-  is_worth_serving = need.appearance.pin is not none or match habit {
+  is_pinned = need.appearance.pin is not none
+  is_worth_serving = match habit {
     :as_before | :everyone => true
-    :as_best => best_choice is not none
-    :singers_only => need.appearance.role == :sings
-    :pins_only => false
+    :as_best => is_pinned or best_choice is not none
+    :singers_only => is_pinned or need.appearance.role == :sings
+    :pins_only => is_pinned
+    :only_as_before => need.last_mic is some(mic) and (need.appearance.pin else mic) == mic
   }
 
   if not is_worth_serving { return draft.skip(needs) }
   candidates = options(needs, draft)
   favorite = match habit {
-    :as_before => need.last_mic
+    :as_before | :only_as_before => need.last_mic
     :as_best => best_choice
     else => none
   }

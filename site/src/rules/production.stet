@@ -1,7 +1,7 @@
 // A show together with the plot that was made for it. This is what's saved, so the plot that the
 // crew has learned is the one that comes back after a reload or an Undo.
 import json { Json }
-import ./carry
+import ./carry { Swap }
 import ./night { Appearance, Night }
 import ./planner { Steps }
 import ./plot { Plot }
@@ -46,6 +46,13 @@ pub fn Production.revised(self, show: Show) -> Production {
   // Giving the show more time never makes the plot worse.
   claim if show.is_stretched_from(@show) { Tally.of(result.plot()) <= Tally.of(@plot()) }
 
+  // No edit costs more of the pins that were met than going on with the old steps would.
+  claim if @show.has_sound_ids()
+      and result.plot() returns revised
+      and planner.follow(Night.of(show), @steps) returns unrevised {
+    count_lost(@plot(), revised) <= count_lost(@plot(), unrevised)
+  }
+
   before = @plot()
   night = Night.of(show)
   if night == before.night { return Production { show, steps: @steps } }
@@ -53,16 +60,24 @@ pub fn Production.revised(self, show: Show) -> Production {
     return Production { show, steps: with_more_time(before, night) }
   }
 
-  if carry.renamed(before, night) is some(steps) { return Production { show, steps } }
+  if carry.renamed(before, night) is some(steps) {
+    proof carrying_loses_no_pin(before, night, steps, Swap { leaving: 0, arriving: 0 })
+    return Production { show, steps }
+  }
+
   if carry.swap_between(@show, show) is some(swap)
       and carry.recast(before, night, swap) is some(steps) {
+    prove if @show.has_sound_ids() { carry.is_newcomer(before.night, swap.arriving) }
+    proof carrying_loses_no_pin(before, night, steps, swap)
     return Production { show, steps }
   }
 
   fresh = planner.plan(night, mics_by_part(before))
   kept = planner.follow(night, @steps)
-  if Tally.of(kept) < Tally.of(planner.follow(night, fresh)) {
-    return Production { show, steps: Steps.of(kept) }
+  if rank(before, kept) < rank(before, planner.follow(night, fresh)) {
+    steps = Steps.of(kept)
+    prove if planner.follow(night, steps) returns again { identical(again, kept) }
+    return Production { show, steps }
   }
 
   Production { show, steps: fresh }
@@ -70,14 +85,45 @@ pub fn Production.revised(self, show: Show) -> Production {
 
 // The old plot at its new times, unless the search finds one that's better.
 fn with_more_time(before: Plot, night: Night) -> Steps {
+  claim if planner.follow(night, result) returns after { count_lost(before, after) == 0 }
+
   fresh = planner.plan(night, mics_by_part(before))
-  if Tally.of(planner.follow(night, fresh)) < Tally.of(before) { return fresh }
+  standing = (0, Tally.of(before))
+  if rank(before, planner.follow(night, fresh)) < standing { return fresh }
   kept = carry.retimed(before, night)
-  if Tally.of(planner.follow(night, kept)) != Tally.of(before) {
+  if rank(before, planner.follow(night, kept)) != standing {
     panic("every handover still fits when there's more time")
   }
 
   kept
+}
+
+// How good a plot is as the next after `before`. Less is better. A pin that's met comes ahead of
+// one that isn't, or else two that can't both be met would trade places as the show was edited.
+fn rank(before: Plot, after: Plot) -> (Int, Tally) { (lost_pins(before, after), Tally.of(after)) }
+
+// How many parts are pinned to the microphone that they had, and no longer get it.
+fn lost_pins(before: Plot, after: Plot) -> Int {
+  claim result == count_lost(before, after)
+
+  after.uncovered().count(now => {
+    now.pin is some(pin)
+      and before.night.appearances.any(it => it.cell == now.cell and before.mic_for(it) == pin)
+  })
+}
+
+spec fn count_lost(before: Plot, after: Plot) -> Int {
+  opaque
+
+  claim result >= 0
+
+  after.night.appearances.count(it => has_lost_pin(before, after, it))
+}
+
+spec fn has_lost_pin(before: Plot, after: Plot, now: Appearance) -> Bool {
+  now.pin is some(pin)
+    and after.mic_for(now) != pin
+    and any was in before.night.appearances { was.cell == now.cell and before.mic_for(was) == pin }
 }
 
 fn mics_by_part(plot: Plot) -> Map<Cell, Mic> {

@@ -176,6 +176,70 @@ test "a new pin may take a microphone from a singer, but not from another pin" {
   expect together.pinned([first_appearance(together, bo)], 1) is none
 }
 
+test "a pin that's met doesn't lose its microphone to one that isn't" {
+  // There's no time for a handover, so mic 1 can meet only one of the two pins.
+  before =
+    Production.of(quartet(1, [(100, 0, "T<1"), (100, 0, "- S<1"), (100, 0, "S<"), (100, 0, "S<")]))
+  expect before.plot().uncovered().map(it => it.performer) == [bo]
+
+  var show = copy before.show
+  show.set_mic_count(2)
+  expect before.revised(show).plot().uncovered().map(it => it.performer) == [bo]
+}
+
+test "an edit that leaves room for only one of two pins favors the singer" {
+  before = Production.of(quartet(1, [(100, 60, "T<1"), (100, 0, "- S<1")]))
+  var show = copy before.show
+  show.numbers[0].pause = 59
+  expect before.revised(show).plot().uncovered().map(it => it.performer) == [ana]
+}
+
+test "the last of three who are pinned to one microphone keeps it when the times all move" {
+  // Only Cy is off with Di for long enough, until everyone is for the longer pause.
+  before =
+    Production.of(quartet(1, [(100, 0, "D< D< - S<1"), (60, 0, "D< D<"), (100, 0, "S<1 S<1 S<1")]))
+  expect before.plot().uncovered().map(it => it.performer) == [ana, bo]
+
+  var show = copy before.show
+  show.numbers[0].pause = 60
+  Harmless.overture.apply(edit show)
+  expect before.revised(show).plot().uncovered().map(it => it.performer) == [ana, bo]
+}
+
+// None of these takes away anything that a pin relies on.
+type Harmless = add_mic | add_dresser | quicker_fitting | overture | encore | longer_pause
+
+fn Harmless.apply(self, edit show: Show) {
+  match self {
+    :add_mic => show.set_mic_count(show.mic_count + 1)
+    :add_dresser => show.hire_dresser(:right)
+    :quicker_fitting => show.fitting_time -= 1
+    :overture => {
+      show.add_number("Overture", 100)
+      show.numbers.insert(0, show.numbers.remove(show.numbers.size - 1))
+    }
+    :encore => {
+      number = show.add_number("Encore", 100)
+      for performer in 1..=3 { show.set_role(Cell { number, performer }, :sings) }
+    }
+    :longer_pause => for edit it in show.numbers { it.pause += 3 }
+  }
+}
+
+fn met_pins(plot: Plot) -> List<Cell> {
+  plot.night.appearances
+    .filter(it => it.pin is some(mic) and plot.mic_for(it) == mic)
+    .map(it => it.cell)
+}
+
+test "a harmless edit takes no pinned microphone away" (recipe: Recipe, harmless: Harmless) {
+  before = Production.of(recipe.show())
+  var show = copy before.show
+  harmless.apply(edit show)
+  met = met_pins(before.revised(show).plot())
+  expect met_pins(before.plot()).all(cell => met.has(cell))
+}
+
 test "unpinning an understudy clears the pin that's in force" {
   var show = quartet(2, [(100, 0, "S< D<2")])
   show.send_on(ana, bo)

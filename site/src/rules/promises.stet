@@ -2,7 +2,7 @@
 // shows. They hold for any plot of the show's night, which is what `Production.plot` returns.
 part of production
 
-import ./carry { Swap, is_recast, is_renamed }
+import ./carry { is_recast, is_renamed }
 import ./night { Change, nights_alike, start_of }
 import ./show { Id, Performer }
 
@@ -69,6 +69,19 @@ spec fn is_worn(plot: Plot, performer: Id, start: Int, end: Int) -> Bool {
   }
 }
 
+// The harm itself: if the old steps still meet every pin that was met, no edit takes one of those
+// microphones away.
+pub proof fn met_pins_stay_met(before: Production, show: Show) {
+  require before.show.is_well_formed()
+  claim if before.plot() returns was
+      and planner.follow(Night.of(show), before.steps) returns unrevised
+      and before.revised(show) returns after
+      and after.plot() returns now
+      and (every it in unrevised.night.appearances { not has_lost_pin(was, unrevised, it) }) {
+    every it in now.night.appearances { not has_lost_pin(was, now, it) }
+  }
+}
+
 // New names change nothing in the plot but the names.
 pub proof fn new_names_change_nothing_else(before: Production, show: Show) {
   require before.show.is_well_formed() and show.is_renaming_of(before.show)
@@ -98,6 +111,8 @@ pub proof fn an_outsider_changes_nothing_else(before: Production, show: Show, si
   }
 
   if before.show.cast.find_where(it => it.id == sick) is some(seat) {
+    one_change(before.show, show, seat)
+    prove before.show.performer(before.show.next_id) is none
     swap_is_carried(before, show, seat, Swap { leaving: sick, arriving: before.show.next_id })
   }
 }

@@ -28,19 +28,39 @@ proof fn swap_is_carried(before: Production, show: Show, seat: Size, swap: Swap)
   }
 }
 
+// `swap_between` finds the one performer whose player has changed.
 proof fn one_change(before: Show, after: Show, seat: Size) {
-  require before.has_sound_ids()
-    and seat < before.cast.size
-    and after.has_back(before, before.cast[seat].id)
-  require before.cast[seat].player() != before.cast[seat].id
+  require before.has_sound_ids() and seat < before.cast.size <= after.cast.size
+  require every at, it in before.cast {
+    after.cast[at].id == it.id and (after.cast[at].player() != it.player()) == (at == seat)
+  }
+
+  require every at in before.cast.size..after.cast.size { after.cast[at].id == before.next_id }
   claim after.cast.filter(
     it => before.performer(it.id) is some(was) and was.player() != it.player()
   ) == [after.cast[seat]]
+  claim before.performer(after.cast[seat].id) == before.cast[seat]
 
-  prove every at, it in after.cast { before.performer(it.id) == before.cast[at] }
+  prove every it in before.cast { before.performer(it.id) == it }
+  prove before.performer(before.next_id) is none
   prove every n in 0..=after.cast.size {
     after.cast[..n].filter(
       it => before.performer(it.id) is some(was) and was.player() != it.player()
     ).size == Int(n > seat)
+  }
+}
+
+proof fn carrying_loses_no_pin(before: Plot, night: Night, steps: Steps, swap: Swap) {
+  claim if planner.follow(night, steps) returns after
+      and before.night.has_no_doubles()
+      and (is_renamed(before, after)
+        or (is_recast(before, after, swap) and carry.is_newcomer(before.night, swap.arriving))) {
+    count_lost(before, after) == 0
+  }
+
+  if planner.follow(night, steps) returns after
+      and (is_renamed(before, after)
+        or (is_recast(before, after, swap) and carry.is_newcomer(before.night, swap.arriving))) {
+    carry.keeps_every_mic(before, after, swap)
   }
 }
