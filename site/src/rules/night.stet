@@ -119,7 +119,7 @@ pub spec fn is_all_played(show: Show, number: Number, on: Span, appearances: [Ap
 pub spec fn is_cast(show: Show, number: Number, appearance: Appearance) -> Bool {
   appearance.cell.number == number.id
     and has_right_part(show, number, appearance)
-    and has_right_pin(show, number, appearance)
+    and has_pin(show, number, appearance.performer, appearance.pin)
 }
 
 // The owner's part in the number, if it's this performer who plays it tonight.
@@ -146,14 +146,18 @@ spec fn has_right_part(show: Show, number: Number, it: Appearance) -> Bool {
   }
 }
 
-// A pin of their own comes first. Failing that, they have the pin of a part that they're covering,
-// and so have none only if none of those is pinned.
-spec fn has_right_pin(show: Show, number: Number, it: Appearance) -> Bool {
-  if number.parts.get(it.performer)?.pin is some(own) { return it.pin == own }
-  if it.pin is none {
-    every owner in show.cast { part_for(it.performer, owner, number)?.pin is none }
+// Whether this is the performer's pin in the number. One of their own comes first. Failing that,
+// they have the first among the parts that they're covering, and so none only if none is pinned.
+pub spec fn has_pin(show: Show, number: Number, performer: Id, pin: Mic?) -> Bool {
+  if number.parts.get(performer)?.pin is some(own) { return pin == own }
+  if pin is none {
+    every owner in show.cast { part_for(performer, owner, number)?.pin is none }
   } else {
-    any owner in show.cast { part_for(it.performer, owner, number)?.pin == it.pin }
+    any seat, owner in show.cast {
+      part_for(performer, owner, number)?.pin == pin and every earlier in 0..seat {
+        part_for(performer, show.cast[earlier], number)?.pin is none
+      }
+    }
   }
 }
 
@@ -187,21 +191,25 @@ fn appearance_for(show: Show, number: Number, owner: Performer, on: Span) -> App
   player = owner.player()
   owners = owners_in(show.cast, number, player)
   chief = chief_among(owners, number.parts, player) else panic("the owner is among them")
-  inherited_pins = owners.filter_map(id => number.parts[id].pin)
-  own_pin = number.parts.get(player)?.pin
   Appearance {
     cell: Cell { number: number.id, performer: chief },
     performer: player,
     on,
     role: number.parts[chief].role,
     exit: number.parts[chief].exit,
-    pin: if own_pin is none { inherited_pins.first() } else { own_pin },
+    pin: number.parts.get(pin_owner(show.cast, number, player) else chief)?.pin,
   }
 }
 
 // Whose parts in the number the player has tonight.
 fn owners_in(cast: [Performer], number: Number, player: Id) -> List<Id> {
   cast.filter(it => it.player() == player and number.parts.has(it.id)).map(it => it.id)
+}
+
+// Whose part has the pin that's in force for the player, if they have one in the number.
+pub fn pin_owner(cast: [Performer], number: Number, player: Id) -> Id? {
+  if number.parts.get(player)?.pin is not none { return player }
+  cast.first_where(it => it.player() == player and number.parts.get(it.id)?.pin is not none)?.id
 }
 
 // Whose part the player plays.

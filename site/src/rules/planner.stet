@@ -12,9 +12,8 @@ import ./show { Cell, Id, Mic }
 const effort_limit = 150_000
 
 // How to finish a draft. The first two copy the previous plot and the best draft so far, wherever
-// they can. The next two after `everyone` hold back, which saves microphones and dressers for those
-// who matter most. The last copies the previous plot and adds nothing, to win back a pin that it
-// met.
+// they can. The last three hold back, which saves microphones and dressers for those who matter
+// most.
 type Habit = as_before | as_best | everyone | singers_only | pins_only | only_as_before
 
 // A plot as it's saved. It only becomes a Plot again by passing Plot's checks.
@@ -164,7 +163,8 @@ fn Search.try_other_choices(edit self, needs: Needs, trunk: Draft) {
 // A draft's cost only grows, so it's dropped as soon as it's no better than the best.
 fn Search.try_finishing(edit self, needs: Needs, start: Draft) {
   for habit in Habit.all {
-    if habit == :only_as_before and @best.cost.lost_pins == 0 { continue }
+    // This one stops a pin that wasn't met from taking the microphone of one that was.
+    if habit == :only_as_before and @best.cost.missed_pins == 0 { continue }
     var draft = copy start
     while not draft.is_finished(needs) and draft.cost < @best.cost {
       if @ignores(needs.all[draft.choices.size]) {

@@ -2,10 +2,10 @@
 // crew has learned is the one that comes back after a reload or an Undo.
 import json { Json }
 import ./carry { Swap }
-import ./night { Appearance, Night }
+import ./night { Appearance, Night, has_pin, pin_owner }
 import ./planner { Steps }
 import ./plot { Plot }
-import ./show { Cell, Mic, Show }
+import ./show { Cell, Id, Mic, Number, Part, Show }
 
 part promises
 part proofs/production
@@ -138,9 +138,43 @@ fn mics_by_part(plot: Plot) -> Map<Cell, Mic> {
 // Pins a microphone to these appearances. It's none if the planner can't get it to all of them
 // while still meeting every pin that it meets now.
 pub fn Production.pinned(self, appearances: [Appearance], mic: Mic) -> Production? {
+  // Those parts are pinned to that microphone, and nothing else in the show changes.
+  claim if result is some(after) { has_only_repinned(@show, after.show, appearances, mic) }
+
+  // They all have it.
+  claim if result is some(after) and @show.has_sound_ids() and after.plot() returns plot {
+    every it in appearances {
+      if Night.of(@show).appearances.has(it) {
+        any now in plot.night.appearances {
+          now.cell.number == it.cell.number
+            and now.performer == it.performer
+            and now.pin == mic
+            and plot.mic_for(now) == mic
+        }
+      }
+    }
+  }
+
+  // No pinned part goes without that didn't already.
+  claim if result is some(after) and after.plot() returns plot {
+    every it in plot.night.appearances {
+      if it.pin is not none and plot.mic_for(it) != it.pin { @plot().uncovered().has(it) }
+    }
+  }
+
   before = @plot()
   var show = copy @show
-  for appearance in appearances { set_pin(edit show, appearance, mic) }
+  for at, appearance in appearances {
+    invariant has_only_repinned(@show, show, appearances, mic)
+    invariant every it in appearances[..at] { is_pinned_in(@show, show, it, mic) }
+
+    spec earlier = show
+    set_pin(edit show, appearance, mic)
+    prove every it in appearances[..at + 1] { is_pinned_in(@show, show, it, mic) } by {
+      stays_pinned(@show, earlier, show, appearances, appearance, it, mic)
+    }
+  }
+
   is_there_already = appearances.all(it => before.mic_for(it) == mic)
   after = if is_there_already { Production { show, steps: @steps } } else { @revised(show) }
 
@@ -152,18 +186,63 @@ pub fn Production.pinned(self, appearances: [Appearance], mic: Mic) -> Productio
     }
   }
 
+  proof pins_are_in_force(@show, after.show, appearances, mic)
   after
+}
+
+// Whether the only changes are that parts which are played in these appearances now have this pin.
+spec fn has_only_repinned(before: Show, after: Show, appearances: [Appearance], pin: Mic?) -> Bool {
+  after == (Show { ..before, numbers: after.numbers })
+    and after.numbers.size == before.numbers.size
+    and every place, was in before.numbers {
+      now = after.numbers[place]
+      now.id == was.id
+        and now.title == was.title
+        and now.running_time == was.running_time
+        and now.pause == was.pause
+        and every owner: Id {
+          now.parts.get(owner) == was.parts.get(owner)
+            or (was.parts.get(owner) is some(part)
+              and now.parts.get(owner) == Part { ..part, pin }
+              and any it in appearances {
+                it.cell.number == was.id and is_played_in(before, it, owner)
+              })
+        }
+    }
+}
+
+// Whether the owner's part is one of those that the appearance's performer has tonight.
+spec fn is_played_in(show: Show, appearance: Appearance, owner: Id) -> Bool {
+  owner == appearance.performer
+    or owner == appearance.cell.performer
+    or any it in show.cast { it.id == owner and it.understudy == appearance.performer }
 }
 
 // An understudy with two parts in a number may have their pin from either, so that's the one to
 // change.
 pub fn set_pin(edit show: Show, appearance: Appearance, pin: Mic?) {
-  number = appearance.cell.number
-  owners = [appearance.performer]
-    + show.cast.filter(it => it.understudy == appearance.performer).map(it => it.id)
-  owner = owners.first_where(performer => show.part(Cell { number, performer })?.pin is not none)
-  cell = Cell { number, performer: owner else appearance.cell.performer }
+  claim has_only_repinned(old show, show, [appearance], pin)
+  claim if pin is some(mic) { is_pinned_in(old show, show, appearance, mic) }
+
+  owner =
+    pin_owner(show.cast, show.number(appearance.cell.number) else return, appearance.performer)
+  cell = Cell { ..appearance.cell, performer: owner else appearance.cell.performer }
   if edit show.part(cell) is some(part) { part.pin = pin }
+}
+
+// Whether the appearance has this pin `after`, if it's one that's played `before`.
+spec fn is_pinned_in(before: Show, after: Show, it: Appearance, mic: Mic) -> Bool {
+  before.numbers.size == after.numbers.size and every place, number in before.numbers {
+    if before.has_sound_ids() and number.id == it.cell.number and is_playing(before, number, it) {
+      has_pin(after, after.numbers[place], it.performer, mic)
+    }
+  }
+}
+
+spec fn is_playing(show: Show, number: Number, it: Appearance) -> Bool {
+  number.parts.has(it.cell.performer) and any owner in show.cast {
+    owner.id == it.cell.performer and (owner.understudy else owner.id) == it.performer
+  }
 }
 
 // Reads what was saved, in the browser or in a file. Its steps aren't trusted, since `plot` checks

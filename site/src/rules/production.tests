@@ -1,4 +1,4 @@
-import ./helpers { Origin, Recipe, ana, bo, cy, quartet }
+import ./helpers { Few, Origin, Recipe, ana, bo, cy, quartet }
 import ./night { Span }
 import ./plot { Handover }
 import ./sample
@@ -245,6 +245,36 @@ test "unpinning an understudy clears the pin that's in force" {
   show.send_on(ana, bo)
   set_pin(edit show, Night.of(show).appearances[0], none)
   expect Night.of(show).appearances[0].pin is none
+}
+
+test "an understudy for two pinned parts has the first pin, and that's the one that's changed" {
+  var show = quartet(3, [(100, 0, "D<1 S<2 D<")])
+  show.send_on(ana, cy)
+  show.send_on(bo, cy)
+  before = Production.of(show)
+  expect first_appearance(before, cy).pin == 1
+  after = before.pinned([first_appearance(before, cy)], 3) else panic("mic 3 is free")
+  expect [ana, bo, cy].map(id => after.show.numbers[0].parts[id].pin) == [some(3), some(2), none]
+}
+
+test "a pin that can't be met doesn't stand in the way of a new one" {
+  before = Production.of(quartet(2, [(100, 0, "- D<1"), (100, 0, "T<1 T<1")]))
+  after = before.pinned([first_appearance(before, bo)], 2) else panic("mic 2 is free")
+  expect after.plot().uncovered().map(it => it.performer) == [ana]
+}
+
+// The claims on `pinned` would all hold if it refused everything. Once there are other pins, the
+// search may miss a way to meet them all, so only the first is sure to be accepted.
+test "a show's first pin is always accepted" (recipe: Recipe, pick: u8, mic: Few) {
+  var show = Show { ..recipe.show(), mic_count: 4, dead_mics: [] }
+  for edit number in show.numbers {
+    for _, edit part in number.parts { part.pin = none }
+  }
+
+  before = Production.of(show)
+  appearances = before.plot().night.appearances
+  if appearances.is_empty() { return }
+  expect before.pinned([appearances[pick % appearances.size]], mic) is not none
 }
 
 test "a production reads back as it was saved" (recipe: Recipe) {

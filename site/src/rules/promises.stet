@@ -4,7 +4,7 @@ part of production
 
 import ./carry { is_recast, is_renamed }
 import ./night { Change, nights_alike, start_of }
-import ./show { Id, Performer }
+import ./show { Performer }
 
 // Whether the number at this place in the running order is on in that second.
 spec fn is_during(show: Show, place: Int, time: Int) -> Bool {

@@ -87,10 +87,6 @@ proof fn appearance_alike(
   owners_alike(before.cast, after.cast, a, b, change, player)
   prove identical(owners_in(after.cast, b, change.player(player)), owners)
   prove every id in owners { a.parts.has(id) }
-  prove identical(
-    owners.filter_map(id => a.parts[id].pin),
-    owners.filter_map(id => b.parts[id].pin),
-  )
   if appearance_for(before, a, before.cast[seat], on) returns was
       and appearance_for(after, b, after.cast[seat], on) returns now {
     if change.player(player) == player {

@@ -64,3 +64,50 @@ proof fn carrying_loses_no_pin(before: Plot, night: Night, steps: Steps, swap: S
     carry.keeps_every_mic(before, after, swap)
   }
 }
+
+// Pinning one more appearance to a microphone leaves the others on it.
+proof fn stays_pinned(
+  first: Show,
+  before: Show,
+  after: Show,
+  all: [Appearance],
+  next: Appearance,
+  it: Appearance,
+  mic: Mic,
+) {
+  require has_only_repinned(first, before, all, mic)
+    and has_only_repinned(before, after, [next], mic)
+  require is_pinned_in(first, before, it, mic) or is_pinned_in(before, after, it, mic)
+  claim is_pinned_in(first, after, it, mic)
+
+  prove before.has_sound_ids() == first.has_sound_ids()
+  prove every place, number in before.numbers {
+    if has_pin(before, number, it.performer, mic) {
+      has_pin(after, after.numbers[place], it.performer, mic)
+    }
+  } by {
+    spec now = after.numbers[place]
+    prove every owner: Id {
+      now.parts.get(owner)?.pin == number.parts.get(owner)?.pin or now.parts.get(owner)?.pin == mic
+    }
+
+    prove pin_owner(after.cast, now, it.performer) is some(owner)
+      and now.parts.get(owner)?.pin == mic
+  }
+}
+
+proof fn pins_are_in_force(before: Show, after: Show, all: [Appearance], mic: Mic) {
+  require has_only_repinned(before, after, all, mic)
+  require every it in all { is_pinned_in(before, after, it, mic) }
+  claim if before.has_sound_ids()
+      and Night.of(before) returns was
+      and Night.of(after) returns night {
+    every it in all {
+      if was.appearances.has(it) {
+        any now in night.appearances {
+          now.cell.number == it.cell.number and now.performer == it.performer and now.pin == mic
+        }
+      }
+    }
+  }
+}
