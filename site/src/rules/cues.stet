@@ -3,12 +3,42 @@ import ./clock
 import ./plot { Handover, Plot, Stint }
 import ./show { Mic, Show, Wing }
 
+part proofs/cues
+
 // `time` is when this wing first has to act.
 pub data Cue { time: Int, handover: Handover, instruction: Text }
 
 pub data Sheet { presets: List<Stint>, cues: List<Cue>, returns: List<Stint> }
 
 pub fn sheet_for(show: Show, plot: Plot, wing: Wing) -> Sheet {
+  // A wing hears of every handover that needs one of its performers or dressers, once each, and of
+  // no other.
+  claim is_permutation(
+    result.cues.map(it => it.handover),
+    plot.handovers.filter(it => it.from == wing or it.to == wing or it.dresser.wing == wing),
+  )
+
+  // The cues are in order of time, which allows for a dresser who has to cross over first.
+  claim every i in 1..result.cues.size { result.cues[i - 1].time <= result.cues[i].time }
+  claim every cue in result.cues {
+    must_cross = cue.handover.dresser.wing == wing and cue.handover.from != wing
+    cue.time == cue.handover.during.start - if must_cross { plot.night.crossing_time } else { 0 }
+  }
+
+  // It fits the microphones of those who start the show there, and collects from those who end it
+  // there.
+  claim is_permutation(
+    result.presets,
+    plot.stints.filter(it => it.worn.start == 0 and plot.night.wing_of(it.performer, 0) == wing),
+  )
+  claim is_permutation(
+    result.returns,
+    plot.stints.filter(
+      it => it.worn.end == plot.night.end()
+        and plot.night.wing_of(it.performer, plot.night.end()) == wing
+    ),
+  )
+
   night = plot.night
   stints = plot.stints.sorted_by(it => it.mic)
   Sheet {
@@ -20,17 +50,22 @@ pub fn sheet_for(show: Show, plot: Plot, wing: Wing) -> Sheet {
   }
 }
 
-fn cues_for(show: Show, plot: Plot, wing: Wing) -> List<Cue> {
-  // A wing hears of every handover that needs one of its performers or dressers, and of no other.
-  claim result.size == plot.handovers.count(it => concerns(it, wing))
-  claim every it in plot.handovers {
-    if concerns(it, wing) {
-      any cue in result { cue.handover == it }
-    }
+// The harm itself: each microphone that's used is fitted by just one wing, and collected by just
+// one.
+pub proof fn no_mic_is_forgotten(show: Show, plot: Plot, stint: Stint) {
+  require plot.stints.has(stint)
+  claim if sheet_for(show, plot, :left) returns left
+      and sheet_for(show, plot, :right) returns right {
+    left.presets.any(it => it.mic == stint.mic) != right.presets.any(it => it.mic == stint.mic)
+      and left.returns.any(it => it.mic == stint.mic)
+        != right.returns.any(it => it.mic == stint.mic)
   }
 
-  claim every i in 1..result.size { result[i - 1].time <= result[i].time }
+  lists_mic(show, plot, :left, stint)
+  lists_mic(show, plot, :right, stint)
+}
 
+fn cues_for(show: Show, plot: Plot, wing: Wing) -> List<Cue> {
   cues = plot.handovers.filter(it => concerns(it, wing)).map(handover => Cue {
     time: if handover.dresser.wing == wing {
       handover.errand(plot.night).start
@@ -77,6 +112,14 @@ pub fn moment(show: Show, plot: Plot, time: Int) -> Text {
 
 // How late a handover could finish before it made one of its performers miss an entrance.
 pub fn spare_time(plot: Plot, handover: Handover) -> Int {
+  // It never promises time that isn't there.
+  claim every it in plot.night.appearances {
+    is_theirs = it.performer == handover.giver or it.performer == handover.receiver
+    if plot.night.is_in_order() and is_theirs and it.on.start >= handover.during.end {
+      handover.during.end + result <= it.on.start
+    }
+  }
+
   end = handover.during.end
   entrances = [handover.giver, handover.receiver].filter_map(
     it => plot.night.next_entrance(it, end)?.on.start
