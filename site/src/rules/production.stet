@@ -18,6 +18,12 @@ pub data Tally { missed_pins: Int, missed_singers: Int, missed_speakers: Int, ha
 pub Tally is Ordered
 
 pub fn Tally.of(plot: Plot) -> Tally {
+  spec all = plot.night.appearances
+  claim result.missed_pins == all.count(it => it.pin is not none and plot.mic_for(it) != it.pin)
+  claim result.missed_singers == all.count(it => it.role == :sings and plot.mic_for(it) is none)
+  claim result.missed_speakers == all.count(it => it.role == :speaks and plot.mic_for(it) is none)
+  claim result.handovers == plot.handovers.size
+
   uncovered = plot.uncovered()
   Tally {
     missed_pins: uncovered.count(it => it.pin is not none),
@@ -25,6 +31,13 @@ pub fn Tally.of(plot: Plot) -> Tally {
     missed_speakers: uncovered.count(it => it.role == :speaks),
     handovers: plot.handovers.size,
   }
+}
+
+// Pins matter most, then singers, then speakers, and then the count of handovers.
+pub proof fn tallies_are_ranked(a: Tally, b: Tally) {
+  claim (a < b)
+    == ((a.missed_pins, a.missed_singers, a.missed_speakers, a.handovers)
+      < (b.missed_pins, b.missed_singers, b.missed_speakers, b.handovers))
 }
 
 pub fn Production.of(show: Show) -> Production {

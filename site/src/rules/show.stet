@@ -208,6 +208,12 @@ pub fn Show.is_fit(self, id: Id) -> Bool { @cast.any(it => it.id == id and it.un
 // Whether the two differ at most in running times and pauses, none of which is shorter here.
 pub fn Show.is_stretched_from(self, other: Show) -> Bool {
   claim if result { @cast == other.cast and @dressers == other.dressers }
+  claim if other.has_sound_ids() {
+    result
+      == (self == (Show { ..other, numbers: @numbers })
+        and @numbers.size == other.numbers.size
+        and every place, was in other.numbers { is_no_shorter(@numbers[place], was) })
+  }
 
   var stretched = copy other
   for edit number in stretched.numbers {
@@ -217,6 +223,12 @@ pub fn Show.is_stretched_from(self, other: Show) -> Bool {
   }
 
   self == stretched
+}
+
+spec fn is_no_shorter(now: Number, was: Number) -> Bool {
+  now == (Number { ..was, running_time: now.running_time, pause: now.pause })
+    and now.running_time >= was.running_time
+    and now.pause >= was.pause
 }
 
 // Every edit here keeps this true, but a file may have been written by hand.
