@@ -116,11 +116,22 @@ pub fn Show.add_dresser(edit self, name: Str, wing: Wing) {
 
 // A microphone that leaves the rack isn't remembered as dead, in case another takes its number.
 pub fn Show.set_mic_count(edit self, count: Mic) {
+  claim identical(self, Show { ..old self, mic_count: count, dead_mics: @dead_mics })
+  claim every mic: Mic {
+    @dead_mics.has(mic) == (mic <= count and (old @dead_mics).has(mic))
+  }
+
   @mic_count = count
   @dead_mics.retain(mic => mic <= count)
 }
 
 pub fn Show.set_working(edit self, mic: Mic, is_working: Bool) {
+  claim identical(self, Show { ..old self, dead_mics: @dead_mics })
+  claim @dead_mics.has(mic) == not is_working
+  claim every other: Mic {
+    other == mic or @dead_mics.has(other) == (old @dead_mics).has(other)
+  }
+
   @dead_mics.retain(other => other != mic)
   if not is_working { @dead_mics.push(mic) }
 }
@@ -134,6 +145,13 @@ pub fn Show.hire_dresser(edit self, wing: Wing) {
 
 // Anyone whom they were covering is back on, so that no part is left with nobody to play it.
 pub fn Show.remove_performer(edit self, id: Id) {
+  // Everyone else keeps their parts, and so their pins.
+  claim @numbers.size == old @numbers.size and every place, was in old @numbers {
+    every other: Id {
+      other == id or @numbers[place].parts.get(other) == was.parts.get(other)
+    }
+  }
+
   @cast.retain(it => it.id != id)
   for edit number in @numbers { number.parts.retain((performer, _) => performer != id) }
   for edit performer in @cast {
@@ -143,6 +161,15 @@ pub fn Show.remove_performer(edit self, id: Id) {
 
 // A role of none takes the performer out of the number. Any other keeps their exit and their pin.
 pub fn Show.set_role(edit self, cell: Cell, role: Role?) {
+  claim @numbers.size == old @numbers.size and every place, was in old @numbers {
+    every owner, part in was.parts {
+      now = @numbers[place].parts.get(owner)
+      now == part
+        or (cell == Cell { number: was.id, performer: owner }
+          and now == role.map(chosen => Part { ..part, role: chosen }))
+    }
+  }
+
   if @performer(cell.performer) is none { return }
   edit number = @number(cell.number) else return
   if role is some(chosen) {
@@ -154,6 +181,17 @@ pub fn Show.set_role(edit self, cell: Cell, role: Role?) {
 
 // The understudy takes over the sick performer's parts, along with any that they were covering.
 pub fn Show.send_on(edit self, sick: Id, understudy: Id) {
+  // The parts and their pins stay with their owners.
+  claim identical(self, Show { ..old self, cast: @cast })
+
+  // A fit understudy is always sent on, and nobody else is recast.
+  claim @cast.size == old @cast.size and every seat, was in old @cast {
+    is_replaced = sick != understudy
+      and (old self).is_fit(understudy)
+      and (was.id == sick or was.understudy == sick)
+    @cast[seat] == if is_replaced { Performer { ..was, understudy } } else { was }
+  }
+
   if sick == understudy or not @is_fit(understudy) { return }
   for edit performer in @cast {
     if performer.id == sick or performer.understudy == sick { performer.understudy = understudy }
