@@ -1,6 +1,8 @@
+import json
 import test_tabs { css, open_tab }
 import ./driver { cell, doing, open_show, summary }
 import ./rules/helpers { quartet }
+import ./rules/production { Production }
 
 with test_tabs
 
@@ -80,4 +82,35 @@ test "two tabs keep each other's edits, and neither can undo the other's" {
   second.click("Speaks")
   for tab in [first, second] { expect tab.texts(css("tbody td")) == ["1", "2", "", ""] }
   expect first.is_disabled("Undo") and not second.is_disabled("Undo")
+}
+
+test "a pin keeps another tab's pin, even if this tab hasn't heard of it yet" {
+  tab = open_show(quartet(2, [(100, 0, "S< S<")]))
+  tab.click(cell("Bo", "Number 1"))
+  theirs = Production.of(quartet(2, [(100, 0, "S<1 S<")]))
+  tab.store(:local, "production", json.encode(theirs), is_heard: false)
+  tab.click("Pin mic 2")
+  expect doing(tab, "Ana", "Number 1") == "sings on mic 1, pinned to mic 1, leaves stage left"
+  expect doing(tab, "Bo", "Number 1") == "sings on mic 2, pinned to mic 2, leaves stage left"
+}
+
+test "Undo doesn't erase another tab's pin, even if this tab hasn't heard of it yet" {
+  tab = open_show(quartet(2, [(100, 0, "S< D<")]))
+  tab.click(cell("Bo", "Number 1"))
+  tab.click("Sings")
+  is_redo = each(false, true)
+  if is_redo { tab.click("Undo") }
+  theirs = Production.of(quartet(2, [(100, 0, "S<1 T<")]))
+  tab.store(:local, "production", json.encode(theirs), is_heard: false)
+  tab.click(if is_redo { "Redo" } else { "Undo" })
+  expect doing(tab, "Ana", "Number 1") == "sings on mic 1, pinned to mic 1, leaves stage left"
+  expect doing(tab, "Bo", "Number 1") == "speaks on mic 2, leaves stage left"
+}
+
+test "Undo after starting a new show brings back another tab's latest work" {
+  tab = open_show(quartet(2, [(100, 0, "S<")]))
+  theirs = Production.of(quartet(2, [(100, 0, "S<2")]))
+  tab.store(:local, "production", json.encode(theirs), is_heard: false)
+  for button in ["More", "Start a new show", "Undo", "Plot"] { tab.click(button) }
+  expect doing(tab, "Ana", "Number 1") == "sings on mic 2, pinned to mic 2, leaves stage left"
 }

@@ -9,7 +9,8 @@ import ./rules/show { Mic, Show }
 
 var history = undo.History<Production>.new(max_steps: 200)
 
-// Undo would erase another tab's work, so its history ends when one saves.
+// Undo would erase another tab's work, so its history ends when one saves. A frozen tab doesn't
+// hear of that, so each function here that saves reads the store again first.
 live store = storage.slot(
   "production",
   Production.of(sample.revue()),
@@ -26,6 +27,7 @@ pub live can_undo = @history.can_undo()
 pub live can_redo = @history.can_redo()
 
 pub fn replace_with(next: Production) {
+  @store.read_again()
   if next == @production { return }
   @history.record(@production)
   @store.set(next)
@@ -40,16 +42,19 @@ pub fn change(make_change: fn(edit Show)) {
 
 // Returns false, and changes nothing, if the pin can't be met.
 pub fn pin(appearances: [Appearance], mic: Mic) -> Bool {
+  @store.read_again()
   replace_with(@production.pinned(appearances, mic) else return false)
   true
 }
 
 pub fn step_back() {
+  @store.read_again()
   var restored = copy @production
   if @history.undo(edit restored) { @store.set(restored) }
 }
 
 pub fn step_forward() {
+  @store.read_again()
   var restored = copy @production
   if @history.redo(edit restored) { @store.set(restored) }
 }
