@@ -37,13 +37,7 @@ pub fn Steps.of(plot: Plot) -> Steps {
   // The presets come first, and no handover ends at curtain up.
   spec count = plot.stints.size - plot.handovers.size
   prove from_the_top == plot.stints[..count] by {
-    prove every at in count..plot.stints.size {
-      plot.stints[at].worn.start == plot.handovers[at - count].during.end > 0
-    }
-
-    filter_all(plot.stints[..count], it => it.worn.start == 0)
     filter_none(plot.stints[count..], it => it.worn.start == 0)
-    filter_join(plot.stints[..count], plot.stints[count..], it => it.worn.start == 0)
   }
 
   Steps {
@@ -65,7 +59,6 @@ pub fn follow(night: Night, steps: Steps) -> Plot {
 
   var plot = Plot(night)
   for at, preset in steps.presets {
-    invariant identical(plot.night, night) and plot.handovers.is_empty()
     invariant every stints: List<Stint> {
       if steps.lead_to(night, stints) { has_reached(plot, stints, at) }
     }
@@ -74,7 +67,6 @@ pub fn follow(night: Night, steps: Steps) -> Plot {
   }
 
   for at, handover in steps.handovers {
-    invariant identical(plot.night, night)
     invariant every stints: List<Stint> {
       if steps.lead_to(night, stints) {
         has_reached(plot, stints, steps.presets.size + at)

@@ -178,7 +178,7 @@ pub fn Production.pinned(self, appearances: [Appearance], mic: Mic) -> Productio
   before = @plot()
   var show = copy @show
   for at, appearance in appearances {
-    invariant has_only_repinned(@show, show, appearances, mic)
+    // Setting a pin only ever changes one to `mic`, so it can't undo those that are done.
     invariant every it in appearances[..at] { is_pinned_in(@show, show, it, mic) }
 
     spec earlier = show

@@ -19,7 +19,10 @@ proof fn swap_keeps_allowed(before: Night, after: Night, swap: Swap, it: Handove
     receiver: after_swap(swap, it.receiver),
   })
 
+  // The giver is still in the same wing.
   swap_keeps_wing(before, after, swap, it.giver, it.during.start)
+
+  // So is the receiver.
   swap_keeps_wing(before, after, swap, it.receiver, it.during.start)
 }
 

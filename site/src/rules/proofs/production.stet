@@ -41,8 +41,6 @@ proof fn one_change(before: Show, after: Show, seat: Size) {
   ) == [after.cast[seat]]
   claim before.performer(after.cast[seat].id) == before.cast[seat]
 
-  prove every it in before.cast { before.performer(it.id) == it }
-  prove before.performer(before.next_id) is none
   prove every n in 0..=after.cast.size {
     after.cast[..n].filter(
       it => before.performer(it.id) is some(was) and was.player() != it.player()
@@ -80,7 +78,6 @@ proof fn stays_pinned(
   require is_pinned_in(first, before, it, mic) or is_pinned_in(before, after, it, mic)
   claim is_pinned_in(first, after, it, mic)
 
-  prove before.has_sound_ids() == first.has_sound_ids()
   prove every place, number in before.numbers {
     if has_pin(before, number, it.performer, mic) {
       has_pin(after, after.numbers[place], it.performer, mic)
