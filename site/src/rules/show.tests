@@ -48,8 +48,16 @@ test "a show is stretched only if time has been added, and nothing else has chan
   expect not longer.is_stretched_from(paused)
 }
 
-type Person = Int where 1 <= it <= 4
-type Edit = cast(Person, Role?) | send_on(Person, Person) | bring_back(Person) | remove(Person)
+type Person = Int where 1 <= it <= 6
+
+type Edit =
+  | cast(Person, Role?)
+  | send_on(Person, Person)
+  | send_on_outsider(Person)
+  | bring_back(Person)
+  | remove(Person)
+  | add_number
+  | hire_dresser
 
 test "every edit leaves the show well formed" (edits: List<Edit>) {
   var show = trio()
@@ -57,6 +65,12 @@ test "every edit leaves the show well formed" (edits: List<Edit>) {
     match change {
       :cast(performer, role) => show.set_role(Cell { number: 4, performer }, role)
       :send_on(sick, understudy) => show.send_on(sick, understudy)
+      // The page stops at the same limits.
+      :send_on_outsider(sick) => if show.cast.size < max_performers {
+        show.send_on_outsider(sick, "Quinn")
+      }
+      :add_number => if show.numbers.size < max_numbers { show.add_number("Encore", 60) }
+      :hire_dresser => if show.dressers.size < max_dressers { show.hire_dresser(:left) }
       :bring_back(performer) => show.bring_back(performer)
       :remove(performer) => show.remove_performer(performer)
     }
