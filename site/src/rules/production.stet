@@ -56,8 +56,13 @@ pub fn Production.revised(self, show: Show) -> Production {
   // Planning never changes what the technician typed, so it can't move or remove a pin.
   claim identical(result.show, show)
 
-  // Giving the show more time never makes the plot worse.
+  // Giving the show more time never makes the plot worse, or costs a pin that was met.
   claim if show.is_stretched_from(@show) { Tally.of(result.plot()) <= Tally.of(@plot()) }
+  claim if show.is_stretched_from(@show)
+      and @show.has_sound_ids()
+      and result.plot() returns revised {
+    count_lost(@plot(), revised) == 0
+  }
 
   // No edit costs more of the pins that were met than going on with the old steps would.
   claim if @show.has_sound_ids()
@@ -261,6 +266,8 @@ spec fn is_playing(show: Show, number: Number, it: Appearance) -> Bool {
 // Reads what was saved, in the browser or in a file. Its steps aren't trusted, since `plot` checks
 // them.
 pub fn Production.read(text: Str) -> Production? {
+  claim if result is some(opened) { opened.show.has_sound_ids() }
+
   production = try json.try_decode<Production>(text)
   if not production.show.is_well_formed() { return none }
   curtain = Night.of(production.show).end()
