@@ -35,51 +35,80 @@ that was opened from a file.
   cast, which an outsider joins by going on. A return is planned again if the understudy has parts
   of their own, or is still covering for someone.
 - **A longer pause or running time** brings a new plot only if it's better: it misses fewer pins,
-  then singers, then speakers, or failing that has fewer handovers. Otherwise every part keeps its
-  microphone, and the handovers keep their order and are put off only as far as they have to be.
+  then singers, then speakers, or failing that has fewer handovers. It also has to meet every pin
+  that's met now. Otherwise every part keeps its microphone, and the handovers keep their order and
+  are put off only as far as they have to be.
 
 ## The rules, and what's proved
 
 The planner only proposes steps. The page shows a `Plot` (site/src/rules/plot.stet), which refuses
-any step that would break a rule, even one that comes from a saved file. These are proved of every
-plot:
+any step that would break a rule, even one that comes from a saved file.
 
-- **No microphone is on two people at once,** and a dead one is on nobody. A microphone only moves
-  by a handover.
+### Proved of every plot
+
+- **No microphone is on two people at once,** and one that's dead or out of the rack is on nobody. A
+  microphone only moves by a handover.
 - **Every singer and speaker wears a microphone for the whole number, or is on the uncovered list.**
   That goes for every part in the grid, as played by its understudy if there is one.
 - **Both performers are offstage for the whole of a handover,** which lasts at least the fitting
   time, plus the crossing time if they're in different wings. It has one of the show's dressers. No
   performer or dresser is in two at once, and a dresser has time to walk between them.
-- **A pin never moves.** Planning doesn't change the pins, and a pinned part is never given another
-  microphone. If its own can't get there, the part is listed as uncovered.
+- **Those rules go by what was typed.** Each number starts when the running times and pauses before
+  it add up to. A performer is in the wing that they last left by, and an understudy has the part
+  and the pin that "What it assumes" gives them.
+- **A pinned part is never given another microphone.** It has its own, or is listed as uncovered.
+- **A wing's cue list** has each handover that concerns that wing, once, at the right time and in
+  order. Each microphone in use is fitted in just one wing and collected in just one, which is where
+  its wearer is. The time to spare never runs past either performer's next entrance.
+- **A plot comes back from its steps just as it was.** Writing them as JSON is only tested.
 
-It's also proved that a wing's cue list has each handover that concerns that wing, in order of time.
+### Proved of edits
 
-**A longer pause or running time never makes the plot worse.** That's checked on every such edit,
-which is refused if the check fails. Recognizing such an edit, ranking the two plots, and that the
-check always passes are only tested.
+- **Planning never changes a pin.** Nor does changing a role, sending on an understudy, removing
+  another performer or changing the rack.
+- **A new pin** is on the microphone that was asked for, and is met. It's refused if another pin
+  would go unmet for it. Pinning or unpinning changes no pin but that performer's in that number.
+- **No edit costs more of the pins that were met than going on with the old plot would.** So if the
+  old handovers, at their old times, still meet all those pins, they all stay met.
+- **A new name, an outsider or a return changes nothing else in the plot,** in the cases under
+  "Edits that cost nothing".
 
-A plot that covered nobody would keep all of those rules, so the rest matters too, and is **only
-tested**:
+The proofs about pins and free edits take it that the show is well formed, with no id used twice and
+no understudy who's out. That's checked when a show is opened, and it's only tested that edits keep
+it so. No proof says that a call finishes without a panic.
 
-- When each number starts, which wing a performer is in, and which pin an understudy inherits. The
-  proofs take these as given.
-- How good the plot is. The planner puts pins first, then singers, speakers, few handovers, few
-  changes from the last plot, and few crossings. On generated shows with time to spare, it has as
-  few handovers as an exhaustive search. When time is short it may miss a better plot, and it never
-  relays a microphone by way of someone who doesn't need it.
-- That a new name, an outsider or a return changes nothing else in the plot, and that more time
-  moves no microphone unless the plot is better for it. Those are tried on generated plots, both
-  planned and written by hand.
-- That a new pin is refused if it would displace another.
-- All that's drawn, worded or printed. Page tests read it back, and generated shows are played
-  through a second at a time. No test sees the browser's print dialog.
+### Checked on every such edit
+
+**A longer pause or running time never makes the plot worse, or costs a pin that was met.** The edit
+is refused if the check fails. Recognizing such an edit and ranking the two plots are proved, but
+that the check always passes is only tested.
+
+### Only tested
+
+A plot that covered nobody would keep most of those rules, so the rest matters too.
+
+- How good the plot is. The planner puts the pins that were met first, then other pins, singers,
+  speakers, few handovers, few changes from the last plot, and few crossings. On generated shows
+  with time to spare, it has as few handovers as an exhaustive search. When time is short it may
+  miss a better plot, and it never relays a microphone by way of someone who doesn't need it.
+- That pins stay met when an edit moves the times, as a new opening number does.
+- That a pin is accepted. A show's first pin is, and so is one on the microphone that a part has.
+  When time is short, the search may refuse another that could have been met.
+- That unpinning clears the pin that's in force.
+- That more time moves no microphone unless the plot is better for it, and that removing an outsider
+  from the cast gives the old plot back. Those are tried on generated plots, both planned and
+  written by hand.
+- That each control makes the right edit, and that saving, Undo and a second tab lose nothing.
+- All that's drawn, worded or printed, including each cue's sentence. Page tests read it back, and
+  generated shows are played through a second at a time. No test sees the browser's print dialog.
 
 ## What it assumes
 
 The brief leaves these open.
 
+- **A question for the owner:** two pins can come to clash, as when a pause is shortened. The one
+  that's met then keeps the microphone through later edits, even if meeting the other would cover
+  more singers, since the brief says that a pin never moves. Unpinning it lets the other have it.
 - Performers wait in the wing that they left by, and enter from it. Before their first number, they
   wait in the wing that they'll leave it by. They're on stage for the whole of a number that they're
   in, and everyone is off during a pause.
@@ -88,10 +117,8 @@ The brief leaves these open.
 - A microphone goes on its first wearer before the show, and stays on, muted, until it's handed
   over. Pinning someone to two different microphones can leave both on them, and the cue says so.
 - An understudy inherits the parts and their pins. One who's already in a number plays the part that
-  most needs a microphone, and keeps any pin of their own. The page lists each such clash.
-- Two pins can come to clash, as when a pause is shortened. The one that's met then stays met through
-  later edits, even if meeting the other would cover more singers. Unpin it to let the other have the
-  microphone.
+  most needs a microphone, and keeps any pin of their own. Of two inherited pins, they have that of
+  whoever comes first in the cast. The page lists each such clash.
 - A show has up to 40 performers, 40 numbers, 32 microphones and 8 dressers. At that size an edit
   took about 0.4 seconds, and the search stops at a fixed amount of work.
 
@@ -99,8 +126,9 @@ The brief leaves these open.
 
 site/src/rules has the rules, with no page in them: `show` is what's typed, `night` lays it out in
 time, `planner` searches, `carry` keeps a plot through an edit that costs nothing, and `plot`
-checks. `desk` and `cursor` hold the page's state, and views/ draws it. To check it all, run
-`stet prove --thorough` and `stet test --thorough --scripts`.
+checks. `promises` states the rules from the typed show through to the plot, and rules/proofs has
+the lemmas behind them. `desk` and `cursor` hold the page's state, and views/ draws it. To check it
+all, run `stet prove --thorough` and `stet test --thorough --scripts`.
 
 The page uses Stet's look, data_table, sortable, undo, uploads, icons, dialog, toasts, tabs, menus,
 tooltips and shortcuts. It leaves these:
