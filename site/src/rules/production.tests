@@ -187,6 +187,17 @@ test "a pin that's met doesn't lose its microphone to one that isn't" {
   expect before.revised(show).plot().uncovered().map(it => it.performer) == [bo]
 }
 
+test "a pin that's met stays met when its performer covers another part in the number" {
+  // Ana has mic 1, and there's no time to get it to Bo.
+  before =
+    Production.of(quartet(2, [(100, 0, "S<1 - S<"), (100, 0, "- S<1"), (100, 0, "- - - S<")]))
+  expect before.plot().uncovered().map(it => it.performer) == [bo]
+
+  var show = copy before.show
+  show.send_on(cy, ana)
+  expect before.revised(show).plot().uncovered().map(it => it.performer) == [bo]
+}
+
 test "an edit that leaves room for only one of two pins favors the singer" {
   before = Production.of(quartet(1, [(100, 60, "T<1"), (100, 0, "- S<1")]))
   var show = copy before.show
