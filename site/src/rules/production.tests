@@ -1,4 +1,4 @@
-import ./helpers { Few, Origin, Recipe, ana, bo, cy, quartet }
+import ./helpers { Few, Origin, Recipe, ana, bo, cy, di, quartet }
 import ./night { Span }
 import ./plot { Handover }
 import ./sample
@@ -249,6 +249,36 @@ test "a harmless edit takes no pinned microphone away" (recipe: Recipe, harmless
   harmless.apply(edit show)
   met = met_pins(before.revised(show).plot())
   expect met_pins(before.plot()).all(cell => met.has(cell))
+}
+
+// Whether whoever plays the owner's part in the first number is on mic 1.
+fn opens_on_mic_1(production: Production, owner: Id) -> Bool {
+  (show, plot) = (production.show, production.plot())
+  player = show.performer(owner)?.understudy else owner
+  plot.night.appearance(show.numbers[0].id, player) is some(it) and plot.mic_for(it) == 1
+}
+
+test "a met pin follows its part through any understudy and any return" {
+  // Di's pin would cover more singing than Ana's, but there's no time for a handover.
+  opening = "{each("S", "T", "D")}<1 {each("S<", "T<", "D<", "-")} {each("S<", "T<", "D<", "-")}"
+  var show = quartet(3, [(100, 0, opening), (100, 0, "- - - S<")])
+  var production = Production.of(show)
+  show.numbers[1].parts[di].pin = 1
+  production = production.revised(show)
+  expect opens_on_mic_1(production, ana)
+
+  (sick, understudy, third) = (each(ana, bo, cy), each(ana, bo, cy), each(ana, bo, cy))
+  for (out, on) in [(sick, understudy), (understudy, third)] {
+    show.send_on(out, on)
+    production = production.revised(show)
+    expect opens_on_mic_1(production, ana)
+  }
+
+  for back in [sick, understudy] {
+    show.bring_back(back)
+    production = production.revised(show)
+    expect opens_on_mic_1(production, ana)
+  }
 }
 
 test "unpinning an understudy clears the pin that's in force" {
