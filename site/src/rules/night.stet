@@ -14,9 +14,16 @@ pub fn Span.is_apart_from(self, other: Span) -> Bool { @end <= other.start or ot
 pub fn Span.has(self, time: Int) -> Bool { @start <= time < @end }
 
 // One person on stage for one number. `cell` is the part that they play, which for an understudy is
-// someone else's.
-pub data Appearance { cell: Cell, performer: Id, on: Span, role: Role, exit: Wing, pin: Mic? }
-  where on.start < on.end
+// someone else's. `pin_owner` is whose part the pin was typed on, which may be another of theirs.
+pub data Appearance {
+  cell: Cell,
+  performer: Id,
+  on: Span,
+  role: Role,
+  exit: Wing,
+  pin: Mic?,
+  pin_owner: Id?,
+} where on.start < on.end
 
 // A dancer needs a microphone only if one has been pinned on them.
 pub fn Appearance.needs_mic(self) -> Bool { @role != :dances or @pin is not none }
@@ -84,13 +91,15 @@ pub spec fn Night.is_in_order(self) -> Bool {
   }
 }
 
-// Whether no part is played twice, and nobody appears twice in a number.
+// Whether no part is played twice, no pin is in force twice, and nobody appears twice in a number.
 pub spec fn Night.has_no_doubles(self) -> Bool {
   every i, a in @appearances {
     every j, b in @appearances {
       i == j
         or a.cell.number != b.cell.number
-        or (a.cell.performer != b.cell.performer and a.performer != b.performer)
+        or (a.cell.performer != b.cell.performer
+          and a.performer != b.performer
+          and (a.pin is none or a.pin_owner != b.pin_owner))
     }
   }
 }
@@ -120,6 +129,17 @@ pub spec fn is_cast(show: Show, number: Number, appearance: Appearance) -> Bool 
   appearance.cell.number == number.id
     and has_right_part(show, number, appearance)
     and has_pin(show, number, appearance.performer, appearance.pin)
+    and has_right_pin_owner(show, number, appearance)
+}
+
+// Whether the pin was typed on its owner's part, which is the performer's own or one that they
+// cover.
+spec fn has_right_pin_owner(show: Show, number: Number, it: Appearance) -> Bool {
+  id = it.pin_owner else return it.pin is none
+  it.pin is not none
+    and number.parts.get(id)?.pin == it.pin
+    and (id == it.performer
+      or any owner in show.cast { owner.id == id and owner.understudy == it.performer })
 }
 
 // The owner's part in the number, if it's this performer who plays it tonight.
@@ -191,13 +211,15 @@ fn appearance_for(show: Show, number: Number, owner: Performer, on: Span) -> App
   player = owner.player()
   owners = owners_in(show.cast, number, player)
   chief = chief_among(owners, number.parts, player) else panic("the owner is among them")
+  pinned = pin_owner(show.cast, number, player)
   Appearance {
     cell: Cell { number: number.id, performer: chief },
     performer: player,
     on,
     role: number.parts[chief].role,
     exit: number.parts[chief].exit,
-    pin: number.parts.get(pin_owner(show.cast, number, player) else chief)?.pin,
+    pin: number.parts.get(pinned else chief)?.pin,
+    pin_owner: pinned,
   }
 }
 

@@ -90,7 +90,7 @@ pub fn Production.revised(self, show: Show) -> Production {
     return Production { show, steps }
   }
 
-  fresh = planner.plan(night, mics_by_part(before))
+  fresh = planner.plan(night, last_mics(before, night))
   kept = planner.follow(night, @steps)
   if rank(before, kept) < rank(before, planner.follow(night, fresh)) {
     steps = Steps.of(kept)
@@ -105,7 +105,7 @@ pub fn Production.revised(self, show: Show) -> Production {
 fn with_more_time(before: Plot, night: Night) -> Steps {
   claim if planner.follow(night, result) returns after { count_lost(before, after) == 0 }
 
-  fresh = planner.plan(night, mics_by_part(before))
+  fresh = planner.plan(night, last_mics(before, night))
   standing = (0, Tally.of(before))
   if rank(before, planner.follow(night, fresh)) < standing { return fresh }
   kept = carry.retimed(before, night)
@@ -124,9 +124,16 @@ fn rank(before: Plot, after: Plot) -> (Int, Tally) { (lost_pins(before, after), 
 fn lost_pins(before: Plot, after: Plot) -> Int {
   claim result == count_lost(before, after)
 
-  after.uncovered().count(now => {
-    now.pin is some(pin)
-      and before.night.appearances.any(it => it.cell == now.cell and before.mic_for(it) == pin)
+  after.uncovered().count(it => was_met(before, it))
+}
+
+// An understudy may play one part with another's pin, so it counts if either had the microphone.
+fn was_met(before: Plot, now: Appearance) -> Bool {
+  pin = now.pin else return false
+  before.night.appearances.any(it => {
+    it.cell.number == now.cell.number
+      and (it.cell == now.cell or it.pin_owner == now.pin_owner)
+      and before.mic_for(it) == pin
   })
 }
 
@@ -139,9 +146,21 @@ spec fn count_lost(before: Plot, after: Plot) -> Int {
 }
 
 spec fn has_lost_pin(before: Plot, after: Plot, now: Appearance) -> Bool {
-  now.pin is some(pin)
-    and after.mic_for(now) != pin
-    and any was in before.night.appearances { was.cell == now.cell and before.mic_for(was) == pin }
+  now.pin is some(pin) and after.mic_for(now) != pin and any was in before.night.appearances {
+    is_same_pin = was.cell.number == now.cell.number and was.pin_owner == now.pin_owner
+    (was.cell == now.cell or is_same_pin) and before.mic_for(was) == pin
+  }
+}
+
+// The microphones for the search to keep. A pin that was met brings its own to the part that's
+// played with it.
+fn last_mics(before: Plot, night: Night) -> Map<Cell, Mic> {
+  var mics = mics_by_part(before)
+  for it in night.appearances {
+    if it.pin is some(pin) and was_met(before, it) { mics[it.cell] = pin }
+  }
+
+  mics
 }
 
 fn mics_by_part(plot: Plot) -> Map<Cell, Mic> {
