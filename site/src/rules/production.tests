@@ -217,6 +217,17 @@ test "the last of three who are pinned to one microphone keeps it when the times
   expect before.revised(show).plot().uncovered().map(it => it.performer) == [ana, bo]
 }
 
+test "a new opening number costs no pin whose handovers only fit in one order" {
+  // Ana dances in the second number, so Lou has to take hers first.
+  planned = Production.of(quartet(2, [(100, 60, "S<1 S<2"), (60, 0, "D<"), (100, 0, "- - S< S<1")]))
+  before = planned.pinned([first_appearance(planned, cy)], 2) else panic("Cy has mic 2")
+  expect before.plot().uncovered().is_empty()
+
+  var show = copy before.show
+  Harmless.overture.apply(edit show)
+  expect before.revised(show).plot().uncovered().is_empty()
+}
+
 // None of these takes away anything that a pin relies on.
 type Harmless = add_mic | add_dresser | quicker_fitting | overture | encore | longer_pause
 
