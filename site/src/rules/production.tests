@@ -1,4 +1,4 @@
-import ./helpers { Few, Origin, Recipe, ana, bo, cy, di, quartet }
+import ./helpers { Few, Origin, Recipe, Six, ana, bo, cy, di, quartet }
 import ./night { Span }
 import ./plot { Handover }
 import ./sample
@@ -260,6 +260,50 @@ test "a harmless edit takes no pinned microphone away" (recipe: Recipe, harmless
   harmless.apply(edit show)
   met = met_pins(before.revised(show).plot())
   expect met_pins(before.plot()).all(cell => met.has(cell))
+}
+
+// Each of these changes when the handovers are or who's in them, and leaves them all possible.
+type Shift = add_overture | cut_overture | send_on_swing(sick: Six)
+
+test "an edit that leaves every handover possible costs no pin, singer or handover" (
+  origin: Origin,
+  pin_every: Few,
+  shifts: [Shift; 3],
+) {
+  var production = origin.production()
+  plot = production.plot()
+  for at, it in plot.night.appearances {
+    if at % pin_every == 0 and it.needs_mic() and plot.mic_for(it) is some(mic) {
+      set_pin(edit production.show, it, mic)
+    }
+  }
+
+  for shift in shifts {
+    var show = copy production.show
+    match shift {
+      :add_overture => Harmless.overture.apply(edit show)
+      :cut_overture => {
+        // The plot mustn't have come to rely on the overture.
+        night = Night.of(show)
+        if show.numbers.first()?.title != "Overture" { continue }
+        if production.steps.handovers.any(it => it.errand(night).start < 100) { continue }
+        _ = show.numbers.remove(0)
+      }
+      :send_on_swing(sick) => {
+        swing = production.show.add_performer("Swing")
+        show = copy production.show
+        if not show.is_fit(sick) or show.cast.any(it => it.understudy == sick) { continue }
+        show.send_on(sick, swing)
+      }
+    }
+
+    before = production.plot()
+    production = production.revised(show)
+    after = production.plot()
+    met = met_pins(after)
+    expect met_pins(before).all(cell => met.has(cell))
+    expect shortfall(after) <= shortfall(before)
+  }
 }
 
 // Whether whoever plays the owner's part in the first number is on mic 1.
