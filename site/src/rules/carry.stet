@@ -1,5 +1,5 @@
-// Carries a plot over to a changed night, for the edits that should cost nothing. Planning again
-// wouldn't do, since the search may find another plot each time, or a worse one.
+// Carries a plot over to a changed night. Planning again isn't enough, since the search may find
+// another plot each time, or a worse one.
 import ./night { Appearance, Night, Span }
 import ./planner { Steps }
 import ./plot { Handover, Plot, Stint }
@@ -177,4 +177,44 @@ fn soonest_after(night: Night, first: Handover, second: Handover) -> Int {
   } else {
     first.during.start
   }
+}
+
+// The plot's handovers booked again, in a night that may differ in any way. Each keeps its dresser
+// and its turn, and is as soon as it can be. Some may no longer fit, which is for `follow` to say.
+pub fn rebooked(plot: Plot, night: Night) -> Steps {
+  var steps = Steps { presets: Steps.of(plot).presets }
+  for edit it in steps.presets { it.performer = successor(plot.night, night, it.performer) }
+  old_ends = Map.of(plot.night.appearances, it => (it.cell.number, it.on.end))
+  for was in plot.handovers.sorted_by(it => it.during.start) {
+    giver = successor(plot.night, night, was.giver)
+    receiver = successor(plot.night, night, was.receiver)
+    var start = 0
+    for it in night.appearances {
+      if it.performer != giver and it.performer != receiver { continue }
+      if old_ends.get(it.cell.number) is some(end) and end <= was.during.start { start = it.on.end }
+    }
+
+    for it in steps.handovers {
+      if it.involves(giver) or it.involves(receiver) { start = max(start, it.during.end) }
+    }
+
+    dresser = night.dressers.first_where(it => it.id == was.dresser.id) else continue
+    from = night.wing_of(giver, start) else continue
+    to = night.wing_of(receiver, start) else continue
+    free_at = steps.handovers.last_where(it => it.dresser == dresser)?.errand(night).end else 0
+    start = max(start, free_at + night.walk(dresser.wing, from))
+    during = Span { start, end: start + night.fitting_time + night.walk(from, to) }
+    steps.handovers.push(Handover { mic: was.mic, giver, receiver, from, to, during, dresser })
+  }
+
+  steps.handovers.sort_by(it => it.during.start)
+  steps
+}
+
+// The performer, or if they've left the night, any newcomer who has their first part.
+fn successor(before: Night, after: Night, performer: Id) -> Id {
+  if after.appearances.any(it => it.performer == performer) { return performer }
+  first = before.appearances.first_where(it => it.performer == performer)?.cell
+  heir = after.appearances.first_where(it => it.cell == first)?.performer else return performer
+  if before.appearances.any(it => it.performer == heir) { performer } else { heir }
 }

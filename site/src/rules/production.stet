@@ -51,7 +51,8 @@ pub fn Production.plot(self) -> Plot {
 }
 
 // Plans for a changed show. An edit that costs nothing carries the plot over. After any other, the
-// old steps are kept if they're still better than what the search finds.
+// old steps are kept, at their old times or at new ones, if they're better than what the search
+// finds.
 pub fn Production.revised(self, show: Show) -> Production {
   // Planning never changes what the technician typed, so it can't move or remove a pin.
   claim identical(result.show, show)
@@ -90,15 +91,18 @@ pub fn Production.revised(self, show: Show) -> Production {
     return Production { show, steps }
   }
 
-  fresh = planner.plan(night, last_mics(before, night))
+  fresh = planner.follow(night, planner.plan(night, last_mics(before, night)))
   kept = planner.follow(night, @steps)
-  if rank(before, kept) < rank(before, planner.follow(night, fresh)) {
-    steps = Steps.of(kept)
-    prove if planner.follow(night, steps) returns again { identical(again, kept) }
-    return Production { show, steps }
-  }
+  rebooked = planner.follow(night, carry.rebooked(before, night))
+  best = better_of(before, fresh, better_of(before, kept, rebooked))
+  steps = Steps.of(best)
+  prove if planner.follow(night, steps) returns again { identical(again, best) }
+  Production { show, steps }
+}
 
-  Production { show, steps: fresh }
+// It's the first if there's nothing to choose between them.
+fn better_of(before: Plot, first: Plot, second: Plot) -> Plot {
+  if rank(before, second) < rank(before, first) { second } else { first }
 }
 
 // The old plot at its new times, unless the search finds one that's better.
