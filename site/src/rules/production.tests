@@ -121,6 +121,13 @@ test "an edit that costs nothing leaves everyone on the microphone that they had
   expect mics_by_part(before.revised(show).plot()) == mics_by_part(before.plot())
 }
 
+test "adding the bows to a hard revue moves nobody to another microphone" {
+  before = Origin.revue(2).production()
+  var show = copy before.show
+  show.add_number("Bows", 100)
+  expect mics_by_part(before.revised(show).plot()) == mics_by_part(before.plot())
+}
+
 test "microphones stay where they were after a pin is taken off" {
   before = Production.of(quartet(2, [(100, 0, "S<2 S<")]))
   after = before.revised(quartet(2, [(100, 0, "S< S<")])).plot()
