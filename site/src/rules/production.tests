@@ -269,10 +269,14 @@ test "a harmless edit takes no pinned microphone away" (recipe: Recipe, harmless
   expect met_pins(before.plot()).all(cell => met.has(cell))
 }
 
-// Each of these changes when the handovers are or who's in them, and leaves them all possible.
-type Shift = add_overture | cut_overture | send_on_swing(sick: Six)
+fn mics_in_use(plot: Plot) -> List<Mic?> {
+  plot.night.appearances.filter(it => it.needs_mic()).map(it => plot.mic_for(it))
+}
 
-test "an edit that leaves every handover possible costs no pin, singer or handover" (
+// Each of these changes the times or the cast, and leaves every handover possible.
+type Shift = add_overture | cut_overture | add_bows | send_on_swing(sick: Six)
+
+test "an edit that leaves every handover possible gives a better plot, or the same one" (
   origin: Origin,
   pin_every: Few,
   shifts: [Shift; 3],
@@ -289,6 +293,7 @@ test "an edit that leaves every handover possible costs no pin, singer or handov
     var show = copy production.show
     match shift {
       :add_overture => Harmless.overture.apply(edit show)
+      :add_bows => { show.add_number("Bows", 100) }
       :cut_overture => {
         // The plot mustn't have come to rely on the overture.
         night = Night.of(show)
@@ -310,6 +315,7 @@ test "an edit that leaves every handover possible costs no pin, singer or handov
     met = met_pins(after)
     expect met_pins(before).all(cell => met.has(cell))
     expect shortfall(after) <= shortfall(before)
+    if shortfall(after) == shortfall(before) { expect mics_in_use(after) == mics_in_use(before) }
   }
 }
 
