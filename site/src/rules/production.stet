@@ -100,9 +100,19 @@ pub fn Production.revised(self, show: Show) -> Production {
   Production { show, steps }
 }
 
-// It's the first if there's nothing to choose between them.
+// Of two that rank the same, it's the one that leaves the crew less to learn, or else the first.
 fn better_of(before: Plot, first: Plot, second: Plot) -> Plot {
-  if rank(before, second) < rank(before, first) { second } else { first }
+  is_second_better = (rank(before, second), parts_moved(before, second))
+    < (rank(before, first), parts_moved(before, first))
+  if is_second_better { second } else { first }
+}
+
+// How many parts need a microphone, and no longer have the one that they had.
+fn parts_moved(before: Plot, after: Plot) -> Int {
+  had = mics_by_part(before)
+  after.night.appearances.count(
+    it => it.needs_mic() and had.get(it.cell) is some(mic) and after.mic_for(it) != mic
+  )
 }
 
 // The old plot at its new times, unless the search finds one that's better.
