@@ -156,6 +156,19 @@ test "an edit keeps a plot that's better than any the search would find" {
   expect relayed.revised(Show { ..show, crossing_time: 99 }).plot().uncovered().is_empty()
 }
 
+test "a handover is dropped when its receiver has nothing left to sing or say" {
+  before = Origin.revue(10).production()
+  last = before.steps.handovers.last() else panic("this revue has handovers")
+  var show = copy before.show
+  for it in before.plot().night.appearances {
+    if it.performer == last.receiver and it.on.start >= last.during.end {
+      show.set_role(it.cell, :dances)
+    }
+  }
+
+  expect not before.revised(show).steps.handovers.has(last)
+}
+
 test "a handover that no longer fits is dropped" {
   before = Production.of(quartet(1, [(100, 60, "S< -"), (100, 0, "- S<")]))
   after = before.revised(Show { ..before.show, fitting_time: 61 })
