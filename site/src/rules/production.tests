@@ -169,6 +169,31 @@ test "a handover is dropped when its receiver has nothing left to sing or say" {
   expect not before.revised(show).steps.handovers.has(last)
 }
 
+test "after any part is silenced, each handover's microphone is still used afterward" (
+  origin: Origin,
+  pick: u8,
+) {
+  before = origin.production()
+  voices = before.plot().night.appearances.filter(it => it.role != :dances)
+  if voices.is_empty() { return }
+  first = voices[pick % voices.size]
+  var show = copy before.show
+  for it in voices {
+    if it.performer == first.performer and it.on.start >= first.on.start {
+      show.set_role(it.cell, :dances)
+    }
+  }
+
+  // An understudy may have a second voice to fall back on, and then nothing is planned.
+  plot = before.revised(show).plot()
+  if plot.night == before.plot().night { return }
+  for handover in plot.handovers {
+    expect plot.night.appearances.any(it => {
+      it.on.start >= handover.during.end and it.needs_mic() and plot.mic_for(it) == handover.mic
+    })
+  }
+}
+
 test "a handover that no longer fits is dropped" {
   before = Production.of(quartet(1, [(100, 60, "S< -"), (100, 0, "- S<")]))
   after = before.revised(Show { ..before.show, fitting_time: 61 })
