@@ -91,6 +91,27 @@ spec fn has_reached(plot: Plot, stints: [Stint], count: Int) -> Bool {
   }
 }
 
+// The plot without the steps that come after a microphone's last use.
+pub fn trimmed(whole: Plot) -> Plot {
+  claim result.night == whole.night
+
+  var plot = copy whole
+  loop {
+    var last_uses = Map<Mic, Int>()
+    for it in plot.night.appearances {
+      if it.needs_mic() and plot.mic_for(it) is some(mic) { last_uses[mic] = it.on.start }
+    }
+
+    var steps = Steps.of(plot)
+    steps.presets.retain(it => last_uses.has(it.mic))
+    steps.handovers.retain(it => last_uses.get(it.mic) is some(time) and it.during.end <= time)
+    if steps == Steps.of(plot) { return plot }
+
+    // A giver who now keeps their microphone may have no use for another, so this looks again.
+    plot = follow(whole.night, steps)
+  }
+}
+
 // `last_mics` has what each part had in the previous plot, which is kept where that costs nothing.
 pub fn plan(night: Night, last_mics: Map<Cell, Mic> = Map()) -> Steps {
   needs = Needs.of(night, last_mics)

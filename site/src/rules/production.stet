@@ -94,7 +94,8 @@ pub fn Production.revised(self, show: Show) -> Production {
   fresh = planner.follow(night, planner.plan(night, last_mics(before, night)))
   kept = planner.follow(night, @steps)
   rebooked = planner.follow(night, carry.rebooked(before, night))
-  best = better_of(before, fresh, better_of(before, kept, rebooked))
+  carried = better_of(before, kept, rebooked)
+  best = better_of(before, fresh, better_of(before, planner.trimmed(carried), carried))
   steps = Steps.of(best)
   prove if planner.follow(night, steps) returns again { identical(again, best) }
   Production { show, steps }
