@@ -46,6 +46,10 @@ test "two performers can be pinned to swap microphones" {
   expect mics_of(plot_of(quartet(2, [(100, 120, "S<1 S<2"), (100, 0, "S<2 S<1")]))) == [1, 2, 2, 1]
 }
 
+test "a singer whose microphone is pinned away from them gets a spare" {
+  expect mics_of(plot_of(quartet(9, [(100, 600, "S<1"), (100, 0, "S< S<1")]))) == [1, 2, 1]
+}
+
 test "someone who's pinned to a dead microphone is uncovered, and isn't given another" {
   var show = quartet(2, [(100, 0, "S<2")])
   show.dead_mics.push(2)
