@@ -64,6 +64,7 @@ pub fn Night.of(show: Show) -> Night {
   }
 
   claim result.is_in_order()
+  claim every it in result.appearances { result.spans(it) }
   claim if show.has_sound_ids() { result.has_no_doubles() }
 
   var numbers = List<Span>(), appearances = List<Appearance>(), start = 0
@@ -90,6 +91,9 @@ pub spec fn Night.is_in_order(self) -> Bool {
     every earlier, a in @appearances { earlier >= later or a.on == b.on or a.on.end <= b.on.start }
   }
 }
+
+// Whether the appearance falls between curtain up and curtain down.
+pub spec fn Night.spans(self, it: Appearance) -> Bool { 0 <= it.on.start and it.on.end <= @end() }
 
 // Whether no part is played twice, no pin is in force twice, and nobody appears twice in a number.
 pub spec fn Night.has_no_doubles(self) -> Bool {

@@ -114,6 +114,8 @@ pub fn trimmed(whole: Plot) -> Plot {
 
 // `last_mics` has what each part had in the previous plot, which is kept where that costs nothing.
 pub fn plan(night: Night, last_mics: Map<Cell, Mic> = Map()) -> Steps {
+  claim if follow(night, result) returns plot { plot.wastes_no_mic() }
+
   needs = Needs.of(night, last_mics)
   best = search(needs)
   Steps {

@@ -304,6 +304,17 @@ pub fn Plot.uncovered(self) -> List<Appearance> {
   @night.appearances.filter(it => it.needs_mic() and @mic_for(it) is none)
 }
 
+// Whether nobody goes without while a microphone that would do for them stays in the rack.
+pub spec fn Plot.wastes_no_mic(self) -> Bool {
+  every it in @night.appearances {
+    if @night.spans(it) and (it.role != :dances or it.pin is not none) and @mic_for(it) is none {
+      every mic in @night.mics {
+        (it.pin else mic) != mic or any stint in @stints { stint.mic == mic }
+      }
+    }
+  }
+}
+
 // The harm itself: two people who are on stage together are never told to use the same microphone.
 pub proof fn never_shared(plot: Plot, a: Appearance, b: Appearance) {
   require a.on.start < b.on.end and b.on.start < a.on.end

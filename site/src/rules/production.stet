@@ -91,14 +91,23 @@ pub fn Production.revised(self, show: Show) -> Production {
     return Production { show, steps }
   }
 
-  fresh = planner.follow(night, planner.plan(night, last_mics(before, night)))
-  kept = planner.follow(night, @steps)
-  rebooked = planner.follow(night, carry.rebooked(before, night))
-  carried = better_of(before, kept, rebooked)
-  best = better_of(before, fresh, better_of(before, planner.trimmed(carried), carried))
+  best = replanned(before, night, @steps)
   steps = Steps.of(best)
   prove if planner.follow(night, steps) returns again { identical(again, best) }
   Production { show, steps }
+}
+
+fn replanned(before: Plot, night: Night, old_steps: Steps) -> Plot {
+  claim result.night == night and result.wastes_no_mic()
+  claim if planner.follow(night, old_steps) returns unrevised {
+    count_lost(before, result) <= count_lost(before, unrevised)
+  }
+
+  fresh = planner.follow(night, planner.plan(night, last_mics(before, night)))
+  kept = planner.follow(night, old_steps)
+  rebooked = planner.follow(night, carry.rebooked(before, night))
+  carried = better_of(before, kept, rebooked)
+  better_of(before, fresh, better_of(before, planner.trimmed(carried), carried))
 }
 
 // Of two that rank the same, it's the one that leaves the crew less to learn, or else the first.
