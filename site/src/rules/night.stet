@@ -93,7 +93,7 @@ pub spec fn Night.is_in_order(self) -> Bool {
 }
 
 // Whether the appearance falls between curtain up and curtain down.
-pub spec fn Night.spans(self, it: Appearance) -> Bool { 0 <= it.on.start and it.on.end <= @end() }
+pub fn Night.spans(self, it: Appearance) -> Bool { 0 <= it.on.start and it.on.end <= @end() }
 
 // Whether no part is played twice, no pin is in force twice, and nobody appears twice in a number.
 pub spec fn Night.has_no_doubles(self) -> Bool {

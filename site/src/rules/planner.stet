@@ -112,11 +112,42 @@ pub fn trimmed(whole: Plot) -> Plot {
   }
 }
 
+// Gives the microphones that are left in the rack to those who'd go without. A spare goes on before
+// the show, so they may wear two for a while, which is why the search doesn't choose this.
+pub fn with_spares(bare: Plot) -> Plot {
+  claim result.night == bare.night and result.wastes_no_mic()
+  claim every it in bare.night.appearances {
+    bare.mic_for(it) is none or result.mic_for(it) is not none
+  }
+
+  var plot = copy bare
+  loop {
+    invariant every it in bare.stints { plot.stints.has(it) }
+
+    spare = next_spare(plot) else return plot
+    plot.add_spare(spare.mic, spare.performer)
+  }
+}
+
+// Pins come first, then singers, then speakers.
+fn next_spare(plot: Plot) -> Preset? {
+  claim (result is none) == plot.wastes_no_mic()
+
+  spares = plot.night.mics.filter(mic => plot.stints.all(it => it.mic != mic))
+  first = try spares.first()
+  waiting = plot.uncovered().filter(it => plot.night.spans(it) and spares.has(it.pin else first))
+  neediest = try waiting.min_by(it => (it.pin is none, Int(it.role)))
+  Preset { mic: neediest.pin else first, performer: neediest.performer }
+}
+
 // `last_mics` has what each part had in the previous plot, which is kept where that costs nothing.
 pub fn plan(night: Night, last_mics: Map<Cell, Mic> = Map()) -> Steps {
   claim if follow(night, result) returns plot { plot.wastes_no_mic() }
 
-  needs = Needs.of(night, last_mics)
+  Steps.of(with_spares(follow(night, proposal(Needs.of(night, last_mics)))))
+}
+
+fn proposal(needs: Needs) -> Steps {
   best = search(needs)
   Steps {
     presets: best.presets.map(((mic, seat)) => Preset { mic, performer: needs.performers[seat] }),

@@ -58,7 +58,7 @@ test "someone who's pinned to a dead microphone is uncovered, and isn't given an
 
 test "the planner never proposes a step that the plot refuses" (recipe: Recipe) {
   night = Night.of(recipe.show())
-  steps = plan(night)
+  steps = proposal(Needs.of(night, Map()))
   plot = follow(night, steps)
   expect plot.handovers == steps.handovers
   expect plot.stints.size == steps.presets.size + steps.handovers.size

@@ -182,6 +182,23 @@ pub fn Plot.preset(edit self, mic: Mic, performer: Id) -> Bool {
   true
 }
 
+// Puts a microphone that the plot doesn't use on someone, for the whole night.
+pub fn Plot.add_spare(edit self, mic: Mic, performer: Id) {
+  require @night.mics.has(mic) and @stints.all(it => it.mic != mic)
+  require @night.appearances.any(it => it.performer == performer and @night.spans(it))
+  claim identical(@night, old @night) and every it in old @stints { @stints.has(it) }
+
+  spec earlier = @stints
+  @stints.insert(0, Stint { mic, performer, worn: Span { start: 0, end: @night.end() } })
+  prove every at, it in earlier { @stints[at + 1] == it }
+  prove are_in_turn(@night, @stints)
+  prove every at, it in @handovers {
+    is_handed_over(@night, @stints, @stints.size - @handovers.size + at, it)
+  } by {
+    prove is_handed_over(@night, earlier, earlier.size - @handovers.size + at, it)
+  }
+}
+
 // Returns false, and changes nothing, if the handover would break a rule.
 pub fn Plot.hand_over(edit self, handover: Handover) -> Bool {
   claim identical(@night, old @night)

@@ -107,7 +107,13 @@ fn replanned(before: Plot, night: Night, old_steps: Steps) -> Plot {
   kept = planner.follow(night, old_steps)
   rebooked = planner.follow(night, carry.rebooked(before, night))
   carried = better_of(before, kept, rebooked)
-  better_of(before, fresh, better_of(before, planner.trimmed(carried), carried))
+  trimmed = better_of(before, planner.trimmed(carried), carried)
+  filled = planner.with_spares(trimmed)
+  prove count_lost(before, filled) <= count_lost(before, trimmed) by {
+    prove every it in night.appearances { not has_lost_pin(before, filled, it) or has_lost_pin(before, trimmed, it) }
+  }
+
+  better_of(before, fresh, filled)
 }
 
 // Of two that rank the same, it's the one that leaves the crew less to learn, or else the first.
