@@ -43,6 +43,13 @@ test "the time to spare runs to the giver's next entrance, if that's the sooner"
   expect lines(tab, :right, ".cues li").is_empty()
 }
 
+test "the time to spare leaves the dresser time for their next handover" {
+  tab = open_show(quartet(2, [(100, 125, "S< S<"), (100, 0, "- - S< S<")]))
+  tab.click("Cue lists")
+  expect lines(tab, :left, ".deadline")
+    == ["Done by 2:40, with 0:05 to spare. Tight!", "Done by 3:40, with 0:05 to spare. Tight!"]
+}
+
 test "after an understudy goes on, the lists name them and say who's uncovered" {
   tab = open_show(quartet(1, [(100, 60, "S< - T>"), (100, 0, "- S< -")]))
   tab.click("Someone's sick")
