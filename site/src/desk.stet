@@ -2,6 +2,7 @@
 // files change it only through the functions here, so every change is replanned and can be undone.
 import storage
 import extra/undo
+import ./rules/cues
 import ./rules/night { Appearance }
 import ./rules/production { Production }
 import ./rules/sample
@@ -22,6 +23,7 @@ pub live production = @store.value
 pub live show = @production.show
 pub live plot = @production.plot()
 pub live uncovered = @plot.uncovered()
+pub live spare_times = cues.spare_times(@plot)
 pub live is_unreadable = @store.is_unreadable
 pub live can_undo = @history.can_undo()
 pub live can_redo = @history.can_redo()

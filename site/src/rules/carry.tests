@@ -51,7 +51,7 @@ test "any plot still fits when time is added, with no less to spare" (
   expect after.handovers.size == before.handovers.size
   for at, it in after.handovers {
     expect it == Handover { ..before.handovers[at], during: it.during }
-    expect cues.spare_time(after, it) >= cues.spare_time(before, before.handovers[at])
+    expect cues.spare_times(after)[at] >= cues.spare_times(before)[at]
   }
 
   for at in 1..after.handovers.size {
@@ -70,8 +70,8 @@ test "a longer pause gives time to spare to the handovers that run on past it" {
   show.numbers[0].running_time += 5
   show.numbers[0].pause += 30
   after = before.revised(show).plot()
-  expect after.handovers.map(it => (it.during.start, cues.spare_time(after, it)))
-    == [(105, 90), (165, 30)]
+  expect after.handovers.map(it => it.during.start) == [105, 165]
+  expect cues.spare_times(before.plot()) == [0, 0] and cues.spare_times(after) == [30, 30]
 }
 
 test "handovers keep their order in time, however a file lists them" {

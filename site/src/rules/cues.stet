@@ -1,5 +1,6 @@
 // What each wing has to do, in the order that it has to do it.
 import ./clock
+import ./night { Night }
 import ./plot { Handover, Plot, Stint }
 import ./show { Mic, Show, Wing }
 
@@ -110,16 +111,85 @@ pub fn moment(show: Show, plot: Plot, time: Int) -> Text {
   if time == on.end { "As {title} ends" } else { "{clock.write(time - on.end)} after {title}" }
 }
 
-// How late a handover could finish before it made one of its performers miss an entrance.
-pub fn spare_time(plot: Plot, handover: Handover) -> Int {
-  // It never promises time that isn't there.
-  claim every it in plot.night.appearances {
-    is_theirs = it.performer == handover.giver or it.performer == handover.receiver
-    if plot.night.is_in_order() and is_theirs and it.on.start >= handover.during.end {
-      handover.during.end + result <= it.on.start
+// How late each of the plot's handovers could finish before anyone missed an entrance. That
+// includes the performers of the handovers that it would hold up.
+pub fn spare_times(plot: Plot) -> List<Int> {
+  claim result.size == plot.handovers.size
+
+  // It never promises time that isn't there. If all were that late, each would still be over before
+  // its performers are due on, and before they or its dresser are needed for another.
+  claim every at, handover in plot.handovers {
+    every it in plot.night.appearances {
+      is_theirs = it.performer == handover.giver or it.performer == handover.receiver
+      if plot.night.is_in_order() and is_theirs and it.on.start >= handover.during.end {
+        handover.during.end + result[at] <= it.on.start
+      }
     }
   }
 
+  claim every i, a in plot.handovers {
+    every j, b in plot.handovers {
+      if a.during.end <= b.during.start {
+        is_long_enough(plot.night, a, b, (b.during.start + result[j]) - (a.during.end + result[i]))
+      }
+    }
+  }
+
+  var spares = plot.handovers.map(it => time_to_entrance(plot, it))
+
+  // One pass settles them all, unless a file lists its handovers out of order.
+  loop {
+    var is_settled = true
+    for i, first in reverse plot.handovers {
+      invariant if is_settled {
+        every done in i + 1..plot.handovers.size {
+          is_clear_of(plot, spares, done, plot.handovers.size)
+        }
+      }
+
+      for j, second in plot.handovers {
+        invariant if is_settled {
+          is_clear_of(plot, spares, i, j) and every done in i + 1..plot.handovers.size {
+            is_clear_of(plot, spares, done, plot.handovers.size)
+          }
+        }
+
+        if slack_between(plot.night, first, second) is some(slack)
+            and spares[i] > slack + spares[j] {
+          spares[i] = slack + spares[j]
+          is_settled = false
+        }
+      }
+    }
+
+    if is_settled { return spares }
+  }
+}
+
+// Whether this many seconds from the end of one handover to the start of another will do.
+spec fn is_long_enough(night: Night, a: Handover, b: Handover, seconds: Int) -> Bool {
+  back = if a.to == a.dresser.wing { 0 } else { night.crossing_time }
+  out = if b.from == b.dresser.wing { 0 } else { night.crossing_time }
+  shares_performer =
+    a.giver == b.giver or a.giver == b.receiver or a.receiver == b.giver or a.receiver == b.receiver
+  (a.dresser.id != b.dresser.id or seconds >= back + out) and (not shares_performer or seconds >= 0)
+}
+
+// How late `first` can be before it holds up `second`. It's none if it never would.
+fn slack_between(night: Night, first: Handover, second: Handover) -> Int? {
+  if second.during.start < first.during.end {
+    none
+  } else if first.dresser.id == second.dresser.id {
+    second.errand(night).start - first.errand(night).end
+  } else if first.involves(second.giver) or first.involves(second.receiver) {
+    second.during.start - first.during.end
+  } else {
+    none
+  }
+}
+
+// How long after a handover either of its performers is due on, or else the curtain comes down.
+fn time_to_entrance(plot: Plot, handover: Handover) -> Int {
   end = handover.during.end
   entrances = [handover.giver, handover.receiver].filter_map(
     it => plot.night.next_entrance(it, end)?.on.start

@@ -21,8 +21,8 @@ fn survives_delay(plot: Plot, late: Handover, seconds: Int) -> Bool {
 
 test "a handover can overrun by its time to spare, and not a second more" (origin: Origin) {
   plot = origin.production().plot()
-  for handover in plot.handovers {
-    spare = spare_time(plot, handover)
+  for at, spare in spare_times(plot) {
+    handover = plot.handovers[at]
     expect spare >= 0
     expect survives_delay(plot, handover, spare) and not survives_delay(plot, handover, spare + 1)
   }

@@ -110,7 +110,9 @@ fn replanned(before: Plot, night: Night, old_steps: Steps) -> Plot {
   trimmed = better_of(before, planner.trimmed(carried), carried)
   filled = planner.with_spares(trimmed)
   prove count_lost(before, filled) <= count_lost(before, trimmed) by {
-    prove every it in night.appearances { not has_lost_pin(before, filled, it) or has_lost_pin(before, trimmed, it) }
+    prove every it in night.appearances {
+      not has_lost_pin(before, filled, it) or has_lost_pin(before, trimmed, it)
+    }
   }
 
   better_of(before, fresh, filled)

@@ -40,7 +40,10 @@ view WingSheet(wing: Wing) {
     <h3>"Handovers"</h3>
     if @sheet.cues.is_empty() { <p class="muted">"There are none in this wing."</p> }
     <ol class="cues">
-      for place, cue in @sheet.cues key place { <CueLine cue={cue}/> }
+      for place, cue in @sheet.cues key place {
+        at = desk.plot.handovers.find(cue.handover) else panic("each cue is for one of the plot's")
+        <CueLine cue={cue} spare={desk.spare_times[at]}/>
+      }
     </ol>
     <h3>"After the show, collect"</h3>
     <Wearers stints={@sheet.returns} class="returns"/>
@@ -68,9 +71,7 @@ view Wearers(stints: [Stint], ...ul) {
   </ul>
 }
 
-view CueLine(cue: Cue) {
-  live spare = cues.spare_time(desk.plot, cue.handover)
-
+view CueLine(cue: Cue, spare: Int) {
   <li>
     <span class="time">{clock.write(cue.time)}</span>
     <div>
@@ -81,9 +82,9 @@ view CueLine(cue: Cue) {
           "{desk.show.name_of(cue.handover.receiver)} is wearing mic {mic} as well."
         </p>
       }
-      <p class="deadline" class.is-tight={@spare < cues.tight_below}>
-        "Done by {clock.write(cue.handover.during.end)}, with {clock.write(@spare)} to spare."
-        if @spare < cues.tight_below { " Tight!" }
+      <p class="deadline" class.is-tight={spare < cues.tight_below}>
+        "Done by {clock.write(cue.handover.during.end)}, with {clock.write(spare)} to spare."
+        if spare < cues.tight_below { " Tight!" }
       </p>
     </div>
   </li>

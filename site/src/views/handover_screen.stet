@@ -23,7 +23,7 @@ data Row {
 
 Row is fields.Fields
 
-fn row_for(it: Handover) -> Row {
+fn row_for(it: Handover, spare: Int) -> Row {
   Row {
     start: it.during.start,
     moment: cues.moment(desk.show, desk.plot, it.during.start),
@@ -33,7 +33,7 @@ fn row_for(it: Handover) -> Row {
     route: if it.from == it.to { it.from.label } else { "Across, {it.from.name} to {it.to.name}" },
     dresser: it.dresser.name,
     takes: it.during.end - it.during.start,
-    spare: cues.spare_time(desk.plot, it),
+    spare,
   }
 }
 
@@ -49,7 +49,10 @@ pub view HandoverScreen() {
     column("takes", "Takes", width: 90),
     column("spare", "To spare", width: 170),
   ]
-  live rows = desk.plot.handovers.map(row_for)
+  live rows = List.filled_by(
+    desk.plot.handovers.size,
+    at => row_for(desk.plot.handovers[at], desk.spare_times[at]),
+  )
   live table = data_table.table(
     @rows,
     row => "{row.mic}-{row.start}",
@@ -61,7 +64,7 @@ pub view HandoverScreen() {
   <div class="panel">
     <p class="muted">
       "Both performers are offstage for the whole of each handover. The time to spare is how late it "
-      "could finish before one of them is due on."
+      "could finish before anyone misses an entrance, counting the handovers that it would hold up."
     </p>
     <data_table.Table
       table={@table}

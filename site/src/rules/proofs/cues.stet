@@ -35,3 +35,15 @@ proof fn lists_mic(show: Show, plot: Plot, wing: Wing, stint: Stint) {
     }
   }
 }
+
+// Whether the handover at `at` can use its time to spare, and leave each of the first `count`
+// theirs.
+spec fn is_clear_of(plot: Plot, spares: [Int], at: Int, count: Int) -> Bool {
+  0 <= at < spares.size
+    and spares.size == plot.handovers.size
+    and every j, second in plot.handovers {
+      if j < count and slack_between(plot.night, plot.handovers[at], second) is some(slack) {
+        spares[at] <= slack + spares[j]
+      }
+    }
+}
