@@ -3,6 +3,7 @@ import test_tabs { css, open_tab }
 import ./driver { cell, doing, open_show, summary }
 import ./rules/helpers { quartet }
 import ./rules/production { Production }
+import ./rules/show { max_dressers }
 
 with test_tabs
 
@@ -113,4 +114,15 @@ test "Undo after starting a new show brings back another tab's latest work" {
   tab.store(:local, "production", json.encode(theirs), is_heard: false)
   for button in ["More", "Start a new show", "Undo", "Plot"] { tab.click(button) }
   expect doing(tab, "Ana", "Number 1") == "sings on mic 2, pinned to mic 2, leaves stage left"
+}
+
+test "a tab that hasn't heard that the crew is full can't make the show unreadable" {
+  var show = quartet(2, [(100, 0, "S<")])
+  tab = open_show(show)
+  tab.click("Set-up")
+  while show.dressers.size < max_dressers { show.hire_dresser(:left) }
+  tab.store(:local, "production", json.encode(Production.of(show)), is_heard: false)
+  tab.click("Add a dresser")
+  tab.reload()
+  expect tab.texts(css("h1")) == ["Quartet"]
 }
