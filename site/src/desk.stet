@@ -29,6 +29,9 @@ pub live can_undo = @history.can_undo()
 pub live can_redo = @history.can_redo()
 
 pub fn replace_with(next: Production) {
+  // Any other show would be refused at the next reload.
+  require next.show.is_well_formed()
+
   @store.read_again()
   if next == @production { return }
   @history.record(@production)
