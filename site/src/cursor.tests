@@ -123,6 +123,15 @@ test "a tab that hasn't heard that the crew is full can't make the show unreadab
   while show.dressers.size < max_dressers { show.hire_dresser(:left) }
   tab.store(:local, "production", json.encode(Production.of(show)), is_heard: false)
   tab.click("Add a dresser")
+  expect tab.has_text(css(".toast"), "The show has no room for that")
   tab.reload()
   expect tab.texts(css("h1")) == ["Quartet"]
+}
+
+test "adding a microphone keeps those that another tab has added" {
+  tab = open_show(quartet(2, []))
+  tab.click("Set-up")
+  tab.store(:local, "production", json.encode(Production.of(quartet(6, []))), is_heard: false)
+  tab.click("Add a mic")
+  expect summary(tab)[3] == "7 working mics"
 }

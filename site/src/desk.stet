@@ -2,6 +2,7 @@
 // files change it only through the functions here, so every change is replanned and can be undone.
 import storage
 import extra/undo
+import widgets/toasts
 import ./rules/cues
 import ./rules/night { Appearance }
 import ./rules/production { Production }
@@ -42,6 +43,13 @@ pub fn change(make_change: fn(edit Show)) {
   @store.read_again()
   var changed = copy @show
   make_change(edit changed)
+
+  // A control checks the limits against what it has drawn, and another tab may have added more.
+  if not changed.is_well_formed() {
+    toasts.show("The show has no room for that, so it wasn't added.", kind: :warning)
+    return
+  }
+
   replace_with(@production.revised(changed))
 }
 

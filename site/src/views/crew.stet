@@ -10,8 +10,7 @@ pub view Rack() {
   live count = desk.show.mic_count
 
   fn resize(step: Int) {
-    wanted = Mic.of(@count + step) else return
-    desk.change(show => show.set_mic_count(wanted))
+    desk.change(show => if Mic.of(show.mic_count + step) is some(wanted) { show.set_mic_count(wanted) })
   }
 
   <section class="panel">
