@@ -9,6 +9,25 @@ It's written in Stet, whose pages are experimental. It has only been tried in Ch
     stet run --watch    # serves it at http://127.0.0.1:8080
     stet release        # writes the site to site/dist
 
+## Questions for the owner
+
+1. **May an understudy from the cast displace a pin?** If Bo is pinned to mic 2 and covers Ana, who's
+   pinned to mic 1 in the same number, Ana's part is sung on mic 2. The Plot screen says so, but the
+   printed lists don't. The page could refuse that understudy, or follow the part that's played.
+2. **Is a part that's cut "uncovered"?** An understudy with two voices in a number plays one. The
+   summary still says "Every voice has a mic", the printed lists don't name the cut, and "Best fit"
+   prefers any number of cut songs to one uncovered speaker. A cut voice could be listed as uncovered.
+3. **Which of two clashing pins wins?** The one that's met keeps the microphone through later edits,
+   even if meeting the other would cover more singers. Unpinning it lets the other have it.
+4. **Is it better to wear two microphones than to go without?** The page takes it that it is.
+5. **Is a quick search enough?** On 2,000 small, tight shows, it left more singers uncovered than it
+   had to in at least 9, and in 49 when a quarter of the parts were pinned. It doesn't try a number's
+   handovers in another order, so it can refuse a pin that could be met. A fuller search could run
+   on request.
+6. **Should the browser keep more than one show?** Starting or opening another replaces it, and Undo
+   only brings it back until a reload or another tab's edit. A browser crash can lose the last
+   minute's edits, too.
+
 ## Using it
 
 It opens on a sample revue, with fourteen performers and nine microphones. The ⋯ menu starts a new
@@ -39,6 +58,9 @@ that was opened from a file.
   that's met now. Otherwise every part keeps its microphone, and the handovers keep their order and
   are put off only as far as they have to be.
 
+After any other edit, a new plot competes with the old one, which is tried at its old times and with
+its handovers booked again. If they tie, the one that moves fewer parts wins.
+
 ## The rules, and what's proved
 
 The planner only proposes steps. The page shows a `Plot` (site/src/rules/plot.stet), which refuses
@@ -49,17 +71,20 @@ any step that would break a rule, even one that comes from a saved file.
 - **No microphone is on two people at once,** and one that's dead or out of the rack is on nobody. A
   microphone only moves by a handover.
 - **Every singer and speaker wears a microphone for the whole number, or is on the uncovered list.**
-  That goes for every part in the grid, as played by its understudy if there is one.
+  That goes for every part in the grid, as played by its understudy if there is one. An understudy
+  with two parts in a number counts once.
 - **Both performers are offstage for the whole of a handover,** which lasts at least the fitting
   time, plus the crossing time if they're in different wings. It has one of the show's dressers. No
   performer or dresser is in two at once, and a dresser has time to walk between them.
 - **Those rules go by what was typed.** Each number starts when the running times and pauses before
   it add up to. A performer is in the wing that they last left by, and an understudy has the part
   and the pin that "What it assumes" gives them.
-- **A pinned part is never given another microphone.** It has its own, or is listed as uncovered.
+- **A performer with a pin is never given another microphone for that number.** They have that one,
+  or are listed as uncovered. An understudy with two pins in a number keeps only one of them.
 - **A wing's cue list** has each handover that concerns that wing, once, at the right time and in
   order. Each microphone in use is fitted in just one wing and collected in just one, which is where
-  its wearer is. The time to spare never runs past either performer's next entrance.
+  its wearer is. The time to spare never runs past either performer's next entrance, and leaves
+  time for the later handovers that need those performers or that dresser.
 - **A plot comes back from its steps just as it was.** Writing them as JSON is only tested.
 
 ### Proved of edits
@@ -69,13 +94,16 @@ any step that would break a rule, even one that comes from a saved file.
 - **A new pin** is on the microphone that was asked for, and is met. It's refused if another pin
   would go unmet for it. Pinning or unpinning changes no pin but that performer's in that number.
 - **No edit costs more of the pins that were met than going on with the old plot would.** So if the
-  old handovers, at their old times, still meet all those pins, they all stay met.
+  old handovers, at their old times, still meet all those pins, they all stay met. That
+  includes a pin that an understudy brings to another part.
+- **A show that's planned, or planned again, leaves nobody uncovered while a microphone that would
+  do for them stays in the rack.** A plot from a file, or one that a free edit carries over, may.
 - **A new name, an outsider or a return changes nothing else in the plot,** in the cases under
   "Edits that cost nothing".
 
 The proofs about pins and free edits take it that the show is well formed, with no id used twice and
-no understudy who's out. That's checked when a show is opened, and it's only tested that edits keep
-it so. No proof says that a call finishes without a panic.
+no understudy who's out. That's checked whenever a show is opened or edited.
+No proof says that a call finishes without a panic.
 
 ### Checked on every such edit
 
@@ -91,7 +119,9 @@ A plot that covered nobody would keep most of those rules, so the rest matters t
   speakers, few handovers, few changes from the last plot, and few crossings. On generated shows
   with time to spare, it has as few handovers as an exhaustive search. When time is short it may
   miss a better plot, and it never relays a microphone by way of someone who doesn't need it.
-- That pins stay met when an edit moves the times, as a new opening number does.
+- That pins stay met, and the plot gets no worse, when an edit moves the times but leaves every
+  handover possible, as a new opening number does.
+- That a microphone isn't handed over after its last use, and that the time to spare is all there is.
 - That a pin is accepted. A show's first pin is, and so is one on the microphone that a part has.
   When time is short, the search may refuse another that could have been met.
 - That unpinning clears the pin that's in force.
@@ -106,16 +136,14 @@ A plot that covered nobody would keep most of those rules, so the rest matters t
 
 The brief leaves these open.
 
-- **A question for the owner:** two pins can come to clash, as when a pause is shortened. The one
-  that's met then keeps the microphone through later edits, even if meeting the other would cover
-  more singers, since the brief says that a pin never moves. Unpinning it lets the other have it.
 - Performers wait in the wing that they left by, and enter from it. Before their first number, they
   wait in the wing that they'll leave it by. They're on stage for the whole of a number that they're
   in, and everyone is off during a pause.
 - One dresser does a whole handover, carries the microphone across if need be, and then goes back to
   their own wing. Costume changes aren't counted.
 - A microphone goes on its first wearer before the show, and stays on, muted, until it's handed
-  over. Pinning someone to two different microphones can leave both on them, and the cue says so.
+  over. Pins can leave two on someone, and so can a spare that saves them from going uncovered. The
+  cue lists show both.
 - An understudy inherits the parts and their pins. One who's already in a number plays the part that
   most needs a microphone, and keeps any pin of their own. Of two inherited pins, they have that of
   whoever comes first in the cast. The page lists each such clash.

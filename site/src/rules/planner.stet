@@ -253,7 +253,7 @@ fn serve(needs: Needs, edit draft: Draft, habit: Habit, best_choice: Mic?) {
   draft.skip(needs)
 }
 
-// The microphones that the next need could have, with the most promising first. Only a pin ever
+// The microphones that the next need could have, with the most promising first. Here only a pin
 // puts a second one on someone.
 fn options(needs: Needs, draft: Draft) -> List<Mic> {
   need = needs.all[draft.choices.size]
