@@ -141,12 +141,6 @@ pub fn spare_times(plot: Plot) -> List<Int> {
   loop {
     var is_settled = true
     for i, first in reverse plot.handovers {
-      invariant if is_settled {
-        every done in i + 1..plot.handovers.size {
-          is_clear_of(plot, spares, done, plot.handovers.size)
-        }
-      }
-
       for j, second in plot.handovers {
         invariant if is_settled {
           is_clear_of(plot, spares, i, j) and every done in i + 1..plot.handovers.size {

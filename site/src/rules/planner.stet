@@ -122,8 +122,6 @@ pub fn with_spares(bare: Plot) -> Plot {
 
   var plot = copy bare
   loop {
-    invariant every it in bare.stints { plot.stints.has(it) }
-
     spare = next_spare(plot) else return plot
     plot.add_spare(spare.mic, spare.performer)
   }

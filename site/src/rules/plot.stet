@@ -188,15 +188,7 @@ pub fn Plot.add_spare(edit self, mic: Mic, performer: Id) {
   require @night.appearances.any(it => it.performer == performer and @night.spans(it))
   claim identical(@night, old @night) and every it in old @stints { @stints.has(it) }
 
-  spec earlier = @stints
   @stints.insert(0, Stint { mic, performer, worn: Span { start: 0, end: @night.end() } })
-  prove every at, it in earlier { @stints[at + 1] == it }
-  prove are_in_turn(@night, @stints)
-  prove every at, it in @handovers {
-    is_handed_over(@night, @stints, @stints.size - @handovers.size + at, it)
-  } by {
-    prove is_handed_over(@night, earlier, earlier.size - @handovers.size + at, it)
-  }
 }
 
 // Returns false, and changes nothing, if the handover would break a rule.

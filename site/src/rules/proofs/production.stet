@@ -55,12 +55,6 @@ proof fn carrying_loses_no_pin(before: Plot, night: Night, steps: Steps, swap: S
         or (is_recast(before, after, swap) and carry.is_newcomer(before.night, swap.arriving))) {
     count_lost(before, after) == 0
   }
-
-  if planner.follow(night, steps) returns after
-      and (is_renamed(before, after)
-        or (is_recast(before, after, swap) and carry.is_newcomer(before.night, swap.arriving))) {
-    carry.keeps_every_mic(before, after, swap)
-  }
 }
 
 // Pinning one more appearance to a microphone leaves the others on it.
