@@ -10,7 +10,9 @@ pub view Rack() {
   live count = desk.show.mic_count
 
   fn resize(step: Int) {
-    desk.change(show => if Mic.of(show.mic_count + step) is some(wanted) { show.set_mic_count(wanted) })
+    desk.change(show => if Mic.of(show.mic_count + step) is some(wanted) {
+      show.set_mic_count(wanted)
+    })
   }
 
   <section class="panel">
