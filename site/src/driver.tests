@@ -1,6 +1,6 @@
 // What the page tests share.
 import json
-import test_tabs { BrowserTab, css, open_blank_tab }
+import test_tabs { BrowserTab, css, open_blank_tab, wait }
 import ./rules/production { Production }
 import ./rules/show { Show }
 
@@ -34,3 +34,17 @@ pub fn enter(tab: BrowserTab, field: Str, text: Str) {
 }
 
 pub fn latest_toast(tab: BrowserTab) -> Text { tab.texts(css(".toast")).first() else "" }
+
+// Chooses who's out, and waits for the candidates' forecasts.
+pub fn call_in_sick(tab: BrowserTab, name: Str) {
+  tab.click("Someone's sick")
+  tab.type("Who's out?", name)
+  wait(1s)
+}
+
+pub fn candidate(name: Str) -> Text { css(".candidates strong", text: name) }
+
+pub fn forecast(tab: BrowserTab, name: Str) -> Text {
+  all = tab.texts(css(".candidates button"))
+  all.filter_map(it => it.strip_prefix("{name} ").map(rest => Text(rest)))[0]
+}

@@ -1,14 +1,8 @@
-import test_tabs { BrowserTab, css, wait }
-import ../driver { cell, doing, enter, open_show, summary }
+import test_tabs { css }
+import ../driver { call_in_sick, cell, doing, enter, open_show, summary }
 import ../rules/helpers { quartet }
 
 with test_tabs
-
-fn call_in_sick(tab: BrowserTab, name: Str) {
-  tab.click("Someone's sick")
-  tab.type("Who's out?", name)
-  wait(1s)
-}
 
 test "an understudy from outside takes over the parts and pins, until the performer is back" {
   tab = open_show(quartet(2, [(100, 0, "S>2 S<")]))
