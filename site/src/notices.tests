@@ -1,7 +1,7 @@
 // Whatever tonight loses from the grid is told on the Plot screen, and on each wing's paper.
 import test_tabs { BrowserTab, css, open_tab, wait }
-import ./driver { call_in_sick, candidate, forecast, open_show, summary }
-import ./rules/helpers { ana, bo, cy, di, quartet }
+import ./driver { call_in_sick, candidate, doing, forecast, open_show, summary }
+import ./rules/helpers { Recipe, Six, ana, bo, cy, is_played, quartet }
 import ./rules/show { Wing }
 
 with test_tabs
@@ -74,4 +74,34 @@ test "a forecast counts the parts that an earlier understudy has already cut" {
   tab = open_show(show)
   call_in_sick(tab, "Cy")
   expect forecast(tab, "Di") == "1 sung part cut, 0 handovers Best fit"
+}
+
+test "every sung or spoken part is played on a microphone, or is listed as uncovered or cut" (
+  recipe: Recipe,
+  absences: [(Six, Six); 2],
+) {
+  set_time_limit(120s)
+  show = recipe.show_with(absences)
+  tab = open_show(show)
+  on_paper = printed(tab, "Uncovered")
+  on_screen = tab.texts(css(".uncovered li strong"))
+  var expected_cuts = List<Text>()
+  for number in show.numbers {
+    for owner in show.cast {
+      part = number.parts.get(owner.id) else continue
+      if part.role == :dances { continue }
+      player = show.name_of(owner.understudy else owner.id)
+      if not is_played(show, number, owner) {
+        kind = if part.role == :sings { "sung" } else { "spoken" }
+        expected_cuts.push("{owner.name}'s {kind} part in {number.title}")
+      } else if not doing(tab, player, number.title).starts_with("{part.role.name} on mic") {
+        line = "{player} {part.role.name} in {number.title}"
+        expect on_screen.has(line) and on_paper.has(line)
+      }
+    }
+  }
+
+  expect cuts(tab) == expected_cuts
+  is_whole = expected_cuts.is_empty() and on_paper.is_empty()
+  expect (summary(tab)[0] == "Every voice has a mic") == is_whole and is_trouble(tab) != is_whole
 }

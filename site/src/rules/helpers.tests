@@ -3,7 +3,7 @@ import ./night { Night, Span }
 import ./planner { Steps }
 import ./plot { Handover, Plot }
 import ./production { Production }
-import ./show { Id, Mic, Part, Pause, Role, RunningTime, Show, Wing }
+import ./show { Id, Mic, Number, Part, Pause, Performer, Role, RunningTime, Show, Wing }
 import ./sketch
 
 pub const ana: Id = 1
@@ -63,6 +63,20 @@ pub fn Recipe.show(self) -> Show {
 
   if @understudy is some((sick, understudy)) { show.send_on(sick, understudy) }
   show
+}
+
+// The show with two more understudies sent on, so that one person often has several parts.
+pub fn Recipe.show_with(self, absences: [(Six, Six); 2]) -> Show {
+  var show = @show()
+  for (sick, understudy) in absences { show.send_on(sick, understudy) }
+  show
+}
+
+// Whether the owner's part goes on, by the README's rule and straight from the grid.
+pub fn is_played(show: Show, number: Number, owner: Performer) -> Bool {
+  player = owner.understudy else owner.id
+  theirs = show.cast.filter(it => (it.understudy else it.id) == player and number.parts.has(it.id))
+  theirs.min_by(it => (Int(number.parts[it.id].role), it.id == player)) == owner
 }
 
 // Where a generated production comes from. A file may hold any plot that keeps the rules, such as
