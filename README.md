@@ -14,17 +14,14 @@ It's written in Stet, whose pages are experimental. It has only been tried in Ch
 1. **May an understudy from the cast displace a pin?** If Bo is pinned to mic 2 and covers Ana, who's
    pinned to mic 1 in the same number, Ana's part is sung on mic 2. The Plot screen says so, but the
    printed lists don't. The page could refuse that understudy, or follow the part that's played.
-2. **Is a part that's cut "uncovered"?** An understudy with two voices in a number plays one. The
-   summary still says "Every voice has a mic", the printed lists don't name the cut, and "Best fit"
-   prefers any number of cut songs to one uncovered speaker. A cut voice could be listed as uncovered.
-3. **Which of two clashing pins wins?** The one that's met keeps the microphone through later edits,
+2. **Which of two clashing pins wins?** The one that's met keeps the microphone through later edits,
    even if meeting the other would cover more singers. Unpinning it lets the other have it.
-4. **Is it better to wear two microphones than to go without?** The page takes it that it is.
-5. **Is a quick search enough?** On 2,000 small, tight shows, it left more singers uncovered than it
+3. **Is it better to wear two microphones than to go without?** The page takes it that it is.
+4. **Is a quick search enough?** On 2,000 small, tight shows, it left more singers uncovered than it
    had to in at least 9, and in 49 when a quarter of the parts were pinned. It doesn't try a number's
    handovers in another order, so it can refuse a pin that could be met. A fuller search could run
    on request.
-6. **Should the browser keep more than one show?** Starting or opening another replaces it, and Undo
+5. **Should the browser keep more than one show?** Starting or opening another replaces it, and Undo
    only brings it back until a reload or another tab's edit. A browser crash can lose the last
    minute's edits, too.
 
@@ -35,7 +32,9 @@ show or saves this one to a file, and every change can be undone until the page 
 
 - **Plot** is the grid. Choose a cell and type S (sings), T (talks), D (dances) or Delete, L or R
   for the exit, and P to pin the microphone. Each colored line is one microphone. Anyone who's
-  uncovered is listed with the reason, and with changes that were tried and would help.
+  uncovered is listed with the reason, and with changes that were tried and would help. So is each
+  sung or spoken part that's **cut**, which is one that nobody plays because an understudy has two
+  in a number. The summary counts those as trouble, and both cue lists name them.
 - **Run-through** plays the show on a plan of the stage.
 - **Handovers** says how long each one takes, and how long there is to spare.
 - **Cue lists** prints a list for each wing, each starting on a new page.
@@ -70,9 +69,8 @@ any step that would break a rule, even one that comes from a saved file.
 
 - **No microphone is on two people at once,** and one that's dead or out of the rack is on nobody. A
   microphone only moves by a handover.
-- **Every singer and speaker wears a microphone for the whole number, or is on the uncovered list.**
-  That goes for every part in the grid, as played by its understudy if there is one. An understudy
-  with two parts in a number counts once.
+- **Every sung or spoken part in the grid is played on a microphone for the whole number, or is on
+  the uncovered list, or is on the list of cuts.** That list has only the parts that nobody plays.
 - **Both performers are offstage for the whole of a handover,** which lasts at least the fitting
   time, plus the crossing time if they're in different wings. It has one of the show's dressers. No
   performer or dresser is in two at once, and a dresser has time to walk between them.

@@ -3,6 +3,7 @@
 import storage
 import extra/undo
 import widgets/toasts
+import ./rules/cover
 import ./rules/cues
 import ./rules/night { Appearance }
 import ./rules/production { Production }
@@ -24,6 +25,7 @@ pub live production = @store.value
 pub live show = @production.show
 pub live plot = @production.plot()
 pub live uncovered = @plot.uncovered()
+pub live cuts = cover.cuts(@show, @plot.night)
 pub live spare_times = cues.spare_times(@plot)
 pub live is_unreadable = @store.is_unreadable
 pub live can_undo = @history.can_undo()

@@ -1,12 +1,72 @@
 // What it means for the show when an understudy goes on.
 import ./night { Night }
 import ./production { Production }
-import ./show { Id, Mic, Number, Show }
+import ./show { Cell, Id, Mic, Number, Role, Show }
 
 // The numbers in which someone has more than one part tonight, and can play only one.
 pub fn clashes(show: Show, player: Id) -> List<Number> {
   owners = show.cast.filter(it => it.player() == player)
   show.numbers.filter(number => owners.count(it => number.parts.has(it.id)) > 1)
+}
+
+pub data GridPart { cell: Cell, role: Role }
+
+// The sung and spoken parts that nobody plays tonight, in running order. Whoever has one of them
+// plays another part in that number.
+pub fn cuts(show: Show, night: Night) -> List<GridPart> {
+  claim every it: GridPart {
+    result.has(it) == (it.role != :dances and is_unplayed(show, night, it))
+  }
+
+  unplayed(show, night).filter(it => it.role != :dances)
+}
+
+fn unplayed(show: Show, night: Night) -> List<GridPart> {
+  claim every it in result { is_unplayed(show, night, it) }
+  claim every it: GridPart {
+    if is_unplayed(show, night, it) { result.has(it) }
+  }
+
+  played = Set.of(night.appearances.map(it => it.cell))
+  show.numbers.flat_map(number => parts_in(show, number)).filter(it => not played.has(it.cell))
+}
+
+fn parts_in(show: Show, number: Number) -> List<GridPart> {
+  claim every it: GridPart { result.has(it) == is_part_of(show, number, it) }
+
+  show.cast.filter(it => number.parts.has(it.id)).map(owner => GridPart {
+    cell: Cell { number: number.id, performer: owner.id },
+    role: number.parts[owner.id].role,
+  })
+}
+
+// Whether it's a part in the grid, and nobody appears in it.
+spec fn is_unplayed(show: Show, night: Night, part: GridPart) -> Bool {
+  (every it in night.appearances { it.cell != part.cell })
+    and any number in show.numbers { is_part_of(show, number, part) }
+}
+
+spec fn is_part_of(show: Show, number: Number, part: GridPart) -> Bool {
+  number.id == part.cell.number
+    and number.parts.get(part.cell.performer)?.role == part.role
+    and any owner in show.cast { owner.id == part.cell.performer }
+}
+
+// A count of parts.
+pub data Voices { sung: Int = 0, spoken: Int = 0 }
+pub Voices is Ordered
+
+pub fn Voices.among(roles: [Role]) -> Voices {
+  Voices { sung: roles.count(it => it == :sings), spoken: roles.count(it => it == :speaks) }
+}
+
+pub fn Voices.is_empty(self) -> Bool { @sung == 0 and @spoken == 0 }
+
+// Such as "2 sung parts and 1 spoken part".
+pub fn Voices.in_words(self) -> Text {
+  sung = @sung.with_noun("sung part", "sung parts")
+  spoken = @spoken.with_noun("spoken part", "spoken parts")
+  if @spoken == 0 { sung } else if @sung == 0 { spoken } else { "{sung} and {spoken}" }
 }
 
 // A pin on a covered part that isn't in force, because the understudy has another in that number.
@@ -21,21 +81,19 @@ pub fn waiting_pins(show: Show, night: Night, owner: Id) -> List<WaitingPin> {
   })
 }
 
-// How the night would go with a given understudy. Less is better. Someone from the cast can't play
-// two parts at once, so a number that has both loses a voice or a dancer.
-pub data Outlook { uncovered: Int, voices_cut: Int, dances_cut: Int, handovers: Int }
+// How the night would go with a given understudy. Less is better.
+pub data Outlook { uncovered: Int, cut: Voices, dances_cut: Int, handovers: Int }
 pub Outlook is Ordered
 
 pub fn outlook(production: Production, sick: Id, understudy: Id) -> Outlook {
   var show = copy production.show
   show.send_on(sick, understudy)
-  before = production.plot().night.appearances
   plot = production.revised(show).plot()
-  after = plot.night.appearances
+  roles_cut = unplayed(show, plot.night).map(it => it.role)
   Outlook {
     uncovered: plot.uncovered().size,
-    voices_cut: before.count(it => it.role != :dances) - after.count(it => it.role != :dances),
-    dances_cut: before.count(it => it.role == :dances) - after.count(it => it.role == :dances),
+    cut: Voices.among(roles_cut),
+    dances_cut: roles_cut.count(it => it == :dances),
     handovers: plot.handovers.size,
   }
 }

@@ -3,6 +3,7 @@
 part of production
 
 import ./carry { is_recast, is_renamed }
+import ./cover { GridPart }
 import ./night { Change, nights_alike, start_of }
 import ./show { Performer }
 
@@ -61,6 +62,28 @@ pub proof fn voices_are_covered_or_listed(show: Show, plot: Plot, place: Size, o
 
   claim is_worn(plot, player, start, start + number.running_time)
     or any it in plot.uncovered() { it.performer == player and it.cell.number == number.id }
+}
+
+// The harm itself: no sung or spoken part goes missing without a word. That very part is played on
+// a microphone, or is on the uncovered list, or is on the list of cuts.
+pub proof fn no_voice_is_lost_unlisted(show: Show, plot: Plot, place: Size, owner: Performer) {
+  require plot.night == Night.of(show) and show.has_sound_ids()
+  require place < show.numbers.size and show.cast.has(owner)
+
+  spec number = show.numbers[place]
+  spec start = start_of(show, place)
+  spec cell = Cell { number: number.id, performer: owner.id }
+
+  claim if number.parts.get(owner.id) is some(part) and part.role != :dances {
+    cover.cuts(show, plot.night).has(GridPart { cell, role: part.role })
+      or any it in plot.night.appearances {
+        it.cell == cell
+          and it.role == part.role
+          and it.performer == (owner.understudy else owner.id)
+          and (is_worn(plot, it.performer, start, start + number.running_time)
+            or plot.uncovered().has(it))
+      }
+  }
 }
 
 spec fn is_worn(plot: Plot, performer: Id, start: Int, end: Int) -> Bool {

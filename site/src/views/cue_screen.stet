@@ -6,7 +6,7 @@ import ../rules/cues { Cue }
 import ../rules/plot { Stint }
 import ../rules/show { Wing }
 import ./marks { MicTag }
-import ./trouble { who_and_where }
+import ./trouble { who_and_where, whose_and_where }
 
 pub view CueScreen() {
   <div class="cue-screen">
@@ -59,6 +59,9 @@ view Notices() {
   }
   for appearance in desk.uncovered key appearance.cell {
     <p class="notice is-trouble">"Uncovered: {who_and_where(appearance)}"</p>
+  }
+  for cut in desk.cuts key cut.cell {
+    <p class="notice is-trouble">"Cut: {whose_and_where(cut)}"</p>
   }
 }
 

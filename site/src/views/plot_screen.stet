@@ -5,7 +5,7 @@ import ../screens
 import ./absences { Absences }
 import ./grid { Grid }
 import ./inspector { Inspector, KeyHint }
-import ./trouble { Trouble }
+import ./trouble { Cuts, Trouble }
 
 pub view PlotScreen() {
   if desk.show.cast.is_empty() or desk.show.numbers.is_empty() {
@@ -25,6 +25,7 @@ pub view PlotScreen() {
     <aside>
       <Inspector/>
       <Trouble/>
+      <Cuts/>
       <Absences/>
       <KeyHint/>
     </aside>

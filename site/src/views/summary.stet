@@ -2,20 +2,20 @@
 import icons { Icon }
 import ../desk
 import ../rules/clock
+import ../rules/cover { Voices }
 
 pub view Summary() {
-  live singers = desk.uncovered.count(it => it.role == :sings)
-  live others = desk.uncovered.size - @singers
+  live troubles = list_troubles()
   live handovers = desk.plot.handovers
 
   <ul class="summary">
-    <li class="verdict" class.is-trouble={not desk.uncovered.is_empty()} role="status">
-      if desk.uncovered.is_empty() {
+    <li class="verdict" class.is-trouble={not @troubles.is_empty()} role="status">
+      if @troubles.is_empty() {
         <Icon name={icons.circle_check}/>
         "Every voice has a mic"
       } else {
         <Icon name={icons.mic_off}/>
-        {shortfall(@singers, @others)}
+        {@troubles.join("; ")}
       }
     </li>
     <li>{@handovers.size.with_noun("handover", "handovers")}</li>
@@ -23,6 +23,20 @@ pub view Summary() {
     <li>{desk.plot.night.mics.size.with_noun("working mic", "working mics")}</li>
     <li>"Runs {clock.write(desk.plot.night.end())}"</li>
   </ul>
+}
+
+fn list_troubles() -> List<Text> {
+  var troubles = List<Text>()
+  if not desk.uncovered.is_empty() {
+    singers = desk.uncovered.count(it => it.role == :sings)
+    troubles.push(shortfall(singers, desk.uncovered.size - singers))
+  }
+
+  if not desk.cuts.is_empty() {
+    troubles.push("{Voices.among(desk.cuts.map(it => it.role)).in_words()} cut")
+  }
+
+  troubles
 }
 
 fn shortfall(singers: Int, others: Int) -> Text {

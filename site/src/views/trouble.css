@@ -2,10 +2,10 @@
 h2 { color: var(--trouble) }
 h3 { margin: 0.3rem 0 0; font-family: var(--font-sans); font-size: 0.85rem }
 p { font-size: 0.82rem }
-.uncovered { display: grid; gap: 0.3rem; margin: 0; padding: 0; list-style: none }
-.uncovered li { margin: 0 }
+.uncovered, .cut { display: grid; gap: 0.3rem; margin: 0; padding: 0; list-style: none }
+li { margin: 0 }
 
-.uncovered button, .remedy {
+li button, .remedy {
   display: grid;
   justify-content: stretch;
   gap: 0.1rem;
@@ -20,5 +20,5 @@ p { font-size: 0.82rem }
   white-space: normal;
 }
 
-.uncovered button { background: var(--trouble-wash) }
+li button { background: var(--trouble-wash) }
 .remedy small { color: var(--good) }

@@ -1,8 +1,9 @@
-// Everyone who's uncovered, with the reason, and the changes that would help.
+// Everyone who's uncovered, with the reason and the changes that would help, and every cut part.
 import ../cursor
 import ../desk
 import ../rules/advice { Offer, Remedy }
 import ../rules/clock
+import ../rules/cover { GridPart }
 import ../rules/night { Appearance }
 import ../rules/show { Cell }
 
@@ -43,6 +44,31 @@ fn explain(uncovered: Appearance) -> Text {
   }
 }
 
+pub view Cuts() {
+  if desk.cuts.is_empty() { return }
+
+  <section class="panel trouble">
+    <h2>"Cut"</h2>
+    <ul class="cut">
+      for cut in desk.cuts key cut.cell {
+        owner = desk.show.performer(cut.cell.performer) else continue
+        <li>
+          <button class="plain" on.click={cursor.go_to(cut.cell)}>
+            <strong>{whose_and_where(cut)}</strong>
+            " "
+            <small>"{desk.show.name_of(owner.player())} plays another part in this number."</small>
+          </button>
+        </li>
+      }
+    </ul>
+  </section>
+}
+
+pub fn whose_and_where(it: GridPart) -> Text {
+  kind = if it.role == :sings { "sung" } else { "spoken" }
+  "{desk.show.name_of(it.cell.performer)}'s {kind} part in {desk.show.title_of(it.cell.number)}"
+}
+
 view Remedies() {
   var offers = List<Offer>()
   var is_looking = true
@@ -70,7 +96,7 @@ view Remedies() {
       <span>{describe(offer.remedy)}</span>
       " "
       <small>
-        if offer.still_uncovered == 0 {
+        if offer.still_uncovered == 0 and desk.cuts.is_empty() {
           "Covers everyone"
         } else {
           "Leaves {offer.still_uncovered} uncovered"

@@ -122,11 +122,19 @@ view Candidates(sick: Id, on.done) {
 }
 
 view Forecast(outlook: Outlook, is_best: Bool) {
+  live losses = list_losses(outlook)
+
   <small>
-    if outlook.uncovered == 0 { "All covered" } else { <b>"{outlook.uncovered} uncovered"</b> }
+    if @losses.is_empty() { "All covered" } else { <b>{@losses.join(", ")}</b> }
     ", {outlook.handovers.with_noun("handover", "handovers")}"
-    if outlook.voices_cut > 0 { ", cuts {outlook.voices_cut.with_noun("voice", "voices")}" }
     if outlook.dances_cut > 0 { ", cuts {outlook.dances_cut.with_noun("dance", "dances")}" }
   </small>
   if is_best { " " <span class="badge success">"Best fit"</span> }
+}
+
+fn list_losses(outlook: Outlook) -> List<Text> {
+  var losses = List<Text>()
+  if not outlook.cut.is_empty() { losses.push("{outlook.cut.in_words()} cut") }
+  if outlook.uncovered > 0 { losses.push("{outlook.uncovered} uncovered") }
+  losses
 }

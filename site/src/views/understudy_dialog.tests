@@ -34,7 +34,7 @@ test "each candidate's outlook is shown, and comes true" {
 test "a clash of parts or of pins is spelled out" {
   tab = open_show(quartet(2, [(100, 0, "S<1 T<2"), (100, 0, "S< -")]))
   call_in_sick(tab, "Ana")
-  expect tab.texts(css(".candidates button"))[0] == "Bo All covered, 0 handovers, cuts 1 voice"
+  expect tab.texts(css(".candidates button"))[0] == "Bo 1 spoken part cut, 0 handovers"
   tab.click(css(".candidates button:nth-of-type(1)"))
   expect doing(tab, "Bo", "Number 1") == "sings on mic 2, pinned to mic 2, leaves stage left"
   expect tab.texts(css(".absence p")) == [
