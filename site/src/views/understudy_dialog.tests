@@ -1,8 +1,15 @@
-import test_tabs { css }
-import ../driver { call_in_sick, cell, doing, enter, open_show, summary }
+import test_tabs { BrowserTab, css, open_tab }
+import ../driver { call_in_sick, cell, doing, enter, forecast, open_show, summary }
 import ../rules/helpers { quartet }
 
 with test_tabs
+
+fn best_fits(tab: BrowserTab) -> List<Text> {
+  badged = tab.texts(css(".candidates button")).filter(it => it.ends_with(" Best fit"))
+  names = badged.map(it => Text(it.cut(' ').0))
+  expect tab.texts(css(".candidates .is-best strong")) == names
+  names
+}
 
 test "an understudy from outside takes over the parts and pins, until the performer is back" {
   tab = open_show(quartet(2, [(100, 0, "S>2 S<")]))
@@ -22,7 +29,7 @@ test "each candidate's outlook is shown, and comes true" {
   call_in_sick(tab, "Ana")
   expect tab.texts(css(".candidates button")) == [
     "Bo All covered, 1 handover, cuts 1 dance",
-    "Cy 1 uncovered, 0 handovers",
+    "Cy 1 sung part uncovered, 0 handovers",
     "Di All covered, 0 handovers Best fit",
   ]
   tab.click(css(".candidates button:nth-of-type(2)"))
@@ -64,4 +71,29 @@ test "an understudy needs a name of their own, and canceling changes nothing" {
   expect tab.has_text(css("dialog"), "ana is in the cast already.")
   tab.click("Cancel")
   expect tab.is_disabled("Undo")
+}
+
+test "the best fit loses speeches sooner than a song" {
+  tab = open_tab("/")
+  tab.click("Set-up")
+  tab.click("Remove Pip")
+  call_in_sick(tab, "Celeste")
+  expect best_fits(tab) == ["Kiki"]
+  expect forecast(tab, "Kiki").starts_with("2 spoken parts uncovered, ")
+  expect forecast(tab, "Noor").starts_with("3 spoken parts cut, ")
+  for name in "Amara Beto Dmitri Esme Finn Gia Hugo Imani Jonas Luca Mei".words() {
+    expect forecast(tab, name).cut_text(" cut").0.contains("sung part")
+  }
+}
+
+test "a dancer's unmet pin counts as a speech does, and a tie shares the badge" {
+  // Ana's pin is on a dead microphone. It passes to Cy or Di, but Bo has one of his own.
+  var show = quartet(2, [(100, 0, "D<2 S<1"), (100, 0, "T< T<")])
+  show.set_mic_count(3)
+  show.set_working(2, false)
+  tab = open_show(show)
+  call_in_sick(tab, "Ana")
+  expect forecast(tab, "Bo").starts_with("1 spoken part cut, 0 handovers, cuts 1 dance")
+  expect forecast(tab, "Cy") == "1 pinned dancer uncovered, 0 handovers Best fit"
+  expect best_fits(tab) == ["Cy", "Di"]
 }
