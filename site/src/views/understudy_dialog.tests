@@ -1,6 +1,8 @@
 import test_tabs { BrowserTab, css, open_tab }
 import ../driver { call_in_sick, cell, doing, enter, forecast, open_show, summary }
-import ../rules/helpers { quartet }
+import ../rules/helpers { Recipe, Six, is_played, quartet }
+import ../rules/production { Production }
+import ../rules/show { Id }
 
 with test_tabs
 
@@ -96,4 +98,42 @@ test "a dancer's unmet pin counts as a speech does, and a tie shares the badge" 
   expect forecast(tab, "Bo").starts_with("1 spoken part cut, 0 handovers, cuts 1 dance")
   expect forecast(tab, "Cy") == "1 pinned dancer uncovered, 0 handovers Best fit"
   expect best_fits(tab) == ["Cy", "Di"]
+}
+
+// What the night would lose, in the README's order, counted part by part from the grid.
+fn losses_with(before: Production, sick: Id, understudy: Id) -> (Int, Int, Int, Int) {
+  var show = copy before.show, songs = 0, speeches = 0, dances = 0
+  show.send_on(sick, understudy)
+  plot = before.revised(show).plot()
+  for number in show.numbers {
+    for owner in show.cast {
+      part = number.parts.get(owner.id) else continue
+      is_cut = not is_played(show, number, owner)
+      is_uncovered =
+        plot.uncovered().any(it => it.cell.number == number.id and it.cell.performer == owner.id)
+      match part.role {
+        :sings => songs += Int(is_cut or is_uncovered)
+        :speaks => speeches += Int(is_cut or is_uncovered)
+        :dances => if is_cut { dances += 1 } else { speeches += Int(is_uncovered) }
+      }
+    }
+  }
+
+  (songs, speeches, dances, plot.handovers.size)
+}
+
+test "the badge goes to just those who lose the fewest songs, speeches, dances and handovers" (
+  recipe: Recipe,
+  sick: Six,
+) {
+  set_time_limit(120s)
+  before = Production.of(recipe.show())
+  if not before.show.is_fit(sick) { return }
+  candidates = before.show.cast.filter(it => it.id != sick and it.understudy is none)
+  losses = candidates.map(it => (it.name, losses_with(before, sick, it.id)))
+  least = losses.map(it => it.1).min()
+
+  tab = open_show(before.show)
+  call_in_sick(tab, before.show.name_of(sick))
+  expect best_fits(tab) == losses.filter(it => it.1 == least).map(it => it.0)
 }
