@@ -39,7 +39,10 @@ show or saves this one to a file, and every change can be undone until the page 
 - **Handovers** says how long each one takes, and how long there is to spare.
 - **Cue lists** prints a list for each wing, each starting on a new page.
 - **Set-up** has the running order, the cast, the microphones, the dressers and the times.
-- **Someone's sick** shows how the night would go with each understudy, and sends one on.
+- **Someone's sick** shows how the night would go with each understudy, and sends one on. The
+  "Best fit" has the fewest sung parts cut or uncovered, then the fewest spoken ones, which a
+  dancer's unmet pin counts with, then the fewest cut dances, and then the fewest handovers. Ties
+  share it. A forecast is for the whole night, so it includes what earlier absences have cost.
 
 ## Edits that cost nothing
 

@@ -54,7 +54,6 @@ spec fn is_part_of(show: Show, number: Number, part: GridPart) -> Bool {
 
 // A count of parts.
 pub data Voices { sung: Int = 0, spoken: Int = 0 }
-pub Voices is Ordered
 
 pub fn Voices.among(roles: [Role]) -> Voices {
   Voices { sung: roles.count(it => it == :sings), spoken: roles.count(it => it == :speaks) }
@@ -81,18 +80,33 @@ pub fn waiting_pins(show: Show, night: Night, owner: Id) -> List<WaitingPin> {
   })
 }
 
-// How the night would go with a given understudy. Less is better.
-pub data Outlook { uncovered: Int, cut: Voices, dances_cut: Int, handovers: Int }
-pub Outlook is Ordered
+// How the whole night would go with a given understudy.
+pub data Outlook {
+  cut: Voices,
+  uncovered: Voices,
+  // These have a pin that isn't met.
+  dancers_uncovered: Int,
+  dances_cut: Int,
+  handovers: Int,
+}
+
+// Less is better. A part is lost to the audience whether it's cut or uncovered.
+pub fn Outlook.rank(self) -> (Int, Int, Int, Int) {
+  songs = @cut.sung + @uncovered.sung
+  speeches = @cut.spoken + @uncovered.spoken + @dancers_uncovered
+  (songs, speeches, @dances_cut, @handovers)
+}
 
 pub fn outlook(production: Production, sick: Id, understudy: Id) -> Outlook {
   var show = copy production.show
   show.send_on(sick, understudy)
   plot = production.revised(show).plot()
   roles_cut = unplayed(show, plot.night).map(it => it.role)
+  roles_uncovered = plot.uncovered().map(it => it.role)
   Outlook {
-    uncovered: plot.uncovered().size,
     cut: Voices.among(roles_cut),
+    uncovered: Voices.among(roles_uncovered),
+    dancers_uncovered: roles_uncovered.count(it => it == :dances),
     dances_cut: roles_cut.count(it => it == :dances),
     handovers: plot.handovers.size,
   }

@@ -81,7 +81,8 @@ view OutsiderForm(sick: Id, on.done) {
 view Candidates(sick: Id, on.done) {
   var outlooks = Map<Id, Outlook>()
   live candidates = desk.show.cast.filter(it => it.id != sick and it.understudy is none)
-  live best = if @outlooks.size == @candidates.size { @outlooks.values().min() } else { none }
+  live ranks = @outlooks.values().map(it => it.rank())
+  live best = if @ranks.size == @candidates.size { @ranks.min() } else { none }
 
   // Each outlook replans the show, so the page gets to breathe between them.
   task look_ahead {
@@ -104,15 +105,12 @@ view Candidates(sick: Id, on.done) {
   <div class="candidates">
     for candidate in @candidates {
       outlook = @outlooks.get(candidate.id)
-      <button
-        type="button"
-        class.is-best={outlook is not none and outlook == @best}
-        on.click={send_on(candidate.id)}
-      >
+      is_best = outlook is some(it) and it.rank() == @best
+      <button type="button" class.is-best={is_best} on.click={send_on(candidate.id)}>
         <strong>{candidate.name}</strong>
         " "
         if outlook is some(known) {
-          <Forecast outlook={known} is_best={known == @best}/>
+          <Forecast outlook={known} is_best={is_best}/>
         } else {
           <small>"Planning…"</small>
         }
@@ -135,6 +133,11 @@ view Forecast(outlook: Outlook, is_best: Bool) {
 fn list_losses(outlook: Outlook) -> List<Text> {
   var losses = List<Text>()
   if not outlook.cut.is_empty() { losses.push("{outlook.cut.in_words()} cut") }
-  if outlook.uncovered > 0 { losses.push("{outlook.uncovered} uncovered") }
+  if not outlook.uncovered.is_empty() { losses.push("{outlook.uncovered.in_words()} uncovered") }
+  if outlook.dancers_uncovered > 0 {
+    dancers = outlook.dancers_uncovered.with_noun("pinned dancer", "pinned dancers")
+    losses.push("{dancers} uncovered")
+  }
+
   losses
 }

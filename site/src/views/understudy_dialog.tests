@@ -137,3 +137,10 @@ test "the badge goes to just those who lose the fewest songs, speeches, dances a
   call_in_sick(tab, before.show.name_of(sick))
   expect best_fits(tab) == losses.filter(it => it.1 == least).map(it => it.0)
 }
+
+test "a song that's cut ties with one that's uncovered" {
+  tab = open_show(quartet(1, [(100, 0, "S< S<")]))
+  call_in_sick(tab, "Ana")
+  expect forecast(tab, "Bo") == "1 sung part cut, 0 handovers Best fit"
+  expect forecast(tab, "Cy") == "1 sung part uncovered, 0 handovers Best fit"
+}
