@@ -1,7 +1,8 @@
 // Shows whose handovers only fit if the dresser takes them in the right order.
+import random
 import ./helpers { quartet }
 import ./production { Production }
-import ./show { Mic, Show }
+import ./show { Id, Mic, Part, Role, Show, Wing }
 import ./sketch
 
 // Who is fitted, and when that starts.
@@ -68,4 +69,70 @@ test "someone who's pinned to a new microphone can give up the old one first" {
     (120, 0, "S<1 S<2"), (60, 0, "-"), (60, 0, "- - D<"), (120, 0, "S<2 - S<1"),
   ]))
   expect fittings(production) == [("Cy", 120), ("Ana", 180)]
+}
+
+// A show that's built around a plot. Each microphone passes from someone in the opening to someone
+// in the finale, during a number of its own that's only just long enough. The others may be
+// dancing then, and the seed also decides who leaves by which wing, and how the cast is listed.
+data Relay { mic_count: Mic, seed: u16, has_crossings: Bool, do_givers_dance: Bool }
+
+fn Relay.show(self) -> Show {
+  var show = Show { title: "Relay", mic_count: @mic_count, crossing_time: 20 }
+  var dice = random.new(@seed)
+  show.add_dresser("Lou", :left)
+  givers = List.filled_by(@mic_count, at => show.add_performer("Giver {at + 1}"))
+  receivers = List.filled_by(@mic_count, at => show.add_performer("Receiver {at + 1}"))
+  exits = receivers.map(_ => if @has_crossings { Wing.all[dice.below(2)] } else { Wing.left })
+
+  show.add_number("Opening", 120)
+  for giver in givers { cast_in_last(edit show, giver, :sings, :left) }
+  for turn in 0..@mic_count {
+    show.add_number("Turn {turn + 1}", if exits[turn] == :left { 60 } else { 100 })
+    for other in 0..@mic_count {
+      if other == turn { continue }
+      if dice.below(2) == 0 {
+        cast_in_last(edit show, receivers[other], :dances, exits[other])
+      }
+
+      if @do_givers_dance and dice.below(3) == 0 {
+        cast_in_last(edit show, givers[other], :dances, :left)
+      }
+    }
+  }
+
+  show.add_number("Finale", 120)
+  for at, receiver in receivers { cast_in_last(edit show, receiver, :sings, exits[at]) }
+  dice.shuffle(edit show.cast)
+  show
+}
+
+fn cast_in_last(edit show: Show, performer: Id, role: Role, exit: Wing) {
+  show.numbers[show.numbers.size - 1].parts[performer] = Part { role, exit }
+}
+
+type Several = Int where 2 <= it <= 5
+
+test "everyone is covered if there's an order for the handovers" (
+  mic_count: Several,
+  seed: u16,
+  has_crossings: Bool,
+) {
+  show = Relay { mic_count, seed, has_crossings, do_givers_dance: false }.show()
+  expect Production.of(show).plot().uncovered().is_empty()
+}
+
+test "pins are accepted, one by one, if there's an order for their handovers" (
+  mic_count: Several,
+  seed: u16,
+  has_crossings: Bool,
+) {
+  var production =
+    Production.of(Relay { mic_count, seed, has_crossings, do_givers_dance: true }.show())
+  for (side, place) in [("Giver", 0), ("Receiver", mic_count + 1)] {
+    for mic in 1..=mic_count {
+      production = pin(production, "{side} {mic}", Size(place), mic) else panic("it was refused")
+    }
+  }
+
+  expect production.plot().uncovered().is_empty()
 }
