@@ -11,7 +11,7 @@ fn schedule(show: Show, mics: [Mic]) -> List<(Int, Int, Text)>? {
     if not draft.assign(needs, mic) { return none }
   }
 
-  draft.handovers(needs).map(it => (it.during.start, it.during.end, it.dresser.name))
+  draft.diary.handovers(needs).map(it => (it.during.start, it.during.end, it.dresser.name))
 }
 
 test "a handover is booked as soon as the giver leaves" {

@@ -149,7 +149,7 @@ fn proposal(needs: Needs) -> Steps {
   best = search(needs)
   Steps {
     presets: best.presets.map(((mic, seat)) => Preset { mic, performer: needs.performers[seat] }),
-    handovers: best.handovers(needs),
+    handovers: best.diary.handovers(needs),
   }
 }
 

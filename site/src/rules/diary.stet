@@ -1,0 +1,120 @@
+// When a draft's handovers happen, and which dresser makes each.
+import ./needs { Needs }
+import ./night { Span }
+import ./plot { Handover }
+import ./show { Mic, Wing }
+
+// A handover to be booked, between two seats. `within` runs from when the giver has finished with
+// the microphone until the receiver needs it.
+pub data Job { mic: Mic, giver: Size, receiver: Size, within: Span }
+
+// A time for a handover. `dresser` is a position among the night's dressers.
+data Slot { during: Span, from: Wing, to: Wing, dresser: Size }
+data Booking { job: Job, slot: Slot }
+
+pub type Diary {
+  bookings: List<Booking> = [],
+  pub readonly crossings: Int = 0,
+  // By seat, when their latest handover ends.
+  pub readonly ready_at: List<Int>,
+  // By dresser, in order.
+  errands: List<List<Span>>,
+}
+
+pub fn Diary.new(needs: Needs) -> Diary {
+  Diary {
+    ready_at: List.filled(needs.performers.size, 0),
+    errands: List.filled(needs.night.dressers.size, List<Span>()),
+  }
+}
+
+// Books the earliest time that suits both performers and a dresser. Returns false, and changes
+// nothing, if there's none.
+pub fn Diary.add(edit self, needs: Needs, job: Job) -> Bool {
+  @book(needs, Booking { job, slot: @earliest_slot(needs, job) else return false })
+  true
+}
+
+fn Diary.book(edit self, needs: Needs, booking: Booking) {
+  slot = booking.slot
+  home = needs.night.dressers[slot.dresser].wing
+  errand = Span {
+    start: slot.during.start - needs.night.walk(home, slot.from),
+    end: slot.during.end + needs.night.walk(slot.to, home),
+  }
+
+  edit errands = @errands[slot.dresser]
+  errands.insert(errands.partition_point(it => it.start < errand.start), errand)
+  @ready_at[booking.job.giver] = slot.during.end
+  @ready_at[booking.job.receiver] = slot.during.end
+  if slot.from != slot.to { @crossings += 1 }
+  @bookings.push(booking)
+}
+
+// Walks through the two performers' waits together, looking at each time that they're both off.
+fn Diary.earliest_slot(self, needs: Needs, job: Job) -> Slot? {
+  earliest = max(job.within.start, max(@ready_at[job.giver], @ready_at[job.receiver]))
+  deadline = job.within.end
+  if deadline - earliest < needs.night.fitting_time { return none }
+  givers = needs.waits[job.giver]
+  receivers = needs.waits[job.receiver]
+  var giver_at = 0, receiver_at = 0
+  while giver_at < givers.size and receiver_at < receivers.size {
+    giving = givers[giver_at]
+    receiving = receivers[receiver_at]
+    start = max(earliest, max(giving.during.start, receiving.during.start))
+    end = min(deadline, min(giving.during.end, receiving.during.end))
+    if start >= deadline { break }
+    if start < end
+        and @slot_in(needs, Span { start, end }, giving.wing, receiving.wing) is some(slot) {
+      return slot
+    }
+
+    if giving.during.end <= receiving.during.end { giver_at += 1 } else { receiver_at += 1 }
+  }
+
+  none
+}
+
+// A dresser from the other wing is only called on if nobody nearer can do it.
+fn Diary.slot_in(self, needs: Needs, window: Span, from: Wing, to: Wing) -> Slot? {
+  night = needs.night
+  length = night.fitting_time + night.walk(from, to)
+  var best: Slot? = none, best_rank = (0, 0)
+  for position, dresser in night.dressers {
+    out = night.walk(dresser.wing, from)
+    back = night.walk(to, dresser.wing)
+    start = out + first_gap(@errands[position], max(0, window.start - out), out + length + back)
+    rank = (out + back, start)
+    if start + length <= window.end and (best is none or rank < best_rank) {
+      best = Slot { during: Span { start, end: start + length }, from, to, dresser: position }
+      best_rank = rank
+    }
+  }
+
+  best
+}
+
+// The first time from `earliest` at which a dresser is free for `length` seconds.
+fn first_gap(errands: [Span], earliest: Int, length: Int) -> Int {
+  var start = earliest
+  for errand in errands {
+    if start + length <= errand.start { break }
+    start = max(start, errand.end)
+  }
+
+  start
+}
+
+// The handovers that have been booked, in the order that they start.
+pub fn Diary.handovers(self, needs: Needs) -> List<Handover> {
+  @bookings.sorted_by(it => it.slot.during.start).map(it => Handover {
+    mic: it.job.mic,
+    giver: needs.performers[it.job.giver],
+    receiver: needs.performers[it.job.receiver],
+    from: it.slot.from,
+    to: it.slot.to,
+    during: it.slot.during,
+    dresser: needs.night.dressers[it.slot.dresser],
+  })
+}
