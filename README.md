@@ -17,11 +17,7 @@ It's written in Stet, whose pages are experimental. It has only been tried in Ch
 2. **Which of two clashing pins wins?** The one that's met keeps the microphone through later edits,
    even if meeting the other would cover more singers. Unpinning it lets the other have it.
 3. **Is it better to wear two microphones than to go without?** The page takes it that it is.
-4. **Is a quick search enough?** On 2,000 small, tight shows, it left more singers uncovered than it
-   had to in at least 9, and in 49 when a quarter of the parts were pinned. It doesn't try a number's
-   handovers in another order, so it can refuse a pin that could be met. A fuller search could run
-   on request.
-5. **Should the browser keep more than one show?** Starting or opening another replaces it, and Undo
+4. **Should the browser keep more than one show?** Starting or opening another replaces it, and Undo
    only brings it back until a reload or another tab's edit. A browser crash can lose the last
    minute's edits, too.
 
@@ -118,8 +114,10 @@ A plot that covered nobody would keep most of those rules, so the rest matters t
 
 - How good the plot is. The planner puts the pins that were met first, then other pins, singers,
   speakers, few handovers, few changes from the last plot, and few crossings. On generated shows
-  with time to spare, it has as few handovers as an exhaustive search. When time is short it may
-  miss a better plot, and it never relays a microphone by way of someone who doesn't need it.
+  with time to spare, it has as few handovers as an exhaustive search.
+- That the handovers are put in whichever order works, however the cast is listed. On generated
+  shows with up to five handovers competing for a dresser, everyone is covered and every pin is
+  accepted.
 - That pins stay met, and the plot gets no worse, when an edit moves the times but leaves every
   handover possible, as a new opening number does.
 - That a microphone isn't handed over after its last use, and that the time to spare is all there is.
@@ -143,21 +141,35 @@ The brief leaves these open.
 - One dresser does a whole handover, carries the microphone across if need be, and then goes back to
   their own wing. Costume changes aren't counted.
 - A microphone goes on its first wearer before the show, and stays on, muted, until it's handed
-  over. Pins can leave two on someone, and so can a spare that saves them from going uncovered. The
-  cue lists show both.
+  over. Pins can leave two on someone, and so can a spare or an order of handovers that saves a
+  part from going uncovered. The cue lists show both.
 - An understudy inherits the parts and their pins. One who's already in a number plays the part that
   most needs a microphone, and keeps any pin of their own. Of two inherited pins, they have that of
   whoever comes first in the cast. The page lists each such clash.
-- A show has up to 40 performers, 40 numbers, 32 microphones and 8 dressers. At that size an edit
-  took about 0.4 seconds, and the search stops at a fixed amount of work.
+- A show has up to 40 performers, 40 numbers, 32 microphones and 8 dressers.
+
+## The search's limit
+
+It's a quick search, so when time is short it may miss a better plot. If anyone goes without, it
+tries the handovers in other orders, and then other givers, until a fixed amount of work is done.
+
+- On 2,000 small, tight shows, it missed more singers or pins than it had to in at least 5, and in
+  as many when a quarter of the parts were pinned.
+- Of 800 shows in which one dresser has only just enough time for a run of handovers, it left
+  someone uncovered in none with six handovers, 5 with nine, and 99 with twelve.
+- A large show that's short of time throughout can use up the work before its last numbers.
+- It never relays a microphone by way of someone who doesn't need it.
+
+An edit to the largest show took from 0.2 to 0.4 seconds in Chromium, with or without pins.
 
 ## The code
 
 site/src/rules has the rules, with no page in them: `show` is what's typed, `night` lays it out in
-time, `planner` searches, `carry` keeps a plot through an edit that costs nothing, and `plot`
-checks. `promises` states the rules from the typed show through to the plot, and rules/proofs has
-the lemmas behind them. `desk` and `cursor` hold the page's state, and views/ draws it. To check it
-all, run `stet prove --thorough` and `stet test --thorough --scripts`.
+time, `planner` searches, `diary` finds times for its handovers, `carry` keeps a plot through an
+edit that costs nothing, `plot` checks, and `cover` says what an understudy costs. `promises` states
+the rules from the typed show through to the plot, and rules/proofs has the lemmas behind them.
+`desk` and `cursor` hold the page's state, and views/ draws it. To check it all, run
+`stet prove --thorough` and `stet test --thorough --scripts`.
 
 The page uses Stet's look, data_table, sortable, undo, uploads, icons, dialog, toasts, tabs, menus,
 tooltips and shortcuts. It leaves these:

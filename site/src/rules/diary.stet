@@ -2,7 +2,7 @@
 import ./needs { Needs }
 import ./night { Span }
 import ./plot { Handover }
-import ./show { Mic, Wing }
+import ./show { Mic, Wing, max_mics }
 
 // A handover to be booked, between two seats. `within` runs from when the giver has finished with
 // the microphone until the receiver needs it.
@@ -35,14 +35,73 @@ pub fn Diary.add(edit self, needs: Needs, job: Job) -> Bool {
   true
 }
 
-fn Diary.book(edit self, needs: Needs, booking: Booking) {
-  slot = booking.slot
-  home = needs.night.dressers[slot.dresser].wing
-  errand = Span {
-    start: slot.during.start - needs.night.walk(home, slot.from),
-    end: slot.during.end + needs.night.walk(slot.to, home),
+// Makes room for a job by booking the latest handovers again, in another order. Each look for a
+// time uses up one of the `tries`. Returns false, and changes nothing, if it finds no order.
+pub fn Diary.squeeze_in(edit self, needs: Needs, job: Job, edit tries: Int) -> Bool {
+  if tries <= 0 { return false }
+  first_rival = @bookings.find_where(it => it.job.within.end > job.within.start) else return false
+  var fresh = Diary(needs)
+  tries -= 1
+  if fresh.earliest_slot(needs, job) is none { return false }
+
+  // No number needs more handovers than there are microphones, so earlier ones stay as they are.
+  kept = max(first_rival, @bookings.size - max_mics)
+  tries -= kept
+  for booking in @bookings[..kept] { fresh.book(needs, booking) }
+  jobs = @bookings[kept..].map(it => it.job) + [job]
+  if not fresh.add_all(needs, jobs.sorted_by(it => it.last_chance(needs)), edit tries) {
+    return false
   }
 
+  self = fresh
+  true
+}
+
+// Tries each job in turn as the next to be made. Returns false, and changes nothing, if no order
+// fits them all or the tries run out.
+fn Diary.add_all(edit self, needs: Needs, jobs: [Job], edit tries: Int) -> Bool {
+  var openings = List<Booking>()
+  for job in jobs {
+    tries -= 1
+    openings.push(Booking { job, slot: @earliest_slot(needs, job) else return false })
+  }
+
+  // Nothing is gained by starting with a job that another could be finished ahead of.
+  soonest_end = openings.map(it => it.slot.errand(needs).end).min() else return true
+  for at, booking in openings {
+    if tries <= 0 { break }
+    errand = booking.slot.errand(needs)
+    if errand.start >= soonest_end { continue }
+    before = (copy @ready_at, @crossings)
+    @book(needs, booking)
+    if @add_all(needs, jobs[..at] + jobs[at + 1..], edit tries) { return true }
+
+    // Taking it back is much quicker than trying it on a copy.
+    _ = @bookings.pop()
+    edit errands = @errands[booking.slot.dresser]
+    _ = errands.remove(errands.partition_point(it => it.start < errand.start))
+    (@ready_at, @crossings) = before
+  }
+
+  false
+}
+
+fn Job.last_chance(self, needs: Needs) -> Int {
+  min(needs.last_chance(@giver, @within.end), needs.last_chance(@receiver, @within.end))
+}
+
+// It starts and ends in the dresser's own wing.
+fn Slot.errand(self, needs: Needs) -> Span {
+  home = needs.night.dressers[@dresser].wing
+  Span {
+    start: @during.start - needs.night.walk(home, @from),
+    end: @during.end + needs.night.walk(@to, home),
+  }
+}
+
+fn Diary.book(edit self, needs: Needs, booking: Booking) {
+  slot = booking.slot
+  errand = slot.errand(needs)
   edit errands = @errands[slot.dresser]
   errands.insert(errands.partition_point(it => it.start < errand.start), errand)
   @ready_at[booking.job.giver] = slot.during.end
@@ -58,7 +117,8 @@ fn Diary.earliest_slot(self, needs: Needs, job: Job) -> Slot? {
   if deadline - earliest < needs.night.fitting_time { return none }
   givers = needs.waits[job.giver]
   receivers = needs.waits[job.receiver]
-  var giver_at = 0, receiver_at = 0
+  var giver_at: Int = givers.partition_point(it => it.during.end <= earliest)
+  var receiver_at: Int = receivers.partition_point(it => it.during.end <= earliest)
   while giver_at < givers.size and receiver_at < receivers.size {
     giving = givers[giver_at]
     receiving = receivers[receiver_at]
@@ -98,7 +158,7 @@ fn Diary.slot_in(self, needs: Needs, window: Span, from: Wing, to: Wing) -> Slot
 // The first time from `earliest` at which a dresser is free for `length` seconds.
 fn first_gap(errands: [Span], earliest: Int, length: Int) -> Int {
   var start = earliest
-  for errand in errands {
+  for errand in errands[errands.partition_point(it => it.end <= earliest)..] {
     if start + length <= errand.start { break }
     start = max(start, errand.end)
   }

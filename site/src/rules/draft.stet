@@ -1,6 +1,6 @@
 // A plot in the making, which takes the needs one at a time, in order. A microphone stays on its
 // wearer until someone else needs it, and the handover is then booked for the earliest time that
-// suits both of them and a dresser.
+// suits both of them and a dresser. If there's none, other handovers may be moved to make room.
 import ./diary { Diary, Job }
 import ./needs { Needs }
 import ./night { Span }
@@ -21,6 +21,12 @@ pub data Cost {
 
 Cost is Ordered
 
+pub fn Cost.misses(self) -> (Int, Int, Int, Int) {
+  (@lost_pins, @missed_pins, @missed_singers, @missed_speakers)
+}
+
+pub fn Cost.misses_anyone(self) -> Bool { @misses() != (0, 0, 0, 0) }
+
 // Who has a microphone, and when they've finished with it so far.
 pub data Wearer { seat: Size, done_at: Int }
 
@@ -33,6 +39,8 @@ pub type Draft {
   // Who wears which microphone from the top, by their seat.
   pub readonly presets: List<(Mic, Size)> = [],
   pub readonly diary: Diary,
+  // The positions of the needs that other handovers had to make room for.
+  pub readonly squeezed: List<Size> = [],
 }
 
 pub fn Draft.new(needs: Needs) -> Draft {
@@ -55,13 +63,18 @@ pub fn Draft.skip(edit self, needs: Needs) {
 }
 
 // Gives the next need this microphone. Returns false, and changes nothing, if it can't get there.
-pub fn Draft.assign(edit self, needs: Needs, mic: Mic) -> Bool {
+// It may spend `tries` on moving other handovers out of the way.
+pub fn Draft.assign(edit self, needs: Needs, mic: Mic, edit tries: Int) -> Bool {
   need = needs.all[@choices.size]
   if @wearers[mic] is some(wearer) {
     if wearer.seat != need.seat {
       within = Span { start: wearer.done_at, end: need.appearance.on.start }
       job = Job { mic, giver: wearer.seat, receiver: need.seat, within }
-      if not @diary.add(needs, job) { return false }
+      if not @diary.add(needs, job) {
+        if not @diary.squeeze_in(needs, job, edit tries) { return false }
+        @squeezed.push(@choices.size)
+      }
+
       @cost.handovers += 1
       @cost.crossings = @diary.crossings
     }

@@ -6,9 +6,9 @@ import ./show { Show }
 // does it. It's none if a microphone can't get there.
 fn schedule(show: Show, mics: [Mic]) -> List<(Int, Int, Text)>? {
   needs = Needs.of(Night.of(show), Map())
-  var draft = Draft(needs)
+  var draft = Draft(needs), tries = 0
   for mic in mics {
-    if not draft.assign(needs, mic) { return none }
+    if not draft.assign(needs, mic, edit tries) { return none }
   }
 
   draft.diary.handovers(needs).map(it => (it.during.start, it.during.end, it.dresser.name))

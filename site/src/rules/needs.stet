@@ -47,6 +47,12 @@ pub fn Needs.of(night: Night, last_mics: Map<Cell, Mic>) -> Needs {
   }
 }
 
+// When the seat's last wait ends, of those that have time for a fitting by the deadline.
+pub fn Needs.last_chance(self, seat: Size, deadline: Int) -> Int {
+  wait = @waits[seat].last_where(it => it.during.start + @night.fitting_time <= deadline)
+  min(deadline, wait?.during.end else 0)
+}
+
 fn waits_of(night: Night, performer: Id) -> List<Wait> {
   theirs = night.appearances.filter(it => it.performer == performer)
   var waits = List<Wait>(), start = 0, wing = theirs[0].exit

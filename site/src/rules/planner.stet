@@ -1,15 +1,25 @@
 // Chooses the microphones. It starts from a few rules of thumb, and then goes through the show
 // trying every other choice for each need, finishing the plot each time to see what comes of it.
+// If anyone still goes without, it looks again, and may then put the handovers in another order.
 // That's a search and not a guarantee, so a better plot may exist.
 import ./draft { Draft }
 import ./needs { Need, Needs }
 import ./night { Night }
 import ./plot { Handover, Plot, Stint, is_history }
-import ./show { Cell, Id, Mic }
+import ./show { Cell, Id, Mic, max_dressers }
 
 // How many needs the search may look at. An ordinary revue is done long before this, and the
 // largest show stops here, so that an edit never keeps the page waiting for long.
 const effort_limit = 150_000
+
+// The same for the harder look that follows if anyone goes without, and for the backtracking at the
+// end of that.
+const reordering_effort_limit = 60_000
+const backtracking_effort_limit = 3000
+
+// How many times a diary may look for a time, to make room for one handover. That's enough to try
+// every order of five.
+const tries_per_handover = 1000
 
 // How to finish a draft. The first two copy the previous plot and the best draft so far, wherever
 // they can. The last three hold back, which saves microphones and dressers for those who matter
@@ -153,19 +163,53 @@ fn proposal(needs: Needs) -> Steps {
   }
 }
 
-// The best finished draft so far, and the work that has gone into finding it.
-type Search { best: Draft, is_for_pins: Bool = true, effort: Int = 0 }
+// The best finished draft so far, and the work that may still go into improving it.
+type Search {
+  best: Draft,
+  is_for_pins: Bool,
+  reorders: Bool = false,
+  effort_left: Int = effort_limit,
+}
 
 // The pins are settled first, by themselves. A draft only replaces one that costs more, so nobody
 // else is ever covered at the price of a pin.
 fn search(needs: Needs) -> Draft {
   var nothing = Draft(needs)
   while not nothing.is_finished(needs) { nothing.skip(needs) }
-  var pins = Search { best: nothing }
+  var pins = Search { best: nothing, is_for_pins: true }
   pins.run(needs)
+  if pins.best.cost.missed_pins > 0 { pins.look_harder(needs) }
   var everyone = Search { best: pins.best, is_for_pins: false }
   everyone.run(needs)
+  if everyone.best.cost.misses_anyone() { everyone.look_harder(needs) }
   everyone.best
+}
+
+// Reordering handovers is slow, so it waits until the rest has been tried and someone goes without.
+fn Search.look_harder(edit self, needs: Needs) {
+  (@reorders, @effort_left) = (true, reordering_effort_limit)
+  @run(needs)
+  @effort_left = min(@effort_left, backtracking_effort_limit)
+  @backtrack(needs, Draft(needs))
+}
+
+// Tries every way to finish the draft that would miss less than the best does. A small show needs
+// this when no one change helps, as when one singer has taken the only giver that suits another.
+fn Search.backtrack(edit self, needs: Needs, take draft: Draft) {
+  while not draft.is_finished(needs) {
+    if @effort_left <= 0 or draft.cost.misses() >= @best.cost.misses() { return }
+    if not @ignores(needs.all[draft.choices.size]) {
+      for mic in options(needs, draft) {
+        var branch = copy draft
+        @effort_left -= 1
+        if @assign(needs, edit branch, mic) { @backtrack(needs, branch) }
+      }
+    }
+
+    draft.skip(needs)
+  }
+
+  if draft.cost < @best.cost { @best = draft }
 }
 
 fn Search.run(edit self, needs: Needs) {
@@ -182,9 +226,9 @@ fn Search.ignores(self, need: Need) -> Bool { @is_for_pins and need.appearance.p
 // Follows the best draft from the top, and branches off it at each need.
 fn Search.sweep(edit self, needs: Needs) {
   var trunk = Draft(needs)
-  while not trunk.is_finished(needs) and @effort < effort_limit {
+  while not trunk.is_finished(needs) and @effort_left > 0 {
     if not @ignores(needs.all[trunk.choices.size]) { @try_other_choices(needs, trunk) }
-    is_assigned = @best.choices[trunk.choices.size] is some(mic) and trunk.assign(needs, mic)
+    is_assigned = @best.choices[trunk.choices.size] is some(mic) and @assign(needs, edit trunk, mic)
     if not is_assigned { trunk.skip(needs) }
   }
 }
@@ -193,11 +237,11 @@ fn Search.try_other_choices(edit self, needs: Needs, trunk: Draft) {
   for mic in options(needs, trunk) {
     if @best.choices[trunk.choices.size] == mic { continue }
     var branch = copy trunk
-    if branch.assign(needs, mic) { @try_finishing(needs, branch) }
+    if @assign(needs, edit branch, mic) { @try_finishing(needs, branch) }
   }
 
   // Going without can only help if someone else is going without.
-  if @best.cost.missed_pins + @best.cost.missed_singers + @best.cost.missed_speakers > 0 {
+  if @best.cost.misses_anyone() {
     var branch = copy trunk
     branch.skip(needs)
     @try_finishing(needs, branch)
@@ -214,8 +258,8 @@ fn Search.try_finishing(edit self, needs: Needs, start: Draft) {
       if @ignores(needs.all[draft.choices.size]) {
         draft.skip(needs)
       } else {
-        serve(needs, edit draft, habit, @best.choices[draft.choices.size])
-        @effort += 1
+        @serve(needs, edit draft, habit)
+        @effort_left -= 1
       }
     }
 
@@ -223,9 +267,10 @@ fn Search.try_finishing(edit self, needs: Needs, start: Draft) {
   }
 }
 
-// Deals with the next need, to which the best draft gave `best_choice`.
-fn serve(needs: Needs, edit draft: Draft, habit: Habit, best_choice: Mic?) {
+// Deals with the next need.
+fn Search.serve(edit self, needs: Needs, edit draft: Draft, habit: Habit) {
   need = needs.all[draft.choices.size]
+  best_choice = @best.choices[draft.choices.size]
   is_pinned = need.appearance.pin is not none
   is_worth_serving = match habit {
     :as_before | :everyone => true
@@ -243,12 +288,26 @@ fn serve(needs: Needs, edit draft: Draft, habit: Habit, best_choice: Mic?) {
     else => none
   }
 
-  if favorite is some(mic) and candidates.has(mic) and draft.assign(needs, mic) { return }
+  if favorite is some(mic) and candidates.has(mic) and @assign(needs, edit draft, mic) { return }
   for mic in candidates {
-    if not would_rob(needs, draft, mic) and draft.assign(needs, mic) { return }
+    if not would_rob(needs, draft, mic) and @assign(needs, edit draft, mic) { return }
   }
 
   draft.skip(needs)
+}
+
+// Where the best draft had to reorder handovers, another always may, or it couldn't keep that
+// draft's pins once the effort had run out.
+fn Search.assign(edit self, needs: Needs, edit draft: Draft, mic: Mic) -> Bool {
+  at = draft.choices.size
+  is_as_best = @best.squeezed.has(at) and @best.choices[at] == mic
+  allowed = if is_as_best or (@reorders and @effort_left > 0) { tries_per_handover } else { 0 }
+  var tries: Int = allowed
+  is_assigned = draft.assign(needs, mic, edit tries)
+
+  // A try looks at every dresser, and with a full crew it takes about as long as a need.
+  @effort_left -= (allowed - tries) * (needs.night.dressers.size + 1) / max_dressers
+  is_assigned
 }
 
 // The microphones that the next need could have, with the most promising first. Here only a pin

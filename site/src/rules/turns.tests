@@ -71,6 +71,16 @@ test "someone who's pinned to a new microphone can give up the old one first" {
   expect fittings(production) == [("Cy", 120), ("Ana", 180)]
 }
 
+test "a singer doesn't take the only giver that suits another" {
+  // Bo dances until Di does, so she can only have Ana's microphone.
+  var show =
+    quartet(2, [(120, 0, "S< S<"), (60, 0, "- D<"), (60, 0, "- - - D<"), (120, 0, "- - S< S<")])
+  for seat in 1..4 { show.cast.swap(seat, each(0..=seat)) }
+  production =
+    pin(Production.of(show), each("Ana", "Bo"), 0, each(1, 2)) else panic("it's the first")
+  expect fittings(production) == [("Di", 120), ("Cy", 180)]
+}
+
 // A show that's built around a plot. Each microphone passes from someone in the opening to someone
 // in the finale, during a number of its own that's only just long enough. The others may be
 // dancing then, and the seed also decides who leaves by which wing, and how the cast is listed.
@@ -116,8 +126,9 @@ test "everyone is covered if there's an order for the handovers" (
   mic_count: Several,
   seed: u16,
   has_crossings: Bool,
+  do_givers_dance: Bool,
 ) {
-  show = Relay { mic_count, seed, has_crossings, do_givers_dance: false }.show()
+  show = Relay { mic_count, seed, has_crossings, do_givers_dance }.show()
   expect Production.of(show).plot().uncovered().is_empty()
 }
 
@@ -135,4 +146,24 @@ test "pins are accepted, one by one, if there's an order for their handovers" (
   }
 
   expect production.plot().uncovered().is_empty()
+}
+
+test "a pin that needs reordering costs no singer, even once the search's effort has run out" {
+  var show = Show { title: "Gala", mic_count: 18 }
+  show.add_dresser("Lou", :left)
+  teams = List.filled_by(2, team => List.filled_by(18, at => show.add_performer("{team} {at}")))
+
+  // Lou has time for 12 of the 18 handovers at each change of team.
+  for place in 0..30 {
+    show.add_number("Chorus", 120, 12 * 60)
+    for singer in teams[place % 2] { cast_in_last(edit show, singer, :sings, :left) }
+  }
+
+  show.add_number("Interval", 3600)
+  sketch.add(edit show, "Opening", 120, 0, "S<1 S<2")
+  sketch.add(edit show, "Band", 90, 0, "-")
+  sketch.add(edit show, "Tap", 90, 0, "- - - D<")
+  sketch.add(edit show, "Finale", 120, 0, "- - S<1 S<2")
+  uncovered = Production.of(show).plot().uncovered()
+  expect uncovered.all(it => it.pin is none) and uncovered.size == 15 * 6
 }
