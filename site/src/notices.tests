@@ -1,6 +1,6 @@
 // Whatever tonight loses from the grid is told on the Plot screen, and on each wing's paper.
 import test_tabs { BrowserTab, css, open_tab, wait }
-import ./driver { call_in_sick, candidate, doing, forecast, open_show, summary }
+import ./driver { call_in_sick, candidate, cell, doing, forecast, open_show, summary }
 import ./rules/helpers { Recipe, Six, ana, bo, cy, is_played, quartet }
 import ./rules/show { Wing }
 
@@ -23,6 +23,13 @@ fn printed(tab: BrowserTab, kind: Str) -> List<Text> {
 fn cuts(tab: BrowserTab) -> List<Text> {
   on_paper = printed(tab, "Cut")
   expect tab.texts(css(".cut li strong")) == on_paper
+  on_paper
+}
+
+// The same for the pins that are set aside.
+fn pins_set_aside(tab: BrowserTab) -> List<Text> {
+  on_paper = printed(tab, "Set aside")
+  expect tab.texts(css(".set-aside")).sorted() == on_paper.map(it => "Set aside: {it}").sorted()
   on_paper
 }
 
@@ -74,6 +81,30 @@ test "a forecast counts the parts that an earlier understudy has already cut" {
   tab = open_show(show)
   call_in_sick(tab, "Cy")
   expect forecast(tab, "Di") == "1 sung part cut, 0 handovers Best fit"
+}
+
+test "a pin that gives way to the understudy's is forecast and printed, until the return" {
+  tab = open_tab("/")
+  tab.click(cell("Beto", "Lighthouse"))
+  tab.press("p")
+  betos = "sings on mic 5, pinned to mic 5, leaves stage right"
+  expect doing(tab, "Beto", "Lighthouse") == betos
+  call_in_sick(tab, "Amara")
+  expect forecast(tab, "Beto").ends_with(", sets aside 1 pin")
+  expect not forecast(tab, "Imani").contains("pin")
+  tab.click(candidate("Beto"))
+  expect pins_set_aside(tab) == ["Amara's pin on mic 1 in Lighthouse. Beto is pinned to mic 5."]
+  tab.click("Amara is back")
+  expect doing(tab, "Amara", "Lighthouse") == "sings on mic 1, pinned to mic 1, leaves stage left"
+  expect doing(tab, "Beto", "Lighthouse") == betos
+  expect pins_set_aside(tab).is_empty()
+}
+
+test "a pin that would be set aside doesn't affect the best fit" {
+  tab = open_show(quartet(3, [(100, 0, "S<1 D<2 D< D<")]))
+  call_in_sick(tab, "Ana")
+  expect forecast(tab, "Bo") == "All covered, 0 handovers, cuts 1 dance, sets aside 1 pin Best fit"
+  expect forecast(tab, "Cy") == "All covered, 0 handovers, cuts 1 dance Best fit"
 }
 
 test "every sung or spoken part is played on a microphone, or is listed as uncovered or cut" (
