@@ -2,7 +2,7 @@
 import test_tabs { BrowserTab, css, open_tab, wait }
 import ./driver { call_in_sick, candidate, cell, doing, forecast, open_show, summary }
 import ./rules/helpers { Recipe, Six, ana, bo, cy, is_played, quartet }
-import ./rules/show { Wing }
+import ./rules/show { Show, Wing }
 
 with test_tabs
 
@@ -107,13 +107,8 @@ test "a pin that would be set aside doesn't affect the best fit" {
   expect forecast(tab, "Cy") == "All covered, 0 handovers, cuts 1 dance Best fit"
 }
 
-test "every sung or spoken part is played on a microphone, or is listed as uncovered or cut" (
-  recipe: Recipe,
-  absences: [(Six, Six); 2],
-) {
-  set_time_limit(120s)
-  show = recipe.show_with(absences)
-  tab = open_show(show)
+// Every sung or spoken part is played on a microphone, or is listed as uncovered or cut.
+fn expect_every_voice(tab: BrowserTab, show: Show) {
   on_paper = printed(tab, "Uncovered")
   on_screen = tab.texts(css(".uncovered li strong"))
   var expected_cuts = List<Text>()
@@ -127,7 +122,7 @@ test "every sung or spoken part is played on a microphone, or is listed as uncov
         expected_cuts.push("{owner.name}'s {kind} part in {number.title}")
       } else if not doing(tab, player, number.title).starts_with("{part.role.name} on mic") {
         line = "{player} {part.role.name} in {number.title}"
-        expect on_screen.has(line) and on_paper.has(line)
+        expect on_screen.has(line) and on_paper.any(it => it.cut(',').0 == line)
       }
     }
   }
@@ -135,4 +130,41 @@ test "every sung or spoken part is played on a microphone, or is listed as uncov
   expect cuts(tab) == expected_cuts
   is_whole = expected_cuts.is_empty() and on_paper.is_empty()
   expect (summary(tab)[0] == "Every voice has a mic") == is_whole and is_trouble(tab) != is_whole
+}
+
+// Every pin is met, or is listed as uncovered or set aside.
+fn expect_every_pin(tab: BrowserTab, show: Show) {
+  on_paper = printed(tab, "Uncovered")
+  on_screen = tab.texts(css(".uncovered li"))
+  var expected = List<Text>()
+  for number in show.numbers {
+    for owner in show.cast {
+      mic = number.parts.get(owner.id)?.pin else continue
+      player = show.name_of(owner.understudy else owner.id)
+
+      // This is like "sings on mic 2, pinned to mic 2, leaves stage left".
+      [sound, pin, _] = doing(tab, player, number.title).split_text(", ").list()
+        else panic("whoever plays a pinned part has a pin")
+      if pin != "pinned to mic {mic}" {
+        expected.push("{owner.name}'s pin on mic {mic} in {number.title}. {player} is {pin}.")
+      } else if not sound.ends_with(" on mic {mic}") {
+        line = "{player} {sound.cut(' ').0} in {number.title}"
+        expect on_screen.any(it => it.starts_with("{line} Pinned to mic {mic},"))
+        expect on_paper.has("{line}, pinned to mic {mic}")
+      }
+    }
+  }
+
+  expect pins_set_aside(tab) == expected
+}
+
+test "every voice and every pin in the grid is accounted for, on the screen and on paper" (
+  recipe: Recipe,
+  absences: [(Six, Six); 2],
+) {
+  set_time_limit(120s)
+  show = recipe.show_with(absences)
+  tab = open_show(show)
+  expect_every_voice(tab, show)
+  expect_every_pin(tab, show)
 }
