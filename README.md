@@ -11,13 +11,10 @@ It's written in Stet, whose pages are experimental. It has only been tried in Ch
 
 ## Questions for the owner
 
-1. **May an understudy from the cast displace a pin?** If Bo is pinned to mic 2 and covers Ana, who's
-   pinned to mic 1 in the same number, Ana's part is sung on mic 2. The Plot screen says so, but the
-   printed lists don't. The page could refuse that understudy, or follow the part that's played.
-2. **Which of two clashing pins wins?** The one that's met keeps the microphone through later edits,
+1. **Which of two clashing pins wins?** The one that's met keeps the microphone through later edits,
    even if meeting the other would cover more singers. Unpinning it lets the other have it.
-3. **Is it better to wear two microphones than to go without?** The page takes it that it is.
-4. **Should the browser keep more than one show?** Starting or opening another replaces it, and Undo
+2. **Is it better to wear two microphones than to go without?** The page takes it that it is.
+3. **Should the browser keep more than one show?** Starting or opening another replaces it, and Undo
    only brings it back until a reload or another tab's edit. A browser crash can lose the last
    minute's edits, too.
 
@@ -33,12 +30,14 @@ show or saves this one to a file, and every change can be undone until the page 
   in a number. The summary counts those as trouble, and both cue lists name them.
 - **Run-through** plays the show on a plan of the stage.
 - **Handovers** says how long each one takes, and how long there is to spare.
-- **Cue lists** prints a list for each wing, each starting on a new page.
+- **Cue lists** prints a list for each wing, each starting on a new page. Both name every part
+  that's uncovered or cut, and every pin that's **set aside** for an understudy's other pin.
 - **Set-up** has the running order, the cast, the microphones, the dressers and the times.
 - **Someone's sick** shows how the night would go with each understudy, and sends one on. The
   "Best fit" has the fewest sung parts cut or uncovered, then the fewest spoken ones, which a
   dancer's unmet pin counts with, then the fewest cut dances, and then the fewest handovers. Ties
-  share it. A forecast is for the whole night, so it includes what earlier absences have cost.
+  share it. A forecast is for the whole night, so it includes what earlier absences have cost. It
+  warns of pins that would be set aside, which don't affect the ranking.
 
 ## Edits that cost nothing
 
@@ -78,6 +77,8 @@ any step that would break a rule, even one that comes from a saved file.
   and the pin that "What it assumes" gives them.
 - **A performer with a pin is never given another microphone for that number.** They have that one,
   or are listed as uncovered. An understudy with two pins in a number keeps only one of them.
+- **Every pin in the grid is met, or its wearer is on the uncovered list, or it's on the list of
+  pins set aside,** with the pinned microphone that takes its place.
 - **A wing's cue list** has each handover that concerns that wing, once, at the right time and in
   order. Each microphone in use is fitted in just one wing and collected in just one, which is where
   its wearer is. The time to spare never runs past either performer's next entrance, and leaves

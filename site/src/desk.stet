@@ -26,6 +26,7 @@ pub live show = @production.show
 pub live plot = @production.plot()
 pub live uncovered = @plot.uncovered()
 pub live cuts = cover.cuts(@show, @plot.night)
+pub live pins_set_aside = cover.pins_set_aside(@show, @plot.night)
 pub live spare_times = cues.spare_times(@plot)
 pub live is_unreadable = @store.is_unreadable
 pub live can_undo = @history.can_undo()

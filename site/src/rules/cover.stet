@@ -69,15 +69,46 @@ pub fn Voices.in_words(self) -> Text {
 }
 
 // A pin on a covered part that isn't in force, because the understudy has another in that number.
-pub data WaitingPin { number: Id, mic: Mic }
+pub data SetAside { cell: Cell, mic: Mic, understudy: Id, instead: Mic }
 
-pub fn waiting_pins(show: Show, night: Night, owner: Id) -> List<WaitingPin> {
-  player = show.performer(owner)?.understudy else return []
-  show.numbers.filter_map(number => {
-    mic = try number.parts.get(owner)?.pin
-    if night.appearance(number.id, player)?.pin == mic { return none }
-    WaitingPin { number: number.id, mic }
-  })
+// These are in running order.
+pub fn pins_set_aside(show: Show, night: Night) -> List<SetAside> {
+  claim every number in show.numbers {
+    every it: SetAside {
+      if is_set_aside(show, night, number, it) { result.has(it) }
+    }
+  }
+
+  claim every it in result {
+    any number in show.numbers { is_set_aside(show, night, number, it) }
+  }
+
+  show.numbers.flat_map(number => set_aside_in(show, night, number))
+}
+
+fn set_aside_in(show: Show, night: Night, number: Number) -> List<SetAside> {
+  claim every it: SetAside { result.has(it) == is_set_aside(show, night, number, it) }
+
+  var pins = List<SetAside>()
+  for owner in show.cast {
+    understudy = owner.understudy else continue
+    mic = number.parts.get(owner.id)?.pin else continue
+    instead = night.appearance(number.id, understudy)?.pin else continue
+    cell = Cell { number: number.id, performer: owner.id }
+    if instead != mic { pins.push(SetAside { cell, mic, understudy, instead }) }
+  }
+
+  pins
+}
+
+spec fn is_set_aside(show: Show, night: Night, number: Number, it: SetAside) -> Bool {
+  number.id == it.cell.number
+    and number.parts.get(it.cell.performer)?.pin == it.mic
+    and night.appearance(number.id, it.understudy)?.pin == it.instead
+    and it.instead != it.mic
+    and any owner in show.cast {
+      owner.id == it.cell.performer and owner.understudy == it.understudy
+    }
 }
 
 // How the whole night would go with a given understudy.
@@ -88,9 +119,11 @@ pub data Outlook {
   dancers_uncovered: Int,
   dances_cut: Int,
   handovers: Int,
+  pins_set_aside: Int,
 }
 
-// Less is better. A part is lost to the audience whether it's cut or uncovered.
+// Less is better. A part is lost to the audience whether it's cut or uncovered. A pin
+// that's set aside costs them nothing, so it doesn't count.
 pub fn Outlook.rank(self) -> (Int, Int, Int, Int) {
   songs = @cut.sung + @uncovered.sung
   speeches = @cut.spoken + @uncovered.spoken + @dancers_uncovered
@@ -109,5 +142,6 @@ pub fn outlook(production: Production, sick: Id, understudy: Id) -> Outlook {
     dancers_uncovered: roles_uncovered.count(it => it == :dances),
     dances_cut: roles_cut.count(it => it == :dances),
     handovers: plot.handovers.size,
+    pins_set_aside: pins_set_aside(show, plot.night).size,
   }
 }

@@ -3,7 +3,7 @@
 part of production
 
 import ./carry { is_recast, is_renamed }
-import ./cover { GridPart }
+import ./cover { GridPart, SetAside }
 import ./night { Change, nights_alike, start_of }
 import ./show { Performer }
 
@@ -82,6 +82,29 @@ pub proof fn no_voice_is_lost_unlisted(show: Show, plot: Plot, place: Size, owne
           and it.performer == (owner.understudy else owner.id)
           and (is_worn(plot, it.performer, start, start + number.running_time)
             or plot.uncovered().has(it))
+      }
+  }
+}
+
+// The harm itself: no pin gives way without a word. Whoever plays that part has the pin, and is on
+// its microphone or on the uncovered list. Or else it's listed as set aside, with the pin that they
+// do have.
+pub proof fn no_pin_is_lost_unlisted(show: Show, plot: Plot, place: Size, owner: Performer) {
+  require plot.night == Night.of(show) and show.has_sound_ids()
+  require place < show.numbers.size and show.cast.has(owner)
+
+  spec number = show.numbers[place]
+  spec cell = Cell { number: number.id, performer: owner.id }
+  spec player = owner.understudy else owner.id
+
+  claim if number.parts.get(owner.id)?.pin is some(mic) {
+    plot.night.appearance(number.id, player) is some(it)
+      and it.pin is some(instead)
+      and if instead == mic {
+        plot.mic_for(it) == mic or plot.uncovered().has(it)
+      } else {
+        cover.pins_set_aside(show, plot.night)
+          .has(SetAside { cell, mic, understudy: player, instead })
       }
   }
 }

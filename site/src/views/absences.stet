@@ -1,6 +1,6 @@
 // Who's out tonight, who's on for them, and what that has cost.
 import ../desk
-import ../rules/cover
+import ../rules/cover { SetAside }
 import ../rules/show { Id, Performer }
 
 pub view Absences() {
@@ -27,14 +27,17 @@ view Absence(performer: Performer, understudy: Id) {
         "{@name} can play only one part in {@clashes.map(it => it.title).join(", ")}."
       </p>
     }
-    for pin in cover.waiting_pins(desk.show, desk.plot.night, performer.id) key pin.number {
-      <p class="muted">
-        "The pin on mic {pin.mic} in {desk.show.title_of(pin.number)} waits for {performer.name}, "
-        "since {@name} has another."
-      </p>
+    for pin in desk.pins_set_aside.filter(it => it.cell.performer == performer.id) key pin.cell {
+      <p class="set-aside">{set_aside_notice(pin)}</p>
     }
     <button class="small" on.click={desk.change(show => show.bring_back(performer.id))}>
       "{performer.name} is back"
     </button>
   </div>
+}
+
+pub fn set_aside_notice(pin: SetAside) -> Text {
+  (owner, understudy) = (desk.show.name_of(pin.cell.performer), desk.show.name_of(pin.understudy))
+  "Set aside: {owner}'s pin on mic {pin.mic} in {desk.show.title_of(pin.cell.number)}. "
+    + "{understudy} is pinned to mic {pin.instead}."
 }

@@ -5,6 +5,7 @@ import ../rules/clock
 import ../rules/cues { Cue }
 import ../rules/plot { Stint }
 import ../rules/show { Wing }
+import ./absences { set_aside_notice }
 import ./marks { MicTag }
 import ./trouble { who_and_where, whose_and_where }
 
@@ -58,10 +59,16 @@ view Notices() {
     }
   }
   for appearance in desk.uncovered key appearance.cell {
-    <p class="notice is-trouble">"Uncovered: {who_and_where(appearance)}"</p>
+    <p class="notice is-trouble">
+      "Uncovered: {who_and_where(appearance)}"
+      if appearance.pin is some(mic) { ", pinned to mic {mic}" }
+    </p>
   }
   for cut in desk.cuts key cut.cell {
     <p class="notice is-trouble">"Cut: {whose_and_where(cut)}"</p>
+  }
+  for pin in desk.pins_set_aside key pin.cell {
+    <p class="notice is-trouble">{set_aside_notice(pin)}</p>
   }
 }
 

@@ -126,6 +126,9 @@ view Forecast(outlook: Outlook, is_best: Bool) {
     if @losses.is_empty() { "All covered" } else { <b>{@losses.join(", ")}</b> }
     ", {outlook.handovers.with_noun("handover", "handovers")}"
     if outlook.dances_cut > 0 { ", cuts {outlook.dances_cut.with_noun("dance", "dances")}" }
+    if outlook.pins_set_aside > 0 {
+      ", " <b>"sets aside {outlook.pins_set_aside.with_noun("pin", "pins")}"</b>
+    }
   </small>
   if is_best { " " <span class="badge success">"Best fit"</span> }
 }

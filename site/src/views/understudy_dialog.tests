@@ -43,13 +43,14 @@ test "each candidate's outlook is shown, and comes true" {
 test "a clash of parts or of pins is spelled out" {
   tab = open_show(quartet(2, [(100, 0, "S<1 T<2"), (100, 0, "S< -")]))
   call_in_sick(tab, "Ana")
-  expect tab.texts(css(".candidates button"))[0] == "Bo 1 spoken part cut, 0 handovers"
+  expect tab.texts(css(".candidates button"))[0]
+    == "Bo 1 spoken part cut, 0 handovers, sets aside 1 pin"
   tab.click(css(".candidates button:nth-of-type(1)"))
   expect doing(tab, "Bo", "Number 1") == "sings on mic 2, pinned to mic 2, leaves stage left"
   expect tab.texts(css(".absence p")) == [
     "Bo is on for Ana.",
     "Bo can play only one part in Number 1.",
-    "The pin on mic 1 in Number 1 waits for Ana, since Bo has another.",
+    "Set aside: Ana's pin on mic 1 in Number 1. Bo is pinned to mic 2.",
   ]
 }
 
@@ -95,7 +96,7 @@ test "a dancer's unmet pin counts as a speech does, and a tie shares the badge" 
   show.set_working(2, false)
   tab = open_show(show)
   call_in_sick(tab, "Ana")
-  expect forecast(tab, "Bo").starts_with("1 spoken part cut, 0 handovers, cuts 1 dance")
+  expect forecast(tab, "Bo") == "1 spoken part cut, 0 handovers, cuts 1 dance, sets aside 1 pin"
   expect forecast(tab, "Cy") == "1 pinned dancer uncovered, 0 handovers Best fit"
   expect best_fits(tab) == ["Cy", "Di"]
 }
