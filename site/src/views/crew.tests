@@ -1,6 +1,8 @@
-import test_tabs { BrowserTab }
-import ../driver { doing, enter, open_show, summary }
+import json
+import test_tabs { BrowserTab, css, open_tab }
+import ../driver { doing, enter, latest_toast, open_show, summary }
 import ../rules/helpers { quartet }
+import ../rules/production { Production }
 
 with test_tabs
 
@@ -59,4 +61,58 @@ test "handovers in both wings at once need a dresser in each" {
   tab.click("Remove Lou")
   tab.click("Remove Dresser 2")
   expect summary(tab)[..2] == ["2 sung parts uncovered", "0 handovers"]
+}
+
+fn name_field_at(row: Int) -> Text { css(".entry:has(select):nth-of-type({row + 1}) input") }
+
+fn dressers(tab: BrowserTab) -> List<Text> {
+  List.filled_by(tab.count(css(".entry select")), row => tab.value(name_field_at(row)))
+}
+
+test "a dresser can't take another's name" {
+  tab = open_tab("/")
+  tab.click("Set-up")
+  for name in ["Odile", "odile"] {
+    enter(tab, "Name of Pip", name)
+    expect latest_toast(tab).contains("{name} is a dresser already.")
+    expect dressers(tab) == ["Odile", "Pip"] and tab.is_disabled("Undo")
+  }
+
+  enter(tab, "Name of Odile", "ODILE")
+  expect dressers(tab) == ["ODILE", "Pip"]
+}
+
+test "a new dresser isn't given a name that another has in lower case" {
+  tab = open_show(quartet(1, []))
+  tab.click("Set-up")
+  enter(tab, "Name of Lou", "dresser 2")
+  tab.click("Add a dresser")
+  expect dressers(tab) == ["dresser 2", "Dresser 3"]
+}
+
+test "a dresser can't take a name that another tab has just given out" {
+  var show = quartet(1, [])
+  tab = open_show(show)
+  tab.click("Set-up")
+  show.add_dresser("Rae", :right)
+  tab.store(:local, "production", json.encode(Production.of(show)), is_heard: false)
+  enter(tab, "Name of Lou", "Rae")
+  expect dressers(tab) == ["Lou", "Rae"]
+}
+
+test "a file whose dressers share a name opens with its plot, and can be edited" {
+  var show = quartet(2, [(100, 60, "S< S> - -"), (100, 0, "- - S< S>")])
+  show.dressers[0].name = "Odile"
+  show.add_dresser("Odile", :right)
+  tab = open_tab("/")
+  tab.add_file("old.json", "application/json", json.encode(Production.of(show)).bytes)
+  tab.type(css("input[type=file]"), "old.json")
+  expect summary(tab)[..2] == ["Every voice has a mic", "2 handovers"]
+  tab.click("Set-up")
+  tab.click("Add a mic")
+  tab.reload()
+  tab.click("Set-up")
+  expect summary(tab)[3] == "3 working mics" and dressers(tab) == ["Odile", "Odile"]
+  enter(tab, name_field_at(1), "Pip")
+  expect dressers(tab) == ["Odile", "Pip"]
 }
