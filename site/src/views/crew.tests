@@ -1,5 +1,6 @@
 import json
 import test_tabs { BrowserTab, css, open_tab }
+import unicode
 import ../driver { doing, enter, latest_toast, open_show, summary }
 import ../rules/helpers { quartet }
 import ../rules/production { Production }
@@ -115,4 +116,34 @@ test "a file whose dressers share a name opens with its plot, and can be edited"
   expect summary(tab)[3] == "3 working mics" and dressers(tab) == ["Odile", "Odile"]
   enter(tab, name_field_at(1), "Pip")
   expect dressers(tab) == ["Odile", "Pip"]
+}
+
+type Name = Int where 0 <= it <= 5
+type CrewEdit = hire | rename(row: u8, name: Name)
+
+test "no run of edits gives two dressers one name, and any free name is taken" (
+  edits: [CrewEdit; 4],
+) {
+  set_time_limit(120s)
+  names = ["Lou", "LOU", "dresser 2", "DRESSER 3", "Zo\u{e9}", "zoe\u{301}"]
+  tab = open_show(quartet(1, []))
+  tab.click("Set-up")
+  for change in edits {
+    var crew = dressers(tab)
+    match change {
+      :hire => tab.click("Add a dresser")
+      :rename(row, name) => {
+        at = row % crew.size
+        enter(tab, name_field_at(at), names[name])
+        crew[at] = names[name]
+        if are_distinct(crew) { expect dressers(tab) == crew }
+      }
+    }
+
+    expect are_distinct(dressers(tab))
+  }
+}
+
+fn are_distinct(names: [Text]) -> Bool {
+  Set.of(names.map(it => unicode.name_key(it))).size == names.size
 }
