@@ -32,7 +32,9 @@ show or saves this one to a file, and every change can be undone until the page 
 - **Handovers** says how long each one takes, and how long there is to spare.
 - **Cue lists** prints a list for each wing, each starting on a new page. Both name every part
   that's uncovered or cut, and every pin that's **set aside** for an understudy's other pin.
-- **Set-up** has the running order, the cast, the microphones, the dressers and the times.
+- **Set-up** has the running order, the cast, the microphones, the dressers and the times. No
+  performer can take another's name, nor a dresser another dresser's, even in other capitals. A show
+  that was saved with such names still opens, and can be edited.
 - **Someone's sick** shows how the night would go with each understudy, and sends one on. The
   "Best fit" has the fewest sung parts cut or uncovered, then the fewest spoken ones, which a
   dancer's unmet pin counts with, then the fewest cut dances, and then the fewest handovers. Ties
@@ -98,6 +100,8 @@ any step that would break a rule, even one that comes from a saved file.
   do for them stays in the rack.** A plot from a file, or one that a free edit carries over, may.
 - **A new name, an outsider or a return changes nothing else in the plot,** in the cases under
   "Edits that cost nothing".
+- **A new dresser's name is one that no other has,** and renaming is refused just when another
+  dresser has the name.
 
 The proofs about pins and free edits take it that the show is well formed, with no id used twice and
 no understudy who's out. That's checked whenever a show is opened or edited.

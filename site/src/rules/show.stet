@@ -1,4 +1,5 @@
 // The show as the technician types it in. The planner reads this, and never changes it.
+import unicode
 
 // These limits keep the planner quick enough to run after every edit.
 pub const max_performers = 40
@@ -44,6 +45,8 @@ pub data Number {
 }
 
 pub data Dresser { key id: Id, name: Text, wing: Wing }
+
+fn Dresser.answers_to(self, name: Str) -> Bool { unicode.name_key(@name) == unicode.name_key(name) }
 
 pub data Show {
   title: Text,
@@ -138,9 +141,26 @@ pub fn Show.set_working(edit self, mic: Mic, is_working: Bool) {
 
 // Makes up a name that no other dresser has.
 pub fn Show.hire_dresser(edit self, wing: Wing) {
+  claim @dressers.size == old @dressers.size + 1 and every it in old @dressers {
+    unicode.name_key(it.name) != unicode.name_key(@dressers[@dressers.size - 1].name)
+  }
+
   var count: Int = @dressers.size + 1
-  while @dressers.any(it => it.name == "Dresser {count}") { count += 1 }
+  while @dressers.any(it => it.answers_to("Dresser {count}")) { count += 1 }
   @add_dresser("Dresser {count}", wing)
+}
+
+// Returns false if another dresser has the name, since nobody could then tell whose cue was whose.
+pub fn Show.rename_dresser(edit self, id: Id, name: Str) -> Bool {
+  claim result == every it in old @dressers {
+    it.id == id or unicode.name_key(it.name) != unicode.name_key(name)
+  }
+
+  claim if not result { identical(self, old self) }
+
+  if @dressers.any(it => it.id != id and it.answers_to(name)) { return false }
+  if edit @dresser(id) is some(dresser) { dresser.name = name }
+  true
 }
 
 // Anyone whom they were covering is back on, so that no part is left with nobody to play it.
@@ -269,7 +289,8 @@ spec fn is_no_shorter(now: Number, was: Number) -> Bool {
     and now.pause >= was.pause
 }
 
-// Every edit here keeps this true, but a file may have been written by hand.
+// Every edit here keeps this true, but a file may have been written by hand. It lets dressers share
+// a name, as they may in an older file.
 pub fn Show.is_well_formed(self) -> Bool {
   claim if result { @has_sound_ids() }
 

@@ -2,8 +2,8 @@
 // dressers.
 import icons { Icon }
 import ../desk
-import ../rules/show { CrossingTime, Dresser, FittingTime, Id, Mic, Wing, max_dressers, max_mics }
-import ./fields { NameField, RemoveButton }
+import ../rules/show { CrossingTime, Dresser, FittingTime, Mic, Wing, max_dressers, max_mics }
+import ./fields { NameField, RemoveButton, refuse }
 import ./marks { tape_of }
 
 pub view Rack() {
@@ -101,22 +101,20 @@ pub view Dressers() {
   </section>
 }
 
-fn change_dresser(id: Id, make_change: fn(edit Dresser)) {
-  desk.change(show => if edit show.dresser(id) is some(dresser) { make_change(edit dresser) })
-}
-
 view DresserRow(dresser: Dresser) {
+  fn rename(name: Str) {
+    desk.change(show => if not show.rename_dresser(dresser.id, name) {
+      refuse("{name} is a dresser already. Add an initial to tell them apart.")
+    })
+  }
+
+  fn move_to(wing: Wing) {
+    desk.change(show => if edit show.dresser(dresser.id) is some(it) { it.wing = wing })
+  }
+
   <li class="entry">
-    <NameField
-      aria-label="Name of {dresser.name}"
-      name={dresser.name}
-      on.rename={change_dresser(dresser.id, it => it.name = copy value)}
-    />
-    <select
-      aria-label="Wing of {dresser.name}"
-      value={dresser.wing}
-      on.change={change_dresser(dresser.id, it => it.wing = value)}
-    >
+    <NameField aria-label="Name of {dresser.name}" name={dresser.name} on.rename={rename(value)}/>
+    <select aria-label="Wing of {dresser.name}" value={dresser.wing} on.change={move_to(value)}>
       for wing in Wing.all { <option value={wing.name}>{wing.label}</option> }
     </select>
     <RemoveButton
