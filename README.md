@@ -9,15 +9,6 @@ It's written in Stet, whose pages are experimental. It has only been tried in Ch
     stet run --watch    # serves it at http://127.0.0.1:8080
     stet release        # writes the site to site/dist
 
-## Questions for the owner
-
-1. **Which of two clashing pins wins?** The one that's met keeps the microphone through later edits,
-   even if meeting the other would cover more singers. Unpinning it lets the other have it.
-2. **Is it better to wear two microphones than to go without?** The page takes it that it is.
-3. **Should the browser keep more than one show?** Starting or opening another replaces it, and Undo
-   only brings it back until a reload or another tab's edit. A browser crash can lose the last
-   minute's edits, too.
-
 ## Using it
 
 It opens on a sample revue, with fourteen performers and nine microphones. The ⋯ menu starts a new
@@ -25,9 +16,9 @@ show or saves this one to a file, and every change can be undone until the page 
 
 - **Plot** is the grid. Choose a cell and type S (sings), T (talks), D (dances) or Delete, L or R
   for the exit, and P to pin the microphone. Each colored line is one microphone. Anyone who's
-  uncovered is listed with the reason, and with changes that were tried and would help. So is each
-  sung or spoken part that's **cut**, which is one that nobody plays because an understudy has two
-  in a number. The summary counts those as trouble, and both cue lists name them.
+  uncovered is listed with the reason, and with changes that were tried and would help. A sung or
+  spoken part is **cut** if nobody plays it, because an understudy has two in a number. Those are
+  listed too, and the summary counts them as trouble.
 - **Run-through** plays the show on a plan of the stage.
 - **Handovers** says how long each one takes, and how long there is to spare.
 - **Cue lists** prints a list for each wing, each starting on a new page. Both name every part
@@ -103,8 +94,8 @@ any step that would break a rule, even one that comes from a saved file.
 - **A new dresser's name is one that no other has,** and renaming is refused just when another
   dresser has the name.
 
-The proofs about pins and free edits take it that the show is well formed, with no id used twice and
-no understudy who's out. That's checked whenever a show is opened or edited.
+The proofs about cuts, pins and free edits take it that the show is well formed, with no id used
+twice and no understudy who's out. That's checked whenever a show is opened or edited.
 No proof says that a call finishes without a panic.
 
 ### Checked on every such edit
@@ -128,17 +119,21 @@ A plot that covered nobody would keep most of those rules, so the rest matters t
 - That a microphone isn't handed over after its last use, and that the time to spare is all there is.
 - That a pin is accepted. A show's first pin is, and so is one on the microphone that a part has.
   When time is short, the search may refuse another that could have been met.
+- The figures in the summary and in each forecast, and who is the "Best fit".
 - That unpinning clears the pin that's in force.
 - That more time moves no microphone unless the plot is better for it, and that removing an outsider
   from the cast gives the old plot back. Those are tried on generated plots, both planned and
   written by hand.
 - That each control makes the right edit, and that saving, Undo and a second tab lose nothing.
 - All that's drawn, worded or printed, including each cue's sentence. Page tests read it back, and
-  generated shows are played through a second at a time. No test sees the browser's print dialog.
+  generated shows are played through a second at a time. On generated shows, they also find every
+  uncovered part, cut part and pin set aside, on the Plot screen and on both cue lists. No test sees
+  the browser's print dialog.
 
 ## What it assumes
 
-The brief leaves these open.
+The brief leaves these open. The owner has confirmed those on wearing two microphones, understudies,
+clashing pins, returns and saving.
 
 - Performers wait in the wing that they left by, and enter from it. Before their first number, they
   wait in the wing that they'll leave it by. They're on stage for the whole of a number that they're
@@ -146,11 +141,19 @@ The brief leaves these open.
 - One dresser does a whole handover, carries the microphone across if need be, and then goes back to
   their own wing. Costume changes aren't counted.
 - A microphone goes on its first wearer before the show, and stays on, muted, until it's handed
-  over. Pins can leave two on someone, and so can a spare or an order of handovers that saves a
-  part from going uncovered. The cue lists show both.
+  over.
+- Wearing two microphones is better than going without. Pins can leave two on someone, and so can a
+  spare, or handovers that had to be reordered. The cue lists show both.
+- Of two clashing pins, the one that's met keeps the microphone through later edits, even if meeting
+  the other would cover more singers. Unpinning it lets the other have it.
 - An understudy inherits the parts and their pins. One who's already in a number plays the part that
-  most needs a microphone, and keeps any pin of their own. Of two inherited pins, they have that of
-  whoever comes first in the cast. The page lists each such clash.
+  most needs a microphone, or in a tie the one that they're covering, and the other is cut. They
+  keep any pin of their own. Of two inherited pins, they have that of whoever comes first in the
+  cast. A pin on another microphone is then set aside. The page lists each such clash.
+- An understudy from the cast, and a return, are planned as "Edits that cost nothing" says.
+- The browser keeps one show, and files keep the others. Starting or opening another replaces it,
+  and Undo only brings it back until a reload or another tab's edit. A browser crash can lose the
+  last minute's edits, too.
 - A show has up to 40 performers, 40 numbers, 32 microphones and 8 dressers.
 
 ## The search's limit
