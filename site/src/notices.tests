@@ -59,6 +59,9 @@ test "a covered speech is cut if the understudy sings there, and a cut dance isn
   tab.click(candidate("Mei"))
   expect summary(tab)[0] == "1 spoken part cut"
   expect cuts(tab) == ["Noor's spoken part in Homeward Bound"]
+  expect tab.texts(css(".cut small")) == ["Mei plays another part in this number."]
+  tab.click(css(".cut button"))
+  expect tab.is_focused(cell("Noor", "Homeward Bound"))
   tab.click("Undo")
   call_in_sick(tab, "Amara")
   tab.click(candidate("Imani"))

@@ -51,7 +51,7 @@ pub view Cuts() {
     <h2>"Cut"</h2>
     <ul class="cut">
       for cut in desk.cuts key cut.cell {
-        owner = desk.show.performer(cut.cell.performer) else continue
+        owner = desk.show.performer(cut.cell.performer) else panic("a cut part is in the grid")
         <li>
           <button class="plain" on.click={cursor.go_to(cut.cell)}>
             <strong>{whose_and_where(cut)}</strong>

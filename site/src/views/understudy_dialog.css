@@ -6,6 +6,7 @@ form { display: grid; gap: 0.4rem; max-width: none }
 .candidates button {
   position: relative;
   display: grid;
+  align-content: start;
   justify-content: stretch;
   gap: 0;
   height: auto;
