@@ -2,7 +2,7 @@
 // wearer until someone else needs it, and the handover is then booked for the earliest time that
 // suits both of them and a dresser. If there's none, other handovers may be moved to make room.
 import ./diary { Diary, Job }
-import ./needs { Needs }
+import ./needs { Need, Needs }
 import ./night { Span }
 import ./show { Mic, max_mics }
 
@@ -53,13 +53,19 @@ pub fn Draft.is_on(self, mic: Mic, seat: Size) -> Bool { @wearers[mic]?.seat == 
 
 // Leaves the next need without a microphone.
 pub fn Draft.skip(edit self, needs: Needs) {
-  need = needs.all[@choices.size]
+  @count_as_missed(needs.all[@choices.size])
+  @pass_over()
+}
+
+// The same, but at no cost until `count_as_missed` is called for it.
+pub fn Draft.pass_over(edit self) { @choices.push(none) }
+
+pub fn Draft.count_as_missed(edit self, need: Need) {
   appearance = need.appearance
   if appearance.pin is some(pin) and need.last_mic == pin { @cost.lost_pins += 1 }
   if appearance.pin is not none { @cost.missed_pins += 1 }
   if appearance.role == :sings { @cost.missed_singers += 1 }
   if appearance.role == :speaks { @cost.missed_speakers += 1 }
-  @choices.push(none)
 }
 
 // Gives the next need this microphone. Returns false, and changes nothing, if it can't get there.

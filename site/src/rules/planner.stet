@@ -171,24 +171,32 @@ type Search {
   effort_left: Int = effort_limit,
 }
 
-// The pins are settled first, by themselves. A draft only replaces one that costs more, so nobody
-// else is ever covered at the price of a pin.
+// The pins are settled first, as if nobody else needed a microphone. A draft only replaces one that
+// costs more, so nobody else is ever covered at the price of a pin.
 fn search(needs: Needs) -> Draft {
   var nothing = Draft(needs)
-  while not nothing.is_finished(needs) { nothing.skip(needs) }
+  for need in needs.all {
+    if need.appearance.pin is none { nothing.pass_over() } else { nothing.skip(needs) }
+  }
+
   var pins = Search { best: nothing, is_for_pins: true }
   pins.run(needs)
-  if pins.best.cost.missed_pins > 0 { pins.look_harder(needs) }
+  unpinned = needs.all.filter(it => it.appearance.pin is none)
+  if unpinned.is_empty() { return pins.best }
+
   var everyone = Search { best: pins.best, is_for_pins: false }
+  for need in unpinned { everyone.best.count_as_missed(need) }
   everyone.run(needs)
-  if everyone.best.cost.misses_anyone() { everyone.look_harder(needs) }
   everyone.best
 }
 
-// Reordering handovers is slow, so it waits until the rest has been tried and someone goes without.
-fn Search.look_harder(edit self, needs: Needs) {
+fn Search.run(edit self, needs: Needs) {
+  @improve(needs)
+
+  // Reordering handovers is slow, so it's only tried if someone still goes without.
+  if not @best.cost.misses_anyone() { return }
   (@reorders, @effort_left) = (true, reordering_effort_limit)
-  @run(needs)
+  @improve(needs)
   @effort_left = min(@effort_left, backtracking_effort_limit)
   @backtrack(needs, Draft(needs))
 }
@@ -198,12 +206,15 @@ fn Search.look_harder(edit self, needs: Needs) {
 fn Search.backtrack(edit self, needs: Needs, take draft: Draft) {
   while not draft.is_finished(needs) {
     if @effort_left <= 0 or draft.cost.misses() >= @best.cost.misses() { return }
-    if not @ignores(needs.all[draft.choices.size]) {
-      for mic in options(needs, draft) {
-        var branch = copy draft
-        @effort_left -= 1
-        if @assign(needs, edit branch, mic) { @backtrack(needs, branch) }
-      }
+    if @ignores(needs.all[draft.choices.size]) {
+      draft.pass_over()
+      continue
+    }
+
+    for mic in options(needs, draft) {
+      var branch = copy draft
+      @effort_left -= 1
+      if @assign(needs, edit branch, mic) { @backtrack(needs, branch) }
     }
 
     draft.skip(needs)
@@ -212,7 +223,7 @@ fn Search.backtrack(edit self, needs: Needs, take draft: Draft) {
   if draft.cost < @best.cost { @best = draft }
 }
 
-fn Search.run(edit self, needs: Needs) {
+fn Search.improve(edit self, needs: Needs) {
   @try_finishing(needs, Draft(needs))
   loop {
     cost_before = copy @best.cost
@@ -227,7 +238,12 @@ fn Search.ignores(self, need: Need) -> Bool { @is_for_pins and need.appearance.p
 fn Search.sweep(edit self, needs: Needs) {
   var trunk = Draft(needs)
   while not trunk.is_finished(needs) and @effort_left > 0 {
-    if not @ignores(needs.all[trunk.choices.size]) { @try_other_choices(needs, trunk) }
+    if @ignores(needs.all[trunk.choices.size]) {
+      trunk.pass_over()
+      continue
+    }
+
+    @try_other_choices(needs, trunk)
     is_assigned = @best.choices[trunk.choices.size] is some(mic) and @assign(needs, edit trunk, mic)
     if not is_assigned { trunk.skip(needs) }
   }
@@ -256,7 +272,7 @@ fn Search.try_finishing(edit self, needs: Needs, start: Draft) {
     var draft = copy start
     while not draft.is_finished(needs) and draft.cost < @best.cost {
       if @ignores(needs.all[draft.choices.size]) {
-        draft.skip(needs)
+        draft.pass_over()
       } else {
         @serve(needs, edit draft, habit)
         @effort_left -= 1

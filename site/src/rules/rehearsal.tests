@@ -4,6 +4,7 @@ import ./night { Night }
 import ./planner
 import ./plot { Plot }
 import ./sample
+import ./sketch
 import ./show { Id, Part, Show, Wing, max_numbers }
 
 fn plot_of(show: Show) -> Plot {
@@ -100,13 +101,38 @@ test "with time to spare, all are covered with the fewest handovers" (
   expect plot.handovers.size == fewest_handovers(mic_count, singers)
 }
 
-test "nobody without a pin is ever the reason that a pin is missed" (recipe: Recipe) {
-  night = Night.of(recipe.show())
+fn expect_pins_to_come_first(show: Show) {
+  night = Night.of(show)
   var pins_alone = copy night
   for edit it in pins_alone.appearances {
     if it.pin is none { it.role = :dances }
   }
 
   missed_alone = planner.follow(pins_alone, planner.plan(pins_alone)).uncovered().size
-  expect plot_of(recipe.show()).uncovered().count(it => it.pin is not none) <= missed_alone
+  expect plot_of(show).uncovered().count(it => it.pin is not none) <= missed_alone
+}
+
+test "nobody without a pin is ever the reason that a pin is missed" (recipe: Recipe) {
+  expect_pins_to_come_first(recipe.show())
+}
+
+test "one singer without a pin costs no pin, in a show that uses up the backtracking" {
+  recipe = Recipe {
+    mic_count: 2,
+    dead_mic: none,
+    dressers: (none, :right),
+    numbers: [],
+    understudy: none,
+  }
+
+  var show = recipe.show()
+  numbers = [
+    "S>2 S>2 S>1", "- - - D>2", "- - - D<1", "- - - - - T>1", "- D>1 - S<2", "-",
+    "- S<1 S<1 - S<1 S<2", "- T>2 T>1 T>2 T>1 T>1", "- S< - - - T>1",
+  ]
+  for place, parts in numbers {
+    sketch.add(edit show, "Number", 3, if place is 1 | 3 | 5 { 6 } else { 0 }, parts)
+  }
+
+  expect_pins_to_come_first(show)
 }
