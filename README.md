@@ -51,6 +51,36 @@ that was opened from a file.
 After any other edit, a new plot competes with the old one, which is tried at its old times and with
 its handovers booked again. If they tie, the one that moves fewer parts wins.
 
+## The agreed plot
+
+"Agree this plot", on the Plot screen, keeps the show and its plot as they stand, and agreeing again
+replaces them. "Drop the agreed plot" forgets them, and plans the show again. Both can be undone.
+The agreed plot survives a reload, and travels in the show's file. The sample, new shows and older
+files have none.
+
+- **Coming back.** Whenever an edit leaves the show as it was agreed, the plot is the agreed one,
+  with the same microphones, handovers, times and dressers. That outranks every other rule for
+  edits, even if a better plot exists. Names don't count, nor does anyone who has no parts and
+  covers for nobody. A dresser who's replaced in the same wing counts as renamed. A performer or
+  number that's removed and typed again is a new one.
+- **A part has changed** if its microphone isn't its agreed one. A part that's uncovered, cut, absent
+  from the grid or an unpinned dance has "none". An understudy on the part's agreed microphone
+  hasn't changed it.
+- **Staying close.** While the show differs, a plot is better if it misses fewer pins, then singers,
+  then speakers, then changes fewer parts, then has fewer handovers, and then marks fewer cues.
+  Nobody wears a second microphone just to avoid a change. By pins, then singers, then speakers, an
+  edit does no worse than it would with nothing agreed. A longer pause or running time goes by this
+  ranking too. Each understudy's forecast says how many parts would be changed, which doesn't affect
+  "Best fit".
+- **The Plot screen** lists the changed parts in running order, with those of removed numbers last,
+  and the grid marks their cells. The summary counts them, or says that only the cue lists differ,
+  or says "As agreed" if no part has changed and no line is marked or dropped.
+- **On paper,** each wing's fittings, cues and collections are compared with its agreed list. A line
+  with the same microphone, people, dresser, wings and time is unmarked, whatever its wording or
+  time to spare. A cue that differs only in its time says when it was, and any other line is "New".
+  Agreed lines that are left over go under "Not tonight". If any part has changed, printing adds a
+  page for the sound desk.
+
 ## The rules, and what's proved
 
 The planner only proposes steps. The page shows a `Plot` (site/src/rules/plot.stet), which refuses
