@@ -63,6 +63,18 @@ pub fn pin(appearances: [Appearance], mic: Mic) -> Bool {
   true
 }
 
+pub fn agree() {
+  @store.read_again()
+  replace_with(@production.with_plot_agreed())
+}
+
+pub fn drop_agreed() {
+  @store.read_again()
+
+  // Another tab may have dropped it already.
+  if @production.agreed is not none { replace_with(@production.with_nothing_agreed()) }
+}
+
 pub fn step_back() {
   @store.read_again()
   var restored = copy @production

@@ -2,8 +2,8 @@ import random
 import ./night { Night, Span }
 import ./planner { Steps }
 import ./plot { Handover, Plot }
-import ./production { Production }
-import ./show { Id, Mic, Number, Part, Pause, Performer, Role, RunningTime, Show, Wing }
+import ./production { Production, set_pin }
+import ./show { Cell, Id, Mic, Number, Part, Pause, Performer, Role, RunningTime, Show, Wing }
 import ./sketch
 
 pub const ana: Id = 1
@@ -132,4 +132,93 @@ fn made_up_revue(seed: u16) -> Show {
   }
 
   show
+}
+
+// One of the edits that the page can make. A `u8` picks a performer, a number or a dresser.
+pub type Edit =
+  | toggle_mic(Few)
+  | resize_rack(is_larger: Bool)
+  | set_role(number: u8, performer: u8, role: Role?)
+  | turn_exit(appearance: u8)
+  | pin(appearance: u8, mic: Few?)
+  | retime(number: u8, length: Length, gap: Gap)
+  | set_times(fitting: Gap, crossing: Gap)
+  | move_to_end(number: u8)
+  | remove_number(u8)
+  | remove_performer(u8)
+  | send_on(sick: u8, understudy: u8?)
+  | bring_back(u8)
+  | hire(Wing)
+  | move_dresser(u8)
+  | dismiss(u8)
+  | rename_all
+
+pub type Edits = List<Edit> where it.size <= 4
+
+fn pick<T: Copy>(items: [T], choice: u8) -> T? { items.get(choice % max(1, items.size)) }
+
+// The production after the edit. It's none if the edit is refused, or has nothing to work on.
+pub fn Edit.made_to(self, before: Production) -> Production? {
+  var show = copy before.show
+  (cast, numbers) = (show.cast.map(it => it.id), show.numbers.map(it => it.id))
+  match self {
+    :toggle_mic(mic) => show.set_working(mic, show.dead_mics.has(mic))
+    :resize_rack(is_larger) => show.set_mic_count(try Mic.of(show.mic_count + if is_larger { 1 } else { -1 }))
+    :set_role(number, performer, role) =>
+      show.set_role(Cell { number: try pick(numbers, number), performer: try pick(cast, performer) }, role)
+    :turn_exit(choice) => {
+      edit part = try show.part((try pick(Night.of(show).appearances, choice)).cell)
+      part.exit = Wing.all[1 - Int(part.exit)]
+    }
+    :pin(choice, mic) => {
+      appearance = try pick(Night.of(show).appearances, choice)
+      if mic is some(wanted) { return before.pinned([appearance], wanted) }
+      set_pin(edit show, appearance, none)
+    }
+    :retime(choice, length, gap) => {
+      edit number = try show.number(try pick(numbers, choice))
+      number.running_time = max(1, number.running_time + 3 * (length - 2))
+      number.pause = max(0, number.pause + 3 * (gap - 1))
+    }
+    :set_times(fitting, crossing) => {
+      show.fitting_time = max(5, show.fitting_time + fitting - 2)
+      show.crossing_time = max(0, show.crossing_time + crossing - 2)
+    }
+    :move_to_end(choice) => {
+      moved = try pick(numbers, choice)
+      show.numbers.sort_by(it => it.id == moved)
+    }
+    :remove_number(choice) => show.numbers.retain(it => it.id != pick(numbers, choice))
+    :remove_performer(choice) => show.remove_performer(try pick(cast, choice))
+    :send_on(choice, understudy) => {
+      sick = try pick(cast.filter(id => show.is_fit(id)), choice)
+      if understudy is some(other) {
+        show.send_on(sick, try pick(cast, other))
+      } else {
+        show.send_on_outsider(sick, "Outsider {show.next_id}")
+      }
+    }
+    :bring_back(choice) => show.bring_back(try pick(cast.filter(id => not show.is_fit(id)), choice))
+    :hire(wing) => show.hire_dresser(wing)
+    :move_dresser(choice) => {
+      edit dresser = try show.dressers.get(choice % max(1, show.dressers.size))
+      dresser.wing = Wing.all[1 - Int(dresser.wing)]
+    }
+    :dismiss(choice) => {
+      leaving = (try pick(show.dressers, choice)).id
+      show.dressers.retain(it => it.id != leaving)
+    }
+    :rename_all => {
+      for edit it in show.cast { it.name += "a" }
+      for edit it in show.numbers { it.title += "a" }
+      for edit it in show.dressers { it.name += "a" }
+    }
+  }
+
+  before.revised(show)
+}
+
+pub fn after_edits(take production: Production, edits: [Edit]) -> Production {
+  for it in edits { production = it.made_to(production) else continue }
+  production
 }

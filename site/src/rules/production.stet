@@ -1,6 +1,7 @@
 // A show together with the plot that was made for it. This is what's saved, so the plot that the
 // crew has learned is the one that comes back after a reload or an Undo.
 import json { Json }
+import ./agreement { Agreement }
 import ./carry { Swap }
 import ./night { Appearance, Night, has_pin, pin_owner }
 import ./planner { Steps }
@@ -10,7 +11,7 @@ import ./show { Cell, Id, Mic, Number, Part, Show }
 part promises
 part proofs/production
 
-pub data Production { show: Show, steps: Steps }
+pub data Production { show: Show, steps: Steps, agreed: Agreement? = none }
 pub Production is Json { is_saved = true }
 
 // How a plot falls short. Less is better, and each field matters more than all of those after it.
@@ -50,9 +51,31 @@ pub fn Production.plot(self) -> Plot {
   planner.follow(Night.of(@show), @steps)
 }
 
-// Plans for a changed show. An edit that costs nothing carries the plot over. After any other, the
-// old steps are kept, at their old times or at new ones, if they're better than what the search
-// finds.
+// Keeps the show and its plot as they stand, in place of any that were agreed before.
+pub fn Production.with_plot_agreed(self) -> Production {
+  steps = Steps.of(@plot())
+  Production { show: @show, steps, agreed: Agreement { show: @show, steps } }
+}
+
+// Forgets the agreed plot, and plans the show again.
+pub fn Production.with_nothing_agreed(self) -> Production {
+  before = @plot()
+  Production { show: @show, steps: Steps.of(replanned(before, before.night, @steps)), agreed: none }
+}
+
+// The agreed plot, if this show is as it was agreed.
+fn Production.back_to_agreed(self, show: Show) -> Production? {
+  steps = try (try @agreed).steps_for(show)
+  @with_steps(show, steps)
+}
+
+fn Production.with_steps(self, show: Show, steps: Steps) -> Production {
+  Production { show, steps, agreed: @agreed.map(it => it.noting_crew(show)) }
+}
+
+// Plans for a changed show. One that's as it was agreed gets the agreed plot, and an edit that
+// costs nothing carries the plot over. After any other, the old steps are kept, at their old times
+// or at new ones, if they're better than what the search finds.
 pub fn Production.revised(self, show: Show) -> Production {
   // Planning never changes what the technician typed, so it can't move or remove a pin.
   claim identical(result.show, show)
@@ -72,29 +95,28 @@ pub fn Production.revised(self, show: Show) -> Production {
     count_lost(@plot(), revised) <= count_lost(@plot(), unrevised)
   }
 
+  if @back_to_agreed(show) is some(back) { return back }
   before = @plot()
   night = Night.of(show)
-  if night == before.night { return Production { show, steps: @steps } }
-  if show.is_stretched_from(@show) {
-    return Production { show, steps: with_more_time(before, night) }
-  }
+  if night == before.night { return @with_steps(show, @steps) }
+  if show.is_stretched_from(@show) { return @with_steps(show, with_more_time(before, night)) }
 
   if carry.renamed(before, night) is some(steps) {
     proof carrying_loses_no_pin(before, night, steps, Swap { leaving: 0, arriving: 0 })
-    return Production { show, steps }
+    return @with_steps(show, steps)
   }
 
   if carry.swap_between(@show, show) is some(swap)
       and carry.recast(before, night, swap) is some(steps) {
     prove if @show.has_sound_ids() { carry.is_newcomer(before.night, swap.arriving) }
     proof carrying_loses_no_pin(before, night, steps, swap)
-    return Production { show, steps }
+    return @with_steps(show, steps)
   }
 
   best = replanned(before, night, @steps)
   steps = Steps.of(best)
   prove if planner.follow(night, steps) returns again { identical(again, best) }
-  Production { show, steps }
+  @with_steps(show, steps)
 }
 
 fn replanned(before: Plot, night: Night, old_steps: Steps) -> Plot {
@@ -205,7 +227,7 @@ fn mics_by_part(plot: Plot) -> Map<Cell, Mic> {
 }
 
 // Pins a microphone to these appearances. It's none if the planner can't get it to all of them
-// while still meeting every pin that it meets now.
+// while still meeting every pin that it meets now, unless the show is then as it was agreed.
 pub fn Production.pinned(self, appearances: [Appearance], mic: Mic) -> Production? {
   // Those parts are pinned to that microphone, and nothing else in the show changes.
   claim if result is some(after) { has_only_repinned(@show, after.show, appearances, mic) }
@@ -244,8 +266,9 @@ pub fn Production.pinned(self, appearances: [Appearance], mic: Mic) -> Productio
     }
   }
 
+  if @back_to_agreed(show) is some(back) { return back }
   is_there_already = appearances.all(it => before.mic_for(it) == mic)
-  after = if is_there_already { Production { show, steps: @steps } } else { @revised(show) }
+  after = if is_there_already { @with_steps(show, @steps) } else { @revised(show) }
 
   missed_before = before.uncovered()
   for missed in after.plot().uncovered() {
@@ -320,11 +343,22 @@ pub fn Production.read(text: Str) -> Production? {
   claim if result is some(opened) { opened.show.has_sound_ids() }
 
   production = try json.try_decode<Production>(text)
-  if not production.show.is_well_formed() { return none }
-  curtain = Night.of(production.show).end()
-  if production.steps.handovers.any(it => not 0 <= it.during.start <= it.during.end <= curtain) {
+  if not is_readable(production.show, production.steps) { return none }
+  agreed = production.agreed else return production
+
+  // An agreed plot that had lost a step wouldn't be the one that was agreed. And with an id that's
+  // still to be given out, a newcomer could be taken for someone in it.
+  if not is_readable(agreed.show, agreed.steps)
+      or Steps.of(agreed.plot()) != agreed.steps
+      or agreed.show.next_id > production.show.next_id {
     return none
   }
 
-  production
+  production.back_to_agreed(production.show) else production
+}
+
+fn is_readable(show: Show, steps: Steps) -> Bool {
+  if not show.is_well_formed() { return false }
+  curtain = Night.of(show).end()
+  steps.handovers.all(it => 0 <= it.during.start <= it.during.end <= curtain)
 }

@@ -3,6 +3,7 @@ import icons { Icon }
 import ../desk
 import ../screens
 import ./absences { Absences }
+import ./agreed_plot { AgreedPlot }
 import ./grid { Grid }
 import ./inspector { Inspector, KeyHint }
 import ./trouble { Cuts, Trouble }
@@ -14,6 +15,7 @@ pub view PlotScreen() {
       <p>"Add the cast and the numbers, and then come back here to say who does what."</p>
       <button class="primary" on.click={screens.open(:setup)}>"Set up the show"</button>
     </div>
+    if desk.production.agreed is not none { <AgreedPlot/> }
     return
   }
 
@@ -27,6 +29,7 @@ pub view PlotScreen() {
       <Trouble/>
       <Cuts/>
       <Absences/>
+      <AgreedPlot/>
       <KeyHint/>
     </aside>
   </div>
