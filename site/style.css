@@ -10,6 +10,8 @@
   --good-wash: light-dark(#e0f4e7, #12301f);
   --trouble: light-dark(#bb1f1f, #ff9b94);
   --trouble-wash: light-dark(#fdeaea, #3d1715);
+  --changed-wash: light-dark(#fdf0c8, #41340f);
+  --changed-corner: linear-gradient(135deg, var(--foreground) 0.45rem, transparent 0.48rem);
   --on-tape: light-dark(#fff, #0d1422);
 }
 

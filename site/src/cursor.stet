@@ -22,7 +22,7 @@ pub live mic = if @appearance is some(it) and it.needs_mic() { desk.plot.mic_for
 live part_cell = if @appearance is some(it) { some(it.cell) } else { @cell }
 pub live part = if @part_cell is some(it) { desk.show.part(it) } else { none }
 
-fn exists(it: Cell) -> Bool {
+pub fn exists(it: Cell) -> Bool {
   desk.show.number(it.number) is not none and desk.show.performer(it.performer) is not none
 }
 

@@ -3,6 +3,7 @@
 import storage
 import extra/undo
 import widgets/toasts
+import ./rules/changes { ChangedPart }
 import ./rules/cover
 import ./rules/cues
 import ./rules/night { Appearance }
@@ -28,6 +29,15 @@ pub live uncovered = @plot.uncovered()
 pub live cuts = cover.cuts(@show, @plot.night)
 pub live pins_set_aside = cover.pins_set_aside(@show, @plot.night)
 pub live spare_times = cues.spare_times(@plot)
+pub live agreed = @production.agreed
+pub live agreed_plot = @agreed.map(it => it.plot())
+pub live changed_parts: List<ChangedPart> = if @agreed is some(it) and @agreed_plot is some(was) {
+  changes.changed_parts(it.show, was, @show, @plot)
+} else {
+  []
+}
+
+pub live changes_by_cell = Map.of(@changed_parts, it => (it.cell, it))
 pub live is_unreadable = @store.is_unreadable
 pub live can_undo = @history.can_undo()
 pub live can_redo = @history.can_redo()
@@ -72,7 +82,7 @@ pub fn drop_agreed() {
   @store.read_again()
 
   // Another tab may have dropped it already.
-  if @production.agreed is not none { replace_with(@production.with_nothing_agreed()) }
+  if @agreed is not none { replace_with(@production.with_nothing_agreed()) }
 }
 
 pub fn step_back() {

@@ -1,5 +1,6 @@
 import test_tabs { BrowserTab, css, open_tab }
-import ../driver { call_in_sick, candidate, summary }
+import ../driver { call_in_sick, candidate, cell, doing, enter, open_show, summary }
+import ../rules/helpers { quartet }
 
 with test_tabs
 
@@ -66,4 +67,63 @@ test "another tab's agreement isn't lost to an edit here" {
   set_up(other, "Mic 5 is working")
   expect tab.is_visible("Drop the agreed plot") and summary(tab)[1] == "11 handovers"
   expect paper(tab) == paper(open_tab("/", browser: "laptop"))
+}
+
+// The changed parts, which the grid must have marked as many cells for.
+fn changes(tab: BrowserTab) -> List<Text> {
+  listed = tab.texts(css(".changed-parts li"))
+  expect tab.count(css("td.is-changed")) == tab.count(css(".changed-parts button:not(:disabled)"))
+  listed
+}
+
+fn standing(tab: BrowserTab) -> Text { tab.texts(css(".summary .agreement")).join("; ") }
+
+fn type_in(tab: BrowserTab, performer: Str, number: Str, key: Str) {
+  tab.click(cell(performer, number))
+  tab.press(key)
+}
+
+test "a part that's deleted and one that's added have both changed, until they're agreed" {
+  tab = agreed_sample()
+  type_in(tab, "Noor", "Purser's Lament", "delete")
+  type_in(tab, "Noor", "Sirens", "s")
+  expected: List<Text> = [
+    "Purser's Lament Noor's part, played by nobody Agreed: mic 9. Tonight: none.",
+    "Sirens Noor's part, played by Noor Agreed: none. Tonight: mic 9.",
+  ]
+  expect changes(tab) == expected and standing(tab) == "2 parts changed"
+  expect doing(tab, "Noor", "Purser's Lament") == "off, changed from mic 9 to none"
+  tab.click(css(".changed-parts li:first-child button"))
+  expect tab.is_focused(cell("Noor", "Purser's Lament"))
+  tab.click("Agree this plot")
+  expect changes(tab).is_empty()
+  tab.click("Undo")
+  expect changes(tab) == expected
+}
+
+test "changes are in tonight's running order, with those of removed numbers and people last" {
+  tab = open_show(quartet(4, [(100, 0, "S<1"), (100, 0, "S<1 S<2 T<3"), (100, 0, "- - S<3 S<4")]))
+  tab.click("Agree this plot")
+  call_in_sick(tab, "Cy")
+  tab.click(candidate("Di"))
+  tab.click("Set-up")
+  for name in ["Number 1", "Ana"] { tab.click("Remove {name}") }
+  enter(tab, "Title of Number 2", "Duet")
+  set_up(tab, "Mic 3 is working")
+  expect changes(tab) == [
+    "Duet Cy's part, played by Di Agreed: mic 3. Tonight: none.",
+    "Duet Ana's part, played by nobody Agreed: mic 1. Tonight: none.",
+    "Number 3 Cy's part, played by Di Agreed: mic 3. Tonight: mic 4.",
+    "Number 3 Di's part, played by nobody Agreed: mic 4. Tonight: none.",
+    "Number 1 (removed) Ana's part, played by nobody Agreed: mic 1. Tonight: none.",
+  ]
+}
+
+test "a show that has been emptied still lists its changes, and can drop the agreed plot" {
+  tab = open_show(quartet(1, [(100, 0, "S<")]))
+  tab.click("Agree this plot")
+  set_up(tab, "Remove Number 1")
+  expect changes(tab).size == 1 and standing(tab) == "1 part changed"
+  tab.click("Drop the agreed plot")
+  expect changes(tab).is_empty() and standing(tab) == ""
 }

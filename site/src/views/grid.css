@@ -117,6 +117,7 @@ thead th.name { padding-bottom: 0.5rem; color: var(--muted-foreground); font-siz
 .pin :global(svg) { width: 0.62rem; height: 0.62rem; fill: currentColor }
 
 td { cursor: pointer; scroll-margin: 1rem 1rem 1rem var(--name-width) }
+td.is-changed { background: var(--changed-corner), var(--changed-wash) }
 td:hover { background: color-mix(in oklab, var(--primary) 12%, transparent) }
 td[aria-selected="true"] { border-radius: 0.4rem; outline: 2px solid var(--muted-foreground); outline-offset: -2px }
 td:focus { outline: 2px solid var(--primary-text); outline-offset: -2px }

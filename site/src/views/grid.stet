@@ -3,10 +3,12 @@ import icons { Icon }
 import widgets/shortcuts
 import ../cursor
 import ../desk
+import ../rules/changes { ChangedPart }
 import ../rules/chart
 import ../rules/clock
 import ../rules/night { Appearance }
 import ../rules/show { Cell, Mic, Number, Performer }
+import ./agreed_plot { mic_or_none }
 import ./grid_keys { grid_keys, perform }
 import ./marks { RoleIcon, tape_of }
 
@@ -80,6 +82,7 @@ view GridCell(number: Number, performer: Performer) {
   live cell = Cell { number: number.id, performer: performer.id }
   live appearance = desk.plot.night.appearance(number.id, performer.id)
   live mic = if @appearance is some(it) and it.needs_mic() { desk.plot.mic_for(it) } else { none }
+  live change = desk.changes_by_cell.get(@cell)
   live is_first =
     desk.show.numbers.first()?.id == number.id and desk.show.cast.first()?.id == performer.id
   live is_tab_stop = if cursor.cell is some(selected) { selected == @cell } else { @is_first }
@@ -87,7 +90,8 @@ view GridCell(number: Number, performer: Performer) {
   <td
     role="gridcell"
     id="cell-{number.id}-{performer.id}"
-    aria-label={describe(@cell, @appearance, @mic)}
+    class.is-changed={@change is not none}
+    aria-label={describe(@cell, @appearance, @mic) + describe_change(@change)}
     aria-selected={cursor.cell == @cell}
     tabindex={if @is_tab_stop { 0 } else { -1 }}
     on.focus={cursor.select(@cell)}
@@ -119,6 +123,11 @@ fn describe(cell: Cell, appearance: Appearance?, mic: Mic?) -> Text {
 
   pin = if it.pin is some(pinned) { ", pinned to mic {pinned}" } else { "" }
   "{place}: {it.role.name}{sound}{pin}, leaves {it.exit.place}"
+}
+
+fn describe_change(change: ChangedPart?) -> Text {
+  it = change else return ""
+  ", changed from {mic_or_none(it.agreed)} to {mic_or_none(it.tonight)}"
 }
 
 view Pill(appearance: Appearance, mic: Mic?) {

@@ -15,7 +15,7 @@ pub view PlotScreen() {
       <p>"Add the cast and the numbers, and then come back here to say who does what."</p>
       <button class="primary" on.click={screens.open(:setup)}>"Set up the show"</button>
     </div>
-    if desk.production.agreed is not none { <AgreedPlot/> }
+    if desk.agreed is not none { <AgreedPlot/> }
     return
   }
 
@@ -42,6 +42,7 @@ view Legend() {
     <li><Icon name={icons.footprints}/>"Dances"</li>
     <li>"◂ ▸ Leaves by that wing"</li>
     <li><Icon name={icons.pin}/>"Pinned"</li>
+    if desk.agreed is not none { <li>"◤ Changed from the agreed plot"</li> }
     <li><Icon name={icons.spline}/>"Each line is a mic, and it changes rows at a handover"</li>
   </ul>
 }

@@ -22,6 +22,11 @@ pub view Summary() {
     <li>"{@handovers.count(it => it.from != it.to)} across the stage"</li>
     <li>{desk.plot.night.mics.size.with_noun("working mic", "working mics")}</li>
     <li>"Runs {clock.write(desk.plot.night.end())}"</li>
+    if not desk.changed_parts.is_empty() {
+      <li class="agreement is-changed" role="status">
+        "{desk.changed_parts.size.with_noun("part", "parts")} changed"
+      </li>
+    }
   </ul>
 }
 
