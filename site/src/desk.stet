@@ -6,10 +6,11 @@ import widgets/toasts
 import ./rules/changes { ChangedPart }
 import ./rules/cover
 import ./rules/cues
+import ./rules/markup { Markup }
 import ./rules/night { Appearance }
 import ./rules/production { Production }
 import ./rules/sample
-import ./rules/show { Mic, Show }
+import ./rules/show { Mic, Show, Wing }
 
 var history = undo.History<Production>.new(max_steps: 200)
 
@@ -30,7 +31,7 @@ pub live cuts = cover.cuts(@show, @plot.night)
 pub live pins_set_aside = cover.pins_set_aside(@show, @plot.night)
 pub live spare_times = cues.spare_times(@plot)
 pub live agreed = @production.agreed
-pub live agreed_plot = @agreed.map(it => it.plot())
+live agreed_plot = @agreed.map(it => it.plot())
 pub live changed_parts: List<ChangedPart> = if @agreed is some(it) and @agreed_plot is some(was) {
   changes.changed_parts(it.show, was, @show, @plot)
 } else {
@@ -38,6 +39,18 @@ pub live changed_parts: List<ChangedPart> = if @agreed is some(it) and @agreed_p
 }
 
 pub live changes_by_cell = Map.of(@changed_parts, it => (it.cell, it))
+
+// These two are by wing. With nothing agreed, a sheet is compared with itself, and has no marks.
+pub live sheets = Wing.all.map(wing => cues.sheet_for(@show, @plot, wing))
+pub live markups = Wing.all.map(wing => {
+  tonight = @sheets[Int(wing)]
+  if @agreed is some(it) and @agreed_plot is some(was) {
+    Markup.of(markup.agreed_sheet(it, was, @show, wing), tonight)
+  } else {
+    Markup.of(tonight, tonight)
+  }
+})
+
 pub live is_unreadable = @store.is_unreadable
 pub live can_undo = @history.can_undo()
 pub live can_redo = @history.can_redo()

@@ -13,9 +13,9 @@ pub fn Agreement.plot(self) -> Plot { planner.follow(Night.of(@show), @steps) }
 // The agreed steps under tonight's dressers. It's none unless the show is as it was agreed.
 pub fn Agreement.steps_for(self, show: Show) -> Steps? {
   if not is_alike(show, @show) { return none }
-  crew = @crew_in(show)
+  posts = @posts_in(show)
   var steps = Steps.of(@plot())
-  for edit it in steps.handovers { it.dresser = crew[it.dresser.id] }
+  for edit it in steps.handovers { it.dresser = posts[it.dresser.id] }
   steps
 }
 
@@ -40,39 +40,54 @@ fn casting(show: Show) -> List<(Id, Id)> {
   owners.map(it => (it.id, it.player()))
 }
 
-// Who may have an agreed dresser's cues, with the best title first.
-type Heir = same_in_wing | stand_in | anyone_in_wing | same_across
+// Who may have an agreed dresser's post, with the best title first.
+type Heir = themselves | stand_in | anyone
 
-// Who each agreed dresser is tonight, by their agreed id. Nobody takes the place of two.
-pub fn Agreement.crew_in(self, show: Show) -> Map<Id, Dresser> {
-  var crew = Map<Id, Dresser>()
+// Who has each agreed dresser's post tonight, by their agreed id. It's someone in the same wing,
+// and nobody has two.
+fn Agreement.posts_in(self, show: Show) -> Map<Id, Dresser> {
+  var posts = Map<Id, Dresser>()
   for heir in Heir.all {
     for was in @show.dressers {
-      if crew.has(was.id) { continue }
-      crew[was.id] = show.dressers.first_where(
-        it => @is_heir(heir, was, it) and crew.all((_, taken) => taken.id != it.id)
-      ) else continue
+      if posts.has(was.id) { continue }
+      free = show.dressers.filter(
+        it => it.wing == was.wing and posts.all((_, taken) => taken.id != it.id)
+      )
+      posts[was.id] = free.first_where(it => match heir {
+        :themselves => it.id == was.id
+        :stand_in => it.id == @stand_ins.get(was.id)
+        :anyone => true
+      }) else continue
     }
+  }
+
+  posts
+}
+
+// Who each agreed dresser is tonight. One who has changed wings, and hasn't been replaced, is still
+// the same dresser.
+pub fn Agreement.crew_in(self, show: Show) -> Map<Id, Dresser> {
+  var crew = @posts_in(show)
+  for it in show.dressers {
+    if not crew.has(it.id) { crew[it.id] = it }
   }
 
   crew
 }
 
-fn Agreement.is_heir(self, heir: Heir, was: Dresser, now: Dresser) -> Bool {
-  match heir {
-    :same_in_wing => now.wing == was.wing and now.id == was.id
-    :stand_in => now.wing == was.wing and @stand_ins.get(was.id) == now.id
-    :anyone_in_wing => now.wing == was.wing
-    :same_across => now.id == was.id
-  }
-}
-
 // The same agreement, with a note of who's standing in for whom in this show.
 pub fn Agreement.noting_crew(self, show: Show) -> Agreement {
   var stand_ins = copy @stand_ins
-  for id, dresser in @crew_in(show) {
+  for id, dresser in @posts_in(show) {
     if dresser.id != id { stand_ins[id] = dresser.id }
   }
 
   Agreement { ..self, stand_ins }
+}
+
+// The agreed show, with tonight's name for each performer who's still in the cast.
+pub fn Agreement.under_names_in(self, show: Show) -> Show {
+  var named = copy @show
+  for edit it in named.cast { it.name = show.performer(it.id)?.name else continue }
+  named
 }

@@ -84,7 +84,7 @@ fn concerns(handover: Handover, wing: Wing) -> Bool {
   handover.from == wing or handover.to == wing or handover.dresser.wing == wing
 }
 
-fn instruction(show: Show, handover: Handover, wing: Wing) -> Text {
+pub fn instruction(show: Show, handover: Handover, wing: Wing) -> Text {
   (giver, receiver) = (show.name_of(handover.giver), show.name_of(handover.receiver))
   dresser = handover.dresser.name
   match (handover.dresser.wing == wing, handover.from == wing, handover.to == wing) {

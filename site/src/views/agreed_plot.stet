@@ -60,7 +60,7 @@ fn title_of(number: Id) -> Text {
   desk.show.title_of(number)
 }
 
-fn name_of(performer: Id) -> Text {
+pub fn name_of(performer: Id) -> Text {
   if desk.show.performer(performer) is none and desk.agreed is some(agreed) {
     return agreed.show.name_of(performer)
   }

@@ -1,6 +1,7 @@
 import test_tabs { BrowserTab, css, open_tab }
 import ../driver { call_in_sick, candidate, cell, doing, enter, open_show, summary }
 import ../rules/helpers { quartet }
+import ../rules/show { Wing }
 
 with test_tabs
 
@@ -31,7 +32,7 @@ test "the agreed plot comes back when a dead microphone is mended, even after a 
   expect paper(tab) != agreed
   tab.reload()
   set_up(tab, "Mic 5 is working")
-  expect paper(tab) == agreed
+  expect paper(tab) == agreed and standing(tab) == "As agreed"
 }
 
 test "it comes back when a performer does" {
@@ -40,7 +41,7 @@ test "it comes back when a performer does" {
   call_in_sick(tab, "Celeste")
   tab.click(candidate("Imani"))
   tab.click("Celeste is back")
-  expect paper(tab) == agreed
+  expect paper(tab) == agreed and standing(tab) == "As agreed"
 }
 
 test "it comes back under a new dresser's name" {
@@ -51,6 +52,7 @@ test "it comes back under a new dresser's name" {
   tab.click("Add a dresser")
   tab.type("Wing of Dresser 2", "Stage right")
   expect paper(tab) == agreed.map(it => it.replace("Pip", "Dresser 2"))
+  expect standing(tab) == "As agreed"
 }
 
 test "agreeing can be undone" {
@@ -92,11 +94,15 @@ test "a part that's deleted and one that's added have both changed, until they'r
     "Sirens Noor's part, played by Noor Agreed: none. Tonight: mic 9.",
   ]
   expect changes(tab) == expected and standing(tab) == "2 parts changed"
+  for wing in Wing.all {
+    expect marked(tab, wing).is_empty() and dropped(tab, wing).is_empty()
+  }
+
   expect doing(tab, "Noor", "Purser's Lament") == "off, changed from mic 9 to none"
   tab.click(css(".changed-parts li:first-child button"))
   expect tab.is_focused(cell("Noor", "Purser's Lament"))
   tab.click("Agree this plot")
-  expect changes(tab).is_empty()
+  expect changes(tab).is_empty() and standing(tab) == "As agreed"
   tab.click("Undo")
   expect changes(tab) == expected
 }
@@ -126,4 +132,95 @@ test "a show that has been emptied still lists its changes, and can drop the agr
   expect changes(tab).size == 1 and standing(tab) == "1 part changed"
   tab.click("Drop the agreed plot")
   expect changes(tab).is_empty() and standing(tab) == ""
+}
+
+// This ends on the Plot screen.
+fn on_paper(tab: BrowserTab, selector: Str) -> List<Text> {
+  tab.click("Cue lists")
+  texts = tab.texts(css(selector))
+  tab.click("Plot")
+  texts
+}
+
+fn marked(tab: BrowserTab, wing: Wing) -> List<Text> {
+  on_paper(tab, ".wing-{wing.name} li:has(.stamp)")
+}
+
+fn dropped(tab: BrowserTab, wing: Wing) -> List<Text> {
+  on_paper(tab, ".wing-{wing.name} .not-tonight li")
+}
+
+test "just after agreeing, nothing is listed or marked" {
+  tab = open_tab("/")
+  unagreed = paper(tab)
+  expect standing(tab) == ""
+  tab.click("Agree this plot")
+  expect standing(tab) == "As agreed" and changes(tab).is_empty() and paper(tab) == unagreed
+}
+
+test "an outsider changes no part, but the lines that name them are new" {
+  tab = agreed_sample()
+  call_in_sick(tab, "Beto")
+  enter(tab, "Understudy's name", "Quinn")
+  expect changes(tab).is_empty() and standing(tab) == "Only the cue lists differ"
+  expect paper(tab).size == 2
+  for wing in Wing.all {
+    lines = on_paper(tab, ".wing-{wing.name} :is(.presets, .cues, .returns) li")
+    expect marked(tab, wing) == lines.filter(it => it.contains("Quinn"))
+  }
+
+  expect on_paper(tab, ".stamp") == ["New", "New", "New", "New", "New"]
+  expect dropped(tab, :left) == ["5:40 Mic 2 Have Esme ready. Pip brings it over from Beto."]
+  expect dropped(tab, :right) == [
+    "Before the show: Mic 2 Beto",
+    "5:40 Mic 2 Pip takes it off Beto, crosses over, fits it on Esme and comes back.",
+    "12:25 Mic 5 Pip takes it off Jonas and fits it on Beto.",
+    "After the show: Mic 5 Beto",
+  ]
+
+  tab.click("Beto is back")
+  expect standing(tab) == "As agreed" and tab.texts(css("tbody th")).last() == "Quinn"
+  tab.click("Set-up")
+  for field in ["Name of Odile", "Name of Esme", "Title of Sirens"] {
+    enter(tab, field, "{field.size} new")
+    expect standing(tab) == "As agreed"
+  }
+}
+
+test "cues that a longer number has put off say when they were" {
+  tab = agreed_sample()
+  tab.click("Set-up")
+  enter(tab, "Running time of Storm Ballet", "3:10")
+  expect standing(tab) == "Only the cue lists differ"
+  expect on_paper(tab, ".wing-left .is-marked :is(.time, .stamp)")
+    == ["29:55", "was 29:25", "31:35", "was 31:05", "32:15", "was 31:45"]
+  expect on_paper(tab, ".wing-right .is-marked :is(.time, .stamp)")
+    == ["29:55", "was 29:25", "29:55", "was 29:25", "30:55", "was 30:25"]
+  expect on_paper(tab, ".stamp").size == 6 and on_paper(tab, ".not-tonight").is_empty()
+  expect changes(tab).is_empty()
+  tab.click("Set-up")
+  enter(tab, "Running time of Storm Ballet", "2:40")
+  expect standing(tab) == "As agreed"
+}
+
+test "lines for people who have gone are under Not tonight, with tonight's names for the rest" {
+  tab = open_show(quartet(1, [(100, 60, "S<"), (100, 0, "- S<")]))
+  tab.click("Agree this plot")
+  tab.click("Set-up")
+  enter(tab, "Name of Ana", "Annie")
+  enter(tab, "Name of Lou", "Louis")
+  tab.click("Remove Bo")
+  expect marked(tab, :left) == ["Mic 1 Annie New"]
+  expect dropped(tab, :left)
+    == ["1:40 Mic 1 Louis takes it off Annie and fits it on Bo.", "After the show: Mic 1 Bo"]
+}
+
+test "printing adds a page for the sound desk if a part has changed" {
+  tab = agreed_sample()
+  type_in(tab, "Noor", "Sirens", "s")
+  listed = changes(tab)
+  tab.click("Cue lists")
+  tab.set_printing(true)
+  expect tab.texts(css("h2")) == ["Stage left", "Stage right", "Sound desk"]
+  expect tab.texts(css(".desk-sheet li")) == listed and listed.size == 1
 }

@@ -34,10 +34,21 @@ li { margin: 0 }
 .instruction { margin: 0.15rem 0 }
 .deadline { color: var(--muted-foreground); font-size: 0.82rem }
 
+/* The marks are words, lines and borders, since paper may have no color and no backgrounds. */
+.stamp { padding: 0 0.35rem; border: 2px solid var(--foreground); font-size: 0.85rem; font-weight: 800; white-space: nowrap }
+.cues li.is-marked { margin-left: -0.6rem; padding-left: calc(0.6rem - 4px); border-left: 4px solid var(--foreground) }
+.not-tonight { margin-top: 1.6rem; padding: 0.6rem 0.8rem; border: 2px dashed var(--foreground); break-inside: avoid }
+.not-tonight h3 { margin-top: 0; color: var(--foreground); font-size: 0.95rem }
+.not-tonight ul { margin: 0.4rem 0 0; padding: 0; list-style: none }
+
+.desk-sheet ol { margin: 0; padding: 0; list-style: none }
+.desk-sheet li { display: grid; grid-template-columns: repeat(auto-fit, minmax(min(12rem, 100%), 1fr)); gap: 0 0.7rem; padding: 0.4rem 0; border-top: 1px solid var(--border); break-inside: avoid }
+
 @media print {
   .print-bar { display: none }
   .cue-screen, .sheets { display: block }
   .cue-sheet { padding: 0; border: 0; font-size: 12pt }
+  .cues li.is-marked { margin-left: 0 }
   .cue-sheet + .cue-sheet { break-before: page }
 
   /* This is a box to tick. */

@@ -1,11 +1,13 @@
-// A cue list for each wing, which prints on a page of its own.
+// A cue list for each wing, and the changed parts for the sound desk. Each prints on its own page.
 import icons { Icon }
 import ../desk
 import ../rules/clock
-import ../rules/cues { Cue }
+import ../rules/cues { Cue, Sheet }
+import ../rules/markup { Mark }
 import ../rules/plot { Stint }
 import ../rules/show { Wing }
 import ./absences { set_aside_notice }
+import ./agreed_plot { PartChange, name_of }
 import ./marks { MicTag }
 import ./trouble { who_and_where, whose_and_where }
 
@@ -15,16 +17,22 @@ pub view CueScreen() {
       <button class="primary" on.click={Window.print()}>
         <Icon name={icons.printer}/>"Print both lists"
       </button>
-      <span class="muted">"Each wing gets its own page. Times are from curtain up."</span>
+      <span class="muted">
+        "Each wing gets its own page"
+        if not desk.changed_parts.is_empty() { ", and so does the sound desk" }
+        ". Times are from curtain up."
+      </span>
     </div>
     <div class="sheets">
       for wing in Wing.all { <WingSheet wing={wing}/> }
+      if not desk.changed_parts.is_empty() { <DeskSheet/> }
     </div>
   </div>
 }
 
 view WingSheet(wing: Wing) {
-  live sheet = cues.sheet_for(desk.show, desk.plot, wing)
+  live sheet = desk.sheets[Int(wing)]
+  live marks = desk.markups[Int(wing)]
   live dressers = desk.show.dressers.filter(it => it.wing == wing).map(it => it.name)
 
   <article class="cue-sheet wing-{wing.name}" aria-label="{wing.label} cue list">
@@ -37,17 +45,47 @@ view WingSheet(wing: Wing) {
     </header>
     <Notices/>
     <h3>"Before the show, fit"</h3>
-    <Wearers stints={@sheet.presets} class="presets"/>
+    <Wearers stints={@sheet.presets} marks={@marks.presets} class="presets"/>
     <h3>"Handovers"</h3>
     if @sheet.cues.is_empty() { <p class="muted">"There are none in this wing."</p> }
     <ol class="cues">
       for place, cue in @sheet.cues key place {
         at = desk.plot.handovers.find(cue.handover) else panic("each cue is for one of the plot's")
-        <CueLine cue={cue} spare={desk.spare_times[at]}/>
+        <CueLine cue={cue} mark={@marks.cues[place]} spare={desk.spare_times[at]}/>
       }
     </ol>
     <h3>"After the show, collect"</h3>
-    <Wearers stints={@sheet.returns} class="returns"/>
+    <Wearers stints={@sheet.returns} marks={@marks.returns} class="returns"/>
+    if @marks.has_dropped() { <NotTonight dropped={@marks.dropped}/> }
+  </article>
+}
+
+// These are struck out, and have no boxes to tick.
+view NotTonight(dropped: Sheet) {
+  <section class="not-tonight">
+    <h3>"Not tonight"</h3>
+    <p>"These were agreed. Don't carry them out."</p>
+    <ul>
+      for stint in dropped.presets key stint.mic {
+        <li><s>"Before the show: Mic {stint.mic} {name_of(stint.performer)}"</s></li>
+      }
+      for place, cue in dropped.cues key place {
+        <li><s>"{clock.write(cue.time)} Mic {cue.handover.mic} {cue.instruction}"</s></li>
+      }
+      for stint in dropped.returns key stint.mic {
+        <li><s>"After the show: Mic {stint.mic} {name_of(stint.performer)}"</s></li>
+      }
+    </ul>
+  </section>
+}
+
+view DeskSheet() {
+  <article class="cue-sheet desk-sheet" aria-label="Sound desk's list">
+    <header><h2>"Sound desk"</h2><p>{desk.show.title}</p></header>
+    <h3>"Changed from the agreed plot"</h3>
+    <ol>
+      for part in desk.changed_parts key part.cell { <li><PartChange part={part}/></li> }
+    </ol>
   </article>
 }
 
@@ -72,20 +110,32 @@ view Notices() {
   }
 }
 
-view Wearers(stints: [Stint], ...ul) {
+view Wearers(stints: [Stint], marks: [Mark], ...ul) {
   if stints.is_empty() { <p class="muted">"Nothing."</p> }
   <ul ...>
-    for stint in stints key stint.mic {
-      <li><MicTag mic={stint.mic}/>" {desk.show.name_of(stint.performer)}"</li>
+    for place, stint in stints key stint.mic {
+      <li class.is-marked={marks[place] != :unmarked}>
+        <MicTag mic={stint.mic}/>
+        " {desk.show.name_of(stint.performer)}"
+        <Stamp mark={marks[place]}/>
+      </li>
     }
   </ul>
 }
 
-view CueLine(cue: Cue, spare: Int) {
-  <li>
+view Stamp(mark: Mark) {
+  match mark {
+    :unmarked => {}
+    :moved(was) => { " " <strong class="stamp">"was {clock.write(was)}"</strong> }
+    :new => { " " <strong class="stamp">"New"</strong> }
+  }
+}
+
+view CueLine(cue: Cue, mark: Mark, spare: Int) {
+  <li class.is-marked={mark != :unmarked}>
     <span class="time">{clock.write(cue.time)}</span>
     <div>
-      <p class="moment">{cues.moment(desk.show, desk.plot, cue.time)}</p>
+      <p class="moment">{cues.moment(desk.show, desk.plot, cue.time)}<Stamp mark={mark}/></p>
       <p class="instruction"><MicTag mic={cue.handover.mic}/>" {cue.instruction}"</p>
       for mic in cues.also_worn(desk.plot, cue.handover) {
         <p class="also">

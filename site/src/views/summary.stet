@@ -22,12 +22,23 @@ pub view Summary() {
     <li>"{@handovers.count(it => it.from != it.to)} across the stage"</li>
     <li>{desk.plot.night.mics.size.with_noun("working mic", "working mics")}</li>
     <li>"Runs {clock.write(desk.plot.night.end())}"</li>
-    if not desk.changed_parts.is_empty() {
-      <li class="agreement is-changed" role="status">
-        "{desk.changed_parts.size.with_noun("part", "parts")} changed"
-      </li>
-    }
+    if desk.agreed is not none { <Standing/> }
   </ul>
+}
+
+view Standing() {
+  live count = desk.changed_parts.size
+  live is_as_agreed = @count == 0 and desk.markups.all(it => it.is_clean())
+
+  <li class="agreement" class.is-changed={not @is_as_agreed} role="status">
+    if @is_as_agreed {
+      "As agreed"
+    } else if @count == 0 {
+      "Only the cue lists differ"
+    } else {
+      "{@count.with_noun("part", "parts")} changed"
+    }
+  </li>
 }
 
 fn list_troubles() -> List<Text> {
