@@ -1,17 +1,8 @@
 import json
-import ./helpers { Edits, Origin, after_edits, ana, bo, cy, di, lou, quartet }
+import ./helpers { Edits, Origin, after_edits, agreed_sample, ana, cy, di, edited, quartet }
 import ./planner { Preset }
 import ./production { Production, set_pin }
-import ./sample
 import ./show { Cell, Number }
-
-fn edited(before: Production, make_change: fn(edit Show)) -> Production {
-  var show = copy before.show
-  make_change(edit show)
-  before.revised(show)
-}
-
-fn agreed_sample() -> Production { Production.of(sample.revue()).with_plot_agreed() }
 
 test "whatever happens in between, the agreed show gets the agreed plot" (
   origin: Origin,

@@ -1,5 +1,6 @@
 // Carries a plot over to a changed night. Planning again isn't enough, since the search may find
 // another plot each time, or a worse one.
+import ./cues
 import ./night { Appearance, Night, Span }
 import ./planner { Steps }
 import ./plot { Handover, Plot, Stint }
@@ -179,9 +180,39 @@ fn soonest_after(night: Night, first: Handover, second: Handover) -> Int {
   }
 }
 
-// The plot's handovers booked again, in a night that may differ in any way. Each keeps its dresser
-// and its turn, and is as soon as it can be. Some may no longer fit, which is for `follow` to say.
-pub fn rebooked(plot: Plot, night: Night) -> Steps {
+// The plot with each handover at the time that `wanted` has for it, if that's possible without
+// changing anyone's order of work. The others are as soon as they can be.
+pub fn nearer(plot: Plot, wanted: [Handover]) -> Steps {
+  (night, spares) = (plot.night, cues.spare_times(plot))
+  var steps = Steps { presets: Steps.of(plot).presets }
+  positions = List.filled_by(plot.handovers.size, at => at)
+  for at in positions.sorted_by(it => plot.handovers[it].during.start) {
+    handover = plot.handovers[at]
+    (was, exit) = (handover.during, night.appearances.last_where(
+      it => handover.involves(it.performer) and it.on.end <= handover.during.start
+    ))
+    var soonest: Int = max(exit?.on.end else 0, night.walk(handover.dresser.wing, handover.from))
+    for other in steps.handovers {
+      if other.dresser == handover.dresser or other.involves(handover.giver) or other.involves(handover.receiver) {
+        soonest = max(soonest, soonest_after(night, other, handover))
+      }
+    }
+
+    twin = wanted.first_where(
+      it => soonest <= it.during.start <= was.start + spares[at] and handover == (Handover { ..it, during: was })
+    )
+    start = twin?.during.start else soonest
+    steps.handovers.push(Handover { ..handover, during: Span { start, end: start + was.end - was.start } })
+  }
+
+  steps.handovers.sort_by(it => it.during.start)
+  steps
+}
+
+// The plot's handovers booked again, in a night that may differ in any way. Each keeps its dresser,
+// whom `crew` has by their old id, and its turn, and is as soon as it can be. Some may no longer
+// fit, which is for `follow` to say.
+pub fn rebooked(plot: Plot, night: Night, crew: Map<Id, Dresser>) -> Steps {
   var steps = Steps { presets: Steps.of(plot).presets }
   for edit it in steps.presets { it.performer = successor(plot.night, night, it.performer) }
   old_ends = Map.of(plot.night.appearances, it => (it.cell.number, it.on.end))
@@ -198,7 +229,7 @@ pub fn rebooked(plot: Plot, night: Night) -> Steps {
       if it.involves(giver) or it.involves(receiver) { start = max(start, it.during.end) }
     }
 
-    dresser = night.dressers.first_where(it => it.id == was.dresser.id) else continue
+    dresser = crew.get(was.dresser.id) else continue
     from = night.wing_of(giver, start) else continue
     to = night.wing_of(receiver, start) else continue
     free_at = steps.handovers.last_where(it => it.dresser == dresser)?.errand(night).end else 0
@@ -212,7 +243,7 @@ pub fn rebooked(plot: Plot, night: Night) -> Steps {
 }
 
 // The performer, or if they've left the night, any newcomer who has their first part.
-fn successor(before: Night, after: Night, performer: Id) -> Id {
+pub fn successor(before: Night, after: Night, performer: Id) -> Id {
   if after.appearances.any(it => it.performer == performer) { return performer }
   first = before.appearances.first_where(it => it.performer == performer)?.cell
   heir = after.appearances.first_where(it => it.cell == first)?.performer else return performer

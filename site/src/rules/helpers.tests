@@ -3,6 +3,7 @@ import ./night { Night, Span }
 import ./planner { Steps }
 import ./plot { Handover, Plot }
 import ./production { Production, set_pin }
+import ./sample
 import ./show { Cell, Id, Mic, Number, Part, Pause, Performer, Role, RunningTime, Show, Wing }
 import ./sketch
 
@@ -222,3 +223,11 @@ pub fn after_edits(take production: Production, edits: [Edit]) -> Production {
   for it in edits { production = it.made_to(production) else continue }
   production
 }
+
+pub fn edited(before: Production, make_change: fn(edit Show)) -> Production {
+  var show = copy before.show
+  make_change(edit show)
+  before.revised(show)
+}
+
+pub fn agreed_sample() -> Production { Production.of(sample.revue()).with_plot_agreed() }

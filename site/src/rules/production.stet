@@ -3,6 +3,7 @@
 import json { Json }
 import ./agreement { Agreement }
 import ./carry { Swap }
+import ./closeness { Yardstick }
 import ./night { Appearance, Night, has_pin, pin_owner }
 import ./planner { Steps }
 import ./plot { Plot }
@@ -33,6 +34,8 @@ pub fn Tally.of(plot: Plot) -> Tally {
     handovers: plot.handovers.size,
   }
 }
+
+pub fn Tally.misses(self) -> (Int, Int, Int) { (@missed_pins, @missed_singers, @missed_speakers) }
 
 // Pins matter most, then singers, then speakers, and then the count of handovers.
 pub proof fn tallies_are_ranked(a: Tally, b: Tally) {
@@ -99,7 +102,10 @@ pub fn Production.revised(self, show: Show) -> Production {
   before = @plot()
   night = Night.of(show)
   if night == before.night { return @with_steps(show, @steps) }
-  if show.is_stretched_from(@show) { return @with_steps(show, with_more_time(before, night)) }
+  if show.is_stretched_from(@show) {
+    plain = with_more_time(before, night)
+    return @with_steps(show, @kept_close(show, plain, standing: carry.retimed(before, night)))
+  }
 
   if carry.renamed(before, night) is some(steps) {
     proof carrying_loses_no_pin(before, night, steps, Swap { leaving: 0, arriving: 0 })
@@ -116,7 +122,38 @@ pub fn Production.revised(self, show: Show) -> Production {
   best = replanned(before, night, @steps)
   steps = Steps.of(best)
   prove if planner.follow(night, steps) returns again { identical(again, best) }
-  @with_steps(show, steps)
+  @with_steps(show, @kept_close(show, steps))
+}
+
+// The best steps by the ranking for an agreed plot, where `plain` are the ones that the edit would
+// bring with nothing agreed. Any `standing` steps only give way to better ones.
+fn Production.kept_close(self, show: Show, plain: Steps, standing: Steps? = none) -> Steps {
+  agreed = @agreed else return plain
+  (before, night) = (@plot(), Night.of(show))
+  yardstick = Yardstick.of(agreed, show, night)
+  bar = planner.follow(night, plain)
+  last = planner.follow(night, standing else @steps)
+  var rivals = yardstick.candidates(night, [last, rebooked(before, night), bar])
+  if standing is not none { rivals.insert(0, last) }
+  Steps.of(closest(before, yardstick, rivals, bar))
+}
+
+// Of those that do no worse than the `bar`, and rank the same, it's the one that leaves the crew
+// least to learn, or else the first.
+fn closest(before: Plot, yardstick: Yardstick, rivals: [Plot], bar: Plot) -> Plot {
+  least = Tally.of(bar).misses()
+
+  // Trading a pin that has just been typed for an old one would get the new one refused.
+  new_pins = bar.night.appearances.filter(it => {
+    it.pin is not none and bar.mic_for(it) == it.pin and not before.night.appearances.any(was => was.cell == it.cell and was.pin == it.pin)
+  })
+
+  fit = rivals.filter(
+    it => Tally.of(it).misses() <= least and new_pins.all(pinned => it.mic_for(pinned) is not none)
+  )
+  (fit + [bar]).min_by(it => (
+    lost_pins(before, it), Tally.of(it).misses(), yardstick.distance_of(it), parts_moved(before, it),
+  )) else panic("the bar is among them")
 }
 
 fn replanned(before: Plot, night: Night, old_steps: Steps) -> Plot {
@@ -127,8 +164,7 @@ fn replanned(before: Plot, night: Night, old_steps: Steps) -> Plot {
 
   fresh = planner.follow(night, planner.plan(night, last_mics(before, night)))
   kept = planner.follow(night, old_steps)
-  rebooked = planner.follow(night, carry.rebooked(before, night))
-  carried = better_of(before, kept, rebooked)
+  carried = better_of(before, kept, rebooked(before, night))
   trimmed = better_of(before, planner.trimmed(carried), carried)
   filled = planner.with_spares(trimmed)
   prove count_lost(before, filled) <= count_lost(before, trimmed) by {
@@ -138,6 +174,10 @@ fn replanned(before: Plot, night: Night, old_steps: Steps) -> Plot {
   }
 
   better_of(before, fresh, filled)
+}
+
+fn rebooked(before: Plot, night: Night) -> Plot {
+  planner.follow(night, carry.rebooked(before, night, Map.of(night.dressers, it => (it.id, it))))
 }
 
 // Of two that rank the same, it's the one that leaves the crew less to learn, or else the first.

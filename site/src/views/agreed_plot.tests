@@ -224,3 +224,15 @@ test "printing adds a page for the sound desk if a part has changed" {
   expect tab.texts(css("h2")) == ["Stage left", "Stage right", "Sound desk"]
   expect tab.texts(css(".desk-sheet li")) == listed and listed.size == 1
 }
+
+test "a microphone that isn't needed stays in the rack, until the agreed plot is dropped" {
+  tab = agreed_sample()
+  agreed = paper(tab)
+  set_up(tab, "Add a mic")
+  expect standing(tab) == "As agreed" and summary(tab)[1] == "11 handovers" and paper(tab) == agreed
+  tab.click("Drop the agreed plot")
+  expect standing(tab) == "" and summary(tab)[1] == "7 handovers" and changes(tab).is_empty()
+  expect on_paper(tab, ".stamp, .not-tonight, .desk-sheet").is_empty()
+  tab.click("Undo")
+  expect standing(tab) == "As agreed" and summary(tab)[1] == "11 handovers" and paper(tab) == agreed
+}

@@ -1,0 +1,82 @@
+// How far a plot is from the agreed one, and the plots that may be nearer.
+import ./agreement { Agreement }
+import ./carry
+import ./changes
+import ./cues { Sheet }
+import ./markup { Markup }
+import ./night { Night }
+import ./planner { Steps }
+import ./plot { Handover, Plot }
+import ./show { Cell, Id, Mic, Show, Wing }
+
+// Less is nearer, and each field matters more than all of those after it.
+pub data Distance { second_mics: Int, changed_parts: Int, handovers: Int, marked_cues: Int }
+pub Distance is Ordered
+
+// Two microphones that are on one person at once.
+data Double { performer: Id, lower: Mic, higher: Mic }
+
+fn doubles_in(plot: Plot) -> List<Double> {
+  plot.stints.flat_map(a => {
+    others = plot.stints.filter(
+      b => b.performer == a.performer and b.mic > a.mic and not b.worn.is_apart_from(a.worn)
+    )
+    others.map(b => Double { performer: a.performer, lower: a.mic, higher: b.mic })
+  })
+}
+
+// The agreed plot in tonight's terms. In `handovers` and `doubles`, an outsider stands for the
+// performer whose place they've taken, so that the plot is still close when that performer is back.
+pub type Yardstick {
+  show: Show,
+  mics: Map<Cell, Mic>,
+  // By wing.
+  sheets: List<Sheet>,
+  // At their agreed times.
+  handovers: List<Handover>,
+  doubles: List<Double>,
+  // The agreed steps, booked again for tonight.
+  rebooked: Steps,
+}
+
+pub fn Yardstick.of(agreed: Agreement, show: Show, night: Night) -> Yardstick {
+  (plot, crew) = (agreed.plot(), agreed.crew_in(show))
+  Yardstick {
+    show,
+    mics: changes.live_mics(plot),
+    sheets: Wing.all.map(wing => markup.agreed_sheet(agreed, plot, show, wing)),
+    handovers: plot.handovers.map(it => Handover {
+      ..it,
+      giver: carry.successor(plot.night, night, it.giver),
+      receiver: carry.successor(plot.night, night, it.receiver),
+      dresser: crew.get(it.dresser.id) else it.dresser,
+    }),
+    doubles: doubles_in(plot)
+      .map(it => Double { ..it, performer: carry.successor(plot.night, night, it.performer) }),
+    rebooked: carry.rebooked(plot, night, crew),
+  }
+}
+
+pub fn Yardstick.distance_of(self, plot: Plot) -> Distance {
+  marks =
+    Wing.all.flat_map(wing => Markup.of(@sheets[Int(wing)], cues.sheet_for(@show, plot, wing)).cues)
+  Distance {
+    second_mics: doubles_in(plot).count(it => not @doubles.has(it)),
+    changed_parts: changes.changed_cells(@mics, changes.live_mics(plot)).size,
+    handovers: plot.handovers.size,
+    marked_cues: marks.count(it => it != :unmarked),
+  }
+}
+
+// The plots to choose from: the agreed one, as far as it still works, and then the `others`. Each
+// comes with and without any steps that it has no use for, and has its agreed times where it can.
+pub fn Yardstick.candidates(self, night: Night, others: [Plot]) -> List<Plot> {
+  var distinct = List<Plot>()
+  for whole in [planner.follow(night, @rebooked)] + others {
+    for plot in [planner.trimmed(whole), whole] {
+      if not distinct.has(plot) { distinct.push(plot) }
+    }
+  }
+
+  distinct.map(it => planner.with_spares(planner.follow(night, carry.nearer(it, @handovers))))
+}
