@@ -4,17 +4,15 @@ import ./carry
 import ./changes
 import ./cues { Sheet }
 import ./markup { Markup }
+import ./needs { Double, Guide }
 import ./night { Night }
 import ./planner { Steps }
-import ./plot { Handover, Plot }
-import ./show { Cell, Id, Mic, Show, Wing }
+import ./plot { Handover, Plot, is_possible }
+import ./show { Show, Wing }
 
 // Less is nearer, and each field matters more than all of those after it.
 pub data Distance { second_mics: Int, changed_parts: Int, handovers: Int, marked_cues: Int }
 pub Distance is Ordered
-
-// Two microphones that are on one person at once.
-data Double { performer: Id, lower: Mic, higher: Mic }
 
 fn doubles_in(plot: Plot) -> List<Double> {
   plot.stints.flat_map(a => {
@@ -25,25 +23,31 @@ fn doubles_in(plot: Plot) -> List<Double> {
   })
 }
 
-// The agreed plot in tonight's terms. In `handovers` and `doubles`, an outsider stands for the
-// performer whose place they've taken, so that the plot is still close when that performer is back.
+// The agreed plot in tonight's terms. Except on the sheets, an outsider stands for the performer
+// whose place they've taken, so that the plot is still close when that performer is back.
 pub type Yardstick {
   show: Show,
-  mics: Map<Cell, Mic>,
+  pub readonly guide: Guide,
   // By wing.
   sheets: List<Sheet>,
   // At their agreed times.
   handovers: List<Handover>,
-  doubles: List<Double>,
   // The agreed steps, booked again for tonight.
   rebooked: Steps,
 }
 
 pub fn Yardstick.of(agreed: Agreement, show: Show, night: Night) -> Yardstick {
   (plot, crew) = (agreed.plot(), agreed.crew_in(show))
+  rebooked = carry.rebooked(plot, night, crew)
   Yardstick {
     show,
-    mics: changes.live_mics(plot),
+    guide: Guide {
+      mics: changes.live_mics(plot),
+      uncovered: Set.of(plot.uncovered().map(it => it.cell)),
+      doubles: doubles_in(plot)
+        .map(it => Double { ..it, performer: carry.successor(plot.night, night, it.performer) }),
+      handovers: rebooked.handovers.filter(it => night.mics.has(it.mic) and is_possible(night, it)),
+    },
     sheets: Wing.all.map(wing => markup.agreed_sheet(agreed, plot, show, wing)),
     handovers: plot.handovers.map(it => Handover {
       ..it,
@@ -51,9 +55,7 @@ pub fn Yardstick.of(agreed: Agreement, show: Show, night: Night) -> Yardstick {
       receiver: carry.successor(plot.night, night, it.receiver),
       dresser: crew.get(it.dresser.id) else it.dresser,
     }),
-    doubles: doubles_in(plot)
-      .map(it => Double { ..it, performer: carry.successor(plot.night, night, it.performer) }),
-    rebooked: carry.rebooked(plot, night, crew),
+    rebooked,
   }
 }
 
@@ -61,8 +63,8 @@ pub fn Yardstick.distance_of(self, plot: Plot) -> Distance {
   marks =
     Wing.all.flat_map(wing => Markup.of(@sheets[Int(wing)], cues.sheet_for(@show, plot, wing)).cues)
   Distance {
-    second_mics: doubles_in(plot).count(it => not @doubles.has(it)),
-    changed_parts: changes.changed_cells(@mics, changes.live_mics(plot)).size,
+    second_mics: doubles_in(plot).count(it => not @guide.doubles.has(it)),
+    changed_parts: changes.changed_cells(@guide.mics, changes.live_mics(plot)).size,
     handovers: plot.handovers.size,
     marked_cues: marks.count(it => it != :unmarked),
   }

@@ -29,10 +29,29 @@ pub fn Diary.new(needs: Needs) -> Diary {
 }
 
 // Books the earliest time that suits both performers and a dresser. Returns false, and changes
-// nothing, if there's none.
+// nothing, if there's none. It leaves the dressers free for the guide's handovers if it can.
 pub fn Diary.add(edit self, needs: Needs, job: Job) -> Bool {
-  @book(needs, Booking { job, slot: @earliest_slot(needs, job) else return false })
+  var slot = @earliest_slot(needs, job) else return false
+  if needs.is_guided and @earliest_slot(needs, job, is_tactful: true) is some(clear) { slot = clear }
+  @book(needs, Booking { job, slot })
   true
+}
+
+// Books the time and the dresser that the guide has for the job. Returns false, and changes
+// nothing, if it has none that's free.
+pub fn Diary.add_as_agreed(edit self, needs: Needs, job: Job) -> Bool {
+  for it in needs.agreed_handovers[job.mic] {
+    if it.giver != needs.performers[job.giver] or it.receiver != needs.performers[job.receiver] { continue }
+    if it.during.start < @earliest_start(job) or it.during.end > job.within.end { continue }
+    dresser = needs.night.dressers.find(it.dresser) else panic("a guide has tonight's dressers")
+    errand = it.errand(needs.night)
+    if first_gap(@errands[dresser], errand.start, errand.end - errand.start) == errand.start {
+      @book(needs, Booking { job, slot: Slot { during: it.during, from: it.from, to: it.to, dresser } })
+      return true
+    }
+  }
+
+  false
 }
 
 // Makes room for a job by booking the latest handovers again, in another order. Each look for a
@@ -110,9 +129,14 @@ fn Diary.book(edit self, needs: Needs, booking: Booking) {
   @bookings.push(booking)
 }
 
-// Walks through the two performers' waits together, looking at each time that they're both off.
-fn Diary.earliest_slot(self, needs: Needs, job: Job) -> Slot? {
-  earliest = max(job.within.start, max(@ready_at[job.giver], @ready_at[job.receiver]))
+fn Diary.earliest_start(self, job: Job) -> Int {
+  max(job.within.start, max(@ready_at[job.giver], @ready_at[job.receiver]))
+}
+
+// Walks through the two performers' waits together, looking at each time that they're both off. If
+// it's tactful, it counts the guide's errands as booked.
+fn Diary.earliest_slot(self, needs: Needs, job: Job, is_tactful: Bool = false) -> Slot? {
+  earliest = @earliest_start(job)
   deadline = job.within.end
   if deadline - earliest < needs.night.fitting_time { return none }
   givers = needs.waits[job.giver]
@@ -126,7 +150,7 @@ fn Diary.earliest_slot(self, needs: Needs, job: Job) -> Slot? {
     end = min(deadline, min(giving.during.end, receiving.during.end))
     if start >= deadline { break }
     if start < end
-        and @slot_in(needs, Span { start, end }, giving.wing, receiving.wing) is some(slot) {
+        and @slot_in(needs, Span { start, end }, giving.wing, receiving.wing, is_tactful) is some(slot) {
       return slot
     }
 
@@ -137,14 +161,21 @@ fn Diary.earliest_slot(self, needs: Needs, job: Job) -> Slot? {
 }
 
 // A dresser from the other wing is only called on if nobody nearer can do it.
-fn Diary.slot_in(self, needs: Needs, window: Span, from: Wing, to: Wing) -> Slot? {
+fn Diary.slot_in(self, needs: Needs, window: Span, from: Wing, to: Wing, is_tactful: Bool) -> Slot? {
   night = needs.night
   length = night.fitting_time + night.walk(from, to)
   var best: Slot? = none, best_rank = (0, 0)
   for position, dresser in night.dressers {
     out = night.walk(dresser.wing, from)
     back = night.walk(to, dresser.wing)
-    start = out + first_gap(@errands[position], max(0, window.start - out), out + length + back)
+    var leaves = first_gap(@errands[position], max(0, window.start - out), out + length + back)
+    while is_tactful and leaves < window.end {
+      clear = first_gap(needs.agreed_errands[position], leaves, out + length + back)
+      if clear == leaves { break }
+      leaves = first_gap(@errands[position], clear, out + length + back)
+    }
+
+    start = out + leaves
     rank = (out + back, start)
     if start + length <= window.end and (best is none or rank < best_rank) {
       best = Slot { during: Span { start, end: start + length }, from, to, dresser: position }
@@ -164,6 +195,19 @@ fn first_gap(errands: [Span], earliest: Int, length: Int) -> Int {
   }
 
   start
+}
+
+// How often a microphone goes on someone who has another, apart from the guide's doubles.
+pub fn Diary.second_mics(self, needs: Needs, presets: [(Mic, Size)]) -> Int {
+  var seats = List<Size?>.filled(max_mics + 1, none), count = 0
+  for (mic, seat) in presets + @bookings.map(it => (it.job.mic, it.job.receiver)) {
+    count += needs.night.mics.count(
+      other => seats[other] == seat and not needs.is_agreed_double(seat, mic, other)
+    )
+    seats[mic] = seat
+  }
+
+  count
 }
 
 // The handovers that have been booked, in the order that they start.

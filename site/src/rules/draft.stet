@@ -13,7 +13,11 @@ pub data Cost {
   missed_pins: Int = 0,
   missed_singers: Int = 0,
   missed_speakers: Int = 0,
+  // These two, and `new_handovers`, are only counted if there's a guide.
+  second_mics: Int = 0,
+  changed_parts: Int = 0,
   handovers: Int = 0,
+  new_handovers: Int = 0,
   // The assignments that differ from the previous plot's, which the crew may have learned.
   changes: Int = 0,
   crossings: Int = 0,
@@ -66,6 +70,7 @@ pub fn Draft.count_as_missed(edit self, need: Need) {
   if appearance.pin is not none { @cost.missed_pins += 1 }
   if appearance.role == :sings { @cost.missed_singers += 1 }
   if appearance.role == :speaks { @cost.missed_speakers += 1 }
+  if need.agreed_mic is not none { @cost.changed_parts += 1 }
 }
 
 // Gives the next need this microphone. Returns false, and changes nothing, if it can't get there.
@@ -73,26 +78,42 @@ pub fn Draft.count_as_missed(edit self, need: Need) {
 pub fn Draft.assign(edit self, needs: Needs, mic: Mic, edit tries: Int) -> Bool {
   need = needs.all[@choices.size]
   if @wearers[mic] is some(wearer) {
-    if wearer.seat != need.seat {
-      within = Span { start: wearer.done_at, end: need.appearance.on.start }
-      job = Job { mic, giver: wearer.seat, receiver: need.seat, within }
-      if not @diary.add(needs, job) {
-        if not @diary.squeeze_in(needs, job, edit tries) { return false }
-        @squeezed.push(@choices.size)
-      }
-
-      @cost.handovers += 1
-      @cost.crossings = @diary.crossings
+    if wearer.seat != need.seat and not @hand_over(needs, mic, copy wearer, need.seat, edit tries) {
+      return false
     }
   } else {
     // A spare goes on before the show, so it would be a second microphone for anyone who's had one.
-    if need.appearance.pin is none and @has_had_mic(need.seat) { return false }
+    is_second = @has_had_mic(need.seat)
+    if is_second and need.appearance.pin is none and not needs.is_doubled(need, mic) { return false }
     @presets.push((mic, need.seat))
+    if is_second and needs.is_guided { @cost.second_mics = @diary.second_mics(needs, @presets) }
   }
 
   @wearers[mic] = Wearer { seat: need.seat, done_at: need.appearance.on.end }
   if (need.last_mic else mic) != mic { @cost.changes += 1 }
+  if needs.is_guided and need.agreed_mic != mic { @cost.changed_parts += 1 }
   @choices.push(mic)
+  true
+}
+
+// Books a handover to the seat, to be over by the time that the next need is on.
+fn Draft.hand_over(edit self, needs: Needs, mic: Mic, giver: Wearer, seat: Size, edit tries: Int) -> Bool {
+  within = Span { start: giver.done_at, end: needs.all[@choices.size].appearance.on.start }
+  job = Job { mic, giver: giver.seat, receiver: seat, within }
+  var is_squeezed = false
+  if not @diary.add_as_agreed(needs, job) {
+    is_squeezed = not @diary.add(needs, job)
+    if is_squeezed and not @diary.squeeze_in(needs, job, edit tries) { return false }
+    if needs.is_guided { @cost.new_handovers += 1 }
+  }
+
+  if is_squeezed { @squeezed.push(@choices.size) }
+  if needs.is_guided and (is_squeezed or needs.night.mics.any(it => @is_on(it, seat))) {
+    @cost.second_mics = @diary.second_mics(needs, @presets)
+  }
+
+  @cost.handovers += 1
+  @cost.crossings = @diary.crossings
   true
 }
 

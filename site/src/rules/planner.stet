@@ -3,7 +3,7 @@
 // If anyone still goes without, it looks again, and may then put the handovers in another order.
 // That's a search and not a guarantee, so a better plot may exist.
 import ./draft { Draft }
-import ./needs { Need, Needs }
+import ./needs { Guide, Need, Needs }
 import ./night { Night }
 import ./plot { Handover, Plot, Stint, is_history }
 import ./show { Cell, Id, Mic, max_dressers }
@@ -22,9 +22,9 @@ const backtracking_effort_limit = 3000
 const tries_per_handover = 1000
 
 // How to finish a draft. The first two copy the previous plot and the best draft so far, wherever
-// they can. The last three hold back, which saves microphones and dressers for those who matter
-// most.
-type Habit = as_before | as_best | everyone | singers_only | pins_only | only_as_before
+// they can. The last four hold back, which saves microphones and dressers for those who matter
+// most. All of them use an agreed microphone if they have no other in mind.
+type Habit = as_before | as_best | everyone | singers_only | pins_only | only_as_before | as_agreed
 
 // A plot as it's saved. It only becomes a Plot again by passing Plot's checks.
 pub data Steps { presets: List<Preset> = [], handovers: List<Handover> = [] }
@@ -149,10 +149,11 @@ fn next_spare(plot: Plot) -> Preset? {
 }
 
 // `last_mics` has what each part had in the previous plot, which is kept where that costs nothing.
-pub fn plan(night: Night, last_mics: Map<Cell, Mic> = Map()) -> Steps {
+// With a guide, staying close to that matters more than having few handovers.
+pub fn plan(night: Night, last_mics: Map<Cell, Mic> = Map(), guide: Guide? = none) -> Steps {
   claim if follow(night, result) returns plot { plot.wastes_no_mic() }
 
-  Steps.of(with_spares(follow(night, proposal(Needs.of(night, last_mics)))))
+  Steps.of(with_spares(follow(night, proposal(Needs.of(night, last_mics, guide)))))
 }
 
 fn proposal(needs: Needs) -> Steps {
@@ -268,7 +269,8 @@ fn Search.try_other_choices(edit self, needs: Needs, trunk: Draft) {
 fn Search.try_finishing(edit self, needs: Needs, start: Draft) {
   for habit in Habit.all {
     // This one stops a pin that wasn't met from taking the microphone of one that was.
-    if habit == :only_as_before and @best.cost.missed_pins == 0 { continue }
+    if habit == :only_as_before and @best.cost.missed_pins == 0 and not needs.is_guided { continue }
+    if habit == :as_agreed and not (needs.is_guided and @best.cost.misses_anyone()) { continue }
     var draft = copy start
     while not draft.is_finished(needs) and draft.cost < @best.cost {
       if @ignores(needs.all[draft.choices.size]) {
@@ -294,14 +296,15 @@ fn Search.serve(edit self, needs: Needs, edit draft: Draft, habit: Habit) {
     :singers_only => is_pinned or need.appearance.role == :sings
     :pins_only => is_pinned
     :only_as_before => need.last_mic is some(mic) and (need.appearance.pin else mic) == mic
+    :as_agreed => is_pinned or not need.is_agreed_uncovered
   }
 
   if not is_worth_serving { return draft.skip(needs) }
   candidates = options(needs, draft)
   favorite = match habit {
-    :as_before | :only_as_before => need.last_mic
-    :as_best => best_choice
-    else => none
+    :as_before | :only_as_before if need.last_mic is not none => need.last_mic
+    :as_best if best_choice is not none => best_choice
+    else => need.agreed_mic
   }
 
   if favorite is some(mic) and candidates.has(mic) and @assign(needs, edit draft, mic) { return }
@@ -326,13 +329,19 @@ fn Search.assign(edit self, needs: Needs, edit draft: Draft, mic: Mic) -> Bool {
   is_assigned
 }
 
-// The microphones that the next need could have, with the most promising first. Here only a pin
-// puts a second one on someone.
+// The microphones that the next need could have, with the most promising first. Here only a pin, or
+// the agreed plot, puts a second one on someone.
 fn options(needs: Needs, draft: Draft) -> List<Mic> {
   need = needs.all[draft.choices.size]
   if need.appearance.pin is some(pin) { return needs.night.mics.filter(mic => mic == pin) }
   worn = needs.night.mics.filter(mic => draft.is_on(mic, need.seat))
-  if not worn.is_empty() { return worn }
+  if not worn.is_empty() {
+    agreed = need.agreed_mic else return worn
+    is_extra =
+      not worn.has(agreed) and needs.is_doubled(need, agreed) and needs.night.mics.has(agreed)
+    return if is_extra { worn + [agreed] } else { worn }
+  }
+
   free =
     needs.night.mics.filter(mic => (draft.wearers[mic]?.done_at else 0) <= need.appearance.on.start)
 
@@ -346,6 +355,7 @@ fn options(needs: Needs, draft: Draft) -> List<Mic> {
 // ordinary need, since no other microphone will do for it.
 fn slack(needs: Needs, draft: Draft, mic: Mic) -> Int {
   need = needs.all[draft.choices.size]
+  if needs.is_guided { return agreed_slack(needs, draft, mic) }
   unneeded = 2 * needs.night.numbers.size
   var until: Int = unneeded
   if needs.next_by_pin[need.number][mic] is some(position) {
@@ -357,6 +367,25 @@ fn slack(needs: Needs, draft: Draft, mic: Mic) -> Int {
   wearer = draft.wearers[mic] else return until + if need.last_mic == mic { 2 } else { 1 }
   position = needs.next_by_seat[need.number][wearer.seat] else return until
   min(until, 2 * needs.all[position].number)
+}
+
+// The same with a guide, where what matters is how soon the microphone is due on someone else. This
+// counts in needs, so that within a number a speaker's is taken before a singer's.
+fn agreed_slack(needs: Needs, draft: Draft, mic: Mic) -> Int {
+  need = needs.all[draft.choices.size]
+  var until: Int = needs.all.size
+  if needs.next_by_agreed[need.number][mic] is some(position) {
+    if needs.all[position].seat == need.seat { return 2 * needs.all.size + 2 }
+    until = position
+  }
+
+  wearer = draft.wearers[mic] else return 2 * until + 1
+  position = needs.next_by_seat[need.number][wearer.seat] else return 2 * until
+
+  // A wearer who's due another microphone is better off without this one.
+  is_due_another =
+    needs.all[position].agreed_mic is some(due) and due != mic and needs.night.mics.has(due)
+  2 * if is_due_another { until } else { min(until, position) }
 }
 
 // Whether the microphone is on someone else who needs it just as much in the same number.

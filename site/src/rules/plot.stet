@@ -245,7 +245,7 @@ spec fn can_give(night: Night, stint: Stint, handover: Handover) -> Bool {
     and stint.worn.end == night.end()
 }
 
-fn is_possible(night: Night, handover: Handover) -> Bool {
+pub fn is_possible(night: Night, handover: Handover) -> Bool {
   during = handover.during
   night.dressers.has(handover.dresser)
     and handover.giver != handover.receiver

@@ -236,3 +236,66 @@ test "a microphone that isn't needed stays in the rack, until the agreed plot is
   tab.click("Undo")
   expect standing(tab) == "As agreed" and summary(tab)[1] == "11 handovers" and paper(tab) == agreed
 }
+
+test "a spare takes a dead microphone's five parts, and nothing else changes" {
+  tab = agreed_sample()
+  set_up(tab, "Mic 5 is working")
+  uncovered = tab.texts(css(".uncovered li strong"))
+  expect uncovered.size <= 4 and uncovered.all(it => it.contains(" speaks in "))
+  set_up(tab, "Add a mic")
+  expect summary(tab)[..2] == ["Every voice has a mic", "11 handovers"]
+  expect standing(tab) == "5 parts changed"
+  parts = [
+    ("All Aboard!", "Esme"), ("Deckhand Stomp", "Jonas"), ("Havana After Dark", "Beto"),
+    ("Lighthouse", "Beto"), ("Homeward Bound", "Beto"),
+  ]
+  expect changes(tab) == parts.map(
+    ((number, name)) => "{number} {name}'s part, played by {name} Agreed: mic 5. Tonight: mic 10."
+  )
+
+  expect on_paper(tab, ".stamp") == ["New", "New", "New", "New", "New"]
+  expect on_paper(tab, ".wing-left :is(li.is-marked:not(:has(p)), .is-marked .instruction)")
+    == ["Mic 10 Esme New", "Mic 10 Have Esme ready. Pip comes over to fetch it for Jonas."]
+  expect on_paper(tab, ".wing-right :is(li.is-marked:not(:has(p)), .is-marked .instruction)") == [
+    "Mic 10 Pip crosses over, takes it off Esme, brings it back and fits it on Jonas.",
+    "Mic 10 Pip takes it off Jonas and fits it on Beto.",
+    "Mic 10 Beto New",
+  ]
+  expect dropped(tab, :left) + dropped(tab, :right) == [
+    "Before the show: Mic 5 Esme",
+    "3:30 Mic 5 Have Esme ready. Pip comes over to fetch it for Jonas.",
+    "2:50 Mic 5 Pip crosses over, takes it off Esme, brings it back and fits it on Jonas.",
+    "12:25 Mic 5 Pip takes it off Jonas and fits it on Beto.",
+    "After the show: Mic 5 Beto",
+  ]
+  expect on_paper(tab, ".desk-sheet li") == changes(tab)
+}
+
+test "an understudy from the cast changes her own part, sooner than wear a second microphone" {
+  tab = agreed_sample()
+  call_in_sick(tab, "Amara")
+  tab.click(candidate("Imani"))
+  expect summary(tab)[1] == "10 handovers"
+  expect changes(tab) == ["Sirens Imani's part, played by Imani Agreed: mic 3. Tonight: mic 1."]
+  expect on_paper(tab, ":is(.presets li, .instruction, .returns li)")
+      .filter(it => it.contains("Imani"))
+    == ["Mic 1 Imani New", "Mic 1 Imani New"]
+}
+
+test "the agreed plot travels in the show's file" {
+  tab = agreed_sample()
+  set_up(tab, "Mic 5 is working")
+  listed = changes(tab)
+  for item in ["Save to a file", "Start a new show"] {
+    tab.click("More")
+    tab.click(item)
+  }
+
+  expect standing(tab) == ""
+  saved = tab.downloads()[0]
+  tab.add_file(saved.name, "application/json", saved.body)
+  tab.type(css("input[type=file]"), saved.name)
+  expect changes(tab) == listed and not listed.is_empty()
+  set_up(tab, "Mic 5 is working")
+  expect standing(tab) == "As agreed"
+}
