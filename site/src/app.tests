@@ -1,6 +1,6 @@
 import random
 import test_tabs { css, open_tab }
-import ./driver { cell, doing, open_show }
+import ./driver { cell, doing, open_show, summary }
 import ./rules/helpers { quartet }
 import ./rules/show { Part, Role, Show, Wing, max_dressers, max_mics, max_numbers, max_performers }
 import ./screens { Screen }
@@ -29,6 +29,20 @@ test "the largest show can be edited" {
   tab.click(cell("Performer 40", "Number 40"))
   for key in ["delete", "d", "r"] { tab.press(key) }
   expect doing(tab, "Performer 40", "Number 40") == "dances, leaves stage right"
+}
+
+test "with time for its handovers, the largest show changes few parts for a dead microphone" {
+  set_time_limit(120s)
+  var show = largest_show()
+  for edit number in show.numbers { number.pause = 120 }
+  tab = open_show(show)
+  tab.click("Agree this plot")
+  on_mic_3 = tab.count(css(`td[aria-label*="on mic 3,"]`))
+  tab.click("Set-up")
+  tab.click("Mic 3 is working")
+  expect summary(tab)[0] == "Every voice has a mic"
+  tab.click("Plot")
+  expect on_mic_3 <= tab.count(css(".changed-parts li")) <= 2 * on_mic_3
 }
 
 test "every screen fits a phone" {

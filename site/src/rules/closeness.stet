@@ -8,7 +8,7 @@ import ./needs { Double, Guide }
 import ./night { Night }
 import ./planner { Steps }
 import ./plot { Handover, Plot, is_possible }
-import ./show { Show, Wing }
+import ./show { Show, Wing, max_mics }
 
 // Less is nearer, and each field matters more than all of those after it.
 pub data Distance { second_mics: Int, changed_parts: Int, handovers: Int, marked_cues: Int }
@@ -71,7 +71,8 @@ pub fn Yardstick.distance_of(self, plot: Plot) -> Distance {
 }
 
 // The plots to choose from: the agreed one, as far as it still works, and then the `others`. Each
-// comes with and without any steps that it has no use for, and has its agreed times where it can.
+// comes with and without any steps that it has no use for, and has its agreed microphones and times
+// where it can.
 pub fn Yardstick.candidates(self, night: Night, others: [Plot]) -> List<Plot> {
   var distinct = List<Plot>()
   for whole in [planner.follow(night, @rebooked)] + others {
@@ -80,5 +81,38 @@ pub fn Yardstick.candidates(self, night: Night, others: [Plot]) -> List<Plot> {
     }
   }
 
-  distinct.map(it => planner.with_spares(planner.follow(night, carry.nearer(it, @handovers))))
+  distinct.map(
+    it => planner.with_spares(planner.follow(night, carry.nearer(@renumbered(it), @handovers)))
+  )
+}
+
+// The plot with microphones trading their whole nights, for as long as that changes fewer parts.
+fn Yardstick.renumbered(self, plot: Plot) -> Plot {
+  // By microphone in the plot, how many of its parts were agreed for each microphone.
+  var matches = List.filled(max_mics + 1, List.filled(max_mics + 1, 0))
+  for cell, mic in changes.live_mics(plot) {
+    if @guide.mics.get(cell) is some(agreed) { matches[mic][agreed] += 1 }
+  }
+
+  pinned =
+    plot.night.appearances.filter(it => it.pin is not none).filter_map(it => plot.mic_for(it))
+  free = plot.night.mics.filter(mic => not pinned.has(mic))
+  var labels = Map.of(plot.night.mics, mic => (mic, mic)), is_settled = false
+  while not is_settled {
+    is_settled = true
+    for a in free {
+      for b in free {
+        if matches[a][labels[b]] + matches[b][labels[a]]
+            > matches[a][labels[a]] + matches[b][labels[b]] {
+          (labels[a], labels[b], is_settled) = (labels[b], labels[a], false)
+        }
+      }
+    }
+  }
+
+  if labels.all((mic, label) => label == mic) { return plot }
+  var steps = Steps.of(plot)
+  for edit it in steps.presets { it.mic = labels[it.mic] }
+  for edit it in steps.handovers { it.mic = labels[it.mic] }
+  planner.follow(plot.night, steps)
 }

@@ -1,5 +1,7 @@
-import ./helpers { Edit, Edits, Gap, Origin, after_edits, agreed_sample, edited, quartet }
+import random
+import ./helpers { ana, cy, Edit, Edits, Gap, Origin, after_edits, agreed_sample, edited, quartet }
 import ./production { Production }
+import ./show { Cell, Mic, Part }
 
 fn misses(production: Production) -> List<Int> {
   missed = production.plot().uncovered()
@@ -96,4 +98,111 @@ test "moving handovers toward other times changes nothing else" (origin: Origin,
   expect changes.live_mics(after) == changes.live_mics(plot)
   expect Set.of(doubles_in(after)) == Set.of(doubles_in(plot))
   expect Set.of(carry.nearer(after, plot.handovers).handovers) == Set.of(plot.handovers)
+}
+
+fn wears_two(production: Production) -> Bool {
+  stints = production.plot().stints
+  stints.any(
+    a => stints.any(
+      b => a.performer == b.performer
+        and a.mic != b.mic
+        and a.worn.has(b.worn.start)
+        and b.worn.start < b.worn.end
+    )
+  )
+}
+
+test "nobody wears a second microphone that they needn't have, unless that was agreed" (
+  origin: Origin,
+  earlier: Edits,
+  latest: Edit,
+) {
+  set_time_limit(120s)
+  first = origin.production()
+  before = after_edits(first.with_plot_agreed(), earlier)
+  plain = latest.made_to(Production { ..before, agreed: none }) else return
+  close = latest.made_to(before) else panic("an edit isn't refused for the agreed plot's sake")
+  if wears_two(close) {
+    expect wears_two(first) or wears_two(plain) or misses(close) < misses(plain)
+  }
+}
+
+test "a borrowed microphone is given back early, to free its wearer for their own" {
+  var show =
+    quartet(2, [(100, 200, "S< S<"), (100, 200, "-"), (100, 200, "- - S<"), (100, 0, "- S<")])
+  first = Production.of(show).with_plot_agreed()
+
+  // Cy is agreed to take Ana's, which she now needs for longer, so he has to borrow Bo's.
+  for performer in [ana, cy] {
+    show.set_role(Cell { number: show.numbers[1].id, performer }, :sings)
+  }
+
+  after = first.revised(show)
+  expect after.plot().uncovered().is_empty() and not wears_two(after)
+  expect distance(after).changed_parts == 2
+}
+
+// Whether three microphones can get from these wearers to those without anyone wearing two, which
+// they can unless some go round in a ring.
+fn can_move(from: [Int], to: [Int]) -> Bool {
+  for mic in 0..3 {
+    var at: Int = mic
+    for _ in 0..3 {
+      at = from.find(to[at]) else break
+      if at == mic and from[mic] != to[mic] { return false }
+    }
+  }
+
+  true
+}
+
+// The fewest changed parts there can be if time is no object. It tries every way to put three
+// microphones on three of six performers, for every number.
+fn fewest_changes(agreed: Map<Cell, Mic>, show: Show) -> Int {
+  all = List.filled_by(216, n => [n / 36 + 1, n / 6 % 6 + 1, n % 6 + 1])
+  ways = all.filter(it => Set.of(it).size == 3)
+  var costs = ways.map(_ => 0)
+  for number in show.numbers {
+    costs = ways.map(wearers => {
+      if number.parts.any((performer, _) => not wearers.has(performer)) { return 1000 }
+      changed = show.cast.count(it => {
+        tonight = if number.parts.has(it.id) { wearers.find(it.id).map(at => at + 1) } else { none }
+        (tonight else 0) != (agreed.get(Cell { number: number.id, performer: it.id }) else 0)
+      })
+
+      earlier =
+        List.filled_by(ways.size, at => if can_move(ways[at], wearers) { costs[at] } else { 1000 })
+      changed + (earlier.min() else 1000)
+    })
+  }
+
+  costs.min() else 1000
+}
+
+test "with time to spare, a hundred small shows change as few parts as they could" {
+  set_time_limit(120s)
+  var excess = 0
+  for seed in 0..100 {
+    var show = Show { title: "Roomy", mic_count: 3 }, dice = random.new(u16(seed))
+    for name in ["A", "B", "C", "D", "E", "F"] { show.add_performer(name) }
+    show.add_dresser("Lou", :left)
+    song = Part { role: :sings, exit: :left }
+    for place in 0..7 {
+      show.add_number("Number", 100, 3600)
+      for _ in 0..3 { show.numbers[place].parts[1 + dice.below(6)] = song }
+    }
+
+    first = Production.of(show).with_plot_agreed()
+    for _ in 0..2 {
+      edit parts = show.numbers[dice.below(7)].parts
+      if parts.size == 3 { _ = parts.swap_remove(parts.keys()[0]) }
+      parts[1 + dice.below(6)] = song
+    }
+
+    after = first.revised(show)
+    expect after.plot().uncovered().is_empty() and not wears_two(after)
+    excess += distance(after).changed_parts - fewest_changes(changes.live_mics(first.plot()), show)
+  }
+
+  expect excess == 0
 }

@@ -37,6 +37,8 @@ pub fn Diary.add(edit self, needs: Needs, job: Job) -> Bool {
   true
 }
 
+pub fn Diary.has_time_for(self, needs: Needs, job: Job) -> Bool { @earliest_slot(needs, job) is not none }
+
 // Books the time and the dresser that the guide has for the job. Returns false, and changes
 // nothing, if it has none that's free.
 pub fn Diary.add_as_agreed(edit self, needs: Needs, job: Job) -> Bool {
@@ -85,12 +87,15 @@ fn Diary.add_all(edit self, needs: Needs, jobs: [Job], edit tries: Int) -> Bool 
     openings.push(Booking { job, slot: @earliest_slot(needs, job) else return false })
   }
 
+  if jobs.is_empty() { return true }
+
   // Nothing is gained by starting with a job that another could be finished ahead of.
-  soonest_end = openings.map(it => it.slot.errand(needs).end).min() else return true
+  ready = openings.filter(it => not it.job.must_wait(needs, jobs))
+  soonest_end = ready.map(it => it.slot.errand(needs).end).min() else return false
   for at, booking in openings {
     if tries <= 0 { break }
     errand = booking.slot.errand(needs)
-    if errand.start >= soonest_end { continue }
+    if errand.start >= soonest_end or booking.job.must_wait(needs, jobs) { continue }
     before = (copy @ready_at, @crossings)
     @book(needs, booking)
     if @add_all(needs, jobs[..at] + jobs[at + 1..], edit tries) { return true }
@@ -103,6 +108,11 @@ fn Diary.add_all(edit self, needs: Needs, jobs: [Job], edit tries: Int) -> Bool 
   }
 
   false
+}
+
+// With a guide, reordering isn't to put a second microphone on someone who has one still to give.
+fn Job.must_wait(self, needs: Needs, jobs: [Job]) -> Bool {
+  needs.is_guided and jobs.any(it => it.giver == @receiver and it.mic != @mic and it.within.start <= @within.end)
 }
 
 fn Job.last_chance(self, needs: Needs) -> Int {
@@ -195,19 +205,6 @@ fn first_gap(errands: [Span], earliest: Int, length: Int) -> Int {
   }
 
   start
-}
-
-// How often a microphone goes on someone who has another, apart from the guide's doubles.
-pub fn Diary.second_mics(self, needs: Needs, presets: [(Mic, Size)]) -> Int {
-  var seats = List<Size?>.filled(max_mics + 1, none), count = 0
-  for (mic, seat) in presets + @bookings.map(it => (it.job.mic, it.job.receiver)) {
-    count += needs.night.mics.count(
-      other => seats[other] == seat and not needs.is_agreed_double(seat, mic, other)
-    )
-    seats[mic] = seat
-  }
-
-  count
 }
 
 // The handovers that have been booked, in the order that they start.

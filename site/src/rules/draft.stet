@@ -55,6 +55,10 @@ pub fn Draft.is_finished(self, needs: Needs) -> Bool { @choices.size == needs.al
 
 pub fn Draft.is_on(self, mic: Mic, seat: Size) -> Bool { @wearers[mic]?.seat == seat }
 
+pub fn Draft.worn_by(self, needs: Needs, seat: Size) -> List<Mic> {
+  needs.night.mics.filter(mic => @is_on(mic, seat))
+}
+
 // Leaves the next need without a microphone.
 pub fn Draft.skip(edit self, needs: Needs) {
   @count_as_missed(needs.all[@choices.size])
@@ -83,10 +87,14 @@ pub fn Draft.assign(edit self, needs: Needs, mic: Mic, edit tries: Int) -> Bool 
     }
   } else {
     // A spare goes on before the show, so it would be a second microphone for anyone who's had one.
-    is_second = @has_had_mic(need.seat)
-    if is_second and need.appearance.pin is none and not needs.is_doubled(need, mic) { return false }
+    if @has_had_mic(need.seat) {
+      if need.appearance.pin is none and not needs.is_doubled(need, mic) { return false }
+      if needs.is_guided {
+        @count_second_mics(needs, need.seat, mic, @had_by(needs, need.seat))
+      }
+    }
+
     @presets.push((mic, need.seat))
-    if is_second and needs.is_guided { @cost.second_mics = @diary.second_mics(needs, @presets) }
   }
 
   @wearers[mic] = Wearer { seat: need.seat, done_at: need.appearance.on.end }
@@ -96,20 +104,30 @@ pub fn Draft.assign(edit self, needs: Needs, mic: Mic, edit tries: Int) -> Bool 
   true
 }
 
-// Books a handover to the seat, to be over by the time that the next need is on.
-fn Draft.hand_over(edit self, needs: Needs, mic: Mic, giver: Wearer, seat: Size, edit tries: Int) -> Bool {
+// A handover to the seat, which is to be over by the time that the next need is on.
+fn Draft.job_for(self, needs: Needs, mic: Mic, giver: Wearer, seat: Size) -> Job {
   within = Span { start: giver.done_at, end: needs.all[@choices.size].appearance.on.start }
-  job = Job { mic, giver: giver.seat, receiver: seat, within }
-  var is_squeezed = false
-  if not @diary.add_as_agreed(needs, job) {
-    is_squeezed = not @diary.add(needs, job)
-    if is_squeezed and not @diary.squeeze_in(needs, job, edit tries) { return false }
-    if needs.is_guided { @cost.new_handovers += 1 }
+  Job { mic, giver: giver.seat, receiver: seat, within }
+}
+
+fn Draft.hand_over(
+  edit self,
+  needs: Needs,
+  mic: Mic,
+  giver: Wearer,
+  seat: Size,
+  edit tries: Int,
+) -> Bool {
+  job = @job_for(needs, mic, giver, seat)
+  is_as_agreed = @diary.add_as_agreed(needs, job)
+  if not is_as_agreed and not @diary.add(needs, job) {
+    if not @diary.squeeze_in(needs, job, edit tries) { return false }
+    @squeezed.push(@choices.size)
   }
 
-  if is_squeezed { @squeezed.push(@choices.size) }
-  if needs.is_guided and (is_squeezed or needs.night.mics.any(it => @is_on(it, seat))) {
-    @cost.second_mics = @diary.second_mics(needs, @presets)
+  if needs.is_guided {
+    @count_second_mics(needs, seat, mic, @worn_by(needs, seat))
+    if not is_as_agreed { @cost.new_handovers += 1 }
   }
 
   @cost.handovers += 1
@@ -117,6 +135,53 @@ fn Draft.hand_over(edit self, needs: Needs, mic: Mic, giver: Wearer, seat: Size,
   true
 }
 
+// Gives the next need this microphone in place of the one that its performer is wearing, which goes
+// early to whoever is next agreed to have it. Returns false, and changes nothing, if it can't.
+pub fn Draft.exchange(edit self, needs: Needs, worn: Mic, mic: Mic) -> Bool {
+  need = needs.all[@choices.size]
+
+  // Whoever is to have it may have to pass one on first, and so on.
+  var chain = List<(Mic, Size)>(), next: Mic? = worn
+  while next is some(passed) {
+    position = needs.next_by_agreed[need.number][passed] else return false
+    heir = needs.all[position].seat
+    if position < @choices.size or passed == mic or chain.any(it => it.0 == passed) { return false }
+    chain.push((passed, heir))
+    next = @worn_by(needs, heir).first()
+  }
+
+  // Copying the draft is slow, and most exchanges fail for want of time for one of these two.
+  for (wanted, seat) in [(mic, need.seat), chain[chain.size - 1]] {
+    giver = @wearers[wanted] else continue
+    if not @diary.has_time_for(needs, @job_for(needs, wanted, giver, seat)) { return false }
+  }
+
+  var trial = copy self, tries = 0
+  for (passed, heir) in reverse chain {
+    giver = @wearers[passed] else panic("it's being worn")
+    if not trial.hand_over(needs, passed, giver, heir, edit tries) { return false }
+    trial.wearers[passed] = Wearer { ..giver, seat: heir }
+  }
+
+  if not trial.assign(needs, mic, edit tries) { return false }
+  self = trial
+  true
+}
+
 fn Draft.has_had_mic(self, seat: Size) -> Bool {
   @diary.ready_at[seat] > 0 or @presets.any(preset => preset.1 == seat)
+}
+
+fn Draft.had_by(self, needs: Needs, seat: Size) -> List<Mic> {
+  var mics = List<Mic>()
+  for at, choice in @choices {
+    if needs.all[at].seat == seat and choice is some(mic) and not mics.has(mic) { mics.push(mic) }
+  }
+
+  mics
+}
+
+// The seat gets `mic` along with the `others`, which costs nothing where that was agreed.
+fn Draft.count_second_mics(edit self, needs: Needs, seat: Size, mic: Mic, others: [Mic]) {
+  @cost.second_mics += others.count(other => not needs.is_agreed_double(seat, mic, other))
 }

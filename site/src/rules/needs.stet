@@ -51,7 +51,7 @@ pub data Needs {
   agreed_errands: List<List<Span>>,
 }
 
-pub fn Needs.of(night: Night, last_mics: Map<Cell, Mic>, guide: Guide? = none) -> Needs {
+pub fn Needs.of(night: Night, last_mics: Map<Cell, Mic>, guide: read Guide? = none) -> Needs {
   var performers = List<Id>(), all = List<Need>()
   for appearance in night.appearances {
     if not appearance.needs_mic() { continue }

@@ -139,10 +139,14 @@ fn Production.kept_close(self, show: Show, plain: Steps, standing: Steps? = none
   Steps.of(closest(before, yardstick, rivals, bar))
 }
 
-// Searches from the agreed plot. If that covers less than the `bar`, it starts from the bar instead.
+// Searches from the agreed plot. If that covers less than the `bar`, it starts from the bar
+// instead.
 fn search_near(before: Plot, yardstick: Yardstick, bar: Plot) -> Plot {
   night = bar.night
-  met_pins = Map.of(night.appearances.filter(it => was_met(before, it)), it => (it.cell, it.pin else panic("it was met")))
+  met_pins = Map.of(
+    night.appearances.filter(it => was_met(before, it)),
+    it => (it.cell, it.pin else panic("it was met")),
+  )
   near = planner.follow(night, planner.plan(night, met_pins, yardstick.guide))
   if Tally.of(near).misses() <= Tally.of(bar).misses() { return near }
   planner.follow(night, planner.plan(night, mics_by_part(bar), yardstick.guide))
@@ -155,15 +159,22 @@ fn closest(before: Plot, yardstick: Yardstick, rivals: [Plot], bar: Plot) -> Plo
 
   // Trading a pin that has just been typed for an old one would get the new one refused.
   new_pins = bar.night.appearances.filter(it => {
-    it.pin is not none and bar.mic_for(it) == it.pin and not before.night.appearances.any(was => was.cell == it.cell and was.pin == it.pin)
+    it.pin is not none
+      and bar.mic_for(it) == it.pin
+      and not before.night.appearances.any(was => was.cell == it.cell and was.pin == it.pin)
   })
 
   fit = rivals.filter(
     it => Tally.of(it).misses() <= least and new_pins.all(pinned => it.mic_for(pinned) is not none)
   )
-  (fit + [bar]).min_by(it => (
-    lost_pins(before, it), Tally.of(it).misses(), yardstick.distance_of(it), parts_moved(before, it),
-  )) else panic("the bar is among them")
+  (fit + [bar]).min_by(
+    it => (
+      lost_pins(before, it),
+      Tally.of(it).misses(),
+      yardstick.distance_of(it),
+      parts_moved(before, it),
+    )
+  ) else panic("the bar is among them")
 }
 
 fn replanned(before: Plot, night: Night, old_steps: Steps) -> Plot {
