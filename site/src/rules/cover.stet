@@ -1,4 +1,5 @@
 // What it means for the show when an understudy goes on.
+import ./changes
 import ./night { Night }
 import ./production { Production }
 import ./show { Cell, Id, Mic, Number, Role, Show }
@@ -120,10 +121,12 @@ pub data Outlook {
   dances_cut: Int,
   handovers: Int,
   pins_set_aside: Int,
+  // This is none if no plot has been agreed.
+  changed_parts: Int?,
 }
 
 // Less is better. A part is lost to the audience whether it's cut or uncovered. A pin
-// that's set aside costs them nothing, so it doesn't count.
+// that's set aside or a part that has changed costs them nothing, so those don't count.
 pub fn Outlook.rank(self) -> (Int, Int, Int, Int) {
   songs = @cut.sung + @uncovered.sung
   speeches = @cut.spoken + @uncovered.spoken + @dancers_uncovered
@@ -143,5 +146,6 @@ pub fn outlook(production: Production, sick: Id, understudy: Id) -> Outlook {
     dances_cut: roles_cut.count(it => it == :dances),
     handovers: plot.handovers.size,
     pins_set_aside: pins_set_aside(show, plot.night).size,
+    changed_parts: production.agreed.map(it => changes.changed_parts(it.show, it.plot(), show, plot).size),
   }
 }

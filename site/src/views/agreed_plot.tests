@@ -1,5 +1,5 @@
 import test_tabs { BrowserTab, css, open_tab }
-import ../driver { call_in_sick, candidate, cell, doing, enter, open_show, summary }
+import ../driver { call_in_sick, candidate, cell, doing, enter, forecast, open_show, summary }
 import ../rules/helpers { quartet }
 import ../rules/show { Wing }
 
@@ -274,6 +274,8 @@ test "a spare takes a dead microphone's five parts, and nothing else changes" {
 test "an understudy from the cast changes her own part, sooner than wear a second microphone" {
   tab = agreed_sample()
   call_in_sick(tab, "Amara")
+  expect forecast(tab, "Imani")
+    == "All covered, 10 handovers, cuts 3 dances, changes 1 part Best fit"
   tab.click(candidate("Imani"))
   expect summary(tab)[1] == "10 handovers"
   expect changes(tab) == ["Sirens Imani's part, played by Imani Agreed: mic 3. Tonight: mic 1."]
@@ -298,4 +300,15 @@ test "the agreed plot travels in the show's file" {
   expect changes(tab) == listed and not listed.is_empty()
   set_up(tab, "Mic 5 is working")
   expect standing(tab) == "As agreed"
+}
+
+test "the parts that an understudy would change don't affect the best fit" {
+  tab = open_show(quartet(2, [(100, 0, "S<"), (100, 0, "- S<")]))
+  tab.click("Agree this plot")
+  call_in_sick(tab, "Ana")
+  expect tab.texts(css(".candidates button")) == [
+    "Bo All covered, 0 handovers, changes 1 part Best fit",
+    "Cy All covered, 0 handovers, changes 0 parts Best fit",
+    "Di All covered, 0 handovers, changes 0 parts Best fit",
+  ]
 }

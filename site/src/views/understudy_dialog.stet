@@ -129,6 +129,7 @@ view Forecast(outlook: Outlook, is_best: Bool) {
     if outlook.pins_set_aside > 0 {
       ", " <b>"sets aside {outlook.pins_set_aside.with_noun("pin", "pins")}"</b>
     }
+    if outlook.changed_parts is some(count) { ", changes {count.with_noun("part", "parts")}" }
   </small>
   if is_best { " " <span class="badge success">"Best fit"</span> }
 }
