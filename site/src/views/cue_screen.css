@@ -42,14 +42,14 @@ li { margin: 0 }
 .not-tonight ul { margin: 0.4rem 0 0; padding: 0; list-style: none }
 
 .desk-sheet ol { margin: 0; padding: 0; list-style: none }
-.desk-sheet li { display: grid; grid-template-columns: repeat(auto-fit, minmax(min(12rem, 100%), 1fr)); gap: 0 0.7rem; padding: 0.4rem 0; border-top: 1px solid var(--border); break-inside: avoid }
+.desk-sheet li { display: grid; grid-template-columns: repeat(auto-fit, minmax(min(13.5rem, 100%), 1fr)); gap: 0 0.7rem; padding: 0.4rem 0; border-top: 1px solid var(--border); break-inside: avoid }
 
 @media print {
   .print-bar { display: none }
   .cue-screen, .sheets { display: block }
   .cue-sheet { padding: 0; border: 0; font-size: 12pt }
-  .cues li.is-marked { margin-left: 0 }
-  .cue-sheet + .cue-sheet { break-before: page }
+  .cues:has(.is-marked) { padding-left: 0.6rem }
+  .cue-sheet + .cue-sheet, .desk-sheet { break-before: page }
 
   /* This is a box to tick. */
   .cues li::after { content: ""; width: 1.1rem; height: 1.1rem; border: 1.5px solid }

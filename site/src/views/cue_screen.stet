@@ -25,8 +25,8 @@ pub view CueScreen() {
     </div>
     <div class="sheets">
       for wing in Wing.all { <WingSheet wing={wing}/> }
-      if not desk.changed_parts.is_empty() { <DeskSheet/> }
     </div>
+    if not desk.changed_parts.is_empty() { <DeskSheet/> }
   </div>
 }
 
