@@ -32,6 +32,7 @@ pub live pins_set_aside = cover.pins_set_aside(@show, @plot.night)
 pub live spare_times = cues.spare_times(@plot)
 pub live agreed = @production.agreed
 live agreed_plot = @agreed.map(it => it.plot())
+
 pub live changed_parts: List<ChangedPart> = if @agreed is some(it) and @agreed_plot is some(was) {
   changes.changed_parts(it.show, was, @show, @plot)
 } else {
@@ -42,6 +43,7 @@ pub live changes_by_cell = Map.of(@changed_parts, it => (it.cell, it))
 
 // These two are by wing. With nothing agreed, a sheet is compared with itself, and has no marks.
 pub live sheets = Wing.all.map(wing => cues.sheet_for(@show, @plot, wing))
+
 pub live markups = Wing.all.map(wing => {
   tonight = @sheets[Int(wing)]
   if @agreed is some(it) and @agreed_plot is some(was) {

@@ -7,12 +7,10 @@ import ./rules/show { Show }
 with test_tabs
 
 // Opens the page with this show already saved in the browser.
-pub fn open_show(show: Show) -> BrowserTab { open_production(Production.of(show)) }
-
-pub fn open_production(production: Production) -> BrowserTab {
+pub fn open_show(show: Show) -> BrowserTab {
   tab = open_blank_tab()
   tab.visit("/")
-  tab.store(:local, "production", json.encode(production))
+  tab.store(:local, "production", json.encode(Production.of(show)))
   tab.reload()
   tab
 }

@@ -188,21 +188,30 @@ pub fn nearer(plot: Plot, wanted: [Handover]) -> Steps {
   positions = List.filled_by(plot.handovers.size, at => at)
   for at in positions.sorted_by(it => plot.handovers[it].during.start) {
     handover = plot.handovers[at]
-    (was, exit) = (handover.during, night.appearances.last_where(
-      it => handover.involves(it.performer) and it.on.end <= handover.during.start
-    ))
+    (was, exit) = (
+      handover.during,
+      night.appearances.last_where(
+        it => handover.involves(it.performer) and it.on.end <= handover.during.start
+      ),
+    )
     var soonest: Int = max(exit?.on.end else 0, night.walk(handover.dresser.wing, handover.from))
     for other in steps.handovers {
-      if other.dresser == handover.dresser or other.involves(handover.giver) or other.involves(handover.receiver) {
+      if other.dresser == handover.dresser
+          or other.involves(handover.giver)
+          or other.involves(handover.receiver) {
         soonest = max(soonest, soonest_after(night, other, handover))
       }
     }
 
     twin = wanted.first_where(
-      it => soonest <= it.during.start <= was.start + spares[at] and handover == (Handover { ..it, during: was })
+      it => soonest <= it.during.start <= was.start + spares[at]
+        and handover == (Handover { ..it, during: was })
     )
     start = twin?.during.start else soonest
-    steps.handovers.push(Handover { ..handover, during: Span { start, end: start + was.end - was.start } })
+    steps.handovers.push(Handover {
+      ..handover,
+      during: Span { start, end: start + was.end - was.start },
+    })
   }
 
   steps.handovers.sort_by(it => it.during.start)

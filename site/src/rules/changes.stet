@@ -7,15 +7,40 @@ pub data ChangedPart { cell: Cell, player: Id?, agreed: Mic?, tonight: Mic? }
 
 // A part that's uncovered, cut or an unpinned dance has no entry.
 pub fn live_mics(plot: Plot) -> Map<Cell, Mic> {
+  claim if plot.night.has_no_doubles() {
+    every cell: Cell { is_on(plot, cell, result.get(cell)) }
+  }
+
   var mics = Map<Cell, Mic>()
-  for it in plot.night.appearances {
+  for at, it in plot.night.appearances {
+    invariant every cell, mic in mics {
+      any done in plot.night.appearances[..at] {
+        done.cell == cell and done.needs_mic() and plot.mic_for(done) == mic
+      }
+    }
+
+    invariant every done in plot.night.appearances[..at] {
+      mics.has(done.cell) or not done.needs_mic() or plot.mic_for(done) is none
+    }
+
     if it.needs_mic() and plot.mic_for(it) is some(mic) { mics[it.cell] = mic }
   }
 
   mics
 }
 
+// Whether this is the part's microphone in the plot.
+pub spec fn is_on(plot: Plot, cell: Cell, mic: Mic?) -> Bool {
+  (every it in plot.night.appearances {
+    if it.cell == cell {
+      mic == if it.role == :dances and it.pin is none { none } else { plot.mic_for(it) }
+    }
+  }) and (mic is none or any it in plot.night.appearances { it.cell == cell })
+}
+
 pub fn changed_cells(agreed: Map<Cell, Mic>, tonight: Map<Cell, Mic>) -> List<Cell> {
+  claim every cell: Cell { result.has(cell) == (agreed.get(cell) != tonight.get(cell)) }
+
   agreed.keys().filter(cell => tonight.get(cell) != agreed.get(cell))
     + tonight.keys().filter(cell => not agreed.has(cell))
 }
@@ -23,6 +48,23 @@ pub fn changed_cells(agreed: Map<Cell, Mic>, tonight: Map<Cell, Mic>) -> List<Ce
 // These are in running order, and within a number in the order of the cast. Numbers and performers
 // that have been removed come last, in the order that was agreed.
 pub fn changed_parts(agreed_show: Show, agreed: Plot, show: Show, plot: Plot) -> List<ChangedPart> {
+  spec is_sound = agreed.night.has_no_doubles() and plot.night.has_no_doubles()
+
+  // Whatever is listed has changed, from and to the microphones that are given.
+  claim every it in result {
+    it.agreed != it.tonight
+      and if is_sound {
+        is_on(agreed, it.cell, it.agreed) and is_on(plot, it.cell, it.tonight)
+      }
+  }
+
+  // Any other part has the same microphone in both plots, or has none in either.
+  claim every cell: Cell {
+    if is_sound and every it in result { it.cell != cell } {
+      any mic: Mic? { is_on(agreed, cell, mic) and is_on(plot, cell, mic) }
+    }
+  }
+
   (was, now) = (live_mics(agreed), live_mics(plot))
   numbers = (show.numbers + agreed_show.numbers).map(it => it.id)
   cast = (show.cast + agreed_show.cast).map(it => it.id)

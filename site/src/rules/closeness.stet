@@ -74,6 +74,8 @@ pub fn Yardstick.distance_of(self, plot: Plot) -> Distance {
 // comes with and without any steps that it has no use for, and has its agreed microphones and times
 // where it can.
 pub fn Yardstick.candidates(self, night: Night, others: [Plot]) -> List<Plot> {
+  claim every it in result { it.night == night and it.wastes_no_mic() }
+
   var distinct = List<Plot>()
   for whole in [planner.follow(night, @rebooked)] + others {
     for plot in [planner.trimmed(whole), whole] {

@@ -146,6 +146,8 @@ pub fn outlook(production: Production, sick: Id, understudy: Id) -> Outlook {
     dances_cut: roles_cut.count(it => it == :dances),
     handovers: plot.handovers.size,
     pins_set_aside: pins_set_aside(show, plot.night).size,
-    changed_parts: production.agreed.map(it => changes.changed_parts(it.show, it.plot(), show, plot).size),
+    changed_parts: production.agreed.map(
+      it => changes.changed_parts(it.show, it.plot(), show, plot).size
+    ),
   }
 }

@@ -32,23 +32,35 @@ pub fn Diary.new(needs: Needs) -> Diary {
 // nothing, if there's none. It leaves the dressers free for the guide's handovers if it can.
 pub fn Diary.add(edit self, needs: Needs, job: Job) -> Bool {
   var slot = @earliest_slot(needs, job) else return false
-  if needs.is_guided and @earliest_slot(needs, job, is_tactful: true) is some(clear) { slot = clear }
+  if needs.is_guided and @earliest_slot(needs, job, is_tactful: true) is some(clear) {
+    slot = clear
+  }
+
   @book(needs, Booking { job, slot })
   true
 }
 
-pub fn Diary.has_time_for(self, needs: Needs, job: Job) -> Bool { @earliest_slot(needs, job) is not none }
+pub fn Diary.has_time_for(self, needs: Needs, job: Job) -> Bool {
+  @earliest_slot(needs, job) is not none
+}
 
 // Books the time and the dresser that the guide has for the job. Returns false, and changes
 // nothing, if it has none that's free.
 pub fn Diary.add_as_agreed(edit self, needs: Needs, job: Job) -> Bool {
   for it in needs.agreed_handovers[job.mic] {
-    if it.giver != needs.performers[job.giver] or it.receiver != needs.performers[job.receiver] { continue }
+    if it.giver != needs.performers[job.giver] or it.receiver != needs.performers[job.receiver] {
+      continue
+    }
+
     if it.during.start < @earliest_start(job) or it.during.end > job.within.end { continue }
     dresser = needs.night.dressers.find(it.dresser) else panic("a guide has tonight's dressers")
     errand = it.errand(needs.night)
     if first_gap(@errands[dresser], errand.start, errand.end - errand.start) == errand.start {
-      @book(needs, Booking { job, slot: Slot { during: it.during, from: it.from, to: it.to, dresser } })
+      @book(needs, Booking {
+        job,
+        slot: Slot { during: it.during, from: it.from, to: it.to, dresser },
+      })
+
       return true
     }
   }
@@ -112,7 +124,8 @@ fn Diary.add_all(edit self, needs: Needs, jobs: [Job], edit tries: Int) -> Bool 
 
 // With a guide, reordering isn't to put a second microphone on someone who has one still to give.
 fn Job.must_wait(self, needs: Needs, jobs: [Job]) -> Bool {
-  needs.is_guided and jobs.any(it => it.giver == @receiver and it.mic != @mic and it.within.start <= @within.end)
+  needs.is_guided
+    and jobs.any(it => it.giver == @receiver and it.mic != @mic and it.within.start <= @within.end)
 }
 
 fn Job.last_chance(self, needs: Needs) -> Int {
@@ -160,7 +173,8 @@ fn Diary.earliest_slot(self, needs: Needs, job: Job, is_tactful: Bool = false) -
     end = min(deadline, min(giving.during.end, receiving.during.end))
     if start >= deadline { break }
     if start < end
-        and @slot_in(needs, Span { start, end }, giving.wing, receiving.wing, is_tactful) is some(slot) {
+        and @slot_in(needs, Span { start, end }, giving.wing, receiving.wing, is_tactful)
+          is some(slot) {
       return slot
     }
 
@@ -171,7 +185,14 @@ fn Diary.earliest_slot(self, needs: Needs, job: Job, is_tactful: Bool = false) -
 }
 
 // A dresser from the other wing is only called on if nobody nearer can do it.
-fn Diary.slot_in(self, needs: Needs, window: Span, from: Wing, to: Wing, is_tactful: Bool) -> Slot? {
+fn Diary.slot_in(
+  self,
+  needs: Needs,
+  window: Span,
+  from: Wing,
+  to: Wing,
+  is_tactful: Bool,
+) -> Slot? {
   night = needs.night
   length = night.fitting_time + night.walk(from, to)
   var best: Slot? = none, best_rank = (0, 0)

@@ -164,9 +164,12 @@ pub fn Edit.made_to(self, before: Production) -> Production? {
   (cast, numbers) = (show.cast.map(it => it.id), show.numbers.map(it => it.id))
   match self {
     :toggle_mic(mic) => show.set_working(mic, show.dead_mics.has(mic))
-    :resize_rack(is_larger) => show.set_mic_count(try Mic.of(show.mic_count + if is_larger { 1 } else { -1 }))
-    :set_role(number, performer, role) =>
-      show.set_role(Cell { number: try pick(numbers, number), performer: try pick(cast, performer) }, role)
+    :resize_rack(is_larger) =>
+      show.set_mic_count(try Mic.of(show.mic_count + if is_larger { 1 } else { -1 }))
+    :set_role(number, performer, role) => show.set_role(
+      Cell { number: try pick(numbers, number), performer: try pick(cast, performer) },
+      role,
+    )
     :turn_exit(choice) => {
       edit part = try show.part((try pick(Night.of(show).appearances, choice)).cell)
       part.exit = Wing.all[1 - Int(part.exit)]

@@ -67,6 +67,16 @@ fn line_of_cue(cue: Cue) -> Line {
 data Comparison { marks: List<Mark>, left_over: List<Line> }
 
 fn compare(agreed: [Line], tonight: [Line]) -> Comparison {
+  // A line is unmarked just if it was agreed, and any earlier time that it gives was agreed for it.
+  claim result.marks.size == tonight.size
+    and every at, line in tonight { is_rightly_marked(agreed, tonight, line, result.marks[at]) }
+
+  // An agreed line is left over just if it isn't on tonight's list, at its own time or at another.
+  claim every line: Line {
+    result.left_over.has(line)
+      == (agreed.has(line) and not tonight.has(line) and not is_moved(line, tonight, result.marks))
+  }
+
   var marks = List<Mark>(), left_over = agreed.filter(it => not tonight.has(it))
   for at, line in tonight {
     if agreed.has(line) {
@@ -83,9 +93,24 @@ fn compare(agreed: [Line], tonight: [Line]) -> Comparison {
   Comparison { marks, left_over }
 }
 
+spec fn is_rightly_marked(agreed: [Line], tonight: [Line], line: Line, mark: Mark) -> Bool {
+  (mark == :unmarked) == agreed.has(line)
+    and if mark is :moved(time) {
+      agreed.has(Line { ..line, time }) and not tonight.has(Line { ..line, time })
+    }
+}
+
+spec fn is_moved(line: Line, tonight: [Line], marks: [Mark]) -> Bool {
+  any at, mark in marks {
+    at < tonight.size and tonight[at].duty == line.duty and mark == :moved(line.time)
+  }
+}
+
 // The agreed line that this one is at another time. If one handover is made several times in a
 // night, as many as can be are paired off, in order and then by nearness.
 fn partner(line: Line, still_to_come: [Line], left_over: [Line]) -> Line? {
+  claim if result is some(was) { left_over.has(was) and was.duty == line.duty }
+
   alike = left_over.filter(it => it.duty == line.duty)
   rivals = still_to_come.filter(it => it.duty == line.duty)
   if rivals.size < alike.size {

@@ -73,12 +73,20 @@ pub fn Needs.of(night: Night, last_mics: Map<Cell, Mic>, guide: read Guide? = no
     waits: performers.map(performer => waits_of(night, performer)),
     next_by_seat: first_from_each_number(night, all, performers.size, it => it.seat),
     next_by_pin: first_from_each_number(night, all, max_mics + 1, it => it.appearance.pin),
-    next_by_agreed: first_from_each_number(night, all, max_mics + 1, it => if it.appearance.pin is none { it.agreed_mic } else { it.appearance.pin }),
+    next_by_agreed: first_from_each_number(
+      night,
+      all,
+      max_mics + 1,
+      it => if it.appearance.pin is none { it.agreed_mic } else { it.appearance.pin },
+    ),
     is_guided: guide is not none,
     agreed_doubles: guide?.doubles else [],
     agreed_handovers: List.filled_by(max_mics + 1, mic => handovers.filter(it => it.mic == mic)),
     agreed_errands: night.dressers.map(dresser => {
-      handovers.filter(it => it.dresser == dresser).map(it => it.errand(night)).sorted_by(it => it.start)
+      handovers
+        .filter(it => it.dresser == dresser)
+        .map(it => it.errand(night))
+        .sorted_by(it => it.start)
     }),
     all,
     performers,
@@ -87,14 +95,19 @@ pub fn Needs.of(night: Night, last_mics: Map<Cell, Mic>, guide: read Guide? = no
 
 // Whether the agreed plot has these two microphones on this seat at once.
 pub fn Needs.is_agreed_double(self, seat: Size, one: Mic, other: Mic) -> Bool {
-  @agreed_doubles.has(Double { performer: @performers[seat], lower: min(one, other), higher: max(one, other) })
+  @agreed_doubles.has(Double {
+    performer: @performers[seat],
+    lower: min(one, other),
+    higher: max(one, other),
+  })
 }
 
 // Whether it's the need's agreed microphone, which its performer was to wear along with another.
 pub fn Needs.is_doubled(self, need: Need, mic: Mic) -> Bool {
-  need.agreed_mic == mic and @agreed_doubles.any(
-    it => it.performer == need.appearance.performer and (it.lower == mic or it.higher == mic)
-  )
+  need.agreed_mic == mic
+    and @agreed_doubles.any(
+      it => it.performer == need.appearance.performer and (it.lower == mic or it.higher == mic)
+    )
 }
 
 // When the seat's last wait ends, of those that have time for a fitting by the deadline.

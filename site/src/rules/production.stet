@@ -1,7 +1,7 @@
 // A show together with the plot that was made for it. This is what's saved, so the plot that the
 // crew has learned is the one that comes back after a reload or an Undo.
 import json { Json }
-import ./agreement { Agreement }
+import ./agreement { Agreement, is_same_plot }
 import ./carry { Swap }
 import ./closeness { Yardstick }
 import ./night { Appearance, Night, has_pin, pin_owner }
@@ -56,6 +56,12 @@ pub fn Production.plot(self) -> Plot {
 
 // Keeps the show and its plot as they stand, in place of any that were agreed before.
 pub fn Production.with_plot_agreed(self) -> Production {
+  claim identical(result.show, @show)
+    and result.agreed is some(it)
+    and identical(it.show, @show)
+    and identical(it.steps, result.steps)
+  claim if result.plot() returns plot { plot == @plot() }
+
   steps = Steps.of(@plot())
   Production { show: @show, steps, agreed: Agreement { show: @show, steps } }
 }
@@ -66,8 +72,29 @@ pub fn Production.with_nothing_agreed(self) -> Production {
   Production { show: @show, steps: Steps.of(replanned(before, before.night, @steps)), agreed: none }
 }
 
+pub spec fn Production.comes_back_with(self, show: Show) -> Bool {
+  @agreed is some(it) and it.is_met_by(show)
+}
+
+// Whether it has the same agreed show and plot as `before`, and has that plot if it has that show.
+pub spec fn Production.keeps_agreement_of(self, before: Production) -> Bool {
+  was = before.agreed else return @agreed is none
+  @agreed is some(it)
+    and identical(it.show, was.show)
+    and identical(it.steps, was.steps)
+    and if was.show.has_sound_ids()
+        and was.is_met_by(@show)
+        and was.plot() returns agreed
+        and @plot() returns tonight {
+          is_same_plot(agreed, tonight)
+        }
+}
+
 // The agreed plot, if this show is as it was agreed.
 fn Production.back_to_agreed(self, show: Show) -> Production? {
+  claim (result is not none) == @comes_back_with(show)
+  claim if result is some(back) { identical(back.show, show) and back.keeps_agreement_of(self) }
+
   steps = try (try @agreed).steps_for(show)
   @with_steps(show, steps)
 }
@@ -83,9 +110,23 @@ pub fn Production.revised(self, show: Show) -> Production {
   // Planning never changes what the technician typed, so it can't move or remove a pin.
   claim identical(result.show, show)
 
-  // Giving the show more time never makes the plot worse, or costs a pin that was met.
-  claim if show.is_stretched_from(@show) { Tally.of(result.plot()) <= Tally.of(@plot()) }
+  // The agreed show gets the agreed plot, which outranks the rules below.
+  claim result.keeps_agreement_of(self)
+
+  // Giving the show more time never makes the plot worse, or costs a pin that was met. With an
+  // agreed plot, it may take more handovers to change fewer parts.
+  claim if show.is_stretched_from(@show) and @agreed is none {
+    Tally.of(result.plot()) <= Tally.of(@plot())
+  }
+
   claim if show.is_stretched_from(@show)
+      and not @comes_back_with(show)
+      and result.plot() returns revised {
+    Tally.of(revised).misses() <= Tally.of(@plot()).misses()
+  }
+
+  claim if show.is_stretched_from(@show)
+      and not @comes_back_with(show)
       and @show.has_sound_ids()
       and result.plot() returns revised {
     count_lost(@plot(), revised) == 0
@@ -93,6 +134,7 @@ pub fn Production.revised(self, show: Show) -> Production {
 
   // No edit costs more of the pins that were met than going on with the old steps would.
   claim if @show.has_sound_ids()
+      and not @comes_back_with(show)
       and result.plot() returns revised
       and planner.follow(Night.of(show), @steps) returns unrevised {
     count_lost(@plot(), revised) <= count_lost(@plot(), unrevised)
@@ -128,6 +170,14 @@ pub fn Production.revised(self, show: Show) -> Production {
 // The best steps by the ranking for an agreed plot, where `plain` are the ones that the edit would
 // bring with nothing agreed. Any `standing` steps only give way to better ones.
 fn Production.kept_close(self, show: Show, plain: Steps, standing: Steps? = none) -> Steps {
+  claim if @agreed is none { identical(result, plain) }
+  claim if @agreed is not none and planner.follow(Night.of(show), result) returns close {
+    bar = planner.follow(Night.of(show), plain)
+    Tally.of(close).misses() <= Tally.of(bar).misses()
+      and count_lost(@plot(), close) <= count_lost(@plot(), bar)
+      and (standing is not none or not bar.wastes_no_mic() or close.wastes_no_mic())
+  }
+
   agreed = @agreed else return plain
   (before, night) = (@plot(), Night.of(show))
   yardstick = Yardstick.of(agreed, show, night)
@@ -136,7 +186,10 @@ fn Production.kept_close(self, show: Show, plain: Steps, standing: Steps? = none
   near = search_near(before, yardstick, bar)
   var rivals = yardstick.candidates(night, [near, last, rebooked(before, night), bar])
   if standing is not none { rivals.insert(0, last) }
-  Steps.of(closest(before, yardstick, rivals, bar))
+  best = closest(before, yardstick, rivals, bar)
+  steps = Steps.of(best)
+  prove if planner.follow(night, steps) returns again { identical(again, best) }
+  steps
 }
 
 // Searches from the agreed plot. If that covers less than the `bar`, it starts from the bar
@@ -155,6 +208,10 @@ fn search_near(before: Plot, yardstick: Yardstick, bar: Plot) -> Plot {
 // Of those that do no worse than the `bar`, and rank the same, it's the one that leaves the crew
 // least to learn, or else the first.
 fn closest(before: Plot, yardstick: Yardstick, rivals: [Plot], bar: Plot) -> Plot {
+  claim rivals.has(result) or result == bar
+  claim Tally.of(result).misses() <= Tally.of(bar).misses()
+  claim count_lost(before, result) <= count_lost(before, bar)
+
   least = Tally.of(bar).misses()
 
   // Trading a pin that has just been typed for an old one would get the new one refused.
@@ -293,8 +350,14 @@ pub fn Production.pinned(self, appearances: [Appearance], mic: Mic) -> Productio
   // Those parts are pinned to that microphone, and nothing else in the show changes.
   claim if result is some(after) { has_only_repinned(@show, after.show, appearances, mic) }
 
-  // They all have it.
-  claim if result is some(after) and @show.has_sound_ids() and after.plot() returns plot {
+  // A pin that leaves the show as it was agreed brings the agreed plot, whichever pins that meets.
+  claim if result is some(after) { after.keeps_agreement_of(self) }
+
+  // Otherwise they all have it.
+  claim if result is some(after)
+      and not @comes_back_with(after.show)
+      and @show.has_sound_ids()
+      and after.plot() returns plot {
     every it in appearances {
       if Night.of(@show).appearances.has(it) {
         any now in plot.night.appearances {
@@ -308,7 +371,9 @@ pub fn Production.pinned(self, appearances: [Appearance], mic: Mic) -> Productio
   }
 
   // No pinned part goes without that didn't already.
-  claim if result is some(after) and after.plot() returns plot {
+  claim if result is some(after)
+      and not @comes_back_with(after.show)
+      and after.plot() returns plot {
     every it in plot.night.appearances {
       if it.pin is not none and plot.mic_for(it) != it.pin { @plot().uncovered().has(it) }
     }
@@ -402,6 +467,9 @@ spec fn is_playing(show: Show, number: Number, it: Appearance) -> Bool {
 // them.
 pub fn Production.read(text: Str) -> Production? {
   claim if result is some(opened) { opened.show.has_sound_ids() }
+  claim if result is some(opened) and opened.agreed is some(it) {
+    it.show.has_sound_ids() and opened.keeps_agreement_of(opened)
+  }
 
   production = try json.try_decode<Production>(text)
   if not is_readable(production.show, production.steps) { return none }

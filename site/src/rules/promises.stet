@@ -118,7 +118,7 @@ spec fn is_worn(plot: Plot, performer: Id, start: Int, end: Int) -> Bool {
 // The harm itself: if the old steps still meet every pin that was met, no edit takes one of those
 // microphones away.
 pub proof fn met_pins_stay_met(before: Production, show: Show) {
-  require before.show.is_well_formed()
+  require before.show.is_well_formed() and not before.comes_back_with(show)
   claim if before.plot() returns was
       and planner.follow(Night.of(show), before.steps) returns unrevised
       and before.revised(show) returns after
@@ -128,9 +128,24 @@ pub proof fn met_pins_stay_met(before: Production, show: Show) {
   }
 }
 
+// The harm itself: by pins, then singers, then speakers, an edit that leaves the show different
+// from the agreed one does no worse than it would with nothing agreed.
+pub proof fn staying_close_costs_no_voice(before: Production, show: Show) {
+  require not before.comes_back_with(show)
+  claim if before.revised(show) returns close
+      and (Production { ..before, agreed: none }).revised(show) returns plain
+      and close.plot() returns tonight
+      and plain.plot() returns otherwise {
+    (a, b) = (Tally.of(tonight), Tally.of(otherwise))
+    (a.missed_pins, a.missed_singers, a.missed_speakers)
+      <= (b.missed_pins, b.missed_singers, b.missed_speakers)
+  }
+}
+
 // New names change nothing in the plot but the names.
 pub proof fn new_names_change_nothing_else(before: Production, show: Show) {
   require before.show.is_well_formed() and show.is_renaming_of(before.show)
+  require not before.comes_back_with(show)
   claim if before.plot() returns was
       and before.revised(show) returns after
       and after.plot() returns now {
@@ -150,6 +165,7 @@ pub proof fn an_outsider_changes_nothing_else(before: Production, show: Show, si
     and before.show.is_fit(sick)
     and show.has_outsider_on(before.show, sick)
   require every it in before.show.cast { it.understudy != sick }
+  require not before.comes_back_with(show)
   claim if before.plot() returns was
       and before.revised(show) returns after
       and after.plot() returns now {
@@ -176,6 +192,7 @@ pub proof fn a_return_changes_nothing_else(
   require show.has_back(before.show, owner.id)
   require every it in before.show.cast { it.understudy != understudy or it.id == owner.id }
   require every number in before.show.numbers { not number.parts.has(understudy) }
+  require not before.comes_back_with(show)
   claim if before.plot() returns was
       and before.revised(show) returns after
       and after.plot() returns now {

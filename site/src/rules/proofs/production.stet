@@ -12,7 +12,7 @@ proof fn swap_is_carried(before: Production, show: Show, seat: Size, swap: Swap)
   require identical(show, Show { ..before.show, cast: show.cast, next_id: show.next_id })
   require show.cast != cast and swap.leaving != swap.arriving
   require every number in show.numbers { change.is_all_in(cast, show.cast, number) }
-  require carry.swap_between(before.show, show) == swap
+  require carry.swap_between(before.show, show) == swap and not before.comes_back_with(show)
 
   claim if before.plot() returns was
       and before.revised(show) returns after
