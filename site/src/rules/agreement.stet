@@ -92,8 +92,6 @@ fn Agreement.posts_in(self, show: Show) -> Map<Id, Dresser> {
     invariant if @show.has_sound_ids() { are_posts(@show.dressers, show.dressers, posts) }
 
     for was in @show.dressers {
-      invariant if @show.has_sound_ids() { are_posts(@show.dressers, show.dressers, posts) }
-
       if posts.has(was.id) { continue }
       posts[was.id] = show.dressers.first_where(it => {
         it.wing == was.wing

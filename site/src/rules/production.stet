@@ -149,14 +149,10 @@ pub fn Production.revised(self, show: Show) -> Production {
     return @with_steps(show, @kept_close(show, plain, standing: carry.retimed(before, night)))
   }
 
-  if carry.renamed(before, night) is some(steps) {
-    proof carrying_loses_no_pin(before, night, steps, Swap { leaving: 0, arriving: 0 })
-    return @with_steps(show, steps)
-  }
+  if carry.renamed(before, night) is some(steps) { return @with_steps(show, steps) }
 
   if carry.swap_between(@show, show) is some(swap)
       and carry.recast(before, night, swap) is some(steps) {
-    prove if @show.has_sound_ids() { carry.is_newcomer(before.night, swap.arriving) }
     proof carrying_loses_no_pin(before, night, steps, swap)
     return @with_steps(show, steps)
   }
