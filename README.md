@@ -49,7 +49,8 @@ that was opened from a file.
   are put off only as far as they have to be.
 
 After any other edit, a new plot competes with the old one, which is tried at its old times and with
-its handovers booked again. If they tie, the one that moves fewer parts wins.
+its handovers booked again. If they tie, the one that moves fewer parts wins. With a plot
+agreed, the next section's rules come first.
 
 ## The agreed plot
 
@@ -110,6 +111,8 @@ any step that would break a rule, even one that comes from a saved file.
 
 ### Proved of edits
 
+An edit that leaves the show as it was agreed brings the agreed plot, whatever these say of plots.
+
 - **Planning never changes a pin.** Nor does changing a role, sending on an understudy, removing
   another performer or changing the rack.
 - **A new pin** is on the microphone that was asked for, and is met. It's refused if another pin
@@ -118,21 +121,42 @@ any step that would break a rule, even one that comes from a saved file.
   old handovers, at their old times, still meet all those pins, they all stay met. That
   includes a pin that an understudy brings to another part.
 - **A show that's planned, or planned again, leaves nobody uncovered while a microphone that would
-  do for them stays in the rack.** A plot from a file, or one that a free edit carries over, may.
+  do for them stays in the rack.** A plot from a file, an agreed one, or one that a free edit
+  carries over, may.
 - **A new name, an outsider or a return changes nothing else in the plot,** in the cases under
   "Edits that cost nothing".
 - **A new dresser's name is one that no other has,** and renaming is refused just when another
   dresser has the name.
 
-The proofs about cuts, pins and free edits take it that the show is well formed, with no id used
-twice and no understudy who's out. That's checked whenever a show is opened or edited.
+### Proved of the agreed plot
+
+- **When the show is as it was agreed, the plot is the agreed one,** after any edit or pin and when a
+  file is opened. It has the same microphones, handovers and times. Each dresser's handovers are
+  their own if they're still in that wing, and otherwise all go to one other there. No edit changes
+  the agreed show or its plot. Recognizing that the show is as agreed is only tested.
+- **A part is on the list of changes just if its microphone isn't its agreed one,** and the list has
+  both microphones right. Its order, and who plays each part, are only tested.
+- **A line is unmarked just if the agreed list has it,** and a time that it "was" at is an agreed one
+  for that cue. Every other agreed line is left over for "Not tonight". That's proved of the
+  comparison. Turning a cue list into lines to compare, and back, is only tested, and so is that a
+  cue which has only moved is never called "New".
+- **While the show differs, an edit misses no more pins, then singers, then speakers, than the same
+  edit to the same plot would with nothing agreed.** That a pin which would be accepted still is, is
+  only tested.
+
+The proofs about cuts, pins, free edits and the agreed plot take it that the show is well formed,
+with no id used twice and no understudy who's out. That's checked whenever a show is opened or
+edited.
 No proof says that a call finishes without a panic.
 
 ### Checked on every such edit
 
-**A longer pause or running time never makes the plot worse, or costs a pin that was met.** The edit
-is refused if the check fails. Recognizing such an edit and ranking the two plots are proved, but
-that the check always passes is only tested.
+The edit is refused if one of these checks fails. That they always pass is only tested.
+
+- **A longer pause or running time never makes the plot worse, or costs a pin that was met.**
+  Recognizing such an edit and ranking the two plots are proved. With a plot agreed, this covers pins
+  and voices, and the rest of the ranking is only tested.
+- **A show that's taken to be as agreed has the agreed parts, players, times and microphones.**
 
 ### Only tested
 
@@ -146,7 +170,10 @@ A plot that covered nobody would keep most of those rules, so the rest matters t
   accepted.
 - That pins stay met, and the plot gets no worse, when an edit moves the times but leaves every
   handover possible, as a new opening number does.
-- That a microphone isn't handed over after its last use, and that the time to spare is all there is.
+- How close the plot stays to the agreed one, and that nobody wears a second microphone for it. On a
+  hundred small shows with time to spare, it changes as few parts as an exhaustive search.
+- That a microphone isn't handed over after its last use, unless that keeps the plot closer to an
+  agreed one, and that the time to spare is all there is.
 - That a pin is accepted. A show's first pin is, and so is one on the microphone that a part has.
   When time is short, the search may refuse another that could have been met.
 - The figures in the summary and in each forecast, and who is the "Best fit".
@@ -181,6 +208,14 @@ clashing pins, returns and saving.
   keep any pin of their own. Of two inherited pins, they have that of whoever comes first in the
   cast. A pin on another microphone is then set aside. The page lists each such clash.
 - An understudy from the cast, and a return, are planned as "Edits that cost nothing" says.
+- With a plot agreed, a new name, an outsider and a return still carry the plot over exactly, unless
+  they leave the show as it was agreed. It's a longer pause or running time that goes by the ranking.
+- Staying close doesn't take a met pin's microphone for another pin. A second microphone that the
+  agreed plot doesn't have counts for more than any number of changed parts, and less than a voice.
+- Two dressers who trade wings have replaced each other. One who changes wings and isn't replaced is
+  still the same dresser. A cue's time is the one in its margin, and not its "Done by".
+- The grid marks a changed part in its owner's row, even if an understudy plays it.
+- A file whose agreed plot breaks a rule is refused whole, as any other damaged file is.
 - The browser keeps one show, and files keep the others. Starting or opening another replaces it,
   and Undo only brings it back until a reload or another tab's edit. A browser crash can lose the
   last minute's edits, too.
@@ -196,24 +231,34 @@ tries the handovers in other orders, and then other givers, until a fixed amount
 - Of 800 shows in which one dresser has only just enough time for a run of handovers, it left
   someone uncovered in none with six handovers, 5 with nine, and 99 with twelve.
 - A large show that's short of time throughout can use up the work before its last numbers.
-- It never relays a microphone by way of someone who doesn't need it.
+- It doesn't look for a relay, by way of someone who doesn't need the microphone.
+- With a plot agreed, it searches again from that plot. Of 300 small shows with time to spare, it
+  changed one or two parts more than it had to in 8. It doesn't reorder a dresser's handovers just
+  to mark fewer cues.
+- One more voice outranks any number of changed parts. So if a large show's agreed plot leaves many
+  uncovered, a small edit can find a plot that covers more, and changes a hundred parts.
 
-An edit to the largest show took from 0.2 to 0.4 seconds in Chromium, with or without pins.
+An edit to the largest show took from 0.2 to 0.6 seconds in Chromium, with or without pins. With a
+plot agreed, it took from 0.3 to 0.9.
 
 ## The code
 
 site/src/rules has the rules, with no page in them: `show` is what's typed, `night` lays it out in
 time, `planner` searches, `diary` finds times for its handovers, `carry` keeps a plot through an
-edit that costs nothing, `plot` checks, and `cover` says what an understudy costs. `promises` states
-the rules from the typed show through to the plot, and rules/proofs has the lemmas behind them.
-`desk` and `cursor` hold the page's state, and views/ draws it. To check it all, run
-`stet prove --thorough` and `stet test --thorough --scripts`.
+edit that costs nothing, `plot` checks, and `cover` says what an understudy costs. `agreement` keeps
+the agreed plot, `closeness` measures others against it, and `changes` and `markup` say what's
+different. `promises` states the rules from the typed show through to the plot, and rules/proofs has
+the lemmas behind them. `desk` and `cursor` hold the page's state, and views/ draws it. To check it
+all, run `stet prove --thorough` and `stet test --thorough --scripts`.
 
 The page uses Stet's look, data_table, sortable, undo, uploads, icons, dialog, toasts, tabs, menus,
 tooltips and shortcuts. It leaves these:
 
 - **data_table and its grid, for the plot.** Their columns are the fields of a record, where these
   are the show's numbers, and the lines need every cell to be the same size.
-- **data_table, for the cue lists,** which are sentences in a fixed order, for paper.
+- **data_table, for the cue lists and the changed parts,** which are sentences in a fixed order, for
+  paper and for the narrow side panel.
+- **diff_view, for the marks on a cue list,** since it compares text, where a cue's wording doesn't
+  count and dropped lines have to be kept apart.
 - **combobox, for the understudy,** since the point is to compare all the candidates at once.
 - **panes,** since the side panel has one useful width.
