@@ -14,10 +14,14 @@ import ./show { Show, Wing, max_mics }
 pub data Distance { second_mics: Int, changed_parts: Int, handovers: Int, marked_cues: Int }
 pub Distance is Ordered
 
+// It counts even if the first comes off just as the second has gone on.
 fn doubles_in(plot: Plot) -> List<Double> {
   plot.stints.flat_map(a => {
     others = plot.stints.filter(
-      b => b.performer == a.performer and b.mic > a.mic and not b.worn.is_apart_from(a.worn)
+      b => b.performer == a.performer
+        and b.mic > a.mic
+        and b.worn.start <= a.worn.end
+        and a.worn.start <= b.worn.end
     )
     others.map(b => Double { performer: a.performer, lower: a.mic, higher: b.mic })
   })

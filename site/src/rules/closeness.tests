@@ -100,14 +100,19 @@ test "moving handovers toward other times changes nothing else" (origin: Origin,
   expect Set.of(carry.nearer(after, plot.handovers).handovers) == Set.of(plot.handovers)
 }
 
+test "a second microphone counts even if the first comes off straight afterward" {
+  plot = Production.of(quartet(2, [(100, 120, "S<1 S<2"), (100, 0, "S<2 S<1")])).plot()
+  expect plot.handovers[0].during.end == plot.handovers[1].during.start
+  expect doubles_in(plot) == [Double { performer: ana, lower: 1, higher: 2 }]
+}
+
 fn wears_two(production: Production) -> Bool {
   stints = production.plot().stints
   stints.any(
     a => stints.any(
       b => a.performer == b.performer
         and a.mic != b.mic
-        and a.worn.has(b.worn.start)
-        and b.worn.start < b.worn.end
+        and a.worn.start <= b.worn.start <= a.worn.end
     )
   )
 }
