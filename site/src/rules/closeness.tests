@@ -1,5 +1,8 @@
 import random
-import ./helpers { ana, cy, Edit, Edits, Gap, Origin, after_edits, agreed_sample, edited, quartet }
+import ./helpers {
+  ana, bo, cy, Edit, Edits, Gap, Origin, after_edits, agreed_sample, edited, quartet,
+}
+import ./night { Span }
 import ./production { Production }
 import ./show { Cell, Mic, Part }
 
@@ -40,6 +43,10 @@ test "while the agreed steps still work, only a pin or a voice is worth any mark
   var show = Show { ..first.show, mic_count: 10, next_id: later.show.next_id }
   show.hire_dresser(:right)
   roomier = later.revised(show)
+
+  // A pin that has come to be met keeps its microphone, as the next test shows.
+  met = changes.live_mics(later.plot())
+  if first.plot().uncovered().any(it => it.pin is some(pin) and met.get(it.cell) == pin) { return }
   if misses(roomier) < misses(first) { return }
   expect misses(roomier) == misses(first)
   expect distance(roomier) <= Distance {
@@ -48,6 +55,34 @@ test "while the agreed steps still work, only a pin or a voice is worth any mark
     handovers: first.steps.handovers.size,
     marked_cues: 0,
   }
+}
+
+test "staying close doesn't take a microphone from a pin that's met" {
+  first = Production.of(quartet(1, [(100, 0, "S<1 S<1")])).with_plot_agreed()
+  expect first.plot().uncovered().map(it => it.performer) == [bo]
+  unpinned = edited(first, show => show.numbers[0].parts[ana].pin = none)
+  roomier = unpinned.revised(Show { ..first.show, mic_count: 2 })
+  expect roomier.plot().uncovered().map(it => it.performer) == [ana]
+}
+
+test "of two clashing pins that come back together, the agreed one is met" {
+  show = quartet(1, [(100, 60, "S<1 S<1"), (100, 0, "- S<1")])
+  var first = Production.of(show)
+  var plot = Plot(Night.of(show))
+  during = Span { start: 100, end: 160 }
+  expect plot.preset(1, ana) and plot.hand_over(Handover {
+    mic: 1,
+    giver: ana,
+    receiver: bo,
+    from: :left,
+    to: :left,
+    during,
+    dresser: show.dressers[0],
+  })
+
+  first.steps = Steps.of(plot)
+  shorter = edited(first.with_plot_agreed(), it => { _ = it.numbers.remove(0) })
+  expect shorter.revised(Show { ..show, mic_count: 2 }).steps == first.steps
 }
 
 test "more time gives a plot that's closer or covers more, or else the same one" (

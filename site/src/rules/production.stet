@@ -182,6 +182,15 @@ fn Production.kept_close(self, show: Show, plain: Steps, standing: Steps? = none
   near = search_near(before, yardstick, bar)
   var rivals = yardstick.candidates(night, [near, last, rebooked(before, night), bar])
   if standing is not none { rivals.insert(0, last) }
+
+  // Trading a pin that has just been typed for an old one would get the new one refused.
+  new_pins = night.appearances.filter(it => {
+    owner = it.pin_owner else return false
+    was = @show.part(Cell { ..it.cell, performer: owner }) else return false
+    was.pin != it.pin and bar.mic_for(it) == it.pin
+  })
+
+  rivals.retain(rival => new_pins.all(it => rival.mic_for(it) == it.pin))
   best = closest(before, yardstick, rivals, bar)
   steps = Steps.of(best)
   prove if planner.follow(night, steps) returns again { identical(again, best) }
@@ -209,17 +218,7 @@ fn closest(before: Plot, yardstick: Yardstick, rivals: [Plot], bar: Plot) -> Plo
   claim count_lost(before, result) <= count_lost(before, bar)
 
   least = Tally.of(bar).misses()
-
-  // Trading a pin that has just been typed for an old one would get the new one refused.
-  new_pins = bar.night.appearances.filter(it => {
-    it.pin is not none
-      and bar.mic_for(it) == it.pin
-      and not before.night.appearances.any(was => was.cell == it.cell and was.pin == it.pin)
-  })
-
-  fit = rivals.filter(
-    it => Tally.of(it).misses() <= least and new_pins.all(pinned => it.mic_for(pinned) is not none)
-  )
+  fit = rivals.filter(it => Tally.of(it).misses() <= least)
   (fit + [bar]).min_by(
     it => (
       lost_pins(before, it),
