@@ -87,9 +87,12 @@ pub fn Yardstick.candidates(self, night: Night, others: [Plot]) -> List<Plot> {
     }
   }
 
-  distinct.map(
-    it => planner.with_spares(planner.follow(night, carry.nearer(@renumbered(it), @handovers)))
-  )
+  adjusted = distinct.map(it => carry.nearer(@renumbered(it), @handovers))
+
+  // Those list their handovers in order of time. A file may not, and for someone who wears two
+  // microphones, the order says which is live.
+  untouched = Steps { presets: @rebooked.presets, handovers: @handovers }
+  (adjusted + [untouched]).map(it => planner.with_spares(planner.follow(night, it)))
 }
 
 // The plot with microphones trading their whole nights, for as long as that changes fewer parts.

@@ -85,6 +85,27 @@ test "of two clashing pins that come back together, the agreed one is met" {
   expect shorter.revised(Show { ..show, mic_count: 2 }).steps == first.steps
 }
 
+test "an agreed plot that lists its handovers out of order is still kept" {
+  show = quartet(2, [(100, 120, "S< S<"), (100, 0, "- - S<")])
+  var plot = Plot(Night.of(show))
+  expect plot.preset(1, ana) and plot.preset(2, bo)
+  for (mic, giver, start) in [(Mic(2), bo, 160), (Mic(1), ana, 100)] {
+    during = Span { start, end: start + 60 }
+    expect plot.hand_over(Handover {
+      mic,
+      giver,
+      receiver: cy,
+      from: :left,
+      to: :left,
+      during,
+      dresser: show.dressers[0],
+    })
+  }
+
+  first = Production { show, steps: Steps.of(plot) }.with_plot_agreed()
+  expect distance(edited(first, it => it.set_mic_count(3))).changed_parts == 0
+}
+
 test "more time gives a plot that's closer or covers more, or else the same one" (
   origin: Origin,
   edits: Edits,
@@ -130,7 +151,8 @@ test "moving handovers toward other times changes nothing else" (origin: Origin,
   for at, edit it in wanted { it.during.start += 3 * (shifts[at % 4] - 1) }
   after = planner.follow(plot.night, carry.nearer(plot, wanted))
   expect after.handovers.size == plot.handovers.size
-  expect changes.live_mics(after) == changes.live_mics(plot)
+  in_order = Steps { ..Steps.of(plot), handovers: plot.handovers.sorted_by(it => it.during.start) }
+  expect changes.live_mics(after) == changes.live_mics(planner.follow(plot.night, in_order))
   expect Set.of(doubles_in(after)) == Set.of(doubles_in(plot))
   expect Set.of(carry.nearer(after, plot.handovers).handovers) == Set.of(plot.handovers)
 }
