@@ -51,6 +51,10 @@ li { margin: 0 }
   .cues:has(.is-marked) { padding-left: 0.6rem }
   .cue-sheet + .cue-sheet, .desk-sheet { break-before: page }
 
+  /* This makes room for the dropped lines on the wing's own page. */
+  .cue-sheet:has(.not-tonight) .cues li { padding-block: 0.2rem }
+  .not-tonight { margin-top: 1rem; padding-block: 0.4rem; font-size: 10pt }
+
   /* This is a box to tick. */
   .cues li::after { content: ""; width: 1.1rem; height: 1.1rem; border: 1.5px solid }
 }
