@@ -48,9 +48,29 @@ that was opened from a file.
   that's met now. Otherwise every part keeps its microphone, and the handovers keep their order and
   are put off only as far as they have to be.
 
-After any other edit, a new plot competes with the old one, which is tried at its old times and with
-its handovers booked again. If they tie, the one that moves fewer parts wins. With a plot
-agreed, the next section's rules come first.
+After any other edit but skipping a number, a new plot competes with the old one, which is tried at
+its old times and with its handovers booked again. If they tie, the one that moves fewer parts wins.
+With a plot agreed, the rules under "The agreed plot" come first.
+
+## Skipping a number
+
+Each number in the running order has a "Skip tonight" switch. It can be undone, survives a reload,
+and travels in the show's file. Older files have nothing skipped.
+
+- **A skipped number and the pause after it take no time.** Its parts need no microphone, and aren't
+  uncovered or cut, on any screen or in any forecast. No cue is timed by it, and the run-through
+  leaves it out.
+- **It stays in the grid,** dimmed and labeled "Skipped", with its parts and pins. Its cells can't be
+  edited until it's put back.
+- **The summary counts the skipped numbers.** Both cue lists and the desk's page name them, as in
+  "Skipped tonight: Deckhand Stomp".
+- **Skipping disturbs the plot as little as it can.** The other parts keep their microphones, and
+  the later cues move up with their numbers. Fewer handovers are no reason to change a part's
+  microphone, though covering more pins or voices is. Putting a number back is planned like any
+  other edit.
+- **With a plot agreed,** the next section's rules come first. Which numbers are skipped is part of
+  the agreed show. In the list of changed parts, a skipped number keeps its place, with "(skipped)"
+  after its title.
 
 ## The agreed plot
 
@@ -64,9 +84,9 @@ files have none.
   edits, even if a better plot exists. Names don't count, nor does anyone who has no parts and
   covers for nobody. A dresser who's replaced in the same wing counts as renamed. A performer or
   number that's removed and typed again is a new one.
-- **A part has changed** if its microphone isn't its agreed one. A part that's uncovered, cut, absent
-  from the grid or an unpinned dance has "none". An understudy on the part's agreed microphone
-  hasn't changed it.
+- **A part has changed** if its microphone isn't its agreed one. A part that's uncovered, cut,
+  skipped, absent from the grid or an unpinned dance has "none". An understudy on the part's agreed
+  microphone hasn't changed it.
 - **Staying close.** While the show differs, a plot is better if it misses fewer pins, then singers,
   then speakers, then changes fewer parts, then has fewer handovers, and then marks fewer cues.
   Nobody wears a second microphone just to avoid a change. By pins, then singers, then speakers, an
@@ -190,7 +210,7 @@ A plot that covered nobody would keep most of those rules, so the rest matters t
 ## What it assumes
 
 The brief leaves these open. The owner has confirmed those on wearing two microphones, understudies,
-clashing pins, returns and saving.
+clashing pins, returns and saving, and all of those on the agreed plot.
 
 - Performers wait in the wing that they left by, and enter from it. Before their first number, they
   wait in the wing that they'll leave it by. They're on stage for the whole of a number that they're
@@ -212,6 +232,7 @@ clashing pins, returns and saving.
   they leave the show as it was agreed. It's a longer pause or running time that goes by the ranking.
 - Staying close doesn't take a met pin's microphone for another pin. A second microphone that the
   agreed plot doesn't have counts for more than any number of changed parts, and less than a voice.
+- One more voice outranks any number of changed parts.
 - Two dressers who trade wings have replaced each other. One who changes wings and isn't replaced is
   still the same dresser. A cue's time is the one in its margin, and not its "Done by".
 - The grid marks a changed part in its owner's row, even if an understudy plays it.
