@@ -1,7 +1,7 @@
 // Whatever tonight loses from the grid is told on the Plot screen, and on each wing's paper.
 import test_tabs { BrowserTab, css, open_tab, wait }
 import ./driver { call_in_sick, candidate, cell, doing, forecast, open_show, summary }
-import ./rules/helpers { Recipe, Six, ana, bo, cy, is_played, quartet }
+import ./rules/helpers { Recipe, Six, ana, bo, cy, is_played, quartet, skipping }
 import ./rules/show { Show, Wing }
 
 with test_tabs
@@ -110,12 +110,21 @@ test "a pin that would be set aside doesn't affect the best fit" {
   expect forecast(tab, "Cy") == "All covered, 0 handovers, cuts 1 dance Best fit"
 }
 
+test "an understudy's two parts and two pins don't clash in a number that's skipped" {
+  var show = skipping(quartet(2, [(100, 0, "S<1 S<2"), (100, 0, "S<")]), [0])
+  show.send_on(ana, bo)
+  tab = open_show(show)
+  expect tab.texts(css(".absence p")) == ["Bo is on for Ana."]
+  expect cuts(tab).is_empty() and pins_set_aside(tab).is_empty() and not is_trouble(tab)
+}
+
 // Every sung or spoken part is played on a microphone, or is listed as uncovered or cut.
 fn expect_every_voice(tab: BrowserTab, show: Show) {
   on_paper = printed(tab, "Uncovered")
   on_screen = tab.texts(css(".uncovered li strong"))
   var expected_cuts = List<Text>()
   for number in show.numbers {
+    if number.is_skipped { continue }
     for owner in show.cast {
       part = number.parts.get(owner.id) else continue
       if part.role == :dances { continue }
@@ -130,6 +139,10 @@ fn expect_every_voice(tab: BrowserTab, show: Show) {
     }
   }
 
+  for number in show.numbers.filter(it => it.is_skipped) {
+    expect (on_screen + on_paper).all(it => not it.cut(',').0.ends_with(" in {number.title}"))
+  }
+
   expect cuts(tab) == expected_cuts
   is_whole = expected_cuts.is_empty() and on_paper.is_empty()
   expect (summary(tab)[0] == "Every voice has a mic") == is_whole and is_trouble(tab) != is_whole
@@ -141,6 +154,7 @@ fn expect_every_pin(tab: BrowserTab, show: Show) {
   on_screen = tab.texts(css(".uncovered li"))
   var expected = List<Text>()
   for number in show.numbers {
+    if number.is_skipped { continue }
     for owner in show.cast {
       mic = number.parts.get(owner.id)?.pin else continue
       player = show.name_of(owner.understudy else owner.id)

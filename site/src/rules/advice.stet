@@ -43,9 +43,10 @@ const max_pauses_tried = 3
 pub fn candidates(show: Show, uncovered: [Appearance]) -> List<List<Remedy>> {
   var all = List<List<Remedy>>()
   if uncovered.is_empty() { return all }
-  for place in 1..show.numbers.size {
-    is_short = uncovered.any(it => it.cell.number == show.numbers[place].id)
-    if is_short and all.size < max_pauses_tried { all.push(longer_pauses(show, place - 1)) }
+  places = show.places_tonight()
+  for turn in 1..places.size {
+    is_short = uncovered.any(it => it.cell.number == show.numbers[places[turn]].id)
+    if is_short and all.size < max_pauses_tried { all.push(longer_pauses(show, places[turn - 1])) }
   }
 
   all.push([:add_dresser(:left), :add_dresser(:right)])

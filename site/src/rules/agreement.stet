@@ -21,8 +21,8 @@ pub fn Agreement.is_met_by(self, show: Show) -> Bool {
     and show.crossing_time == @show.crossing_time
     and Wing.all.all(wing => crew_size(show, wing) == crew_size(@show, wing))
     and casting(show) == casting(@show)
-    and show.numbers.map(it => (it.id, it.running_time, it.pause, it.parts))
-      == @show.numbers.map(it => (it.id, it.running_time, it.pause, it.parts))
+    and show.numbers.map(it => (it.id, it.running_time, it.pause, it.parts, it.is_skipped))
+      == @show.numbers.map(it => (it.id, it.running_time, it.pause, it.parts, it.is_skipped))
 }
 
 // The agreed steps under tonight's dressers. It's none unless the show is as it was agreed.

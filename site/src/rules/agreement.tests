@@ -41,7 +41,7 @@ test "any other edit leaves the show different from the agreed one" {
   first = quartet(2, [(100, 60, "S< T> D<"), (100, 0, "- S< D<")])
   var show = copy first
   cell = Cell { number: show.numbers[1].id, performer: cy }
-  match each(0..16) {
+  match each(0..17) {
     0 => show.set_mic_count(3)
     1 => show.set_working(2, false)
     2 => show.fitting_time += 1
@@ -56,7 +56,8 @@ test "any other edit leaves the show different from the agreed one" {
     11 => show.set_role(cell, none)
     12 => show.numbers[1].parts[cy].exit = :right
     13 => show.numbers[1].parts[cy].pin = 1
-    14 => {
+    14 => show.numbers[1].is_skipped = true
+    15 => {
       // The last number is removed, and typed again.
       id = show.add_number("Number 2", 100)
       was = show.numbers.remove(1)

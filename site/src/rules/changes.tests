@@ -7,6 +7,7 @@ fn mic_of(production: Production, plot: Plot, cell: Cell) -> Int {
   show = production.show
   number = show.number(cell.number) else return 0
   owner = show.performer(cell.performer) else return 0
+  if number.is_skipped { return 0 }
   if not number.parts.has(owner.id) or not is_played(show, number, owner) { return 0 }
   it = plot.night.appearance(number.id, owner.player()) else panic("whoever plays it is on")
   if it.role == :dances and it.pin is none { 0 } else { plot.mic_for(it) else 0 }

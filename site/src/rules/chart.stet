@@ -18,12 +18,13 @@ pub fn lines(show: Show, plot: Plot) -> List<Line> {
 }
 
 fn path_of(show: Show, plot: Plot, mic: Mic) -> Text {
+  columns = show.places_tonight()
   var path = "", last_x = 0, last_y = 0
   for stint in plot.stints.filter(it => it.mic == mic) {
-    (x, y) = (x_of(plot.night, stint.worn.start), y_of(show, stint.performer))
+    (x, y) = (x_of(plot.night, columns, stint.worn.start), y_of(show, stint.performer))
     middle = (last_x + x) / 2
     path += if path.is_empty() { "M0 {y}" } else { " C{middle} {last_y} {middle} {y} {x} {y}" }
-    (last_x, last_y) = (x_of(plot.night, stint.worn.end), y)
+    (last_x, last_y) = (x_of(plot.night, columns, stint.worn.end), y)
     path += " H{last_x}"
   }
 
@@ -35,14 +36,16 @@ fn y_of(show: Show, performer: Id) -> Int {
   row * cell_size + cell_size / 2
 }
 
-fn x_of(night: Night, time: Int) -> Int {
-  column = night.numbers.find_last_where(it => it.start <= time) else return 0
-  on = night.numbers[column]
-  left = column * cell_size
+// `columns` has where each of the night's numbers is drawn. A pause runs across any skipped ones.
+fn x_of(night: Night, columns: [Int], time: Int) -> Int {
+  turn = night.numbers.find_last_where(it => it.start <= time) else return 0
+  on = night.numbers[turn]
+  left = columns[turn] * cell_size
   if time <= on.end {
     return left + margin + (time - on.start) * (cell_size - 2 * margin) / (on.end - on.start)
   }
 
-  next = night.numbers.get(column + 1) else return left + cell_size
-  left + cell_size - margin + (time - on.end) * 2 * margin / (next.start - on.end)
+  next = night.numbers.get(turn + 1) else return left + cell_size
+  width = 2 * margin + (columns[turn + 1] - columns[turn] - 1) * cell_size
+  left + cell_size - margin + (time - on.end) * width / (next.start - on.end)
 }

@@ -7,7 +7,9 @@ import ./show { Cell, Id, Mic, Number, Role, Show }
 // The numbers in which someone has more than one part tonight, and can play only one.
 pub fn clashes(show: Show, player: Id) -> List<Number> {
   owners = show.cast.filter(it => it.player() == player)
-  show.numbers.filter(number => owners.count(it => number.parts.has(it.id)) > 1)
+  show.numbers.filter(
+    number => not number.is_skipped and owners.count(it => number.parts.has(it.id)) > 1
+  )
 }
 
 pub data GridPart { cell: Cell, role: Role }
@@ -35,13 +37,14 @@ fn unplayed(show: Show, night: Night) -> List<GridPart> {
 fn parts_in(show: Show, number: Number) -> List<GridPart> {
   claim every it: GridPart { result.has(it) == is_part_of(show, number, it) }
 
+  if number.is_skipped { return [] }
   show.cast.filter(it => number.parts.has(it.id)).map(owner => GridPart {
     cell: Cell { number: number.id, performer: owner.id },
     role: number.parts[owner.id].role,
   })
 }
 
-// Whether it's a part in the grid, and nobody appears in it.
+// Whether it's a part in one of tonight's numbers, and nobody appears in it.
 spec fn is_unplayed(show: Show, night: Night, part: GridPart) -> Bool {
   (every it in night.appearances { it.cell != part.cell })
     and any number in show.numbers { is_part_of(show, number, part) }
@@ -49,6 +52,7 @@ spec fn is_unplayed(show: Show, night: Night, part: GridPart) -> Bool {
 
 spec fn is_part_of(show: Show, number: Number, part: GridPart) -> Bool {
   number.id == part.cell.number
+    and not number.is_skipped
     and number.parts.get(part.cell.performer)?.role == part.role
     and any owner in show.cast { owner.id == part.cell.performer }
 }

@@ -103,9 +103,9 @@ pub fn instruction(show: Show, handover: Handover, wing: Wing) -> Text {
 
 // Says when something happens by what's on stage, since no show runs exactly to the clock.
 pub fn moment(show: Show, plot: Plot, time: Int) -> Text {
-  place = plot.night.numbers.find_last_where(it => it.start <= time) else return "Before the show"
-  on = plot.night.numbers[place]
-  title = show.numbers[place].title
+  turn = plot.night.numbers.find_last_where(it => it.start <= time) else return "Before the show"
+  on = plot.night.numbers[turn]
+  title = show.numbers[show.places_tonight()[turn]].title
   if time == on.start { return "As {title} starts" }
   if time < on.end { return "{clock.write(time - on.start)} into {title}" }
   if time == on.end { "As {title} ends" } else { "{clock.write(time - on.end)} after {title}" }

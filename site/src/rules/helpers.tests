@@ -28,6 +28,12 @@ pub fn quartet(mic_count: Mic, numbers: [(RunningTime, Pause, Str)]) -> Show {
   show
 }
 
+// The show with the numbers at these places in the running order skipped.
+pub fn skipping(take show: Show, places: [Size]) -> Show {
+  for place in places { show.numbers[place].is_skipped = true }
+  show
+}
+
 // What a generated show is made from. The ranges are small, so that needs often compete.
 pub data Recipe {
   mic_count: Few,
@@ -35,6 +41,8 @@ pub data Recipe {
   dressers: (Wing?, Wing?),
   numbers: List<(Length, Gap, [Casting?; 6])>,
   understudy: (Six, Six)?,
+  // Places in the running order, counting from 1.
+  skipped: [Six?; 2],
 }
 
 pub data Casting { role: Role, exit: Wing, pin: Few?, is_pin_kept: Bool }
@@ -54,7 +62,8 @@ pub fn Recipe.show(self) -> Show {
   }
 
   for place, (length, gap, castings) in @numbers[..min(10, @numbers.size)] {
-    show.add_number("Number {place + 1}", 3 * length, 3 * gap)
+    id = show.add_number("Number {place + 1}", 3 * length, 3 * gap)
+    show.set_skipped(id, @skipped.any(it => it == place + 1))
     for seat, casting in castings {
       it = casting else continue
       pin = if it.is_pin_kept { it.pin.map(mic => Mic(mic)) } else { none }
@@ -146,6 +155,7 @@ pub type Edit =
   | set_times(fitting: Gap, crossing: Gap)
   | move_to_end(number: u8)
   | remove_number(u8)
+  | toggle_skip(number: u8)
   | remove_performer(u8)
   | send_on(sick: u8, understudy: u8?)
   | bring_back(u8)
@@ -193,6 +203,10 @@ pub fn Edit.made_to(self, before: Production) -> Production? {
       show.numbers.sort_by(it => it.id == moved)
     }
     :remove_number(choice) => show.numbers.retain(it => it.id != pick(numbers, choice))
+    :toggle_skip(choice) => {
+      id = try pick(numbers, choice)
+      show.set_skipped(id, not show.is_skipped(id))
+    }
     :remove_performer(choice) => show.remove_performer(try pick(cast, choice))
     :send_on(choice, understudy) => {
       sick = try pick(cast.filter(id => show.is_fit(id)), choice)

@@ -4,8 +4,8 @@ import ./night { Appearance, Night, Span }
 import ./plot { Handover }
 import ./show { Cell, Id, Mic, Wing, max_mics }
 
-// An appearance that needs a microphone. `number` is its place in the running order, and `last_mic`
-// is what the part had in the previous plot.
+// An appearance that needs a microphone. `number` is its place among tonight's, and `last_mic` is
+// what the part had in the previous plot.
 pub data Need {
   appearance: Appearance,
   seat: Size,

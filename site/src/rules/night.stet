@@ -29,6 +29,7 @@ pub data Appearance {
 pub fn Appearance.needs_mic(self) -> Bool { @role != :dances or @pin is not none }
 
 pub data Night {
+  // These leave out the skipped numbers, so `Show.places_tonight` says which is which.
   numbers: List<Span>,
   appearances: List<Appearance>,
   mics: List<Mic>,
@@ -69,6 +70,7 @@ pub fn Night.of(show: Show) -> Night {
 
   var numbers = List<Span>(), appearances = List<Appearance>(), start = 0
   for number in show.numbers {
+    if number.is_skipped { continue }
     on = Span { start, end: start + number.running_time }
     numbers.push(on)
     appearances.append(appearances_in(show, number, on))

@@ -1,4 +1,4 @@
-import ./helpers { ana, bo, cy, di, quartet }
+import ./helpers { ana, bo, cy, di, Recipe, quartet, skipping }
 
 fn summary(night: Night) -> List<(Id, Role, Wing, Mic?)> {
   night.appearances.map(it => (it.performer, it.role, it.exit, it.pin))
@@ -8,6 +8,20 @@ test "each number starts after the last one's pause" {
   night = Night.of(quartet(1, [(100, 10, "S<"), (50, 0, "-"), (30, 99, "D>")]))
   expect night.numbers.map(on => (on.start, on.end)) == [(0, 100), (110, 160), (160, 190)]
   expect night.end() == 190
+}
+
+test "a skipped number and its pause take no time, and the curtain doesn't wait for a pause" {
+  show = quartet(1, [(100, 10, "S<"), (50, 20, "S>"), (30, 99, "D>"), (40, 0, "S<")])
+  night = Night.of(skipping(show, [1, 3]))
+  expect night.numbers.map(on => (on.start, on.end)) == [(0, 100), (110, 140)]
+  expect night.end() == 140 and night.wing_of(ana, 105) == :left
+  expect Night.of(skipping(show, [0, 1, 2, 3])).end() == 0
+}
+
+test "the night is the same as if the skipped numbers had been removed" (recipe: Recipe) {
+  show = recipe.show()
+  expect Night.of(show)
+    == Night.of(Show { ..show, numbers: show.numbers.filter(it => not it.is_skipped) })
 }
 
 test "a performer is offstage from the second that they leave to the second that they enter" {

@@ -16,6 +16,7 @@ fn plot_of(show: Show) -> Plot {
 fn stage_by_second(show: Show) -> List<List<Id>> {
   var seconds = List<List<Id>>()
   for number in show.numbers {
+    if number.is_skipped { continue }
     on = show.cast.filter(it => number.parts.has(it.id)).map(it => it.understudy else it.id)
     seconds.grow_by(number.running_time, on)
     seconds.grow_by(number.pause, [])
@@ -123,6 +124,7 @@ test "one singer without a pin costs no pin, in a show that uses up the backtrac
     dressers: (none, :right),
     numbers: [],
     understudy: none,
+    skipped: [none, none],
   }
 
   var show = recipe.show()

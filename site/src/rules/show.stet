@@ -42,6 +42,7 @@ pub data Number {
   running_time: RunningTime,
   pause: Pause = 0,
   parts: Map<Id, Part> = Map(),
+  is_skipped: Bool = false,
 }
 
 pub data Dresser { key id: Id, name: Text, wing: Wing }
@@ -77,6 +78,13 @@ pub fn Show.name_of(self, performer: Id) -> Text { @performer(performer)?.name e
 
 pub fn Show.title_of(self, number: Id) -> Text { @number(number)?.title else "A number" }
 
+pub fn Show.is_skipped(self, number: Id) -> Bool { @number(number)?.is_skipped == true }
+
+// The places in the running order of the numbers that aren't skipped.
+pub fn Show.places_tonight(self) -> List<Int> {
+  List.filled_by(@numbers.size, place => place).filter(place => not @numbers[place].is_skipped)
+}
+
 pub fn Show.working_mics(self) -> List<Mic> {
   claim every mic: Mic {
     result.has(mic) == (mic <= @mic_count and not @dead_mics.has(mic))
@@ -110,6 +118,10 @@ pub fn Show.add_number(
   id = @new_id()
   @numbers.push(Number { id, title, running_time, pause })
   id
+}
+
+pub fn Show.set_skipped(edit self, id: Id, is_skipped: Bool) {
+  if edit @number(id) is some(number) { number.is_skipped = is_skipped }
 }
 
 pub fn Show.add_dresser(edit self, name: Str, wing: Wing) {

@@ -73,14 +73,16 @@ fn percent(time: Int, end: Int) -> F64 { 100.0 * F64(time) / F64(end) }
 
 // The numbers and the handovers, to the same scale as the slider.
 view Strip(end: Int) {
+  live places = desk.show.places_tonight()
+
   <div class="strip" aria-hidden="true">
-    for place, on in desk.plot.night.numbers key place {
+    for turn, on in desk.plot.night.numbers key turn {
       <span
         class="block"
         style.left="{percent(on.start, end)}%"
         style.width="{percent(on.end - on.start, end)}%"
       >
-        {desk.show.numbers[place].title}
+        {desk.show.numbers[@places[turn]].title}
       </span>
     }
     for it in desk.plot.handovers key it {

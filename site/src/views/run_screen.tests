@@ -1,6 +1,6 @@
 import test_tabs { BrowserTab, css, wait }
 import ../driver { open_show }
-import ../rules/helpers { quartet }
+import ../rules/helpers { quartet, skipping }
 
 with test_tabs
 
@@ -59,4 +59,12 @@ test "there's nothing to play in an empty show" {
   tab = open_show(quartet(1, []))
   tab.click("Run-through")
   expect tab.is_disabled("Play")
+}
+
+test "a skipped number is left out" {
+  tab = open_show(skipping(quartet(1, [(100, 10, "S<"), (50, 5, "- S<"), (70, 0, "S<")]), [1]))
+  tab.click("Run-through")
+  expect tab.texts(css(".block")) == ["Number 1", "Number 3"]
+  expect figures_at(tab, 110) == "Ana on stage; Lou in the left wing; Mic 1 on Ana"
+  expect tab.texts(css(".now")) == ["1:50 As Number 3 starts"]
 }

@@ -1,6 +1,6 @@
 import test_tabs { BrowserTab, css, wait }
 import ../driver { cell, open_show, summary }
-import ../rules/helpers { quartet }
+import ../rules/helpers { quartet, skipping }
 
 with test_tabs
 
@@ -51,4 +51,10 @@ test "an edit takes away the offers that were made before it" {
   tab.press("s")
   expect tab.count(css(".remedy")) == 0
   expect remedies(tab) == ["Find one more mic Leaves 1 uncovered"]
+}
+
+test "the pause that would help is after the last number that isn't skipped" {
+  tab = open_show(skipping(quartet(1, [(100, 0, "S<"), (50, 5, "-"), (70, 0, "- S<")]), [1]))
+  wait(2s)
+  expect tab.texts(css(".remedy"))[0] == "Pause for 1:00 after Number 1 Covers everyone"
 }

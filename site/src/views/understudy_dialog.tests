@@ -107,6 +107,7 @@ fn losses_with(before: Production, sick: Id, understudy: Id) -> (Int, Int, Int, 
   show.send_on(sick, understudy)
   plot = before.revised(show).plot()
   for number in show.numbers {
+    if number.is_skipped { continue }
     for owner in show.cast {
       part = number.parts.get(owner.id) else continue
       is_cut = not is_played(show, number, owner)
