@@ -180,6 +180,17 @@ fn soonest_after(night: Night, first: Handover, second: Handover) -> Int {
   }
 }
 
+// The handovers of the show's plot, with those after the number at this place moved up by the time
+// that skipping it saves. Some may no longer fit, which is for `follow` to say.
+pub fn moved_up(plot: Plot, show: Show, place: Size) -> List<Handover> {
+  turn = show.places_tonight().find(place) else panic("the number is still in this show")
+  saved = show.numbers[place].running_time + show.numbers[place].pause
+  plot.handovers.map(it => {
+    if it.during.start < plot.night.numbers[turn].end { return it }
+    Handover { ..it, during: Span { start: it.during.start - saved, end: it.during.end - saved } }
+  })
+}
+
 // The plot with each handover at the time that `wanted` has for it, if that's possible without
 // changing anyone's order of work. The others are as soon as they can be.
 pub fn nearer(plot: Plot, wanted: [Handover]) -> Steps {

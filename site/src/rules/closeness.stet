@@ -63,11 +63,21 @@ pub fn Yardstick.of(agreed: Agreement, show: Show, night: Night) -> Yardstick {
   }
 }
 
+// The same yardstick, with the handovers wanted at other times.
+pub fn Yardstick.aimed_at(self, handovers: [Handover], night: Night) -> Yardstick {
+  possible = handovers.filter(it => is_possible(night, it))
+  Yardstick { ..self, guide: Guide { ..@guide, handovers: possible }, handovers }
+}
+
+pub fn Yardstick.second_mics(self, plot: Plot) -> Int {
+  doubles_in(plot).count(it => not @guide.doubles.has(it))
+}
+
 pub fn Yardstick.distance_of(self, plot: Plot) -> Distance {
   marks =
     Wing.all.flat_map(wing => Markup.of(@sheets[Int(wing)], cues.sheet_for(@show, plot, wing)).cues)
   Distance {
-    second_mics: doubles_in(plot).count(it => not @guide.doubles.has(it)),
+    second_mics: @second_mics(plot),
     changed_parts: changes.changed_cells(@guide.mics, changes.live_mics(plot)).size,
     handovers: plot.handovers.size,
     marked_cues: marks.count(it => it != :unmarked),

@@ -10,6 +10,7 @@ import ./plot { Plot }
 import ./show { Cell, Id, Mic, Number, Part, Show }
 
 part promises
+part skipping
 part proofs/production
 
 pub data Production { show: Show, steps: Steps, agreed: Agreement? = none }
@@ -104,8 +105,9 @@ fn Production.with_steps(self, show: Show, steps: Steps) -> Production {
 }
 
 // Plans for a changed show. One that's as it was agreed gets the agreed plot, and an edit that
-// costs nothing carries the plot over. After any other, the old steps are kept, at their old times
-// or at new ones, if they're better than what the search finds.
+// costs nothing carries the plot over. Skipping a number disturbs it as little as it can. After any
+// other edit, the old steps are kept, at their old times or at new ones, if they're better than
+// what the search finds.
 pub fn Production.revised(self, show: Show) -> Production {
   // Planning never changes what the technician typed, so it can't move or remove a pin.
   claim identical(result.show, show)
@@ -147,6 +149,11 @@ pub fn Production.revised(self, show: Show) -> Production {
   if show.is_stretched_from(@show) {
     plain = with_more_time(before, night)
     return @with_steps(show, @kept_close(show, plain, standing: carry.retimed(before, night)))
+  }
+
+  if show.newly_skipped(@show) is some(place) {
+    plain = Steps.of(@closed_up(show, place))
+    return @with_steps(show, @kept_close(show, plain, standing: copy plain))
   }
 
   if carry.renamed(before, night) is some(steps) { return @with_steps(show, steps) }

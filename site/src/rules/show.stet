@@ -301,6 +301,14 @@ spec fn is_no_shorter(now: Number, was: Number) -> Bool {
     and now.pause >= was.pause
 }
 
+// The place of a number that's skipped here and wasn't `before`, if that's the only difference.
+pub fn Show.newly_skipped(self, before: Show) -> Size? {
+  place = try @numbers.find_where(it => it.is_skipped and not before.is_skipped(it.id))
+  var put_back = copy self
+  put_back.numbers[place].is_skipped = false
+  if put_back == before { place } else { none }
+}
+
 // Every edit here keeps this true, but a file may have been written by hand. It lets dressers share
 // a name, as they may in an older file.
 pub fn Show.is_well_formed(self) -> Bool {

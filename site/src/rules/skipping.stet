@@ -1,0 +1,56 @@
+// The plot after a number is skipped, when the crew has no time to learn a new one.
+part of production
+
+import ./changes
+import ./plot { Handover }
+
+// Less is better, and each field matters more than all of those after it. The count of handovers
+// isn't among them, so a cue that can still be made stays, even if it was for the skipped number.
+data Disturbance {
+  lost_pins: Int,
+  misses: (Int, Int, Int),
+  second_mics: Int,
+  parts_moved: Int,
+  handovers_changed: Int,
+  handovers_dropped: Int,
+}
+
+Disturbance is Ordered
+
+// The plot for a show that differs only in skipping the number at this place. It stays close to the
+// last plot, in the way that other edits stay close to an agreed one.
+fn Production.closed_up(self, show: Show, place: Size) -> Plot {
+  (before, night) = (@plot(), Night.of(show))
+  moved_up = carry.moved_up(before, @show, place)
+  yardstick =
+    Yardstick.of(Agreement { show: @show, steps: @steps }, show, night).aimed_at(moved_up, night)
+  usual = replanned(before, night, @steps)
+  found = [on_same_mics(before, night), search_near(before, yardstick, usual), usual]
+  rivals = yardstick.candidates(night, found) + [usual]
+  rivals.min_by(it => disturbance(before, it, yardstick, moved_up))
+    else panic("the usual plot is among them")
+}
+
+fn disturbance(
+  before: Plot,
+  after: Plot,
+  yardstick: Yardstick,
+  moved_up: [Handover],
+) -> Disturbance {
+  Disturbance {
+    lost_pins: lost_pins(before, after),
+    misses: Tally.of(after).misses(),
+    second_mics: yardstick.second_mics(after),
+    parts_moved: parts_moved(before, after),
+    handovers_changed: after.handovers.count(it => not moved_up.has(it)),
+    handovers_dropped: moved_up.count(it => not after.handovers.has(it)),
+  }
+}
+
+// Plans as if each part were pinned to the microphone that it had, since pins get the hardest look.
+fn on_same_mics(before: Plot, night: Night) -> Plot {
+  had = changes.live_mics(before)
+  var all_pinned = copy night
+  for edit it in all_pinned.appearances { it.pin = had.get(it.cell) else continue }
+  planner.follow(night, planner.plan(all_pinned, had))
+}
