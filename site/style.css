@@ -99,10 +99,11 @@
 .entry > button, .entry > select { flex: none; width: auto }
 .panel > * { min-width: 0 }
 
-.column-names { display: flex; justify-content: end; gap: 0.35rem; margin: 0 1.6rem -0.6rem 0; color: var(--muted-foreground); font-size: 0.72rem }
+.column-names { display: flex; align-items: end; justify-content: end; gap: 0.35rem; margin: 0 1.35rem -0.5rem 0; color: var(--muted-foreground); font-size: 0.72rem; line-height: 1.2 }
 .column-names span { width: 4.2rem; text-align: right }
 .running-order ul { gap: 0.3rem }
 .running-order li { padding: 0; border: 0; background: none }
+.running-order .skip { display: flex; flex: none; justify-content: center; width: 2.4rem; text-align: center }
 
 @media (max-width: 62rem) {
   .setup { grid-template-columns: minmax(0, 1fr) }
@@ -116,6 +117,10 @@
   .masthead .tools { flex: 1 0 100% }
   .masthead .call { margin-left: auto }
   .screen-bar [role="tablist"] { gap: 0.8rem; font-size: 0.85rem }
+
+  /* This leaves room for the titles. */
+  .running-order .entry > input.time, .column-names span { width: 3rem }
+  .running-order .entry > input { padding-inline: 0.25rem }
 }
 
 @media print {

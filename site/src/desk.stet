@@ -25,6 +25,7 @@ live store = storage.slot(
 
 pub live production = @store.value
 pub live show = @production.show
+pub live skipped = @show.skipped_numbers()
 pub live plot = @production.plot()
 pub live uncovered = @plot.uncovered()
 pub live cuts = cover.cuts(@show, @plot.night)

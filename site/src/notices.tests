@@ -175,7 +175,21 @@ fn expect_every_pin(tab: BrowserTab, show: Show) {
   expect pins_set_aside(tab) == expected
 }
 
-test "every voice and every pin in the grid is accounted for, on the screen and on paper" (
+// Just the skipped numbers are named as skipped, and no cue is timed by one.
+fn expect_every_skip(tab: BrowserTab, show: Show) {
+  var titles = List<Text>()
+  for number in show.numbers {
+    if number.is_skipped { titles.push(number.title) }
+  }
+
+  expect printed(tab, "Skipped tonight") == titles
+  tab.click("Cue lists")
+  for moment in tab.texts(css(".moment")) {
+    expect titles.all(it => not "{moment} ".contains("{it} "))
+  }
+}
+
+test "every voice, pin and skip in the grid is accounted for, on the screen and on paper" (
   recipe: Recipe,
   absences: [(Six, Six); 2],
 ) {
@@ -184,4 +198,5 @@ test "every voice and every pin in the grid is accounted for, on the screen and 
   tab = open_show(show)
   expect_every_voice(tab, show)
   expect_every_pin(tab, show)
+  expect_every_skip(tab, show)
 }

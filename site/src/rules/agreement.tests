@@ -148,6 +148,12 @@ test "a file whose show is as agreed opens with the agreed plot, whatever other 
   expect Production.read(json.encode(Production { ..first, steps: Steps {} })) == first
 }
 
+test "a file from before numbers could be skipped opens with both its plots, and nothing skipped" {
+  production = edited(agreed_sample(), show => show.set_working(5, false))
+  text = json.encode(production).replace(`,"is_skipped":false`, "")
+  expect not text.contains("skip") and Production.read(text) == production
+}
+
 test "a file from before there were agreed plots opens with its own plot, and nothing agreed" {
   text = `{"show":{"title":"Old","cast":[{"id":1,"name":"Ana"}],"numbers":[{"id":2,"title":"Solo",`
     + `"running_time":60,"pause":0,"parts":[[1,{"role":"sings","exit":"left"}]]}],"dressers":[],`

@@ -80,6 +80,9 @@ pub fn Show.title_of(self, number: Id) -> Text { @number(number)?.title else "A 
 
 pub fn Show.is_skipped(self, number: Id) -> Bool { @number(number)?.is_skipped == true }
 
+// These are in running order.
+pub fn Show.skipped_numbers(self) -> List<Number> { @numbers.filter(it => it.is_skipped) }
+
 // The places in the running order of the numbers that aren't skipped.
 pub fn Show.places_tonight(self) -> List<Int> {
   List.filled_by(@numbers.size, place => place).filter(place => not @numbers[place].is_skipped)

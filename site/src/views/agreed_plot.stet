@@ -57,7 +57,8 @@ fn title_of(number: Id) -> Text {
     return "{agreed.show.title_of(number)} (removed)"
   }
 
-  desk.show.title_of(number)
+  title = desk.show.title_of(number)
+  if desk.show.is_skipped(number) { "{title} (skipped)" } else { title }
 }
 
 pub fn name_of(performer: Id) -> Text {

@@ -82,6 +82,7 @@ view NotTonight(dropped: Sheet) {
 view DeskSheet() {
   <article class="cue-sheet desk-sheet" aria-label="Sound desk's list">
     <header><h2>"Sound desk"</h2><p>{desk.show.title}</p></header>
+    <SkipNotices/>
     <h3>"Changed from the agreed plot"</h3>
     <ol>
       for part in desk.changed_parts key part.cell { <li><PartChange part={part}/></li> }
@@ -91,6 +92,7 @@ view DeskSheet() {
 
 // Both wings need to know about these, since the paper is all that they see.
 view Notices() {
+  <SkipNotices/>
   for performer in desk.show.cast {
     if performer.understudy is some(understudy) {
       <p class="notice">"{desk.show.name_of(understudy)} is on for {performer.name}."</p>
@@ -107,6 +109,18 @@ view Notices() {
   }
   for pin in desk.pins_set_aside key pin.cell {
     <p class="notice is-trouble">{set_aside_notice(pin)}</p>
+  }
+}
+
+// A reprise may have the same title and still be on, so then the notice says which one it means.
+view SkipNotices() {
+  for number in desk.skipped {
+    place = desk.show.numbers.find(number) else panic("it's in the running order")
+    is_ambiguous = desk.show.numbers.any(it => it.title == number.title and not it.is_skipped)
+    <p class="notice">
+      "Skipped tonight: {number.title}"
+      if is_ambiguous { " (number {place + 1} in the running order)" }
+    </p>
   }
 }
 

@@ -15,7 +15,7 @@ pub view RunningOrder() {
       <p class="muted">"There are no numbers yet."</p>
     } else {
       <div class="column-names" aria-hidden="true">
-        <span>"Runs"</span><span>"Pause after"</span>
+        <span>"Runs"</span><span>"Pause after"</span><span class="skip">"Skip tonight"</span>
       </div>
       <Sortable
         items={desk.show.numbers}
@@ -58,6 +58,15 @@ view NumberRow(number: Number) {
       least={0}
       on.retime={change_number(number.id, it => it.pause = Pause(value))}
     />
+    <label class="skip">
+      <input
+        type="checkbox"
+        role="switch"
+        aria-label="Skip tonight: {number.title}"
+        checked={number.is_skipped}
+        on.change={desk.change(show => show.set_skipped(number.id, checked))}
+      />
+    </label>
     <RemoveButton
       name={number.title}
       on.remove={desk.change(show => show.numbers.retain(it => it.id != number.id))}

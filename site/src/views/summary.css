@@ -12,7 +12,7 @@
 
 li { margin: 0 }
 
-.verdict, .agreement {
+.verdict, .skipped, .agreement {
   display: flex;
   align-items: center;
   gap: 0.4rem;
@@ -24,4 +24,4 @@ li { margin: 0 }
 }
 
 .verdict.is-trouble { background: var(--trouble-wash); color: var(--trouble) }
-.agreement.is-changed { background: var(--changed-wash); color: var(--foreground) }
+.skipped, .agreement.is-changed { background: var(--changed-wash); color: var(--foreground) }

@@ -7,6 +7,7 @@ import ../rules/cover { Voices }
 pub view Summary() {
   live troubles = list_troubles()
   live handovers = desk.plot.handovers
+  live skipped = desk.skipped.size
 
   <ul class="summary">
     <li class="verdict" class.is-trouble={not @troubles.is_empty()} role="status">
@@ -22,6 +23,9 @@ pub view Summary() {
     <li>"{@handovers.count(it => it.from != it.to)} across the stage"</li>
     <li>{desk.plot.night.mics.size.with_noun("working mic", "working mics")}</li>
     <li>"Runs {clock.write(desk.plot.night.end())}"</li>
+    if @skipped > 0 {
+      <li class="skipped">"{@skipped.with_noun("number", "numbers")} skipped"</li>
+    }
     if desk.agreed is not none { <Standing/> }
   </ul>
 }

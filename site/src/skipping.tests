@@ -1,0 +1,188 @@
+// Skipping a number for the night, from its switch to the paper.
+import test_tabs { BrowserTab, css, open_tab }
+import ./driver { call_in_sick, enter, forecast, open_show, summary }
+import ./rules/helpers { quartet }
+import ./rules/sample
+import ./screens { Screen }
+
+with test_tabs
+
+// Skips the number, or puts it back. This ends on the Plot screen, as the other helpers here do.
+fn flip(tab: BrowserTab, title: Str) {
+  tab.click("Set-up")
+  tab.click("Skip tonight: {title}")
+  tab.click("Plot")
+}
+
+fn on_paper(tab: BrowserTab, selector: Str) -> List<Text> {
+  tab.click("Cue lists")
+  texts = tab.texts(css(selector))
+  tab.click("Plot")
+  texts
+}
+
+// The notices, which must be the same on both cue lists.
+fn notices(tab: BrowserTab) -> List<Text> {
+  left = on_paper(tab, ".wing-left .notice")
+  expect on_paper(tab, ".wing-right .notice") == left
+  left
+}
+
+// The microphones that the grid shows in a column, counting from 1.
+fn mics_in(tab: BrowserTab, column: Int) -> List<Text> {
+  tab.texts(css("tbody td:nth-of-type({column})"))
+}
+
+const cue_words = ".cues :is(.time, .moment, .instruction)"
+
+test "skipping Deckhand Stomp moves the later cues up, and changes no other part" {
+  tab = open_tab("/")
+  others = List.filled_by(12, at => at + 1).filter(column => column != 4)
+  mics = others.map(column => mics_in(tab, column))
+  cues = on_paper(tab, ".wing-left {cue_words}")
+  flip(tab, "Deckhand Stomp")
+  expect summary(tab)[..2] == ["Every voice has a mic", "11 handovers"]
+  expect summary(tab)[4..] == ["Runs 37:50", "1 number skipped"]
+  expect others.map(column => mics_in(tab, column)) == mics
+  expect on_paper(tab, ".wing-left {cue_words}")[..12] == cues[..12]
+  expect on_paper(tab, ".wing-left .time")[4..] == ["16:55", "26:25", "28:05", "28:45"]
+  expect on_paper(tab, ".wing-right .cues li").any(
+    it => it.starts_with(
+      "9:25 As Moon over Martinique ends Mic 5 Pip takes it off Jonas and fits it on Beto."
+    )
+  )
+  expect notices(tab) == ["Skipped tonight: Deckhand Stomp"]
+}
+
+test "with a plot agreed, only the skipped parts change, and putting them back is as agreed" {
+  tab = open_tab("/")
+  tab.click("Agree this plot")
+  agreed = on_paper(tab, ".cue-sheet")
+  flip(tab, "Deckhand Stomp")
+  changes = [("Finn", 6), ("Hugo", 8), ("Jonas", 5)].map(((name, mic)) => {
+    "Deckhand Stomp (skipped) {name}'s part, played by nobody Agreed: mic {mic}. Tonight: none."
+  })
+
+  expect tab.texts(css(".changed-parts li")) == changes
+  expect on_paper(tab, ".desk-sheet li") == changes
+  expect on_paper(tab, ".desk-sheet .notice") == ["Skipped tonight: Deckhand Stomp"]
+  expect on_paper(tab, ".wing-left .is-marked :is(.time, .stamp)").join(" ")
+    == "16:55 was 19:55 26:25 was 29:25 28:05 was 31:05 28:45 was 31:45"
+  expect on_paper(tab, ".wing-right .is-marked :is(.time, .stamp)").join(" ")
+    == "9:25 was 12:25 10:25 was 13:25 26:25 was 29:25 26:25 was 29:25 27:25 was 30:25"
+  expect on_paper(tab, ".stamp").size == 9 and on_paper(tab, ".not-tonight").is_empty()
+  tab.reload()
+  flip(tab, "Deckhand Stomp")
+  expect summary(tab).last() == "As agreed" and on_paper(tab, ".cue-sheet") == agreed
+  for screen in Screen.all {
+    tab.click(screen.label)
+    expect not tab.screen().replace("Skip tonight", "").lower_ascii().contains("skip")
+  }
+}
+
+test "skipping the finale ends the show sooner, and moves a collection" {
+  tab = open_tab("/")
+  cues = on_paper(tab, cue_words)
+  expect on_paper(tab, ".wing-left .returns li").has("Mic 9 Noor")
+  flip(tab, "Homeward Bound")
+  expect summary(tab)[1] == "11 handovers" and summary(tab)[4] == "Runs 36:15"
+  expect on_paper(tab, cue_words) == cues
+  expect on_paper(tab, ".wing-right .returns li").has("Mic 9 Noor")
+  tab.click("Run-through")
+  tab.type("Time in the show", "2175")
+  expect tab.texts(css(".now")) == ["36:15 As Last Night at Sea ends"]
+}
+
+test "a skipped part isn't uncovered" {
+  tab = open_tab("/")
+  tab.click("Set-up")
+  tab.click("Mic 1 is working")
+  tab.click("Plot")
+  titles = [
+    "All Aboard!",
+    "Moon over Martinique",
+    "Havana After Dark",
+    "Lighthouse",
+    "Homeward Bound",
+  ]
+  for count in [5, 4, 5] {
+    songs = titles[..count].map(it => "Amara sings in {it}")
+    expect tab.texts(css(".uncovered li strong")).filter(it => it.contains("Amara")) == songs
+    expect notices(tab).filter(it => it.contains("Amara"))
+      == songs.map(it => "Uncovered: {it}, pinned to mic 1")
+    flip(tab, "Homeward Bound")
+  }
+}
+
+test "a forecast doesn't count a skipped part as cut" {
+  tab = open_tab("/")
+  call_in_sick(tab, "Celeste")
+  expect forecast(tab, "Imani").starts_with("1 sung part cut")
+  tab.click("Cancel")
+  flip(tab, "Sirens")
+  call_in_sick(tab, "Celeste")
+  expect not forecast(tab, "Imani").contains(" cut,")
+  expect forecast(tab, "Imani").contains(", cuts 3 dances")
+}
+
+test "a plot can be agreed with a number skipped, and putting it back is then a change" {
+  tab = open_tab("/")
+  cues = on_paper(tab, cue_words)
+  flip(tab, "Last Night at Sea")
+  expect summary(tab)[4] == "Runs 37:35" and on_paper(tab, cue_words) == cues
+  tab.click("Agree this plot")
+  expect summary(tab)[5..] == ["1 number skipped", "As agreed"]
+  flip(tab, "Last Night at Sea")
+  expect tab.texts(css(".changed-parts li"))
+    == [("Finn", 2), ("Jonas", 3), ("Luca", 7), ("Mei", 8)].map(((name, mic)) => {
+      "Last Night at Sea {name}'s part, played by {name} Agreed: none. Tonight: mic {mic}."
+    })
+
+  tab.click("Undo")
+  expect summary(tab)[5..] == ["1 number skipped", "As agreed"]
+}
+
+test "every number can be skipped, travel in a file, and be put back in another order" {
+  set_time_limit(120s)
+  titles = sample.revue().numbers.map(it => it.title)
+  tab = open_tab("/")
+  tab.click("Agree this plot")
+  for title in titles { flip(tab, title) }
+  for screen in Screen.all {
+    tab.click(screen.label)
+    expect summary(tab)[..2] == ["Every voice has a mic", "0 handovers"]
+    expect summary(tab)[4..6] == ["Runs 0:00", "12 numbers skipped"]
+  }
+
+  for item in ["Save to a file", "Start a new show"] {
+    tab.click("More")
+    tab.click(item)
+  }
+
+  saved = tab.downloads()[0]
+  tab.add_file(saved.name, "application/json", saved.body)
+  tab.type(css("input[type=file]"), saved.name)
+  expect notices(tab) == titles.map(it => "Skipped tonight: {it}")
+  tab.click("Set-up")
+  expect titles.all(it => tab.is_checked("Skip tonight: {it}"))
+  for turn in 0..12 { flip(tab, titles[turn * 5 % 12]) }
+  expect summary(tab)[4..] == ["Runs 40:50", "As agreed"]
+}
+
+test "a skip can be undone and redone" {
+  tab = open_show(quartet(1, [(100, 0, "S<")]))
+  tab.click("Set-up")
+  tab.click("Skip tonight: Number 1")
+  tab.click("Undo")
+  expect not tab.is_checked("Skip tonight: Number 1") and tab.is_disabled("Undo")
+  tab.click("Redo")
+  expect tab.is_checked("Skip tonight: Number 1") and summary(tab)[4] == "Runs 0:00"
+}
+
+test "a reprise with the same title isn't taken for the number that's skipped" {
+  tab = open_show(quartet(1, [(100, 0, "S<"), (100, 0, "S<")]))
+  flip(tab, "Number 2")
+  tab.click("Set-up")
+  enter(tab, "Title of Number 2", "Number 1")
+  expect notices(tab) == ["Skipped tonight: Number 1 (number 2 in the running order)"]
+}
