@@ -51,7 +51,7 @@ pub fn set_role(role: Role?) {
 
 pub fn set_exit(exit: Wing) {
   target = @part_cell else return
-  desk.change(show => if edit show.part(target) is some(it) { it.exit = exit })
+  desk.change(show => show.set_exit(target, exit))
 }
 
 pub fn pin_to(wanted: Mic?) {

@@ -1,6 +1,6 @@
 // Skipping a number for the night, from its switch to the paper.
 import test_tabs { BrowserTab, css, open_tab }
-import ./driver { call_in_sick, enter, forecast, open_show, summary }
+import ./driver { call_in_sick, cell, doing, enter, forecast, open_show, summary }
 import ./rules/helpers { quartet }
 import ./rules/sample
 import ./screens { Screen }
@@ -93,6 +93,35 @@ test "skipping the finale ends the show sooner, and moves a collection" {
   expect tab.texts(css(".now")) == ["36:15 As Last Night at Sea ends"]
 }
 
+test "a skipped number stays in the grid with its parts and pins, and can't be edited" {
+  tab = open_tab("/")
+  (amaras, usual) = (cell("Amara", "Homeward Bound"), doing(tab, "Amara", "Homeward Bound"))
+  flip(tab, "Homeward Bound")
+  expect tab.texts(css("th.is-skipped")) == ["12 · Skipped Homeward Bound"]
+  expect tab.count(css("td.is-skipped .pill")) == 14 and tab.count(css(".is-skipped .is-live")) == 0
+  tab.click(amaras)
+  for key in ["d", "p", "r", "delete"] {
+    tab.press(key)
+    expect doing(tab, "Amara", "Homeward Bound")
+      == "skipped, usually sings, pinned to mic 1, leaves stage left"
+  }
+
+  expect tab.texts(amaras) == ["1"] and tab.count(css("td.is-skipped .pin")) == 1
+  expect tab.count(css(".inspector :is(.segmented, select)")) == 0
+  tab.click("Undo")
+  expect tab.is_disabled("Undo") and doing(tab, "Amara", "Homeward Bound") == usual
+}
+
+test "nobody can be added to a skipped number, until it's put back" {
+  tab = open_show(quartet(1, [(100, 0, "-")]))
+  for expected in ["skipped, usually off", "sings on mic 1, leaves stage left"] {
+    flip(tab, "Number 1")
+    tab.click(cell("Ana", "Number 1"))
+    tab.press("s")
+    expect doing(tab, "Ana", "Number 1") == expected
+  }
+}
+
 test "a skipped part isn't uncovered" {
   tab = open_tab("/")
   tab.click("Set-up")
@@ -177,6 +206,17 @@ test "a skip can be undone and redone" {
   expect not tab.is_checked("Skip tonight: Number 1") and tab.is_disabled("Undo")
   tab.click("Redo")
   expect tab.is_checked("Skip tonight: Number 1") and summary(tab)[4] == "Runs 0:00"
+}
+
+test "two tabs' skips both count, and lock a cell that the other has chosen" {
+  tab = open_show(quartet(1, [(100, 0, "S<"), (100, 0, "S<")]))
+  other = open_tab("/")
+  other.click(cell("Ana", "Number 1"))
+  flip(tab, "Number 1")
+  other.press("d")
+  flip(other, "Number 2")
+  expect notices(tab) == ["Skipped tonight: Number 1", "Skipped tonight: Number 2"]
+  expect doing(tab, "Ana", "Number 1") == "skipped, usually sings, leaves stage left"
 }
 
 test "a reprise with the same title isn't taken for the number that's skipped" {

@@ -444,6 +444,7 @@ pub fn set_pin(edit show: Show, appearance: Appearance, pin: Mic?) {
   claim has_only_repinned(old show, show, [appearance], pin)
   claim if pin is some(mic) { is_pinned_in(old show, show, appearance, mic) }
 
+  if show.is_skipped(appearance.cell.number) { return }
   owner =
     pin_owner(show.cast, show.number(appearance.cell.number) else return, appearance.performer)
   cell = Cell { ..appearance.cell, performer: owner else appearance.cell.performer }

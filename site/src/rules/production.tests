@@ -517,6 +517,12 @@ test "a skip covers as much as removing the number would" (origin: Origin, pick:
     <= (lost_pins(was, removed), shortfall(removed)[..3])
 }
 
+test "a tab that hasn't heard of a skip can't pin a part in that number" {
+  before = Production.of(quartet(2, [(100, 0, "S<")]))
+  skipped = before.revised(skipping(before.show, [0]))
+  expect skipped.pinned([first_appearance(before, ana)], 2) == skipped
+}
+
 test "retiming, moving or removing a skipped number changes nothing in the plot" {
   planned = Production.of(sample.revue())
   before = planned.revised(skipping(planned.show, [3]))

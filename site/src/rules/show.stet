@@ -195,6 +195,7 @@ pub fn Show.remove_performer(edit self, id: Id) {
 }
 
 // A role of none takes the performer out of the number. Any other keeps their exit and their pin.
+// Nothing is changed in a number that's skipped.
 pub fn Show.set_role(edit self, cell: Cell, role: Role?) {
   claim @numbers.size == old @numbers.size and every place, was in old @numbers {
     every owner, part in was.parts {
@@ -205,13 +206,18 @@ pub fn Show.set_role(edit self, cell: Cell, role: Role?) {
     }
   }
 
-  if @performer(cell.performer) is none { return }
+  if @performer(cell.performer) is none or @is_skipped(cell.number) { return }
   edit number = @number(cell.number) else return
   if role is some(chosen) {
     number.parts.get_or_insert(cell.performer, Part { role: chosen, exit: :left }).role = chosen
   } else {
     number.parts.retain((performer, _) => performer != cell.performer)
   }
+}
+
+pub fn Show.set_exit(edit self, cell: Cell, exit: Wing) {
+  if @is_skipped(cell.number) { return }
+  if edit @part(cell) is some(part) { part.exit = exit }
 }
 
 // The understudy takes over the sick performer's parts, along with any that they were covering.

@@ -134,6 +134,13 @@ th.name small { display: block; overflow: hidden; color: var(--muted-foreground)
 .is-out th.name span { color: var(--muted-foreground); text-decoration: line-through }
 .is-out .pill { opacity: 0.45 }
 
+.is-skipped { --hatching: repeating-linear-gradient(135deg, color-mix(in oklab, var(--foreground) 10%, transparent) 0 1px, transparent 1px 6px) }
+td.is-skipped, thead th.is-skipped { background-image: var(--hatching) }
+td.is-skipped.is-changed { background-image: var(--changed-corner), var(--hatching) }
+.is-skipped .pill { opacity: 0.6 }
+.is-skipped .title { color: var(--muted-foreground); font-weight: 400 }
+.is-skipped b { color: var(--foreground) }
+
 /* A large cast scrolls under the numbers' titles, so the selected part's controls stay in sight. */
 @media screen and (min-width: 62rem) {
   .scroller { max-height: max(37rem, 100dvh - 11rem) }

@@ -62,8 +62,11 @@ view Lines() {
 view NumberHeading(place: Size, number: Number) {
   live is_short = desk.uncovered.any(it => it.cell.number == number.id)
 
-  <th scope="col" class.is-short={@is_short}>
-    <small>"{place + 1} · {clock.write(number.running_time)}"</small>
+  <th scope="col" class.is-short={@is_short} class.is-skipped={number.is_skipped}>
+    <small>
+      "{place + 1} · "
+      if number.is_skipped { <b>"Skipped"</b> } else { {clock.write(number.running_time)} }
+    </small>
     <span class="title">{number.title}</span>
   </th>
 }
@@ -91,6 +94,8 @@ view GridCell(number: Number, performer: Performer) {
     role="gridcell"
     id="cell-{number.id}-{performer.id}"
     class.is-changed={@change is not none}
+    class.is-skipped={number.is_skipped}
+    aria-readonly={number.is_skipped}
     aria-label={describe(@cell, @appearance, @mic) + describe_change(@change)}
     aria-selected={cursor.cell == @cell}
     tabindex={if @is_tab_stop { 0 } else { -1 }}
@@ -100,14 +105,26 @@ view GridCell(number: Number, performer: Performer) {
     if @appearance is some(appearance) {
       <Pill appearance={appearance} mic={@mic}/>
     } else if number.parts.get(performer.id) is some(part) {
-      // This part is an understudy's tonight, so its microphone is shown in their row.
-      <span class="pill exit-{part.exit.name}"><RoleIcon role={part.role}/></span>
+      // This part is skipped, or else it's an understudy's, and its microphone is in their row.
+      <span class="pill exit-{part.exit.name}">
+        <RoleIcon role={part.role}/>
+        if number.is_skipped and part.pin is some(pin) {
+          "{pin}"
+          <span class="pin"><Icon name={icons.pin}/></span>
+        }
+      </span>
     }
   </td>
 }
 
 fn describe(cell: Cell, appearance: Appearance?, mic: Mic?) -> Text {
   place = "{desk.show.name_of(cell.performer)} in {desk.show.title_of(cell.number)}"
+  if desk.show.is_skipped(cell.number) {
+    part = desk.show.part(cell) else return "{place}: skipped, usually off"
+    usually = "{part.role.name}{describe_pin(part.pin)}, leaves {part.exit.place}"
+    return "{place}: skipped, usually {usually}"
+  }
+
   if desk.show.part(cell) is some(part) and not desk.show.is_fit(cell.performer) {
     return "{place}: out tonight, usually {part.role.name}"
   }
@@ -121,8 +138,11 @@ fn describe(cell: Cell, appearance: Appearance?, mic: Mic?) -> Text {
     ""
   }
 
-  pin = if it.pin is some(pinned) { ", pinned to mic {pinned}" } else { "" }
-  "{place}: {it.role.name}{sound}{pin}, leaves {it.exit.place}"
+  "{place}: {it.role.name}{sound}{describe_pin(it.pin)}, leaves {it.exit.place}"
+}
+
+fn describe_pin(pin: Mic?) -> Text {
+  if pin is some(mic) { ", pinned to mic {mic}" } else { "" }
 }
 
 fn describe_change(change: ChangedPart?) -> Text {

@@ -12,9 +12,13 @@ pub view Inspector() {
   if cursor.cell is some(cell) {
     <section class="panel inspector" aria-label="Selected part">
       <Heading cell={cell}/>
-      <RoleButtons/>
-      if cursor.part is some(part) { <ExitButtons exit={part.exit}/> }
-      if cursor.appearance is some(appearance) { <PinControls appearance={appearance}/> }
+      if desk.show.is_skipped(cell.number) {
+        <p class="muted">"This number is skipped. To edit its parts, put it back in Set-up."</p>
+      } else {
+        <RoleButtons/>
+        if cursor.part is some(part) { <ExitButtons exit={part.exit}/> }
+        if cursor.appearance is some(appearance) { <PinControls appearance={appearance}/> }
+      }
     </section>
   }
 }
