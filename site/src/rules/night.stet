@@ -48,19 +48,21 @@ pub fn Night.of(show: Show) -> Night {
   claim result.fitting_time == show.fitting_time and result.crossing_time == show.crossing_time
 
   // Each number starts once those before it and their pauses are over, and runs for its own time.
-  claim result.numbers.size == show.numbers.size
-  claim every place, on in result.numbers {
-    on.start == start_of(show, place) and on.end == on.start + show.numbers[place].running_time
+  // A skipped one isn't there at all.
+  claim result.numbers.size == turn_of(show, show.numbers.size)
+  claim every place, number in show.numbers {
+    number.is_skipped
+      or (result.numbers.get(turn_of(show, place)) is some(on) and is_timed(show, place, on))
   }
 
   // No part is lost on the way from the grid to the plot, and nothing is made up.
   claim every place, number in show.numbers {
-    is_all_played(show, number, result.numbers[place], result.appearances)
+    number.is_skipped or is_all_played(show, number, start_of(show, place), result.appearances)
   }
 
   claim every it in result.appearances {
     any place, number in show.numbers {
-      it.on == result.numbers[place] and is_cast(show, number, it)
+      not number.is_skipped and is_timed(show, place, it.on) and is_cast(show, number, it)
     }
   }
 
@@ -114,16 +116,35 @@ pub spec fn Night.has_no_doubles(self) -> Bool {
 pub spec fn start_of(show: Show, place: Int) -> Int {
   require 0 <= place <= show.numbers.size
 
-  show.numbers[..place].sum(it => it.running_time + it.pause)
+  show.numbers[..place].sum(it => if it.is_skipped { 0 } else { it.running_time + it.pause })
+}
+
+// How many numbers are played before the one at this place.
+spec fn turn_of(show: Show, place: Int) -> Int {
+  require 0 <= place <= show.numbers.size
+
+  show.numbers[..place].count(it => not it.is_skipped)
+}
+
+spec fn is_timed(show: Show, place: Int, on: Span) -> Bool {
+  require 0 <= place < show.numbers.size
+
+  on.start == start_of(show, place) and on.end == on.start + show.numbers[place].running_time
 }
 
 // Whether whoever plays each of the number's parts tonight is on for the whole of it.
-pub spec fn is_all_played(show: Show, number: Number, on: Span, appearances: [Appearance]) -> Bool {
+pub spec fn is_all_played(
+  show: Show,
+  number: Number,
+  start: Int,
+  appearances: [Appearance],
+) -> Bool {
   every owner in show.cast {
     if number.parts.has(owner.id) {
       any it in appearances {
         it.performer == (owner.understudy else owner.id)
-          and it.on == on
+          and it.on.start == start
+          and it.on.end == start + number.running_time
           and is_cast(show, number, it)
       }
     }
@@ -189,7 +210,7 @@ pub spec fn has_pin(show: Show, number: Number, performer: Id, pin: Mic?) -> Boo
 
 fn appearances_in(show: Show, number: Number, on: Span) -> List<Appearance> {
   require on.end - on.start == number.running_time
-  claim is_all_played(show, number, on, result)
+  claim is_all_played(show, number, on.start, result)
   claim every it in result { it.on == on and is_cast(show, number, it) }
   claim every i, a in result {
     every j, b in result { i == j or a.performer != b.performer }

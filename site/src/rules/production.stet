@@ -152,7 +152,9 @@ pub fn Production.revised(self, show: Show) -> Production {
   }
 
   if show.newly_skipped(@show) is some(place) {
-    plain = Steps.of(@closed_up(show, place))
+    closed = @closed_up(show, place)
+    plain = Steps.of(closed)
+    prove if planner.follow(night, plain) returns again { identical(again, closed) }
     return @with_steps(show, @kept_close(show, plain, standing: copy plain))
   }
 
@@ -178,7 +180,7 @@ fn Production.kept_close(self, show: Show, plain: Steps, standing: Steps? = none
     bar = planner.follow(Night.of(show), plain)
     Tally.of(close).misses() <= Tally.of(bar).misses()
       and count_lost(@plot(), close) <= count_lost(@plot(), bar)
-      and (standing is not none or not bar.wastes_no_mic() or close.wastes_no_mic())
+      and ((standing else plain) != plain or not bar.wastes_no_mic() or close.wastes_no_mic())
   }
 
   agreed = @agreed else return plain
@@ -420,6 +422,7 @@ spec fn has_only_repinned(before: Show, after: Show, appearances: [Appearance], 
         and now.title == was.title
         and now.running_time == was.running_time
         and now.pause == was.pause
+        and now.is_skipped == was.is_skipped
         and every owner: Id {
           now.parts.get(owner) == was.parts.get(owner)
             or (was.parts.get(owner) is some(part)
@@ -442,6 +445,7 @@ spec fn is_played_in(show: Show, appearance: Appearance, owner: Id) -> Bool {
 // change.
 pub fn set_pin(edit show: Show, appearance: Appearance, pin: Mic?) {
   claim has_only_repinned(old show, show, [appearance], pin)
+  claim if (old show).is_skipped(appearance.cell.number) { identical(show, old show) }
   claim if pin is some(mic) { is_pinned_in(old show, show, appearance, mic) }
 
   if show.is_skipped(appearance.cell.number) { return }
@@ -461,7 +465,7 @@ spec fn is_pinned_in(before: Show, after: Show, it: Appearance, mic: Mic) -> Boo
 }
 
 spec fn is_playing(show: Show, number: Number, it: Appearance) -> Bool {
-  number.parts.has(it.cell.performer) and any owner in show.cast {
+  not number.is_skipped and number.parts.has(it.cell.performer) and any owner in show.cast {
     owner.id == it.cell.performer and (owner.understudy else owner.id) == it.performer
   }
 }

@@ -11,7 +11,8 @@ import ./show { Performer }
 spec fn is_during(show: Show, place: Int, time: Int) -> Bool {
   require 0 <= place < show.numbers.size
 
-  start_of(show, place) <= time < start_of(show, place) + show.numbers[place].running_time
+  not show.numbers[place].is_skipped
+    and start_of(show, place) <= time < start_of(show, place) + show.numbers[place].running_time
 }
 
 // Whether the grid has them on stage in that second, in their own part or in one that they cover.
@@ -52,7 +53,7 @@ pub proof fn handovers_have_time_and_a_dresser(show: Show, plot: Plot) {
 // or else is on the uncovered list for that number.
 pub proof fn voices_are_covered_or_listed(show: Show, plot: Plot, place: Size, owner: Performer) {
   require plot.night == Night.of(show)
-  require place < show.numbers.size and show.cast.has(owner)
+  require place < show.numbers.size and not show.numbers[place].is_skipped and show.cast.has(owner)
 
   spec number = show.numbers[place]
   spec start = start_of(show, place)
@@ -68,7 +69,7 @@ pub proof fn voices_are_covered_or_listed(show: Show, plot: Plot, place: Size, o
 // a microphone, or is on the uncovered list, or is on the list of cuts.
 pub proof fn no_voice_is_lost_unlisted(show: Show, plot: Plot, place: Size, owner: Performer) {
   require plot.night == Night.of(show) and show.has_sound_ids()
-  require place < show.numbers.size and show.cast.has(owner)
+  require place < show.numbers.size and not show.numbers[place].is_skipped and show.cast.has(owner)
 
   spec number = show.numbers[place]
   spec start = start_of(show, place)
@@ -91,7 +92,7 @@ pub proof fn no_voice_is_lost_unlisted(show: Show, plot: Plot, place: Size, owne
 // do have.
 pub proof fn no_pin_is_lost_unlisted(show: Show, plot: Plot, place: Size, owner: Performer) {
   require plot.night == Night.of(show) and show.has_sound_ids()
-  require place < show.numbers.size and show.cast.has(owner)
+  require place < show.numbers.size and not show.numbers[place].is_skipped and show.cast.has(owner)
 
   spec number = show.numbers[place]
   spec cell = Cell { number: number.id, performer: owner.id }
@@ -106,6 +107,26 @@ pub proof fn no_pin_is_lost_unlisted(show: Show, plot: Plot, place: Size, owner:
         cover.pins_set_aside(show, plot.night)
           .has(SetAside { cell, mic, understudy: player, instead })
       }
+  }
+}
+
+// Nobody appears in a skipped number, and none of its parts is uncovered, cut or set aside.
+pub proof fn skipped_parts_are_no_trouble(show: Show, plot: Plot, number: Number) {
+  require plot.night == Night.of(show) and show.has_sound_ids()
+  require show.numbers.has(number) and number.is_skipped
+  claim every it in plot.night.appearances { it.cell.number != number.id }
+  claim every it in plot.uncovered() { it.cell.number != number.id }
+  claim every it in cover.cuts(show, plot.night) { it.cell.number != number.id }
+  claim every it in cover.pins_set_aside(show, plot.night) { it.cell.number != number.id }
+}
+
+// The harm itself: skipping a number and putting it back loses nothing that was typed. If the show
+// was as agreed, it has the agreed plot again.
+pub proof fn putting_back_loses_nothing(before: Production, id: Id) {
+  require not before.show.is_skipped(id)
+  claim if before.revised(before.show.with_skipped(id, true)) returns skipped
+      and skipped.revised(skipped.show.with_skipped(id, false)) returns back {
+    identical(back.show, before.show) and back.keeps_agreement_of(before)
   }
 }
 

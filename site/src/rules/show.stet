@@ -78,10 +78,21 @@ pub fn Show.name_of(self, performer: Id) -> Text { @performer(performer)?.name e
 
 pub fn Show.title_of(self, number: Id) -> Text { @number(number)?.title else "A number" }
 
-pub fn Show.is_skipped(self, number: Id) -> Bool { @number(number)?.is_skipped == true }
+pub fn Show.is_skipped(self, number: Id) -> Bool {
+  claim if @has_sound_ids() {
+    result == any it in @numbers { it.id == number and it.is_skipped }
+  }
+
+  @number(number)?.is_skipped == true
+}
 
 // These are in running order.
-pub fn Show.skipped_numbers(self) -> List<Number> { @numbers.filter(it => it.is_skipped) }
+pub fn Show.skipped_numbers(self) -> List<Number> {
+  claim every it in @numbers { result.has(it) == it.is_skipped }
+  claim every it in result { @numbers.has(it) and it.is_skipped }
+
+  @numbers.filter(it => it.is_skipped)
+}
 
 // The places in the running order of the numbers that aren't skipped.
 pub fn Show.places_tonight(self) -> List<Int> {
@@ -124,7 +135,21 @@ pub fn Show.add_number(
 }
 
 pub fn Show.set_skipped(edit self, id: Id, is_skipped: Bool) {
+  // It sets that number's switch, and changes nothing else.
+  claim identical(self, Show { ..old self, numbers: @numbers })
+  claim @numbers.size == old @numbers.size and every place, was in old @numbers {
+    if (old self).has_sound_ids() {
+      identical(@numbers[place], if was.id == id { Number { ..was, is_skipped } } else { was })
+    }
+  }
+
   if edit @number(id) is some(number) { number.is_skipped = is_skipped }
+}
+
+pub spec fn Show.with_skipped(self, id: Id, is_skipped: Bool) -> Show {
+  var show = copy self
+  show.set_skipped(id, is_skipped)
+  show
 }
 
 pub fn Show.add_dresser(edit self, name: Str, wing: Wing) {
@@ -206,6 +231,8 @@ pub fn Show.set_role(edit self, cell: Cell, role: Role?) {
     }
   }
 
+  claim if (old self).is_skipped(cell.number) { identical(self, old self) }
+
   if @performer(cell.performer) is none or @is_skipped(cell.number) { return }
   edit number = @number(cell.number) else return
   if role is some(chosen) {
@@ -216,6 +243,8 @@ pub fn Show.set_role(edit self, cell: Cell, role: Role?) {
 }
 
 pub fn Show.set_exit(edit self, cell: Cell, exit: Wing) {
+  claim if (old self).is_skipped(cell.number) { identical(self, old self) }
+
   if @is_skipped(cell.number) { return }
   if edit @part(cell) is some(part) { part.exit = exit }
 }

@@ -20,6 +20,11 @@ Disturbance is Ordered
 // The plot for a show that differs only in skipping the number at this place. It stays close to the
 // last plot, in the way that other edits stay close to an agreed one.
 fn Production.closed_up(self, show: Show, place: Size) -> Plot {
+  claim result.night == Night.of(show) and result.wastes_no_mic()
+  claim if planner.follow(Night.of(show), @steps) returns unrevised {
+    count_lost(@plot(), result) <= count_lost(@plot(), unrevised)
+  }
+
   (before, night) = (@plot(), Night.of(show))
   moved_up = carry.moved_up(before, @show, place)
   yardstick =

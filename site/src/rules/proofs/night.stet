@@ -41,6 +41,7 @@ pub spec fn are_same_but_title(a: Number, b: Number) -> Bool {
   a.id == b.id
     and a.running_time == b.running_time
     and a.pause == b.pause
+    and a.is_skipped == b.is_skipped
     and identical(a.parts, b.parts)
 }
 
@@ -169,14 +170,15 @@ pub proof fn nights_alike(before: Show, after: Show, change: Change) {
       Night.of.given(after).after(n).appearances,
     )
   } by {
-    if n > 0 {
+    if n > 0 and not before.numbers[n - 1].is_skipped {
+      spec spans = Night.of.given(before).after(n).numbers
       appearances_alike(
         before,
         after,
         before.numbers[n - 1],
         after.numbers[n - 1],
         change,
-        Night.of.given(before).after(n).numbers[n - 1],
+        spans[spans.size - 1],
       )
     }
   }
