@@ -45,6 +45,19 @@ test "with time for its handovers, the largest show changes few parts for a dead
   expect on_mic_3 <= tab.count(css(".changed-parts li")) <= 2 * on_mic_3
 }
 
+test "with time for its handovers, the largest show skips a number and moves no other part" {
+  set_time_limit(120s)
+  var show = largest_show()
+  for edit number in show.numbers { number.pause = 120 }
+  tab = open_show(show)
+  others = css("tbody td:not(:nth-of-type(20))")
+  mics = tab.texts(others)
+  tab.click("Set-up")
+  tab.click("Skip tonight: Number 20")
+  tab.click("Plot")
+  expect summary(tab)[0] == "Every voice has a mic" and tab.texts(others) == mics
+}
+
 test "every screen fits a phone" {
   set_time_limit(120s)
   tab = open_tab("/")

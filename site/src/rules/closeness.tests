@@ -1,6 +1,6 @@
 import random
 import ./helpers {
-  ana, bo, cy, Edit, Edits, Gap, Origin, after_edits, agreed_sample, edited, quartet,
+  ana, bo, cy, Edit, Edits, Gap, Origin, after_edits, agreed_sample, edited, quartet, skipping,
 }
 import ./night { Span }
 import ./production { Production }
@@ -241,19 +241,59 @@ fn fewest_changes(agreed: Map<Cell, Mic>, show: Show) -> Int {
   costs.min() else 1000
 }
 
+const song = Part { role: :sings, exit: :left }
+
+// Six performers share three microphones for seven numbers, with an hour between each.
+fn roomy_show(next_singer: fn() -> Int) -> Show {
+  var show = Show { title: "Roomy", mic_count: 3 }
+  for name in ["A", "B", "C", "D", "E", "F"] { show.add_performer(name) }
+  show.add_dresser("Lou", :left)
+  for place in 0..7 {
+    show.add_number("Number", 100, 3600)
+    for _ in 0..3 { show.numbers[place].parts[next_singer()] = song }
+  }
+
+  show
+}
+
+test "with time to spare, a skip in a hundred small shows only moves a part for want of a relay" {
+  set_time_limit(120s)
+  var with_moves = List<(Int, Int)>()
+  for seed in 0..100 {
+    var dice = random.new(u16(seed))
+    first = Production.of(roomy_show(() => 1 + dice.below(6)))
+    for place, number in first.show.numbers {
+      after = first.revised(skipping(first.show, [place]))
+      var expected = changes.live_mics(first.plot())
+      expected.retain((cell, _) => cell.number != number.id)
+      if changes.live_mics(after.plot()) != expected { with_moves.push((seed, place)) }
+    }
+  }
+
+  // In these, a microphone started the night on someone who was only in the skipped number. It
+  // would have to wait on someone who doesn't need it, which the search doesn't look for.
+  expect with_moves == [(85, 2), (89, 1)]
+}
+
+test "a part keeps its microphone through a skip even if that's a second one, unless it's agreed" {
+  // Cy is only in the skipped number, so there's nobody left to take Ana's first microphone.
+  show = quartet(2, [(100, 200, "S<1 S<2"), (100, 200, "- - S<1"), (100, 0, "S<2")])
+  var first = Production.of(show)
+  first.show.numbers[2].parts[ana].pin = none
+  skipped = skipping(first.show, [1])
+  (plain, close) = (first.revised(skipped), first.with_plot_agreed().revised(skipped))
+  last = Cell { number: show.numbers[2].id, performer: ana }
+  expect not wears_two(first)
+  expect changes.live_mics(plain.plot()).get(last) == 2 and wears_two(plain)
+  expect changes.live_mics(close.plot()).get(last) == 1 and not wears_two(close)
+}
+
 test "with time to spare, a hundred small shows change as few parts as they could" {
   set_time_limit(120s)
   var excess = 0
   for seed in 0..100 {
-    var show = Show { title: "Roomy", mic_count: 3 }, dice = random.new(u16(seed))
-    for name in ["A", "B", "C", "D", "E", "F"] { show.add_performer(name) }
-    show.add_dresser("Lou", :left)
-    song = Part { role: :sings, exit: :left }
-    for place in 0..7 {
-      show.add_number("Number", 100, 3600)
-      for _ in 0..3 { show.numbers[place].parts[1 + dice.below(6)] = song }
-    }
-
+    var dice = random.new(u16(seed))
+    var show = roomy_show(() => 1 + dice.below(6))
     first = Production.of(show).with_plot_agreed()
     for _ in 0..2 {
       edit parts = show.numbers[dice.below(7)].parts

@@ -9,8 +9,8 @@ import ./plot { Handover }
 data Disturbance {
   lost_pins: Int,
   misses: (Int, Int, Int),
-  second_mics: Int,
   parts_moved: Int,
+  second_mics: Int,
   handovers_changed: Int,
   handovers_dropped: Int,
 }
@@ -45,8 +45,8 @@ fn disturbance(
   Disturbance {
     lost_pins: lost_pins(before, after),
     misses: Tally.of(after).misses(),
-    second_mics: yardstick.second_mics(after),
     parts_moved: parts_moved(before, after),
+    second_mics: yardstick.second_mics(after),
     handovers_changed: after.handovers.count(it => not moved_up.has(it)),
     handovers_dropped: moved_up.count(it => not after.handovers.has(it)),
   }
