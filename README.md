@@ -23,9 +23,9 @@ show or saves this one to a file, and every change can be undone until the page 
 - **Handovers** says how long each one takes, and how long there is to spare.
 - **Cue lists** prints a list for each wing, each starting on a new page. Both name every part
   that's uncovered or cut, and every pin that's **set aside** for an understudy's other pin.
-- **Set-up** has the running order, the cast, the microphones, the dressers and the times. No
-  performer can take another's name, nor a dresser another dresser's, even in other capitals. A show
-  that was saved with such names still opens, and can be edited.
+- **Set-up** has the running order with its "Skip tonight" switches, the cast, the microphones, the
+  dressers and the times. No performer can take another's name, nor a dresser another dresser's,
+  even in other capitals. A show that was saved with such names still opens, and can be edited.
 - **Someone's sick** shows how the night would go with each understudy, and sends one on. The
   "Best fit" has the fewest sung parts cut or uncovered, then the fewest spoken ones, which a
   dancer's unmet pin counts with, then the fewest cut dances, and then the fewest handovers. Ties
@@ -109,6 +109,8 @@ any step that would break a rule, even one that comes from a saved file.
 
 ### Proved of every plot
 
+Here the grid and the running order leave out any skipped numbers.
+
 - **No microphone is on two people at once,** and one that's dead or out of the rack is on nobody. A
   microphone only moves by a handover.
 - **Every sung or spoken part in the grid is played on a microphone for the whole number, or is on
@@ -164,9 +166,19 @@ An edit that leaves the show as it was agreed brings the agreed plot, whatever t
   edit to the same plot would with nothing agreed.** That a pin which would be accepted still is, is
   only tested.
 
-The proofs about cuts, pins, free edits and the agreed plot take it that the show is well formed,
-with no id used twice and no understudy who's out. That's checked whenever a show is opened or
-edited.
+### Proved of skipping
+
+- **Skipping a number and putting it back changes nothing that was typed.** If the show is then as
+  it was agreed, so is the plot.
+- **A skipped number and its pause take no time,** nobody appears in it, and none of its parts or
+  pins is uncovered, cut or set aside.
+- **Changing a role, an exit or a pin in a skipped number changes nothing in the show.**
+- **The list that the cue lists print from has every skipped number, and no other.** Printing it is
+  only tested.
+
+The proofs about cuts, pins, free edits, skipping and the agreed plot take it that the show is well
+formed, with no id used twice and no understudy who's out. That's checked whenever a show is opened
+or edited.
 No proof says that a call finishes without a panic.
 
 ### Checked on every such edit
@@ -192,8 +204,10 @@ A plot that covered nobody would keep most of those rules, so the rest matters t
   handover possible, as a new opening number does.
 - How close the plot stays to the agreed one, and that nobody wears a second microphone for it. On a
   hundred small shows with time to spare, it changes as few parts as an exhaustive search.
+- How little a skip disturbs. On generated plots whose handovers still work when they're moved up,
+  nothing else changes unless that covers more. A skip covers as much as removing the number would.
 - That a microphone isn't handed over after its last use, unless that keeps the plot closer to an
-  agreed one, and that the time to spare is all there is.
+  agreed one or to the one before a skip, and that the time to spare is all there is.
 - That a pin is accepted. A show's first pin is, and so is one on the microphone that a part has.
   When time is short, the search may refuse another that could have been met.
 - The figures in the summary and in each forecast, and who is the "Best fit".
@@ -204,13 +218,14 @@ A plot that covered nobody would keep most of those rules, so the rest matters t
 - That each control makes the right edit, and that saving, Undo and a second tab lose nothing.
 - All that's drawn, worded or printed, including each cue's sentence. Page tests read it back, and
   generated shows are played through a second at a time. On generated shows, they also find every
-  uncovered part, cut part and pin set aside, on the Plot screen and on both cue lists. No test sees
-  the browser's print dialog.
+  uncovered part, cut part and pin set aside, on the Plot screen and on both cue lists, and just the
+  skipped numbers on both lists. No test sees the browser's print dialog.
 
 ## What it assumes
 
 The brief leaves these open. The owner has confirmed those on wearing two microphones, understudies,
-clashing pins, returns and saving, and all of those on the agreed plot.
+clashing pins, returns and saving, and all of those on the agreed plot. Those on skipping, at the
+end, haven't been confirmed.
 
 - Performers wait in the wing that they left by, and enter from it. Before their first number, they
   wait in the wing that they'll leave it by. They're on stage for the whole of a number that they're
@@ -242,6 +257,18 @@ clashing pins, returns and saving, and all of those on the agreed plot.
   last minute's edits, too.
 - A show has up to 40 performers, 40 numbers, 32 microphones and 8 dressers.
 
+On skipping:
+
+- With nothing agreed, a part keeps its microphone even if its performer then has to wear two. A
+  handover that was for the skipped number stays, if it can still be made at its time.
+- Only the skip itself is planned that way. Later edits follow their usual rules.
+- The show ends with the last number that's played, without the pause after it.
+- A skipped number can still be renamed, retimed, moved or removed, which leaves the plot alone
+  unless the show is then as it was agreed. Removing a performer takes their parts out of it too.
+- Each skipped number has its own line on paper. If a number that's still on has the same title, the
+  line gives its place in the running order.
+- A skip doesn't add the desk's page, or end "As agreed", unless a part or a line has changed.
+
 ## The search's limit
 
 It's a quick search, so when time is short it may miss a better plot. If anyone goes without, it
@@ -256,11 +283,13 @@ tries the handovers in other orders, and then other givers, until a fixed amount
 - With a plot agreed, it searches again from that plot. Of 300 small shows with time to spare, it
   changed one or two parts more than it had to in 8. It doesn't reorder a dresser's handovers just
   to mark fewer cues.
+- A skip can take away the time that some handovers needed, and then other parts have to move or go
+  uncovered. In 700 skips with time to spare, it moved a part in 2, each for want of a relay.
 - One more voice outranks any number of changed parts. So if a large show's agreed plot leaves many
   uncovered, a small edit can find a plot that covers more, and changes a hundred parts.
 
 An edit to the largest show took from 0.2 to 0.6 seconds in Chromium, with or without pins. With a
-plot agreed, it took from 0.3 to 0.9.
+plot agreed, it took from 0.3 to 0.9. Skipping a number took from 0.3 to 0.8, agreed or not.
 
 ## The code
 
@@ -268,9 +297,10 @@ site/src/rules has the rules, with no page in them: `show` is what's typed, `nig
 time, `planner` searches, `diary` finds times for its handovers, `carry` keeps a plot through an
 edit that costs nothing, `plot` checks, and `cover` says what an understudy costs. `agreement` keeps
 the agreed plot, `closeness` measures others against it, and `changes` and `markup` say what's
-different. `promises` states the rules from the typed show through to the plot, and rules/proofs has
-the lemmas behind them. `desk` and `cursor` hold the page's state, and views/ draws it. To check it
-all, run `stet prove --thorough` and `stet test --thorough --scripts`.
+different. `skipping` chooses the plot after a skip. `promises` states the rules from the typed show
+through to the plot, and rules/proofs has the lemmas behind them. `desk` and `cursor` hold the
+page's state, and views/ draws it. To check it all, run `stet prove --thorough` and
+`stet test --thorough --scripts`.
 
 The page uses Stet's look, data_table, sortable, undo, uploads, icons, dialog, toasts, tabs, menus,
 tooltips and shortcuts. It leaves these:
