@@ -107,6 +107,10 @@ files have none.
 The planner only proposes steps. The page shows a `Plot` (site/src/rules/plot.stet), which refuses
 any step that would break a rule, even one that comes from a saved file.
 
+The proofs say that a plot can be carried out, and that whoever goes without is listed. They don't
+say that it covers all that it could, or moves as few parts as it could, and sometimes it doesn't.
+See "The search's limit".
+
 ### Proved of every plot
 
 Here the grid and the running order leave out any skipped numbers.
@@ -133,18 +137,19 @@ Here the grid and the running order leave out any skipped numbers.
 
 ### Proved of edits
 
-An edit that leaves the show as it was agreed brings the agreed plot, whatever these say of plots.
+There's one exception to these: an edit that leaves the show as it was agreed brings the agreed plot.
 
 - **Planning never changes a pin.** Nor does changing a role, sending on an understudy, removing
   another performer or changing the rack.
 - **A new pin** is on the microphone that was asked for, and is met. It's refused if another pin
   would go unmet for it. Pinning or unpinning changes no pin but that performer's in that number.
-- **No edit costs more of the pins that were met than going on with the old plot would.** So if the
-  old handovers, at their old times, still meet all those pins, they all stay met. That
-  includes a pin that an understudy brings to another part.
-- **A show that's planned, or planned again, leaves nobody uncovered while a microphone that would
-  do for them stays in the rack.** A plot from a file, an agreed one, or one that a free edit
-  carries over, may.
+- **Pins that were met stay met, if the old handovers still meet them at the same clock times.**
+  Otherwise an edit loses no more of them than those handovers would. That includes a pin that an
+  understudy brings to another part. It says little of an edit that shifts the times, such as a skip
+  or a new opening number, where keeping pins met is only tested.
+- **Planning leaves nobody uncovered while a microphone that would do for them stays in the rack all
+  night.** That doesn't cover a microphone that's idle on someone else. Nor does it cover a plot from
+  a file, an agreed one, or one that's carried over by an edit that costs nothing.
 - **A new name, an outsider or a return changes nothing else in the plot,** in the cases under
   "Edits that cost nothing".
 - **A new dresser's name is one that no other has,** and renaming is refused just when another
@@ -155,7 +160,7 @@ An edit that leaves the show as it was agreed brings the agreed plot, whatever t
 - **When the show is as it was agreed, the plot is the agreed one,** after any edit or pin and when a
   file is opened. It has the same microphones, handovers and times. Each dresser's handovers are
   their own if they're still in that wing, and otherwise all go to one other there. No edit changes
-  the agreed show or its plot. Recognizing that the show is as agreed is only tested.
+  the agreed show or its plot.
 - **A part is on the list of changes just if its microphone isn't its agreed one,** and the list has
   both microphones right. Its order, and who plays each part, are only tested.
 - **A line is unmarked just if the agreed list has it,** and a time that it "was" at is an agreed one
@@ -163,23 +168,27 @@ An edit that leaves the show as it was agreed brings the agreed plot, whatever t
   comparison. Turning a cue list into lines to compare, and back, is only tested, and so is that a
   cue which has only moved is never called "New".
 - **While the show differs, an edit misses no more pins, then singers, then speakers, than the same
-  edit to the same plot would with nothing agreed.** That a pin which would be accepted still is, is
-  only tested.
+  edit to the same plot would with nothing agreed.** It's only tested that agreeing a plot never gets
+  a new pin refused.
 
 ### Proved of skipping
 
 - **Skipping a number and putting it back changes nothing that was typed.** If the show is then as
-  it was agreed, so is the plot.
+  it was agreed, so is the plot. Otherwise it's planned again, and may move parts or cover fewer than
+  before. Undo brings back the old plot.
 - **A skipped number and its pause take no time,** nobody appears in it, and none of its parts or
   pins is uncovered, cut or set aside.
 - **Changing a role, an exit or a pin in a skipped number changes nothing in the show.**
 - **The list that the cue lists print from has every skipped number, and no other.** Printing it is
   only tested.
 
-The proofs about cuts, pins, free edits, skipping and the agreed plot take it that the show is well
-formed, with no id used twice and no understudy who's out. That's checked whenever a show is opened
-or edited.
-No proof says that a call finishes without a panic.
+### What those proofs leave out
+
+- Recognizing that a show is as it was agreed is only tested. Every rule that brings back the agreed
+  plot depends on it.
+- Many of them take it that the show is well formed, with no id used twice and no understudy who's
+  out. That's checked whenever a show is opened or edited.
+- None says that an edit finishes without an internal error (a panic).
 
 ### Checked on every such edit
 
@@ -279,12 +288,15 @@ tries the handovers in other orders, and then other givers, until a fixed amount
 - Of 800 shows in which one dresser has only just enough time for a run of handovers, it left
   someone uncovered in none with six handovers, 5 with nine, and 99 with twelve.
 - A large show that's short of time throughout can use up the work before its last numbers.
+- A show of 30 or more performers can be left with dozens of speeches uncovered that needn't be, even
+  after a single skip. REVIEWS.md has an example.
 - It doesn't look for a relay, by way of someone who doesn't need the microphone.
 - With a plot agreed, it searches again from that plot. Of 300 small shows with time to spare, it
   changed one or two parts more than it had to in 8. It doesn't reorder a dresser's handovers just
   to mark fewer cues.
 - A skip can take away the time that some handovers needed, and then other parts have to move or go
-  uncovered. In 700 skips with time to spare, it moved a part in 2, each for want of a relay.
+  uncovered. It may then move more than it has to, as it does in the sample. In 700 skips with time
+  to spare, it moved a part in 2, each for want of a relay.
 - One more voice outranks any number of changed parts. So if a large show's agreed plot leaves many
   uncovered, a small edit can find a plot that covers more, and changes a hundred parts.
 
