@@ -233,8 +233,7 @@ A plot that covered nobody would keep most of those rules, so the rest matters t
 ## What it assumes
 
 The brief leaves these open. The owner has confirmed those on wearing two microphones, understudies,
-clashing pins, returns and saving, and all of those on the agreed plot. Those on skipping, at the
-end, haven't been confirmed.
+clashing pins, returns and saving, and all of those on the agreed plot and on skipping.
 
 - Performers wait in the wing that they left by, and enter from it. Before their first number, they
   wait in the wing that they'll leave it by. They're on stage for the whole of a number that they're
@@ -277,6 +276,13 @@ On skipping:
 - Each skipped number has its own line on paper. If a number that's still on has the same title, the
   line gives its place in the running order.
 - A skip doesn't add the desk's page, or end "As agreed", unless a part or a line has changed.
+
+The reviews' other questions are settled too:
+
+- To keep a skip's plot through later edits, or to see what it moved, agree the plot first.
+- Removing an understudy from the cast puts the sick performer back on.
+- A pin may bring a second microphone.
+- The search needn't look for relays.
 
 ## The search's limit
 
