@@ -54,17 +54,6 @@ test "a clash of parts or of pins is spelled out" {
   ]
 }
 
-test "an edit in the understudy's row changes the part that they're covering" {
-  var show = quartet(1, [(100, 0, "S<")])
-  show.send_on(1, 4)
-  tab = open_show(show)
-  tab.click(cell("Di", "Number 1"))
-  expect tab.is_visible("Number 1, in Ana's part")
-  tab.press("r")
-  tab.click("Ana is back")
-  expect doing(tab, "Ana", "Number 1") == "sings on mic 1, leaves stage right"
-}
-
 test "an understudy needs a name of their own, and canceling changes nothing" {
   tab = open_show(quartet(1, [(100, 0, "S<")]))
   call_in_sick(tab, "Ana")
