@@ -3,6 +3,7 @@ import widgets/toasts
 import ./desk
 import ./rules/night { Appearance }
 import ./rules/production { set_pin }
+import ./rules/row { PartEdit }
 import ./rules/show { Cell, Mic, Role, Wing }
 
 var chosen: Cell? = none
@@ -44,14 +45,13 @@ pub fn move_by(columns: Int, rows: Int) {
   go_to(Cell { number: number.id, performer: performer.id })
 }
 
-pub fn set_role(role: Role?) {
-  target = @part_cell else return
-  desk.change(show => show.set_role(target, role))
-}
+pub fn set_role(role: Role?) { edit_part(:role(role)) }
 
-pub fn set_exit(exit: Wing) {
-  target = @part_cell else return
-  desk.change(show => show.set_exit(target, exit))
+pub fn set_exit(exit: Wing) { edit_part(:exit(exit)) }
+
+fn edit_part(change: PartEdit) {
+  target = @cell else return
+  desk.change(show => row.edit_part(edit show, target, change))
 }
 
 pub fn pin_to(wanted: Mic?) {

@@ -1,6 +1,9 @@
 // What can and can't be typed in the row of someone who's covering a part.
 import test_tabs { BrowserTab, css, open_tab }
-import ./driver { call_in_sick, candidate, cell, doing, latest_toast }
+import ./driver { call_in_sick, candidate, cell, doing, latest_toast, open_show }
+import ./rules/helpers { ana, bo, cy, quartet }
+import ./rules/production { Production }
+import ./rules/show { Id, Role, Wing }
 
 with test_tabs
 
@@ -56,4 +59,29 @@ test "each part is changed in its owner's row, and pinned in its player's" {
   tab.click(cell("Kiki", "Lighthouse"))
   tab.press("p")
   expect doing(tab, "Kiki", "Lighthouse") == "speaks on mic 1, leaves stage left"
+}
+
+// The role and exit of each saved part that isn't this performer's.
+fn others_parts(tab: BrowserTab, performer: Id) -> List<(Id, Role, Wing)> {
+  saved = Production.read(tab.stored(:local, "production") else "") else panic("it was saved")
+  parts = saved.show.numbers[0].parts
+  parts.keys().filter(id => id != performer).map(id => (id, parts[id].role, parts[id].exit))
+}
+
+test "no key in any row removes another's part, or changes its role or exit" {
+  set_time_limit(120s)
+  var show = quartet(3, [(100, 0, "{each("S<1", "D<")} {each("S<", "T<2", "-")} T<")])
+  show.send_on(ana, bo)
+  show.send_on(cy, bo)
+  tab = open_show(show)
+  for performer in show.cast {
+    before = others_parts(tab, performer.id)
+    tab.click(cell(performer.name, "Number 1"))
+    for key in ["p", "r", "d", "t", "s", "l", "delete", "backspace"] {
+      tab.press(key)
+      expect others_parts(tab, performer.id) == before
+    }
+
+    while not tab.is_disabled("Undo") { tab.click("Undo") }
+  }
 }
