@@ -18,7 +18,9 @@ show or saves this one to a file, and every change can be undone until the page 
   for the exit, and P to pin the microphone. Each colored line is one microphone. Anyone who's
   uncovered is listed with the reason, and with changes that were tried and would help. A sung or
   spoken part is **cut** if nobody plays it, because an understudy has two in a number. Those are
-  listed too, and the summary counts them as trouble.
+  listed too, and the summary counts them as trouble. A part that's being covered shows in the
+  understudy's row, and is pinned there. Changing its role or exit there, or removing it, is refused,
+  and the page says whose row to do that in.
 - **Run-through** plays the show on a plan of the stage.
 - **Handovers** says how long each one takes, and how long there is to spare.
 - **Cue lists** prints a list for each wing, each starting on a new page. Both name every part
@@ -139,6 +141,9 @@ Here the grid and the running order leave out any skipped numbers.
 
 There's one exception to these: an edit that leaves the show as it was agreed brings the agreed plot.
 
+- **Setting a role or an exit in one performer's row, or clearing a cell, changes nobody else's
+  part.** It's refused just when the cell shows a part that they're covering. Pinning changes only
+  pins.
 - **Planning never changes a pin.** Nor does changing a role, sending on an understudy, removing
   another performer or changing the rack.
 - **A new pin** is on the microphone that was asked for, and is met. It's refused if another pin

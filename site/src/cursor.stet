@@ -4,7 +4,7 @@ import ./desk
 import ./rules/night { Appearance }
 import ./rules/production { set_pin }
 import ./rules/row { PartEdit }
-import ./rules/show { Cell, Mic, Role, Wing }
+import ./rules/show { Cell, Id, Mic, Role, Wing }
 
 var chosen: Cell? = none
 
@@ -19,7 +19,7 @@ pub live appearance = if @cell is some(it) {
 
 pub live mic = if @appearance is some(it) and it.needs_mic() { desk.plot.mic_for(it) } else { none }
 
-// The part that's edited, which in an understudy's row may be the one that they're covering.
+// The part that's shown, which in an understudy's row may be the one that they're covering.
 live part_cell = if @appearance is some(it) { some(it.cell) } else { @cell }
 pub live part = if @part_cell is some(it) { desk.show.part(it) } else { none }
 
@@ -51,7 +51,10 @@ pub fn set_exit(exit: Wing) { edit_part(:exit(exit)) }
 
 fn edit_part(change: PartEdit) {
   target = @cell else return
-  desk.change(show => row.edit_part(edit show, target, change))
+  var owner: Id? = none
+  desk.change(show => owner = row.edit_part(edit show, target, change))
+  name = desk.show.name_of(owner else return)
+  toasts.show("That's {name}'s part. Change it in {name}'s row.", kind: :warning)
 }
 
 pub fn pin_to(wanted: Mic?) {

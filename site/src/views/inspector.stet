@@ -17,6 +17,9 @@ pub view Inspector() {
       } else {
         <RoleButtons/>
         if cursor.part is some(part) { <ExitButtons exit={part.exit}/> }
+        if cursor.appearance?.cell.performer is some(owner) and owner != cell.performer {
+          <p class="muted">"To change its role or exit, use {desk.show.name_of(owner)}'s row."</p>
+        }
         if cursor.appearance is some(appearance) { <PinControls appearance={appearance}/> }
       }
     </section>
