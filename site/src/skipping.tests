@@ -226,3 +226,39 @@ test "a reprise with the same title isn't taken for the number that's skipped" {
   enter(tab, "Title of Number 2", "Number 1")
   expect notices(tab) == ["Skipped tonight: Number 1 (number 2 in the running order)"]
 }
+
+fn set_interval(tab: BrowserTab, time: Str) {
+  tab.click("Set-up")
+  enter(tab, "Pause after Havana After Dark", time)
+  tab.click("Plot")
+}
+
+test "the interval stays when the number before it is skipped" {
+  set_time_limit(120s)
+  tab = open_tab("/")
+  set_interval(tab, "15:00")
+  expect summary(tab)[4] == "Runs 55:05"
+  expect on_paper(tab, ".wing-right .time").reversed()[..3] == ["44:40", "43:40", "43:40"]
+  others = List.filled_by(12, at => at + 1).filter(column => column != 6)
+  mics = others.map(column => mics_in(tab, column))
+  flip(tab, "Havana After Dark")
+  expect summary(tab)[4] == "Runs 51:05" and others.map(column => mics_in(tab, column)) == mics
+  expect on_paper(tab, ".wing-right .time").reversed()[..3] == ["40:40", "39:40", "39:40"]
+  expect on_paper(tab, ".moment").all(it => not it.contains("Havana"))
+  for (time, total) in [("5:00", "41:05"), ("4:59", "36:05")] {
+    set_interval(tab, time)
+    expect summary(tab)[4] == "Runs {total}"
+  }
+
+  tab.click("Set-up")
+  expect tab.has_text(css(".running-order"), "A pause of 5:00 or more is an interval.")
+}
+
+test "the interval goes if no number is played before it, or none after it" {
+  set_time_limit(120s)
+  (first, last, total) = each((0, 5, "20:10"), (5, 11, "15:45"))
+  tab = open_tab("/")
+  set_interval(tab, "15:00")
+  for number in sample.revue().numbers[first..=last] { flip(tab, number.title) }
+  expect summary(tab)[4] == "Runs {total}"
+}
