@@ -120,7 +120,7 @@ pub spec fn start_of(show: Show, place: Int) -> Int {
 }
 
 // How many numbers are played before the one at this place.
-spec fn turn_of(show: Show, place: Int) -> Int {
+pub spec fn turn_of(show: Show, place: Int) -> Int {
   require 0 <= place <= show.numbers.size
 
   show.numbers[..place].count(it => not it.is_skipped)

@@ -4,7 +4,7 @@ part of production
 
 import ./carry { is_recast, is_renamed }
 import ./cover { GridPart, SetAside }
-import ./night { Change, nights_alike, start_of }
+import ./night { Change, nights_alike, start_of, turn_of }
 import ./show { Performer }
 
 // Whether the number at this place in the running order is on in that second.
@@ -118,6 +118,19 @@ pub proof fn skipped_parts_are_no_trouble(show: Show, plot: Plot, number: Number
   claim every it in plot.uncovered() { it.cell.number != number.id }
   claim every it in cover.cuts(show, plot.night) { it.cell.number != number.id }
   claim every it in cover.pins_set_aside(show, plot.night) { it.cell.number != number.id }
+}
+
+// The harm itself: whatever is skipped, a pause of 5:00 or more that was typed between two numbers
+// that are played still comes between them, whole.
+pub proof fn no_interval_is_lost(show: Show, first: Size, place: Size, second: Size) {
+  require first <= place < second < show.numbers.size
+  require not show.numbers[first].is_skipped and not show.numbers[second].is_skipped
+  require show.numbers[place].pause >= 300
+  claim if Night.of(show) returns night {
+    night.numbers.get(turn_of(show, first)) is some(before)
+      and night.numbers.get(turn_of(show, second)) is some(after)
+      and after.start - before.end >= show.numbers[place].pause
+  }
 }
 
 // The harm itself: skipping a number and putting it back loses nothing that was typed. If the show
