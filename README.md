@@ -59,9 +59,11 @@ With a plot agreed, the rules under "The agreed plot" come first.
 Each number in the running order has a "Skip tonight" switch. It can be undone, survives a reload,
 and travels in the show's file. Older files have nothing skipped.
 
-- **A skipped number and the pause after it take no time.** Its parts need no microphone, and aren't
-  uncovered or cut, on any screen or in any forecast. No cue is timed by it, and the run-through
-  leaves it out.
+- **A skipped number takes no time.** Its parts need no microphone, and aren't uncovered or cut, on
+  any screen or in any forecast. No cue is timed by it, and the run-through leaves it out.
+- **A pause of 5:00 or more is an interval.** When its number is skipped, it stays whole, on top of
+  any pause before it, so long as some number is played before it and some number after it. A shorter
+  pause goes with its number.
 - **It stays in the grid,** dimmed and labeled "Skipped", with its parts and pins. Its cells can't be
   edited until it's put back.
 - **The summary counts the skipped numbers.** Both cue lists and the desk's page name them, as in
@@ -115,7 +117,7 @@ See "The search's limit".
 
 ### Proved of every plot
 
-Here the grid and the running order leave out any skipped numbers.
+Here the grid and the running order leave out any skipped numbers, but not their intervals.
 
 - **No microphone is on two people at once,** and one that's dead or out of the rack is on nobody. A
   microphone only moves by a handover.
@@ -181,8 +183,9 @@ There's one exception to these: an edit that leaves the show as it was agreed br
 - **Skipping a number and putting it back changes nothing that was typed.** If the show is then as
   it was agreed, so is the plot. Otherwise it's planned again, and may move parts or cover fewer than
   before. Undo brings back the old plot.
-- **A skipped number and its pause take no time,** nobody appears in it, and none of its parts or
-  pins is uncovered, cut or set aside.
+- **A skipped number takes no time, and nor does its pause unless that's an interval.** Nobody
+  appears in it, and none of its parts or pins is uncovered, cut or set aside.
+- **Skipping never loses an interval between two numbers that are played.**
 - **Changing a role, an exit or a pin in a skipped number changes nothing in the show.**
 - **The list that the cue lists print from has every skipped number, and no other.** Printing it is
   only tested.
@@ -277,7 +280,8 @@ On skipping:
 - Only the skip itself is planned that way. Later edits follow their usual rules.
 - The show ends with the last number that's played, without the pause after it.
 - A skipped number can still be renamed, retimed, moved or removed, which leaves the plot alone
-  unless the show is then as it was agreed. Removing a performer takes their parts out of it too.
+  unless that changes an interval, or the show is then as it was agreed. Removing a performer takes
+  their parts out of it too.
 - Each skipped number has its own line on paper. If a number that's still on has the same title, the
   line gives its place in the running order.
 - A skip doesn't add the desk's page, or end "As agreed", unless a part or a line has changed.

@@ -181,10 +181,10 @@ fn soonest_after(night: Night, first: Handover, second: Handover) -> Int {
 }
 
 // The handovers of the show's plot, with those after the number at this place moved up by the time
-// that skipping it saves. Some may no longer fit, which is for `follow` to say.
-pub fn moved_up(plot: Plot, show: Show, place: Size) -> List<Handover> {
+// that skipping it saves tonight. Some may no longer fit, which is for `follow` to say.
+pub fn moved_up(plot: Plot, show: Show, place: Size, tonight: Night) -> List<Handover> {
   turn = show.places_tonight().find(place) else panic("the number is still in this show")
-  saved = show.numbers[place].running_time + show.numbers[place].pause
+  saved = plot.night.end() - tonight.end()
   plot.handovers.map(it => {
     if it.during.start < plot.night.numbers[turn].end { return it }
     Handover { ..it, during: Span { start: it.during.start - saved, end: it.during.end - saved } }

@@ -2,6 +2,7 @@
 // from curtain up.
 import ./show {
   Cell, CrossingTime, Dresser, FittingTime, Id, Mic, Number, Part, Performer, Role, Show, Wing,
+  shortest_interval,
 }
 
 part proofs/night
@@ -48,7 +49,7 @@ pub fn Night.of(show: Show) -> Night {
   claim result.fitting_time == show.fitting_time and result.crossing_time == show.crossing_time
 
   // Each number starts once those before it and their pauses are over, and runs for its own time.
-  // A skipped one isn't there at all.
+  // A skipped one isn't there at all, though its interval may be.
   claim result.numbers.size == turn_of(show, show.numbers.size)
   claim every place, number in show.numbers {
     number.is_skipped
@@ -72,7 +73,11 @@ pub fn Night.of(show: Show) -> Night {
 
   var numbers = List<Span>(), appearances = List<Appearance>(), start = 0
   for number in show.numbers {
-    if number.is_skipped { continue }
+    if number.is_skipped {
+      if number.pause >= shortest_interval and not numbers.is_empty() { start += number.pause }
+      continue
+    }
+
     on = Span { start, end: start + number.running_time }
     numbers.push(on)
     appearances.append(appearances_in(show, number, on))
@@ -116,7 +121,14 @@ pub spec fn Night.has_no_doubles(self) -> Bool {
 pub spec fn start_of(show: Show, place: Int) -> Int {
   require 0 <= place <= show.numbers.size
 
-  show.numbers[..place].sum(it => if it.is_skipped { 0 } else { it.running_time + it.pause })
+  range_list(0, place).sum(at => time_taken(show, at))
+}
+
+// A skipped number leaves a pause of 5:00 or more behind, once the curtain is up.
+spec fn time_taken(show: Show, place: Int) -> Int {
+  number = show.numbers.get(place) else return 0
+  if not number.is_skipped { return number.running_time + number.pause }
+  if number.pause >= 300 and turn_of(show, place) > 0 { number.pause } else { 0 }
 }
 
 // How many numbers are played before the one at this place.

@@ -18,7 +18,17 @@ test "a skipped number and its pause take no time, and the curtain doesn't wait 
   expect Night.of(skipping(show, [0, 1, 2, 3])).end() == 0
 }
 
-test "the night is the same as if the skipped numbers had been removed" (recipe: Recipe) {
+test "skipped numbers' intervals add to the pause before them, between numbers that are played" {
+  show = quartet(1, [
+    (100, 400, "S<"), (100, 10, "S<"), (50, 300, "S<"), (50, 299, "S<"), (50, 600, "S<"),
+    (100, 0, "S<"), (50, 900, "S<"),
+  ])
+  night = Night.of(skipping(show, [0, 2, 3, 4, 6]))
+  expect night.numbers.map(on => (on.start, on.end)) == [(0, 100), (1010, 1110)]
+  expect night.end() == 1110
+}
+
+test "with no interval, the night is as if the skipped numbers had been removed" (recipe: Recipe) {
   show = recipe.show()
   expect Night.of(show)
     == Night.of(Show { ..show, numbers: show.numbers.filter(it => not it.is_skipped) })

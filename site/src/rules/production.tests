@@ -444,6 +444,14 @@ test "a later handover moves up with its number, though it could be sooner" {
   expect with_skipped(before, 1).handovers.map(it => it.during.start) == [140]
 }
 
+test "a handover in or after a skipped number's interval moves up by just the running time" {
+  var before =
+    Production.of(quartet(1, [(100, 10, "S<"), (50, 300, "D<"), (200, 0, "-"), (9, 0, "- S<")]))
+  start = each(200, 500)
+  before.steps.handovers[0].during = Span { start, end: start + 60 }
+  expect with_skipped(before, 1).handovers.map(it => it.during.start) == [start - 50]
+}
+
 test "a handover that was made during the skipped number finds another time" {
   before = Production.of(quartet(1, [
     (100, 0, "S<"), (60, 0, "-"), (100, 0, "D<"), (60, 0, "-"), (100, 0, "- S<"),

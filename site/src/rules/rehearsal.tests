@@ -1,5 +1,5 @@
 // Checks the planner against slow models that share no code with it, or with Night.
-import ./helpers { Few, Recipe }
+import ./helpers { Few, Recipe, Six }
 import ./night { Night }
 import ./planner
 import ./plot { Plot }
@@ -16,7 +16,11 @@ fn plot_of(show: Show) -> Plot {
 fn stage_by_second(show: Show) -> List<List<Id>> {
   var seconds = List<List<Id>>()
   for number in show.numbers {
-    if number.is_skipped { continue }
+    if number.is_skipped {
+      if number.pause >= 300 and not seconds.is_empty() { seconds.grow_by(number.pause, []) }
+      continue
+    }
+
     on = show.cast.filter(it => number.parts.has(it.id)).map(it => it.understudy else it.id)
     seconds.grow_by(number.running_time, on)
     seconds.grow_by(number.pause, [])
@@ -57,8 +61,12 @@ test "the sample revue can be played through" {
   rehearse(show, plot_of(show))
 }
 
-test "any show's plot can be played through" (recipe: Recipe) {
-  show = recipe.show()
+test "any show's plot can be played through" (recipe: Recipe, interval_after: Six?) {
+  var show = recipe.show()
+  if interval_after is some(place) and edit show.numbers.get(place - 1) is some(number) {
+    number.pause += 297
+  }
+
   rehearse(show, plot_of(show))
 }
 

@@ -45,6 +45,9 @@ pub data Number {
   is_skipped: Bool = false,
 }
 
+// A pause that's at least this long is an interval, and doesn't go when its number is skipped.
+pub const shortest_interval = 300
+
 pub data Dresser { key id: Id, name: Text, wing: Wing }
 
 fn Dresser.answers_to(self, name: Str) -> Bool { unicode.name_key(@name) == unicode.name_key(name) }

@@ -2,7 +2,8 @@
 import unicode
 import extra/sortable { Sortable }
 import ../desk
-import ../rules/show { Id, Number, Pause, RunningTime, max_numbers }
+import ../rules/clock
+import ../rules/show { Id, Number, Pause, RunningTime, max_numbers, shortest_interval }
 import ./fields { NameField, RemoveButton, TimeField, read_time, refuse }
 
 // A new number is followed by this much applause.
@@ -30,7 +31,10 @@ pub view RunningOrder() {
     }
     <NewNumberForm/>
     <small class="muted">
-      "A pause is applause, a scene change or the interval. Everyone is offstage for it."
+      "A pause is applause, a scene change or the interval. Everyone is offstage for it. "
+      "A pause of {clock.write(shortest_interval)} or more is an interval. "
+      "“Skip tonight” leaves an interval whole, if some number is played before it and some after. "
+      "A shorter pause goes with its number."
     </small>
   </section>
 }
