@@ -63,7 +63,8 @@ and travels in the show's file. Older files have nothing skipped.
   any screen or in any forecast. No cue is timed by it, and the run-through leaves it out.
 - **A pause of 5:00 or more is an interval.** When its number is skipped, it stays whole, on top of
   any pause before it, so long as some number is played before it and some number after it. A shorter
-  pause goes with its number.
+  pause goes with its number. A show that was saved while a skip dropped its interval opens with the
+  interval back, and its later cues put off to match.
 - **It stays in the grid,** dimmed and labeled "Skipped", with its parts and pins. Its cells can't be
   edited until it's put back.
 - **The summary counts the skipped numbers.** Both cue lists and the desk's page name them, as in

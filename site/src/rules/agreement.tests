@@ -154,6 +154,33 @@ test "a file from before numbers could be skipped opens with both its plots, and
   expect not text.contains("skip") and Production.read(text) == production
 }
 
+test "a file from when a skip dropped the interval opens with its cues put off, and reads back" {
+  show = `{"title":"Old","cast":[{"id":1,"name":"Ana"},{"id":2,"name":"Bo"}],"numbers":[`
+    + `{"id":4,"title":"A","running_time":100,"parts":[[1,{"role":"sings","exit":"left"}]]},`
+    + `{"id":5,"title":"B","running_time":50,"pause":600,"is_skipped":true},`
+    + `{"id":6,"title":"C","running_time":100,"pause":60,"parts":[[1,{"role":"sings","exit":"left"}]]},`
+    + `{"id":7,"title":"D","running_time":100,"parts":[[2,{"role":"sings","exit":"left"}]]}],`
+    + `"dressers":[{"id":3,"name":"Lou","wing":"left"}],"mic_count":MICS,"next_id":8}`
+  steps = `{"presets":[{"mic":1,"performer":1}],"handovers":[{"mic":1,"giver":1,"receiver":2,`
+    + `"from":"left","to":"left","during":{"start":200,"end":260},`
+    + `"dresser":{"id":3,"name":"Lou","wing":"left"}}]}`
+  text = `{"show":`
+    + show.replace("MICS", each("1", "2"))
+    + `,"steps":`
+    + steps
+    + `,"agreed":{"show":`
+    + show.replace("MICS", "1")
+    + `,"steps":`
+    + steps
+    + `}}`
+  opened = Production.read(text) else panic("it's a show")
+  for plot in [opened.plot(), opened.agreed?.plot() else panic("it was agreed")] {
+    expect plot.uncovered().is_empty() and plot.handovers.map(it => it.during.start) == [800]
+  }
+
+  expect Production.read(json.encode(opened)) == opened
+}
+
 test "a file from before there were agreed plots opens with its own plot, and nothing agreed" {
   text = `{"show":{"title":"Old","cast":[{"id":1,"name":"Ana"}],"numbers":[{"id":2,"title":"Solo",`
     + `"running_time":60,"pause":0,"parts":[[1,{"role":"sings","exit":"left"}]]}],"dressers":[],`

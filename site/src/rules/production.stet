@@ -9,12 +9,26 @@ import ./planner { Steps }
 import ./plot { Plot }
 import ./show { Cell, Id, Mic, Number, Part, Show }
 
+part older
 part promises
 part skipping
 part proofs/production
 
-pub data Production { show: Show, steps: Steps, agreed: Agreement? = none }
-pub Production is Json { is_saved = true }
+pub data Production {
+  show: Show,
+  steps: Steps,
+  agreed: Agreement? = none,
+  // Its times leave out skipped numbers' intervals, which `read` then puts right.
+  lacks_intervals: Bool = false,
+}
+
+pub Production is Json {
+  is_saved = true
+  version = 2
+  fn upgrade(take old: ProductionV1) -> Production {
+    Production { show: old.show, steps: old.steps, agreed: old.agreed, lacks_intervals: true }
+  }
+}
 
 // How a plot falls short. Less is better, and each field matters more than all of those after it.
 pub data Tally { missed_pins: Int, missed_singers: Int, missed_speakers: Int, handovers: Int }
@@ -478,7 +492,7 @@ pub fn Production.read(text: Str) -> Production? {
     it.show.has_sound_ids() and opened.keeps_agreement_of(opened)
   }
 
-  production = try json.try_decode<Production>(text)
+  production = try (try json.try_decode<Production>(text)).with_intervals_restored()
   if not is_readable(production.show, production.steps) { return none }
   agreed = production.agreed else return production
 

@@ -15,9 +15,10 @@ fn covered_owner(night: Night, cell: Cell) -> Id? {
 pub fn edit_part(edit show: Show, cell: Cell, change: PartEdit) -> Id? {
   claim if (old show).has_sound_ids() and Night.of(old show) returns night {
     every owner: Id {
-      (result == owner) == (owner != cell.performer and any it in night.appearances {
-        it.performer == cell.performer and it.cell == Cell { ..cell, performer: owner }
-      })
+      (result == owner)
+        == (owner != cell.performer and any it in night.appearances {
+          it.performer == cell.performer and it.cell == Cell { ..cell, performer: owner }
+        })
     }
   }
 
