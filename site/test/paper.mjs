@@ -83,6 +83,12 @@ function tabOf(send, port) {
       await until(() => document.readyState === "complete" && !!document.querySelector("td"))
     },
     click: name => until(`() => (${find("button, input", name)}.click(), true)`),
+    enter: (name, text) => until(`() => {
+      const field = ${find("input", name)}
+      field.value = ${JSON.stringify(text)}
+      for (const type of ["input", "change"]) field.dispatchEvent(new Event(type, { bubbles: true }))
+      return true
+    }`),
     choose: name => until(`() => {
       const option = ${find("option", name)}
       option.selected = true

@@ -17,13 +17,13 @@ function checkPages(pages) {
   return owners
 }
 
-// Does the steps to the sample, and prints it on each size of paper.
-async function printed(tab, steps) {
+// Does the steps to the sample, and prints it on each of the sizes of paper.
+async function printed(tab, steps, sizes = Object.values(papers)) {
   await tab.open()
   await steps()
   await tab.click("Cue lists")
   const all = []
-  for (const paper of Object.values(papers)) all.push(checkPages(await tab.print(paper)))
+  for (const paper of sizes) all.push(checkPages(await tab.print(paper)))
   return all
 }
 
@@ -43,4 +43,24 @@ await withTab(async tab => {
     await tab.click("Celeste")
   })
   for (const owners of withUnderstudy) assert.deepEqual([...new Set(owners)], lists)
+
+  // Shorter paper moves the breaks, so that they fall in every section of all three lists.
+  const lengths = Array.from({ length: 29 }, (_, at) => [8.5, 4 + at / 4])
+  const withLongLists = await printed(tab, async () => {
+    await tab.click("Agree this plot")
+    await tab.click("Set-up")
+    for (const mic of [1, 2, 5]) await tab.click(`Mic ${mic} is working`)
+    await tab.click("Skip tonight: Sirens")
+  }, lengths)
+  for (const list of lists) assert(withLongLists[0].filter(owner => owner === list).length > 1)
+
+  // A browser doesn't repeat a heading that's too tall, and this one names a full crew.
+  await printed(tab, async () => {
+    await tab.click("Set-up")
+    await tab.click("Mic 5 is working")
+    for (let count = 3; count <= 8; count++) {
+      await tab.click("Add a dresser")
+      await tab.enter("Name of Dresser", `${count}`.padEnd(60, " WWWWWWWWWWWWWWWWWWWWWWWWWWWWW"))
+    }
+  }, [...Object.values(papers), [11, 8.5], [5.83, 8.27]])
 })
