@@ -24,7 +24,8 @@ show or saves this one to a file, and every change can be undone until the page 
 - **Run-through** plays the show on a plan of the stage.
 - **Handovers** says how long each one takes, and how long there is to spare.
 - **Cue lists** prints a list for each wing, each starting on a new page. Both name every part
-  that's uncovered or cut, and every pin that's **set aside** for an understudy's other pin.
+  that's uncovered or cut, and every pin that's **set aside** for an understudy's other pin. Every
+  printed page names the show, and its wing or the sound desk. Each list closes with "End of list".
 - **Set-up** has the running order with its "Skip tonight" switches, the cast, the microphones, the
   dressers and the times. No performer can take another's name, nor a dresser another dresser's,
   even in other capitals. A show that was saved with such names still opens, and can be edited.
@@ -237,7 +238,9 @@ A plot that covered nobody would keep most of those rules, so the rest matters t
 - All that's drawn, worded or printed, including each cue's sentence. Page tests read it back, and
   generated shows are played through a second at a time. On generated shows, they also find every
   uncovered part, cut part and pin set aside, on the Plot screen and on both cue lists, and just the
-  skipped numbers on both lists. No test sees the browser's print dialog.
+  skipped numbers on both lists.
+- That every printed page says whose list it is. site/test/printing.mjs prints to PDF in Chromium, on
+  many lengths of paper, and reads each page back. No test sees the browser's print dialog.
 
 ## What it assumes
 

@@ -44,10 +44,18 @@ li { margin: 0 }
 .desk-sheet ol { margin: 0; padding: 0; list-style: none }
 .desk-sheet li { display: grid; grid-template-columns: repeat(auto-fit, minmax(min(13.5rem, 100%), 1fr)); gap: 0 0.7rem; padding: 0.4rem 0; border-top: 1px solid var(--border); break-inside: avoid }
 
+.end { margin-top: 0.6rem; font-size: 0.82rem; font-weight: 700; text-align: center; break-before: avoid }
+
 @media print {
   .print-bar { display: none }
   .cue-screen, .sheets { display: block }
-  .cue-sheet { padding: 0; border: 0; font-size: 12pt }
+
+  /* A table's heading is repeated on every page, so long as it's in one piece and isn't too tall. */
+  .cue-sheet { display: table; table-layout: fixed; width: 100%; padding: 0; border: 0; font-size: 12pt }
+  .running-head { display: table-header-group; break-inside: avoid }
+  header p { max-height: 3lh; overflow: hidden }
+  .list { display: table-cell }
+
   .cues:has(.is-marked) { padding-left: 0.6rem }
   .cue-sheet + .cue-sheet, .desk-sheet { break-before: page }
 

@@ -1,4 +1,4 @@
-// A cue list for each wing, and the changed parts for the sound desk. Each prints on its own page.
+// A cue list for each wing, and the changed parts for the sound desk. Each starts on a new page.
 import icons { Icon }
 import ../desk
 import ../rules/clock
@@ -18,8 +18,8 @@ pub view CueScreen() {
         <Icon name={icons.printer}/>"Print both lists"
       </button>
       <span class="muted">
-        "Each wing gets its own page"
-        if not desk.changed_parts.is_empty() { ", and so does the sound desk" }
+        "Each wing's list starts on a new page"
+        if not desk.changed_parts.is_empty() { ", and so does the sound desk's" }
         ". Times are from curtain up."
       </span>
     </div>
@@ -30,19 +30,37 @@ pub view CueScreen() {
   </div>
 }
 
+// A list, whose heading is printed again on each page that it runs to.
+view Paper(owner: Str, crew: Text? = none, children: view(), ...article) {
+  <article class="cue-sheet" ...>
+    <div class="running-head">
+      <header>
+        <h2>{owner}</h2>
+        <p>
+          {desk.show.title}
+          if crew is some(names) { " · {names}" }
+        </p>
+      </header>
+    </div>
+    <div class="list">
+      children()
+      <p class="end">"End of list"</p>
+    </div>
+  </article>
+}
+
 view WingSheet(wing: Wing) {
   live sheet = desk.sheets[Int(wing)]
   live marks = desk.markups[Int(wing)]
   live dressers = desk.show.dressers.filter(it => it.wing == wing).map(it => it.name)
+  live crew: Text = if @dressers.is_empty() { "No dresser" } else { @dressers.join(", ") }
 
-  <article class="cue-sheet wing-{wing.name}" aria-label="{wing.label} cue list">
-    <header>
-      <h2>{wing.label}</h2>
-      <p>
-        "{desk.show.title} · "
-        if @dressers.is_empty() { "No dresser" } else { {@dressers.join(", ")} }
-      </p>
-    </header>
+  <Paper
+    owner={wing.label}
+    crew={@crew}
+    class="wing-{wing.name}"
+    aria-label="{wing.label} cue list"
+  >
     <Notices/>
     <h3>"Before the show, fit"</h3>
     <Wearers stints={@sheet.presets} marks={@marks.presets} class="presets"/>
@@ -57,7 +75,7 @@ view WingSheet(wing: Wing) {
     <h3>"After the show, collect"</h3>
     <Wearers stints={@sheet.returns} marks={@marks.returns} class="returns"/>
     if @marks.has_dropped() { <NotTonight dropped={@marks.dropped}/> }
-  </article>
+  </Paper>
 }
 
 // These are struck out, and have no boxes to tick.
@@ -80,14 +98,13 @@ view NotTonight(dropped: Sheet) {
 }
 
 view DeskSheet() {
-  <article class="cue-sheet desk-sheet" aria-label="Sound desk's list">
-    <header><h2>"Sound desk"</h2><p>{desk.show.title}</p></header>
+  <Paper owner="Sound desk" class="desk-sheet" aria-label="Sound desk's list">
     <SkipNotices/>
     <h3>"Changed from the agreed plot"</h3>
     <ol>
       for part in desk.changed_parts key part.cell { <li><PartChange part={part}/></li> }
     </ol>
-  </article>
+  </Paper>
 }
 
 // Both wings need to know about these, since the paper is all that they see.

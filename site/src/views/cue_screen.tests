@@ -71,6 +71,7 @@ test "a printout has the two lists, and none of the controls" {
   expect tab.is_visible("Print both lists") and tab.is_visible("Undo")
   tab.set_printing(true)
   expect tab.texts(css("h2")) == ["Stage left", "Stage right"]
+  expect tab.texts(css(".cue-sheet")).all(it => it.ends_with("End of list"))
   expect not tab.is_visible("Print both lists") and not tab.is_visible("Undo")
 }
 
