@@ -248,3 +248,19 @@ pub fn edited(before: Production, make_change: fn(edit Show)) -> Production {
 }
 
 pub fn agreed_sample() -> Production { Production.of(sample.revue()).with_plot_agreed() }
+
+// A show of any size, in which a part is sung, spoken or danced with odds of one in `odds` each.
+pub fn big_show(seed: Int, performers: Int, numbers: Int, mic_count: Mic, dressers: Int, odds: Int) -> Show {
+  var show = Show { title: "Big", mic_count }, dice = random.new(seed)
+  for count in 1..=performers { show.add_performer("P{count}") }
+  for count in 0..dressers { show.hire_dresser(Wing.all[count % 2]) }
+  for place in 0..numbers {
+    show.add_number("N{place + 1}", 150 + 10 * dice.below(12), 10 + 5 * dice.below(4))
+    for performer in 1..=performers {
+      role = Role.all.get(dice.below(odds)) else continue
+      show.numbers[place].parts[performer] = Part { role, exit: Wing.all[dice.below(2)] }
+    }
+  }
+
+  show
+}

@@ -17,7 +17,7 @@ test "each uncovered part is listed with its reason, and leads to its cell" {
   ]))
   expect uncovered(tab) == [
     "Bo speaks in Number 1 There's no working mic left over in this number.",
-    "Cy sings in Number 2 No mic could be spared and handed over in time.",
+    "Cy sings in Number 2 No way was found to get a mic there in time.",
     "Bo sings in Number 3 Pinned to mic 1, and no way was found to get it there in time.",
     "Di sings in Number 3 Pinned to mic 2, which is dead or out of the rack.",
   ]
