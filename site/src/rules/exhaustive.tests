@@ -1,0 +1,42 @@
+// Compares the page's plots with the best there are, on shows that are short of time.
+import ./helpers { big_show, quartet }
+import ./production { Production }
+
+const step_limit = 3_000_000
+
+// Whether there's a better plot, which has to be one that the page would accept.
+fn is_beaten(plot: Plot, aim: read Map<Cell, Mic>?) -> Bool {
+  verdict = try_to_beat(plot, aim, step_limit)
+  expect verdict != :undecided
+  :beaten(steps) = verdict else return false
+  better = planner.follow(plot.night, steps)
+  expect Steps.of(better) == steps and shortfall(better, aim) < shortfall(plot, aim)
+  true
+}
+
+test "the model finds the only order that works, and knows when there's none" {
+  (running_time, missed) = each((90, 0), (59, 1))
+  show = quartet(2, [
+    (120, 0, "S< S<"),
+    (Int(running_time), 0, "-"),
+    (90, 0, "- - - D<"),
+    (120, 0, "- - S< S<"),
+  ])
+  night = Night.of(show)
+  :beaten(steps) = try_to_beat(Plot(night), none, step_limit) else panic("anything beats no plot")
+  best = planner.follow(night, steps)
+  expect best.uncovered().size == missed and not is_beaten(best, none)
+}
+
+// Ten performers share five or six microphones, with one dresser or two.
+fn tight_show(seed: Int) -> Production {
+  Production.of(big_show(seed, 10, 8, 5 + seed % 2, 1 + seed / 2 % 2, 6))
+}
+
+test "no plot covers more, in a hundred shows that are short of time" {
+  set_time_limit(120s)
+  expect List
+    .filled_by(100, seed => seed)
+    .filter(seed => is_beaten(tight_show(seed).plot(), none))
+    .is_empty()
+}
