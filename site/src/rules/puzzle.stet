@@ -1,0 +1,90 @@
+// What a repair looks up over and over, worked out once. A need goes by its position in
+// `needs.all`.
+import ./needs { Need, Needs, Wait }
+import ./night { Night, Span }
+import ./show { Cell, Mic, Wing }
+
+// What's lost if a need goes without, from least to most. A kept pin is one that has been met.
+pub type Stake = speech | song | pin | kept_pin
+
+// A stretch for which two performers are both off, and that's long enough for a handover.
+pub data Chance { during: Span, from: Wing, to: Wing }
+
+pub type Puzzle {
+  pub readonly needs: Needs,
+  pub readonly last_mics: Map<Cell, Mic>,
+  // By need. The search is quicker for having the first two in lists of their own.
+  pub readonly seats: List<u8>,
+  pub readonly numbers: List<u8>,
+  pub readonly stakes: List<Stake>,
+  // By need, its last microphone, unless that's dead or a pin is in the way.
+  pub readonly homes: List<Mic?>,
+  // By giver's seat and then by receiver's, in order.
+  pub readonly chances: List<List<List<Chance>>>,
+  // The same and then by number, the first number that a handover after that one is in time for.
+  reaches: List<List<List<Size>>>,
+}
+
+pub fn Puzzle.new(night: Night, last_mics: Map<Cell, Mic>, kept_pins: Set<Cell>) -> Puzzle {
+  needs = Needs.of(night, last_mics)
+  chances =
+    needs.waits.map(giver => needs.waits.map(receiver => chances_in(night, giver, receiver)))
+  Puzzle {
+    last_mics,
+    seats: needs.all.map(it => u8(it.seat)),
+    numbers: needs.all.map(it => u8(it.number)),
+    stakes: needs.all.map(it => stake_of(it, kept_pins)),
+    homes: needs.all.map(it => home_of(needs, it)),
+    reaches: chances.map(of_giver => of_giver.map(it => reaches_of(night, it))),
+    chances,
+    needs,
+  }
+}
+
+// Whether two seats have a chance for a handover between these two numbers.
+pub fn Puzzle.has_chance(self, giver: u8, receiver: u8, after: u8, before: u8) -> Bool {
+  @reaches[giver][receiver][after] <= before
+}
+
+fn chances_in(night: Night, givers: [Wait], receivers: [Wait]) -> List<Chance> {
+  var chances = List<Chance>(), giver_at = 0, receiver_at = 0
+  while giver_at < givers.size and receiver_at < receivers.size and not night.dressers.is_empty() {
+    (giving, receiving) = (givers[giver_at], receivers[receiver_at])
+    start = max(giving.during.start, receiving.during.start)
+    end = min(giving.during.end, receiving.during.end)
+    if end - start >= night.fitting_time + night.walk(giving.wing, receiving.wing) {
+      chances.push(Chance { during: Span { start, end }, from: giving.wing, to: receiving.wing })
+    }
+
+    if giving.during.end == end { giver_at += 1 } else { receiver_at += 1 }
+  }
+
+  chances
+}
+
+fn reaches_of(night: Night, chances: [Chance]) -> List<Size> {
+  night.numbers.map(on => {
+    end = chances.first_where(it => it.during.start >= on.end)?.during.end else night.end()
+    night.numbers.partition_point(it => it.start < end)
+  })
+}
+
+fn stake_of(need: Need, kept_pins: Set<Cell>) -> Stake {
+  it = need.appearance
+  if it.pin is none {
+    return if it.role == :sings { :song } else { :speech }
+  }
+
+  if kept_pins.has(it.cell) { :kept_pin } else { :pin }
+}
+
+fn home_of(needs: Needs, need: Need) -> Mic? {
+  mic = try need.last_mic
+  is_pinned_away =
+    needs.next_by_pin[need.number][mic] is some(at) and needs.all[at].number == need.number
+  if need.appearance.pin is none and needs.night.mics.has(mic) and not is_pinned_away {
+    mic
+  } else {
+    none
+  }
+}
