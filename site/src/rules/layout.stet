@@ -1,0 +1,383 @@
+// A plot under repair: a row for each microphone, with the needs that it serves in turn. Unlike a
+// draft, it can be changed anywhere, and may call for a handover that there's no time for.
+import ./night { Span }
+import ./planner { Preset, Steps }
+import ./plot { Handover }
+import ./puzzle { Puzzle }
+import ./show { Cell, Mic, max_mics, max_numbers }
+import ./timetable { Entry, Pass, Timetable }
+
+// The row for the needs that go without. Every other row has its microphone's number.
+pub type Row = Int where 0 <= it <= max_mics
+pub const bench: Row = 0
+
+// A cut is the gap before a number, or after the last.
+pub type Cut = Int where 0 <= it <= max_numbers + 1
+
+// A need's position, or `nobody`. The search's busiest tables hold these, so it isn't an optional.
+pub type At = i32
+pub const nobody: At = -1
+
+// Two needs that follow each other in a row. A row's first link is from nobody, and its last is to
+// nobody.
+pub data Link { row: Mic, from: At, to: At }
+
+// A link is doubled if someone has to wear two microphones for it.
+pub type Fit = tidy | doubled | impossible
+
+// What's wrong with a layout that has no broken link. Less is better, and each field matters more
+// than all those after it.
+pub data Score {
+  lost_pins: Int,
+  pins: Int,
+  singers: Int,
+  speakers: Int,
+  second_mics: Int,
+  handovers: Int,
+  changes: Int,
+}
+
+pub Score is Ordered
+
+pub type Layout {
+  // By need.
+  pub readonly rows: List<Row>,
+  // The links whose handovers have no time, and those that put a second microphone on someone.
+  pub readonly broken: List<Link> = [],
+  pub readonly doubled: List<Link> = [],
+  timetable: Timetable = Timetable(),
+  pub readonly cut_count: Cut,
+  // By `place`, the needs on either side of that cut.
+  befores: List<At>,
+  afters: List<At>,
+  // By need, the same performer's nearest ones that have a microphone.
+  earlier: List<At>,
+  later: List<At>,
+}
+
+// Puts each part on its microphone where it can, and makes the `handovers` that still serve.
+pub fn Layout.of(
+  puzzle: Puzzle,
+  mics: Map<Cell, Mic>,
+  handovers: [Handover],
+  edit effort: Int,
+) -> Layout {
+  var rows = List<Row>(), taken = Set<(Mic, Size)>()
+  for at, need in puzzle.needs.all {
+    pin = need.appearance.pin
+    wanted = if puzzle.stakes[at] == :kept_pin { pin } else { mics.get(need.appearance.cell) }
+    if wanted is some(mic)
+        and (pin else mic) == mic
+        and puzzle.needs.night.mics.has(mic)
+        and not taken.has((mic, need.number)) {
+      taken.add((mic, need.number))
+      rows.push(mic)
+    } else {
+      rows.push(bench)
+    }
+  }
+
+  cut_count = puzzle.needs.night.numbers.size + 1
+  by_cut = List.filled(((puzzle.needs.night.mics.max() else 0) + 1) * cut_count, nobody)
+  by_need = List.filled(rows.size, nobody)
+  var layout = Layout {
+    rows,
+    cut_count,
+    befores: by_cut,
+    afters: by_cut,
+    earlier: by_need,
+    later: by_need,
+  }
+
+  layout.index(puzzle)
+  layout.book(puzzle, handovers, edit effort)
+  layout
+}
+
+// A position in a table that's by row and then by cut.
+pub fn Layout.place(self, row: Row, cut: Cut) -> Int { row * @cut_count + cut }
+
+pub fn Layout.place_count(self) -> Size { @afters.size }
+
+pub fn Layout.before(self, row: Row, cut: Cut) -> At { @befores[@place(row, cut)] }
+
+pub fn Layout.after(self, row: Row, cut: Cut) -> At { @afters[@place(row, cut)] }
+
+pub fn Layout.holder(self, row: Row, number: Cut) -> At {
+  first = @after(row, number)
+  if first == @after(row, number + 1) { nobody } else { first }
+}
+
+// Two rows trade the needs that they have from one cut to another.
+pub data Trade { one: Row, other: Row, start: Cut, end: Cut }
+
+pub fn Layout.make(edit self, puzzle: Puzzle, trade: Trade, edit effort: Int) {
+  for number in trade.start..trade.end {
+    (first, second) = (@holder(trade.one, number), @holder(trade.other, number))
+    if first != nobody { @rows[first] = trade.other }
+    if second != nobody { @rows[second] = trade.one }
+  }
+
+  @index(puzzle)
+  var timetable = replace(edit @timetable, Timetable())
+  timetable.revise(it => {
+    is_linked =
+      @rows[it.to] != bench and @before(@rows[it.to], puzzle.needs.all[it.to].number) == it.from
+    if is_linked { @pass(puzzle, it.from, it.to, it.is_tidy) } else { none }
+  })
+
+  @timetable = timetable
+  @book(puzzle, [], edit effort)
+}
+
+// The bench can hold many needs in one number, so a trade sees none of them. This lets the next one
+// see a single seat's.
+pub fn Layout.call_up(edit self, puzzle: Puzzle, seat: Size) {
+  for at, need in puzzle.needs.all {
+    if need.seat == seat and @rows[at] == bench { @enter(At(at), need.number) }
+  }
+
+  @fill_gaps(bench)
+}
+
+fn Layout.index(edit self, puzzle: Puzzle) {
+  all = puzzle.needs.all
+  @befores.fill(nobody)
+  @afters.fill(nobody)
+  var nearest = List.filled(puzzle.needs.performers.size, Int(nobody))
+  for at, need in all {
+    @earlier[at] = At(nearest[need.seat])
+    if @rows[at] == bench { continue }
+    nearest[need.seat] = At(at)
+    @enter(At(at), need.number)
+  }
+
+  nearest.fill(nobody)
+  for at, need in reverse all {
+    @later[at] = At(nearest[need.seat])
+    if @rows[at] != bench { nearest[need.seat] = At(at) }
+  }
+
+  for mic in puzzle.needs.night.mics { @fill_gaps(mic) }
+}
+
+fn Layout.enter(edit self, at: At, number: Cut) {
+  place = @place(@rows[at], number)
+  (@afters[place], @befores[place + 1]) = (at, at)
+}
+
+fn Layout.fill_gaps(edit self, row: Row) {
+  (first, last) = (@place(row, 0), @place(row, @cut_count - 1))
+  for cut in first..last {
+    if @befores[cut + 1] == nobody { @befores[cut + 1] = @befores[cut] }
+  }
+
+  for cut in reverse first..last {
+    if @afters[cut] == nobody { @afters[cut] = @afters[cut + 1] }
+  }
+}
+
+// How a link would fit, if the dressers had nothing else to do.
+pub fn Layout.fit(self, puzzle: Puzzle, from: At, to: At) -> Fit {
+  if from == nobody {
+    return if to == nobody or @earlier[to] == nobody { :tidy } else { :doubled }
+  }
+
+  if to == nobody {
+    return if @later[from] == nobody { :tidy } else { :doubled }
+  }
+
+  numbers = puzzle.numbers
+  (giver, receiver) = (puzzle.seats[from], puzzle.seats[to])
+  (after, before) = (max(from, @earlier[to]), @due(from, to))
+  if giver == receiver {
+    return if before == to { :tidy } else { :doubled }
+  }
+
+  if puzzle.has_chance(giver, receiver, numbers[after], numbers[before]) { return :tidy }
+  if puzzle.has_chance(giver, receiver, numbers[from], numbers[to]) {
+    :doubled
+  } else {
+    :impossible
+  }
+}
+
+// The receiver's need, or any sooner one for which the giver has another microphone.
+fn Layout.due(self, from: At, to: At) -> At {
+  if @later[from] == nobody { to } else { min(to, @later[from]) }
+}
+
+fn Layout.pass(self, puzzle: Puzzle, from: Size, to: Size, is_tidy: Bool) -> Pass {
+  all = puzzle.needs.all
+  after: Int = if is_tidy { max(At(from), @earlier[to]) } else { from }
+  before: Int = if is_tidy { @due(At(from), At(to)) } else { to }
+  within = Span { start: all[after].appearance.on.end, end: all[before].appearance.on.start }
+  Pass { from, to, giver: all[from].seat, receiver: all[to].seat, within, is_tidy }
+}
+
+// Finds times for the handovers that have none, starting with any of these that serve.
+fn Layout.book(edit self, puzzle: Puzzle, handovers: [Handover], edit effort: Int) {
+  all = puzzle.needs.all
+  effort -= 2 * all.size
+    + puzzle.needs.night.mics.size * @cut_count / 2
+    + handovers.size * handovers.size / 2
+  for it in handovers { @adopt(puzzle, it) }
+
+  var fits = List<Fit?>.filled(all.size, none)
+  for it in @timetable.entries {
+    fits[it.pass.to] = if it.pass.is_tidy { :tidy } else { :doubled }
+  }
+
+  (@broken, @doubled) = ([], [])
+  for at, need in all {
+    row = Mic.of(@rows[at]) else continue
+    link = Link { row, from: @before(row, need.number), to: At(at) }
+    match fits[at] else @book_link(puzzle, link, edit effort) {
+      :tidy => {}
+      :doubled => @doubled.push(link)
+      :impossible => @broken.push(link)
+    }
+
+    if @after(row, need.number + 1) == nobody and @later[at] != nobody {
+      @doubled.push(Link { row, from: At(at), to: nobody })
+    }
+  }
+}
+
+fn Layout.book_link(edit self, puzzle: Puzzle, link: Link, edit effort: Int) -> Fit {
+  fit = @fit(puzzle, link.from, link.to)
+  if fit == :impossible or not is_handover(puzzle, link.from, link.to) { return fit }
+  (from, to) = (Size(link.from), Size(link.to))
+  if fit == :tidy and @timetable.add(puzzle, @pass(puzzle, from, to, true), edit effort) {
+    return :tidy
+  }
+
+  if @timetable.add(puzzle, @pass(puzzle, from, to, false), edit effort) {
+    :doubled
+  } else {
+    :impossible
+  }
+}
+
+pub fn is_handover(puzzle: Puzzle, from: At, to: At) -> Bool {
+  from != nobody and to != nobody and puzzle.seats[from] != puzzle.seats[to]
+}
+
+// Books the handover as it is, if it makes a link that has none yet.
+fn Layout.adopt(edit self, puzzle: Puzzle, it: Handover) {
+  (needs, night) = (puzzle.needs, puzzle.needs.night)
+  cut = night.numbers.partition_point(on => on.start < it.during.end)
+  to = Size.of(@after(it.mic, cut)) else return
+  from = Size.of(@before(it.mic, cut)) else return
+  if needs.all[from].appearance.performer != it.giver
+      or needs.all[to].appearance.performer != it.receiver
+      or @timetable.entries.any(entry => entry.pass.to == to) {
+    return
+  }
+
+  dresser = night.dressers.find(it.dresser) else panic("it's one of tonight's handovers")
+  for is_tidy in [true, false] {
+    pass = @pass(puzzle, from, to, is_tidy)
+    entry = Entry {
+      pass,
+      during: it.during,
+      from: it.from,
+      to: it.to,
+      dresser,
+      errand: it.errand(night),
+    }
+
+    if @timetable.put(entry) { return }
+  }
+}
+
+pub fn Layout.steps(self, puzzle: Puzzle) -> Steps {
+  require @broken.is_empty()
+
+  needs = puzzle.needs
+  Steps {
+    presets: needs.night.mics.filter_map(mic => Preset {
+      mic,
+      performer: (try needs.all.get(@after(mic, 0))).appearance.performer,
+    }),
+    handovers: @timetable.entries.sorted_by(it => it.during.start).map(it => Handover {
+      mic: Mic(@rows[it.pass.to]),
+      giver: needs.performers[it.pass.giver],
+      receiver: needs.performers[it.pass.receiver],
+      from: it.from,
+      to: it.to,
+      during: it.during,
+      dresser: needs.night.dressers[it.dresser],
+    }),
+  }
+}
+
+data Wear { mic: Mic, worn: Span }
+
+// By seat, what they wear, in the order that it's put on.
+fn Layout.wardrobe(self, puzzle: Puzzle) -> List<List<Wear>> {
+  needs = puzzle.needs
+  var all = List.filled(needs.performers.size, List<Wear>())
+  for mic in needs.night.mics {
+    first = needs.all.get(@after(mic, 0)) else continue
+    all[first.seat].push(Wear { mic, worn: Span { start: 0, end: needs.night.end() } })
+  }
+
+  for it in @timetable.entries.sorted_by(it => it.during.start) {
+    mic = Mic(@rows[it.pass.to])
+    given =
+      all[it.pass.giver].find_last_where(wear => wear.mic == mic) else panic("the giver has it")
+    all[it.pass.giver][given].worn.end = it.during.start
+    all[it.pass.receiver].push(Wear {
+      mic,
+      worn: Span { start: it.during.end, end: needs.night.end() },
+    })
+  }
+
+  all
+}
+
+// This goes by what's worn, as a plot does. So someone who has two microphones uses the newer.
+pub fn Layout.score(self, puzzle: Puzzle, edit effort: Int) -> Score {
+  require @broken.is_empty()
+
+  (needs, wardrobe) = (puzzle.needs, @wardrobe(puzzle))
+  effort -= 3 * needs.all.size
+  var score = Score {
+    lost_pins: 0,
+    pins: 0,
+    singers: 0,
+    speakers: 0,
+    second_mics: count_doubles(wardrobe),
+    handovers: @timetable.entries.size,
+    changes: 0,
+  }
+
+  for at, need in needs.all {
+    it = need.appearance
+    mic = wardrobe[need.seat].last_where(
+      wear => wear.worn.start <= it.on.start
+        and it.on.end <= wear.worn.end
+        and (it.pin else wear.mic) == wear.mic
+    )?.mic
+    score.changes += Int(mic != need.last_mic)
+    if mic is not none { continue }
+    score.lost_pins += Int(puzzle.stakes[at] == :kept_pin)
+    score.pins += Int(it.pin is not none)
+    score.singers += Int(it.role == :sings)
+    score.speakers += Int(it.role == :speaks)
+  }
+
+  score
+}
+
+// It counts even if the first comes off just as the second has gone on.
+fn count_doubles(wardrobe: [List<Wear>]) -> Int {
+  wardrobe.sum(
+    all => all.sum(
+      a => all.count(
+        b => a.mic < b.mic and a.worn.start <= b.worn.end and b.worn.start <= a.worn.end
+      )
+    )
+  )
+}
