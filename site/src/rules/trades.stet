@@ -1,0 +1,263 @@
+// Chooses the trade that best mends one flaw in a layout. It goes by a rough sum of what's wrong,
+// in which a flaw weighs more each time that it's picked, so a run of trades doesn't go round in
+// circles.
+import ./layout { At, Cut, Layout, Link, Row, Trade, bench, is_handover, nobody }
+import ./puzzle { Puzzle }
+import ./show { max_performers }
+
+// A need may have no microphone, or not its last one.
+pub type Flaw = uncovered(At) | moved(At) | link(Link)
+
+type Weight = i32
+
+// More than all other weights can add up to.
+const forbidden: Weight = 10_000_000
+
+// Up to this much is taken off each trade's gain at random, so that the second best has a chance.
+const noise = 20
+
+// A need comes off the bench along with its performer's others, up to this many numbers away.
+const bench_reach = 3
+
+// The same numbers come every time, so an edit always brings the same plot. This is Park and
+// Miller's generator, which needs no 64-bit arithmetic, since that's slow in a browser.
+pub type Dice { state: Int = 1 }
+
+pub fn Dice.new() -> Dice { Dice {} }
+
+pub fn Dice.below(edit self, count: Int) -> Int {
+  @state = @state * 16_807 % 2_147_483_647
+  @state % count
+}
+
+pub fn Dice.pick<T: Copy>(edit self, items: [T]) -> T? {
+  if items.is_empty() { none } else { items[@below(items.size)] }
+}
+
+pub type Scales {
+  // What a fault weighs, such as a link that can't be made. Then a second microphone, a part that's
+  // off its last microphone, and a handover.
+  fault: Weight,
+  double: Weight,
+  change: Weight,
+  handover: Weight,
+  // What has been added to these, by need, and by `link_key`.
+  for_uncovered: List<Weight>,
+  for_moved: List<Weight>,
+  for_links: List<Weight>,
+}
+
+// The weights were found by trial. They vary, so that runs of trades that start alike go different
+// ways.
+pub fn Scales.new(puzzle: Puzzle, edit dice: Dice) -> Scales {
+  count = puzzle.needs.all.size
+  fault = Weight(15 + dice.below(30))
+  Scales {
+    fault,
+    double: fault,
+    change: 1,
+    handover: 5,
+    for_uncovered: List.filled(count, Weight(0)),
+    for_moved: List.filled(count, Weight(0)),
+    for_links: List.filled((count + 1) * (max_performers + 1), Weight(0)),
+  }
+}
+
+// Makes the flaw weigh more, by this many faults.
+pub fn Scales.press(edit self, puzzle: Puzzle, flaw: Flaw, faults: Int) {
+  weight = Weight(faults * @fault)
+  match flaw {
+    :uncovered(at) => @for_uncovered[at] += weight
+    :moved(at) => @for_moved[at] += weight
+    :link(it) => @for_links[link_key(puzzle, it.from, it.to)] += weight
+  }
+}
+
+// Links count as the same if they bring a microphone from the same seat to the same need.
+fn link_key(puzzle: Puzzle, from: At, to: At) -> Int {
+  Int(to + 1) * (max_performers + 1)
+    + if from == nobody { max_performers } else { puzzle.seats[from] }
+}
+
+fn Scales.of_need(self, puzzle: Puzzle, at: At, row: Row) -> Weight {
+  if at == nobody { return 0 }
+  need = puzzle.needs.all[at]
+  change = if row == (need.last_mic else bench) { 0 } else { @change + @for_moved[at] }
+
+  // Going without weighs little, since it's often the first step to another microphone.
+  if row == bench {
+    return change + @for_uncovered[at] + @fault * Weight(1 + Int(puzzle.stakes[at])) / 2
+  }
+
+  if need.appearance.pin is some(pin) and pin != row { forbidden } else { change }
+}
+
+fn Scales.of_link(
+  self,
+  puzzle: Puzzle,
+  layout: Layout,
+  from: At,
+  to: At,
+  counts_doubles: Bool,
+) -> Weight {
+  added = @for_links[link_key(puzzle, from, to)]
+  fit = layout.fit(puzzle, from, to)
+  if fit == :impossible { return added + @fault + @fault / 2 }
+  is_double = fit == :doubled and counts_doubles
+  added
+    + (if is_double { @double } else { 0 })
+    + if is_handover(puzzle, from, to) { @handover } else { 0 }
+}
+
+// The trades to try are those that start within one range of cuts and end within another.
+data Reach { first_start: Cut, last_start: Cut, first_end: Cut, last_end: Cut }
+
+type Hunt {
+  puzzle: read Puzzle,
+  layout: read Layout,
+  scales: read Scales,
+  // By the layout's `place`, the weight of the link across it.
+  links: List<Int>,
+  // It starts as a trade of nothing, for when pins rule out all the others.
+  best: Trade = Trade { one: bench, other: bench, start: 0, end: 0 },
+  best_gain: Weight = -forbidden / 2,
+  work: i32 = 0,
+}
+
+// It's the best of the trades that touch the flaw, even if that makes things worse for now.
+pub fn best_trade(
+  puzzle: Puzzle,
+  layout: Layout,
+  scales: Scales,
+  flaw: Flaw,
+  edit dice: Dice,
+  edit effort: Int,
+) -> Trade {
+  (all, mics, last) = (puzzle.needs.all, puzzle.needs.night.mics, layout.cut_count - 1)
+  var hunt = Hunt { puzzle, layout, scales, links: link_weights(puzzle, layout, scales) }
+  match flaw {
+    :uncovered(at) => {
+      cut = all[at].number
+      reach = Reach {
+        first_start: max(0, cut - bench_reach),
+        last_start: cut,
+        first_end: cut + 1,
+        last_end: min(last, cut + 1 + bench_reach),
+      }
+
+      for mic in mics { hunt.try_rows(bench, mic, [reach], edit dice) }
+    }
+    :moved(at) => {
+      cut = all[at].number
+      home = puzzle.homes[at] else panic("only a need with a home is moved")
+      hunt.try_rows(
+        layout.rows[at],
+        home,
+        [Reach { first_start: 0, last_start: cut, first_end: cut + 1, last_end: last }],
+        edit dice,
+      )
+    }
+    :link(it) => {
+      low: Int = if it.from == nobody { 0 } else { all[it.from].number + 1 }
+      high: Int = if it.to == nobody { last } else { all[it.to].number }
+      reaches = [
+        Reach { first_start: low, last_start: high, first_end: 0, last_end: last },
+        Reach { first_start: 0, last_start: high, first_end: low, last_end: high },
+      ]
+      for mic in mics {
+        if mic != it.row { hunt.try_rows(it.row, mic, reaches, edit dice) }
+      }
+
+      hunt.try_rows(bench, it.row, reaches, edit dice)
+    }
+  }
+
+  effort -= hunt.work + all.size
+  hunt.best
+}
+
+fn link_weights(puzzle: Puzzle, layout: Layout, scales: Scales) -> List<Int> {
+  var weights = List.filled(layout.place_count(), 0)
+  var weight: Weight = 0
+  for row in puzzle.needs.night.mics {
+    for cut in 0..layout.cut_count {
+      if cut == 0 or layout.holder(row, cut - 1) != nobody {
+        weight =
+          scales.of_link(puzzle, layout, layout.before(row, cut), layout.after(row, cut), true)
+      }
+
+      weights[layout.place(row, cut)] = weight
+    }
+  }
+
+  weights
+}
+
+// Only the first row may be the bench.
+fn Hunt.try_rows(edit self, one: Row, other: Row, reaches: [Reach], edit dice: Dice) {
+  // These are the numbers in which either row has a need, and what it gains to trade all those
+  // before each.
+  var numbers = List<Cut>(), gains: List<Int> = [0]
+  for number in 0..@layout.cut_count - 1 {
+    (a, b) = (@layout.holder(one, number), @layout.holder(other, number))
+    if a == nobody and b == nobody { continue }
+    now = @scales.of_need(@puzzle, a, one) + @scales.of_need(@puzzle, b, other)
+    traded = @scales.of_need(@puzzle, a, other) + @scales.of_need(@puzzle, b, one)
+    gains.push(gains[numbers.size] + now - traded)
+    numbers.push(number)
+  }
+
+  @work += i32(@layout.cut_count)
+  for reach in reaches {
+    for first, start in numbers {
+      if start > reach.last_start { break }
+      if start < reach.first_start { continue }
+      for last in first..numbers.size {
+        (end, gain) = (numbers[last] + 1, gains[last + 1] - gains[first])
+        if end > reach.last_end or gain < -forbidden / 2 { break }
+        if end >= reach.first_end {
+          @try_trade(Trade { one, other, start, end }, Weight(gain), edit dice)
+        }
+      }
+    }
+  }
+}
+
+// `gain` is what it does for the needs that it moves.
+fn Hunt.try_trade(edit self, trade: Trade, take gain: Weight, edit dice: Dice) {
+  @work += 1
+  gain += @old_links(trade.one, trade) + @old_links(trade.other, trade)
+  if gain <= @best_gain { return }
+
+  // Benching a need may rid its performer of a second microphone, which `fit` can't foresee.
+  counts_doubles = trade.one != bench or not @has_needs(trade.other, trade)
+  @work += 2
+  gain -= @new_links(trade.one, trade.other, trade, counts_doubles)
+  if gain <= @best_gain { return }
+  gain -= @new_links(trade.other, trade.one, trade, counts_doubles)
+  if gain <= @best_gain { return }
+  gain -= Weight(dice.below(noise))
+  if gain > @best_gain { (@best, @best_gain) = (trade, gain) }
+}
+
+fn Hunt.has_needs(self, row: Row, trade: Trade) -> Bool {
+  @layout.after(row, trade.start) != @layout.after(row, trade.end)
+}
+
+// The weight of the row's links that the trade would cut.
+fn Hunt.old_links(self, row: Row, trade: Trade) -> Weight {
+  entry = Weight(@links[@layout.place(row, trade.start)])
+  if @has_needs(row, trade) { entry + Weight(@links[@layout.place(row, trade.end)]) } else { entry }
+}
+
+// The weight of those that would take their place, with the `giver` row's needs between them.
+fn Hunt.new_links(self, row: Row, giver: Row, trade: Trade, counts_doubles: Bool) -> Weight {
+  if row == bench { return 0 }
+  (from, to) = (@layout.before(row, trade.start), @layout.after(row, trade.end))
+  if not @has_needs(giver, trade) {
+    return @scales.of_link(@puzzle, @layout, from, to, counts_doubles)
+  }
+
+  @scales.of_link(@puzzle, @layout, from, @layout.after(giver, trade.start), counts_doubles)
+    + @scales.of_link(@puzzle, @layout, @layout.before(giver, trade.end), to, counts_doubles)
+}

@@ -1,0 +1,26 @@
+import ./helpers { quartet }
+import ./layout { laid_out }
+import ./night { Night }
+import ./show { Show }
+
+// The rows after the best trade for this flaw, once that has been pressed hard.
+fn mended(show: Show, rows: [Int], flaw: Flaw) -> List<Row> {
+  puzzle = Puzzle(Night.of(show), Map(), Set())
+  var layout = laid_out(puzzle, rows), dice = Dice(), effort = 0
+  var scales = Scales(puzzle, edit dice)
+  scales.press(puzzle, flaw, 10)
+  if flaw is :uncovered(at) { layout.call_up(puzzle, puzzle.needs.all[at].seat) }
+  layout.make(puzzle, best_trade(puzzle, layout, scales, flaw, edit dice, edit effort), edit effort)
+  layout.rows
+}
+
+test "a need comes off the bench with its performer's next, onto a microphone that can get there" {
+  show = quartet(2, [(100, 0, "S< S<"), (100, 0, "D<"), (100, 0, "- - S<"), (100, 0, "- - S<")])
+  expect mended(show, [1, 2, 0, 0], :uncovered(2)) == [1, 2, 2, 2]
+}
+
+test "no trade puts a pinned part on another microphone" {
+  show = quartet(2, [(100, 0, "S<1"), (100, 0, "- S<1")])
+  rows = mended(show, [1, 1], :link(Link { row: 1, from: 0, to: 1 }))
+  expect rows == [1, 0] or rows == [0, 1]
+}
