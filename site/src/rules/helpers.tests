@@ -250,7 +250,14 @@ pub fn edited(before: Production, make_change: fn(edit Show)) -> Production {
 pub fn agreed_sample() -> Production { Production.of(sample.revue()).with_plot_agreed() }
 
 // A show of any size, in which a part is sung, spoken or danced with odds of one in `odds` each.
-pub fn big_show(seed: Int, performers: Int, numbers: Int, mic_count: Mic, dressers: Int, odds: Int) -> Show {
+pub fn big_show(
+  seed: Int,
+  performers: Int,
+  numbers: Int,
+  mic_count: Mic,
+  dressers: Int,
+  odds: Int,
+) -> Show {
   var show = Show { title: "Big", mic_count }, dice = random.new(seed)
   for count in 1..=performers { show.add_performer("P{count}") }
   for count in 0..dressers { show.hire_dresser(Wing.all[count % 2]) }

@@ -9,6 +9,7 @@ import ./planner { Steps }
 import ./plot { Plot }
 import ./show { Cell, Id, Mic, Number, Part, Show }
 
+part mending
 part older
 part promises
 part skipping
@@ -60,7 +61,9 @@ pub proof fn tallies_are_ranked(a: Tally, b: Tally) {
 }
 
 pub fn Production.of(show: Show) -> Production {
-  Production { show, steps: planner.plan(Night.of(show)) }
+  night = Night.of(show)
+  planned = planner.follow(night, planner.plan(night))
+  Production { show, steps: Steps.of(covering_more(Plot(night), planned)) }
 }
 
 pub fn Production.plot(self) -> Plot {
@@ -269,7 +272,7 @@ fn replanned(before: Plot, night: Night, old_steps: Steps) -> Plot {
     }
   }
 
-  better_of(before, fresh, filled)
+  covering_more(before, better_of(before, fresh, filled))
 }
 
 fn rebooked(before: Plot, night: Night) -> Plot {
@@ -295,7 +298,8 @@ fn parts_moved(before: Plot, after: Plot) -> Int {
 fn with_more_time(before: Plot, night: Night) -> Steps {
   claim if planner.follow(night, result) returns after { count_lost(before, after) == 0 }
 
-  fresh = planner.plan(night, last_mics(before, night))
+  planned = planner.follow(night, planner.plan(night, last_mics(before, night)))
+  fresh = Steps.of(covering_more(before, planned))
   standing = (0, Tally.of(before))
   if rank(before, planner.follow(night, fresh)) < standing { return fresh }
   kept = carry.retimed(before, night)

@@ -41,6 +41,8 @@ pub type Scales {
   double: Weight,
   change: Weight,
   handover: Weight,
+  // How many times a speech's weight is added for each step up in what's at stake.
+  stake: Weight,
   // What has been added to these, by need, and by `link_key`.
   for_uncovered: List<Weight>,
   for_moved: List<Weight>,
@@ -54,6 +56,7 @@ pub fn Scales.new(puzzle: Puzzle, edit dice: Dice) -> Scales {
   fault = Weight(15 + dice.below(30))
   Scales {
     fault,
+    stake: Weight(1 + dice.below(3)),
     double: fault,
     change: 1,
     handover: 5,
@@ -86,7 +89,7 @@ fn Scales.of_need(self, puzzle: Puzzle, at: At, row: Row) -> Weight {
 
   // Going without weighs little, since it's often the first step to another microphone.
   if row == bench {
-    return change + @for_uncovered[at] + @fault * Weight(1 + Int(puzzle.stakes[at])) / 2
+    return change + @for_uncovered[at] + @fault * (1 + @stake * Weight(Int(puzzle.stakes[at]))) / 2
   }
 
   if need.appearance.pin is some(pin) and pin != row { forbidden } else { change }

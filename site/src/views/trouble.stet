@@ -40,7 +40,7 @@ fn explain(uncovered: Appearance) -> Text {
     :pin_out_of_reach(mic) => "Pinned to mic {mic}, and no way was found to get it there in time."
     :all_in_use => "There's no working mic left over in this number."
     :no_dresser => "There's no dresser to hand a mic over."
-    :no_time => "No mic could be spared and handed over in time."
+    :no_time => "No way was found to get a mic there in time."
   }
 }
 

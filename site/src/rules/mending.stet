@@ -1,0 +1,27 @@
+// When a plot is worth repairing, and whether to take what comes of that.
+part of production
+
+import ./puzzle { Puzzle }
+import ./repair
+
+// The same plot, unless someone goes without and a repair covers more.
+fn covering_more(before: Plot, plot: Plot) -> Plot {
+  claim result.night == plot.night and (result.wastes_no_mic() or not plot.wastes_no_mic())
+  claim count_lost(before, result) <= count_lost(before, plot)
+
+  if plot.uncovered().is_empty() { return plot }
+  puzzle = Puzzle(plot.night, last_mics(before, plot.night), pins_to_keep(before, plot))
+  soonest = planner.follow(plot.night, carry.nearer(repair.repaired(plot, puzzle), []))
+  found = planner.with_spares(planner.trimmed(soonest))
+  is_better = (lost_pins(before, found), Tally.of(found).misses())
+    < (lost_pins(before, plot), Tally.of(plot).misses())
+  if is_better { found } else { plot }
+}
+
+// A repair isn't to trade away a pin that was met, or one that has just been typed and is met now.
+fn pins_to_keep(before: Plot, plot: Plot) -> Set<Cell> {
+  pinned = plot.night.appearances.filter(it => it.pin is not none)
+  Set.of(
+    pinned.filter(it => was_met(before, it) or plot.mic_for(it) is not none).map(it => it.cell)
+  )
+}

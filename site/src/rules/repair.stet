@@ -1,0 +1,147 @@
+// Improves a plot by trading stretches of the show between microphones. It mends one flaw, then any
+// that this has caused, and so on, and keeps the outcome unless it's worse. The planner can only
+// change one choice at a time, and this finds the plots that take several. It's still a search, so
+// a better plot may exist.
+import ./changes
+import ./layout { At, Layout, Score, bench, nobody }
+import ./planner
+import ./plot { Plot }
+import ./puzzle { Puzzle }
+import ./trades { Dice, Flaw, Scales, best_trade }
+
+// How much work a repair may do, in rough steps. An edit takes up to three repairs, and has half a
+// second for them in an ordinary revue, and two in the largest show.
+const effort_per_need = 36_000
+const most_effort = 6_000_000
+
+// It stops sooner if this many fresh starts in a row find nothing better.
+const most_idle_rounds = 40
+
+// How many trades may follow from mending one flaw.
+const most_trades = 30
+
+// The flaw that starts a run is pressed this hard, so that the next trade doesn't bring it back.
+const first_force = 4
+
+type Search { puzzle: read Puzzle, dice: Dice = Dice(), effort: Int }
+
+// A layout in which every handover has a time.
+data Found { layout: Layout, score: Score }
+
+// The best that it finds, starting both from the parts' last microphones and from this plot.
+pub fn repaired(plot: Plot, puzzle: Puzzle) -> Plot {
+  claim result.night == plot.night
+
+  limit = min(most_effort, effort_per_need * puzzle.needs.all.size)
+  var search = Search { puzzle, effort: limit }, best: Found? = none, idle_rounds = 0, round = 0
+  guided = Layout.of(puzzle, puzzle.last_mics, [], edit search.effort)
+  given = Layout.of(puzzle, changes.live_mics(plot), plot.handovers, edit search.effort)
+  while search.effort > 0 and idle_rounds < most_idle_rounds {
+    // A large show only has the effort for the first three, which are one of each kind.
+    start = if round == 1 {
+      copy given
+    } else if round % 5 == 2 and best is some(it) {
+      copy it.layout
+    } else {
+      copy guided
+    }
+
+    (round, idle_rounds) = (round + 1, idle_rounds + 1)
+    found = search.improved(start, max(0, search.effort - limit / 3)) else continue
+    if best is some(it) and it.score <= found.score { continue }
+    (best, idle_rounds) = (found, 0)
+  }
+
+  found = best else return plot
+  planner.follow(plot.night, found.layout.steps(puzzle))
+}
+
+// Goes on until nothing has helped for a while, or the effort is down to `reserve`.
+fn Search.improved(edit self, take layout: Layout, reserve: Int) -> Found? {
+  var scales = Scales(@puzzle, edit @dice)
+  while @dice.pick(layout.broken) is some(link) {
+    if @effort <= reserve { return none }
+    @mend(edit layout, edit scales, :link(link), 1)
+  }
+
+  var best = Found { score: layout.score(@puzzle, edit @effort), layout }, idle_tries = 0
+  var flaws = flaws_in(@puzzle, best.layout)
+  while @effort > reserve and idle_tries < flaws.size {
+    idle_tries += 1
+    found = @after_mending(best, @dice.pick(flaws) else break) else continue
+    if found.score < best.score { idle_tries = 0 }
+    flaws = flaws_in(@puzzle, found.layout)
+    best = found
+  }
+
+  best
+}
+
+// Mends the flaw, and then those that come of that. It's none unless this leads to another layout
+// that's at least as good.
+fn Search.after_mending(edit self, start: Found, first: Flaw) -> Found? {
+  var layout = copy start.layout, scales = Scales(@puzzle, edit @dice)
+  @effort -= layout.rows.size
+  @mend(edit layout, edit scales, first, first_force)
+  for _ in 0..most_trades {
+    if layout.broken.is_empty() and layout.rows != start.layout.rows {
+      score = layout.score(@puzzle, edit @effort)
+      if score <= start.score { return Found { layout, score } }
+    }
+
+    flaw = try @dice.pick(new_flaws(@puzzle, layout, start.layout))
+    @mend(edit layout, edit scales, flaw, 1)
+  }
+
+  none
+}
+
+fn Search.mend(edit self, edit layout: Layout, edit scales: Scales, flaw: Flaw, force: Int) {
+  scales.press(@puzzle, flaw, force)
+  if flaw is :uncovered(at) { layout.call_up(@puzzle, @puzzle.needs.all[at].seat) }
+  trade = best_trade(@puzzle, layout, scales, flaw, edit @dice, edit @effort)
+  layout.make(@puzzle, trade, edit @effort)
+}
+
+// The flaws that might be mended. The more serious are listed twice, to be picked oftener.
+fn flaws_in(puzzle: Puzzle, layout: Layout) -> List<Flaw> {
+  var serious = layout.doubled.map(it => Flaw.link(it)), moved = List<Flaw>()
+  for at, row in layout.rows {
+    if row == bench {
+      if may_be_covered(puzzle, layout, at) { serious.push(:uncovered(At(at))) }
+    } else if puzzle.homes[at] is some(home) and home != row {
+      moved.push(:moved(At(at)))
+    }
+  }
+
+  moved + serious + serious
+}
+
+// Whether some microphone isn't needed as much in that number.
+fn may_be_covered(puzzle: Puzzle, layout: Layout, at: Size) -> Bool {
+  need = puzzle.needs.all[at]
+  puzzle.needs.night.mics.any(mic => {
+    holder = layout.holder(mic, need.number)
+    (need.appearance.pin else mic) == mic
+      and (holder == nobody or Int(puzzle.stakes[holder]) < Int(puzzle.stakes[at]))
+  })
+}
+
+// The worst kind of flaw that the layout has, and didn't have `before`.
+fn new_flaws(puzzle: Puzzle, layout: Layout, before: Layout) -> List<Flaw> {
+  if not layout.broken.is_empty() { return layout.broken.map(it => Flaw.link(it)) }
+  doubled = layout.doubled.filter(
+    link => not before.doubled.any(it => it.from == link.from and it.to == link.to)
+  )
+  var serious = doubled.map(it => Flaw.link(it)), moved = List<Flaw>()
+  for at, row in layout.rows {
+    if row == before.rows[at] { continue }
+    if row == bench {
+      serious.push(:uncovered(At(at)))
+    } else if puzzle.homes[at] is some(home) and home == before.rows[at] {
+      moved.push(:moved(At(at)))
+    }
+  }
+
+  if serious.is_empty() { moved } else { serious }
+}
