@@ -1,5 +1,6 @@
 // Compares the page's plots with the best there are, on shows that are short of time.
-import ./helpers { big_show, quartet }
+import ./changes
+import ./helpers { Edit, big_show, quartet, skipping }
 import ./production { Production }
 
 const step_limit = 3_000_000
@@ -39,4 +40,31 @@ test "no plot covers more, in a hundred shows that are short of time" {
     .filled_by(100, seed => seed)
     .filter(seed => is_beaten(tight_show(seed).plot(), none))
     .is_empty()
+}
+
+test "no plot changes fewer parts, for any kind of edit to twenty shows" {
+  set_time_limit(120s)
+  var beaten = List<(Int, Edit)>()
+  for seed in 0..20 {
+    (first, pick) = (Production.of(big_show(seed, 10, 8, 7, 2, 7)), u8(seed))
+    (agreed, aim) = (first.with_plot_agreed(), changes.live_mics(first.plot()))
+    edits: List<Edit> = [
+      :pin(3 * pick, 1 + seed % 4),
+      :send_on(pick, pick + 3),
+      :set_role(pick, pick / 2, :sings),
+      :move_to_end(pick),
+      :toggle_mic(1 + seed % 4),
+      :toggle_skip(pick),
+    ]
+    for it in edits {
+      after = it.made_to(agreed) else panic("a first pin is accepted, and so are the others")
+      if is_beaten(after.plot(), aim) { beaten.push((seed, it)) }
+    }
+
+    // A skip stays close with nothing agreed, too.
+    skipped = first.revised(skipping(first.show, [seed % 8]))
+    if is_beaten(skipped.plot(), aim) { beaten.push((seed, :toggle_skip(pick))) }
+  }
+
+  expect beaten.size == 0
 }
