@@ -4,10 +4,11 @@ import ./carry
 import ./changes
 import ./cues { Sheet }
 import ./markup { Markup }
-import ./needs { Double, Guide }
+import ./needs { Double }
 import ./night { Night }
 import ./planner { Steps }
 import ./plot { Handover, Plot, is_possible }
+import ./puzzle { Guide }
 import ./show { Show, Wing, max_mics }
 
 // Less is nearer, and each field matters more than all of those after it.
@@ -47,7 +48,6 @@ pub fn Yardstick.of(agreed: Agreement, show: Show, night: Night) -> Yardstick {
     show,
     guide: Guide {
       mics: changes.live_mics(plot),
-      uncovered: Set.of(plot.uncovered().map(it => it.cell)),
       doubles: doubles_in(plot)
         .map(it => Double { ..it, performer: carry.successor(plot.night, night, it.performer) }),
       handovers: rebooked.handovers.filter(it => night.mics.has(it.mic) and is_possible(night, it)),
@@ -106,7 +106,7 @@ pub fn Yardstick.candidates(self, night: Night, others: [Plot]) -> List<Plot> {
 }
 
 // The plot with microphones trading their whole nights, for as long as that changes fewer parts.
-fn Yardstick.renumbered(self, plot: Plot) -> Plot {
+pub fn Yardstick.renumbered(self, plot: Plot) -> Plot {
   // By microphone in the plot, how many of its parts were agreed for each microphone.
   var matches = List.filled(max_mics + 1, List.filled(max_mics + 1, 0))
   for cell, mic in changes.live_mics(plot) {

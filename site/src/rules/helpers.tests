@@ -3,6 +3,7 @@ import ./night { Night, Span }
 import ./planner { Steps }
 import ./plot { Handover, Plot }
 import ./production { Production, set_pin }
+import ./puzzle { Guide, Puzzle }
 import ./sample
 import ./show { Cell, Id, Mic, Number, Part, Pause, Performer, Role, RunningTime, Show, Wing }
 import ./sketch
@@ -270,4 +271,9 @@ pub fn big_show(
   }
 
   show
+}
+
+// A puzzle with nothing to stay close to.
+pub fn puzzle_of(show: Show) -> Puzzle {
+  Puzzle(Night.of(show), :few_handovers, Guide { mics: Map() }, Set())
 }

@@ -1,5 +1,6 @@
 // A plot under repair: a row for each microphone, with the needs that it serves in turn. Unlike a
 // draft, it can be changed anywhere, and may call for a handover that there's no time for.
+import ./needs { Double }
 import ./night { Span }
 import ./planner { Preset, Steps }
 import ./plot { Handover }
@@ -32,9 +33,7 @@ pub data Score {
   pins: Int,
   singers: Int,
   speakers: Int,
-  second_mics: Int,
-  handovers: Int,
-  changes: Int,
+  by_goal: (Int, Int, Int, Int),
 }
 
 pub Score is Ordered
@@ -291,6 +290,18 @@ fn Layout.adopt(edit self, puzzle: Puzzle, it: Handover) {
   }
 }
 
+// The same rows, with these handovers wherever they serve, and the others booked around them.
+pub fn Layout.with_handovers(
+  self,
+  puzzle: Puzzle,
+  handovers: [Handover],
+  edit effort: Int,
+) -> Layout {
+  var layout = Layout { ..self, timetable: Timetable() }
+  layout.book(puzzle, handovers, edit effort)
+  layout
+}
+
 pub fn Layout.steps(self, puzzle: Puzzle) -> Steps {
   require @broken.is_empty()
 
@@ -343,16 +354,8 @@ pub fn Layout.score(self, puzzle: Puzzle, edit effort: Int) -> Score {
 
   (needs, wardrobe) = (puzzle.needs, @wardrobe(puzzle))
   effort -= 3 * needs.all.size
-  var score = Score {
-    lost_pins: 0,
-    pins: 0,
-    singers: 0,
-    speakers: 0,
-    second_mics: count_doubles(wardrobe),
-    handovers: @timetable.entries.size,
-    changes: 0,
-  }
-
+  var score = Score { lost_pins: 0, pins: 0, singers: 0, speakers: 0, by_goal: (0, 0, 0, 0) }
+  var changes = 0
   for at, need in needs.all {
     it = need.appearance
     mic = wardrobe[need.seat].last_where(
@@ -360,7 +363,7 @@ pub fn Layout.score(self, puzzle: Puzzle, edit effort: Int) -> Score {
         and it.on.end <= wear.worn.end
         and (it.pin else wear.mic) == wear.mic
     )?.mic
-    score.changes += Int(mic != need.last_mic)
+    changes += Int(mic != need.last_mic)
     if mic is not none { continue }
     score.lost_pins += Int(puzzle.stakes[at] == :kept_pin)
     score.pins += Int(it.pin is not none)
@@ -368,16 +371,34 @@ pub fn Layout.score(self, puzzle: Puzzle, edit effort: Int) -> Score {
     score.speakers += Int(it.role == :speaks)
   }
 
+  (doubles, handovers) = (count_doubles(puzzle, wardrobe), @timetable.entries.size)
+  unfamiliar = @timetable.entries.count(
+    it => not puzzle.routes.has(
+      (Mic(@rows[it.pass.to]), needs.performers[it.pass.giver], needs.performers[it.pass.receiver])
+    )
+  )
+  score.by_goal = match puzzle.goal {
+    :few_handovers => (doubles, handovers, changes, 0)
+    :as_agreed => (doubles, changes, handovers, unfamiliar)
+    :as_before => (changes, doubles, unfamiliar, 0)
+  }
+
   score
 }
 
-// It counts even if the first comes off just as the second has gone on.
-fn count_doubles(wardrobe: [List<Wear>]) -> Int {
-  wardrobe.sum(
-    all => all.sum(
-      a => all.count(
-        b => a.mic < b.mic and a.worn.start <= b.worn.end and b.worn.start <= a.worn.end
-      )
-    )
-  )
+// It counts even if the first comes off just as the second has gone on, but not if the guide has
+// it.
+fn count_doubles(puzzle: Puzzle, wardrobe: [List<Wear>]) -> Int {
+  var count = 0
+  for seat, all in wardrobe {
+    for a in all {
+      for b in all {
+        if a.mic >= b.mic or a.worn.start > b.worn.end or b.worn.start > a.worn.end { continue }
+        double = Double { performer: puzzle.needs.performers[seat], lower: a.mic, higher: b.mic }
+        if not puzzle.guide.doubles.has(double) { count += 1 }
+      }
+    }
+  }
+
+  count
 }

@@ -1,8 +1,5 @@
-import ./helpers { Few, Recipe, Six, quartet }
-import ./night { Night }
+import ./helpers { Few, Recipe, Six, puzzle_of, quartet }
 import ./show { Show }
-
-fn puzzle_of(show: Show) -> Puzzle { Puzzle(Night.of(show), Map(), Set()) }
 
 // Puts each need on the next of these microphones, with 0 for none.
 pub fn laid_out(puzzle: Puzzle, rows: [Int]) -> Layout {
@@ -59,7 +56,7 @@ test "after any trades, a plot takes all of an unbroken layout's steps, and bear
     expect plot.uncovered().count(missed => missed.role == :sings) == score.singers
     expect plot.uncovered().size == score.singers + score.speakers
     if layout.doubled.is_empty() {
-      expect count_doubles(layout.wardrobe(puzzle)) == 0
+      expect count_doubles(puzzle, layout.wardrobe(puzzle)) == 0
       for at, need in puzzle.needs.all {
         expect layout.rows[at] == bench or plot.mic_for(need.appearance) == Mic(layout.rows[at])
       }

@@ -1,7 +1,7 @@
-// When a plot is worth repairing, and whether to take what comes of that.
+// The repairs that follow the planner: to cover more, and to stay close to an earlier plot.
 part of production
 
-import ./puzzle { Puzzle }
+import ./puzzle { Goal, Guide, Puzzle }
 import ./repair
 
 // The same plot, unless someone goes without and a repair covers more.
@@ -10,12 +10,19 @@ fn covering_more(before: Plot, plot: Plot) -> Plot {
   claim count_lost(before, result) <= count_lost(before, plot)
 
   if plot.uncovered().is_empty() { return plot }
-  puzzle = Puzzle(plot.night, last_mics(before, plot.night), pins_to_keep(before, plot))
+  guide = Guide { mics: last_mics(before, plot.night) }
+  puzzle = Puzzle(plot.night, :few_handovers, guide, pins_to_keep(before, plot))
   soonest = planner.follow(plot.night, carry.nearer(repair.repaired(plot, puzzle), []))
   found = planner.with_spares(planner.trimmed(soonest))
   is_better = (lost_pins(before, found), Tally.of(found).misses())
     < (lost_pins(before, plot), Tally.of(plot).misses())
   if is_better { found } else { plot }
+}
+
+// The nearest plot to the yardstick that a repair finds, which may cover less than the `bar`.
+fn search_near(before: Plot, yardstick: Yardstick, bar: Plot, goal: Goal) -> Plot {
+  puzzle = Puzzle(bar.night, goal, yardstick.guide, pins_to_keep(before, bar))
+  repair.repaired(yardstick.renumbered(bar), puzzle)
 }
 
 // A repair isn't to trade away a pin that was met, or one that has just been typed and is met now.

@@ -1,5 +1,4 @@
-import ./closeness { Yardstick }
-import ./helpers { Edits, Origin, Recipe, after_edits, ana, bo, quartet }
+import ./helpers { Recipe, ana, bo, quartet }
 import ./sample
 import ./show { Show }
 
@@ -63,13 +62,4 @@ test "the planner never proposes a step that the plot refuses" (recipe: Recipe) 
   plot = follow(night, steps)
   expect plot.handovers == steps.handovers
   expect plot.stints.size == steps.presets.size + steps.handovers.size
-}
-
-test "nor does a guided search" (origin: Origin, edits: Edits) {
-  set_time_limit(120s)
-  later = after_edits(origin.production().with_plot_agreed(), edits)
-  night = Night.of(later.show)
-  guide = Yardstick.of(later.agreed else panic("a plot was agreed"), later.show, night).guide
-  steps = proposal(Needs.of(night, Map(), guide))
-  expect Steps.of(follow(night, steps)) == steps
 }

@@ -205,7 +205,7 @@ fn Production.kept_close(self, show: Show, plain: Steps, standing: Steps? = none
   yardstick = Yardstick.of(agreed, show, night)
   bar = planner.follow(night, plain)
   last = planner.follow(night, standing else @steps)
-  near = search_near(before, yardstick, bar)
+  near = search_near(before, yardstick, bar, :as_agreed)
   var rivals = yardstick.candidates(night, [near, last, rebooked(before, night), bar])
   if standing is not none { rivals.insert(0, last) }
 
@@ -221,19 +221,6 @@ fn Production.kept_close(self, show: Show, plain: Steps, standing: Steps? = none
   steps = Steps.of(best)
   prove if planner.follow(night, steps) returns again { identical(again, best) }
   steps
-}
-
-// Searches from the agreed plot. If that covers less than the `bar`, it starts from the bar
-// instead.
-fn search_near(before: Plot, yardstick: Yardstick, bar: Plot) -> Plot {
-  night = bar.night
-  met_pins = Map.of(
-    night.appearances.filter(it => was_met(before, it)),
-    it => (it.cell, it.pin else panic("it was met")),
-  )
-  near = planner.follow(night, planner.plan(night, met_pins, yardstick.guide))
-  if Tally.of(near).misses() <= Tally.of(bar).misses() { return near }
-  planner.follow(night, planner.plan(night, mics_by_part(bar), yardstick.guide))
 }
 
 // Of those that do no worse than the `bar`, and rank the same, it's the one that leaves the crew

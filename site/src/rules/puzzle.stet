@@ -1,8 +1,20 @@
 // What a repair looks up over and over, worked out once. A need goes by its position in
 // `needs.all`.
-import ./needs { Need, Needs, Wait }
+import ./needs { Double, Need, Needs, Wait }
 import ./night { Night, Span }
-import ./show { Cell, Mic, Wing }
+import ./plot { Handover }
+import ./show { Cell, Id, Mic, Wing }
+
+// What matters most after pins and voices, which is the order that `Score.by_goal` goes by.
+pub type Goal = few_handovers | as_agreed | as_before
+
+// What to stay close to: an earlier plot, in tonight's terms.
+pub data Guide {
+  mics: Map<Cell, Mic>,
+  doubles: List<Double> = [],
+  // Each of these could be made tonight, if it were the only one.
+  handovers: List<Handover> = [],
+}
 
 // What's lost if a need goes without, from least to most. A kept pin is one that has been met.
 pub type Stake = speech | song | pin | kept_pin
@@ -11,30 +23,39 @@ pub type Stake = speech | song | pin | kept_pin
 pub data Chance { during: Span, from: Wing, to: Wing }
 
 pub type Puzzle {
+  // Each one's `last_mic` is the guide's.
   pub readonly needs: Needs,
-  pub readonly last_mics: Map<Cell, Mic>,
+  pub readonly goal: Goal,
+  pub readonly guide: Guide,
   // By need. The search is quicker for having the first two in lists of their own.
   pub readonly seats: List<u8>,
   pub readonly numbers: List<u8>,
   pub readonly stakes: List<Stake>,
-  // By need, its last microphone, unless that's dead or a pin is in the way.
+  // By need, the guide's microphone for it, unless that's dead or a pin is in the way.
   pub readonly homes: List<Mic?>,
+  // By seat, whether the guide has them wearing two microphones.
+  pub readonly has_doubles: List<Bool>,
+  // The microphone, giver and receiver of each of the guide's handovers.
+  pub readonly routes: Set<(Mic, Id, Id)>,
   // By giver's seat and then by receiver's, in order.
   pub readonly chances: List<List<List<Chance>>>,
   // The same and then by number, the first number that a handover after that one is in time for.
   reaches: List<List<List<Size>>>,
 }
 
-pub fn Puzzle.new(night: Night, last_mics: Map<Cell, Mic>, kept_pins: Set<Cell>) -> Puzzle {
-  needs = Needs.of(night, last_mics)
+pub fn Puzzle.new(night: Night, goal: Goal, guide: Guide, kept_pins: Set<Cell>) -> Puzzle {
+  needs = Needs.of(night, guide.mics)
   chances =
     needs.waits.map(giver => needs.waits.map(receiver => chances_in(night, giver, receiver)))
   Puzzle {
-    last_mics,
+    goal,
+    guide,
     seats: needs.all.map(it => u8(it.seat)),
     numbers: needs.all.map(it => u8(it.number)),
     stakes: needs.all.map(it => stake_of(it, kept_pins)),
     homes: needs.all.map(it => home_of(needs, it)),
+    has_doubles: needs.performers.map(id => guide.doubles.any(it => it.performer == id)),
+    routes: Set.of(guide.handovers.map(it => (it.mic, it.giver, it.receiver))),
     reaches: chances.map(of_giver => of_giver.map(it => reaches_of(night, it))),
     chances,
     needs,

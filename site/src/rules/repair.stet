@@ -28,13 +28,13 @@ type Search { puzzle: read Puzzle, dice: Dice = Dice(), effort: Int }
 // A layout in which every handover has a time.
 data Found { layout: Layout, score: Score }
 
-// The best that it finds, starting both from the parts' last microphones and from this plot.
+// The best that it finds, starting both from the puzzle's guide and from this plot.
 pub fn repaired(plot: Plot, puzzle: Puzzle) -> Plot {
   claim result.night == plot.night
 
   limit = min(most_effort, effort_per_need * puzzle.needs.all.size)
   var search = Search { puzzle, effort: limit }, best: Found? = none, idle_rounds = 0, round = 0
-  guided = Layout.of(puzzle, puzzle.last_mics, [], edit search.effort)
+  guided = Layout.of(puzzle, puzzle.guide.mics, puzzle.guide.handovers, edit search.effort)
   given = Layout.of(puzzle, changes.live_mics(plot), plot.handovers, edit search.effort)
   while search.effort > 0 and idle_rounds < most_idle_rounds {
     // A large show only has the effort for the first three, which are one of each kind.
@@ -53,7 +53,13 @@ pub fn repaired(plot: Plot, puzzle: Puzzle) -> Plot {
   }
 
   found = best else return plot
-  planner.follow(plot.night, found.layout.steps(puzzle))
+  familiar = found.layout.with_handovers(puzzle, puzzle.guide.handovers, edit search.effort)
+  is_as_good =
+    familiar.broken.is_empty() and familiar.score(puzzle, edit search.effort) <= found.score
+  planner.follow(
+    plot.night,
+    if is_as_good { familiar.steps(puzzle) } else { found.layout.steps(puzzle) },
+  )
 }
 
 // Goes on until nothing has helped for a while, or the effort is down to `reserve`.
@@ -117,14 +123,15 @@ fn flaws_in(puzzle: Puzzle, layout: Layout) -> List<Flaw> {
   moved + serious + serious
 }
 
-// Whether some microphone isn't needed as much in that number.
+// Whether some microphone isn't needed as much in that number, or the guide has one for the need.
 fn may_be_covered(puzzle: Puzzle, layout: Layout, at: Size) -> Bool {
   need = puzzle.needs.all[at]
-  puzzle.needs.night.mics.any(mic => {
-    holder = layout.holder(mic, need.number)
-    (need.appearance.pin else mic) == mic
-      and (holder == nobody or Int(puzzle.stakes[holder]) < Int(puzzle.stakes[at]))
-  })
+  (puzzle.goal != :few_handovers and puzzle.homes[at] is not none)
+    or puzzle.needs.night.mics.any(mic => {
+      holder = layout.holder(mic, need.number)
+      (need.appearance.pin else mic) == mic
+        and (holder == nobody or Int(puzzle.stakes[holder]) < Int(puzzle.stakes[at]))
+    })
 }
 
 // The worst kind of flaw that the layout has, and didn't have `before`.

@@ -1,7 +1,6 @@
 // The plot after a number is skipped, when the crew has no time to learn a new one.
 part of production
 
-import ./changes
 import ./plot { Handover }
 
 // Less is better, and each field matters more than all of those after it. The count of handovers
@@ -30,7 +29,7 @@ fn Production.closed_up(self, show: Show, place: Size) -> Plot {
   yardstick =
     Yardstick.of(Agreement { show: @show, steps: @steps }, show, night).aimed_at(moved_up, night)
   usual = replanned(before, night, @steps)
-  found = [on_same_mics(before, night), search_near(before, yardstick, usual), usual]
+  found = [search_near(before, yardstick, usual, :as_before), usual]
   rivals = yardstick.candidates(night, found) + [usual]
   rivals.min_by(it => disturbance(before, it, yardstick, moved_up))
     else panic("the usual plot is among them")
@@ -50,12 +49,4 @@ fn disturbance(
     handovers_changed: after.handovers.count(it => not moved_up.has(it)),
     handovers_dropped: moved_up.count(it => not after.handovers.has(it)),
   }
-}
-
-// Plans as if each part were pinned to the microphone that it had, since pins get the hardest look.
-fn on_same_mics(before: Plot, night: Night) -> Plot {
-  had = changes.live_mics(before)
-  var all_pinned = copy night
-  for edit it in all_pinned.appearances { it.pin = had.get(it.cell) else continue }
-  planner.follow(night, planner.plan(all_pinned, had))
 }

@@ -1,9 +1,9 @@
-import ./helpers { quartet }
+import ./helpers { puzzle_of, quartet }
 import ./show { Show }
 
 // Books passes between these needs, in turn. It returns when each starts, or none if it didn't fit.
 fn starts(show: Show, links: [(Size, Size)], is_tidy: Bool = true) -> List<Int?> {
-  puzzle = Puzzle(Night.of(show), Map(), Set())
+  puzzle = puzzle_of(show)
   var timetable = Timetable(), effort = 0
   for (from, to) in links {
     (giver, receiver) = (puzzle.needs.all[from], puzzle.needs.all[to])

@@ -5,7 +5,7 @@ import ./layout { At, Cut, Layout, Link, Row, Trade, bench, is_handover, nobody 
 import ./puzzle { Puzzle }
 import ./show { max_performers }
 
-// A need may have no microphone, or not its last one.
+// A need may have no microphone, or not the guide's.
 pub type Flaw = uncovered(At) | moved(At) | link(Link)
 
 type Weight = i32
@@ -36,7 +36,7 @@ pub fn Dice.pick<T: Copy>(edit self, items: [T]) -> T? {
 
 pub type Scales {
   // What a fault weighs, such as a link that can't be made. Then a second microphone, a part that's
-  // off its last microphone, and a handover.
+  // off the guide's microphone, and a handover.
   fault: Weight,
   double: Weight,
   change: Weight,
@@ -54,12 +54,18 @@ pub type Scales {
 pub fn Scales.new(puzzle: Puzzle, edit dice: Dice) -> Scales {
   count = puzzle.needs.all.size
   fault = Weight(15 + dice.below(30))
+  (change, handover) = if puzzle.goal == :few_handovers {
+    (Weight(1), Weight(5))
+  } else {
+    (Weight(10), Weight(2))
+  }
+
   Scales {
     fault,
     stake: Weight(1 + dice.below(3)),
-    double: fault,
-    change: 1,
-    handover: 5,
+    double: if puzzle.goal == :as_before and dice.below(2) == 0 { 3 } else { fault },
+    change,
+    handover,
     for_uncovered: List.filled(count, Weight(0)),
     for_moved: List.filled(count, Weight(0)),
     for_links: List.filled((count + 1) * (max_performers + 1), Weight(0)),
@@ -106,10 +112,17 @@ fn Scales.of_link(
   added = @for_links[link_key(puzzle, from, to)]
   fit = layout.fit(puzzle, from, to)
   if fit == :impossible { return added + @fault + @fault / 2 }
-  is_double = fit == :doubled and counts_doubles
+  is_double = fit == :doubled
+    and counts_doubles
+    and not may_wear_two(puzzle, from)
+    and not may_wear_two(puzzle, to)
   added
     + (if is_double { @double } else { 0 })
     + if is_handover(puzzle, from, to) { @handover } else { 0 }
+}
+
+fn may_wear_two(puzzle: Puzzle, at: At) -> Bool {
+  at != nobody and puzzle.has_doubles[puzzle.seats[at]]
 }
 
 // The trades to try are those that start within one range of cuts and end within another.

@@ -1,11 +1,10 @@
-import ./helpers { quartet }
+import ./helpers { puzzle_of, quartet }
 import ./layout { laid_out }
-import ./night { Night }
 import ./show { Show }
 
 // The rows after the best trade for this flaw, once that has been pressed hard.
 fn mended(show: Show, rows: [Int], flaw: Flaw) -> List<Row> {
-  puzzle = Puzzle(Night.of(show), Map(), Set())
+  puzzle = puzzle_of(show)
   var layout = laid_out(puzzle, rows), dice = Dice(), effort = 0
   var scales = Scales(puzzle, edit dice)
   scales.press(puzzle, flaw, 10)
