@@ -4,11 +4,10 @@ import ./carry
 import ./changes
 import ./cues { Sheet }
 import ./markup { Markup }
-import ./needs { Double }
 import ./night { Night }
 import ./planner { Steps }
 import ./plot { Handover, Plot, is_possible }
-import ./puzzle { Guide }
+import ./puzzle { Double, Guide }
 import ./show { Show, Wing, max_mics }
 
 // Less is nearer, and each field matters more than all of those after it.

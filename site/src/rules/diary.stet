@@ -29,43 +29,10 @@ pub fn Diary.new(needs: Needs) -> Diary {
 }
 
 // Books the earliest time that suits both performers and a dresser. Returns false, and changes
-// nothing, if there's none. It leaves the dressers free for the guide's handovers if it can.
+// nothing, if there's none.
 pub fn Diary.add(edit self, needs: Needs, job: Job) -> Bool {
-  var slot = @earliest_slot(needs, job) else return false
-  if needs.is_guided and @earliest_slot(needs, job, is_tactful: true) is some(clear) {
-    slot = clear
-  }
-
-  @book(needs, Booking { job, slot })
+  @book(needs, Booking { job, slot: @earliest_slot(needs, job) else return false })
   true
-}
-
-pub fn Diary.has_time_for(self, needs: Needs, job: Job) -> Bool {
-  @earliest_slot(needs, job) is not none
-}
-
-// Books the time and the dresser that the guide has for the job. Returns false, and changes
-// nothing, if it has none that's free.
-pub fn Diary.add_as_agreed(edit self, needs: Needs, job: Job) -> Bool {
-  for it in needs.agreed_handovers[job.mic] {
-    if it.giver != needs.performers[job.giver] or it.receiver != needs.performers[job.receiver] {
-      continue
-    }
-
-    if it.during.start < @earliest_start(job) or it.during.end > job.within.end { continue }
-    dresser = needs.night.dressers.find(it.dresser) else panic("a guide has tonight's dressers")
-    errand = it.errand(needs.night)
-    if first_gap(@errands[dresser], errand.start, errand.end - errand.start) == errand.start {
-      @book(needs, Booking {
-        job,
-        slot: Slot { during: it.during, from: it.from, to: it.to, dresser },
-      })
-
-      return true
-    }
-  }
-
-  false
 }
 
 // Makes room for a job by booking the latest handovers again, in another order. Each look for a
@@ -99,15 +66,12 @@ fn Diary.add_all(edit self, needs: Needs, jobs: [Job], edit tries: Int) -> Bool 
     openings.push(Booking { job, slot: @earliest_slot(needs, job) else return false })
   }
 
-  if jobs.is_empty() { return true }
-
   // Nothing is gained by starting with a job that another could be finished ahead of.
-  ready = openings.filter(it => not it.job.must_wait(needs, jobs))
-  soonest_end = ready.map(it => it.slot.errand(needs).end).min() else return false
+  soonest_end = openings.map(it => it.slot.errand(needs).end).min() else return true
   for at, booking in openings {
     if tries <= 0 { break }
     errand = booking.slot.errand(needs)
-    if errand.start >= soonest_end or booking.job.must_wait(needs, jobs) { continue }
+    if errand.start >= soonest_end { continue }
     before = (copy @ready_at, @crossings)
     @book(needs, booking)
     if @add_all(needs, jobs[..at] + jobs[at + 1..], edit tries) { return true }
@@ -120,12 +84,6 @@ fn Diary.add_all(edit self, needs: Needs, jobs: [Job], edit tries: Int) -> Bool 
   }
 
   false
-}
-
-// With a guide, reordering isn't to put a second microphone on someone who has one still to give.
-fn Job.must_wait(self, needs: Needs, jobs: [Job]) -> Bool {
-  needs.is_guided
-    and jobs.any(it => it.giver == @receiver and it.mic != @mic and it.within.start <= @within.end)
 }
 
 fn Job.last_chance(self, needs: Needs) -> Int {
@@ -152,14 +110,9 @@ fn Diary.book(edit self, needs: Needs, booking: Booking) {
   @bookings.push(booking)
 }
 
-fn Diary.earliest_start(self, job: Job) -> Int {
-  max(job.within.start, max(@ready_at[job.giver], @ready_at[job.receiver]))
-}
-
-// Walks through the two performers' waits together, looking at each time that they're both off. If
-// it's tactful, it counts the guide's errands as booked.
-fn Diary.earliest_slot(self, needs: Needs, job: Job, is_tactful: Bool = false) -> Slot? {
-  earliest = @earliest_start(job)
+// Walks through the two performers' waits together, looking at each time that they're both off.
+fn Diary.earliest_slot(self, needs: Needs, job: Job) -> Slot? {
+  earliest = max(job.within.start, max(@ready_at[job.giver], @ready_at[job.receiver]))
   deadline = job.within.end
   if deadline - earliest < needs.night.fitting_time { return none }
   givers = needs.waits[job.giver]
@@ -173,8 +126,7 @@ fn Diary.earliest_slot(self, needs: Needs, job: Job, is_tactful: Bool = false) -
     end = min(deadline, min(giving.during.end, receiving.during.end))
     if start >= deadline { break }
     if start < end
-        and @slot_in(needs, Span { start, end }, giving.wing, receiving.wing, is_tactful)
-          is some(slot) {
+        and @slot_in(needs, Span { start, end }, giving.wing, receiving.wing) is some(slot) {
       return slot
     }
 
@@ -185,28 +137,14 @@ fn Diary.earliest_slot(self, needs: Needs, job: Job, is_tactful: Bool = false) -
 }
 
 // A dresser from the other wing is only called on if nobody nearer can do it.
-fn Diary.slot_in(
-  self,
-  needs: Needs,
-  window: Span,
-  from: Wing,
-  to: Wing,
-  is_tactful: Bool,
-) -> Slot? {
+fn Diary.slot_in(self, needs: Needs, window: Span, from: Wing, to: Wing) -> Slot? {
   night = needs.night
   length = night.fitting_time + night.walk(from, to)
   var best: Slot? = none, best_rank = (0, 0)
   for position, dresser in night.dressers {
     out = night.walk(dresser.wing, from)
     back = night.walk(to, dresser.wing)
-    var leaves = first_gap(@errands[position], max(0, window.start - out), out + length + back)
-    while is_tactful and leaves < window.end {
-      clear = first_gap(needs.agreed_errands[position], leaves, out + length + back)
-      if clear == leaves { break }
-      leaves = first_gap(@errands[position], clear, out + length + back)
-    }
-
-    start = out + leaves
+    start = out + first_gap(@errands[position], max(0, window.start - out), out + length + back)
     rank = (out + back, start)
     if start + length <= window.end and (best is none or rank < best_rank) {
       best = Slot { during: Span { start, end: start + length }, from, to, dresser: position }

@@ -1,10 +1,9 @@
 // A plot under repair: a row for each microphone, with the needs that it serves in turn. Unlike a
 // draft, it can be changed anywhere, and may call for a handover that there's no time for.
-import ./needs { Double }
 import ./night { Span }
 import ./planner { Preset, Steps }
 import ./plot { Handover }
-import ./puzzle { Puzzle }
+import ./puzzle { Double, Puzzle }
 import ./show { Cell, Mic, max_mics, max_numbers }
 import ./timetable { Entry, Pass, Timetable }
 

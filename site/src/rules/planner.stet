@@ -3,7 +3,7 @@
 // If anyone still goes without, it looks again, and may then put the handovers in another order.
 // That's a search and not a guarantee, so a better plot may exist.
 import ./draft { Draft }
-import ./needs { Guide, Need, Needs }
+import ./needs { Need, Needs }
 import ./night { Night }
 import ./plot { Handover, Plot, Stint, is_history }
 import ./show { Cell, Id, Mic, max_dressers }
@@ -17,27 +17,14 @@ const effort_limit = 150_000
 const reordering_effort_limit = 60_000
 const backtracking_effort_limit = 3000
 
-// A guided search has those limits divided by the number of microphones over this.
-const mics_per_share = 5
-
 // How many times a diary may look for a time, to make room for one handover. That's enough to try
 // every order of five.
 const tries_per_handover = 1000
 
 // How to finish a draft. The first two copy the previous plot and the best draft so far, wherever
-// they can. The others after `everyone` hold back, which saves microphones and dressers for those
-// who matter most. With a guide, all of them favor the agreed microphone if they have no other in
-// mind. The last two leave out those who were uncovered in the agreed plot, and the very last
-// would sooner change a part than take a microphone off someone who needs one in the same number.
-type Habit =
-  | as_before
-  | as_best
-  | everyone
-  | singers_only
-  | pins_only
-  | only_as_before
-  | as_agreed
-  | gently
+// they can. The last three hold back, which saves microphones and dressers for those who matter
+// most.
+type Habit = as_before | as_best | everyone | singers_only | pins_only | only_as_before
 
 // A plot as it's saved. It only becomes a Plot again by passing Plot's checks.
 pub data Steps { presets: List<Preset> = [], handovers: List<Handover> = [] }
@@ -162,11 +149,12 @@ fn next_spare(plot: Plot) -> Preset? {
 }
 
 // `last_mics` has what each part had in the previous plot, which is kept where that costs nothing.
-// With a guide, staying close to that matters more than having few handovers.
-pub fn plan(night: Night, last_mics: Map<Cell, Mic> = Map(), guide: read Guide? = none) -> Steps {
+pub fn plan(night: Night, last_mics: Map<Cell, Mic> = Map()) -> Steps {
   claim if follow(night, result) returns plot { plot.wastes_no_mic() }
 
-  Steps.of(with_spares(follow(night, proposal(Needs.of(night, last_mics, guide)))))
+  claim if follow(night, result) returns plot { plot.wastes_no_mic() }
+
+  Steps.of(with_spares(follow(night, proposal(Needs.of(night, last_mics)))))
 }
 
 fn proposal(needs: Needs) -> Steps {
@@ -178,7 +166,12 @@ fn proposal(needs: Needs) -> Steps {
 }
 
 // The best finished draft so far, and the work that may still go into improving it.
-type Search { best: Draft, is_for_pins: Bool, reorders: Bool = false, effort_left: Int = 0 }
+type Search {
+  best: Draft,
+  is_for_pins: Bool,
+  reorders: Bool = false,
+  effort_left: Int = effort_limit,
+}
 
 // The pins are settled first, as if nobody else needed a microphone. A draft only replaces one that
 // costs more, so nobody else is ever covered at the price of a pin.
@@ -200,15 +193,11 @@ fn search(needs: Needs) -> Draft {
 }
 
 fn Search.run(edit self, needs: Needs) {
-  // A guided search comes on top of an ordinary one, so the more microphones there are to look
-  // through, the less it does.
-  divisor = if needs.is_guided { max(1, needs.night.mics.size / mics_per_share) } else { 1 }
-  @effort_left = effort_limit / divisor
   @improve(needs)
 
   // Reordering handovers is slow, so it's only tried if someone still goes without.
   if not @best.cost.misses_anyone() { return }
-  (@reorders, @effort_left) = (true, reordering_effort_limit / divisor)
+  (@reorders, @effort_left) = (true, reordering_effort_limit)
   @improve(needs)
   @effort_left = min(@effort_left, backtracking_effort_limit)
   @backtrack(needs, Draft(needs))
@@ -238,23 +227,17 @@ fn Search.backtrack(edit self, needs: Needs, take draft: Draft) {
 
 fn Search.improve(edit self, needs: Needs) {
   @try_finishing(needs, Draft(needs))
-
-  // Most of a guided draft is as it should be, so a large show's effort goes first to the rest.
-  var only_changed = needs.is_guided
   loop {
     cost_before = copy @best.cost
-    @sweep(needs, only_changed)
-    if @best.cost != cost_before { continue }
-    if not only_changed { return }
-    only_changed = false
+    @sweep(needs)
+    if @best.cost == cost_before { return }
   }
 }
 
 fn Search.ignores(self, need: Need) -> Bool { @is_for_pins and need.appearance.pin is none }
 
-// Follows the best draft from the top, and branches off it at each need, or at each that it has
-// changed from the agreed plot.
-fn Search.sweep(edit self, needs: Needs, only_changed: Bool) {
+// Follows the best draft from the top, and branches off it at each need.
+fn Search.sweep(edit self, needs: Needs) {
   var trunk = Draft(needs)
   while not trunk.is_finished(needs) and @effort_left > 0 {
     if @ignores(needs.all[trunk.choices.size]) {
@@ -262,8 +245,7 @@ fn Search.sweep(edit self, needs: Needs, only_changed: Bool) {
       continue
     }
 
-    is_changed = @best.choices[trunk.choices.size] != needs.all[trunk.choices.size].agreed_mic
-    if is_changed or not only_changed { @try_other_choices(needs, trunk) }
+    @try_other_choices(needs, trunk)
     is_assigned = @best.choices[trunk.choices.size] is some(mic) and @assign(needs, edit trunk, mic)
     if not is_assigned { trunk.skip(needs) }
   }
@@ -271,7 +253,6 @@ fn Search.sweep(edit self, needs: Needs, only_changed: Bool) {
 
 fn Search.try_other_choices(edit self, needs: Needs, trunk: Draft) {
   for mic in options(needs, trunk) {
-    if needs.is_guided and @effort_left <= 0 { return }
     if @best.choices[trunk.choices.size] == mic { continue }
     var branch = copy trunk
     if @assign(needs, edit branch, mic) { @try_finishing(needs, branch) }
@@ -288,13 +269,8 @@ fn Search.try_other_choices(edit self, needs: Needs, trunk: Draft) {
 // A draft's cost only grows, so it's dropped as soon as it's no better than the best.
 fn Search.try_finishing(edit self, needs: Needs, start: Draft) {
   for habit in Habit.all {
-    // This one stops a pin that wasn't met from taking the microphone of one that was. It also lets
-    // a guided search start from another plot.
-    if habit == :only_as_before and @best.cost.missed_pins == 0 and not needs.is_guided { continue }
-    if habit is :as_agreed | :gently and not (needs.is_guided and @best.cost.misses_anyone()) {
-      continue
-    }
-
+    // This one stops a pin that wasn't met from taking the microphone of one that was.
+    if habit == :only_as_before and @best.cost.missed_pins == 0 { continue }
     var draft = copy start
     while not draft.is_finished(needs) and draft.cost < @best.cost {
       if @ignores(needs.all[draft.choices.size]) {
@@ -320,29 +296,14 @@ fn Search.serve(edit self, needs: Needs, edit draft: Draft, habit: Habit) {
     :singers_only => is_pinned or need.appearance.role == :sings
     :pins_only => is_pinned
     :only_as_before => need.last_mic is some(mic) and (need.appearance.pin else mic) == mic
-    :as_agreed | :gently => is_pinned or not need.is_agreed_uncovered
   }
 
   if not is_worth_serving { return draft.skip(needs) }
-  favorite = match habit {
-    :as_before | :only_as_before if need.last_mic is not none => need.last_mic
-    :as_best if best_choice is not none => best_choice
-    else => need.agreed_mic
-  }
-
-  // Most needs have their favorite on already, and then the options needn't be listed.
-  if not is_pinned
-      and favorite is some(mic)
-      and draft.is_on(mic, need.seat)
-      and @assign(needs, edit draft, mic) {
-    return
-  }
-
   candidates = options(needs, draft)
-  if habit == :gently {
-    for mic in candidates.sorted_by(mic => mic != favorite) {
-      if not would_strand(needs, draft, mic) and @assign(needs, edit draft, mic) { return }
-    }
+  favorite = match habit {
+    :as_before | :only_as_before => need.last_mic
+    :as_best => best_choice
+    else => none
   }
 
   if favorite is some(mic) and candidates.has(mic) and @assign(needs, edit draft, mic) { return }
@@ -353,21 +314,10 @@ fn Search.serve(edit self, needs: Needs, edit draft: Draft, habit: Habit) {
   draft.skip(needs)
 }
 
+// Where the best draft had to reorder handovers, another always may, or it couldn't keep that
+// draft's pins once the effort had run out.
 fn Search.assign(edit self, needs: Needs, edit draft: Draft, mic: Mic) -> Bool {
   at = draft.choices.size
-  need = needs.all[at]
-
-  // Nobody gets a second microphone just to have their agreed one.
-  if needs.is_guided
-      and not draft.is_on(mic, need.seat)
-      and not needs.is_doubled(need, mic)
-      and draft.worn_by(needs, need.seat).first() is some(worn) {
-    if draft.exchange(needs, worn, mic) { return true }
-    if need.appearance.pin is none { return false }
-  }
-
-  // Where the best draft had to reorder handovers, another always may, or it couldn't keep that
-  // draft's pins once the effort had run out.
   is_as_best = @best.squeezed.has(at) and @best.choices[at] == mic
   allowed = if is_as_best or (@reorders and @effort_left > 0) { tries_per_handover } else { 0 }
   var tries: Int = allowed
@@ -378,25 +328,13 @@ fn Search.assign(edit self, needs: Needs, edit draft: Draft, mic: Mic) -> Bool {
   is_assigned
 }
 
-// The microphones that the next need could have, with the most promising first. Someone who's
-// wearing one can only have another if it's pinned or agreed.
+// The microphones that the next need could have, with the most promising first. Here only a pin
+// puts a second one on someone.
 fn options(needs: Needs, draft: Draft) -> List<Mic> {
   need = needs.all[draft.choices.size]
   if need.appearance.pin is some(pin) { return needs.night.mics.filter(mic => mic == pin) }
-  worn = draft.worn_by(needs, need.seat)
-  if worn.is_empty() { return free_mics(needs, draft) }
-  if not needs.is_guided or worn.any(mic => mic == need.agreed_mic) { return worn }
-  if needs.next_by_agreed[need.number][worn[0]] is some(position)
-      and position > draft.choices.size
-      and needs.all[position].number == need.number {
-    return free_mics(needs, draft).filter(mic => not worn.has(mic)) + worn
-  }
-
-  worn + needs.night.mics.filter(mic => mic == need.agreed_mic)
-}
-
-fn free_mics(needs: Needs, draft: Draft) -> List<Mic> {
-  need = needs.all[draft.choices.size]
+  worn = needs.night.mics.filter(mic => draft.is_on(mic, need.seat))
+  if not worn.is_empty() { return worn }
   free =
     needs.night.mics.filter(mic => (draft.wearers[mic]?.done_at else 0) <= need.appearance.on.start)
 
@@ -410,7 +348,6 @@ fn free_mics(needs: Needs, draft: Draft) -> List<Mic> {
 // ordinary need, since no other microphone will do for it.
 fn slack(needs: Needs, draft: Draft, mic: Mic) -> Int {
   need = needs.all[draft.choices.size]
-  if needs.is_guided { return agreed_slack(needs, draft, mic) }
   unneeded = 2 * needs.night.numbers.size
   var until: Int = unneeded
   if needs.next_by_pin[need.number][mic] is some(position) {
@@ -424,25 +361,6 @@ fn slack(needs: Needs, draft: Draft, mic: Mic) -> Int {
   min(until, 2 * needs.all[position].number)
 }
 
-// The same with a guide, where what matters is how soon the microphone is due on someone else. This
-// counts in needs, so that within a number a speaker's is taken before a singer's.
-fn agreed_slack(needs: Needs, draft: Draft, mic: Mic) -> Int {
-  need = needs.all[draft.choices.size]
-  var until: Int = needs.all.size
-  if needs.next_by_agreed[need.number][mic] is some(position) {
-    if needs.all[position].seat == need.seat { return 2 * needs.all.size + 2 }
-    until = position
-  }
-
-  wearer = draft.wearers[mic] else return 2 * until + 1
-  position = needs.next_by_seat[need.number][wearer.seat] else return 2 * until
-
-  // A wearer who's due another microphone is better off without this one.
-  is_due_another =
-    needs.all[position].agreed_mic is some(due) and due != mic and needs.night.mics.has(due)
-  2 * if is_due_another { until } else { min(until, position) }
-}
-
 // Whether the microphone is on someone else who needs it just as much in the same number.
 fn would_rob(needs: Needs, draft: Draft, mic: Mic) -> Bool {
   need = needs.all[draft.choices.size]
@@ -450,13 +368,4 @@ fn would_rob(needs: Needs, draft: Draft, mic: Mic) -> Bool {
   if wearer.seat == need.seat or need.appearance.pin is not none { return false }
   rival = needs.all[needs.next_by_seat[need.number][wearer.seat] else return false]
   rival.number == need.number and Int(rival.appearance.role) <= Int(need.appearance.role)
-}
-
-// Whether the microphone is on someone else who's meant to have one in the same number.
-fn would_strand(needs: Needs, draft: Draft, mic: Mic) -> Bool {
-  need = needs.all[draft.choices.size]
-  wearer = draft.wearers[mic] else return false
-  position = needs.next_by_seat[need.number][wearer.seat] else return false
-  rival = needs.all[position]
-  wearer.seat != need.seat and rival.number == need.number and not rival.is_agreed_uncovered
 }

@@ -1,12 +1,15 @@
 // What a repair looks up over and over, worked out once. A need goes by its position in
 // `needs.all`.
-import ./needs { Double, Need, Needs, Wait }
+import ./needs { Need, Needs, Wait }
 import ./night { Night, Span }
 import ./plot { Handover }
 import ./show { Cell, Id, Mic, Wing }
 
 // What matters most after pins and voices, which is the order that `Score.by_goal` goes by.
 pub type Goal = few_handovers | as_agreed | as_before
+
+// Two microphones that are on one person at once.
+pub data Double { performer: Id, lower: Mic, higher: Mic }
 
 // What to stay close to: an earlier plot, in tonight's terms.
 pub data Guide {
