@@ -59,7 +59,8 @@ fn changes_of(kind: Kind, first: Production) -> List<Change> {
     }
   }
 
-  all.filter(it => it != Change.show(base))
+  unchanged = Change.show(base)
+  all.filter(it => it != unchanged)
 }
 
 fn edited(base: Show, make_change: fn(edit Show)) -> Change {

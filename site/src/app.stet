@@ -1,4 +1,5 @@
 import icons { Icon }
+import site
 import widgets/shortcuts { Command }
 import widgets/tabs
 import widgets/toasts
@@ -13,6 +14,8 @@ import ./views/setup_screen { SetupScreen }
 import ./views/show_menu { ShowMenu }
 import ./views/summary { Summary }
 import ./views/understudy_dialog { UnderstudyDialog }
+
+const config = site.Config { wasm: ["site/src/rules/repair"] }
 
 type Step = back | forward
 

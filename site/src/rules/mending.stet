@@ -1,7 +1,8 @@
 // The repairs that follow the planner: to cover more, and to stay close to an earlier plot.
 part of production
 
-import ./puzzle { Goal, Guide, Puzzle }
+import ./changes
+import ./puzzle { Goal, Guide }
 import ./repair
 
 // The same plot, unless someone goes without and a repair covers more.
@@ -11,8 +12,8 @@ fn covering_more(before: Plot, plot: Plot) -> Plot {
 
   if plot.uncovered().is_empty() { return plot }
   guide = Guide { mics: last_mics(before, plot.night) }
-  puzzle = Puzzle(plot.night, :few_handovers, guide, pins_to_keep(before, plot))
-  soonest = planner.follow(plot.night, carry.nearer(repair.repaired(plot, puzzle), []))
+  soonest =
+    planner.follow(plot.night, carry.nearer(repaired(before, plot, :few_handovers, guide), []))
   found = planner.with_spares(planner.trimmed(soonest))
   is_better = (lost_pins(before, found), Tally.of(found).misses())
     < (lost_pins(before, plot), Tally.of(plot).misses())
@@ -21,8 +22,15 @@ fn covering_more(before: Plot, plot: Plot) -> Plot {
 
 // The nearest plot to the yardstick that a repair finds, which may cover less than the `bar`.
 fn search_near(before: Plot, yardstick: Yardstick, bar: Plot, goal: Goal) -> Plot {
-  puzzle = Puzzle(bar.night, goal, yardstick.guide, pins_to_keep(before, bar))
-  repair.repaired(yardstick.renumbered(bar), puzzle)
+  repaired(before, yardstick.renumbered(bar), goal, yardstick.guide)
+}
+
+fn repaired(before: Plot, plot: Plot, goal: Goal, guide: Guide) -> Plot {
+  claim result.night == plot.night
+
+  rival = Guide { mics: changes.live_mics(plot), handovers: plot.handovers }
+  steps = repair.best_steps(plot.night, goal, guide, rival, pins_to_keep(before, plot))
+  planner.follow(plot.night, steps else return plot)
 }
 
 // A repair isn't to trade away a pin that was met, or one that has just been typed and is met now.

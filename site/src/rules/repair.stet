@@ -2,12 +2,13 @@
 // that this has caused, and so on, and keeps the outcome unless it's worse. The planner can only
 // change one choice at a time, and this finds the plots that take several. It's still a search, so
 // a better plot may exist.
-import ./changes
+import random { Rng }
 import ./layout { At, Layout, Score, bench, nobody }
-import ./planner
-import ./plot { Plot }
-import ./puzzle { Puzzle }
-import ./trades { Dice, Flaw, Scales, best_trade }
+import ./night { Night }
+import ./planner { Steps }
+import ./puzzle { Goal, Guide, Puzzle }
+import ./show { Cell }
+import ./trades { Flaw, Scales, best_trade }
 
 // How much work a repair may do, in rough steps. An edit takes up to three repairs, and has half a
 // second for them in an ordinary revue, and two in the largest show.
@@ -23,19 +24,27 @@ const most_trades = 30
 // The flaw that starts a run is pressed this hard, so that the next trade doesn't bring it back.
 const first_force = 4
 
-type Search { puzzle: read Puzzle, dice: Dice = Dice(), effort: Int }
+// The dice fall the same way every time, so an edit always brings the same plot.
+type Search { puzzle: read Puzzle, dice: Rng = random.new(1), effort: Int }
 
 // A layout in which every handover has a time.
 data Found { layout: Layout, score: Score }
 
-// The best that it finds, starting both from the puzzle's guide and from this plot.
-pub fn repaired(plot: Plot, puzzle: Puzzle) -> Plot {
-  claim result.night == plot.night
-
+// The best that it finds, starting both from the guide and from the `rival`, which is a plot for
+// tonight. It's none if it finds no plot at all. The page runs this as Wasm, which is three times
+// as fast as JavaScript.
+export fn best_steps(
+  night: Night,
+  goal: Goal,
+  guide: Guide,
+  rival: Guide,
+  kept_pins: Set<Cell>,
+) -> Steps? {
+  puzzle = Puzzle(night, goal, guide, kept_pins)
   limit = min(most_effort, effort_per_need * puzzle.needs.all.size)
   var search = Search { puzzle, effort: limit }, best: Found? = none, idle_rounds = 0, round = 0
-  guided = Layout.of(puzzle, puzzle.guide.mics, puzzle.guide.handovers, edit search.effort)
-  given = Layout.of(puzzle, changes.live_mics(plot), plot.handovers, edit search.effort)
+  guided = Layout.of(puzzle, guide.mics, guide.handovers, edit search.effort)
+  given = Layout.of(puzzle, rival.mics, rival.handovers, edit search.effort)
   while search.effort > 0 and idle_rounds < most_idle_rounds {
     // A large show only has the effort for the first three, which are one of each kind.
     start = if round == 1 {
@@ -52,20 +61,17 @@ pub fn repaired(plot: Plot, puzzle: Puzzle) -> Plot {
     (best, idle_rounds) = (found, 0)
   }
 
-  found = best else return plot
-  familiar = found.layout.with_handovers(puzzle, puzzle.guide.handovers, edit search.effort)
+  found = try best
+  familiar = found.layout.with_handovers(puzzle, guide.handovers, edit search.effort)
   is_as_good =
     familiar.broken.is_empty() and familiar.score(puzzle, edit search.effort) <= found.score
-  planner.follow(
-    plot.night,
-    if is_as_good { familiar.steps(puzzle) } else { found.layout.steps(puzzle) },
-  )
+  if is_as_good { familiar.steps(puzzle) } else { found.layout.steps(puzzle) }
 }
 
 // Goes on until nothing has helped for a while, or the effort is down to `reserve`.
 fn Search.improved(edit self, take layout: Layout, reserve: Int) -> Found? {
   var scales = Scales(@puzzle, edit @dice)
-  while @dice.pick(layout.broken) is some(link) {
+  while @dice.choice(layout.broken) is some(link) {
     if @effort <= reserve { return none }
     @mend(edit layout, edit scales, :link(link), 1)
   }
@@ -74,7 +80,7 @@ fn Search.improved(edit self, take layout: Layout, reserve: Int) -> Found? {
   var flaws = flaws_in(@puzzle, best.layout)
   while @effort > reserve and idle_tries < flaws.size {
     idle_tries += 1
-    found = @after_mending(best, @dice.pick(flaws) else break) else continue
+    found = @after_mending(best, @dice.choice(flaws) else break) else continue
     if found.score < best.score { idle_tries = 0 }
     flaws = flaws_in(@puzzle, found.layout)
     best = found
@@ -95,7 +101,7 @@ fn Search.after_mending(edit self, start: Found, first: Flaw) -> Found? {
       if score <= start.score { return Found { layout, score } }
     }
 
-    flaw = try @dice.pick(new_flaws(@puzzle, layout, start.layout))
+    flaw = try @dice.choice(new_flaws(@puzzle, layout, start.layout))
     @mend(edit layout, edit scales, flaw, 1)
   }
 

@@ -1,6 +1,5 @@
 import ./closeness { Yardstick }
 import ./helpers { Edits, Origin, after_edits }
-import ./planner { Steps }
 
 test "a repair never proposes a step that the plot refuses" (origin: Origin, edits: Edits) {
   set_time_limit(120s)

@@ -105,7 +105,6 @@ fn Timetable.best_entry(
     (start, end) =
       (chance.during.start - night.crossing_time, chance.during.end + night.crossing_time)
 
-    // These are positions, since copying entries is slow in a browser.
     var near = List<Size>()
     for at, it in @entries {
       if it.is_near(pass, Span { start, end }) { near.push(at) }

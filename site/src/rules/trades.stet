@@ -1,6 +1,7 @@
 // Chooses the trade that best mends one flaw in a layout. It goes by a rough sum of what's wrong,
 // in which a flaw weighs more each time that it's picked, so a run of trades doesn't go round in
 // circles.
+import random { Rng }
 import ./layout { At, Cut, Layout, Link, Row, Trade, bench, is_handover, nobody }
 import ./puzzle { Puzzle }
 import ./show { max_performers }
@@ -19,21 +20,6 @@ const noise = 20
 // A need comes off the bench along with its performer's others, up to this many numbers away.
 const bench_reach = 3
 
-// The same numbers come every time, so an edit always brings the same plot. This is Park and
-// Miller's generator, which needs no 64-bit arithmetic, since that's slow in a browser.
-pub type Dice { state: Int = 1 }
-
-pub fn Dice.new() -> Dice { Dice {} }
-
-pub fn Dice.below(edit self, count: Int) -> Int {
-  @state = @state * 16_807 % 2_147_483_647
-  @state % count
-}
-
-pub fn Dice.pick<T: Copy>(edit self, items: [T]) -> T? {
-  if items.is_empty() { none } else { items[@below(items.size)] }
-}
-
 pub type Scales {
   // What a fault weighs, such as a link that can't be made. Then a second microphone, a part that's
   // off the guide's microphone, and a handover.
@@ -51,7 +37,7 @@ pub type Scales {
 
 // The weights were found by trial. They vary, so that runs of trades that start alike go different
 // ways.
-pub fn Scales.new(puzzle: Puzzle, edit dice: Dice) -> Scales {
+pub fn Scales.new(puzzle: Puzzle, edit dice: Rng) -> Scales {
   count = puzzle.needs.all.size
   fault = Weight(15 + dice.below(30))
   (change, handover) = if puzzle.goal == :few_handovers {
@@ -146,7 +132,7 @@ pub fn best_trade(
   layout: Layout,
   scales: Scales,
   flaw: Flaw,
-  edit dice: Dice,
+  edit dice: Rng,
   edit effort: Int,
 ) -> Trade {
   (all, mics, last) = (puzzle.needs.all, puzzle.needs.night.mics, layout.cut_count - 1)
@@ -210,7 +196,7 @@ fn link_weights(puzzle: Puzzle, layout: Layout, scales: Scales) -> List<Int> {
 }
 
 // Only the first row may be the bench.
-fn Hunt.try_rows(edit self, one: Row, other: Row, reaches: [Reach], edit dice: Dice) {
+fn Hunt.try_rows(edit self, one: Row, other: Row, reaches: [Reach], edit dice: Rng) {
   // These are the numbers in which either row has a need, and what it gains to trade all those
   // before each.
   var numbers = List<Cut>(), gains: List<Int> = [0]
@@ -240,7 +226,7 @@ fn Hunt.try_rows(edit self, one: Row, other: Row, reaches: [Reach], edit dice: D
 }
 
 // `gain` is what it does for the needs that it moves.
-fn Hunt.try_trade(edit self, trade: Trade, take gain: Weight, edit dice: Dice) {
+fn Hunt.try_trade(edit self, trade: Trade, take gain: Weight, edit dice: Rng) {
   @work += 1
   gain += @old_links(trade.one, trade) + @old_links(trade.other, trade)
   if gain <= @best_gain { return }

@@ -1,3 +1,4 @@
+import random
 import ./helpers { puzzle_of, quartet }
 import ./layout { laid_out }
 import ./show { Show }
@@ -5,7 +6,7 @@ import ./show { Show }
 // The rows after the best trade for this flaw, once that has been pressed hard.
 fn mended(show: Show, rows: [Int], flaw: Flaw) -> List<Row> {
   puzzle = puzzle_of(show)
-  var layout = laid_out(puzzle, rows), dice = Dice(), effort = 0
+  var layout = laid_out(puzzle, rows), dice = random.new(1), effort = 0
   var scales = Scales(puzzle, edit dice)
   scales.press(puzzle, flaw, 10)
   if flaw is :uncovered(at) { layout.call_up(puzzle, puzzle.needs.all[at].seat) }
