@@ -13,6 +13,7 @@ import ./trades { Flaw, Scales, best_trade }
 // How much work a repair may do, in rough steps. An edit takes up to three repairs, and has half a
 // second for them in an ordinary revue, and two in the largest show.
 const effort_per_need = 36_000
+const least_effort = 1_000_000
 const most_effort = 6_000_000
 
 // It stops sooner if this many fresh starts in a row find nothing better.
@@ -41,7 +42,10 @@ export fn best_steps(
   kept_pins: Set<Cell>,
 ) -> Steps? {
   puzzle = Puzzle(night, goal, guide, kept_pins)
-  limit = min(most_effort, effort_per_need * puzzle.needs.all.size)
+
+  // Covering a voice takes less looking than saving a part does.
+  share = if goal == :few_handovers { effort_per_need / 2 } else { effort_per_need }
+  limit = (share * puzzle.needs.all.size).clamp(least_effort, most_effort)
   var search = Search { puzzle, effort: limit }, best: Found? = none, idle_rounds = 0, round = 0
   guided = Layout.of(puzzle, guide.mics, guide.handovers, edit search.effort)
   given = Layout.of(puzzle, rival.mics, rival.handovers, edit search.effort)
