@@ -16,11 +16,12 @@ show or saves this one to a file, and every change can be undone until the page 
 
 - **Plot** is the grid. Choose a cell and type S (sings), T (talks), D (dances) or Delete, L or R
   for the exit, and P to pin the microphone. Each colored line is one microphone. Anyone who's
-  uncovered is listed with the reason, and with changes that were tried and would help. A sung or
-  spoken part is **cut** if nobody plays it, because an understudy has two in a number. Those are
-  listed too, and the summary counts them as trouble. A part that's being covered shows in the
-  understudy's row, and is pinned there. Changing its role or exit there, or removing it, is refused,
-  and the page says whose row to do that in.
+  uncovered is listed with the reason, and with changes that were tried and would help. Unless every
+  plot is ruled out, the reason says only that no way was found. A sung or spoken part is **cut** if
+  nobody plays it, because an understudy has two in a number. Those are listed too, and the summary
+  counts them as trouble. A part that's being covered shows in the understudy's row, and is pinned
+  there. Changing its role or exit there, or removing it, is refused, and the page says whose row to
+  do that in.
 - **Run-through** plays the show on a plan of the stage.
 - **Handovers** says how long each one takes, and how long there is to spare.
 - **Cue lists** prints a list for each wing, each starting on a new page. Both name every part
@@ -215,14 +216,16 @@ A plot that covered nobody would keep most of those rules, so the rest matters t
 
 - How good the plot is. The planner puts the pins that were met first, then other pins, singers,
   speakers, few handovers, few changes from the last plot, and few crossings. On generated shows
-  with time to spare, it has as few handovers as an exhaustive search.
+  with time to spare, it has as few handovers as an exhaustive search. On a hundred that are short
+  of time, it covers as much as one.
 - That the handovers are put in whichever order works, however the cast is listed. On generated
   shows with up to five handovers competing for a dresser, everyone is covered and every pin is
   accepted.
 - That pins stay met, and the plot gets no worse, when an edit moves the times but leaves every
   handover possible, as a new opening number does.
 - How close the plot stays to the agreed one, and that nobody wears a second microphone for it. On a
-  hundred small shows with time to spare, it changes as few parts as an exhaustive search.
+  hundred small shows with time to spare, and in 140 edits to shows that are short of it, it changes
+  as few parts as an exhaustive search.
 - How little a skip disturbs. On generated plots whose handovers still work when they're moved up,
   nothing else changes unless that covers more. A skip covers as much as removing the number would.
 - That a microphone isn't handed over after its last use, unless that keeps the plot closer to an
@@ -234,7 +237,9 @@ A plot that covered nobody would keep most of those rules, so the rest matters t
 - That more time moves no microphone unless the plot is better for it, and that removing an outsider
   from the cast gives the old plot back. Those are tried on generated plots, both planned and
   written by hand.
-- That each control makes the right edit, and that saving, Undo and a second tab lose nothing.
+- That each control makes the right edit, and that a role or an exit that isn't refused is set.
+- That saving, Undo and a second tab lose nothing, and that a show which was saved without a skipped
+  number's interval opens with its plot.
 - All that's drawn, worded or printed, including each cue's sentence. Page tests read it back, and
   generated shows are played through a second at a time. On generated shows, they also find every
   uncovered part, cut part and pin set aside, on the Plot screen and on both cue lists, and just the
@@ -255,7 +260,7 @@ clashing pins, returns and saving, and all of those on the agreed plot and on sk
 - A microphone goes on its first wearer before the show, and stays on, muted, until it's handed
   over.
 - Wearing two microphones is better than going without. Pins can leave two on someone, and so can a
-  spare, or handovers that had to be reordered. The cue lists show both.
+  spare, covering one more voice, or handovers that had to be reordered. The cue lists show both.
 - Of two clashing pins, the one that's met keeps the microphone through later edits, even if meeting
   the other would cover more singers. Unpinning it lets the other have it.
 - An understudy inherits the parts and their pins. One who's already in a number plays the part that
@@ -299,39 +304,59 @@ The reviews' other questions are settled too:
 
 ## The search's limit
 
-It's a quick search, so when time is short it may miss a better plot. If anyone goes without, it
-tries the handovers in other orders, and then other givers, until a fixed amount of work is done.
+It's a search with a fixed amount of work, so it may miss a better plot. It plans the show from start
+to finish, and then repairs that plot by trading stretches of the show between microphones: to cover
+more if anyone goes without, and to stay close to an agreed plot or the one before a skip.
 
-- On 2,000 small, tight shows, it missed more singers or pins than it had to in at least 5, and in
-  as many when a quarter of the parts were pinned.
-- Of 800 shows in which one dresser has only just enough time for a run of handovers, it left
-  someone uncovered in none with six handovers, 5 with nine, and 99 with twelve.
-- A large show that's short of time throughout can use up the work before its last numbers.
-- A show of 30 or more performers can be left with dozens of speeches uncovered that needn't be, even
-  after a single skip. REVIEWS.md has an example.
-- It doesn't look for a relay, by way of someone who doesn't need the microphone.
-- With a plot agreed, it searches again from that plot. Of 300 small shows with time to spare, it
-  changed one or two parts more than it had to in 8. It doesn't reorder a dresser's handovers just
-  to mark fewer cues.
-- A skip can take away the time that some handovers needed, and then other parts have to move or go
-  uncovered. It may then move more than it has to, as it does in the sample. In 700 skips with time
-  to spare, it moved a part in 2, each for want of a relay.
-- One more voice outranks any number of changed parts. So if a large show's agreed plot leaves many
-  uncovered, a small edit can find a plot that covers more, and changes a hundred parts.
+slow/survey.stet makes every single edit of these kinds to the sample, and has an exhaustive search
+try to beat each plot, without relays or second microphones. These are with the plot agreed.
 
-An edit to the largest show took from 0.2 to 0.6 seconds in Chromium, with or without pins. With a
-plot agreed, it took from 0.3 to 0.9. Skipping a number took from 0.3 to 0.8, agreed or not.
+| Edit                                    | Tried | Covers less | Changes a part too many | Undecided |
+| --------------------------------------- | ----: | ----------: | ----------------------: | --------: |
+| Sending on an understudy from the cast  |   182 |           0 |                       2 |         4 |
+| A pin that's accepted                   |   383 |           0 |                       1 |         0 |
+| Setting or clearing a role              |   504 |           0 |                       1 |        23 |
+| An exit                                 |    79 |           0 |                       0 |         0 |
+| Fitting or Crossing, from 10 to 150     |    28 |           0 |                       0 |         6 |
+| A skip                                  |    12 |           0 |                       0 |         1 |
+| A dead microphone                       |     9 |           0 |                       0 |         9 |
+| Moving a number                         |   121 |           0 |                       0 |        34 |
+| All                                     | 1,318 |           0 |                       4 |        77 |
+
+"Undecided" means that the exhaustive search gave up before it found a better plot or ruled one out,
+so those may hide more misses. With nothing agreed, none of the 1,318 was seen to cover less, no skip
+was seen to move more than it had to, and 65 were undecided.
+
+- Of 2,000 generated shows of ten performers that are short of time, it covered less than it could
+  have in at least 5.
+- It doesn't look for a relay, by way of someone who doesn't need the microphone. In 700 skips with
+  time to spare, it moved a part in 2, each for want of one.
+- It doesn't reorder a dresser's handovers just to mark fewer cues.
+- A large show that leaves dozens uncovered can use up the work while there's still more to find.
+  One more voice outranks any number of changed parts, so a small edit to such a show can cover
+  more, and change a hundred parts.
+
+In Chromium, an edit to the sample took up to 0.45 seconds, and one to the largest show up to 1.3,
+agreed or not. The repair runs as WebAssembly for that.
 
 ## The code
 
-site/src/rules has the rules, with no page in them: `show` is what's typed, `night` lays it out in
-time, `planner` searches, `diary` finds times for its handovers, `carry` keeps a plot through an
-edit that costs nothing, `plot` checks, and `cover` says what an understudy costs. `agreement` keeps
-the agreed plot, `closeness` measures others against it, and `changes` and `markup` say what's
-different. `skipping` chooses the plot after a skip. `promises` states the rules from the typed show
-through to the plot, and rules/proofs has the lemmas behind them. `desk` and `cursor` hold the
-page's state, and views/ draws it. To check it all, run `stet prove --thorough` and
-`stet test --thorough --scripts`.
+site/src/rules has the rules, with no page in them:
+
+- `show` is what's typed, `row` edits it from the grid, and `night` lays it out in time.
+- `planner` searches, and `diary` finds times for its handovers. `mending` then calls on `repair`,
+  which makes `trades` in a `layout`, with a `timetable` for the handovers and a `puzzle` of lookups.
+- `plot` checks the steps, `carry` keeps a plot through an edit that costs nothing, `skipping`
+  chooses the plot after a skip, and `cover` says what an understudy costs.
+- `agreement` keeps the agreed plot, `closeness` measures others against it, and `changes` and
+  `markup` say what's different.
+- `older` opens what earlier releases saved.
+- `promises` states the rules from the typed show through to the plot, and rules/proofs has the
+  lemmas behind them. `exhaustive` is the slow search that tests compare with.
+
+`desk` and `cursor` hold the page's state, and views/ draws it. To check it all, run
+`stet prove --thorough` and `stet test --thorough --scripts`. After changing the search, run
+`stet build slow/survey.stet && tmp/survey` for the table above.
 
 The page uses Stet's look, data_table, sortable, undo, uploads, icons, dialog, toasts, tabs, menus,
 tooltips and shortcuts. It leaves these:
