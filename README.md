@@ -28,8 +28,10 @@ show or saves this one to a file, and every change can be undone until the page 
   that's uncovered or cut, and every pin that's **set aside** for an understudy's other pin. Every
   printed page names the show, and its wing or the sound desk. Each list closes with "End of list".
 - **Set-up** has the running order with its "Skip tonight" switches, the cast, the microphones, the
-  dressers and the times. No performer can take another's name, nor a dresser another dresser's,
-  even in other capitals. A show that was saved with such names still opens, and can be edited.
+  dressers and the times. The page refuses a performer's name that another performer has, and a
+  dresser's that another dresser has, even in other capitals. It checks a performer's against the
+  cast that this tab has seen, so a tab that missed another's save can give two performers one name.
+  A show that was saved with such names still opens, and can be edited.
 - **Someone's sick** shows how the night would go with each understudy, and sends one on. The
   "Best fit" has the fewest sung parts cut or uncovered, then the fewest spoken ones, which a
   dancer's unmet pin counts with, then the fewest cut dances, and then the fewest handovers. Ties
