@@ -1,26 +1,16 @@
 // Voices that can be covered are, even when that takes several changes at once.
-import test_tabs { BrowserTab, css, open_tab }
-import ./driver { cell, enter, open_show, summary }
+import test_tabs { open_tab }
+import ./driver { cell, count_second_mics, enter_in_set_up, open_show, summary }
 import ./rules/helpers { big_show }
 
 with test_tabs
-
-fn set_times(tab: BrowserTab, times: [(Str, Str)]) {
-  tab.click("Set-up")
-  for (name, seconds) in times { enter(tab, "{name}, in seconds", seconds) }
-}
-
-fn count_second_mics(tab: BrowserTab) -> Int {
-  tab.click("Cue lists")
-  tab.count(css(".also"))
-}
 
 test "every voice in the sample is covered with a longer crossing or fitting, or one more song" {
   set_time_limit(120s)
   tab = open_tab("/")
   match each(0..3) {
-    0 => set_times(tab, [("Crossing", "80")])
-    1 => set_times(tab, [("Fitting", "100")])
+    0 => enter_in_set_up(tab, "Crossing, in seconds", "80")
+    1 => enter_in_set_up(tab, "Fitting, in seconds", "100")
     else => {
       tab.click(cell("Luca", "Moon over Martinique"))
       tab.press("s")
@@ -33,7 +23,7 @@ test "every voice in the sample is covered with a longer crossing or fitting, or
 test "with two minutes for each, the sample loses one speech and no song" {
   set_time_limit(120s)
   tab = open_tab("/")
-  set_times(tab, [("Fitting", "120"), ("Crossing", "120")])
+  for name in ["Fitting", "Crossing"] { enter_in_set_up(tab, "{name}, in seconds", "120") }
   expect summary(tab)[0] == "1 part uncovered, none sung" and count_second_mics(tab) == 0
 }
 

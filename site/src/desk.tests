@@ -1,6 +1,6 @@
 // Edits that should cost nothing leave the plot as the crew has learned it.
 import test_tabs { BrowserTab, css, open_tab }
-import ./driver { enter, open_show, summary }
+import ./driver { enter, enter_in_set_up, open_show, summary }
 import ./rules/helpers { quartet }
 
 with test_tabs
@@ -19,11 +19,6 @@ fn hard_night() -> BrowserTab {
   tab.click("Mic 4 is working")
   expect summary(tab)[..2] == ["1 sung part and 7 others uncovered", "8 handovers"]
   tab
-}
-
-fn set_up(tab: BrowserTab, field: Str, text: Str) {
-  tab.click("Set-up")
-  enter(tab, field, text)
 }
 
 fn send_on_quinn_for_beto(tab: BrowserTab) {
@@ -53,7 +48,7 @@ test "renaming a dresser on a hard night changes only her name" {
   set_time_limit(120s)
   tab = hard_night()
   (mics, papers) = (grid(tab), paperwork(tab))
-  set_up(tab, "Name of Odile", "Odette")
+  enter_in_set_up(tab, "Name of Odile", "Odette")
   expect grid(tab) == mics
   expect paperwork(tab) == papers.map(it => it.replace("Odile", "Odette"))
 }
@@ -63,7 +58,7 @@ test "renaming a dresser after a reload changes only her name" {
   tab = without_pip()
   (mics, papers) = (grid(tab), paperwork(tab))
   tab.reload()
-  set_up(tab, "Name of Odile", "Odette")
+  enter_in_set_up(tab, "Name of Odile", "Odette")
   expect grid(tab) == mics
   expect paperwork(tab) == papers.map(it => it.replace("Odile", "Odette"))
 }
@@ -97,7 +92,7 @@ test "a longer pause on a hard night takes nobody's microphone away" {
   set_time_limit(120s)
   tab = hard_night()
   mics = grid(tab)
-  set_up(tab, "Pause after Havana After Dark", "0:50")
+  enter_in_set_up(tab, "Pause after Havana After Dark", "0:50")
   expect summary(tab)[..2] == ["1 sung part and 7 others uncovered", "8 handovers"]
   expect grid(tab) == mics
 }
@@ -106,7 +101,7 @@ test "a longer number that gains nothing leaves every part on its microphone" {
   set_time_limit(120s)
   tab = without_pip()
   (mics, figures) = (grid(tab), summary(tab)[..2])
-  set_up(tab, "Running time of Havana After Dark", "4:05")
+  enter_in_set_up(tab, "Running time of Havana After Dark", "4:05")
   expect summary(tab)[..2] == figures
   expect grid(tab) == mics
 }
@@ -115,7 +110,7 @@ test "more time is still put to use" {
   set_time_limit(120s)
   tab = open_show(quartet(1, [(120, 59, "S< -"), (120, 0, "- S<")]))
   expect summary(tab)[..2] == ["1 sung part uncovered", "0 handovers"]
-  set_up(tab, "Pause after Number 1", "1:00")
+  enter_in_set_up(tab, "Pause after Number 1", "1:00")
   expect summary(tab)[..2] == ["Every voice has a mic", "1 handover"]
   expect read_screen(tab, "Handovers", "tbody td").join(" | ")
     == "2:00 | As Number 1 ends | Mic 1 | Ana | Bo | Stage left | Lou | 1:00 | 0:00 tight"

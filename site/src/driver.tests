@@ -1,6 +1,6 @@
 // What the page tests share.
 import json
-import test_tabs { BrowserTab, css, open_blank_tab, wait }
+import test_tabs { BrowserTab, css, open_blank_tab, open_tab, wait }
 import ./rules/production { Production }
 import ./rules/show { Show }
 
@@ -12,6 +12,13 @@ pub fn open_show(show: Show) -> BrowserTab {
   tab.visit("/")
   tab.store(:local, "production", json.encode(Production.of(show)))
   tab.reload()
+  tab
+}
+
+// Opens the page on the sample, and agrees its plot.
+pub fn open_agreed_sample() -> BrowserTab {
+  tab = open_tab("/")
+  tab.click("Agree this plot")
   tab
 }
 
@@ -27,10 +34,36 @@ pub fn doing(tab: BrowserTab, performer: Str, number: Str) -> Text {
 
 pub fn summary(tab: BrowserTab) -> List<Text> { tab.texts(css(".summary li")) }
 
+// What the summary says of the agreed plot, which is nothing if there's none.
+pub fn standing(tab: BrowserTab) -> Text { tab.texts(css(".summary .agreement")).join("; ") }
+
+// Reads from the cue lists, and ends on the Plot screen.
+pub fn on_paper(tab: BrowserTab, selector: Str) -> List<Text> {
+  tab.click("Cue lists")
+  texts = tab.texts(css(selector))
+  tab.click("Plot")
+  texts
+}
+
+pub fn count_second_mics(tab: BrowserTab) -> Int { on_paper(tab, ".also").size }
+
 // Types in a field, and finishes the entry.
 pub fn enter(tab: BrowserTab, field: Str, text: Str) {
   tab.type(field, text)
   tab.press("enter")
+}
+
+// These two use a control on the Set-up screen, and end on the Plot screen.
+pub fn click_in_set_up(tab: BrowserTab, control: Str) {
+  tab.click("Set-up")
+  tab.click(control)
+  tab.click("Plot")
+}
+
+pub fn enter_in_set_up(tab: BrowserTab, field: Str, text: Str) {
+  tab.click("Set-up")
+  enter(tab, field, text)
+  tab.click("Plot")
 }
 
 pub fn latest_toast(tab: BrowserTab) -> Text { tab.texts(css(".toast")).first() else "" }

@@ -1,25 +1,17 @@
 // Skipping a number for the night, from its switch to the paper.
 import test_tabs { BrowserTab, css, open_tab }
-import ./driver { call_in_sick, cell, doing, enter, forecast, open_show, summary }
+import ./driver {
+  call_in_sick, cell, click_in_set_up, doing, enter, enter_in_set_up, forecast, on_paper,
+  open_agreed_sample, open_show, summary,
+}
 import ./rules/helpers { quartet }
 import ./rules/sample
 import ./screens { Screen }
 
 with test_tabs
 
-// Skips the number, or puts it back. This ends on the Plot screen, as the other helpers here do.
-fn flip(tab: BrowserTab, title: Str) {
-  tab.click("Set-up")
-  tab.click("Skip tonight: {title}")
-  tab.click("Plot")
-}
-
-fn on_paper(tab: BrowserTab, selector: Str) -> List<Text> {
-  tab.click("Cue lists")
-  texts = tab.texts(css(selector))
-  tab.click("Plot")
-  texts
-}
+// Skips the number, or puts it back.
+fn flip(tab: BrowserTab, title: Str) { click_in_set_up(tab, "Skip tonight: {title}") }
 
 // The notices, which must be the same on both cue lists.
 fn notices(tab: BrowserTab) -> List<Text> {
@@ -55,8 +47,7 @@ test "skipping Deckhand Stomp moves the later cues up, and changes no other part
 }
 
 test "with a plot agreed, only the skipped parts change, and putting them back is as agreed" {
-  tab = open_tab("/")
-  tab.click("Agree this plot")
+  tab = open_agreed_sample()
   agreed = on_paper(tab, ".cue-sheet")
   flip(tab, "Deckhand Stomp")
   changes = [("Finn", 6), ("Hugo", 8), ("Jonas", 5)].map(((name, mic)) => {
@@ -174,8 +165,7 @@ test "a plot can be agreed with a number skipped, and putting it back is then a 
 test "every number can be skipped, travel in a file, and be put back in another order" {
   set_time_limit(120s)
   titles = sample.revue().numbers.map(it => it.title)
-  tab = open_tab("/")
-  tab.click("Agree this plot")
+  tab = open_agreed_sample()
   for title in titles { flip(tab, title) }
   for screen in Screen.all {
     tab.click(screen.label)
@@ -227,16 +217,10 @@ test "a reprise with the same title isn't taken for the number that's skipped" {
   expect notices(tab) == ["Skipped tonight: Number 1 (number 2 in the running order)"]
 }
 
-fn set_interval(tab: BrowserTab, time: Str) {
-  tab.click("Set-up")
-  enter(tab, "Pause after Havana After Dark", time)
-  tab.click("Plot")
-}
-
 test "the interval stays when the number before it is skipped" {
   set_time_limit(120s)
   tab = open_tab("/")
-  set_interval(tab, "15:00")
+  enter_in_set_up(tab, "Pause after Havana After Dark", "15:00")
   expect summary(tab)[4] == "Runs 55:05"
   expect on_paper(tab, ".wing-right .time").reversed()[..3] == ["44:40", "43:40", "43:40"]
   others = List.filled_by(12, at => at + 1).filter(column => column != 6)
@@ -246,7 +230,7 @@ test "the interval stays when the number before it is skipped" {
   expect on_paper(tab, ".wing-right .time").reversed()[..3] == ["40:40", "39:40", "39:40"]
   expect on_paper(tab, ".moment").all(it => not it.contains("Havana"))
   for (time, total) in [("5:00", "41:05"), ("4:59", "36:05")] {
-    set_interval(tab, time)
+    enter_in_set_up(tab, "Pause after Havana After Dark", time)
     expect summary(tab)[4] == "Runs {total}"
   }
 
@@ -258,7 +242,7 @@ test "the interval goes if no number is played before it, or none after it" {
   set_time_limit(120s)
   (first, last, total) = each((0, 5, "20:10"), (5, 11, "15:45"))
   tab = open_tab("/")
-  set_interval(tab, "15:00")
+  enter_in_set_up(tab, "Pause after Havana After Dark", "15:00")
   for number in sample.revue().numbers[first..=last] { flip(tab, number.title) }
   expect summary(tab)[4] == "Runs {total}"
 }

@@ -1,42 +1,28 @@
 import test_tabs { BrowserTab, css, open_tab }
-import ../driver { call_in_sick, candidate, cell, doing, enter, forecast, open_show, summary }
+import ../driver {
+  call_in_sick, candidate, cell, click_in_set_up, doing, enter, forecast, on_paper,
+  open_agreed_sample, open_show, standing, summary,
+}
 import ../rules/helpers { quartet }
 import ../rules/show { Wing }
 
 with test_tabs
 
-fn agreed_sample() -> BrowserTab {
-  tab = open_tab("/")
-  tab.click("Agree this plot")
-  tab
-}
-
-fn set_up(tab: BrowserTab, control: Str) {
-  tab.click("Set-up")
-  tab.click(control)
-  tab.click("Plot")
-}
-
-// Both cue lists, in full. This ends on the Plot screen.
-fn paper(tab: BrowserTab) -> List<Text> {
-  tab.click("Cue lists")
-  sheets = tab.texts(css(".cue-sheet"))
-  tab.click("Plot")
-  sheets
-}
+// Every list, in full.
+fn paper(tab: BrowserTab) -> List<Text> { on_paper(tab, ".cue-sheet") }
 
 test "the agreed plot comes back when a dead microphone is mended, even after a reload" {
-  tab = agreed_sample()
+  tab = open_agreed_sample()
   agreed = paper(tab)
-  set_up(tab, "Mic 5 is working")
+  click_in_set_up(tab, "Mic 5 is working")
   expect paper(tab) != agreed
   tab.reload()
-  set_up(tab, "Mic 5 is working")
+  click_in_set_up(tab, "Mic 5 is working")
   expect paper(tab) == agreed and standing(tab) == "As agreed"
 }
 
 test "it comes back when a performer does" {
-  tab = agreed_sample()
+  tab = open_agreed_sample()
   agreed = paper(tab)
   call_in_sick(tab, "Celeste")
   tab.click(candidate("Imani"))
@@ -45,7 +31,7 @@ test "it comes back when a performer does" {
 }
 
 test "it comes back under a new dresser's name" {
-  tab = agreed_sample()
+  tab = open_agreed_sample()
   agreed = paper(tab)
   tab.click("Set-up")
   tab.click("Remove Pip")
@@ -56,7 +42,7 @@ test "it comes back under a new dresser's name" {
 }
 
 test "agreeing can be undone" {
-  tab = agreed_sample()
+  tab = open_agreed_sample()
   expect tab.is_visible("Drop the agreed plot")
   tab.click("Undo")
   expect not tab.is_visible("Drop the agreed plot") and tab.is_disabled("Undo")
@@ -64,9 +50,9 @@ test "agreeing can be undone" {
 
 test "another tab's agreement isn't lost to an edit here" {
   tab = open_tab("/")
-  other = agreed_sample()
-  set_up(tab, "Mic 5 is working")
-  set_up(other, "Mic 5 is working")
+  other = open_agreed_sample()
+  click_in_set_up(tab, "Mic 5 is working")
+  click_in_set_up(other, "Mic 5 is working")
   expect tab.is_visible("Drop the agreed plot") and summary(tab)[1] == "11 handovers"
   expect paper(tab) == paper(open_tab("/", browser: "laptop"))
 }
@@ -78,15 +64,13 @@ fn changes(tab: BrowserTab) -> List<Text> {
   listed
 }
 
-fn standing(tab: BrowserTab) -> Text { tab.texts(css(".summary .agreement")).join("; ") }
-
 fn type_in(tab: BrowserTab, performer: Str, number: Str, key: Str) {
   tab.click(cell(performer, number))
   tab.press(key)
 }
 
 test "a part that's deleted and one that's added have both changed, until they're agreed" {
-  tab = agreed_sample()
+  tab = open_agreed_sample()
   type_in(tab, "Noor", "Purser's Lament", "delete")
   type_in(tab, "Noor", "Sirens", "s")
   expected: List<Text> = [
@@ -115,7 +99,7 @@ test "changes are in tonight's running order, with those of removed numbers and 
   tab.click("Set-up")
   for name in ["Number 1", "Ana"] { tab.click("Remove {name}") }
   enter(tab, "Title of Number 2", "Duet")
-  set_up(tab, "Mic 3 is working")
+  click_in_set_up(tab, "Mic 3 is working")
   expect changes(tab) == [
     "Duet Cy's part, played by Di Agreed: mic 3. Tonight: none.",
     "Duet Ana's part, played by nobody Agreed: mic 1. Tonight: none.",
@@ -128,18 +112,10 @@ test "changes are in tonight's running order, with those of removed numbers and 
 test "a show that has been emptied still lists its changes, and can drop the agreed plot" {
   tab = open_show(quartet(1, [(100, 0, "S<")]))
   tab.click("Agree this plot")
-  set_up(tab, "Remove Number 1")
+  click_in_set_up(tab, "Remove Number 1")
   expect changes(tab).size == 1 and standing(tab) == "1 part changed"
   tab.click("Drop the agreed plot")
   expect changes(tab).is_empty() and standing(tab) == ""
-}
-
-// This ends on the Plot screen.
-fn on_paper(tab: BrowserTab, selector: Str) -> List<Text> {
-  tab.click("Cue lists")
-  texts = tab.texts(css(selector))
-  tab.click("Plot")
-  texts
 }
 
 fn marked(tab: BrowserTab, wing: Wing) -> List<Text> {
@@ -159,7 +135,7 @@ test "just after agreeing, nothing is listed or marked" {
 }
 
 test "an outsider changes no part, but the lines that name them are new" {
-  tab = agreed_sample()
+  tab = open_agreed_sample()
   call_in_sick(tab, "Beto")
   enter(tab, "Understudy's name", "Quinn")
   expect changes(tab).is_empty() and standing(tab) == "Only the cue lists differ"
@@ -188,7 +164,7 @@ test "an outsider changes no part, but the lines that name them are new" {
 }
 
 test "cues that a longer number has put off say when they were" {
-  tab = agreed_sample()
+  tab = open_agreed_sample()
   tab.click("Set-up")
   enter(tab, "Running time of Storm Ballet", "3:10")
   expect standing(tab) == "Only the cue lists differ"
@@ -216,7 +192,7 @@ test "lines for people who have gone are under Not tonight, with tonight's names
 }
 
 test "printing adds a page for the sound desk if a part has changed" {
-  tab = agreed_sample()
+  tab = open_agreed_sample()
   type_in(tab, "Noor", "Sirens", "s")
   listed = changes(tab)
   tab.click("Cue lists")
@@ -226,9 +202,9 @@ test "printing adds a page for the sound desk if a part has changed" {
 }
 
 test "a microphone that isn't needed stays in the rack, until the agreed plot is dropped" {
-  tab = agreed_sample()
+  tab = open_agreed_sample()
   agreed = paper(tab)
-  set_up(tab, "Add a mic")
+  click_in_set_up(tab, "Add a mic")
   expect standing(tab) == "As agreed" and summary(tab)[1] == "11 handovers" and paper(tab) == agreed
   tab.click("Drop the agreed plot")
   expect standing(tab) == "" and summary(tab)[1] == "7 handovers" and changes(tab).is_empty()
@@ -238,11 +214,11 @@ test "a microphone that isn't needed stays in the rack, until the agreed plot is
 }
 
 test "a spare takes a dead microphone's five parts, and nothing else changes" {
-  tab = agreed_sample()
-  set_up(tab, "Mic 5 is working")
+  tab = open_agreed_sample()
+  click_in_set_up(tab, "Mic 5 is working")
   uncovered = tab.texts(css(".uncovered li strong"))
   expect uncovered.size <= 4 and uncovered.all(it => it.contains(" speaks in "))
-  set_up(tab, "Add a mic")
+  click_in_set_up(tab, "Add a mic")
   expect summary(tab)[..2] == ["Every voice has a mic", "11 handovers"]
   expect standing(tab) == "5 parts changed"
   parts = [
@@ -272,7 +248,7 @@ test "a spare takes a dead microphone's five parts, and nothing else changes" {
 }
 
 test "an understudy from the cast changes her own part, sooner than wear a second microphone" {
-  tab = agreed_sample()
+  tab = open_agreed_sample()
   call_in_sick(tab, "Amara")
   expect forecast(tab, "Imani")
     == "All covered, 10 handovers, cuts 3 dances, changes 1 part Best fit"
@@ -285,8 +261,8 @@ test "an understudy from the cast changes her own part, sooner than wear a secon
 }
 
 test "the agreed plot travels in the show's file" {
-  tab = agreed_sample()
-  set_up(tab, "Mic 5 is working")
+  tab = open_agreed_sample()
+  click_in_set_up(tab, "Mic 5 is working")
   listed = changes(tab)
   for item in ["Save to a file", "Start a new show"] {
     tab.click("More")
@@ -298,7 +274,7 @@ test "the agreed plot travels in the show's file" {
   tab.add_file(saved.name, "application/json", saved.body)
   tab.type(css("input[type=file]"), saved.name)
   expect changes(tab) == listed and not listed.is_empty()
-  set_up(tab, "Mic 5 is working")
+  click_in_set_up(tab, "Mic 5 is working")
   expect standing(tab) == "As agreed"
 }
 
