@@ -1,41 +1,27 @@
-import random
 import test_tabs { css, open_tab }
 import ./driver { cell, doing, open_show, summary }
-import ./rules/helpers { quartet }
-import ./rules/show { Part, Role, Show, Wing, max_dressers, max_mics, max_numbers, max_performers }
+import ./rules/helpers { big_show, quartet }
+import ./rules/show { Show, max_dressers, max_mics, max_numbers, max_performers }
 import ./screens { Screen }
 
 with test_tabs
 
-// Everything is at its limit, and there are a few more voices than can be covered.
-fn largest_show() -> Show {
-  var show = Show { title: "Gala", mic_count: max_mics }, dice = random.new(7)
-  for count in 1..=max_performers { show.add_performer("Performer {count}") }
-  for count in 0..max_dressers { show.hire_dresser(Wing.all[count % 2]) }
-  for place in 0..max_numbers {
-    show.add_number("Number {place + 1}", 180, 10)
-    for performer in 1..=max_performers {
-      role = Role.all.get(dice.below(4)) else continue
-      show.numbers[place].parts[performer] = Part { role, exit: Wing.all[dice.below(2)] }
-    }
-  }
-
-  show
+// Everything is at its limit. With short pauses, there are a few more voices than can be covered.
+fn largest_show(pause: Int) -> Show {
+  big_show(7, max_performers, max_numbers, max_mics, max_dressers, 4, times: (180, pause))
 }
 
 test "the largest show can be edited" {
   set_time_limit(120s)
-  tab = open_show(largest_show())
-  tab.click(cell("Performer 40", "Number 40"))
+  tab = open_show(largest_show(10))
+  tab.click(cell("P40", "N40"))
   for key in ["delete", "d", "r"] { tab.press(key) }
-  expect doing(tab, "Performer 40", "Number 40") == "dances, leaves stage right"
+  expect doing(tab, "P40", "N40") == "dances, leaves stage right"
 }
 
 test "with time for its handovers, the largest show changes few parts for a dead microphone" {
   set_time_limit(120s)
-  var show = largest_show()
-  for edit number in show.numbers { number.pause = 120 }
-  tab = open_show(show)
+  tab = open_show(largest_show(120))
   tab.click("Agree this plot")
   on_mic_3 = tab.count(css(`td[aria-label*="on mic 3,"]`))
   tab.click("Set-up")
@@ -47,13 +33,11 @@ test "with time for its handovers, the largest show changes few parts for a dead
 
 test "with time for its handovers, the largest show skips a number and moves no other part" {
   set_time_limit(120s)
-  var show = largest_show()
-  for edit number in show.numbers { number.pause = 120 }
-  tab = open_show(show)
+  tab = open_show(largest_show(120))
   others = css("tbody td:not(:nth-of-type(20))")
   mics = tab.texts(others)
   tab.click("Set-up")
-  tab.click("Skip tonight: Number 20")
+  tab.click("Skip tonight: N20")
   tab.click("Plot")
   expect summary(tab)[0] == "Every voice has a mic" and tab.texts(others) == mics
 }

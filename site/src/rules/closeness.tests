@@ -1,19 +1,11 @@
 import random
 import ./helpers {
-  ana, bo, cy, Edit, Edits, Gap, Origin, after_edits, agreed_sample, edited, quartet, skipping,
+  Edit, Edits, Gap, Origin, after_edits, agreed_sample, ana, bo, cy, edited, misses, quartet,
+  skipping,
 }
 import ./night { Span }
 import ./production { Production }
 import ./show { Cell, Mic, Part }
-
-fn misses(production: Production) -> List<Int> {
-  missed = production.plot().uncovered()
-  [
-    missed.count(it => it.pin is not none),
-    missed.count(it => it.role == :sings),
-    missed.count(it => it.role == :speaks),
-  ]
-}
 
 fn distance(production: Production) -> Distance {
   agreed = production.agreed else panic("a plot was agreed")
@@ -30,7 +22,7 @@ test "staying close never costs a pin or a voice" (origin: Origin, earlier: Edit
   before = after_edits(origin.production().with_plot_agreed(), earlier)
   plain = latest.made_to(Production { ..before, agreed: none }) else return
   close = latest.made_to(before) else panic("an edit isn't refused for the agreed plot's sake")
-  expect is_back(close) or misses(close) <= misses(plain)
+  expect is_back(close) or misses(close.plot()) <= misses(plain.plot())
 }
 
 test "while the agreed steps still work, only a pin or a voice is worth any mark" (
@@ -47,8 +39,8 @@ test "while the agreed steps still work, only a pin or a voice is worth any mark
   // A pin that has come to be met keeps its microphone, as the next test shows.
   met = changes.live_mics(later.plot())
   if first.plot().uncovered().any(it => it.pin is some(pin) and met.get(it.cell) == pin) { return }
-  if misses(roomier) < misses(first) { return }
-  expect misses(roomier) == misses(first)
+  if misses(roomier.plot()) < misses(first.plot()) { return }
+  expect misses(roomier.plot()) == misses(first.plot())
   expect distance(roomier) <= Distance {
     second_mics: 0,
     changed_parts: 0,
@@ -119,7 +111,7 @@ test "more time gives a plot that's closer or covers more, or else the same one"
   kept = Production { ..after, steps: carry.retimed(before.plot(), after.plot().night) }
   expect is_back(after)
     or after == kept
-    or (misses(after), distance(after)) < (misses(kept), distance(kept))
+    or (misses(after.plot()), distance(after)) < (misses(kept.plot()), distance(kept))
 }
 
 test "a longer pause doesn't trade the agreed plot for one with fewer handovers" {
@@ -185,7 +177,7 @@ test "nobody wears a second microphone that they needn't have, unless that was a
   plain = latest.made_to(Production { ..before, agreed: none }) else return
   close = latest.made_to(before) else panic("an edit isn't refused for the agreed plot's sake")
   if wears_two(close) {
-    expect wears_two(first) or wears_two(plain) or misses(close) < misses(plain)
+    expect wears_two(first) or wears_two(plain) or misses(close.plot()) < misses(plain.plot())
   }
 }
 

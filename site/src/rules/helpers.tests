@@ -250,7 +250,30 @@ pub fn edited(before: Production, make_change: fn(edit Show)) -> Production {
 
 pub fn agreed_sample() -> Production { Production.of(sample.revue()).with_plot_agreed() }
 
+// The planner's own plot. It stops before the repair, so where anyone goes without, the page's plot
+// may cover more. `Production.of` gives that one.
+pub fn unrepaired_plot(show: Show) -> Plot {
+  night = Night.of(show)
+  planner.follow(night, planner.plan(night))
+}
+
+// How many pins, singers and speakers go without, in the README's order. These two are counted
+// here, apart from the ranking that they check.
+pub fn misses(plot: Plot) -> (Int, Int, Int) {
+  missed = plot.uncovered()
+  (
+    missed.count(it => it.pin is not none),
+    missed.count(it => it.role == :sings),
+    missed.count(it => it.role == :speaks),
+  )
+}
+
+pub fn misses_and_handovers(plot: Plot) -> ((Int, Int, Int), Int) {
+  (misses(plot), plot.handovers.size)
+}
+
 // A show of any size, in which a part is sung, spoken or danced with odds of one in `odds` each.
+// Unless they're given, each number's running time and pause are drawn too.
 pub fn big_show(
   seed: Int,
   performers: Int,
@@ -258,12 +281,14 @@ pub fn big_show(
   mic_count: Mic,
   dressers: Int,
   odds: Int,
+  times: (Int, Int)? = none,
 ) -> Show {
   var show = Show { title: "Big", mic_count }, dice = random.new(seed)
   for count in 1..=performers { show.add_performer("P{count}") }
   for count in 0..dressers { show.hire_dresser(Wing.all[count % 2]) }
   for place in 0..numbers {
-    show.add_number("N{place + 1}", 150 + 10 * dice.below(12), 10 + 5 * dice.below(4))
+    (running_time, pause) = times else (150 + 10 * dice.below(12), 10 + 5 * dice.below(4))
+    show.add_number("N{place + 1}", running_time, pause)
     for performer in 1..=performers {
       role = Role.all.get(dice.below(odds)) else continue
       show.numbers[place].parts[performer] = Part { role, exit: Wing.all[dice.below(2)] }

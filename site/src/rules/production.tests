@@ -1,4 +1,6 @@
-import ./helpers { Few, Origin, Recipe, Six, ana, bo, cy, di, quartet, skipping }
+import ./helpers {
+  Few, Origin, Recipe, Six, ana, bo, cy, di, misses, misses_and_handovers, quartet, skipping,
+}
 import ./night { Span }
 import ./plot { Handover }
 import ./sample
@@ -77,17 +79,6 @@ test "new names change nothing in a plot but the names" (origin: Origin, spared:
 data Extension { place: u8, is_pause: Bool, seconds: u8 }
 type Extensions = List<Extension> where it.size <= 4
 
-// How a plot falls short, in the README's order.
-fn shortfall(plot: Plot) -> List<Int> {
-  missed = plot.uncovered()
-  [
-    missed.count(it => it.pin is not none),
-    missed.count(it => it.role == :sings),
-    missed.count(it => it.role == :speaks),
-    plot.handovers.size,
-  ]
-}
-
 fn routes(plot: Plot) -> List<(Mic, Int, Int, Str, Str)> {
   plot.handovers.map(it => (it.mic, it.giver, it.receiver, it.from.label, it.to.label))
 }
@@ -107,8 +98,8 @@ test "more time gives a better plot, or the same one" (origin: Origin, extension
     before = production.plot()
     production = production.revised(show)
     after = production.plot()
-    if shortfall(after) < shortfall(before) { continue }
-    expect shortfall(after) == shortfall(before)
+    if misses_and_handovers(after) < misses_and_handovers(before) { continue }
+    expect misses_and_handovers(after) == misses_and_handovers(before)
     expect mics_by_part(after) == mics_by_part(before)
     expect Steps.of(after).presets == Steps.of(before).presets and routes(after) == routes(before)
   }
@@ -352,8 +343,10 @@ test "an edit that leaves every handover possible gives a better plot, or the sa
     after = production.plot()
     met = met_pins(after)
     expect met_pins(before).all(cell => met.has(cell))
-    expect shortfall(after) <= shortfall(before)
-    if shortfall(after) == shortfall(before) { expect mics_in_use(after) == mics_in_use(before) }
+    expect misses_and_handovers(after) <= misses_and_handovers(before)
+    if misses_and_handovers(after) == misses_and_handovers(before) {
+      expect mics_in_use(after) == mics_in_use(before)
+    }
   }
 }
 
@@ -504,8 +497,8 @@ test "if the handovers still work when they're moved up, a skip changes nothing 
 
   kept = planner.follow(now.night, steps)
   if Steps.of(kept) != steps or parts_moved(was, kept) > 0 { return }
-  expect shortfall(now)[..3] <= shortfall(kept)[..3]
-  if shortfall(now)[..3] == shortfall(kept)[..3] {
+  expect misses(now) <= misses(kept)
+  if misses(now) == misses(kept) {
     expect mics_in_use(now) == mics_in_use(kept)
       and Set.of(now.handovers) == Set.of(steps.handovers)
   }
@@ -521,8 +514,7 @@ test "a skip covers as much as removing the number would" (origin: Origin, pick:
   _ = without.numbers.remove(place)
   (was, skipped, removed) =
     (before.plot(), with_skipped(before, place), before.revised(without).plot())
-  expect (lost_pins(was, skipped), shortfall(skipped)[..3])
-    <= (lost_pins(was, removed), shortfall(removed)[..3])
+  expect (lost_pins(was, skipped), misses(skipped)) <= (lost_pins(was, removed), misses(removed))
 }
 
 test "a tab that hasn't heard of a skip can't pin a part in that number" {

@@ -1,16 +1,12 @@
 // Checks the planner against slow models that share no code with it, or with Night.
-import ./helpers { Few, Recipe, Six }
+import ./helpers { Few, Recipe, Six, unrepaired_plot }
 import ./night { Night }
 import ./planner
 import ./plot { Plot }
+import ./production { Production }
 import ./sample
 import ./sketch
 import ./show { Id, Part, Show, Wing, max_numbers }
-
-fn plot_of(show: Show) -> Plot {
-  night = Night.of(show)
-  planner.follow(night, planner.plan(night))
-}
 
 // Who is on stage in each second of the show, straight from the grid.
 fn stage_by_second(show: Show) -> List<List<Id>> {
@@ -58,7 +54,7 @@ fn rehearse(show: Show, plot: Plot) {
 
 test "the sample revue can be played through" {
   show = sample.revue()
-  rehearse(show, plot_of(show))
+  rehearse(show, unrepaired_plot(show))
 }
 
 test "any show's plot can be played through" (recipe: Recipe, interval_after: Six?) {
@@ -67,7 +63,7 @@ test "any show's plot can be played through" (recipe: Recipe, interval_after: Si
     number.pause += 297
   }
 
-  rehearse(show, plot_of(show))
+  for plot in [unrepaired_plot(show), Production.of(show).plot()] { rehearse(show, plot) }
 }
 
 // The fewest handovers there can be if time is no object. It tries every set of wearers for every
@@ -105,7 +101,7 @@ test "with time to spare, all are covered with the fewest handovers" (
     }
   }
 
-  plot = plot_of(show)
+  plot = unrepaired_plot(show)
   expect plot.uncovered().is_empty()
   expect plot.handovers.size == fewest_handovers(mic_count, singers)
 }
@@ -118,7 +114,7 @@ fn expect_pins_to_come_first(show: Show) {
   }
 
   missed_alone = planner.follow(pins_alone, planner.plan(pins_alone)).uncovered().size
-  expect plot_of(show).uncovered().count(it => it.pin is not none) <= missed_alone
+  expect unrepaired_plot(show).uncovered().count(it => it.pin is not none) <= missed_alone
 }
 
 test "nobody without a pin is ever the reason that a pin is missed" (recipe: Recipe) {
