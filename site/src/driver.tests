@@ -81,3 +81,16 @@ pub fn forecast(tab: BrowserTab, name: Str) -> Text {
   all = tab.texts(css(".candidates button"))
   all.filter_map(it => it.strip_prefix("{name} ").map(rest => Text(rest)))[0]
 }
+
+pub fn best_fits(tab: BrowserTab) -> List<Text> {
+  badged = tab.texts(css(".candidates button")).filter(it => it.ends_with(" Best fit"))
+  names = badged.map(it => Text(it.cut(' ').0))
+  expect tab.texts(css(".candidates .is-best strong")) == names
+  names
+}
+
+// What would help, once the page has had time to try it all.
+pub fn remedies(tab: BrowserTab) -> List<Text> {
+  wait(2s)
+  tab.texts(css(".remedy"))
+}

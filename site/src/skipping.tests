@@ -1,8 +1,8 @@
 // Skipping a number for the night, from its switch to the paper.
 import test_tabs { BrowserTab, css, open_tab }
 import ./driver {
-  call_in_sick, cell, click_in_set_up, doing, enter, enter_in_set_up, forecast, on_paper,
-  open_agreed_sample, open_show, summary,
+  call_in_sick, candidate, cell, click_in_set_up, doing, enter, enter_in_set_up, forecast, on_paper,
+  open_agreed_sample, open_show, standing, summary,
 }
 import ./rules/helpers { quartet }
 import ./rules/sample
@@ -245,4 +245,44 @@ test "the interval goes if no number is played before it, or none after it" {
   enter_in_set_up(tab, "Pause after Havana After Dark", "15:00")
   for number in sample.revue().numbers[first..=last] { flip(tab, number.title) }
   expect summary(tab)[4] == "Runs {total}"
+}
+
+test "two skipped numbers keep both their intervals, and a removed one takes its own with it" {
+  set_time_limit(120s)
+  tab = open_tab("/")
+  enter_in_set_up(tab, "Pause after Havana After Dark", "15:00")
+  expect summary(tab)[0] == "Every voice has a mic"
+  enter_in_set_up(tab, "Pause after Purser's Lament", "5.00")
+  expect summary(tab)[0] == "Every voice has a mic" and summary(tab)[4] == "Runs 59:55"
+  for title in ["Havana After Dark", "Purser's Lament"] {
+    flip(tab, title)
+    expect summary(tab)[0] == "Every voice has a mic"
+  }
+
+  expect summary(tab)[4] == "Runs 53:25"
+  click_in_set_up(tab, "Remove Havana After Dark")
+  expect summary(tab)[0] == "Every voice has a mic" and summary(tab)[4] == "Runs 38:25"
+}
+
+test "a skip outlasts an understudy and a new title, and putting it back is then as agreed" {
+  set_time_limit(120s)
+  tab = open_agreed_sample()
+  call_in_sick(tab, "Amara")
+  tab.click(candidate("Celeste"))
+  expect summary(tab)[..2] == ["2 sung parts cut", "9 handovers"]
+  expect standing(tab) == "6 parts changed"
+  flip(tab, "Sirens")
+  expect standing(tab) == "8 parts changed" and summary(tab)[1] == "8 handovers"
+  tab.click("Amara is back")
+  changed = css(".changed-parts li strong")
+  expect tab.texts(changed) == List.filled(4, Text("Sirens (skipped)"))
+  expect summary(tab)[1] == "10 handovers"
+
+  (mics, cues) = (tab.texts(css("tbody td")), on_paper(tab, cue_words))
+  enter_in_set_up(tab, "Title of Sirens", "Mermaids")
+  expect tab.texts(css("tbody td")) == mics and on_paper(tab, cue_words) == cues
+  expect tab.texts(changed) == List.filled(4, Text("Mermaids (skipped)"))
+  expect on_paper(tab, ".notice") == List.filled(3, Text("Skipped tonight: Mermaids"))
+  flip(tab, "Mermaids")
+  expect standing(tab) == "As agreed"
 }

@@ -20,6 +20,23 @@ test "a pin changes two parts" {
   expect standing_if_covered(tab) == "2 parts changed"
 }
 
+test "pinning Beto all night changes five parts" {
+  set_time_limit(120s)
+  tab = open_agreed_sample()
+  tab.click(cell("Beto", "Lighthouse"))
+  tab.click("Pin it all night")
+  expect tab.count(css(`td[aria-label^="Beto in"][aria-label*="on mic 5, pinned to mic 5"]`)) == 5
+  expect summary(tab)[..2] == ["Every voice has a mic", "11 handovers"]
+  changes = [
+    ("All Aboard!", "Beto", 2, 5), ("All Aboard!", "Esme", 5, 2),
+    ("Captain's Welcome", "Beto", 2, 5), ("Deckhand Stomp", "Finn", 6, 5),
+    ("Deckhand Stomp", "Jonas", 5, 6),
+  ]
+  expect tab.texts(css(".changed-parts li")) == changes.map(((number, name, agreed, tonight)) => {
+    "{number} {name}'s part, played by {name} Agreed: mic {agreed}. Tonight: mic {tonight}."
+  })
+}
+
 test "Luca goes on for Esme and changes no part, as his forecast says" {
   set_time_limit(120s)
   tab = open_agreed_sample()

@@ -1,6 +1,6 @@
 import test_tabs { BrowserTab, css, open_tab }
 import ../driver {
-  call_in_sick, candidate, cell, click_in_set_up, doing, enter, forecast, on_paper,
+  best_fits, call_in_sick, candidate, cell, click_in_set_up, doing, enter, forecast, on_paper,
   open_agreed_sample, open_show, standing, summary,
 }
 import ../rules/helpers { quartet }
@@ -258,6 +258,25 @@ test "an understudy from the cast changes her own part, sooner than wear a secon
   expect on_paper(tab, ":is(.presets li, .instruction, .returns li)")
       .filter(it => it.contains("Imani"))
     == ["Mic 1 Imani New", "Mic 1 Imani New"]
+}
+
+test "the README's example runs as shown: Kiki goes on for Celeste, and only the cue lists differ" {
+  set_time_limit(120s)
+  tab = open_agreed_sample()
+  expect standing(tab) == "As agreed"
+  call_in_sick(tab, "Celeste")
+  expect best_fits(tab) == ["Kiki"]
+  expect forecast(tab, "Kiki")
+    == "All covered, 11 handovers, cuts 3 dances, changes 0 parts Best fit"
+  tab.click(candidate("Kiki"))
+  expect standing(tab) == "Only the cue lists differ"
+  expect on_paper(tab, ".stamp") == ["New", "New", "New", "New", "New"]
+  expect on_paper(tab, "li:has(.stamp)").all(it => it.contains("Kiki"))
+  not_tonight = on_paper(tab, ".not-tonight li")
+  expect not_tonight.size == 5 and not_tonight.all(it => it.contains("Celeste"))
+  expect on_paper(tab, "h2") == ["Stage left", "Stage right"]
+  tab.click("Celeste is back")
+  expect standing(tab) == "As agreed"
 }
 
 test "the agreed plot travels in the show's file" {

@@ -1,15 +1,10 @@
-import test_tabs { BrowserTab, css, wait }
-import ../driver { cell, open_show, summary }
+import test_tabs { BrowserTab, css, open_tab, wait }
+import ../driver { cell, click_in_set_up, open_show, remedies, summary }
 import ../rules/helpers { quartet, skipping }
 
 with test_tabs
 
 fn uncovered(tab: BrowserTab) -> List<Text> { tab.texts(css(".uncovered li")) }
-
-fn remedies(tab: BrowserTab) -> List<Text> {
-  wait(2s)
-  tab.texts(css(".remedy"))
-}
 
 test "each uncovered part is listed with its reason, and leads to its cell" {
   tab = open_show(quartet(1, [
@@ -32,6 +27,26 @@ test "only the changes that help are offered, and one does what it says" {
   tab.click(css(".remedy:first-of-type"))
   expect summary(tab)[..2] == ["Every voice has a mic", "1 handover"]
   expect uncovered(tab).is_empty()
+}
+
+test "a dead microphone in the sample brings two pauses to try, and then mending it" {
+  set_time_limit(120s)
+  tab = open_tab("/")
+  click_in_set_up(tab, "Mic 5 is working")
+  expect summary(tab)[..2] == ["4 parts uncovered, none sung", "13 handovers"]
+  expect uncovered(tab).all(it => it.contains(" speaks in "))
+  expect remedies(tab) == [
+    "Pause for 1:00 after All Aboard! Leaves 3 uncovered",
+    "Pause for 1:00 after Havana After Dark Leaves 3 uncovered",
+    "Mend mic 5 Covers everyone",
+  ]
+  tab.click(css(".remedy:first-of-type"))
+  expect summary(tab)[4] == "Runs 41:40"
+  expect tab.texts(css(".uncovered li strong")) == [
+    "Noor speaks in All Aboard!",
+    "Hugo speaks in Purser's Lament",
+    "Noor speaks in Homeward Bound",
+  ]
 }
 
 test "a missing dresser and a dead microphone are pointed out" {

@@ -1,17 +1,13 @@
 import test_tabs { BrowserTab, css, open_tab }
-import ../driver { call_in_sick, cell, doing, enter, forecast, open_show, summary }
+import ../driver {
+  best_fits, call_in_sick, candidate, cell, click_in_set_up, doing, enter, forecast, on_paper,
+  open_show, summary,
+}
 import ../rules/helpers { Recipe, Six, is_played, quartet }
 import ../rules/production { Production }
 import ../rules/show { Id }
 
 with test_tabs
-
-fn best_fits(tab: BrowserTab) -> List<Text> {
-  badged = tab.texts(css(".candidates button")).filter(it => it.ends_with(" Best fit"))
-  names = badged.map(it => Text(it.cut(' ').0))
-  expect tab.texts(css(".candidates .is-best strong")) == names
-  names
-}
 
 test "an understudy from outside takes over the parts and pins, until the performer is back" {
   tab = open_show(quartet(2, [(100, 0, "S>2 S<")]))
@@ -23,6 +19,29 @@ test "an understudy from outside takes over the parts and pins, until the perfor
   tab.click("Ana is back")
   expect doing(tab, "Ana", "Number 1") == "sings on mic 2, pinned to mic 2, leaves stage right"
   expect doing(tab, "Quinn", "Number 1") == "off"
+}
+
+test "removing an understudy puts the sick performer back on, with the plot from before" {
+  set_time_limit(120s)
+  tab = open_tab("/")
+  lists = on_paper(tab, ".cue-sheet")
+  call_in_sick(tab, "Amara")
+  tab.click(candidate("Kiki"))
+  click_in_set_up(tab, "Remove Kiki")
+  expect doing(tab, "Amara", "All Aboard!") == "sings on mic 1, pinned to mic 1, leaves stage left"
+  expect tab.count(css(".absence")) == 0 and on_paper(tab, ".cue-sheet") == lists
+}
+
+test "removing the sick performer leaves the understudy with just her own parts" {
+  set_time_limit(120s)
+  tab = open_tab("/")
+  call_in_sick(tab, "Amara")
+  tab.click(candidate("Kiki"))
+  click_in_set_up(tab, "Remove Amara")
+  expect tab.count(css(".absence, .is-out")) == 0
+  kikis = `td[aria-label^="Kiki in"]`
+  expect tab.count(css("{kikis} .pill")) == 6 and tab.count(css("{kikis} .role-dances")) == 6
+  expect summary(tab)[..2] == ["Every voice has a mic", "7 handovers"]
 }
 
 test "each candidate's outlook is shown, and comes true" {
