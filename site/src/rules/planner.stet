@@ -152,8 +152,6 @@ fn next_spare(plot: Plot) -> Preset? {
 pub fn plan(night: Night, last_mics: Map<Cell, Mic> = Map()) -> Steps {
   claim if follow(night, result) returns plot { plot.wastes_no_mic() }
 
-  claim if follow(night, result) returns plot { plot.wastes_no_mic() }
-
   Steps.of(with_spares(follow(night, proposal(Needs.of(night, last_mics)))))
 }
 

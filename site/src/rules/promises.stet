@@ -49,22 +49,6 @@ pub proof fn handovers_have_time_and_a_dresser(show: Show, plot: Plot) {
   }
 }
 
-// Whoever plays a sung or spoken part wears a microphone from the start of the number to its end,
-// or else is on the uncovered list for that number.
-pub proof fn voices_are_covered_or_listed(show: Show, plot: Plot, place: Size, owner: Performer) {
-  require plot.night == Night.of(show)
-  require place < show.numbers.size and not show.numbers[place].is_skipped and show.cast.has(owner)
-
-  spec number = show.numbers[place]
-  spec start = start_of(show, place)
-  spec player = owner.understudy else owner.id
-
-  require number.parts.get(owner.id) is some(part) and part.role != :dances
-
-  claim is_worn(plot, player, start, start + number.running_time)
-    or any it in plot.uncovered() { it.performer == player and it.cell.number == number.id }
-}
-
 // The harm itself: no sung or spoken part goes missing without a word. That very part is played on
 // a microphone, or is on the uncovered list, or is on the list of cuts.
 pub proof fn no_voice_is_lost_unlisted(show: Show, plot: Plot, place: Size, owner: Performer) {
@@ -85,6 +69,24 @@ pub proof fn no_voice_is_lost_unlisted(show: Show, plot: Plot, place: Size, owne
             or plot.uncovered().has(it))
       }
   }
+}
+
+// Whoever has a sung or spoken part tonight wears a microphone for the whole number, or else is on
+// the uncovered list for it. The promise above says nothing of an understudy once their part is on
+// the list of cuts. This adds that it isn't cut for a part without a microphone, such as a dance.
+// It also holds for a show whose ids aren't sound.
+pub proof fn voices_are_covered_or_listed(show: Show, plot: Plot, place: Size, owner: Performer) {
+  require plot.night == Night.of(show)
+  require place < show.numbers.size and not show.numbers[place].is_skipped and show.cast.has(owner)
+
+  spec number = show.numbers[place]
+  spec start = start_of(show, place)
+  spec player = owner.understudy else owner.id
+
+  require number.parts.get(owner.id) is some(part) and part.role != :dances
+
+  claim is_worn(plot, player, start, start + number.running_time)
+    or any it in plot.uncovered() { it.performer == player and it.cell.number == number.id }
 }
 
 // The harm itself: no pin gives way without a word. Whoever plays that part has the pin, and is on
