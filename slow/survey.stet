@@ -1,7 +1,6 @@
 // Counts the single edits to the sample for which an exhaustive search finds a better plot than the
 // page's. README.md quotes it. It takes some minutes: stet build slow/survey.stet && tmp/survey
 import parallel
-import ../site/src/rules/changes
 import ../site/src/rules/exhaustive { shortfall, try_to_beat }
 import ../site/src/rules/planner
 import ../site/src/rules/plot { Plot }
@@ -82,7 +81,7 @@ fn outcome_of(before: Production, change: Change, stays_close: Bool) -> Outcome 
   coverage = try_to_beat(plot, none, step_limit)
   if coverage is :beaten(_) { return :covers_less }
   if stays_close {
-    aim = changes.live_mics(before.plot())
+    aim = before.plot().live_mics()
     match try_to_beat(plot, aim, step_limit) {
       :beaten(steps) => {
         (ours, theirs) = (shortfall(plot, aim), shortfall(planner.follow(plot.night, steps), aim))

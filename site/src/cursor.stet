@@ -17,7 +17,7 @@ pub live appearance = if @cell is some(it) {
   none
 }
 
-pub live mic = if @appearance is some(it) and it.needs_mic() { desk.plot.mic_for(it) } else { none }
+pub live mic = if @appearance is some(it) { desk.plot.live_mic(it) } else { none }
 
 // The part that's shown, which in an understudy's row may be the one that they're covering.
 live part_cell = if @appearance is some(it) { some(it.cell) } else { @cell }

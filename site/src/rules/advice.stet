@@ -12,9 +12,7 @@ pub fn reason_for(plot: Plot, uncovered: Appearance) -> Reason {
     return if night.mics.has(mic) { :pin_out_of_reach(mic) } else { :dead_pin(mic) }
   }
 
-  in_use = night.appearances.count(
-    it => it.on == uncovered.on and it.needs_mic() and plot.mic_for(it) is not none
-  )
+  in_use = night.appearances.count(it => it.on == uncovered.on and plot.live_mic(it) is not none)
   if in_use == night.mics.size {
     :all_in_use
   } else if night.dressers.is_empty() {

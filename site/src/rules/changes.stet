@@ -1,42 +1,9 @@
 // The parts whose microphone isn't their agreed one.
-import ./plot { Plot }
+import ./plot { Plot, is_on }
 import ./show { Cell, Id, Mic, Show }
 
 // `player` is none for a part that's cut, or no longer in the grid.
 pub data ChangedPart { cell: Cell, player: Id?, agreed: Mic?, tonight: Mic? }
-
-// A part that's uncovered, cut or an unpinned dance has no entry.
-pub fn live_mics(plot: Plot) -> Map<Cell, Mic> {
-  claim if plot.night.has_no_doubles() {
-    every cell: Cell { is_on(plot, cell, result.get(cell)) }
-  }
-
-  var mics = Map<Cell, Mic>()
-  for at, it in plot.night.appearances {
-    invariant every cell, mic in mics {
-      any done in plot.night.appearances[..at] {
-        done.cell == cell and done.needs_mic() and plot.mic_for(done) == mic
-      }
-    }
-
-    invariant every done in plot.night.appearances[..at] {
-      mics.has(done.cell) or not done.needs_mic() or plot.mic_for(done) is none
-    }
-
-    if it.needs_mic() and plot.mic_for(it) is some(mic) { mics[it.cell] = mic }
-  }
-
-  mics
-}
-
-// Whether this is the part's microphone in the plot.
-pub spec fn is_on(plot: Plot, cell: Cell, mic: Mic?) -> Bool {
-  (every it in plot.night.appearances {
-    if it.cell == cell {
-      mic == if it.role == :dances and it.pin is none { none } else { plot.mic_for(it) }
-    }
-  }) and (mic is none or any it in plot.night.appearances { it.cell == cell })
-}
 
 pub fn changed_cells(agreed: Map<Cell, Mic>, tonight: Map<Cell, Mic>) -> List<Cell> {
   claim every cell: Cell { result.has(cell) == (agreed.get(cell) != tonight.get(cell)) }
@@ -65,7 +32,7 @@ pub fn changed_parts(agreed_show: Show, agreed: Plot, show: Show, plot: Plot) ->
     }
   }
 
-  (was, now) = (live_mics(agreed), live_mics(plot))
+  (was, now) = (agreed.live_mics(), plot.live_mics())
   numbers = (show.numbers + agreed_show.numbers).map(it => it.id)
   cast = (show.cast + agreed_show.cast).map(it => it.id)
   cells = changed_cells(was, now)

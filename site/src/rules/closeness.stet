@@ -46,7 +46,7 @@ pub fn Yardstick.of(agreed: Agreement, show: Show, night: Night) -> Yardstick {
   Yardstick {
     show,
     guide: Guide {
-      mics: changes.live_mics(plot),
+      mics: plot.live_mics(),
       doubles: doubles_in(plot)
         .map(it => Double { ..it, performer: carry.successor(plot.night, night, it.performer) }),
       handovers: rebooked.handovers.filter(it => night.mics.has(it.mic) and is_possible(night, it)),
@@ -77,7 +77,7 @@ pub fn Yardstick.distance_of(self, plot: Plot) -> Distance {
     Wing.all.flat_map(wing => Markup.of(@sheets[Int(wing)], cues.sheet_for(@show, plot, wing)).cues)
   Distance {
     second_mics: @second_mics(plot),
-    changed_parts: changes.changed_cells(@guide.mics, changes.live_mics(plot)).size,
+    changed_parts: changes.changed_cells(@guide.mics, plot.live_mics()).size,
     handovers: plot.handovers.size,
     marked_cues: marks.count(it => it != :unmarked),
   }
@@ -108,7 +108,7 @@ pub fn Yardstick.candidates(self, night: Night, others: [Plot]) -> List<Plot> {
 pub fn Yardstick.renumbered(self, plot: Plot) -> Plot {
   // By microphone in the plot, how many of its parts were agreed for each microphone.
   var matches = List.filled(max_mics + 1, List.filled(max_mics + 1, 0))
-  for cell, mic in changes.live_mics(plot) {
+  for cell, mic in plot.live_mics() {
     if @guide.mics.get(cell) is some(agreed) { matches[mic][agreed] += 1 }
   }
 

@@ -37,7 +37,7 @@ test "while the agreed steps still work, only a pin or a voice is worth any mark
   roomier = later.revised(show)
 
   // A pin that has come to be met keeps its microphone, as the next test shows.
-  met = changes.live_mics(later.plot())
+  met = later.plot().live_mics()
   if first.plot().uncovered().any(it => it.pin is some(pin) and met.get(it.cell) == pin) { return }
   if misses(roomier.plot()) < misses(first.plot()) { return }
   expect misses(roomier.plot()) == misses(first.plot())
@@ -144,7 +144,7 @@ test "moving handovers toward other times changes nothing else" (origin: Origin,
   after = planner.follow(plot.night, carry.nearer(plot, wanted))
   expect after.handovers.size == plot.handovers.size
   in_order = Steps { ..Steps.of(plot), handovers: plot.handovers.sorted_by(it => it.during.start) }
-  expect changes.live_mics(after) == changes.live_mics(planner.follow(plot.night, in_order))
+  expect after.live_mics() == planner.follow(plot.night, in_order).live_mics()
   expect Set.of(doubles_in(after)) == Set.of(doubles_in(plot))
   expect Set.of(carry.nearer(after, plot.handovers).handovers) == Set.of(plot.handovers)
 }
@@ -256,9 +256,9 @@ test "with time to spare, a skip in a hundred small shows only moves a part for 
     first = Production.of(roomy_show(() => 1 + dice.below(6)))
     for place, number in first.show.numbers {
       after = first.revised(skipping(first.show, [place]))
-      var expected = changes.live_mics(first.plot())
+      var expected = first.plot().live_mics()
       expected.retain((cell, _) => cell.number != number.id)
-      if changes.live_mics(after.plot()) != expected { with_moves.push((seed, place)) }
+      if after.plot().live_mics() != expected { with_moves.push((seed, place)) }
     }
   }
 
@@ -276,8 +276,8 @@ test "a part keeps its microphone through a skip even if that's a second one, un
   (plain, close) = (first.revised(skipped), first.with_plot_agreed().revised(skipped))
   last = Cell { number: show.numbers[2].id, performer: ana }
   expect not wears_two(first)
-  expect changes.live_mics(plain.plot()).get(last) == 2 and wears_two(plain)
-  expect changes.live_mics(close.plot()).get(last) == 1 and not wears_two(close)
+  expect plain.plot().live_mics().get(last) == 2 and wears_two(plain)
+  expect close.plot().live_mics().get(last) == 1 and not wears_two(close)
 }
 
 test "with time to spare, a hundred small shows change as few parts as they could" {
@@ -295,7 +295,7 @@ test "with time to spare, a hundred small shows change as few parts as they coul
 
     after = first.revised(show)
     expect after.plot().uncovered().is_empty() and not wears_two(after)
-    excess += distance(after).changed_parts - fewest_changes(changes.live_mics(first.plot()), show)
+    excess += distance(after).changed_parts - fewest_changes(first.plot().live_mics(), show)
   }
 
   expect excess == 0

@@ -1,5 +1,4 @@
 // Compares the page's plots with the best there are, on shows that are short of time.
-import ./changes
 import ./helpers { Edit, big_show, quartet, skipping }
 import ./production { Production }
 
@@ -47,7 +46,7 @@ test "no plot changes fewer parts, for any kind of edit to twenty shows" {
   var beaten = List<(Int, Edit)>()
   for seed in 0..20 {
     (first, pick) = (Production.of(big_show(seed, 10, 8, 7, 2, 7)), u8(seed))
-    (agreed, aim) = (first.with_plot_agreed(), changes.live_mics(first.plot()))
+    (agreed, aim) = (first.with_plot_agreed(), first.plot().live_mics())
     edits: List<Edit> = [
       :pin(3 * pick, 1 + seed % 4),
       :send_on(pick, pick + 3),

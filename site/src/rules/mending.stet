@@ -1,7 +1,6 @@
 // The repairs that follow the planner: to cover more, and to stay close to an earlier plot.
 part of production
 
-import ./changes
 import ./puzzle { Goal, Guide }
 import ./repair
 
@@ -28,7 +27,7 @@ fn search_near(before: Plot, yardstick: Yardstick, bar: Plot, goal: Goal) -> Plo
 fn repaired(before: Plot, plot: Plot, goal: Goal, guide: Guide) -> Plot {
   claim result.night == plot.night
 
-  rival = Guide { mics: changes.live_mics(plot), handovers: plot.handovers }
+  rival = Guide { mics: plot.live_mics(), handovers: plot.handovers }
   steps = repair.best_steps(plot.night, goal, guide, rival, pins_to_keep(before, plot))
   planner.follow(plot.night, steps else return plot)
 }

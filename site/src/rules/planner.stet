@@ -109,7 +109,7 @@ pub fn trimmed(whole: Plot) -> Plot {
   loop {
     var last_uses = Map<Mic, Int>()
     for it in plot.night.appearances {
-      if it.needs_mic() and plot.mic_for(it) is some(mic) { last_uses[mic] = it.on.start }
+      if plot.live_mic(it) is some(mic) { last_uses[mic] = it.on.start }
     }
 
     var steps = Steps.of(plot)

@@ -3,6 +3,8 @@
 import ./night { Appearance, Night, Span }
 import ./show { Dresser, Id, Mic, Wing }
 
+part part_mics
+
 // A stretch of the show for which a microphone is on one person, whether it's live or muted.
 pub data Stint { mic: Mic, performer: Id, worn: Span }
 
@@ -275,7 +277,7 @@ fn Stint.covers(self, appearance: Appearance) -> Bool {
     and (appearance.pin else @mic) == @mic
 }
 
-// The microphone to bring up for an appearance.
+// The microphone that's worn for the whole of an appearance, whether or not it's needed.
 pub fn Plot.mic_for(self, appearance: Appearance) -> Mic? {
   // A pinned assignment never moves to another microphone.
   claim result is none or appearance.pin is none or result == appearance.pin

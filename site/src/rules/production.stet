@@ -275,7 +275,7 @@ fn better_of(before: Plot, first: Plot, second: Plot) -> Plot {
 
 // How many parts need a microphone, and no longer have the one that they had.
 fn parts_moved(before: Plot, after: Plot) -> Int {
-  had = mics_by_part(before)
+  had = before.worn_mics()
   after.night.appearances.count(
     it => it.needs_mic() and had.get(it.cell) is some(mic) and after.mic_for(it) != mic
   )
@@ -336,18 +336,9 @@ spec fn has_lost_pin(before: Plot, after: Plot, now: Appearance) -> Bool {
 // The microphones for the search to keep. A pin that was met brings its own to the part that's
 // played with it.
 fn last_mics(before: Plot, night: Night) -> Map<Cell, Mic> {
-  var mics = mics_by_part(before)
+  var mics = before.worn_mics()
   for it in night.appearances {
     if it.pin is some(pin) and was_met(before, it) { mics[it.cell] = pin }
-  }
-
-  mics
-}
-
-fn mics_by_part(plot: Plot) -> Map<Cell, Mic> {
-  var mics = Map<Cell, Mic>()
-  for appearance in plot.night.appearances {
-    if plot.mic_for(appearance) is some(mic) { mics[appearance.cell] = mic }
   }
 
   mics

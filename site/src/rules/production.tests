@@ -17,7 +17,7 @@ test "an understudy from outside the cast gets the very same plot" {
   understudy = show.add_performer("Quinn")
   show.send_on(show.cast[sick].id, understudy)
   after = before.revised(show)
-  expect mics_by_part(after.plot()) == mics_by_part(before.plot())
+  expect after.plot().worn_mics() == before.plot().worn_mics()
   expect after.steps.handovers.map(it => it.during) == before.steps.handovers.map(it => it.during)
 }
 
@@ -47,7 +47,7 @@ test "an outsider changes nothing in any plot but the name, and nor does the per
 
   covered = before.revised(show)
   expect Steps.of(covered.plot()) == expected
-  expect mics_by_part(covered.plot()) == mics_by_part(before.plot())
+  expect covered.plot().worn_mics() == before.plot().worn_mics()
 
   if is_outsider_removed { show.remove_performer(outsider) } else { show.bring_back(sick) }
   expect covered.revised(show).plot() == before.plot()
@@ -73,7 +73,7 @@ test "new names change nothing in a plot but the names" (origin: Origin, spared:
   for edit it in expected.handovers { it.dresser.name = show.dresser(it.dresser.id)?.name else "" }
   after = before.revised(show).plot()
   expect Steps.of(after) == expected
-  expect mics_by_part(after) == mics_by_part(before.plot())
+  expect after.worn_mics() == before.plot().worn_mics()
 }
 
 data Extension { place: u8, is_pause: Bool, seconds: u8 }
@@ -100,7 +100,7 @@ test "more time gives a better plot, or the same one" (origin: Origin, extension
     after = production.plot()
     if misses_and_handovers(after) < misses_and_handovers(before) { continue }
     expect misses_and_handovers(after) == misses_and_handovers(before)
-    expect mics_by_part(after) == mics_by_part(before)
+    expect after.worn_mics() == before.worn_mics()
     expect Steps.of(after).presets == Steps.of(before).presets and routes(after) == routes(before)
   }
 }
@@ -109,14 +109,14 @@ test "an edit that costs nothing leaves everyone on the microphone that they had
   before = Production.of(sample.revue())
   var show = copy before.show
   show.numbers[3].running_time += 5
-  expect mics_by_part(before.revised(show).plot()) == mics_by_part(before.plot())
+  expect before.revised(show).plot().worn_mics() == before.plot().worn_mics()
 }
 
 test "adding the bows to a hard revue moves nobody to another microphone" {
   before = Origin.revue(2).production()
   var show = copy before.show
   show.add_number("Bows", 100)
-  expect mics_by_part(before.revised(show).plot()) == mics_by_part(before.plot())
+  expect before.revised(show).plot().worn_mics() == before.plot().worn_mics()
 }
 
 test "microphones stay where they were after a pin is taken off" {

@@ -84,7 +84,7 @@ view PerformerHeading(performer: Performer) {
 view GridCell(number: Number, performer: Performer) {
   live cell = Cell { number: number.id, performer: performer.id }
   live appearance = desk.plot.night.appearance(number.id, performer.id)
-  live mic = if @appearance is some(it) and it.needs_mic() { desk.plot.mic_for(it) } else { none }
+  live mic = if @appearance is some(it) { desk.plot.live_mic(it) } else { none }
   live change = desk.changes_by_cell.get(@cell)
   live is_first =
     desk.show.numbers.first()?.id == number.id and desk.show.cast.first()?.id == performer.id
