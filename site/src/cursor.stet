@@ -19,9 +19,18 @@ pub live appearance = if @cell is some(it) {
 
 pub live mic = if @appearance is some(it) { desk.plot.live_mic(it) } else { none }
 
-// The part that's shown, which in an understudy's row may be the one that they're covering.
-live part_cell = if @appearance is some(it) { some(it.cell) } else { @cell }
-pub live part = if @part_cell is some(it) { desk.show.part(it) } else { none }
+// In an understudy's row, the cell may show a part that's someone else's.
+pub live covered_owner = if @cell is some(it) {
+  row.covered_owner(desk.plot.night, it)
+} else {
+  none
+}
+
+pub live part = if @cell is some(it) {
+  desk.show.part(Cell { ..it, performer: @covered_owner else it.performer })
+} else {
+  none
+}
 
 pub fn exists(it: Cell) -> Bool {
   desk.show.number(it.number) is not none and desk.show.performer(it.performer) is not none

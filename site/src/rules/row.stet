@@ -6,7 +6,7 @@ import ./show { Cell, Id, Role, Show, Wing }
 pub type PartEdit = role(Role?) | exit(Wing)
 
 // Whose part the cell shows, if it's one that this row's performer is covering.
-fn covered_owner(night: Night, cell: Cell) -> Id? {
+pub fn covered_owner(night: Night, cell: Cell) -> Id? {
   owner = (try night.appearance(cell.number, cell.performer)).cell.performer
   if owner == cell.performer { none } else { owner }
 }

@@ -17,7 +17,7 @@ pub view Inspector() {
       } else {
         <RoleButtons/>
         if cursor.part is some(part) { <ExitButtons exit={part.exit}/> }
-        if cursor.appearance?.cell.performer is some(owner) and owner != cell.performer {
+        if cursor.covered_owner is some(owner) {
           <p class="muted">"To change its role or exit, use {desk.show.name_of(owner)}'s row."</p>
         }
         if cursor.appearance is some(appearance) { <PinControls appearance={appearance}/> }
@@ -34,14 +34,12 @@ pub view KeyHint() {
 }
 
 view Heading(cell: Cell) {
-  live owner = cursor.appearance?.cell.performer else cell.performer
-
   <header>
     <hgroup>
       <h2>{desk.show.name_of(cell.performer)}</h2>
       <p>
         {desk.show.title_of(cell.number)}
-        if @owner != cell.performer { ", in {desk.show.name_of(@owner)}'s part" }
+        if cursor.covered_owner is some(owner) { ", in {desk.show.name_of(owner)}'s part" }
         if not desk.show.is_fit(cell.performer) { ", but out tonight" }
       </p>
     </hgroup>
