@@ -1,7 +1,8 @@
 // Who's out tonight, who's on for them, and what that has cost.
 import ../desk
-import ../rules/cover { SetAside }
+import ../rules/cover
 import ../rules/show { Id, Performer }
+import ./wording { set_aside_notice }
 
 pub view Absences() {
   if desk.show.cast.all(it => it.understudy is none) { return }
@@ -34,10 +35,4 @@ view Absence(performer: Performer, understudy: Id) {
       "{performer.name} is back"
     </button>
   </div>
-}
-
-pub fn set_aside_notice(pin: SetAside) -> Text {
-  (owner, understudy) = (desk.show.name_of(pin.cell.performer), desk.show.name_of(pin.understudy))
-  "Set aside: {owner}'s pin on mic {pin.mic} in {desk.show.title_of(pin.cell.number)}. "
-    + "{understudy} is pinned to mic {pin.instead}."
 }

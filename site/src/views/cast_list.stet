@@ -1,8 +1,9 @@
 // The performers' names.
 import unicode
 import ../desk
-import ../rules/show { Id, Performer, max_performers }
+import ../rules/show { Performer }
 import ./fields { NameField, RemoveButton, refuse }
+import ./wording { objection_to }
 
 pub view CastList() {
   <section class="panel">
@@ -14,25 +15,6 @@ pub view CastList() {
     <NewPerformerForm/>
     <small class="muted">"To add several at once, put commas between them."</small>
   </section>
-}
-
-// Why these names can't join the cast, if they can't. Two people with one name would make the cue
-// lists ambiguous.
-pub fn objection_to(names: [Text], replacing: Id? = none) -> Text? {
-  var taken = desk.show.cast.filter(it => it.id != replacing).map(it => unicode.name_key(it.name))
-  for name in names {
-    if taken.has(unicode.name_key(name)) {
-      return "{name} is in the cast already. Add an initial to tell them apart."
-    }
-
-    taken.push(unicode.name_key(name))
-  }
-
-  if taken.size > max_performers {
-    "A cast can have up to {max_performers} performers."
-  } else {
-    none
-  }
 }
 
 view PerformerRow(performer: Performer) {

@@ -6,10 +6,8 @@ import ../rules/cues { Cue, Sheet }
 import ../rules/markup { Mark }
 import ../rules/plot { Stint }
 import ../rules/show { Wing }
-import ./absences { set_aside_notice }
-import ./agreed_plot { PartChange, name_of }
 import ./marks { MicTag }
-import ./trouble { who_and_where, whose_and_where }
+import ./wording { PartChange, last_known_name, set_aside_notice, who_and_where, whose_and_where }
 
 pub view CueScreen() {
   <div class="cue-screen">
@@ -85,13 +83,13 @@ view NotTonight(dropped: Sheet) {
     <p>"These were agreed. Don't carry them out."</p>
     <ul>
       for stint in dropped.presets key stint.mic {
-        <li><s>"Before the show: Mic {stint.mic} {name_of(stint.performer)}"</s></li>
+        <li><s>"Before the show: Mic {stint.mic} {last_known_name(stint.performer)}"</s></li>
       }
       for place, cue in dropped.cues key place {
         <li><s>"{clock.write(cue.time)} Mic {cue.handover.mic} {cue.instruction}"</s></li>
       }
       for stint in dropped.returns key stint.mic {
-        <li><s>"After the show: Mic {stint.mic} {name_of(stint.performer)}"</s></li>
+        <li><s>"After the show: Mic {stint.mic} {last_known_name(stint.performer)}"</s></li>
       }
     </ul>
   </section>

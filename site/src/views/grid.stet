@@ -8,9 +8,9 @@ import ../rules/chart
 import ../rules/clock
 import ../rules/night { Appearance }
 import ../rules/show { Cell, Mic, Number, Performer }
-import ./agreed_plot { mic_or_none }
 import ./grid_keys { grid_keys, perform }
 import ./marks { RoleIcon, tape_of }
+import ./wording { mic_or_none }
 
 pub view Grid() {
   var listener = shortcuts.Listener()

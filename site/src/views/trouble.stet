@@ -3,9 +3,9 @@ import ../cursor
 import ../desk
 import ../rules/advice { Offer, Remedy }
 import ../rules/clock
-import ../rules/cover { GridPart }
 import ../rules/night { Appearance }
 import ../rules/show { Cell }
+import ./wording { who_and_where, whose_and_where }
 
 pub view Trouble() {
   if desk.uncovered.is_empty() { return }
@@ -28,10 +28,6 @@ pub view Trouble() {
     </ul>
     <Remedies/>
   </section>
-}
-
-pub fn who_and_where(it: Appearance) -> Text {
-  "{desk.show.name_of(it.performer)} {it.role.name} in {desk.show.title_of(it.cell.number)}"
 }
 
 fn explain(uncovered: Appearance) -> Text {
@@ -62,11 +58,6 @@ pub view Cuts() {
       }
     </ul>
   </section>
-}
-
-pub fn whose_and_where(it: GridPart) -> Text {
-  kind = if it.role == :sings { "sung" } else { "spoken" }
-  "{desk.show.name_of(it.cell.performer)}'s {kind} part in {desk.show.title_of(it.cell.number)}"
 }
 
 view Remedies() {

@@ -7,7 +7,7 @@ import ../desk
 import ../rules/cover { Outlook }
 import ../rules/show { Id }
 import ../screens
-import ./cast_list { objection_to }
+import ./wording { objection_to }
 
 // The wings' paper is now out of date, so this offers to print it again.
 action announce(out: Id) {
