@@ -52,7 +52,7 @@ pub fn Draft.is_finished(self, needs: Needs) -> Bool { @choices.size == needs.al
 pub fn Draft.is_on(self, mic: Mic, seat: Size) -> Bool { @wearers[mic]?.seat == seat }
 
 // Leaves the next need without a microphone.
-pub fn Draft.skip(edit self, needs: Needs) {
+pub fn Draft.leave_uncovered(edit self, needs: Needs) {
   @count_as_missed(needs.all[@choices.size])
   @pass_over()
 }

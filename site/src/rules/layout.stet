@@ -1,4 +1,4 @@
-// A plot under repair: a row for each microphone, with the needs that it serves in turn. Unlike a
+// A plot under repair: a track for each microphone, with the needs that it serves in turn. Unlike a
 // draft, it can be changed anywhere, and may call for a handover that there's no time for.
 import ./night { Span }
 import ./planner { Preset, Steps }
@@ -7,20 +7,20 @@ import ./puzzle { Double, Puzzle }
 import ./show { Cell, Mic, max_mics, max_numbers }
 import ./timetable { Entry, Pass, Timetable }
 
-// The row for the needs that go without. Every other row has its microphone's number.
-pub type Row = Int where 0 <= it <= max_mics
-pub const bench: Row = 0
+// The track for the needs that go without. Every other track has its microphone's number.
+pub type Track = Int where 0 <= it <= max_mics
+pub const bench: Track = 0
 
-// A cut is the gap before a number, or after the last.
-pub type Cut = Int where 0 <= it <= max_numbers + 1
+// Boundary n comes just before tonight's number n, and there's one more after the last.
+pub type Boundary = Int where 0 <= it <= max_numbers + 1
 
 // A need's position, or `nobody`. The search's busiest tables hold these, so it isn't an optional.
 pub type At = i32
 pub const nobody: At = -1
 
-// Two needs that follow each other in a row. A row's first link is from nobody, and its last is to
-// nobody.
-pub data Link { row: Mic, from: At, to: At }
+// Two needs that follow each other in a track. A track's first link is from nobody, and its last is
+// to nobody.
+pub data Link { mic: Mic, from_need: At, to_need: At }
 
 // A link is doubled if someone has to wear two microphones for it.
 pub type Fit = tidy | doubled | impossible
@@ -39,13 +39,13 @@ pub Score is Ordered
 
 pub type Layout {
   // By need.
-  pub readonly rows: List<Row>,
+  pub readonly tracks: List<Track>,
   // The links whose handovers have no time, and those that put a second microphone on someone.
   pub readonly broken: List<Link> = [],
   pub readonly doubled: List<Link> = [],
   timetable: Timetable = Timetable(),
-  pub readonly cut_count: Cut,
-  // By `place`, the needs on either side of that cut.
+  pub readonly boundary_count: Boundary,
+  // By `place`, the needs on either side of that boundary.
   befores: List<At>,
   afters: List<At>,
   // By need, the same performer's nearest ones that have a microphone.
@@ -60,7 +60,7 @@ pub fn Layout.of(
   handovers: [Handover],
   edit effort: Int,
 ) -> Layout {
-  var rows = List<Row>(), taken = Set<(Mic, Size)>()
+  var tracks = List<Track>(), taken = Set<(Mic, Size)>()
   for at, need in puzzle.needs.all {
     pin = need.appearance.pin
     wanted = if puzzle.stakes[at] == :kept_pin { pin } else { mics.get(need.appearance.cell) }
@@ -69,20 +69,20 @@ pub fn Layout.of(
         and puzzle.needs.night.mics.has(mic)
         and not taken.has((mic, need.number)) {
       taken.add((mic, need.number))
-      rows.push(mic)
+      tracks.push(mic)
     } else {
-      rows.push(bench)
+      tracks.push(bench)
     }
   }
 
-  cut_count = puzzle.needs.night.numbers.size + 1
-  by_cut = List.filled(((puzzle.needs.night.mics.max() else 0) + 1) * cut_count, nobody)
-  by_need = List.filled(rows.size, nobody)
+  boundary_count = puzzle.needs.night.numbers.size + 1
+  by_boundary = List.filled(((puzzle.needs.night.mics.max() else 0) + 1) * boundary_count, nobody)
+  by_need = List.filled(tracks.size, nobody)
   var layout = Layout {
-    rows,
-    cut_count,
-    befores: by_cut,
-    afters: by_cut,
+    tracks,
+    boundary_count,
+    befores: by_boundary,
+    afters: by_boundary,
     earlier: by_need,
     later: by_need,
   }
@@ -92,36 +92,42 @@ pub fn Layout.of(
   layout
 }
 
-// A position in a table that's by row and then by cut.
-pub fn Layout.place(self, row: Row, cut: Cut) -> Int { row * @cut_count + cut }
+// A position in a table that's by track and then by boundary.
+pub fn Layout.place(self, track: Track, boundary: Boundary) -> Int {
+  track * @boundary_count + boundary
+}
 
 pub fn Layout.place_count(self) -> Size { @afters.size }
 
-pub fn Layout.before(self, row: Row, cut: Cut) -> At { @befores[@place(row, cut)] }
-
-pub fn Layout.after(self, row: Row, cut: Cut) -> At { @afters[@place(row, cut)] }
-
-pub fn Layout.holder(self, row: Row, number: Cut) -> At {
-  first = @after(row, number)
-  if first == @after(row, number + 1) { nobody } else { first }
+pub fn Layout.before(self, track: Track, boundary: Boundary) -> At {
+  @befores[@place(track, boundary)]
 }
 
-// Two rows trade the needs that they have from one cut to another.
-pub data Trade { one: Row, other: Row, start: Cut, end: Cut }
+pub fn Layout.after(self, track: Track, boundary: Boundary) -> At {
+  @afters[@place(track, boundary)]
+}
+
+pub fn Layout.holder(self, track: Track, number: Boundary) -> At {
+  first = @after(track, number)
+  if first == @after(track, number + 1) { nobody } else { first }
+}
+
+// Two tracks trade the needs that they have from one boundary to another.
+pub data Trade { one: Track, other: Track, start: Boundary, end: Boundary }
 
 pub fn Layout.make(edit self, puzzle: Puzzle, trade: Trade, edit effort: Int) {
   for number in trade.start..trade.end {
     (first, second) = (@holder(trade.one, number), @holder(trade.other, number))
-    if first != nobody { @rows[first] = trade.other }
-    if second != nobody { @rows[second] = trade.one }
+    if first != nobody { @tracks[first] = trade.other }
+    if second != nobody { @tracks[second] = trade.one }
   }
 
   @index(puzzle)
   var timetable = replace(edit @timetable, Timetable())
   timetable.revise(it => {
-    is_linked =
-      @rows[it.to] != bench and @before(@rows[it.to], puzzle.needs.all[it.to].number) == it.from
-    if is_linked { @pass(puzzle, it.from, it.to, it.is_tidy) } else { none }
+    is_linked = @tracks[it.to_need] != bench
+      and @before(@tracks[it.to_need], puzzle.needs.all[it.to_need].number) == it.from_need
+    if is_linked { @pass(puzzle, it.from_need, it.to_need, it.is_tidy) } else { none }
   })
 
   @timetable = timetable
@@ -132,7 +138,7 @@ pub fn Layout.make(edit self, puzzle: Puzzle, trade: Trade, edit effort: Int) {
 // see a single seat's.
 pub fn Layout.call_up(edit self, puzzle: Puzzle, seat: Size) {
   for at, need in puzzle.needs.all {
-    if need.seat == seat and @rows[at] == bench { @enter(At(at), need.number) }
+    if need.seat == seat and @tracks[at] == bench { @enter(At(at), need.number) }
   }
 
   @fill_gaps(bench)
@@ -145,7 +151,7 @@ fn Layout.index(edit self, puzzle: Puzzle) {
   var nearest = List.filled(puzzle.needs.performers.size, Int(nobody))
   for at, need in all {
     @earlier[at] = At(nearest[need.seat])
-    if @rows[at] == bench { continue }
+    if @tracks[at] == bench { continue }
     nearest[need.seat] = At(at)
     @enter(At(at), need.number)
   }
@@ -153,47 +159,47 @@ fn Layout.index(edit self, puzzle: Puzzle) {
   nearest.fill(nobody)
   for at, need in reverse all {
     @later[at] = At(nearest[need.seat])
-    if @rows[at] != bench { nearest[need.seat] = At(at) }
+    if @tracks[at] != bench { nearest[need.seat] = At(at) }
   }
 
   for mic in puzzle.needs.night.mics { @fill_gaps(mic) }
 }
 
-fn Layout.enter(edit self, at: At, number: Cut) {
-  place = @place(@rows[at], number)
+fn Layout.enter(edit self, at: At, number: Boundary) {
+  place = @place(@tracks[at], number)
   (@afters[place], @befores[place + 1]) = (at, at)
 }
 
-fn Layout.fill_gaps(edit self, row: Row) {
-  (first, last) = (@place(row, 0), @place(row, @cut_count - 1))
-  for cut in first..last {
-    if @befores[cut + 1] == nobody { @befores[cut + 1] = @befores[cut] }
+fn Layout.fill_gaps(edit self, track: Track) {
+  (first, last) = (@place(track, 0), @place(track, @boundary_count - 1))
+  for boundary in first..last {
+    if @befores[boundary + 1] == nobody { @befores[boundary + 1] = @befores[boundary] }
   }
 
-  for cut in reverse first..last {
-    if @afters[cut] == nobody { @afters[cut] = @afters[cut + 1] }
+  for boundary in reverse first..last {
+    if @afters[boundary] == nobody { @afters[boundary] = @afters[boundary + 1] }
   }
 }
 
 // How a link would fit, if the dressers had nothing else to do.
-pub fn Layout.fit(self, puzzle: Puzzle, from: At, to: At) -> Fit {
-  if from == nobody {
-    return if to == nobody or @earlier[to] == nobody { :tidy } else { :doubled }
+pub fn Layout.fit(self, puzzle: Puzzle, from_need: At, to_need: At) -> Fit {
+  if from_need == nobody {
+    return if to_need == nobody or @earlier[to_need] == nobody { :tidy } else { :doubled }
   }
 
-  if to == nobody {
-    return if @later[from] == nobody { :tidy } else { :doubled }
+  if to_need == nobody {
+    return if @later[from_need] == nobody { :tidy } else { :doubled }
   }
 
   numbers = puzzle.numbers
-  (giver, receiver) = (puzzle.seats[from], puzzle.seats[to])
-  (after, before) = (max(from, @earlier[to]), @due(from, to))
+  (giver, receiver) = (puzzle.seats[from_need], puzzle.seats[to_need])
+  (after, before) = (max(from_need, @earlier[to_need]), @due(from_need, to_need))
   if giver == receiver {
-    return if before == to { :tidy } else { :doubled }
+    return if before == to_need { :tidy } else { :doubled }
   }
 
   if puzzle.has_chance(giver, receiver, numbers[after], numbers[before]) { return :tidy }
-  if puzzle.has_chance(giver, receiver, numbers[from], numbers[to]) {
+  if puzzle.has_chance(giver, receiver, numbers[from_need], numbers[to_need]) {
     :doubled
   } else {
     :impossible
@@ -201,81 +207,88 @@ pub fn Layout.fit(self, puzzle: Puzzle, from: At, to: At) -> Fit {
 }
 
 // The receiver's need, or any sooner one for which the giver has another microphone.
-fn Layout.due(self, from: At, to: At) -> At {
-  if @later[from] == nobody { to } else { min(to, @later[from]) }
+fn Layout.due(self, from_need: At, to_need: At) -> At {
+  if @later[from_need] == nobody { to_need } else { min(to_need, @later[from_need]) }
 }
 
-fn Layout.pass(self, puzzle: Puzzle, from: Size, to: Size, is_tidy: Bool) -> Pass {
+fn Layout.pass(self, puzzle: Puzzle, from_need: Size, to_need: Size, is_tidy: Bool) -> Pass {
   all = puzzle.needs.all
-  after: Int = if is_tidy { max(At(from), @earlier[to]) } else { from }
-  before: Int = if is_tidy { @due(At(from), At(to)) } else { to }
+  after: Int = if is_tidy { max(At(from_need), @earlier[to_need]) } else { from_need }
+  before: Int = if is_tidy { @due(At(from_need), At(to_need)) } else { to_need }
   within = Span { start: all[after].appearance.on.end, end: all[before].appearance.on.start }
-  Pass { from, to, giver: all[from].seat, receiver: all[to].seat, within, is_tidy }
+  Pass {
+    from_need,
+    to_need,
+    giver: all[from_need].seat,
+    receiver: all[to_need].seat,
+    within,
+    is_tidy,
+  }
 }
 
 // Finds times for the handovers that have none, starting with any of these that serve.
 fn Layout.book(edit self, puzzle: Puzzle, handovers: [Handover], edit effort: Int) {
   all = puzzle.needs.all
   effort -= 2 * all.size
-    + puzzle.needs.night.mics.size * @cut_count / 2
+    + puzzle.needs.night.mics.size * @boundary_count / 2
     + handovers.size * handovers.size / 2
   for it in handovers { @adopt(puzzle, it) }
 
   var fits = List<Fit?>.filled(all.size, none)
   for it in @timetable.entries {
-    fits[it.pass.to] = if it.pass.is_tidy { :tidy } else { :doubled }
+    fits[it.pass.to_need] = if it.pass.is_tidy { :tidy } else { :doubled }
   }
 
   (@broken, @doubled) = ([], [])
   for at, need in all {
-    row = Mic.of(@rows[at]) else continue
-    link = Link { row, from: @before(row, need.number), to: At(at) }
+    mic = Mic.of(@tracks[at]) else continue
+    link = Link { mic, from_need: @before(mic, need.number), to_need: At(at) }
     match fits[at] else @book_link(puzzle, link, edit effort) {
       :tidy => {}
       :doubled => @doubled.push(link)
       :impossible => @broken.push(link)
     }
 
-    if @after(row, need.number + 1) == nobody and @later[at] != nobody {
-      @doubled.push(Link { row, from: At(at), to: nobody })
+    if @after(mic, need.number + 1) == nobody and @later[at] != nobody {
+      @doubled.push(Link { mic, from_need: At(at), to_need: nobody })
     }
   }
 }
 
 fn Layout.book_link(edit self, puzzle: Puzzle, link: Link, edit effort: Int) -> Fit {
-  fit = @fit(puzzle, link.from, link.to)
-  if fit == :impossible or not is_handover(puzzle, link.from, link.to) { return fit }
-  (from, to) = (Size(link.from), Size(link.to))
-  if fit == :tidy and @timetable.add(puzzle, @pass(puzzle, from, to, true), edit effort) {
+  fit = @fit(puzzle, link.from_need, link.to_need)
+  if fit == :impossible or not is_handover(puzzle, link.from_need, link.to_need) { return fit }
+  (from_need, to_need) = (Size(link.from_need), Size(link.to_need))
+  if fit == :tidy and @timetable.add(puzzle, @pass(puzzle, from_need, to_need, true), edit effort) {
     return :tidy
   }
 
-  if @timetable.add(puzzle, @pass(puzzle, from, to, false), edit effort) {
+  if @timetable.add(puzzle, @pass(puzzle, from_need, to_need, false), edit effort) {
     :doubled
   } else {
     :impossible
   }
 }
 
-pub fn is_handover(puzzle: Puzzle, from: At, to: At) -> Bool {
-  from != nobody and to != nobody and puzzle.seats[from] != puzzle.seats[to]
+pub fn is_handover(puzzle: Puzzle, from_need: At, to_need: At) -> Bool {
+  from_need != nobody and to_need != nobody and puzzle.seats[from_need] != puzzle.seats[to_need]
 }
 
 // Books the handover as it is, if it makes a link that has none yet.
 fn Layout.adopt(edit self, puzzle: Puzzle, it: Handover) {
   (needs, night) = (puzzle.needs, puzzle.needs.night)
-  cut = night.numbers.partition_point(on => on.start < it.during.end)
-  to = Size.of(@after(it.mic, cut)) else return
-  from = Size.of(@before(it.mic, cut)) else return
-  if needs.all[from].appearance.performer != it.giver
-      or needs.all[to].appearance.performer != it.receiver
-      or @timetable.entries.any(entry => entry.pass.to == to) {
+  boundary = night.numbers.partition_point(on => on.start < it.during.end)
+  to_need = Size.of(@after(it.mic, boundary)) else return
+  from_need = Size.of(@before(it.mic, boundary)) else return
+  if needs.all[from_need].appearance.performer != it.giver
+      or needs.all[to_need].appearance.performer != it.receiver
+      or @timetable.entries.any(entry => entry.pass.to_need == to_need) {
     return
   }
 
   dresser = night.dressers.find(it.dresser) else panic("it's one of tonight's handovers")
   for is_tidy in [true, false] {
-    pass = @pass(puzzle, from, to, is_tidy)
+    pass = @pass(puzzle, from_need, to_need, is_tidy)
     entry = Entry {
       pass,
       during: it.during,
@@ -289,7 +302,7 @@ fn Layout.adopt(edit self, puzzle: Puzzle, it: Handover) {
   }
 }
 
-// The same rows, with these handovers wherever they serve, and the others booked around them.
+// The same tracks, with these handovers wherever they serve, and the others booked around them.
 pub fn Layout.with_handovers(
   self,
   puzzle: Puzzle,
@@ -311,7 +324,7 @@ pub fn Layout.steps(self, puzzle: Puzzle) -> Steps {
       performer: (try needs.all.get(@after(mic, 0))).appearance.performer,
     }),
     handovers: @timetable.entries.sorted_by(it => it.during.start).map(it => Handover {
-      mic: Mic(@rows[it.pass.to]),
+      mic: Mic(@tracks[it.pass.to_need]),
       giver: needs.performers[it.pass.giver],
       receiver: needs.performers[it.pass.receiver],
       from: it.from,
@@ -334,7 +347,7 @@ fn Layout.wardrobe(self, puzzle: Puzzle) -> List<List<Wear>> {
   }
 
   for it in @timetable.entries.sorted_by(it => it.during.start) {
-    mic = Mic(@rows[it.pass.to])
+    mic = Mic(@tracks[it.pass.to_need])
     given =
       all[it.pass.giver].find_last_where(wear => wear.mic == mic) else panic("the giver has it")
     all[it.pass.giver][given].worn.end = it.during.start
@@ -373,7 +386,11 @@ pub fn Layout.score(self, puzzle: Puzzle, edit effort: Int) -> Score {
   (doubles, handovers) = (count_doubles(puzzle, wardrobe), @timetable.entries.size)
   unfamiliar = @timetable.entries.count(
     it => not puzzle.routes.has(
-      (Mic(@rows[it.pass.to]), needs.performers[it.pass.giver], needs.performers[it.pass.receiver])
+      (
+        Mic(@tracks[it.pass.to_need]),
+        needs.performers[it.pass.giver],
+        needs.performers[it.pass.receiver],
+      )
     )
   )
   score.by_goal = match puzzle.goal {

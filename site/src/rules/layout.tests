@@ -2,9 +2,12 @@ import ./helpers { Few, Recipe, Six, puzzle_of, quartet }
 import ./show { Show }
 
 // Puts each need on the next of these microphones, with 0 for none.
-pub fn laid_out(puzzle: Puzzle, rows: [Int]) -> Layout {
+pub fn laid_out(puzzle: Puzzle, tracks: [Int]) -> Layout {
   var mics = Map<Cell, Mic>(), effort = 0
-  for at, need in puzzle.needs.all { mics[need.appearance.cell] = Mic.of(rows[at]) else continue }
+  for at, need in puzzle.needs.all {
+    mics[need.appearance.cell] = Mic.of(tracks[at]) else continue
+  }
+
   Layout.of(puzzle, mics, [], edit effort)
 }
 
@@ -12,17 +15,19 @@ test "a link with no time for its handover is broken, until a trade mends it" {
   // Ana dances until Cy is on, so only Bo can give him a microphone.
   puzzle = puzzle_of(quartet(2, [(100, 0, "S< S<"), (100, 0, "D<"), (100, 0, "- - S<")]))
   var layout = laid_out(puzzle, [1, 2, 1]), effort = 0
-  expect layout.broken == [Link { row: 1, from: 0, to: 2 }]
+  expect layout.broken == [Link { mic: 1, from_need: 0, to_need: 2 }]
   layout.make(puzzle, Trade { one: 1, other: 2, start: 1, end: 3 }, edit effort)
-  expect layout.rows == [1, 2, 2] and layout.broken.is_empty()
+  expect layout.tracks == [1, 2, 2] and layout.broken.is_empty()
   expect layout.steps(puzzle).handovers.map(it => (it.mic, it.during.start)) == [(Mic(2), 100)]
 }
 
 test "a microphone that's never taken off, or goes on too soon, is a second one" {
   puzzle = puzzle_of(quartet(2, [(100, 100, "S<"), (100, 0, "S<")]))
   expect laid_out(puzzle, [1, 1]).doubled.is_empty()
-  expect laid_out(puzzle, [1, 2]).doubled
-    == [Link { row: 1, from: 0, to: nobody }, Link { row: 2, from: nobody, to: 1 }]
+  expect laid_out(puzzle, [1, 2]).doubled == [
+    Link { mic: 1, from_need: 0, to_need: nobody },
+    Link { mic: 2, from_need: nobody, to_need: 1 },
+  ]
 }
 
 data Shuffle { one: Few?, other: Few, start: Six, length: Six, seat: Six }
@@ -43,7 +48,7 @@ test "after any trades, a plot takes all of an unbroken layout's steps, and bear
   var effort = 0
   for it in shuffles {
     if it.one is none { layout.call_up(puzzle, it.seat - 1) }
-    end = min(it.start - 1 + it.length, layout.cut_count - 1)
+    end = min(it.start - 1 + it.length, layout.boundary_count - 1)
     layout.make(
       puzzle,
       Trade { one: it.one else bench, other: it.other, start: it.start - 1, end },
@@ -58,7 +63,7 @@ test "after any trades, a plot takes all of an unbroken layout's steps, and bear
     if layout.doubled.is_empty() {
       expect count_doubles(puzzle, layout.wardrobe(puzzle)) == 0
       for at, need in puzzle.needs.all {
-        expect layout.rows[at] == bench or plot.mic_for(need.appearance) == Mic(layout.rows[at])
+        expect layout.tracks[at] == bench or plot.mic_for(need.appearance) == Mic(layout.tracks[at])
       }
     }
   }

@@ -176,7 +176,7 @@ type Search {
 fn search(needs: Needs) -> Draft {
   var nothing = Draft(needs)
   for need in needs.all {
-    if need.appearance.pin is none { nothing.pass_over() } else { nothing.skip(needs) }
+    if need.appearance.pin is none { nothing.pass_over() } else { nothing.leave_uncovered(needs) }
   }
 
   var pins = Search { best: nothing, is_for_pins: true }
@@ -217,7 +217,7 @@ fn Search.backtrack(edit self, needs: Needs, take draft: Draft) {
       if @assign(needs, edit branch, mic) { @backtrack(needs, branch) }
     }
 
-    draft.skip(needs)
+    draft.leave_uncovered(needs)
   }
 
   if draft.cost < @best.cost { @best = draft }
@@ -245,7 +245,7 @@ fn Search.sweep(edit self, needs: Needs) {
 
     @try_other_choices(needs, trunk)
     is_assigned = @best.choices[trunk.choices.size] is some(mic) and @assign(needs, edit trunk, mic)
-    if not is_assigned { trunk.skip(needs) }
+    if not is_assigned { trunk.leave_uncovered(needs) }
   }
 }
 
@@ -259,7 +259,7 @@ fn Search.try_other_choices(edit self, needs: Needs, trunk: Draft) {
   // Going without can only help if someone else is going without.
   if @best.cost.misses_anyone() {
     var branch = copy trunk
-    branch.skip(needs)
+    branch.leave_uncovered(needs)
     @try_finishing(needs, branch)
   }
 }
@@ -296,7 +296,7 @@ fn Search.serve(edit self, needs: Needs, edit draft: Draft, habit: Habit) {
     :only_as_before => need.last_mic is some(mic) and (need.appearance.pin else mic) == mic
   }
 
-  if not is_worth_serving { return draft.skip(needs) }
+  if not is_worth_serving { return draft.leave_uncovered(needs) }
   candidates = options(needs, draft)
   favorite = match habit {
     :as_before | :only_as_before => need.last_mic
@@ -309,7 +309,7 @@ fn Search.serve(edit self, needs: Needs, edit draft: Draft, habit: Habit) {
     if not would_rob(needs, draft, mic) and @assign(needs, edit draft, mic) { return }
   }
 
-  draft.skip(needs)
+  draft.leave_uncovered(needs)
 }
 
 // Where the best draft had to reorder handovers, another always may, or it couldn't keep that

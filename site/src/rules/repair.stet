@@ -97,10 +97,10 @@ fn Search.improved(edit self, take layout: Layout, reserve: Int) -> Found? {
 // that's at least as good.
 fn Search.after_mending(edit self, start: Found, first: Flaw) -> Found? {
   var layout = copy start.layout, scales = Scales(@puzzle, edit @dice)
-  @effort -= layout.rows.size
+  @effort -= layout.tracks.size
   @mend(edit layout, edit scales, first, first_force)
   for _ in 0..most_trades {
-    if layout.broken.is_empty() and layout.rows != start.layout.rows {
+    if layout.broken.is_empty() and layout.tracks != start.layout.tracks {
       score = layout.score(@puzzle, edit @effort)
       if score <= start.score { return Found { layout, score } }
     }
@@ -122,10 +122,10 @@ fn Search.mend(edit self, edit layout: Layout, edit scales: Scales, flaw: Flaw, 
 // The flaws that might be mended. The more serious are listed twice, to be picked oftener.
 fn flaws_in(puzzle: Puzzle, layout: Layout) -> List<Flaw> {
   var serious = layout.doubled.map(it => Flaw.link(it)), moved = List<Flaw>()
-  for at, row in layout.rows {
-    if row == bench {
+  for at, track in layout.tracks {
+    if track == bench {
       if may_be_covered(puzzle, layout, at) { serious.push(:uncovered(At(at))) }
-    } else if puzzle.homes[at] is some(home) and home != row {
+    } else if puzzle.homes[at] is some(home) and home != track {
       moved.push(:moved(At(at)))
     }
   }
@@ -148,14 +148,16 @@ fn may_be_covered(puzzle: Puzzle, layout: Layout, at: Size) -> Bool {
 fn new_flaws(puzzle: Puzzle, layout: Layout, before: Layout) -> List<Flaw> {
   if not layout.broken.is_empty() { return layout.broken.map(it => Flaw.link(it)) }
   doubled = layout.doubled.filter(
-    link => not before.doubled.any(it => it.from == link.from and it.to == link.to)
+    link => not before.doubled.any(
+      it => it.from_need == link.from_need and it.to_need == link.to_need
+    )
   )
   var serious = doubled.map(it => Flaw.link(it)), moved = List<Flaw>()
-  for at, row in layout.rows {
-    if row == before.rows[at] { continue }
-    if row == bench {
+  for at, track in layout.tracks {
+    if track == before.tracks[at] { continue }
+    if track == bench {
       serious.push(:uncovered(At(at)))
-    } else if puzzle.homes[at] is some(home) and home == before.rows[at] {
+    } else if puzzle.homes[at] is some(home) and home == before.tracks[at] {
       moved.push(:moved(At(at)))
     }
   }

@@ -8,14 +8,21 @@ const most_bumps = 8
 
 // A handover to be booked, from one need to a later one, and so from one seat to another. It's tidy
 // if neither is to wear two microphones for it.
-pub data Pass { from: Size, to: Size, giver: Size, receiver: Size, within: Span, is_tidy: Bool }
+pub data Pass {
+  from_need: Size,
+  to_need: Size,
+  giver: Size,
+  receiver: Size,
+  within: Span,
+  is_tidy: Bool,
+}
 
 // `dresser` is a position among the night's dressers.
 pub data Entry { pass: Pass, during: Span, from: Wing, to: Wing, dresser: Size, errand: Span }
 
 // Whether this takes a microphone off the other's receiver, and so has to come first.
 fn Pass.precedes(self, other: Pass) -> Bool {
-  @giver == other.receiver and @from < other.to and @is_tidy and other.is_tidy
+  @giver == other.receiver and @from_need < other.to_need and @is_tidy and other.is_tidy
 }
 
 fn Pass.shares_seat(self, other: Pass) -> Bool {
@@ -76,7 +83,7 @@ pub fn Timetable.add(edit self, puzzle: Puzzle, pass: Pass, edit effort: Int) ->
     bumped.extend(trial.entries.filter(it => it.clashes(entry)).map(it => it.pass))
     trial.entries.retain(it => not it.clashes(entry))
     trial.entries.push(entry)
-    placed.push(entry.pass.to)
+    placed.push(entry.pass.to_need)
     next = bumped.pop() else {
       self = trial
       return true
@@ -118,7 +125,11 @@ fn Timetable.best_entry(
         effort -= 2 + rivals.size
         bumps = rivals.sum(at => {
           rival = @entries[at]
-          if rival.clashes(entry) { 1 + 2 * placed.count(to => to == rival.pass.to) } else { 0 }
+          if rival.clashes(entry) {
+            1 + 2 * placed.count(to_need => to_need == rival.pass.to_need)
+          } else {
+            0
+          }
         })
 
         rank = (bumps, entry.errand.end - entry.errand.start, entry.during.start)

@@ -5,14 +5,14 @@ import ./show { Show }
 fn starts(show: Show, links: [(Size, Size)], is_tidy: Bool = true) -> List<Int?> {
   puzzle = puzzle_of(show)
   var timetable = Timetable(), effort = 0
-  for (from, to) in links {
-    (giver, receiver) = (puzzle.needs.all[from], puzzle.needs.all[to])
+  for (from_need, to_need) in links {
+    (giver, receiver) = (puzzle.needs.all[from_need], puzzle.needs.all[to_need])
     within = Span { start: giver.appearance.on.end, end: receiver.appearance.on.start }
-    pass = Pass { from, to, giver: giver.seat, receiver: receiver.seat, within, is_tidy }
+    pass = Pass { from_need, to_need, giver: giver.seat, receiver: receiver.seat, within, is_tidy }
     _ = timetable.add(puzzle, pass, edit effort)
   }
 
-  links.map(link => timetable.entries.first_where(it => it.pass.to == link.1)?.during.start)
+  links.map(link => timetable.entries.first_where(it => it.pass.to_need == link.1)?.during.start)
 }
 
 test "a handover is booked at the first chance that's long enough" {

@@ -2,7 +2,7 @@
 // in which a flaw weighs more each time that it's picked, so a run of trades doesn't go round in
 // circles.
 import random { Rng }
-import ./layout { At, Cut, Layout, Link, Row, Trade, bench, is_handover, nobody }
+import ./layout { At, Boundary, Layout, Link, Track, Trade, bench, is_handover, nobody }
 import ./puzzle { Puzzle }
 import ./show { max_performers }
 
@@ -64,55 +64,55 @@ pub fn Scales.press(edit self, puzzle: Puzzle, flaw: Flaw, faults: Int) {
   match flaw {
     :uncovered(at) => @for_uncovered[at] += weight
     :moved(at) => @for_moved[at] += weight
-    :link(it) => @for_links[link_key(puzzle, it.from, it.to)] += weight
+    :link(it) => @for_links[link_key(puzzle, it.from_need, it.to_need)] += weight
   }
 }
 
 // Links count as the same if they bring a microphone from the same seat to the same need.
-fn link_key(puzzle: Puzzle, from: At, to: At) -> Int {
-  Int(to + 1) * (max_performers + 1)
-    + if from == nobody { max_performers } else { puzzle.seats[from] }
+fn link_key(puzzle: Puzzle, from_need: At, to_need: At) -> Int {
+  Int(to_need + 1) * (max_performers + 1)
+    + if from_need == nobody { max_performers } else { puzzle.seats[from_need] }
 }
 
-fn Scales.of_need(self, puzzle: Puzzle, at: At, row: Row) -> Weight {
+fn Scales.of_need(self, puzzle: Puzzle, at: At, track: Track) -> Weight {
   if at == nobody { return 0 }
   need = puzzle.needs.all[at]
-  change = if row == (need.last_mic else bench) { 0 } else { @change + @for_moved[at] }
+  change = if track == (need.last_mic else bench) { 0 } else { @change + @for_moved[at] }
 
   // Going without weighs little, since it's often the first step to another microphone.
-  if row == bench {
+  if track == bench {
     return change + @for_uncovered[at] + @fault * (1 + @stake * Weight(Int(puzzle.stakes[at]))) / 2
   }
 
-  if need.appearance.pin is some(pin) and pin != row { forbidden } else { change }
+  if need.appearance.pin is some(pin) and pin != track { forbidden } else { change }
 }
 
 fn Scales.of_link(
   self,
   puzzle: Puzzle,
   layout: Layout,
-  from: At,
-  to: At,
+  from_need: At,
+  to_need: At,
   counts_doubles: Bool,
 ) -> Weight {
-  added = @for_links[link_key(puzzle, from, to)]
-  fit = layout.fit(puzzle, from, to)
+  added = @for_links[link_key(puzzle, from_need, to_need)]
+  fit = layout.fit(puzzle, from_need, to_need)
   if fit == :impossible { return added + @fault + @fault / 2 }
   is_double = fit == :doubled
     and counts_doubles
-    and not may_wear_two(puzzle, from)
-    and not may_wear_two(puzzle, to)
+    and not may_wear_two(puzzle, from_need)
+    and not may_wear_two(puzzle, to_need)
   added
     + (if is_double { @double } else { 0 })
-    + if is_handover(puzzle, from, to) { @handover } else { 0 }
+    + if is_handover(puzzle, from_need, to_need) { @handover } else { 0 }
 }
 
 fn may_wear_two(puzzle: Puzzle, at: At) -> Bool {
   at != nobody and puzzle.has_doubles[puzzle.seats[at]]
 }
 
-// The trades to try are those that start within one range of cuts and end within another.
-data Reach { first_start: Cut, last_start: Cut, first_end: Cut, last_end: Cut }
+// The trades to try are those that start within one range of boundaries and end within another.
+data Reach { first_start: Boundary, last_start: Boundary, first_end: Boundary, last_end: Boundary }
 
 type Hunt {
   puzzle: read Puzzle,
@@ -135,42 +135,42 @@ pub fn best_trade(
   edit dice: Rng,
   edit effort: Int,
 ) -> Trade {
-  (all, mics, last) = (puzzle.needs.all, puzzle.needs.night.mics, layout.cut_count - 1)
+  (all, mics, last) = (puzzle.needs.all, puzzle.needs.night.mics, layout.boundary_count - 1)
   var hunt = Hunt { puzzle, layout, scales, links: link_weights(puzzle, layout, scales) }
   match flaw {
     :uncovered(at) => {
-      cut = all[at].number
+      boundary = all[at].number
       reach = Reach {
-        first_start: max(0, cut - bench_reach),
-        last_start: cut,
-        first_end: cut + 1,
-        last_end: min(last, cut + 1 + bench_reach),
+        first_start: max(0, boundary - bench_reach),
+        last_start: boundary,
+        first_end: boundary + 1,
+        last_end: min(last, boundary + 1 + bench_reach),
       }
 
-      for mic in mics { hunt.try_rows(bench, mic, [reach], edit dice) }
+      for mic in mics { hunt.try_tracks(bench, mic, [reach], edit dice) }
     }
     :moved(at) => {
-      cut = all[at].number
+      boundary = all[at].number
       home = puzzle.homes[at] else panic("only a need with a home is moved")
-      hunt.try_rows(
-        layout.rows[at],
+      hunt.try_tracks(
+        layout.tracks[at],
         home,
-        [Reach { first_start: 0, last_start: cut, first_end: cut + 1, last_end: last }],
+        [Reach { first_start: 0, last_start: boundary, first_end: boundary + 1, last_end: last }],
         edit dice,
       )
     }
     :link(it) => {
-      low: Int = if it.from == nobody { 0 } else { all[it.from].number + 1 }
-      high: Int = if it.to == nobody { last } else { all[it.to].number }
+      low: Int = if it.from_need == nobody { 0 } else { all[it.from_need].number + 1 }
+      high: Int = if it.to_need == nobody { last } else { all[it.to_need].number }
       reaches = [
         Reach { first_start: low, last_start: high, first_end: 0, last_end: last },
         Reach { first_start: 0, last_start: high, first_end: low, last_end: high },
       ]
       for mic in mics {
-        if mic != it.row { hunt.try_rows(it.row, mic, reaches, edit dice) }
+        if mic != it.mic { hunt.try_tracks(it.mic, mic, reaches, edit dice) }
       }
 
-      hunt.try_rows(bench, it.row, reaches, edit dice)
+      hunt.try_tracks(bench, it.mic, reaches, edit dice)
     }
   }
 
@@ -181,26 +181,31 @@ pub fn best_trade(
 fn link_weights(puzzle: Puzzle, layout: Layout, scales: Scales) -> List<Int> {
   var weights = List.filled(layout.place_count(), 0)
   var weight: Weight = 0
-  for row in puzzle.needs.night.mics {
-    for cut in 0..layout.cut_count {
-      if cut == 0 or layout.holder(row, cut - 1) != nobody {
-        weight =
-          scales.of_link(puzzle, layout, layout.before(row, cut), layout.after(row, cut), true)
+  for track in puzzle.needs.night.mics {
+    for boundary in 0..layout.boundary_count {
+      if boundary == 0 or layout.holder(track, boundary - 1) != nobody {
+        weight = scales.of_link(
+          puzzle,
+          layout,
+          layout.before(track, boundary),
+          layout.after(track, boundary),
+          true,
+        )
       }
 
-      weights[layout.place(row, cut)] = weight
+      weights[layout.place(track, boundary)] = weight
     }
   }
 
   weights
 }
 
-// Only the first row may be the bench.
-fn Hunt.try_rows(edit self, one: Row, other: Row, reaches: [Reach], edit dice: Rng) {
-  // These are the numbers in which either row has a need, and what it gains to trade all those
+// Only the first track may be the bench.
+fn Hunt.try_tracks(edit self, one: Track, other: Track, reaches: [Reach], edit dice: Rng) {
+  // These are the numbers in which either track has a need, and what it gains to trade all those
   // before each.
-  var numbers = List<Cut>(), gains: List<Int> = [0]
-  for number in 0..@layout.cut_count - 1 {
+  var numbers = List<Boundary>(), gains: List<Int> = [0]
+  for number in 0..@layout.boundary_count - 1 {
     (a, b) = (@layout.holder(one, number), @layout.holder(other, number))
     if a == nobody and b == nobody { continue }
     now = @scales.of_need(@puzzle, a, one) + @scales.of_need(@puzzle, b, other)
@@ -209,7 +214,7 @@ fn Hunt.try_rows(edit self, one: Row, other: Row, reaches: [Reach], edit dice: R
     numbers.push(number)
   }
 
-  @work += i32(@layout.cut_count)
+  @work += i32(@layout.boundary_count)
   for reach in reaches {
     for first, start in numbers {
       if start > reach.last_start { break }
@@ -242,24 +247,28 @@ fn Hunt.try_trade(edit self, trade: Trade, take gain: Weight, edit dice: Rng) {
   if gain > @best_gain { (@best, @best_gain) = (trade, gain) }
 }
 
-fn Hunt.has_needs(self, row: Row, trade: Trade) -> Bool {
-  @layout.after(row, trade.start) != @layout.after(row, trade.end)
+fn Hunt.has_needs(self, track: Track, trade: Trade) -> Bool {
+  @layout.after(track, trade.start) != @layout.after(track, trade.end)
 }
 
-// The weight of the row's links that the trade would cut.
-fn Hunt.old_links(self, row: Row, trade: Trade) -> Weight {
-  entry = Weight(@links[@layout.place(row, trade.start)])
-  if @has_needs(row, trade) { entry + Weight(@links[@layout.place(row, trade.end)]) } else { entry }
+// The weight of the track's links that the trade would replace.
+fn Hunt.old_links(self, track: Track, trade: Trade) -> Weight {
+  entry = Weight(@links[@layout.place(track, trade.start)])
+  if @has_needs(track, trade) {
+    entry + Weight(@links[@layout.place(track, trade.end)])
+  } else {
+    entry
+  }
 }
 
-// The weight of those that would take their place, with the `giver` row's needs between them.
-fn Hunt.new_links(self, row: Row, giver: Row, trade: Trade, counts_doubles: Bool) -> Weight {
-  if row == bench { return 0 }
-  (from, to) = (@layout.before(row, trade.start), @layout.after(row, trade.end))
-  if not @has_needs(giver, trade) {
-    return @scales.of_link(@puzzle, @layout, from, to, counts_doubles)
+// The weight of those that would take their place, with the `source` track's needs between them.
+fn Hunt.new_links(self, track: Track, source: Track, trade: Trade, counts_doubles: Bool) -> Weight {
+  if track == bench { return 0 }
+  (from_need, to_need) = (@layout.before(track, trade.start), @layout.after(track, trade.end))
+  if not @has_needs(source, trade) {
+    return @scales.of_link(@puzzle, @layout, from_need, to_need, counts_doubles)
   }
 
-  @scales.of_link(@puzzle, @layout, from, @layout.after(giver, trade.start), counts_doubles)
-    + @scales.of_link(@puzzle, @layout, @layout.before(giver, trade.end), to, counts_doubles)
+  @scales.of_link(@puzzle, @layout, from_need, @layout.after(source, trade.start), counts_doubles)
+    + @scales.of_link(@puzzle, @layout, @layout.before(source, trade.end), to_need, counts_doubles)
 }

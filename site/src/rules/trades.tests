@@ -3,15 +3,15 @@ import ./helpers { puzzle_of, quartet }
 import ./layout { laid_out }
 import ./show { Show }
 
-// The rows after the best trade for this flaw, once that has been pressed hard.
-fn mended(show: Show, rows: [Int], flaw: Flaw) -> List<Row> {
+// The tracks after the best trade for this flaw, once that has been pressed hard.
+fn mended(show: Show, tracks: [Int], flaw: Flaw) -> List<Track> {
   puzzle = puzzle_of(show)
-  var layout = laid_out(puzzle, rows), dice = random.new(1), effort = 0
+  var layout = laid_out(puzzle, tracks), dice = random.new(1), effort = 0
   var scales = Scales(puzzle, edit dice)
   scales.press(puzzle, flaw, 10)
   if flaw is :uncovered(at) { layout.call_up(puzzle, puzzle.needs.all[at].seat) }
   layout.make(puzzle, best_trade(puzzle, layout, scales, flaw, edit dice, edit effort), edit effort)
-  layout.rows
+  layout.tracks
 }
 
 test "a need comes off the bench with its performer's next, onto a microphone that can get there" {
@@ -21,6 +21,6 @@ test "a need comes off the bench with its performer's next, onto a microphone th
 
 test "no trade puts a pinned part on another microphone" {
   show = quartet(2, [(100, 0, "S<1"), (100, 0, "- S<1")])
-  rows = mended(show, [1, 1], :link(Link { row: 1, from: 0, to: 1 }))
-  expect rows == [1, 0] or rows == [0, 1]
+  tracks = mended(show, [1, 1], :link(Link { mic: 1, from_need: 0, to_need: 1 }))
+  expect tracks == [1, 0] or tracks == [0, 1]
 }
