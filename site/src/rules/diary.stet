@@ -1,15 +1,14 @@
 // When a draft's handovers happen, and which dresser makes each.
 import ./needs { Needs }
-import ./night { Span }
+import ./night { Night, Span }
 import ./plot { Handover }
-import ./show { Mic, Wing, max_mics }
+import ./show { Mic, max_mics }
+import ./slots { Chance, Slot }
 
 // A handover to be booked, between two seats. `within` runs from when the giver has finished with
 // the microphone until the receiver needs it.
 pub data Job { mic: Mic, giver: Size, receiver: Size, within: Span }
 
-// A time for a handover. `dresser` is a position among the night's dressers.
-data Slot { during: Span, from: Wing, to: Wing, dresser: Size }
 data Booking { job: Job, slot: Slot }
 
 pub type Diary {
@@ -31,7 +30,7 @@ pub fn Diary.new(needs: Needs) -> Diary {
 // Books the earliest time that suits both performers and a dresser. Returns false, and changes
 // nothing, if there's none.
 pub fn Diary.add(edit self, needs: Needs, job: Job) -> Bool {
-  @book(needs, Booking { job, slot: @earliest_slot(needs, job) else return false })
+  @book(Booking { job, slot: @earliest_slot(needs, job) else return false })
   true
 }
 
@@ -47,7 +46,7 @@ pub fn Diary.squeeze_in(edit self, needs: Needs, job: Job, edit tries: Int) -> B
   // No number needs more handovers than there are microphones, so earlier ones stay as they are.
   kept = max(first_rival, @bookings.size - max_mics)
   tries -= kept
-  for booking in @bookings[..kept] { fresh.book(needs, booking) }
+  for booking in @bookings[..kept] { fresh.book(booking) }
   jobs = @bookings[kept..].map(it => it.job) + [job]
   if not fresh.add_all(needs, jobs.sorted_by(it => it.last_chance(needs)), edit tries) {
     return false
@@ -67,13 +66,13 @@ fn Diary.add_all(edit self, needs: Needs, jobs: [Job], edit tries: Int) -> Bool 
   }
 
   // Nothing is gained by starting with a job that another could be finished ahead of.
-  soonest_end = openings.map(it => it.slot.errand(needs).end).min() else return true
+  soonest_end = openings.map(it => it.slot.errand.end).min() else return true
   for at, booking in openings {
     if tries <= 0 { break }
-    errand = booking.slot.errand(needs)
+    errand = booking.slot.errand
     if errand.start >= soonest_end { continue }
     before = (copy @ready_at, @crossings)
-    @book(needs, booking)
+    @book(booking)
     if @add_all(needs, jobs[..at] + jobs[at + 1..], edit tries) { return true }
 
     // Taking it back is much quicker than trying it on a copy.
@@ -90,18 +89,9 @@ fn Job.last_chance(self, needs: Needs) -> Int {
   min(needs.last_chance(@giver, @within.end), needs.last_chance(@receiver, @within.end))
 }
 
-// It starts and ends in the dresser's own wing.
-fn Slot.errand(self, needs: Needs) -> Span {
-  home = needs.night.dressers[@dresser].wing
-  Span {
-    start: @during.start - needs.night.walk(home, @from),
-    end: @during.end + needs.night.walk(@to, home),
-  }
-}
-
-fn Diary.book(edit self, needs: Needs, booking: Booking) {
+fn Diary.book(edit self, booking: Booking) {
   slot = booking.slot
-  errand = slot.errand(needs)
+  errand = slot.errand
   edit errands = @errands[slot.dresser]
   errands.insert(errands.partition_point(it => it.start < errand.start), errand)
   @ready_at[booking.job.giver] = slot.during.end
@@ -110,44 +100,33 @@ fn Diary.book(edit self, needs: Needs, booking: Booking) {
   @bookings.push(booking)
 }
 
-// Walks through the two performers' waits together, looking at each time that they're both off.
 fn Diary.earliest_slot(self, needs: Needs, job: Job) -> Slot? {
   earliest = max(job.within.start, max(@ready_at[job.giver], @ready_at[job.receiver]))
   deadline = job.within.end
   if deadline - earliest < needs.night.fitting_time { return none }
-  givers = needs.waits[job.giver]
-  receivers = needs.waits[job.receiver]
-  var giver_at: Int = givers.partition_point(it => it.during.end <= earliest)
-  var receiver_at: Int = receivers.partition_point(it => it.during.end <= earliest)
-  while giver_at < givers.size and receiver_at < receivers.size {
-    giving = givers[giver_at]
-    receiving = receivers[receiver_at]
-    start = max(earliest, max(giving.during.start, receiving.during.start))
-    end = min(deadline, min(giving.during.end, receiving.during.end))
-    if start >= deadline { break }
-    if start < end
-        and @slot_in(needs, Span { start, end }, giving.wing, receiving.wing) is some(slot) {
-      return slot
-    }
-
-    if giving.during.end <= receiving.during.end { giver_at += 1 } else { receiver_at += 1 }
+  chances = needs.chances[job.giver][job.receiver]
+  for at in chances.partition_point(it => it.during.end <= earliest)..chances.size {
+    chance = chances[at]
+    if chance.during.start >= deadline { break }
+    (start, end) = (max(earliest, chance.during.start), min(deadline, chance.during.end))
+    if @slot_in(needs.night, chance, Span { start, end }) is some(slot) { return slot }
   }
 
   none
 }
 
-// A dresser from the other wing is only called on if nobody nearer can do it.
-fn Diary.slot_in(self, needs: Needs, window: Span, from: Wing, to: Wing) -> Slot? {
-  night = needs.night
-  length = night.fitting_time + night.walk(from, to)
+// The best slot in the part of the chance that's in the window. A dresser from the other wing is
+// only called on if nobody nearer can do it.
+fn Diary.slot_in(self, night: Night, chance: Chance, window: Span) -> Slot? {
+  length = chance.time_needed(night)
   var best: Slot? = none, best_rank = (0, 0)
   for position, dresser in night.dressers {
-    out = night.walk(dresser.wing, from)
-    back = night.walk(to, dresser.wing)
+    out = night.walk(dresser.wing, chance.from)
+    back = night.walk(chance.to, dresser.wing)
     start = out + first_gap(@errands[position], max(0, window.start - out), out + length + back)
     rank = (out + back, start)
     if start + length <= window.end and (best is none or rank < best_rank) {
-      best = Slot { during: Span { start, end: start + length }, from, to, dresser: position }
+      best = chance.slot_at(night, start, position)
       best_rank = rank
     }
   }
@@ -168,13 +147,7 @@ fn first_gap(errands: [Span], earliest: Int, length: Int) -> Int {
 
 // The handovers that have been booked, in the order that they start.
 pub fn Diary.handovers(self, needs: Needs) -> List<Handover> {
-  @bookings.sorted_by(it => it.slot.during.start).map(it => Handover {
-    mic: it.job.mic,
-    giver: needs.performers[it.job.giver],
-    receiver: needs.performers[it.job.receiver],
-    from: it.slot.from,
-    to: it.slot.to,
-    during: it.slot.during,
-    dresser: needs.night.dressers[it.slot.dresser],
-  })
+  @bookings
+    .sorted_by(it => it.slot.during.start)
+    .map(it => needs.handover(it.job.mic, it.job.giver, it.job.receiver, it.slot))
 }

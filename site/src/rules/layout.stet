@@ -5,6 +5,7 @@ import ./planner { Preset, Steps }
 import ./plot { Handover }
 import ./puzzle { Double, Puzzle }
 import ./show { Cell, Mic, max_mics, max_numbers }
+import ./slots { Slot }
 import ./timetable { Entry, Pass, Timetable }
 
 // The track for the needs that go without. Every other track has its microphone's number.
@@ -259,11 +260,12 @@ fn Layout.book_link(edit self, puzzle: Puzzle, link: Link, edit effort: Int) -> 
   fit = @fit(puzzle, link.from_need, link.to_need)
   if fit == :impossible or not is_handover(puzzle, link.from_need, link.to_need) { return fit }
   (from_need, to_need) = (Size(link.from_need), Size(link.to_need))
-  if fit == :tidy and @timetable.add(puzzle, @pass(puzzle, from_need, to_need, true), edit effort) {
+  if fit == :tidy
+      and @timetable.add(puzzle.needs, @pass(puzzle, from_need, to_need, true), edit effort) {
     return :tidy
   }
 
-  if @timetable.add(puzzle, @pass(puzzle, from_need, to_need, false), edit effort) {
+  if @timetable.add(puzzle.needs, @pass(puzzle, from_need, to_need, false), edit effort) {
     :doubled
   } else {
     :impossible
@@ -287,18 +289,9 @@ fn Layout.adopt(edit self, puzzle: Puzzle, it: Handover) {
   }
 
   dresser = night.dressers.find(it.dresser) else panic("it's one of tonight's handovers")
+  slot = Slot { during: it.during, from: it.from, to: it.to, dresser, errand: it.errand(night) }
   for is_tidy in [true, false] {
-    pass = @pass(puzzle, from_need, to_need, is_tidy)
-    entry = Entry {
-      pass,
-      during: it.during,
-      from: it.from,
-      to: it.to,
-      dresser,
-      errand: it.errand(night),
-    }
-
-    if @timetable.put(entry) { return }
+    if @timetable.put(Entry { pass: @pass(puzzle, from_need, to_need, is_tidy), slot }) { return }
   }
 }
 
@@ -323,17 +316,12 @@ pub fn Layout.steps(self, puzzle: Puzzle) -> Steps {
       mic,
       performer: (try needs.all.get(@after(mic, 0))).appearance.performer,
     }),
-    handovers: @timetable.entries.sorted_by(it => it.during.start).map(it => Handover {
-      mic: Mic(@tracks[it.pass.to_need]),
-      giver: needs.performers[it.pass.giver],
-      receiver: needs.performers[it.pass.receiver],
-      from: it.from,
-      to: it.to,
-      during: it.during,
-      dresser: needs.night.dressers[it.dresser],
-    }),
+    handovers: @timetable.in_order()
+      .map(it => needs.handover(@mic_of(it), it.pass.giver, it.pass.receiver, it.slot)),
   }
 }
+
+fn Layout.mic_of(self, entry: Entry) -> Mic { Mic(@tracks[entry.pass.to_need]) }
 
 data Wear { mic: Mic, worn: Span }
 
@@ -346,14 +334,14 @@ fn Layout.wardrobe(self, puzzle: Puzzle) -> List<List<Wear>> {
     all[first.seat].push(Wear { mic, worn: Span { start: 0, end: needs.night.end() } })
   }
 
-  for it in @timetable.entries.sorted_by(it => it.during.start) {
-    mic = Mic(@tracks[it.pass.to_need])
+  for it in @timetable.in_order() {
+    mic = @mic_of(it)
     given =
       all[it.pass.giver].find_last_where(wear => wear.mic == mic) else panic("the giver has it")
-    all[it.pass.giver][given].worn.end = it.during.start
+    all[it.pass.giver][given].worn.end = it.slot.during.start
     all[it.pass.receiver].push(Wear {
       mic,
-      worn: Span { start: it.during.end, end: needs.night.end() },
+      worn: Span { start: it.slot.during.end, end: needs.night.end() },
     })
   }
 
@@ -386,11 +374,7 @@ pub fn Layout.score(self, puzzle: Puzzle, edit effort: Int) -> Score {
   (doubles, handovers) = (count_doubles(puzzle, wardrobe), @timetable.entries.size)
   unfamiliar = @timetable.entries.count(
     it => not puzzle.routes.has(
-      (
-        Mic(@tracks[it.pass.to_need]),
-        needs.performers[it.pass.giver],
-        needs.performers[it.pass.receiver],
-      )
+      (@mic_of(it), needs.performers[it.pass.giver], needs.performers[it.pass.receiver])
     )
   )
   score.by_goal = match puzzle.goal {

@@ -1,14 +1,13 @@
-// What the planner looks up over and over, worked out once. Here a performer goes by their `seat`,
-// which is a position in these tables.
-import ./night { Appearance, Night, Span }
-import ./show { Cell, Id, Mic, Wing, max_mics }
+// What the planner and the repair look up over and over, worked out once. Here a performer goes by
+// their `seat`, which is a position in these tables.
+import ./night { Appearance, Night }
+import ./plot { Handover }
+import ./show { Cell, Id, Mic, max_mics }
+import ./slots { Chance, Slot, Wait, chances_in, waits_of }
 
 // An appearance that needs a microphone. `number` is its place among tonight's, and `last_mic` is
 // what the part had in the previous plot.
 pub data Need { appearance: Appearance, seat: Size, number: Size, last_mic: Mic? }
-
-// A stretch that a performer spends in one wing.
-pub data Wait { during: Span, wing: Wing }
 
 pub data Needs {
   night: Night,
@@ -17,6 +16,8 @@ pub data Needs {
   performers: List<Id>,
   // Each seat's waits, in order.
   waits: List<List<Wait>>,
+  // By giver's seat and then by receiver's, in order.
+  chances: List<List<List<Chance>>>,
   // By number and then by seat, the position in `all` of that performer's first need from then on.
   next_by_seat: List<List<Size?>>,
   // By number and then by microphone, the same for the first need that it's pinned to.
@@ -37,9 +38,11 @@ pub fn Needs.of(night: Night, last_mics: Map<Cell, Mic>) -> Needs {
   }
 
   all.sort_by(it => (it.number, it.appearance.pin is none, Int(it.appearance.role)))
+  waits = performers.map(performer => waits_of(night, performer))
   Needs {
     night,
-    waits: performers.map(performer => waits_of(night, performer)),
+    chances: waits.map(giver => waits.map(receiver => chances_in(night, giver, receiver))),
+    waits,
     next_by_seat: first_from_each_number(night, all, performers.size, it => it.seat),
     next_by_pin: first_from_each_number(night, all, max_mics + 1, it => it.appearance.pin),
     all,
@@ -53,16 +56,17 @@ pub fn Needs.last_chance(self, seat: Size, deadline: Int) -> Int {
   min(deadline, wait?.during.end else 0)
 }
 
-fn waits_of(night: Night, performer: Id) -> List<Wait> {
-  theirs = night.appearances.filter(it => it.performer == performer)
-  var waits = List<Wait>(), start = 0, wing = theirs[0].exit
-  for appearance in theirs {
-    waits.push(Wait { during: Span { start, end: appearance.on.start }, wing })
-    (start, wing) = (appearance.on.end, appearance.exit)
+// The handover between two seats that's booked for this slot.
+pub fn Needs.handover(self, mic: Mic, giver: Size, receiver: Size, slot: Slot) -> Handover {
+  Handover {
+    mic,
+    giver: @performers[giver],
+    receiver: @performers[receiver],
+    from: slot.from,
+    to: slot.to,
+    during: slot.during,
+    dresser: @night.dressers[slot.dresser],
   }
-
-  waits.push(Wait { during: Span { start, end: night.end() }, wing })
-  waits.filter(it => it.during.end - it.during.start >= night.fitting_time)
 }
 
 fn first_from_each_number(

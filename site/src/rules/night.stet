@@ -341,3 +341,9 @@ pub fn Night.next_entrance(self, performer: Id, time: Int) -> Appearance? {
 pub fn Night.walk(self, from: Wing, to: Wing) -> Int {
   if from == to { 0 } else { @crossing_time }
 }
+
+// A dresser's whole errand for a handover from one wing to another. It starts and ends at `home`,
+// which is their own wing.
+pub fn Night.errand(self, home: Wing, from: Wing, to: Wing, during: Span) -> Span {
+  Span { start: during.start - @walk(home, from), end: during.end + @walk(to, home) }
+}

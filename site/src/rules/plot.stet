@@ -19,12 +19,8 @@ pub data Handover {
   dresser: Dresser,
 }
 
-// The dresser's whole errand, which starts and ends in their own wing.
 pub fn Handover.errand(self, night: Night) -> Span {
-  Span {
-    start: @during.start - night.walk(@dresser.wing, @from),
-    end: @during.end + night.walk(@to, @dresser.wing),
-  }
+  night.errand(@dresser.wing, @from, @to, @during)
 }
 
 pub fn Handover.involves(self, performer: Id) -> Bool {

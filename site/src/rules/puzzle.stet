@@ -1,9 +1,10 @@
 // What a repair looks up over and over, worked out once. A need goes by its position in
 // `needs.all`.
-import ./needs { Need, Needs, Wait }
-import ./night { Night, Span }
+import ./needs { Need, Needs }
+import ./night { Night }
 import ./plot { Handover }
-import ./show { Cell, Id, Mic, Wing }
+import ./show { Cell, Id, Mic }
+import ./slots { Chance }
 
 // What matters most after pins and voices, which is the order that `Score.by_goal` goes by.
 pub type Goal = few_handovers | as_agreed | as_before
@@ -22,9 +23,6 @@ pub data Guide {
 // What's lost if a need goes without, from least to most. A kept pin is one that has been met.
 pub type Stake = speech | song | pin | kept_pin
 
-// A stretch for which two performers are both off, and that's long enough for a handover.
-pub data Chance { during: Span, from: Wing, to: Wing }
-
 pub type Puzzle {
   // Each one's `last_mic` is the guide's.
   pub readonly needs: Needs,
@@ -40,16 +38,13 @@ pub type Puzzle {
   pub readonly has_doubles: List<Bool>,
   // The microphone, giver and receiver of each of the guide's handovers.
   pub readonly routes: Set<(Mic, Id, Id)>,
-  // By giver's seat and then by receiver's, in order.
-  pub readonly chances: List<List<List<Chance>>>,
-  // The same and then by number, the first number that a handover after that one is in time for.
+  // By giver's seat, by receiver's and then by number, the first number that a handover after that
+  // one is in time for.
   reaches: List<List<List<Size>>>,
 }
 
 pub fn Puzzle.new(night: Night, goal: Goal, guide: Guide, kept_pins: Set<Cell>) -> Puzzle {
   needs = Needs.of(night, guide.mics)
-  chances =
-    needs.waits.map(giver => needs.waits.map(receiver => chances_in(night, giver, receiver)))
   Puzzle {
     goal,
     guide,
@@ -59,8 +54,7 @@ pub fn Puzzle.new(night: Night, goal: Goal, guide: Guide, kept_pins: Set<Cell>) 
     homes: needs.all.map(it => home_of(needs, it)),
     has_doubles: needs.performers.map(id => guide.doubles.any(it => it.performer == id)),
     routes: Set.of(guide.handovers.map(it => (it.mic, it.giver, it.receiver))),
-    reaches: chances.map(of_giver => of_giver.map(it => reaches_of(night, it))),
-    chances,
+    reaches: needs.chances.map(of_giver => of_giver.map(it => reaches_of(night, it))),
     needs,
   }
 }
@@ -68,22 +62,6 @@ pub fn Puzzle.new(night: Night, goal: Goal, guide: Guide, kept_pins: Set<Cell>) 
 // Whether two seats have a chance for a handover between these two numbers.
 pub fn Puzzle.has_chance(self, giver: u8, receiver: u8, after: u8, before: u8) -> Bool {
   @reaches[giver][receiver][after] <= before
-}
-
-fn chances_in(night: Night, givers: [Wait], receivers: [Wait]) -> List<Chance> {
-  var chances = List<Chance>(), giver_at = 0, receiver_at = 0
-  while giver_at < givers.size and receiver_at < receivers.size and not night.dressers.is_empty() {
-    (giving, receiving) = (givers[giver_at], receivers[receiver_at])
-    start = max(giving.during.start, receiving.during.start)
-    end = min(giving.during.end, receiving.during.end)
-    if end - start >= night.fitting_time + night.walk(giving.wing, receiving.wing) {
-      chances.push(Chance { during: Span { start, end }, from: giving.wing, to: receiving.wing })
-    }
-
-    if giving.during.end == end { giver_at += 1 } else { receiver_at += 1 }
-  }
-
-  chances
 }
 
 fn reaches_of(night: Night, chances: [Chance]) -> List<Size> {

@@ -1,7 +1,7 @@
 // When a layout's handovers happen. Unlike a diary, it takes them in any order, and lets them go.
+import ./needs { Needs }
 import ./night { Night, Span }
-import ./puzzle { Chance, Puzzle }
-import ./show { Wing }
+import ./slots { Chance, Slot }
 
 // How many handovers may be booked again to make room for one.
 const most_bumps = 8
@@ -17,8 +17,7 @@ pub data Pass {
   is_tidy: Bool,
 }
 
-// `dresser` is a position among the night's dressers.
-pub data Entry { pass: Pass, during: Span, from: Wing, to: Wing, dresser: Size, errand: Span }
+pub data Entry { pass: Pass, slot: Slot }
 
 // Whether this takes a microphone off the other's receiver, and so has to come first.
 fn Pass.precedes(self, other: Pass) -> Bool {
@@ -33,21 +32,26 @@ fn Pass.shares_seat(self, other: Pass) -> Bool {
 }
 
 fn Entry.clashes(self, other: Entry) -> Bool {
-  if @dresser == other.dresser and not @errand.is_apart_from(other.errand) { return true }
-  if @pass.precedes(other.pass) and other.during.start < @during.end { return true }
-  if other.pass.precedes(@pass) and @during.start < other.during.end { return true }
-  @pass.shares_seat(other.pass) and not @during.is_apart_from(other.during)
+  if @slot.dresser == other.slot.dresser and not @slot.errand.is_apart_from(other.slot.errand) {
+    return true
+  }
+
+  if @pass.precedes(other.pass) and other.slot.during.start < @slot.during.end { return true }
+  if other.pass.precedes(@pass) and @slot.during.start < other.slot.during.end { return true }
+  @pass.shares_seat(other.pass) and not @slot.during.is_apart_from(other.slot.during)
 }
 
 // Whether it could clash with the pass, if that's made during this stretch.
 fn Entry.is_near(self, pass: Pass, during: Span) -> Bool {
-  (@errand.end > during.start or pass.precedes(@pass))
-    and (@errand.start < during.end or @pass.precedes(pass))
+  (@slot.errand.end > during.start or pass.precedes(@pass))
+    and (@slot.errand.start < during.end or @pass.precedes(pass))
 }
 
 pub type Timetable { pub readonly entries: List<Entry> = [] }
 
 pub fn Timetable.new() -> Timetable { Timetable {} }
+
+pub fn Timetable.in_order(self) -> List<Entry> { @entries.sorted_by(it => it.slot.during.start) }
 
 // Returns false, and changes nothing, if it's at the wrong time for its pass or for another entry.
 pub fn Timetable.put(edit self, entry: Entry) -> Bool {
@@ -57,7 +61,7 @@ pub fn Timetable.put(edit self, entry: Entry) -> Bool {
 }
 
 fn Entry.is_in_time(self) -> Bool {
-  @pass.within.start <= @during.start and @during.end <= @pass.within.end
+  @pass.within.start <= @slot.during.start and @slot.during.end <= @pass.within.end
 }
 
 // Gives each entry its pass as that now stands, and lets it go if it has none that it suits.
@@ -74,8 +78,8 @@ pub fn Timetable.revise(edit self, revised: fn(Pass) -> Pass?) {
 
 // Books a time for the pass, and may bump others to new times. Returns false, and changes nothing,
 // if it finds no way to fit them all.
-pub fn Timetable.add(edit self, puzzle: Puzzle, pass: Pass, edit effort: Int) -> Bool {
-  var entry = @best_entry(puzzle, pass, [], edit effort) else return false
+pub fn Timetable.add(edit self, needs: Needs, pass: Pass, edit effort: Int) -> Bool {
+  var entry = @best_entry(needs, pass, [], edit effort) else return false
   if @put(entry) { return true }
   var trial = copy self, bumped = List<Pass>(), placed = List<Size>()
   for _ in 0..most_bumps {
@@ -89,7 +93,7 @@ pub fn Timetable.add(edit self, puzzle: Puzzle, pass: Pass, edit effort: Int) ->
       return true
     }
 
-    entry = trial.best_entry(puzzle, next, placed, edit effort) else break
+    entry = trial.best_entry(needs, next, placed, edit effort) else break
   }
 
   false
@@ -99,14 +103,14 @@ pub fn Timetable.add(edit self, puzzle: Puzzle, pass: Pass, edit effort: Int) ->
 // for more to bump one that has just been `placed`, or two could go on bumping each other.
 fn Timetable.best_entry(
   self,
-  puzzle: Puzzle,
+  needs: Needs,
   pass: Pass,
   placed: [Size],
   edit effort: Int,
 ) -> Entry? {
-  night = puzzle.needs.night
+  night = needs.night
   var best: Entry? = none, best_rank = (0, 0, 0)
-  for chance in puzzle.chances[pass.giver][pass.receiver] {
+  for chance in needs.chances[pass.giver][pass.receiver] {
     if chance.during.start < pass.within.start { continue }
     if chance.during.end > pass.within.end or (best is not none and best_rank.0 == 0) { break }
     (start, end) =
@@ -119,20 +123,21 @@ fn Timetable.best_entry(
 
     effort -= (@entries.size + near.size * night.dressers.size) / 4
     for dresser in 0..night.dressers.size {
-      rivals =
-        near.filter(at => @entries[at].dresser == dresser or @entries[at].pass.shares_seat(pass))
+      rivals = near.filter(
+        at => @entries[at].slot.dresser == dresser or @entries[at].pass.shares_seat(pass)
+      )
       for entry in @openings(night, pass, chance, dresser, rivals) {
         effort -= 2 + rivals.size
         bumps = rivals.sum(at => {
           rival = @entries[at]
           if rival.clashes(entry) {
-            1 + 2 * placed.count(to_need => to_need == rival.pass.to_need)
+            1 + 2 * placed.count(it => it == rival.pass.to_need)
           } else {
             0
           }
         })
 
-        rank = (bumps, entry.errand.end - entry.errand.start, entry.during.start)
+        rank = (bumps, entry.slot.errand.end - entry.slot.errand.start, entry.slot.during.start)
         if best is none or rank < best_rank { (best, best_rank) = (entry, rank) }
       }
     }
@@ -151,19 +156,17 @@ fn Timetable.openings(
   dresser: Size,
   rivals: [Size],
 ) -> List<Entry> {
-  (from, to, home) = (chance.from, chance.to, night.dressers[dresser].wing)
-  (out, back) = (night.walk(home, from), night.walk(to, home))
+  out = night.walk(night.dressers[dresser].wing, chance.from)
   soonest = max(out, chance.during.start)
+  latest = chance.during.end - chance.time_needed(night)
   var starts = rivals.map(at => {
-    rival = @entries[at]
+    rival = @entries[at].slot
     if rival.dresser == dresser { rival.errand.end + out } else { rival.during.end }
   })
 
   starts.push(soonest)
   starts.filter_map(start => {
-    end = start + night.fitting_time + night.walk(from, to)
-    if start < soonest or end > chance.during.end { return none }
-    errand = Span { start: start - out, end: end + back }
-    Entry { pass, during: Span { start, end }, from, to, dresser, errand }
+    if start < soonest or start > latest { return none }
+    Entry { pass, slot: chance.slot_at(night, start, dresser) }
   })
 }

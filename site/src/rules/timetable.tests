@@ -1,18 +1,20 @@
-import ./helpers { puzzle_of, quartet }
+import ./helpers { quartet }
 import ./show { Show }
 
 // Books passes between these needs, in turn. It returns when each starts, or none if it didn't fit.
 fn starts(show: Show, links: [(Size, Size)], is_tidy: Bool = true) -> List<Int?> {
-  puzzle = puzzle_of(show)
+  needs = Needs.of(Night.of(show), Map())
   var timetable = Timetable(), effort = 0
   for (from_need, to_need) in links {
-    (giver, receiver) = (puzzle.needs.all[from_need], puzzle.needs.all[to_need])
+    (giver, receiver) = (needs.all[from_need], needs.all[to_need])
     within = Span { start: giver.appearance.on.end, end: receiver.appearance.on.start }
     pass = Pass { from_need, to_need, giver: giver.seat, receiver: receiver.seat, within, is_tidy }
-    _ = timetable.add(puzzle, pass, edit effort)
+    _ = timetable.add(needs, pass, edit effort)
   }
 
-  links.map(link => timetable.entries.first_where(it => it.pass.to_need == link.1)?.during.start)
+  links.map(
+    link => timetable.entries.first_where(it => it.pass.to_need == link.1)?.slot.during.start
+  )
 }
 
 test "a handover is booked at the first chance that's long enough" {
