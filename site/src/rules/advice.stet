@@ -1,7 +1,8 @@
 // Why someone is uncovered, and what might be done about it.
 import ./night { Appearance }
 import ./plot { Plot }
-import ./production { Production, Tally }
+import ./production { Production }
+import ./ranking { Tally }
 import ./show { Id, Mic, Pause, Show, Wing, max_dressers }
 
 pub type Reason = dead_pin(Mic) | pin_out_of_reach(Mic) | all_in_use | no_dresser | no_time

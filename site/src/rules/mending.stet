@@ -14,9 +14,7 @@ fn covering_more(before: Plot, plot: Plot) -> Plot {
   soonest =
     planner.follow(plot.night, carry.nearer(repaired(before, plot, :few_handovers, guide), []))
   found = planner.with_spares(planner.trimmed(soonest))
-  is_better = (lost_pins(before, found), Tally.of(found).misses())
-    < (lost_pins(before, plot), Tally.of(plot).misses())
-  if is_better { found } else { plot }
+  if Losses.between(before, found) < Losses.between(before, plot) { found } else { plot }
 }
 
 // The nearest plot to the yardstick that a repair finds, which may cover less than the `bar`.

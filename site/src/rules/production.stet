@@ -7,6 +7,7 @@ import ./closeness { Yardstick }
 import ./night { Appearance, Night, has_pin, pin_owner }
 import ./planner { Steps }
 import ./plot { Plot }
+import ./ranking { Losses, Misses, Tally, count_lost, has_lost_pin, parts_moved, was_met }
 import ./show { Cell, Id, Mic, Number, Part, Show }
 
 part mending
@@ -29,35 +30,6 @@ pub Production is Json {
   fn upgrade(take old: ProductionV1) -> Production {
     Production { show: old.show, steps: old.steps, agreed: old.agreed, lacks_intervals: true }
   }
-}
-
-// How a plot falls short. Less is better, and each field matters more than all of those after it.
-pub data Tally { missed_pins: Int, missed_singers: Int, missed_speakers: Int, handovers: Int }
-pub Tally is Ordered
-
-pub fn Tally.of(plot: Plot) -> Tally {
-  spec all = plot.night.appearances
-  claim result.missed_pins == all.count(it => it.pin is not none and plot.mic_for(it) != it.pin)
-  claim result.missed_singers == all.count(it => it.role == :sings and plot.mic_for(it) is none)
-  claim result.missed_speakers == all.count(it => it.role == :speaks and plot.mic_for(it) is none)
-  claim result.handovers == plot.handovers.size
-
-  uncovered = plot.uncovered()
-  Tally {
-    missed_pins: uncovered.count(it => it.pin is not none),
-    missed_singers: uncovered.count(it => it.role == :sings),
-    missed_speakers: uncovered.count(it => it.role == :speaks),
-    handovers: plot.handovers.size,
-  }
-}
-
-pub fn Tally.misses(self) -> (Int, Int, Int) { (@missed_pins, @missed_singers, @missed_speakers) }
-
-// Pins matter most, then singers, then speakers, and then the count of handovers.
-pub proof fn tallies_are_ranked(a: Tally, b: Tally) {
-  claim (a < b)
-    == ((a.missed_pins, a.missed_singers, a.missed_speakers, a.handovers)
-      < (b.missed_pins, b.missed_singers, b.missed_speakers, b.handovers))
 }
 
 pub fn Production.of(show: Show) -> Production {
@@ -141,7 +113,7 @@ pub fn Production.revised(self, show: Show) -> Production {
   claim if show.is_stretched_from(@show)
       and not @comes_back_with(show)
       and result.plot() returns revised {
-    Tally.of(revised).misses() <= Tally.of(@plot()).misses()
+    Misses.of(revised) <= Misses.of(@plot())
   }
 
   claim if show.is_stretched_from(@show)
@@ -195,7 +167,7 @@ fn Production.kept_close(self, show: Show, plain: Steps, standing: Steps? = none
   claim if @agreed is none { identical(result, plain) }
   claim if @agreed is not none and planner.follow(Night.of(show), result) returns close {
     bar = planner.follow(Night.of(show), plain)
-    Tally.of(close).misses() <= Tally.of(bar).misses()
+    Misses.of(close) <= Misses.of(bar)
       and count_lost(@plot(), close) <= count_lost(@plot(), bar)
       and ((standing else plain) != plain or not bar.wastes_no_mic() or close.wastes_no_mic())
   }
@@ -227,18 +199,13 @@ fn Production.kept_close(self, show: Show, plain: Steps, standing: Steps? = none
 // least to learn, or else the first.
 fn closest(before: Plot, yardstick: Yardstick, rivals: [Plot], bar: Plot) -> Plot {
   claim rivals.has(result) or result == bar
-  claim Tally.of(result).misses() <= Tally.of(bar).misses()
+  claim Misses.of(result) <= Misses.of(bar)
   claim count_lost(before, result) <= count_lost(before, bar)
 
-  least = Tally.of(bar).misses()
-  fit = rivals.filter(it => Tally.of(it).misses() <= least)
+  least = Misses.of(bar)
+  fit = rivals.filter(it => Misses.of(it) <= least)
   (fit + [bar]).min_by(
-    it => (
-      lost_pins(before, it),
-      Tally.of(it).misses(),
-      yardstick.distance_of(it),
-      parts_moved(before, it),
-    )
+    it => (Losses.between(before, it), yardstick.distance_of(it), parts_moved(before, it))
   ) else panic("the bar is among them")
 }
 
@@ -273,64 +240,25 @@ fn better_of(before: Plot, first: Plot, second: Plot) -> Plot {
   if is_second_better { second } else { first }
 }
 
-// How many parts need a microphone, and no longer have the one that they had.
-fn parts_moved(before: Plot, after: Plot) -> Int {
-  had = before.worn_mics()
-  after.night.appearances.count(
-    it => it.needs_mic() and had.get(it.cell) is some(mic) and after.mic_for(it) != mic
-  )
-}
-
 // The old plot at its new times, unless the search finds one that's better.
 fn with_more_time(before: Plot, night: Night) -> Steps {
   claim if planner.follow(night, result) returns after { count_lost(before, after) == 0 }
 
   planned = planner.follow(night, planner.plan(night, last_mics(before, night)))
   fresh = Steps.of(covering_more(before, planned))
-  standing = (0, Tally.of(before))
-  if rank(before, planner.follow(night, fresh)) < standing { return fresh }
+  old_rank = (Losses { lost_pins: 0, misses: Misses.of(before) }, before.handovers.size)
+  if rank(before, planner.follow(night, fresh)) < old_rank { return fresh }
   kept = carry.retimed(before, night)
-  if rank(before, planner.follow(night, kept)) != standing {
+  if rank(before, planner.follow(night, kept)) != old_rank {
     panic("every handover still fits when there's more time")
   }
 
   kept
 }
 
-// How good a plot is as the next after `before`. Less is better. A pin that's met comes ahead of
-// one that isn't, or else two that can't both be met would trade places as the show was edited.
-fn rank(before: Plot, after: Plot) -> (Int, Tally) { (lost_pins(before, after), Tally.of(after)) }
-
-// How many parts are pinned to the microphone that they had, and no longer get it.
-fn lost_pins(before: Plot, after: Plot) -> Int {
-  claim result == count_lost(before, after)
-
-  after.uncovered().count(it => was_met(before, it))
-}
-
-// An understudy may play one part with another's pin, so it counts if either had the microphone.
-fn was_met(before: Plot, now: Appearance) -> Bool {
-  pin = now.pin else return false
-  before.night.appearances.any(it => {
-    it.cell.number == now.cell.number
-      and (it.cell == now.cell or it.pin_owner == now.pin_owner)
-      and before.mic_for(it) == pin
-  })
-}
-
-spec fn count_lost(before: Plot, after: Plot) -> Int {
-  opaque
-
-  claim result >= 0
-
-  after.night.appearances.count(it => has_lost_pin(before, after, it))
-}
-
-spec fn has_lost_pin(before: Plot, after: Plot, now: Appearance) -> Bool {
-  now.pin is some(pin) and after.mic_for(now) != pin and any was in before.night.appearances {
-    is_same_pin = was.cell.number == now.cell.number and was.pin_owner == now.pin_owner
-    (was.cell == now.cell or is_same_pin) and before.mic_for(was) == pin
-  }
+// How good a plot is as the next after `before`, with nothing agreed. Less is better.
+fn rank(before: Plot, after: Plot) -> (Losses, Size) {
+  (Losses.between(before, after), after.handovers.size)
 }
 
 // The microphones for the search to keep. A pin that was met brings its own to the part that's

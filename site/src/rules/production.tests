@@ -190,7 +190,7 @@ test "a handover that no longer fits is dropped" {
   after = before.revised(Show { ..before.show, fitting_time: 61 })
   expect Tally.of(before.plot()).handovers == 1
   expect Tally.of(after.plot())
-    == Tally { missed_pins: 0, missed_singers: 1, missed_speakers: 0, handovers: 0 }
+    == Tally { misses: Misses { pins: 0, singers: 1, speakers: 0 }, handovers: 0 }
 }
 
 test "pinning the microphone that someone has changes nothing else" (recipe: Recipe) {
@@ -514,7 +514,8 @@ test "a skip covers as much as removing the number would" (origin: Origin, pick:
   _ = without.numbers.remove(place)
   (was, skipped, removed) =
     (before.plot(), with_skipped(before, place), before.revised(without).plot())
-  expect (lost_pins(was, skipped), misses(skipped)) <= (lost_pins(was, removed), misses(removed))
+  expect (Losses.between(was, skipped).lost_pins, misses(skipped))
+    <= (Losses.between(was, removed).lost_pins, misses(removed))
 }
 
 test "a tab that hasn't heard of a skip can't pin a part in that number" {

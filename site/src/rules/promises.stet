@@ -172,9 +172,8 @@ pub proof fn staying_close_costs_no_voice(before: Production, show: Show) {
       and (Production { ..before, agreed: none }).revised(show) returns plain
       and close.plot() returns tonight
       and plain.plot() returns otherwise {
-    (a, b) = (Tally.of(tonight), Tally.of(otherwise))
-    (a.missed_pins, a.missed_singers, a.missed_speakers)
-      <= (b.missed_pins, b.missed_singers, b.missed_speakers)
+    (a, b) = (Misses.of(tonight), Misses.of(otherwise))
+    (a.pins, a.singers, a.speakers) <= (b.pins, b.singers, b.speakers)
   }
 }
 

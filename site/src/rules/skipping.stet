@@ -6,8 +6,7 @@ import ./plot { Handover }
 // Less is better, and each field matters more than all of those after it. The count of handovers
 // isn't among them, so a cue that can still be made stays, even if it was for the skipped number.
 data Disturbance {
-  lost_pins: Int,
-  misses: (Int, Int, Int),
+  losses: Losses,
   parts_moved: Int,
   second_mics: Int,
   handovers_changed: Int,
@@ -42,8 +41,7 @@ fn disturbance(
   moved_up: [Handover],
 ) -> Disturbance {
   Disturbance {
-    lost_pins: lost_pins(before, after),
-    misses: Tally.of(after).misses(),
+    losses: Losses.between(before, after),
     parts_moved: parts_moved(before, after),
     second_mics: yardstick.second_mics(after),
     handovers_changed: after.handovers.count(it => not moved_up.has(it)),
