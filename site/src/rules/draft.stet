@@ -4,15 +4,12 @@
 import ./diary { Diary, Job }
 import ./needs { Need, Needs }
 import ./night { Span }
+import ./ranking { Losses }
 import ./show { Mic, max_mics }
 
 // What's wrong with a plot. Each field matters more than all of those after it.
 pub data Cost {
-  // The missed pins that the previous plot met.
-  lost_pins: Int = 0,
-  missed_pins: Int = 0,
-  missed_singers: Int = 0,
-  missed_speakers: Int = 0,
+  losses: Losses = Losses {},
   handovers: Int = 0,
   // The assignments that differ from the previous plot's, which the crew may have learned.
   changes: Int = 0,
@@ -21,11 +18,7 @@ pub data Cost {
 
 Cost is Ordered
 
-pub fn Cost.misses(self) -> (Int, Int, Int, Int) {
-  (@lost_pins, @missed_pins, @missed_singers, @missed_speakers)
-}
-
-pub fn Cost.misses_anyone(self) -> Bool { @misses() != (0, 0, 0, 0) }
+pub fn Cost.misses_anyone(self) -> Bool { @losses != (Losses {}) }
 
 // Who has a microphone, and when they've finished with it so far.
 pub data Wearer { seat: Size, done_at: Int }
@@ -61,11 +54,8 @@ pub fn Draft.leave_uncovered(edit self, needs: Needs) {
 pub fn Draft.pass_over(edit self) { @choices.push(none) }
 
 pub fn Draft.count_as_missed(edit self, need: Need) {
-  appearance = need.appearance
-  if appearance.pin is some(pin) and need.last_mic == pin { @cost.lost_pins += 1 }
-  if appearance.pin is not none { @cost.missed_pins += 1 }
-  if appearance.role == :sings { @cost.missed_singers += 1 }
-  if appearance.role == :speaks { @cost.missed_speakers += 1 }
+  is_lost_pin = need.appearance.pin is some(pin) and need.last_mic == pin
+  @cost.losses.add(need.appearance, is_lost_pin)
 }
 
 // Gives the next need this microphone. Returns false, and changes nothing, if it can't get there.

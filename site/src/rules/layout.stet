@@ -3,7 +3,8 @@
 import ./night { Span }
 import ./planner { Preset, Steps }
 import ./plot { Handover }
-import ./puzzle { Double, Puzzle }
+import ./puzzle { Double, Goal, Puzzle }
+import ./ranking { Losses }
 import ./show { Cell, Mic, max_mics, max_numbers }
 import ./slots { Slot }
 import ./timetable { Entry, Pass, Timetable }
@@ -26,17 +27,29 @@ pub data Link { mic: Mic, from_need: At, to_need: At }
 // A link is doubled if someone has to wear two microphones for it.
 pub type Fit = tidy | doubled | impossible
 
-// What's wrong with a layout that has no broken link. Less is better, and each field matters more
-// than all those after it.
+// What's wrong with a layout that has no broken link. All but the losses and the handovers are
+// counted against the guide.
 pub data Score {
-  lost_pins: Int,
-  pins: Int,
-  singers: Int,
-  speakers: Int,
-  by_goal: (Int, Int, Int, Int),
+  losses: Losses,
+  second_mics: Int,
+  changed_parts: Int,
+  handovers: Int,
+  // The handovers that the guide doesn't have, at any time.
+  new_routes: Int,
 }
 
-pub Score is Ordered
+// Losses matter most, and the goal puts the rest in order.
+pub fn Score.beats(self, other: Score, goal: Goal) -> Bool {
+  if @losses != other.losses { return @losses < other.losses }
+  match goal {
+    :few_handovers => (@second_mics, @handovers, @changed_parts)
+      < (other.second_mics, other.handovers, other.changed_parts)
+    :as_agreed => (@second_mics, @changed_parts, @handovers, @new_routes)
+      < (other.second_mics, other.changed_parts, other.handovers, other.new_routes)
+    :as_before => (@changed_parts, @second_mics, @new_routes)
+      < (other.changed_parts, other.second_mics, other.new_routes)
+  }
+}
 
 pub type Layout {
   // By need.
@@ -230,9 +243,15 @@ fn Layout.pass(self, puzzle: Puzzle, from_need: Size, to_need: Size, is_tidy: Bo
 // Finds times for the handovers that have none, starting with any of these that serve.
 fn Layout.book(edit self, puzzle: Puzzle, handovers: [Handover], edit effort: Int) {
   all = puzzle.needs.all
-  effort -= 2 * all.size
-    + puzzle.needs.night.mics.size * @boundary_count / 2
-    + handovers.size * handovers.size / 2
+
+  // A layout is indexed and booked together, so this pays for both. The needs are gone through for
+  // each, the index has an entry for every track at every boundary, and each handover that's
+  // adopted is compared with those before it. The timetable charges for the times that it looks
+  // for.
+  for_needs = 2 * all.size
+  for_index = puzzle.needs.night.mics.size * @boundary_count / 2
+  for_adopting = handovers.size * handovers.size / 2
+  effort -= for_needs + for_index + for_adopting
   for it in handovers { @adopt(puzzle, it) }
 
   var fits = List<Fit?>.filled(all.size, none)
@@ -354,8 +373,7 @@ pub fn Layout.score(self, puzzle: Puzzle, edit effort: Int) -> Score {
 
   (needs, wardrobe) = (puzzle.needs, @wardrobe(puzzle))
   effort -= 3 * needs.all.size
-  var score = Score { lost_pins: 0, pins: 0, singers: 0, speakers: 0, by_goal: (0, 0, 0, 0) }
-  var changes = 0
+  var losses = Losses {}, changed_parts = 0
   for at, need in needs.all {
     it = need.appearance
     mic = wardrobe[need.seat].last_where(
@@ -363,27 +381,21 @@ pub fn Layout.score(self, puzzle: Puzzle, edit effort: Int) -> Score {
         and it.on.end <= wear.worn.end
         and (it.pin else wear.mic) == wear.mic
     )?.mic
-    changes += Int(mic != need.last_mic)
-    if mic is not none { continue }
-    score.lost_pins += Int(puzzle.stakes[at] == :kept_pin)
-    score.pins += Int(it.pin is not none)
-    score.singers += Int(it.role == :sings)
-    score.speakers += Int(it.role == :speaks)
+    changed_parts += Int(mic != need.last_mic)
+    if mic is none { losses.add(it, puzzle.stakes[at] == :kept_pin) }
   }
 
-  (doubles, handovers) = (count_doubles(puzzle, wardrobe), @timetable.entries.size)
-  unfamiliar = @timetable.entries.count(
-    it => not puzzle.routes.has(
-      (@mic_of(it), needs.performers[it.pass.giver], needs.performers[it.pass.receiver])
-    )
-  )
-  score.by_goal = match puzzle.goal {
-    :few_handovers => (doubles, handovers, changes, 0)
-    :as_agreed => (doubles, changes, handovers, unfamiliar)
-    :as_before => (changes, doubles, unfamiliar, 0)
+  Score {
+    losses,
+    second_mics: count_doubles(puzzle, wardrobe),
+    changed_parts,
+    handovers: @timetable.entries.size,
+    new_routes: @timetable.entries.count(
+      it => not puzzle.routes.has(
+        (@mic_of(it), needs.performers[it.pass.giver], needs.performers[it.pass.receiver])
+      )
+    ),
   }
-
-  score
 }
 
 // It counts even if the first comes off just as the second has gone on, but not if the guide has

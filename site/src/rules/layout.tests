@@ -58,8 +58,8 @@ test "after any trades, a plot takes all of an unbroken layout's steps, and bear
     (steps, score) = (layout.steps(puzzle), layout.score(puzzle, edit effort))
     plot = planner.follow(puzzle.needs.night, steps)
     expect Steps.of(plot) == steps
-    expect plot.uncovered().count(missed => missed.role == :sings) == score.singers
-    expect plot.uncovered().size == score.singers + score.speakers
+    expect plot.uncovered().count(missed => missed.role == :sings) == score.losses.misses.singers
+    expect plot.uncovered().size == score.losses.misses.singers + score.losses.misses.speakers
     if layout.doubled.is_empty() {
       expect count_doubles(puzzle, layout.wardrobe(puzzle)) == 0
       for at, need in puzzle.needs.all {

@@ -205,7 +205,7 @@ fn Search.run(edit self, needs: Needs) {
 // this when no one change helps, as when one singer has taken the only giver that suits another.
 fn Search.backtrack(edit self, needs: Needs, take draft: Draft) {
   while not draft.is_finished(needs) {
-    if @effort_left <= 0 or draft.cost.misses() >= @best.cost.misses() { return }
+    if @effort_left <= 0 or draft.cost.losses >= @best.cost.losses { return }
     if @ignores(needs.all[draft.choices.size]) {
       draft.pass_over()
       continue
@@ -268,7 +268,7 @@ fn Search.try_other_choices(edit self, needs: Needs, trunk: Draft) {
 fn Search.try_finishing(edit self, needs: Needs, start: Draft) {
   for habit in Habit.all {
     // This one stops a pin that wasn't met from taking the microphone of one that was.
-    if habit == :only_as_before and @best.cost.missed_pins == 0 { continue }
+    if habit == :only_as_before and @best.cost.losses.misses.pins == 0 { continue }
     var draft = copy start
     while not draft.is_finished(needs) and draft.cost < @best.cost {
       if @ignores(needs.all[draft.choices.size]) {

@@ -6,7 +6,8 @@ import ./plot { Handover }
 import ./show { Cell, Id, Mic }
 import ./slots { Chance }
 
-// What matters most after pins and voices, which is the order that `Score.by_goal` goes by.
+// What matters most after pins and voices: few handovers, or staying close to the agreed plot or to
+// the one before a skip. `Score.beats` has the order for each.
 pub type Goal = few_handovers | as_agreed | as_before
 
 // Two microphones that are on one person at once.

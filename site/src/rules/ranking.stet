@@ -50,6 +50,14 @@ pub fn Losses.between(before: Plot, after: Plot) -> Losses {
   Losses { lost_pins: after.uncovered().count(it => was_met(before, it)), misses: Misses.of(after) }
 }
 
+// For a search, which counts one part at a time.
+pub fn Losses.add(edit self, missed: Appearance, is_lost_pin: Bool) {
+  if is_lost_pin { @lost_pins += 1 }
+  if missed.pin is not none { @misses.pins += 1 }
+  if missed.role == :sings { @misses.singers += 1 }
+  if missed.role == :speaks { @misses.speakers += 1 }
+}
+
 // An understudy may play one part with another's pin, so it counts if either had the microphone.
 pub fn was_met(before: Plot, now: Appearance) -> Bool {
   pin = now.pin else return false

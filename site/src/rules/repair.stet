@@ -11,10 +11,16 @@ import ./show { Cell }
 import ./trades { Flaw, Scales, best_trade }
 
 // How much work a repair may do, in rough steps. An edit takes up to three repairs, and has half a
-// second for them in an ordinary revue, and two in the largest show.
+// second for them in an ordinary revue, and two in the largest show. Work is counted and not timed,
+// so that an edit brings the same plot on any computer. What each kind of work is charged is only an
+// estimate, but changing one moves where a search stops, and so can change a plot.
 const effort_per_need = 36_000
 const least_effort = 1_000_000
 const most_effort = 6_000_000
+
+// A round starts from the guide, from the rival or from the best so far, and the first three are one
+// of each. No round may use more than its share of the work, so that a large show still gets to all.
+const kinds_of_start = 3
 
 // It stops sooner if this many fresh starts in a row find nothing better.
 const most_idle_rounds = 40
@@ -50,7 +56,6 @@ export fn best_steps(
   guided = Layout.of(puzzle, guide.mics, guide.handovers, edit search.effort)
   given = Layout.of(puzzle, rival.mics, rival.handovers, edit search.effort)
   while search.effort > 0 and idle_rounds < most_idle_rounds {
-    // A large show only has the effort for the first three, which are one of each kind.
     start = if round == 1 {
       copy given
     } else if round % 5 == 2 and best is some(it) {
@@ -60,15 +65,16 @@ export fn best_steps(
     }
 
     (round, idle_rounds) = (round + 1, idle_rounds + 1)
-    found = search.improved(start, max(0, search.effort - limit / 3)) else continue
-    if best is some(it) and it.score <= found.score { continue }
+    reserve = max(0, search.effort - limit / kinds_of_start)
+    found = search.improved(start, reserve) else continue
+    if best is some(it) and not found.score.beats(it.score, goal) { continue }
     (best, idle_rounds) = (found, 0)
   }
 
   found = try best
   familiar = found.layout.with_handovers(puzzle, guide.handovers, edit search.effort)
   is_as_good =
-    familiar.broken.is_empty() and familiar.score(puzzle, edit search.effort) <= found.score
+    familiar.broken.is_empty() and not found.score.beats(familiar.score(puzzle, edit search.effort), goal)
   if is_as_good { familiar.steps(puzzle) } else { found.layout.steps(puzzle) }
 }
 
@@ -85,7 +91,7 @@ fn Search.improved(edit self, take layout: Layout, reserve: Int) -> Found? {
   while @effort > reserve and idle_tries < flaws.size {
     idle_tries += 1
     found = @after_mending(best, @dice.choice(flaws) else break) else continue
-    if found.score < best.score { idle_tries = 0 }
+    if found.score.beats(best.score, @puzzle.goal) { idle_tries = 0 }
     flaws = flaws_in(@puzzle, found.layout)
     best = found
   }
@@ -102,7 +108,7 @@ fn Search.after_mending(edit self, start: Found, first: Flaw) -> Found? {
   for _ in 0..most_trades {
     if layout.broken.is_empty() and layout.tracks != start.layout.tracks {
       score = layout.score(@puzzle, edit @effort)
-      if score <= start.score { return Found { layout, score } }
+      if not start.score.beats(score, @puzzle.goal) { return Found { layout, score } }
     }
 
     flaw = try @dice.choice(new_flaws(@puzzle, layout, start.layout))
