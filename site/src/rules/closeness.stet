@@ -1,6 +1,5 @@
 // How far a plot is from the agreed one, and the plots that may be nearer.
 import ./agreement { Agreement }
-import ./carry
 import ./changes
 import ./cues { Sheet }
 import ./markup { Markup }
@@ -8,6 +7,7 @@ import ./night { Night }
 import ./planner { Steps }
 import ./plot { Handover, Plot, is_possible }
 import ./puzzle { Double, Guide }
+import ./retiming
 import ./show { Show, Wing, max_mics }
 
 // Less is nearer, and each field matters more than all of those after it.
@@ -15,7 +15,7 @@ pub data Distance { second_mics: Int, changed_parts: Int, handovers: Int, marked
 pub Distance is Ordered
 
 // It counts even if the first comes off just as the second has gone on.
-fn doubles_in(plot: Plot) -> List<Double> {
+pub fn doubles_in(plot: Plot) -> List<Double> {
   plot.stints.flat_map(a => {
     others = plot.stints.filter(
       b => b.performer == a.performer
@@ -42,20 +42,20 @@ pub type Yardstick {
 
 pub fn Yardstick.of(agreed: Agreement, show: Show, night: Night) -> Yardstick {
   (plot, crew) = (agreed.plot(), agreed.crew_in(show))
-  rebooked = carry.rebooked(plot, night, crew)
+  rebooked = retiming.rebooked(plot, night, crew)
   Yardstick {
     show,
     guide: Guide {
       mics: plot.live_mics(),
       doubles: doubles_in(plot)
-        .map(it => Double { ..it, performer: carry.successor(plot.night, night, it.performer) }),
+        .map(it => Double { ..it, performer: retiming.successor(plot.night, night, it.performer) }),
       handovers: rebooked.handovers.filter(it => night.mics.has(it.mic) and is_possible(night, it)),
     },
     sheets: Wing.all.map(wing => markup.agreed_sheet(agreed, plot, show, wing)),
     handovers: plot.handovers.map(it => Handover {
       ..it,
-      giver: carry.successor(plot.night, night, it.giver),
-      receiver: carry.successor(plot.night, night, it.receiver),
+      giver: retiming.successor(plot.night, night, it.giver),
+      receiver: retiming.successor(plot.night, night, it.receiver),
       dresser: crew.get(it.dresser.id) else it.dresser,
     }),
     rebooked,
@@ -96,7 +96,7 @@ pub fn Yardstick.candidates(self, night: Night, others: [Plot]) -> List<Plot> {
     }
   }
 
-  adjusted = distinct.map(it => carry.nearer(@renumbered(it), @handovers))
+  adjusted = distinct.map(it => retiming.nearest_to(@renumbered(it), @handovers))
 
   // Those list their handovers in order of time. A file may not, and for someone who wears two
   // microphones, the order says which is live.

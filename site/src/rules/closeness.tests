@@ -1,8 +1,5 @@
 import random
-import ./helpers {
-  Edit, Edits, Gap, Origin, after_edits, agreed_sample, ana, bo, cy, edited, misses, quartet,
-  skipping,
-}
+import ./helpers { Edit, Edits, Origin, after_edits, agreed_sample, ana, bo, cy, edited, misses, quartet, skipping }
 import ./night { Span }
 import ./production { Production }
 import ./show { Cell, Mic, Part }
@@ -108,7 +105,7 @@ test "more time gives a plot that's closer or covers more, or else the same one"
   before = after_edits(origin.production().with_plot_agreed(), edits)
   if before.show.numbers.is_empty() { return }
   after = edited(before, show => show.numbers[place % show.numbers.size].pause += seconds)
-  kept = Production { ..after, steps: carry.retimed(before.plot(), after.plot().night) }
+  kept = Production { ..after, steps: retiming.put_off(before.plot(), after.plot().night) }
   expect is_back(after)
     or after == kept
     or (misses(after.plot()), distance(after)) < (misses(kept.plot()), distance(kept))
@@ -135,18 +132,6 @@ test "a cue keeps its agreed time if it can, even when another can't" {
   // Bo now leaves at 280, and Di is due on at 340.
   show.numbers[0].running_time = 90
   expect first.revised(show).steps.handovers.map(it => it.during.start) == [100, 280]
-}
-
-test "moving handovers toward other times changes nothing else" (origin: Origin, shifts: [Gap; 4]) {
-  plot = origin.production().plot()
-  var wanted = copy plot.handovers
-  for at, edit it in wanted { it.during.start += 3 * (shifts[at % 4] - 1) }
-  after = planner.follow(plot.night, carry.nearer(plot, wanted))
-  expect after.handovers.size == plot.handovers.size
-  in_order = Steps { ..Steps.of(plot), handovers: plot.handovers.sorted_by(it => it.during.start) }
-  expect after.live_mics() == planner.follow(plot.night, in_order).live_mics()
-  expect Set.of(doubles_in(after)) == Set.of(doubles_in(plot))
-  expect Set.of(carry.nearer(after, plot.handovers).handovers) == Set.of(plot.handovers)
 }
 
 test "a second microphone counts even if the first comes off straight afterward" {

@@ -11,9 +11,8 @@ fn covering_more(before: Plot, plot: Plot) -> Plot {
 
   if plot.uncovered().is_empty() { return plot }
   guide = Guide { mics: last_mics(before, plot.night) }
-  soonest =
-    planner.follow(plot.night, carry.nearer(repaired(before, plot, :few_handovers, guide), []))
-  found = planner.with_spares(planner.trimmed(soonest))
+  steps = retiming.soonest(repaired(before, plot, :few_handovers, guide))
+  found = planner.with_spares(planner.trimmed(planner.follow(plot.night, steps)))
   if Losses.between(before, found) < Losses.between(before, plot) { found } else { plot }
 }
 

@@ -8,6 +8,7 @@ import ./night { Appearance, Night, has_pin, pin_owner }
 import ./planner { Steps }
 import ./plot { Plot }
 import ./ranking { Losses, Misses, Tally, count_lost, has_lost_pin, parts_moved, was_met }
+import ./retiming
 import ./show { Cell, Id, Mic, Number, Part, Show }
 
 part mending
@@ -137,7 +138,7 @@ pub fn Production.revised(self, show: Show) -> Production {
   if night == before.night { return @with_steps(show, @steps) }
   if show.is_stretched_from(@show) {
     plain = with_more_time(before, night)
-    return @with_steps(show, @kept_close(show, plain, standing: carry.retimed(before, night)))
+    return @with_steps(show, @kept_close(show, plain, standing: retiming.put_off(before, night)))
   }
 
   if show.newly_skipped(@show) is some(place) {
@@ -178,7 +179,7 @@ fn Production.kept_close(self, show: Show, plain: Steps, standing: Steps? = none
   bar = planner.follow(night, plain)
   last = planner.follow(night, standing else @steps)
   near = search_near(before, yardstick, bar, :as_agreed)
-  var rivals = yardstick.candidates(night, [near, last, rebooked(before, night), bar])
+  var rivals = yardstick.candidates(night, [near, last, rebooked_plot(before, night), bar])
   if standing is not none { rivals.insert(0, last) }
 
   // Trading a pin that has just been typed for an old one would get the new one refused.
@@ -217,7 +218,7 @@ fn replanned(before: Plot, night: Night, old_steps: Steps) -> Plot {
 
   fresh = planner.follow(night, planner.plan(night, last_mics(before, night)))
   kept = planner.follow(night, old_steps)
-  carried = better_of(before, kept, rebooked(before, night))
+  carried = better_of(before, kept, rebooked_plot(before, night))
   trimmed = better_of(before, planner.trimmed(carried), carried)
   filled = planner.with_spares(trimmed)
   prove count_lost(before, filled) <= count_lost(before, trimmed) by {
@@ -229,8 +230,8 @@ fn replanned(before: Plot, night: Night, old_steps: Steps) -> Plot {
   covering_more(before, better_of(before, fresh, filled))
 }
 
-fn rebooked(before: Plot, night: Night) -> Plot {
-  planner.follow(night, carry.rebooked(before, night, Map.of(night.dressers, it => (it.id, it))))
+fn rebooked_plot(before: Plot, night: Night) -> Plot {
+  planner.follow(night, retiming.rebooked(before, night, retiming.same_crew(night)))
 }
 
 // Of two that rank the same, it's the one that leaves the crew less to learn, or else the first.
@@ -248,7 +249,7 @@ fn with_more_time(before: Plot, night: Night) -> Steps {
   fresh = Steps.of(covering_more(before, planned))
   old_rank = (Losses { lost_pins: 0, misses: Misses.of(before) }, before.handovers.size)
   if rank(before, planner.follow(night, fresh)) < old_rank { return fresh }
-  kept = carry.retimed(before, night)
+  kept = retiming.put_off(before, night)
   if rank(before, planner.follow(night, kept)) != old_rank {
     panic("every handover still fits when there's more time")
   }

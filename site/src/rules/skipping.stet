@@ -24,7 +24,7 @@ fn Production.closed_up(self, show: Show, place: Size) -> Plot {
   }
 
   (before, night) = (@plot(), Night.of(show))
-  moved_up = carry.moved_up(before, @show, place, night)
+  moved_up = retiming.moved_up(before, @show, place, night)
   yardstick =
     Yardstick.of(Agreement { show: @show, steps: @steps }, show, night).aimed_at(moved_up, night)
   usual = replanned(before, night, @steps)
