@@ -1,18 +1,75 @@
-// How far a plot is from the agreed one, and the plots that may be nearer.
-import ./agreement { Agreement }
+// Staying close to an earlier plot, which is the agreed one or the one from before a skip.
 import ./changes
-import ./cues { Sheet }
-import ./markup { Markup }
+import ./markup { AgreedLists }
 import ./night { Night }
 import ./planner { Steps }
 import ./plot { Handover, Plot, is_possible }
-import ./puzzle { Double, Guide }
-import ./retiming
-import ./show { Show, Wing, max_mics }
+import ./puzzle { Double, Goal, Guide }
+import ./retiming { successor }
+import ./show { Cell, Dresser, Id, Mic, Show, max_mics }
 
-// Less is nearer, and each field matters more than all of those after it.
-pub data Distance { second_mics: Int, changed_parts: Int, handovers: Int, marked_cues: Int }
-pub Distance is Ordered
+// The earlier plot, in tonight's terms. An outsider stands for the performer whose place they've
+// taken, so that the plot is still close when that performer is back.
+pub type Yardstick {
+  pub readonly goal: Goal,
+  mics: Map<Cell, Mic>,
+  doubles: List<Double>,
+  // Its handovers at the times that the crew expects, whether or not they can still be made.
+  pub readonly wanted: List<Handover>,
+  // Its steps booked again for tonight, to fall back on where those times don't work.
+  rebooked: Steps,
+}
+
+// `crew` has who each agreed dresser is tonight.
+pub fn Yardstick.for_agreed(agreed: Plot, night: Night, crew: Map<Id, Dresser>) -> Yardstick {
+  wanted = agreed.handovers.map(it => Handover {
+    ..it,
+    giver: successor(agreed.night, night, it.giver),
+    receiver: successor(agreed.night, night, it.receiver),
+    dresser: crew.get(it.dresser.id) else it.dresser,
+  })
+
+  Yardstick.of(:as_agreed, agreed, night, crew, wanted)
+}
+
+// `before` is the plot for this show, and tonight the number at this place is skipped.
+pub fn Yardstick.for_skip(before: Plot, night: Night, show: Show, place: Size) -> Yardstick {
+  wanted = retiming.moved_up(before, show, place, night)
+  Yardstick.of(:as_before, before, night, retiming.same_crew(night), wanted)
+}
+
+fn Yardstick.of(
+  goal: Goal,
+  earlier: Plot,
+  night: Night,
+  crew: Map<Id, Dresser>,
+  take wanted: List<Handover>,
+) -> Yardstick {
+  Yardstick {
+    goal,
+    mics: earlier.live_mics(),
+    doubles: doubles_in(earlier)
+      .map(it => Double { ..it, performer: successor(earlier.night, night, it.performer) }),
+    wanted,
+    rebooked: retiming.rebooked(earlier, night, crew),
+  }
+}
+
+// What a repair needs of it. After a skip, the wanted times have moved with their numbers, so they
+// make a good start. Agreed times may be far from tonight's, so there the rebooked ones are used.
+pub fn Yardstick.guide(self, night: Night) -> Guide {
+  handovers = if @goal == :as_before { @wanted } else { @rebooked.handovers }
+  Guide {
+    mics: @mics,
+    doubles: @doubles,
+    handovers: handovers.filter(it => night.mics.has(it.mic) and is_possible(night, it)),
+  }
+}
+
+// How often someone wears two microphones that they didn't in the earlier plot.
+pub fn Yardstick.second_mics(self, plot: Plot) -> Int {
+  doubles_in(plot).count(it => not @doubles.has(it))
+}
 
 // It counts even if the first comes off just as the second has gone on.
 pub fn doubles_in(plot: Plot) -> List<Double> {
@@ -27,65 +84,23 @@ pub fn doubles_in(plot: Plot) -> List<Double> {
   })
 }
 
-// The agreed plot in tonight's terms. Except on the sheets, an outsider stands for the performer
-// whose place they've taken, so that the plot is still close when that performer is back.
-pub type Yardstick {
-  show: Show,
-  pub readonly guide: Guide,
-  // By wing.
-  sheets: List<Sheet>,
-  // At their agreed times.
-  handovers: List<Handover>,
-  // The agreed steps, booked again for tonight.
-  rebooked: Steps,
-}
+// How far a plot is from the agreed one. Less is nearer, and each field matters more than all of
+// those after it. A skip goes by `Disturbance` instead.
+pub data Distance { second_mics: Int, changed_parts: Int, handovers: Int, marked_cues: Int }
+pub Distance is Ordered
 
-pub fn Yardstick.of(agreed: Agreement, show: Show, night: Night) -> Yardstick {
-  (plot, crew) = (agreed.plot(), agreed.crew_in(show))
-  rebooked = retiming.rebooked(plot, night, crew)
-  Yardstick {
-    show,
-    guide: Guide {
-      mics: plot.live_mics(),
-      doubles: doubles_in(plot)
-        .map(it => Double { ..it, performer: retiming.successor(plot.night, night, it.performer) }),
-      handovers: rebooked.handovers.filter(it => night.mics.has(it.mic) and is_possible(night, it)),
-    },
-    sheets: Wing.all.map(wing => markup.agreed_sheet(agreed, plot, show, wing)),
-    handovers: plot.handovers.map(it => Handover {
-      ..it,
-      giver: retiming.successor(plot.night, night, it.giver),
-      receiver: retiming.successor(plot.night, night, it.receiver),
-      dresser: crew.get(it.dresser.id) else it.dresser,
-    }),
-    rebooked,
-  }
-}
-
-// The same yardstick, with the handovers wanted at other times.
-pub fn Yardstick.aimed_at(self, handovers: [Handover], night: Night) -> Yardstick {
-  possible = handovers.filter(it => is_possible(night, it))
-  Yardstick { ..self, guide: Guide { ..@guide, handovers: possible }, handovers }
-}
-
-pub fn Yardstick.second_mics(self, plot: Plot) -> Int {
-  doubles_in(plot).count(it => not @guide.doubles.has(it))
-}
-
-pub fn Yardstick.distance_of(self, plot: Plot) -> Distance {
-  marks =
-    Wing.all.flat_map(wing => Markup.of(@sheets[Int(wing)], cues.sheet_for(@show, plot, wing)).cues)
+pub fn Yardstick.distance_of(self, plot: Plot, lists: AgreedLists) -> Distance {
   Distance {
     second_mics: @second_mics(plot),
-    changed_parts: changes.changed_cells(@guide.mics, plot.live_mics()).size,
+    changed_parts: changes.changed_cells(@mics, plot.live_mics()).size,
     handovers: plot.handovers.size,
-    marked_cues: marks.count(it => it != :unmarked),
+    marked_cues: lists.marked_cues(plot),
   }
 }
 
-// The plots to choose from: the agreed one, as far as it still works, and then the `others`. Each
-// comes with and without any steps that it has no use for, and has its agreed microphones and times
-// where it can.
+// The plots to choose from: the earlier one, as far as it still works, and then the `others`. Each
+// comes with and without any steps that it has no use for, and has the earlier microphones and
+// times where it can.
 pub fn Yardstick.candidates(self, night: Night, others: [Plot]) -> List<Plot> {
   claim every it in result { it.night == night and it.wastes_no_mic() }
 
@@ -96,20 +111,20 @@ pub fn Yardstick.candidates(self, night: Night, others: [Plot]) -> List<Plot> {
     }
   }
 
-  adjusted = distinct.map(it => retiming.nearest_to(@renumbered(it), @handovers))
+  adjusted = distinct.map(it => retiming.nearest_to(@renumbered(it), @wanted))
 
   // Those list their handovers in order of time. A file may not, and for someone who wears two
   // microphones, the order says which is live.
-  untouched = Steps { presets: @rebooked.presets, handovers: @handovers }
+  untouched = Steps { presets: @rebooked.presets, handovers: @wanted }
   (adjusted + [untouched]).map(it => planner.with_spares(planner.follow(night, it)))
 }
 
 // The plot with microphones trading their whole nights, for as long as that changes fewer parts.
 pub fn Yardstick.renumbered(self, plot: Plot) -> Plot {
-  // By microphone in the plot, how many of its parts were agreed for each microphone.
+  // By microphone in the plot, how many of its parts were on each microphone in the earlier one.
   var matches = List.filled(max_mics + 1, List.filled(max_mics + 1, 0))
   for cell, mic in plot.live_mics() {
-    if @guide.mics.get(cell) is some(agreed) { matches[mic][agreed] += 1 }
+    if @mics.get(cell) is some(earlier) { matches[mic][earlier] += 1 }
   }
 
   pinned =

@@ -1,13 +1,16 @@
 import random
-import ./helpers { Edit, Edits, Origin, after_edits, agreed_sample, ana, bo, cy, edited, misses, quartet, skipping }
+import ./helpers {
+  Edit, Edits, Origin, after_edits, agreed_sample, ana, bo, cy, edited, misses, quartet, skipping,
+}
 import ./night { Span }
 import ./production { Production }
 import ./show { Cell, Mic, Part }
 
 fn distance(production: Production) -> Distance {
   agreed = production.agreed else panic("a plot was agreed")
-  plot = production.plot()
-  Yardstick.of(agreed, production.show, plot.night).distance_of(plot)
+  (show, plot, agreed_plot) = (production.show, production.plot(), agreed.plot())
+  yardstick = Yardstick.for_agreed(agreed_plot, plot.night, agreed.crew_in(show))
+  yardstick.distance_of(plot, AgreedLists(agreed, agreed_plot, show))
 }
 
 fn is_back(production: Production) -> Bool {

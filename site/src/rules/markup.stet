@@ -47,6 +47,18 @@ pub fn agreed_sheet(agreed: Agreement, agreed_plot: Plot, show: Show, wing: Wing
   sheet
 }
 
+// Both wings' agreed lists, for comparing several plots of tonight's show with.
+pub type AgreedLists { show: Show, by_wing: List<Sheet> }
+
+pub fn AgreedLists.new(agreed: Agreement, agreed_plot: Plot, show: Show) -> AgreedLists {
+  AgreedLists { show, by_wing: Wing.all.map(wing => agreed_sheet(agreed, agreed_plot, show, wing)) }
+}
+
+pub fn AgreedLists.marked_cues(self, plot: Plot) -> Int {
+  marks = Wing.all.flat_map(wing => Markup.of(@by_wing[Int(wing)], cues.sheet_for(@show, plot, wing)).cues)
+  marks.count(it => it != :unmarked)
+}
+
 // All that tells one line from another. A fitting or a collection has no time of its own.
 data Line { duty: Duty, time: Int = 0 }
 

@@ -2,7 +2,7 @@
 part of production
 
 import ./puzzle { Goal, Guide }
-import ./repair
+import ./repair { Rival }
 
 // The same plot, unless someone goes without and a repair covers more.
 fn covering_more(before: Plot, plot: Plot) -> Plot {
@@ -16,15 +16,15 @@ fn covering_more(before: Plot, plot: Plot) -> Plot {
   if Losses.between(before, found) < Losses.between(before, plot) { found } else { plot }
 }
 
-// The nearest plot to the yardstick that a repair finds, which may cover less than the `bar`.
-fn search_near(before: Plot, yardstick: Yardstick, bar: Plot, goal: Goal) -> Plot {
-  repaired(before, yardstick.renumbered(bar), goal, yardstick.guide)
+// The nearest plot to the yardstick that a repair finds, which may cover less than its `rival`.
+fn search_near(before: Plot, yardstick: Yardstick, rival: Plot) -> Plot {
+  repaired(before, yardstick.renumbered(rival), yardstick.goal, yardstick.guide(rival.night))
 }
 
 fn repaired(before: Plot, plot: Plot, goal: Goal, guide: Guide) -> Plot {
   claim result.night == plot.night
 
-  rival = Guide { mics: plot.live_mics(), handovers: plot.handovers }
+  rival = Rival { mics: plot.live_mics(), handovers: plot.handovers }
   steps = repair.best_steps(plot.night, goal, guide, rival, pins_to_keep(before, plot))
   planner.follow(plot.night, steps else return plot)
 }

@@ -4,6 +4,7 @@ import json { Json }
 import ./agreement { Agreement, is_same_plot }
 import ./carry { Swap }
 import ./closeness { Yardstick }
+import ./markup { AgreedLists }
 import ./night { Appearance, Night, has_pin, pin_owner }
 import ./planner { Steps }
 import ./plot { Plot }
@@ -175,10 +176,11 @@ fn Production.kept_close(self, show: Show, plain: Steps, standing: Steps? = none
 
   agreed = @agreed else return plain
   (before, night) = (@plot(), Night.of(show))
-  yardstick = Yardstick.of(agreed, show, night)
+  agreed_plot = agreed.plot()
+  yardstick = Yardstick.for_agreed(agreed_plot, night, agreed.crew_in(show))
   bar = planner.follow(night, plain)
   last = planner.follow(night, standing else @steps)
-  near = search_near(before, yardstick, bar, :as_agreed)
+  near = search_near(before, yardstick, bar)
   var rivals = yardstick.candidates(night, [near, last, rebooked_plot(before, night), bar])
   if standing is not none { rivals.insert(0, last) }
 
@@ -190,7 +192,7 @@ fn Production.kept_close(self, show: Show, plain: Steps, standing: Steps? = none
   })
 
   rivals.retain(rival => new_pins.all(it => rival.mic_for(it) == it.pin))
-  best = closest(before, yardstick, rivals, bar)
+  best = closest(before, yardstick, AgreedLists(agreed, agreed_plot, show), rivals, bar)
   steps = Steps.of(best)
   prove if planner.follow(night, steps) returns again { identical(again, best) }
   steps
@@ -198,7 +200,13 @@ fn Production.kept_close(self, show: Show, plain: Steps, standing: Steps? = none
 
 // Of those that do no worse than the `bar`, and rank the same, it's the one that leaves the crew
 // least to learn, or else the first.
-fn closest(before: Plot, yardstick: Yardstick, rivals: [Plot], bar: Plot) -> Plot {
+fn closest(
+  before: Plot,
+  yardstick: Yardstick,
+  lists: AgreedLists,
+  rivals: [Plot],
+  bar: Plot,
+) -> Plot {
   claim rivals.has(result) or result == bar
   claim Misses.of(result) <= Misses.of(bar)
   claim count_lost(before, result) <= count_lost(before, bar)
@@ -206,7 +214,7 @@ fn closest(before: Plot, yardstick: Yardstick, rivals: [Plot], bar: Plot) -> Plo
   least = Misses.of(bar)
   fit = rivals.filter(it => Misses.of(it) <= least)
   (fit + [bar]).min_by(
-    it => (Losses.between(before, it), yardstick.distance_of(it), parts_moved(before, it))
+    it => (Losses.between(before, it), yardstick.distance_of(it, lists), parts_moved(before, it))
   ) else panic("the bar is among them")
 }
 

@@ -6,20 +6,22 @@ import random { Rng }
 import ./layout { At, Layout, Score, bench, nobody }
 import ./night { Night }
 import ./planner { Steps }
+import ./plot { Handover }
 import ./puzzle { Goal, Guide, Puzzle }
-import ./show { Cell }
+import ./show { Cell, Mic }
 import ./trades { Flaw, Scales, best_trade }
 
 // How much work a repair may do, in rough steps. An edit takes up to three repairs, and has half a
 // second for them in an ordinary revue, and two in the largest show. Work is counted and not timed,
-// so that an edit brings the same plot on any computer. What each kind of work is charged is only an
-// estimate, but changing one moves where a search stops, and so can change a plot.
+// so that an edit brings the same plot on any computer. What each kind of work is charged is only
+// an estimate, but changing one moves where a search stops, and so can change a plot.
 const effort_per_need = 36_000
 const least_effort = 1_000_000
 const most_effort = 6_000_000
 
-// A round starts from the guide, from the rival or from the best so far, and the first three are one
-// of each. No round may use more than its share of the work, so that a large show still gets to all.
+// A round starts from the guide, from the rival or from the best so far, and the first three are
+// one of each. No round may use more than its share of the work, so that a large show still gets to
+// all.
 const kinds_of_start = 3
 
 // It stops sooner if this many fresh starts in a row find nothing better.
@@ -37,14 +39,17 @@ type Search { puzzle: read Puzzle, dice: Rng = random.new(1), effort: Int }
 // A layout in which every handover has a time.
 data Found { layout: Layout, score: Score }
 
-// The best that it finds, starting both from the guide and from the `rival`, which is a plot for
-// tonight. It's none if it finds no plot at all. The page runs this as Wasm, which is three times
-// as fast as JavaScript.
+// A plot for tonight that has been found already. It's somewhere to start from, and the repair
+// doesn't try to stay close to it.
+pub data Rival { mics: Map<Cell, Mic>, handovers: List<Handover> }
+
+// The best that it finds, starting both from the guide and from the rival. It's none if it finds no
+// plot at all. The page runs this as Wasm, which is three times as fast as JavaScript.
 export fn best_steps(
   night: Night,
   goal: Goal,
   guide: Guide,
-  rival: Guide,
+  rival: Rival,
   kept_pins: Set<Cell>,
 ) -> Steps? {
   puzzle = Puzzle(night, goal, guide, kept_pins)
@@ -73,8 +78,8 @@ export fn best_steps(
 
   found = try best
   familiar = found.layout.with_handovers(puzzle, guide.handovers, edit search.effort)
-  is_as_good =
-    familiar.broken.is_empty() and not found.score.beats(familiar.score(puzzle, edit search.effort), goal)
+  is_as_good = familiar.broken.is_empty()
+    and not found.score.beats(familiar.score(puzzle, edit search.effort), goal)
   if is_as_good { familiar.steps(puzzle) } else { found.layout.steps(puzzle) }
 }
 

@@ -5,7 +5,8 @@ test "a repair never proposes a step that the plot refuses" (origin: Origin, edi
   set_time_limit(120s)
   later = after_edits(origin.production().with_plot_agreed(), edits)
   night = later.plot().night
-  guide = Yardstick.of(later.agreed else panic("a plot was agreed"), later.show, night).guide
+  agreed = later.agreed else panic("a plot was agreed")
+  guide = Yardstick.for_agreed(agreed.plot(), night, agreed.crew_in(later.show)).guide(night)
   puzzle = Puzzle(night, :as_agreed, guide, Set())
   var search = Search { puzzle, effort: 200_000 }
   start = Layout.of(puzzle, guide.mics, guide.handovers, edit search.effort)

@@ -1,8 +1,6 @@
 // The plot after a number is skipped, when the crew has no time to learn a new one.
 part of production
 
-import ./plot { Handover }
-
 // Less is better, and each field matters more than all of those after it. The count of handovers
 // isn't among them, so a cue that can still be made stays, even if it was for the skipped number.
 data Disturbance {
@@ -24,27 +22,19 @@ fn Production.closed_up(self, show: Show, place: Size) -> Plot {
   }
 
   (before, night) = (@plot(), Night.of(show))
-  moved_up = retiming.moved_up(before, @show, place, night)
-  yardstick =
-    Yardstick.of(Agreement { show: @show, steps: @steps }, show, night).aimed_at(moved_up, night)
+  yardstick = Yardstick.for_skip(before, night, @show, place)
   usual = replanned(before, night, @steps)
-  found = [search_near(before, yardstick, usual, :as_before), usual]
+  found = [search_near(before, yardstick, usual), usual]
   rivals = yardstick.candidates(night, found) + [usual]
-  rivals.min_by(it => disturbance(before, it, yardstick, moved_up))
-    else panic("the usual plot is among them")
+  rivals.min_by(it => disturbance(before, it, yardstick)) else panic("the usual plot is among them")
 }
 
-fn disturbance(
-  before: Plot,
-  after: Plot,
-  yardstick: Yardstick,
-  moved_up: [Handover],
-) -> Disturbance {
+fn disturbance(before: Plot, after: Plot, yardstick: Yardstick) -> Disturbance {
   Disturbance {
     losses: Losses.between(before, after),
     parts_moved: parts_moved(before, after),
     second_mics: yardstick.second_mics(after),
-    handovers_changed: after.handovers.count(it => not moved_up.has(it)),
-    handovers_dropped: moved_up.count(it => not after.handovers.has(it)),
+    handovers_changed: after.handovers.count(it => not yardstick.wanted.has(it)),
+    handovers_dropped: yardstick.wanted.count(it => not after.handovers.has(it)),
   }
 }
