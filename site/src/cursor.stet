@@ -2,8 +2,7 @@
 import widgets/toasts
 import ./desk
 import ./rules/night { Appearance }
-import ./rules/production { set_pin }
-import ./rules/row { PartEdit }
+import ./rules/row { PartEdit, set_pin }
 import ./rules/show { Cell, Id, Mic, Role, Wing }
 
 var chosen: Cell? = none

@@ -1,7 +1,8 @@
 import json
 import ./helpers { Edits, Origin, after_edits, agreed_sample, ana, cy, di, edited, quartet }
 import ./planner { Preset }
-import ./production { Production, set_pin }
+import ./production { Production }
+import ./row { set_pin }
 import ./show { Cell, Number }
 
 test "whatever happens in between, the agreed show gets the agreed plot" (

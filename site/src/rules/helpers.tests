@@ -2,8 +2,9 @@ import random
 import ./night { Night, Span }
 import ./planner { Steps }
 import ./plot { Handover, Plot }
-import ./production { Production, set_pin }
+import ./production { Production }
 import ./puzzle { Guide, Puzzle }
+import ./row { set_pin }
 import ./sample
 import ./show { Cell, Id, Mic, Number, Part, Pause, Performer, Role, RunningTime, Show, Wing }
 import ./sketch

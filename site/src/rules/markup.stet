@@ -55,7 +55,9 @@ pub fn AgreedLists.new(agreed: Agreement, agreed_plot: Plot, show: Show) -> Agre
 }
 
 pub fn AgreedLists.marked_cues(self, plot: Plot) -> Int {
-  marks = Wing.all.flat_map(wing => Markup.of(@by_wing[Int(wing)], cues.sheet_for(@show, plot, wing)).cues)
+  marks = Wing.all.flat_map(
+    wing => Markup.of(@by_wing[Int(wing)], cues.sheet_for(@show, plot, wing)).cues
+  )
   marks.count(it => it != :unmarked)
 }
 

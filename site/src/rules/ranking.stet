@@ -38,9 +38,9 @@ pub proof fn tallies_are_ranked(a: Tally, b: Tally) {
       < (b.misses.pins, b.misses.singers, b.misses.speakers, b.handovers))
 }
 
-// Who goes without in a plot that follows another. Every choice between such plots starts with this.
-// A lost pin is one that was met and no longer is. Those come first, or else two pins that can't
-// both be met would trade places as the show was edited.
+// Who goes without in a plot that follows another. Every choice between such plots starts with
+// this. A lost pin is one that was met and no longer is. Those come first, or else two pins that
+// can't both be met would trade places as the show was edited.
 pub data Losses { lost_pins: Int = 0, misses: Misses = Misses {} }
 pub Losses is Ordered
 

@@ -1,6 +1,8 @@
 // The steps that the promises share.
 part of production
 
+import ../night { has_pin, pin_owner }
+
 // One performer's parts pass to someone who had none tonight, from someone who has no others.
 proof fn swap_is_carried(before: Production, show: Show, seat: Size, swap: Swap) {
   spec cast = before.show.cast
