@@ -46,15 +46,18 @@ pub fn Production.revised(self, show: Show) -> Production {
   night = Night.of(show)
   if night == before.night { return @with_steps(show, @steps) }
   if show.is_stretched_from(@show) {
-    plain = with_more_time(before, night)
-    return @with_steps(show, @kept_close(show, plain, standing: retiming.put_off(before, night)))
+    unagreed = with_more_time(before, night)
+    return @with_steps(
+      show,
+      @kept_close(show, unagreed, incumbent: retiming.put_off(before, night)),
+    )
   }
 
   if show.newly_skipped(@show) is some(place) {
     closed = @closed_up(show, place)
-    plain = Steps.of(closed)
-    prove if planner.follow(night, plain) returns again { identical(again, closed) }
-    return @with_steps(show, @kept_close(show, plain, standing: copy plain))
+    unagreed = Steps.of(closed)
+    prove if planner.follow(night, unagreed) returns again { identical(again, closed) }
+    return @with_steps(show, @kept_close(show, unagreed, incumbent: copy unagreed))
   }
 
   if carry.renamed(before, night) is some(steps) { return @with_steps(show, steps) }
@@ -66,9 +69,9 @@ pub fn Production.revised(self, show: Show) -> Production {
   }
 
   best = replanned(before, night, @steps)
-  steps = Steps.of(best)
-  prove if planner.follow(night, steps) returns again { identical(again, best) }
-  @with_steps(show, @kept_close(show, steps))
+  unagreed = Steps.of(best)
+  prove if planner.follow(night, unagreed) returns again { identical(again, best) }
+  @with_steps(show, @kept_close(show, unagreed))
 }
 
 fn replanned(before: Plot, night: Night, old_steps: Steps) -> Plot {
