@@ -1,10 +1,11 @@
 import random
 import ./helpers {
-  Edit, Edits, Origin, after_edits, agreed_sample, ana, bo, cy, edited, misses, quartet, skipping,
+  Edit, Edits, Origin, after_edits, agreed_sample, ana, bo, cy, edited, misses, quartet, roomy_show,
+  song, wears_two,
 }
 import ./night { Span }
 import ./production { Production }
-import ./show { Cell, Mic, Part }
+import ./show { Cell, Mic }
 
 fn distance(production: Production) -> Distance {
   agreed = production.agreed else panic("a plot was agreed")
@@ -143,17 +144,6 @@ test "a second microphone counts even if the first comes off straight afterward"
   expect doubles_in(plot) == [Double { performer: ana, lower: 1, higher: 2 }]
 }
 
-fn wears_two(production: Production) -> Bool {
-  stints = production.plot().stints
-  stints.any(
-    a => stints.any(
-      b => a.performer == b.performer
-        and a.mic != b.mic
-        and a.worn.start <= b.worn.start <= a.worn.end
-    )
-  )
-}
-
 test "nobody wears a second microphone that they needn't have, unless that was agreed" (
   origin: Origin,
   earlier: Edits,
@@ -219,53 +209,6 @@ fn fewest_changes(agreed: Map<Cell, Mic>, show: Show) -> Int {
   }
 
   costs.min() else 1000
-}
-
-const song = Part { role: :sings, exit: :left }
-
-// Six performers share three microphones for seven numbers, with an hour between each.
-fn roomy_show(next_singer: fn() -> Int) -> Show {
-  var show = Show { title: "Roomy", mic_count: 3 }
-  for name in ["A", "B", "C", "D", "E", "F"] { show.add_performer(name) }
-  show.add_dresser("Lou", :left)
-  for place in 0..7 {
-    show.add_number("Number", 100, 3600)
-    for _ in 0..3 { show.numbers[place].parts[next_singer()] = song }
-  }
-
-  show
-}
-
-test "with time to spare, a skip in a hundred small shows only moves a part for want of a relay" {
-  set_time_limit(120s)
-  var with_moves = List<(Int, Int)>()
-  for seed in 0..100 {
-    var dice = random.new(u16(seed))
-    first = Production.of(roomy_show(() => 1 + dice.below(6)))
-    for place, number in first.show.numbers {
-      after = first.revised(skipping(first.show, [place]))
-      var expected = first.plot().live_mics()
-      expected.retain((cell, _) => cell.number != number.id)
-      if after.plot().live_mics() != expected { with_moves.push((seed, place)) }
-    }
-  }
-
-  // In these, a microphone started the night on someone who was only in the skipped number. It
-  // would have to wait on someone who doesn't need it, which the search doesn't look for.
-  expect with_moves == [(85, 2), (89, 1)]
-}
-
-test "a part keeps its microphone through a skip even if that's a second one, unless it's agreed" {
-  // Cy is only in the skipped number, so there's nobody left to take Ana's first microphone.
-  show = quartet(2, [(100, 200, "S<1 S<2"), (100, 200, "- - S<1"), (100, 0, "S<2")])
-  var first = Production.of(show)
-  first.show.numbers[2].parts[ana].pin = none
-  skipped = skipping(first.show, [1])
-  (plain, close) = (first.revised(skipped), first.with_plot_agreed().revised(skipped))
-  last = Cell { number: show.numbers[2].id, performer: ana }
-  expect not wears_two(first)
-  expect plain.plot().live_mics().get(last) == 2 and wears_two(plain)
-  expect close.plot().live_mics().get(last) == 1 and not wears_two(close)
 }
 
 test "with time to spare, a hundred small shows change as few parts as they could" {

@@ -1,5 +1,5 @@
 import random
-import ./night { Night, Span }
+import ./night { Appearance, Night, Span }
 import ./planner { Steps }
 import ./plot { Handover, Plot }
 import ./production { Production }
@@ -302,4 +302,49 @@ pub fn big_show(
 // A puzzle with nothing to stay close to.
 pub fn puzzle_of(show: Show) -> Puzzle {
   Puzzle(Night.of(show), :few_handovers, Guide { mics: Map() }, Set())
+}
+
+pub fn first_appearance(production: Production, performer: Int) -> Appearance {
+  production.plot().night.appearances.first_where(it => it.performer == performer)
+    else panic("they're on")
+}
+
+pub fn routes(plot: Plot) -> List<(Mic, Int, Int, Str, Str)> {
+  plot.handovers.map(it => (it.mic, it.giver, it.receiver, it.from.label, it.to.label))
+}
+
+pub fn met_pins(plot: Plot) -> List<Cell> {
+  plot.night.appearances
+    .filter(it => it.pin is some(mic) and plot.mic_for(it) == mic)
+    .map(it => it.cell)
+}
+
+pub fn mics_in_use(plot: Plot) -> List<Mic?> {
+  plot.night.appearances.filter(it => it.needs_mic()).map(it => plot.mic_for(it))
+}
+
+pub fn wears_two(production: Production) -> Bool {
+  stints = production.plot().stints
+  stints.any(
+    a => stints.any(
+      b => a.performer == b.performer
+        and a.mic != b.mic
+        and a.worn.start <= b.worn.start <= a.worn.end
+    )
+  )
+}
+
+pub const song = Part { role: :sings, exit: :left }
+
+// Six performers share three microphones for seven numbers, with an hour between each.
+pub fn roomy_show(next_singer: fn() -> Int) -> Show {
+  var show = Show { title: "Roomy", mic_count: 3 }
+  for name in ["A", "B", "C", "D", "E", "F"] { show.add_performer(name) }
+  show.add_dresser("Lou", :left)
+  for place in 0..7 {
+    show.add_number("Number", 100, 3600)
+    for _ in 0..3 { show.numbers[place].parts[next_singer()] = song }
+  }
+
+  show
 }
