@@ -36,6 +36,11 @@ pub fn skipping(take show: Show, places: [Size]) -> Show {
   show
 }
 
+pub fn add_overture(edit show: Show) {
+  show.add_number("Overture", 100)
+  show.numbers.insert(0, show.numbers.remove(show.numbers.size - 1))
+}
+
 // What a generated show is made from. The ranges are small, so that needs often compete.
 pub data Recipe {
   mic_count: Few,
