@@ -1,7 +1,6 @@
 // Voices that can be covered are, even when that takes several changes at once.
 import test_tabs { css, open_tab }
-import ./driver { cell, count_second_mics, enter_in_set_up, on_paper, open_show, summary }
-import ./rules/helpers { big_show }
+import ./driver { cell, count_second_mics, enter_in_set_up, on_paper, summary }
 
 with test_tabs
 
@@ -50,13 +49,4 @@ test "with two minutes for each, the sample loses one speech and no song" {
   tab = open_tab("/")
   for name in ["Fitting", "Crossing"] { enter_in_set_up(tab, "{name}, in seconds", "120") }
   expect summary(tab)[0] == "1 part uncovered, none sung" and count_second_mics(tab) == 0
-}
-
-test "a skip in a show of thirty uncovers nobody" {
-  set_time_limit(120s)
-  tab = open_show(big_show(14, 30, 30, 20, 6, 8))
-  if each(false, true) { tab.click("Agree this plot") }
-  tab.click("Set-up")
-  tab.click("Skip tonight: N26")
-  expect summary(tab)[0] == "Every voice has a mic" and summary(tab)[4] == "Runs 104:45"
 }

@@ -1,9 +1,8 @@
-import json
-import test_tabs { css, open_tab }
-import ./driver { cell, doing, open_show, summary }
-import ./rules/helpers { quartet }
+// Editing and pinning from the grid, which includes the row of someone who's covering a part.
+import test_tabs { BrowserTab, css, open_tab }
+import ./driver { call_in_sick, candidate, cell, doing, latest_toast, open_show, summary }
+import ./rules/helpers { ana, bo, cy, quartet }
 import ./rules/production { Production }
-import ./rules/show { max_dressers }
 
 with test_tabs
 
@@ -61,77 +60,81 @@ test "P pins the microphone that's there, and it can then be pinned all night" {
   expect doing(tab, "Bo", "Number 1") == "sings on mic 2, leaves stage left"
 }
 
-test "an edit can be undone and redone, and outlasts a reload" {
-  tab = open_show(quartet(1, [(100, 0, "D<")]))
-  tab.click(cell("Ana", "Number 1"))
+fn on_for_amara(understudy: Str) -> BrowserTab {
+  tab = open_tab("/")
+  call_in_sick(tab, "Amara")
+  tab.click(candidate(understudy))
+  tab
+}
+
+const refusal = "That's Amara's part. Change it in Amara's row."
+
+test "a covered part can't be changed or removed in the understudy's row, by key or by button" {
+  set_time_limit(120s)
+  tab = on_for_amara("Kiki")
+  saved = tab.stored(:local, "production")
+  tab.click(cell("Kiki", "All Aboard!"))
+  expect tab.is_visible("All Aboard!, in Amara's part")
+  for key in ["delete", "s", "t", "d", "r"] {
+    tab.press(key)
+    expect tab.stored(:local, "production") == saved and latest_toast(tab).contains(refusal)
+  }
+
+  for button in ["Off", "Sings", "Speaks", "Dances", "Leaves right"] {
+    tab.click(button)
+    expect tab.stored(:local, "production") == saved
+  }
+
+  expect tab.has_text(css(".inspector"), "To change its role or exit, use Amara's row.")
+  tab.click("Amara is back")
+  expect doing(tab, "Amara", "All Aboard!") == "sings on mic 1, pinned to mic 1, leaves stage left"
+  expect doing(tab, "Kiki", "All Aboard!") == "dances, leaves stage left"
+}
+
+test "nor can it if the understudy's own part there is as big" {
+  tab = on_for_amara("Celeste")
+  saved = tab.stored(:local, "production")
+  tab.click(cell("Celeste", "All Aboard!"))
   tab.press("d")
-  expect tab.is_disabled("Undo")
-  tab.press("s")
-  tab.press("ctrl+z")
-  expect doing(tab, "Ana", "Number 1") == "dances, leaves stage left"
-  tab.click("Redo")
-  tab.reload()
-  expect doing(tab, "Ana", "Number 1") == "sings on mic 1, leaves stage left"
+  expect tab.stored(:local, "production") == saved and latest_toast(tab).contains(refusal)
 }
 
-test "two tabs keep each other's edits, and neither can undo the other's" {
-  first = open_show(quartet(2, [(100, 0, "-")]))
-  second = open_tab("/")
-  first.click(cell("Ana", "Number 1"))
-  second.click(cell("Bo", "Number 1"))
-  first.click("Sings")
-  second.click("Speaks")
-  for tab in [first, second] { expect tab.texts(css("tbody td")) == ["1", "2", "", ""] }
-  expect first.is_disabled("Undo") and not second.is_disabled("Undo")
+test "each part is changed in its owner's row, and pinned in its player's" {
+  tab = on_for_amara("Kiki")
+  tab.click(cell("Kiki", "Sirens"))
+  tab.press("t")
+  expect doing(tab, "Kiki", "Sirens").starts_with("speaks")
+  expect not tab.has_text(css(".inspector"), "Amara's row")
+  tab.click(cell("Amara", "Lighthouse"))
+  tab.press("t")
+  expect doing(tab, "Amara", "Lighthouse") == "out tonight, usually speaks"
+  expect doing(tab, "Kiki", "Lighthouse") == "speaks on mic 1, pinned to mic 1, leaves stage left"
+  tab.click(cell("Kiki", "Lighthouse"))
+  tab.press("p")
+  expect doing(tab, "Kiki", "Lighthouse") == "speaks on mic 1, leaves stage left"
 }
 
-test "a pin keeps another tab's pin, even if this tab hasn't heard of it yet" {
-  tab = open_show(quartet(2, [(100, 0, "S< S<")]))
-  tab.click(cell("Bo", "Number 1"))
-  theirs = Production.of(quartet(2, [(100, 0, "S<1 S<")]))
-  tab.store(:local, "production", json.encode(theirs), is_heard: false)
-  tab.click("Pin mic 2")
-  expect doing(tab, "Ana", "Number 1") == "sings on mic 1, pinned to mic 1, leaves stage left"
-  expect doing(tab, "Bo", "Number 1") == "sings on mic 2, pinned to mic 2, leaves stage left"
+// The role and exit of each saved part that isn't this performer's.
+fn others_parts(tab: BrowserTab, performer: Id) -> List<(Id, Role, Wing)> {
+  saved = Production.read(tab.stored(:local, "production") else "") else panic("it was saved")
+  parts = saved.show.numbers[0].parts
+  parts.keys().filter(id => id != performer).map(id => (id, parts[id].role, parts[id].exit))
 }
 
-test "Undo doesn't erase another tab's pin, even if this tab hasn't heard of it yet" {
-  tab = open_show(quartet(2, [(100, 0, "S< D<")]))
-  tab.click(cell("Bo", "Number 1"))
-  tab.click("Sings")
-  is_redo = each(false, true)
-  if is_redo { tab.click("Undo") }
-  theirs = Production.of(quartet(2, [(100, 0, "S<1 T<")]))
-  tab.store(:local, "production", json.encode(theirs), is_heard: false)
-  tab.click(if is_redo { "Redo" } else { "Undo" })
-  expect doing(tab, "Ana", "Number 1") == "sings on mic 1, pinned to mic 1, leaves stage left"
-  expect doing(tab, "Bo", "Number 1") == "speaks on mic 2, leaves stage left"
-}
-
-test "Undo after starting a new show brings back another tab's latest work" {
-  tab = open_show(quartet(2, [(100, 0, "S<")]))
-  theirs = Production.of(quartet(2, [(100, 0, "S<2")]))
-  tab.store(:local, "production", json.encode(theirs), is_heard: false)
-  for button in ["More", "Start a new show", "Undo", "Plot"] { tab.click(button) }
-  expect doing(tab, "Ana", "Number 1") == "sings on mic 2, pinned to mic 2, leaves stage left"
-}
-
-test "a tab that hasn't heard that the crew is full can't make the show unreadable" {
-  var show = quartet(2, [(100, 0, "S<")])
+test "no key in any row removes another's part, or changes its role or exit" {
+  set_time_limit(120s)
+  var show = quartet(3, [(100, 0, "{each("S<1", "D<")} {each("S<", "T<2", "-")} T<")])
+  show.send_on(ana, bo)
+  show.send_on(cy, bo)
   tab = open_show(show)
-  tab.click("Set-up")
-  while show.dressers.size < max_dressers { show.hire_dresser(:left) }
-  tab.store(:local, "production", json.encode(Production.of(show)), is_heard: false)
-  tab.click("Add a dresser")
-  expect tab.has_text(css(".toast"), "The show has no room for that")
-  tab.reload()
-  expect tab.texts(css("h1")) == ["Quartet"]
-}
+  for performer in show.cast {
+    before = others_parts(tab, performer.id)
+    tab.click(cell(performer.name, "Number 1"))
+    for key in ["p", "r", "d", "t", "s", "l", "delete", "backspace"] {
+      tab.press(key)
+      expect others_parts(tab, performer.id) == before
+    }
 
-test "adding a microphone keeps those that another tab has added" {
-  tab = open_show(quartet(2, []))
-  tab.click("Set-up")
-  tab.store(:local, "production", json.encode(Production.of(quartet(6, []))), is_heard: false)
-  tab.click("Add a mic")
-  expect summary(tab)[3] == "7 working mics"
+    while not tab.is_disabled("Undo") { tab.click("Undo") }
+  }
 }

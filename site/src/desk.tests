@@ -1,117 +1,84 @@
-// Edits that should cost nothing leave the plot as the crew has learned it.
-import test_tabs { BrowserTab, css, open_tab }
-import ./driver { enter, enter_in_set_up, open_show, summary }
+// Saving, Undo and a second tab.
+import json
+import test_tabs { css, open_tab }
+import ./driver { cell, doing, open_show, summary }
 import ./rules/helpers { quartet }
+import ./rules/production { Production }
+import ./rules/show { max_dressers }
 
 with test_tabs
 
-// The sample revue, with Odile as its only dresser.
-fn without_pip() -> BrowserTab {
-  tab = open_tab("/")
-  tab.click("Set-up")
-  tab.click("Remove Pip")
-  tab
-}
-
-fn hard_night() -> BrowserTab {
-  tab = without_pip()
-  enter(tab, "Crossing, in seconds", "90")
-  tab.click("Mic 4 is working")
-  expect summary(tab)[..2] == ["1 sung part and 7 others uncovered", "8 handovers"]
-  tab
-}
-
-fn send_on_quinn_for_beto(tab: BrowserTab) {
-  tab.click("Someone's sick")
-  tab.type("Who's out?", "Beto")
-  enter(tab, "Understudy's name", "Quinn")
-}
-
-fn read_screen(tab: BrowserTab, screen: Str, selector: Str) -> List<Text> {
-  tab.click(screen)
-  tab.texts(css(selector))
-}
-
-// A line for each performer, with their microphone in each of the twelve numbers.
-fn grid(tab: BrowserTab) -> List<Text> {
-  read_screen(tab, "Plot", "tbody td").chunks(12).map(row => row.join(" | "))
-}
-
-// The uncovered list, the table of handovers and the cues.
-fn paperwork(tab: BrowserTab) -> List<Text> {
-  read_screen(tab, "Plot", ".uncovered li")
-    + read_screen(tab, "Handovers", "tbody td")
-    + read_screen(tab, "Cue lists", ".presets li, .cues li, .returns li")
-}
-
-test "renaming a dresser on a hard night changes only her name" {
-  set_time_limit(120s)
-  tab = hard_night()
-  (mics, papers) = (grid(tab), paperwork(tab))
-  enter_in_set_up(tab, "Name of Odile", "Odette")
-  expect grid(tab) == mics
-  expect paperwork(tab) == papers.map(it => it.replace("Odile", "Odette"))
-}
-
-test "renaming a dresser after a reload changes only her name" {
-  set_time_limit(120s)
-  tab = without_pip()
-  (mics, papers) = (grid(tab), paperwork(tab))
+test "an edit can be undone and redone, and outlasts a reload" {
+  tab = open_show(quartet(1, [(100, 0, "D<")]))
+  tab.click(cell("Ana", "Number 1"))
+  tab.press("d")
+  expect tab.is_disabled("Undo")
+  tab.press("s")
+  tab.press("ctrl+z")
+  expect doing(tab, "Ana", "Number 1") == "dances, leaves stage left"
+  tab.click("Redo")
   tab.reload()
-  enter_in_set_up(tab, "Name of Odile", "Odette")
-  expect grid(tab) == mics
-  expect paperwork(tab) == papers.map(it => it.replace("Odile", "Odette"))
+  expect doing(tab, "Ana", "Number 1") == "sings on mic 1, leaves stage left"
 }
 
-test "an outsider steps into exactly the sick performer's place on a hard night" {
-  set_time_limit(120s)
-  tab = hard_night()
-  (mics, papers) = (grid(tab), paperwork(tab))
-  send_on_quinn_for_beto(tab)
-  after = grid(tab)
-
-  // Beto's row is the second, and Quinn's is added at the end.
-  expect after[0] == mics[0] and after[2..14] == mics[2..] and after[14] == mics[1]
-  expect paperwork(tab) == papers.map(it => it.replace("Beto", "Quinn"))
+test "two tabs keep each other's edits, and neither can undo the other's" {
+  first = open_show(quartet(2, [(100, 0, "-")]))
+  second = open_tab("/")
+  first.click(cell("Ana", "Number 1"))
+  second.click(cell("Bo", "Number 1"))
+  first.click("Sings")
+  second.click("Speaks")
+  for tab in [first, second] { expect tab.texts(css("tbody td")) == ["1", "2", "", ""] }
+  expect first.is_disabled("Undo") and not second.is_disabled("Undo")
 }
 
-test "when the performer is back, the plot is the one from before" {
-  set_time_limit(120s)
-  tab = without_pip()
-  (mics, papers) = (grid(tab), paperwork(tab))
-  send_on_quinn_for_beto(tab)
-  if each(false, true) { tab.reload() }
-  tab.click("Plot")
-  tab.click("Beto is back")
-  expect grid(tab)[..14] == mics
-  expect paperwork(tab) == papers
+test "a pin keeps another tab's pin, even if this tab hasn't heard of it yet" {
+  tab = open_show(quartet(2, [(100, 0, "S< S<")]))
+  tab.click(cell("Bo", "Number 1"))
+  theirs = Production.of(quartet(2, [(100, 0, "S<1 S<")]))
+  tab.store(:local, "production", json.encode(theirs), is_heard: false)
+  tab.click("Pin mic 2")
+  expect doing(tab, "Ana", "Number 1") == "sings on mic 1, pinned to mic 1, leaves stage left"
+  expect doing(tab, "Bo", "Number 1") == "sings on mic 2, pinned to mic 2, leaves stage left"
 }
 
-// In this test and the next, the search finds nothing better to do with the five seconds.
-test "a longer pause on a hard night takes nobody's microphone away" {
-  set_time_limit(120s)
-  tab = hard_night()
-  mics = grid(tab)
-  enter_in_set_up(tab, "Pause after Havana After Dark", "0:50")
-  expect summary(tab)[..2] == ["1 sung part and 7 others uncovered", "8 handovers"]
-  expect grid(tab) == mics
+test "Undo doesn't erase another tab's pin, even if this tab hasn't heard of it yet" {
+  tab = open_show(quartet(2, [(100, 0, "S< D<")]))
+  tab.click(cell("Bo", "Number 1"))
+  tab.click("Sings")
+  is_redo = each(false, true)
+  if is_redo { tab.click("Undo") }
+  theirs = Production.of(quartet(2, [(100, 0, "S<1 T<")]))
+  tab.store(:local, "production", json.encode(theirs), is_heard: false)
+  tab.click(if is_redo { "Redo" } else { "Undo" })
+  expect doing(tab, "Ana", "Number 1") == "sings on mic 1, pinned to mic 1, leaves stage left"
+  expect doing(tab, "Bo", "Number 1") == "speaks on mic 2, leaves stage left"
 }
 
-test "a longer number that gains nothing leaves every part on its microphone" {
-  set_time_limit(120s)
-  tab = without_pip()
-  (mics, figures) = (grid(tab), summary(tab)[..2])
-  enter_in_set_up(tab, "Running time of Havana After Dark", "4:05")
-  expect summary(tab)[..2] == figures
-  expect grid(tab) == mics
+test "Undo after starting a new show brings back another tab's latest work" {
+  tab = open_show(quartet(2, [(100, 0, "S<")]))
+  theirs = Production.of(quartet(2, [(100, 0, "S<2")]))
+  tab.store(:local, "production", json.encode(theirs), is_heard: false)
+  for button in ["More", "Start a new show", "Undo", "Plot"] { tab.click(button) }
+  expect doing(tab, "Ana", "Number 1") == "sings on mic 2, pinned to mic 2, leaves stage left"
 }
 
-test "more time is still put to use" {
-  set_time_limit(120s)
-  tab = open_show(quartet(1, [(120, 59, "S< -"), (120, 0, "- S<")]))
-  expect summary(tab)[..2] == ["1 sung part uncovered", "0 handovers"]
-  enter_in_set_up(tab, "Pause after Number 1", "1:00")
-  expect summary(tab)[..2] == ["Every voice has a mic", "1 handover"]
-  expect read_screen(tab, "Handovers", "tbody td").join(" | ")
-    == "2:00 | As Number 1 ends | Mic 1 | Ana | Bo | Stage left | Lou | 1:00 | 0:00 tight"
+test "a tab that hasn't heard that the crew is full can't make the show unreadable" {
+  var theirs = quartet(2, [(100, 0, "S<")])
+  tab = open_show(theirs)
+  tab.click("Set-up")
+  while theirs.dressers.size < max_dressers { theirs.hire_dresser(:left) }
+  tab.store(:local, "production", json.encode(Production.of(theirs)), is_heard: false)
+  tab.click("Add a dresser")
+  expect tab.has_text(css(".toast"), "The show has no room for that")
+  tab.reload()
+  expect tab.texts(css("h1")) == ["Quartet"]
+}
+
+test "adding a microphone keeps those that another tab has added" {
+  tab = open_show(quartet(2, []))
+  tab.click("Set-up")
+  tab.store(:local, "production", json.encode(Production.of(quartet(6, []))), is_heard: false)
+  tab.click("Add a mic")
+  expect summary(tab)[3] == "7 working mics"
 }

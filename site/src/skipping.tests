@@ -1,10 +1,10 @@
 // Skipping a number for the night, from its switch to the paper.
 import test_tabs { BrowserTab, css, open_tab }
 import ./driver {
-  call_in_sick, candidate, cell, click_in_set_up, doing, enter, enter_in_set_up, forecast, on_paper,
-  open_agreed_sample, open_show, standing, summary,
+  call_in_sick, candidate, cell, click_in_set_up, count_second_mics, doing, enter, enter_in_set_up,
+  forecast, on_paper, open_agreed_sample, open_show, standing, summary,
 }
-import ./rules/helpers { quartet }
+import ./rules/helpers { big_show, quartet }
 import ./rules/sample
 import ./screens { Screen }
 
@@ -82,6 +82,28 @@ test "skipping the finale ends the show sooner, and moves a collection" {
   tab.click("Run-through")
   tab.type("Time in the show", "2175")
   expect tab.texts(css(".now")) == ["36:15 As Last Night at Sea ends"]
+}
+
+test "skipping Purser's Lament moves one other part, agreed or not" {
+  set_time_limit(120s)
+  is_agreed = each(false, true)
+  tab = if is_agreed { open_agreed_sample() } else { open_tab("/") }
+  others = css("tbody td:not(:nth-of-type(7))")
+  before = tab.texts(others)
+  flip(tab, "Purser's Lament")
+  expect count_second_mics(tab) == 0 and tab.count(css(".uncovered li")) == 0
+  expect standing(tab) == if is_agreed { "4 parts changed" } else { "" }
+  after = tab.texts(others)
+  expect List.filled_by(before.size, at => at).count(at => after[at] != before[at]) == 1
+}
+
+test "a skip in a show of thirty uncovers nobody" {
+  set_time_limit(120s)
+  tab = open_show(big_show(14, 30, 30, 20, 6, 8))
+  if each(false, true) { tab.click("Agree this plot") }
+  tab.click("Set-up")
+  tab.click("Skip tonight: N26")
+  expect summary(tab)[0] == "Every voice has a mic" and summary(tab)[4] == "Runs 104:45"
 }
 
 test "a skipped number stays in the grid with its parts and pins, and can't be edited" {

@@ -1,8 +1,8 @@
 // An edit changes no more parts than it has to, even when that takes new handovers.
-import test_tabs { BrowserTab, css, open_tab }
+import test_tabs { BrowserTab, css }
 import ./driver {
-  call_in_sick, candidate, cell, click_in_set_up, count_second_mics, enter_in_set_up, forecast,
-  open_agreed_sample, standing, summary,
+  call_in_sick, candidate, cell, count_second_mics, enter_in_set_up, forecast, open_agreed_sample,
+  standing, summary,
 }
 
 with test_tabs
@@ -58,16 +58,4 @@ test "a longer fitting changes no part" {
   tab = open_agreed_sample()
   enter_in_set_up(tab, "Fitting, in seconds", "80")
   expect standing_if_covered(tab) == "Only the cue lists differ"
-}
-
-test "skipping Purser's Lament moves one other part, agreed or not" {
-  set_time_limit(120s)
-  is_agreed = each(false, true)
-  tab = if is_agreed { open_agreed_sample() } else { open_tab("/") }
-  others = css("tbody td:not(:nth-of-type(7))")
-  before = tab.texts(others)
-  click_in_set_up(tab, "Skip tonight: Purser's Lament")
-  expect standing_if_covered(tab) == if is_agreed { "4 parts changed" } else { "" }
-  after = tab.texts(others)
-  expect List.filled_by(before.size, at => at).count(at => after[at] != before[at]) == 1
 }

@@ -2,7 +2,7 @@
 // shows. They hold for any plot of the show's night, which is what `Production.plot` returns.
 part of production
 
-import ./carry { is_recast, is_renamed }
+import ./carry { Swap, is_recast, is_renamed }
 import ./cover { GridPart, SetAside }
 import ./night { Change, nights_alike, start_of, turn_of }
 import ./show { Performer }

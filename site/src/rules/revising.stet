@@ -1,7 +1,7 @@
 // The plot after an edit to the show.
 part of production
 
-import ./carry { Swap }
+import ./carry
 
 // Plans for a changed show. One that's as it was agreed gets the agreed plot, and an edit that
 // costs nothing carries the plot over. Skipping a number disturbs it as little as it can. After any

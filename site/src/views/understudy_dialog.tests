@@ -1,4 +1,4 @@
-import test_tabs { BrowserTab, css, open_tab }
+import test_tabs { css, open_tab }
 import ../driver {
   best_fits, call_in_sick, candidate, cell, click_in_set_up, doing, enter, forecast, on_paper,
   open_show, summary,
