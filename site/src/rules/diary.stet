@@ -3,7 +3,7 @@ import ./needs { Needs }
 import ./night { Night, Span }
 import ./plot { Handover }
 import ./show { Mic, max_mics }
-import ./slots { Chance, Slot }
+import ./slots { Chance, Slot, first_slot }
 
 // A handover to be booked, between two seats. `within` runs from when the giver has finished with
 // the microphone until the receiver needs it.
@@ -104,34 +104,29 @@ fn Diary.earliest_slot(self, needs: Needs, job: Job) -> Slot? {
   earliest = max(job.within.start, max(@ready_at[job.giver], @ready_at[job.receiver]))
   deadline = job.within.end
   if deadline - earliest < needs.night.fitting_time { return none }
-  chances = needs.chances[job.giver][job.receiver]
-  for at in chances.partition_point(it => it.during.end <= earliest)..chances.size {
-    chance = chances[at]
-    if chance.during.start >= deadline { break }
-    (start, end) = (max(earliest, chance.during.start), min(deadline, chance.during.end))
-    if @slot_in(needs.night, chance, Span { start, end }) is some(slot) { return slot }
-  }
-
-  none
+  first_slot(
+    needs.night,
+    needs.waits[job.giver],
+    needs.waits[job.receiver],
+    Span { start: earliest, end: deadline },
+    chance => @slot_in(needs.night, chance),
+  )
 }
 
-// The best slot in the part of the chance that's in the window. A dresser from the other wing is
-// only called on if nobody nearer can do it.
-fn Diary.slot_in(self, night: Night, chance: Chance, window: Span) -> Slot? {
-  length = chance.time_needed(night)
-  var best: Slot? = none, best_rank = (0, 0)
+// A dresser from the other wing is only called on if nobody nearer can do it.
+fn Diary.slot_in(self, night: Night, chance: Chance) -> Slot? {
+  (window, length) = (chance.during, chance.time_needed(night))
+  var best: Size? = none, best_walk = 0, best_start = 0
   for position, dresser in night.dressers {
     out = night.walk(dresser.wing, chance.from)
-    back = night.walk(chance.to, dresser.wing)
-    start = out + first_gap(@errands[position], max(0, window.start - out), out + length + back)
-    rank = (out + back, start)
-    if start + length <= window.end and (best is none or rank < best_rank) {
-      best = chance.slot_at(night, start, position)
-      best_rank = rank
+    walk = out + night.walk(chance.to, dresser.wing)
+    start = out + first_gap(@errands[position], max(0, window.start - out), walk + length)
+    if start + length <= window.end and (best is none or (walk, start) < (best_walk, best_start)) {
+      (best, best_walk, best_start) = (position, walk, start)
     }
   }
 
-  best
+  chance.slot_at(night, best_start, try best)
 }
 
 // The first time from `earliest` at which a dresser is free for `length` seconds.

@@ -279,12 +279,11 @@ fn Layout.book_link(edit self, puzzle: Puzzle, link: Link, edit effort: Int) -> 
   fit = @fit(puzzle, link.from_need, link.to_need)
   if fit == :impossible or not is_handover(puzzle, link.from_need, link.to_need) { return fit }
   (from_need, to_need) = (Size(link.from_need), Size(link.to_need))
-  if fit == :tidy
-      and @timetable.add(puzzle.needs, @pass(puzzle, from_need, to_need, true), edit effort) {
+  if fit == :tidy and @timetable.add(puzzle, @pass(puzzle, from_need, to_need, true), edit effort) {
     return :tidy
   }
 
-  if @timetable.add(puzzle.needs, @pass(puzzle, from_need, to_need, false), edit effort) {
+  if @timetable.add(puzzle, @pass(puzzle, from_need, to_need, false), edit effort) {
     :doubled
   } else {
     :impossible

@@ -3,7 +3,7 @@
 import ./night { Appearance, Night }
 import ./plot { Handover }
 import ./show { Cell, Id, Mic, max_mics }
-import ./slots { Chance, Slot, Wait, chances_in, waits_of }
+import ./slots { Slot, Wait, waits_of }
 
 // An appearance that needs a microphone. `number` is its place among tonight's, and `last_mic` is
 // what the part had in the previous plot.
@@ -16,8 +16,6 @@ pub data Needs {
   performers: List<Id>,
   // Each seat's waits, in order.
   waits: List<List<Wait>>,
-  // By giver's seat and then by receiver's, in order.
-  chances: List<List<List<Chance>>>,
   // By number and then by seat, the position in `all` of that performer's first need from then on.
   next_by_seat: List<List<Size?>>,
   // By number and then by microphone, the same for the first need that it's pinned to.
@@ -38,11 +36,9 @@ pub fn Needs.of(night: Night, last_mics: Map<Cell, Mic>) -> Needs {
   }
 
   all.sort_by(it => (it.number, it.appearance.pin is none, Int(it.appearance.role)))
-  waits = performers.map(performer => waits_of(night, performer))
   Needs {
     night,
-    chances: waits.map(giver => waits.map(receiver => chances_in(night, giver, receiver))),
-    waits,
+    waits: performers.map(performer => waits_of(night, performer)),
     next_by_seat: first_from_each_number(night, all, performers.size, it => it.seat),
     next_by_pin: first_from_each_number(night, all, max_mics + 1, it => it.appearance.pin),
     all,

@@ -4,7 +4,7 @@ import ./needs { Need, Needs }
 import ./night { Night }
 import ./plot { Handover }
 import ./show { Cell, Id, Mic }
-import ./slots { Chance }
+import ./slots { Chance, all_chances }
 
 // What matters most after pins and voices: few handovers, or staying close to the agreed plot or to
 // the one before a skip. `Score.beats` has the order for each.
@@ -39,13 +39,16 @@ pub type Puzzle {
   pub readonly has_doubles: List<Bool>,
   // The microphone, giver and receiver of each of the guide's handovers.
   pub readonly routes: Set<(Mic, Id, Id)>,
-  // By giver's seat, by receiver's and then by number, the first number that a handover after that
-  // one is in time for.
+  // By giver's seat and then by receiver's, in order.
+  pub readonly chances: List<List<List<Chance>>>,
+  // The same and then by number, the first number that a handover after that one is in time for.
   reaches: List<List<List<Size>>>,
 }
 
 pub fn Puzzle.new(night: Night, goal: Goal, guide: Guide, kept_pins: Set<Cell>) -> Puzzle {
   needs = Needs.of(night, guide.mics)
+  chances =
+    needs.waits.map(giver => needs.waits.map(receiver => all_chances(night, giver, receiver)))
   Puzzle {
     goal,
     guide,
@@ -55,7 +58,8 @@ pub fn Puzzle.new(night: Night, goal: Goal, guide: Guide, kept_pins: Set<Cell>) 
     homes: needs.all.map(it => home_of(needs, it)),
     has_doubles: needs.performers.map(id => guide.doubles.any(it => it.performer == id)),
     routes: Set.of(guide.handovers.map(it => (it.mic, it.giver, it.receiver))),
-    reaches: needs.chances.map(of_giver => of_giver.map(it => reaches_of(night, it))),
+    reaches: chances.map(of_giver => of_giver.map(it => reaches_of(night, it))),
+    chances,
     needs,
   }
 }

@@ -22,19 +22,43 @@ pub fn waits_of(night: Night, performer: Id) -> List<Wait> {
 // A stretch for which two performers are both off, and that's long enough for a handover.
 pub data Chance { during: Span, from: Wing, to: Wing }
 
-// Walks through two performers' waits together. There are no chances without a dresser.
-pub fn chances_in(night: Night, givers: [Wait], receivers: [Wait]) -> List<Chance> {
-  var chances = List<Chance>(), giver_at = 0, receiver_at = 0
-  while giver_at < givers.size and receiver_at < receivers.size and not night.dressers.is_empty() {
-    (giving, receiving) = (givers[giver_at], receivers[receiver_at])
-    start = max(giving.during.start, receiving.during.start)
-    end = min(giving.during.end, receiving.during.end)
+// Walks through two performers' waits together, and offers `try_booking` each chance that they have
+// `within` a stretch, until it finds a slot. There are no chances without a dresser.
+pub fn first_slot(
+  night: Night,
+  givers: [Wait],
+  receivers: [Wait],
+  within: Span,
+  try_booking: fn(Chance) -> Slot?,
+) -> Slot? {
+  if night.dressers.is_empty() { return none }
+  var giver_at: Int = givers.partition_point(it => it.during.end <= within.start)
+  var receiver_at: Int = receivers.partition_point(it => it.during.end <= within.start)
+  while giver_at < givers.size and receiver_at < receivers.size {
+    giving = givers[giver_at]
+    receiving = receivers[receiver_at]
+    start = max(within.start, max(giving.during.start, receiving.during.start))
+    end = min(within.end, min(giving.during.end, receiving.during.end))
+    if start >= within.end { break }
     if end - start >= night.fitting_time + night.walk(giving.wing, receiving.wing) {
-      chances.push(Chance { during: Span { start, end }, from: giving.wing, to: receiving.wing })
+      chance = Chance { during: Span { start, end }, from: giving.wing, to: receiving.wing }
+      if try_booking(chance) is some(slot) { return slot }
     }
 
-    if giving.during.end == end { giver_at += 1 } else { receiver_at += 1 }
+    if giving.during.end <= receiving.during.end { giver_at += 1 } else { receiver_at += 1 }
   }
+
+  none
+}
+
+// All their chances tonight, in order. The repair keeps these for every pair of performers, but the
+// planner is quicker for walking just the stretch that it needs.
+pub fn all_chances(night: Night, givers: [Wait], receivers: [Wait]) -> List<Chance> {
+  var chances = List<Chance>()
+  _ = first_slot(night, givers, receivers, Span { start: 0, end: night.end() }, chance => {
+    chances.push(chance)
+    none
+  })
 
   chances
 }

@@ -1,6 +1,6 @@
 // When a layout's handovers happen. Unlike a diary, it takes them in any order, and lets them go.
-import ./needs { Needs }
 import ./night { Night, Span }
+import ./puzzle { Puzzle }
 import ./slots { Chance, Slot }
 
 // How many handovers may be booked again to make room for one.
@@ -78,8 +78,8 @@ pub fn Timetable.revise(edit self, revised: fn(Pass) -> Pass?) {
 
 // Books a time for the pass, and may bump others to new times. Returns false, and changes nothing,
 // if it finds no way to fit them all.
-pub fn Timetable.add(edit self, needs: Needs, pass: Pass, edit effort: Int) -> Bool {
-  var entry = @best_entry(needs, pass, [], edit effort) else return false
+pub fn Timetable.add(edit self, puzzle: Puzzle, pass: Pass, edit effort: Int) -> Bool {
+  var entry = @best_entry(puzzle, pass, [], edit effort) else return false
   if @put(entry) { return true }
   var trial = copy self, bumped = List<Pass>(), placed = List<Size>()
   for _ in 0..most_bumps {
@@ -93,7 +93,7 @@ pub fn Timetable.add(edit self, needs: Needs, pass: Pass, edit effort: Int) -> B
       return true
     }
 
-    entry = trial.best_entry(needs, next, placed, edit effort) else break
+    entry = trial.best_entry(puzzle, next, placed, edit effort) else break
   }
 
   false
@@ -103,14 +103,14 @@ pub fn Timetable.add(edit self, needs: Needs, pass: Pass, edit effort: Int) -> B
 // for more to bump one that has just been `placed`, or two could go on bumping each other.
 fn Timetable.best_entry(
   self,
-  needs: Needs,
+  puzzle: Puzzle,
   pass: Pass,
   placed: [Size],
   edit effort: Int,
 ) -> Entry? {
-  night = needs.night
+  night = puzzle.needs.night
   var best: Entry? = none, best_rank = (0, 0, 0)
-  for chance in needs.chances[pass.giver][pass.receiver] {
+  for chance in puzzle.chances[pass.giver][pass.receiver] {
     if chance.during.start < pass.within.start { continue }
     if chance.during.end > pass.within.end or (best is not none and best_rank.0 == 0) { break }
     (start, end) =

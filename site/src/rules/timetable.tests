@@ -1,15 +1,15 @@
-import ./helpers { quartet }
+import ./helpers { puzzle_of, quartet }
 import ./show { Show }
 
 // Books passes between these needs, in turn. It returns when each starts, or none if it didn't fit.
 fn starts(show: Show, links: [(Size, Size)], is_tidy: Bool = true) -> List<Int?> {
-  needs = Needs.of(Night.of(show), Map())
+  puzzle = puzzle_of(show)
   var timetable = Timetable(), effort = 0
   for (from_need, to_need) in links {
-    (giver, receiver) = (needs.all[from_need], needs.all[to_need])
+    (giver, receiver) = (puzzle.needs.all[from_need], puzzle.needs.all[to_need])
     within = Span { start: giver.appearance.on.end, end: receiver.appearance.on.start }
     pass = Pass { from_need, to_need, giver: giver.seat, receiver: receiver.seat, within, is_tidy }
-    _ = timetable.add(needs, pass, edit effort)
+    _ = timetable.add(puzzle, pass, edit effort)
   }
 
   links.map(
